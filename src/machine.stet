@@ -1,0 +1,146 @@
+// The instructions of the Wren machine, and their decoder. MACHINE.md has the encoding.
+must not panic
+
+import ./image { Image, Width }
+
+pub const register_count = 8
+pub const max_instruction_size = 6
+
+pub type Register = u8 where it < register_count
+pub type InstructionSize = u8 where 1 <= it <= max_instruction_size
+
+// The rows of Operator and Condition are in the order of their opcodes.
+pub table Operator | mnemonic: Str {
+  move             | "mov"
+  add              | "add"
+  subtract         | "sub"
+  bit_and          | "and"
+  bit_or           | "or"
+  bit_xor          | "xor"
+  shift_left       | "shl"
+  shift_right      | "shr"
+  multiply         | "mul"
+}
+
+pub table Condition | mnemonic: Str {
+  equal             | "jeq"
+  not_equal         | "jne"
+  below             | "jb"
+  above_or_equal    | "jae"
+  below_or_equal    | "jbe"
+  above             | "ja"
+  less              | "jlt"
+  greater_or_equal  | "jge"
+  less_or_equal     | "jle"
+  greater           | "jgt"
+}
+
+pub type Operand = register(Register) | number(u32)
+
+// The address that a load or a store uses.
+pub data Place { base: Register?, displacement: u32 }
+
+pub type Operation =
+  | nop
+  | halt
+  | ret
+  | push(Register)
+  | pop(Register)
+  | input(Register, port: u8)
+  | output(Register, port: u8)
+  | compute(Operator, Register, Operand)
+  | compare(Register, Operand)
+  | load(Width, Register, Place)
+  | store(Width, Register, Place)
+  | branch(Condition, target: u32)
+  | jump(target: u32)
+  | call(target: u32)
+  | indirect_jump(Register)
+  | indirect_call(Register)
+
+pub data Instruction { address: u32, size: InstructionSize, operation: Operation }
+
+// Why there's no instruction at an address.
+pub table Undecodable | message: Str {
+  outside             | "is outside the image"
+  truncated           | "is an instruction that the end of the image cuts short"
+  invalid             | "is not an instruction"
+}
+
+pub fn Instruction.next(self) -> u32 { @address +% u32(@size) }
+
+pub fn decode(image: Image, address: u32) -> Instruction fails Undecodable {
+  // An instruction starts where it was asked for, and all of its bytes are in the image.
+  claim if succeeds {
+    result.address == address
+      and image.base <= address
+      and Int(address) + result.size <= image.base + image.bytes.size
+  }
+
+  offset = image.offset_of(address) else fail :outside
+  opcode = image.bytes[offset]
+  size = size_of(opcode) else fail :invalid
+  if size > image.bytes.size - offset { fail :truncated }
+
+  operands = image.bytes[offset + 1..offset + size]
+  operation = operation_of(opcode, operands, address +% u32(size)) else fail :invalid
+  Instruction { address, size, operation }
+}
+
+table size_of(opcode: u8) -> InstructionSize? {
+  0x01..=0x03 or 0x08..=0x27                => 1
+  0x28..=0x37 or 0x40..=0x49                => 2
+  0x80..=0x89 or 0xa0 or 0xa2               => 2
+  0x50..=0x59 or 0x70..=0x72 or 0x78..=0x7a => 3
+  0x90..=0x99 or 0xa1 or 0xa3               => 5
+  0x60..=0x69 or 0x74..=0x76 or 0x7c..=0x7e => 6
+  else                                      => none
+}
+
+// `operands` is the rest of the instruction, and `next` is the address that follows it.
+fn operation_of(opcode: u8, operands: [u8], next: u32) -> Operation? {
+  register: Register = opcode & 7
+  match opcode {
+    0x01 => :nop
+    0x02 => :halt
+    0x03 => :ret
+    0x08..=0x0f => :push(register)
+    0x10..=0x17 => :pop(register)
+    0x18..=0x1f => :indirect_jump(register)
+    0x20..=0x27 => :indirect_call(register)
+    0x28..=0x2f => :input(register, port: try operands.first())
+    0x30..=0x37 => :output(register, port: try operands.first())
+    0x40..=0x4f => {
+      pair = try operands.first()
+      arithmetic(opcode, try Register.of(pair >> 4), :register(try Register.of(pair & 15)))
+    }
+    0x50..=0x6f => {
+      left = try Register.of(try operands.first())
+      arithmetic(opcode, left, :number(try number_in(operands[1..])))
+    }
+    0x70..=0x7f => memory_access(opcode, operands)
+    0x80..=0x9f => :branch(try Condition.all.get(opcode & 15), next +% try number_in(operands))
+    0xa0 | 0xa1 => :jump(next +% try number_in(operands))
+    0xa2 | 0xa3 => :call(next +% try number_in(operands))
+    else => none
+  }
+}
+
+fn arithmetic(opcode: u8, left: Register, right: Operand) -> Operation? {
+  if opcode & 15 == 9 { return :compare(left, right) }
+  :compute(try Operator.all.get(opcode & 15), left, right)
+}
+
+fn memory_access(opcode: u8, operands: [u8]) -> Operation? {
+  width = try Width.all.get(opcode & 3)
+  pair = try operands.first()
+  register = try Register.of(pair >> 4)
+  base: Register? = if pair & 15 == 8 { none } else { try Register.of(pair & 15) }
+  place = Place { base, displacement: try number_in(operands[1..]) }
+  if opcode < 0x78 { :load(width, register, place) } else { :store(width, register, place) }
+}
+
+// Reads the number that ends an instruction, which is one signed byte or four bytes.
+fn number_in(bytes: [u8]) -> u32? {
+  if bytes is [byte] { u32.wrap(i8.wrap(byte)) } else { bytes.le32(0) }
+}
