@@ -1,0 +1,188 @@
+// Finds the instructions that control can reach, and those from which it can get to a `ret`.
+//
+// Each answer needs the other, since the bytes after a call are reached only if the callee can
+// return. So both start empty and only ever grow, and each edge is handled once for each of them.
+// That's also why functions that only call each other are found never to return.
+import ./image { Image }
+import ./machine { Instruction, decode }
+
+pub type EdgeKind =
+  | next    // to the following instruction
+  | jump    // by a jump, or a branch that's taken
+  | call    // to a callee
+  | resume  // to the instruction after a call, once the callee has returned
+
+// What's known about the address of one byte. Each is a bit of `Flow.marks`.
+table Mark        | bit: u8 {
+  reached         | 1
+  decoded         | 2
+  starts_block    | 4
+  starts_function | 8
+  may_return      | 16
+  resumes         | 32
+}
+
+// An instruction that has something to do once the address that it leads to may return. The waiters
+// for one address form a linked list.
+type Waiter { offset: u32, is_call: Bool, next: u32 }
+
+// Index 0 of `Flow.waiters` is a placeholder, so that it can end a list.
+const no_waiter: u32 = 0
+
+// The lists that are as long as the image are indexed by offset.
+pub type Flow {
+  pub readonly image: read Image,
+  marks: List<u8>,
+  first_waiter: List<u32>,
+  waiters: List<Waiter> = [Waiter { offset: 0, is_call: false, next: no_waiter }],
+  undecoded: List<u32> = [],
+  newly_returning: List<u32> = [],
+}
+
+pub fn Flow.new(image: Image, entries: [u32]) -> Flow {
+  size = image.bytes.size
+  var flow = Flow {
+    image,
+    marks: List.filled(size, u8(0)),
+    first_waiter: List.filled(size, no_waiter),
+  }
+
+  for entry in entries { flow.start_function(entry) }
+  flow
+}
+
+// Follows edges until there's nothing more to learn.
+pub fn Flow.settle(edit self) {
+  loop {
+    if @undecoded.pop() is some(offset) {
+      @visit(offset)
+    } else if @newly_returning.pop() is some(offset) {
+      @wake_waiters(offset)
+    } else {
+      break
+    }
+  }
+}
+
+pub fn Flow.is_instruction(self, address: u32) -> Bool { @is_marked(address, :decoded) }
+
+// Whether the address is reached in any way but from the one plain instruction that ends there.
+pub fn Flow.starts_block(self, address: u32) -> Bool { @is_marked(address, :starts_block) }
+
+// Whether the address is an entry point, or is called.
+pub fn Flow.starts_function(self, address: u32) -> Bool { @is_marked(address, :starts_function) }
+
+// Whether control that's at this address may get back to its caller.
+pub fn Flow.may_return(self, address: u32) -> Bool { @is_marked(address, :may_return) }
+
+// The address has to be one for which `is_instruction` holds.
+pub fn Flow.instruction_at(self, address: u32) -> Instruction {
+  decode(@image, address) catch _ { panic("this address was decoded before") }
+}
+
+// Calls `visit` for each place that control may go to from a reached instruction.
+pub fn Flow.each_edge(self, instruction: Instruction, visit: fn(EdgeKind, u32)) {
+  match instruction.operation {
+    :halt | :ret | :indirect_jump(_) | :indirect_call(_) => {}
+    :jump(target) => visit(:jump, target)
+    :call(target) => visit(:call, target)
+    :branch(_, target) => {
+      visit(:jump, target)
+      visit(:next, instruction.next())
+    }
+    else => visit(:next, instruction.next())
+  }
+
+  if @is_marked(instruction.address, :resumes) { visit(:resume, instruction.next()) }
+}
+
+fn Flow.visit(edit self, offset: u32) {
+  instruction = decode(@image, @image.base + offset) catch why {
+    // The machine stops at an invalid instruction, but the rest of a truncated one is unknown.
+    if why is :truncated { @set_returning(offset) }
+    return
+  }
+
+  @mark(offset, :decoded)
+  match instruction.operation {
+    :halt => {}
+    :ret | :indirect_jump(_) => @set_returning(offset)
+    :indirect_call(_) => @resume_after(offset)
+    :jump(target) => @add_jump(offset, target)
+    :call(target) => @add_call(offset, target)
+    :branch(_, target) => {
+      @add_jump(offset, target)
+      @add_jump(offset, instruction.next())
+    }
+    else => @add_step(offset, instruction.next())
+  }
+}
+
+fn Flow.add_jump(edit self, from: u32, target: u32) {
+  @add_step(from, target)
+  if @image.offset_of(target) is some(to) { @mark(to, :starts_block) }
+}
+
+// Code outside the image is unknown, so here and in `add_call` it's assumed to be able to return.
+fn Flow.add_step(edit self, from: u32, target: u32) {
+  to = @image.offset_of(target) else return @set_returning(from)
+  @reach(to)
+  if @has(to, :may_return) { @set_returning(from) } else { @wait_for(to, from, is_call: false) }
+}
+
+fn Flow.add_call(edit self, from: u32, callee: u32) {
+  to = @image.offset_of(callee) else return @resume_after(from)
+  @start_function(callee)
+  if @has(to, :may_return) { @resume_after(from) } else { @wait_for(to, from, is_call: true) }
+}
+
+fn Flow.start_function(edit self, address: u32) {
+  offset = @image.offset_of(address) else return
+  @reach(offset)
+  @mark(offset, :starts_block)
+  @mark(offset, :starts_function)
+}
+
+fn Flow.resume_after(edit self, call: u32) {
+  if @has(call, :resumes) { return }
+  @mark(call, :resumes)
+  @add_jump(call, @instruction_at(@image.base + call).next())
+}
+
+fn Flow.reach(edit self, offset: Size) {
+  if @has(offset, :reached) {
+    // Even without a jump, two overlapping instructions can end at the same address.
+    @mark(offset, :starts_block)
+  } else {
+    @mark(offset, :reached)
+    @undecoded.push(u32(offset))
+  }
+}
+
+fn Flow.set_returning(edit self, offset: u32) {
+  if @has(offset, :may_return) { return }
+  @mark(offset, :may_return)
+  @newly_returning.push(offset)
+}
+
+fn Flow.wait_for(edit self, awaited: Size, offset: u32, is_call: Bool) {
+  @waiters.push(Waiter { offset, is_call, next: @first_waiter[awaited] })
+  @first_waiter[awaited] = u32(@waiters.size - 1)
+}
+
+fn Flow.wake_waiters(edit self, offset: u32) {
+  var index = @first_waiter[offset]
+  while index != no_waiter {
+    waiter = @waiters[index]
+    if waiter.is_call { @resume_after(waiter.offset) } else { @set_returning(waiter.offset) }
+    index = waiter.next
+  }
+}
+
+fn Flow.is_marked(self, address: u32, mark: Mark) -> Bool {
+  @image.offset_of(address) is some(offset) and @has(offset, mark)
+}
+
+fn Flow.has(self, offset: Size, mark: Mark) -> Bool { @marks[offset] & mark.bit != 0 }
+
+fn Flow.mark(edit self, offset: Size, mark: Mark) { @marks[offset] |= mark.bit }
