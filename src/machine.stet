@@ -69,6 +69,14 @@ pub table Undecodable | message: Str {
 
 pub fn Instruction.next(self) -> u32 { @address +% u32(@size) }
 
+// Whether the operation may do anything but go on to the next instruction.
+pub table transfers_control(operation: Operation) -> Bool {
+  :halt or :ret or :branch(_, _) or :jump(_) or :call(_)                   => true
+  :indirect_jump(_) or :indirect_call(_)                                   => true
+  :nop or :push(_) or :pop(_) or :input(_, _) or :output(_, _)             => false
+  :compute(_, _, _) or :compare(_, _) or :load(_, _, _) or :store(_, _, _) => false
+}
+
 pub fn decode(image: Image, address: u32) -> Instruction fails Undecodable {
   // An instruction starts where it was asked for, and all of its bytes are in the image.
   claim if succeeds {
