@@ -1,7 +1,6 @@
 // Splits the reached instructions into basic blocks: straight runs that are entered only at the top
 // and left only at the bottom. A call ends its block, since it may not come back.
 import ./flow { EdgeKind, Flow }
-import ./image { Image }
 import ./machine { Instruction, transfers_control }
 
 // The target isn't a block if it's outside the image, or isn't an instruction.
@@ -23,13 +22,13 @@ pub type Blocks {
   pub readonly all: List<Block> = [],  // In order of address.
   pub readonly instructions: List<Instruction> = [],
   edges: List<Edge> = [],
-  image: read Image,
+  base: u32,
   index_by_offset: List<u32>,
 }
 
 pub fn Blocks.of(flow: Flow) -> Blocks {
   size = flow.image.bytes.size
-  var blocks = Blocks { image: flow.image, index_by_offset: List.filled(size, no_block) }
+  var blocks = Blocks { base: flow.image.base, index_by_offset: List.filled(size, no_block) }
   for offset in 0..size {
     address = flow.image.base + u32(offset)
     if flow.starts_block(address) and flow.is_instruction(address) {
@@ -43,7 +42,7 @@ pub fn Blocks.of(flow: Flow) -> Blocks {
 
 // Returns the position in `all` of the block that starts at an address.
 pub fn Blocks.index_at(self, address: u32) -> u32? {
-  index = @index_by_offset[try @image.offset_of(address)]
+  index = try @index_by_offset.get(Int(address) - @base)
   if index == no_block { none } else { index }
 }
 

@@ -1,0 +1,53 @@
+// Runs the passes in order, and gathers all that they find out about an image.
+import ./blocks { Blocks }
+import ./byte_map { ByteMap }
+import ./flow { Flow }
+import ./functions { Function }
+import ./image { Image }
+import ./machine { Undecodable, decode }
+
+// Control goes to `target`, where there's nothing to follow. `source` is none for an entry point.
+pub data DeadEnd { source: u32?, target: u32, why: Undecodable }
+
+pub data Analysis {
+  image: read Image,
+  blocks: Blocks,
+  functions: List<Function>,
+  map: ByteMap,
+  dead_ends: List<DeadEnd>,
+}
+
+pub fn analyze(image: Image, given_entries: [u32]) -> Analysis {
+  // Sorting makes the result the same for any order of the entry points.
+  var entries = given_entries.sorted()
+  entries.dedup()
+
+  var flow = Flow.new(image, entries)
+  flow.settle()
+  blocks = Blocks.of(flow)
+  Analysis {
+    image,
+    functions: functions.find(flow, blocks, entries),
+    map: ByteMap.of(image, blocks.instructions, []),
+    dead_ends: dead_ends(image, blocks, entries),
+    blocks,
+  }
+}
+
+fn dead_ends(image: Image, blocks: Blocks, entries: [u32]) -> List<DeadEnd> {
+  var found = entries.filter_map(entry => dead_end(image, none, entry))
+  for block in blocks.all {
+    for edge in blocks.edges_of(block) {
+      if blocks.index_at(edge.target) is not none { continue }
+      source = blocks.last_of(block).address
+      found.push(dead_end(image, source, edge.target) else panic("an edge's target has no block"))
+    }
+  }
+
+  found
+}
+
+fn dead_end(image: Image, source: u32?, target: u32) -> DeadEnd? {
+  _ = decode(image, target) catch why { return DeadEnd { source, target, why } }
+  none
+}

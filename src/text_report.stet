@@ -1,0 +1,87 @@
+// Writes an analysis for a person to read: a summary, the problems, the map and the functions.
+import codec
+import ./analysis { Analysis, DeadEnd }
+import ./blocks { Block }
+import ./byte_map { Class, Conflict }
+import ./functions { Function }
+import ./listing { address_text, operation_text }
+import ./machine { Instruction, max_instruction_size }
+
+pub fn write<E>(analysis: Analysis, add: fn([u8]) fails E) {
+  add(summary(analysis))
+
+  if not analysis.map.conflicts.is_empty() { add("\nconflicts\n") }
+  for conflict in analysis.map.conflicts { add("  {conflict_text(conflict)}\n") }
+
+  if not analysis.dead_ends.is_empty() { add("\ndead ends\n") }
+  for dead_end in analysis.dead_ends { add("  {dead_end_text(dead_end)}\n") }
+
+  add("\nmap\n")
+  for region in analysis.map.regions {
+    first = address_text(analysis.image.base + u32(region.start))
+    last = address_text(analysis.image.base + u32(region.end - 1))
+    add("  {first}-{last}  {region.class.name.pad_end(7)}  {region.end - region.start}\n")
+  }
+
+  for function in analysis.functions {
+    add("\n")
+    write_function(analysis, function, add)
+  }
+}
+
+fn write_function<E>(analysis: Analysis, function: Function, add: fn([u8]) fails E) {
+  add("{heading(function)}\n")
+  for index in function.blocks { add(block_text(analysis, analysis.blocks.all[index])) }
+}
+
+fn heading(function: Function) -> Text {
+  ending = if function.may_return { "may return" } else { "never returns" }
+  "function {address_text(function.start)} ({function.origin.name}, {ending})"
+}
+
+fn summary(analysis: Analysis) -> Text {
+  sizes = Class.all.map(class => "{analysis.map.size_of(class)} {class.name}").join(", ")
+  never_returning = analysis.functions.count(function => not function.may_return)
+  """
+    bytes      {analysis.image.bytes.size} ({sizes})
+    functions  {analysis.functions.size} ({never_returning} never returning)
+    blocks     {analysis.blocks.all.size}
+    conflicts  {analysis.map.conflicts.size}
+    dead ends  {analysis.dead_ends.size}
+
+    """
+}
+
+fn conflict_text(conflict: Conflict) -> Text {
+  match conflict {
+    :overlap(outer, inner) =>
+      "{address_text(inner)} starts inside the instruction at {address_text(outer)}"
+    :code_as_data(instruction, reader) =>
+      "{address_text(instruction)} is code, and {address_text(reader)} reads it as data"
+  }
+}
+
+fn dead_end_text(dead_end: DeadEnd) -> Text {
+  source = dead_end.source.map(address => address_text(address)) else "an entry point"
+  "{source} leads to {address_text(dead_end.target)}, which {dead_end.why.message}"
+}
+
+fn block_text(analysis: Analysis, block: Block) -> Text {
+  var text = "  block {address_text(block.start)}\n"
+  for instruction in analysis.blocks.instructions_of(block) {
+    add_instruction(edit text, analysis, instruction)
+  }
+
+  for edge in analysis.blocks.edges_of(block) {
+    text.add("    -> {edge.kind.name} {address_text(edge.target)}\n")
+  }
+
+  text
+}
+
+fn add_instruction(edit text: Text, analysis: Analysis, instruction: Instruction) {
+  offset = instruction.address - analysis.image.base
+  encoding = codec.hex(analysis.image.bytes[offset..Int(offset) + instruction.size])
+  text.add("    {address_text(instruction.address)}  {encoding.pad_end(2 * max_instruction_size)}")
+  text.add("  {operation_text(instruction.operation)}\n")
+}
