@@ -1,0 +1,76 @@
+fn Span.numbers(self) -> List<u32> { List.filled_by(@count(), index => @nth(index)) }
+
+// Small spans close to zero, on either side of it, so that they often meet and wrap.
+type Near = Int where -12 <= it <= 12
+type Length = u32 where it <= 24
+type SmallShift = u8 where it <= 3
+data Small { first: Near, length: Length, shift: SmallShift }
+
+fn Small.span(self) -> Span { Span(u32.wrap(@first), @length, @shift) }
+
+fn Span.is_exactly(self, numbers: [u32]) -> Bool { Set.of(@numbers()) == Set.of(numbers) }
+
+test "a span has the numbers that it lists" (small: Small, near: Near) {
+  expect small.span().has(u32.wrap(near)) == small.span().numbers().has(u32.wrap(near))
+}
+
+test "arithmetic gains no numbers and loses none" (small: Small, addend: u32, count: Shift) {
+  span = small.span()
+  expect span.plus(addend).is_exactly(span.numbers().map(n => n +% addend))
+  expect span.shifted_left(count).is_exactly(span.numbers().map(n => n <<% count))
+  if not span.wraps() {
+    expect span.shifted_right(count).is_exactly(span.numbers().map(n => n >> count))
+  }
+}
+
+test "a union has the numbers of both, and no others" (a: Small, b: Small) {
+  if a.span().union(b.span()) is some(both) {
+    expect both.is_exactly(a.span().numbers() + b.span().numbers())
+  }
+}
+
+test "narrowing keeps just the numbers in the range" (small: Small, low: Near, high: Near) {
+  if low > high { return }
+  kept = small.span().numbers().filter(n => low <= i32.wrap(n) <= high)
+  narrowed = small.span().within(u32.wrap(low), u32.wrap(high))
+  expect (narrowed.map(span => span.numbers()) else []) == kept
+}
+
+test "no operation loses a number" (
+  first: u32,
+  length: u32,
+  shift: Shift,
+  pick: u32,
+  a: u32,
+  b: u32,
+) {
+  span = Span(first, length, shift)
+  number = span.nth(pick % span.count())
+  count: Shift = u8(a & 31)
+  expect span.shifted_left(count).has(number <<% count)
+  expect span.shifted_right(count).has(number >> count)
+  expect span.masked(a).has(number & a)
+  expect span.without(a).has(number) or number == a
+  expect (try span.within(number -% a / 2, number +% b / 2)).has(number)
+}
+
+test "ranges that touch are joined, and those with a gap aren't" {
+  expect Span.between(0, 1).union(Span.between(2, 5)) == Span.between(0, 5)
+  expect Span.between(1, 4).union(Span.single(0)) == Span.between(0, 4)
+  expect Span.between(0, 5).union(Span.between(6, u32.max_value())) == anything
+  expect Span.between(0, 1).union(Span.between(3, 5)) is none
+  expect Span.single(0).union(Span.single(1)) is none
+}
+
+test "a mask bounds a number, without loosening a bound that it has" {
+  expect anything.masked(0x1c).numbers() == [0, 4, 8, 12, 16, 20, 24, 28]
+  expect anything.shifted_left(2).masked(0xf).numbers() == [0, 4, 8, 12]
+  expect Span.between(0, 5).masked(0xff) == Span.between(0, 5)
+  expect anything.masked(0b101) == anything
+}
+
+test "a number is only left out at an end" {
+  expect Span.between(0, 5).without(5) == Span.between(0, 4)
+  expect Span.between(0, 5).without(0) == Span.between(1, 5)
+  expect Span.between(0, 5).without(3) == Span.between(0, 5)
+}
