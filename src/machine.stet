@@ -35,6 +35,34 @@ pub table Condition | mnemonic: Str {
   greater           | "jgt"
 }
 
+// The condition under which a branch isn't taken.
+pub table Condition.negated(self) -> Condition {
+  :equal            => :not_equal
+  :not_equal        => :equal
+  :below            => :above_or_equal
+  :above_or_equal   => :below
+  :below_or_equal   => :above
+  :above            => :below_or_equal
+  :less             => :greater_or_equal
+  :greater_or_equal => :less
+  :less_or_equal    => :greater
+  :greater          => :less_or_equal
+}
+
+// The same condition, for a `cmp` whose operands are swapped.
+pub table Condition.mirrored(self) -> Condition {
+  :equal            => :equal
+  :not_equal        => :not_equal
+  :below            => :above
+  :above_or_equal   => :below_or_equal
+  :below_or_equal   => :above_or_equal
+  :above            => :below
+  :less             => :greater
+  :greater_or_equal => :less_or_equal
+  :less_or_equal    => :greater_or_equal
+  :greater          => :less
+}
+
 pub type Operand = register(Register) | number(u32)
 
 // The address that a load or a store uses.

@@ -1,0 +1,161 @@
+// What's known about all the registers and the flags at one point in the code.
+import ./image { Image }
+import ./machine { Condition, Operand, Operation, Place, Register, register_count }
+import ./span { Span, anything }
+import ./value { Value, compute, constant, unknown }
+
+// A bit for each register.
+type RegisterSet = u8
+
+// The flags are from a `cmp` of `limit` with the number that's now in each of `subjects`.
+data Comparison { subjects: RegisterSet, limit: u32, is_limit_first: Bool }
+
+// By default, nothing is known.
+pub type Registers {
+  values: [Value; register_count] = [unknown; register_count],
+  // For each register, the others that hold the same number. A check of one bounds them all.
+  copies: [RegisterSet; register_count] = [0; register_count],
+  comparison: Comparison? = none,
+}
+
+Registers is Equal
+
+pub const nothing_known = Registers {}
+
+// How many times each register's value has been widened at one point in the code.
+pub type Growth { counts: [u8; register_count] = [0; register_count] }
+
+// A loop that counts would widen its counter once for each turn, so after this many it's unknown.
+const max_growth = 8
+
+pub fn Registers.value(self, register: Register) -> Value { @values[register] }
+
+pub fn Registers.address(self, place: Place) -> Value {
+  base = place.base else return constant(place.displacement)
+  @values[base].plus(place.displacement)
+}
+
+// Steps over an operation. A call changes nothing here, as nothing is passed along its edges.
+pub fn Registers.apply(edit self, image: Image, operation: Operation) {
+  match operation {
+    :pop(register) | :input(register, _) => @set(register, unknown)
+    :load(width, register, place) => @set(register, @address(place).load(image, width))
+    :compute(:move, to, :register(source)) => @move(to, source)
+    :compute(:add, left, :register(right)) if left == right =>
+      @set(left, @values[left].shifted_left(1))
+    :compute(operator, left, right) =>
+      @set(left, compute(image, operator, @values[left], @operand(right)))
+    :compare(left, right) => @comparison = @compare(image, left, right)
+    :nop | :halt | :ret | :push(_) | :output(_, _) | :store(_, _, _) => {}
+    :branch(_, _) | :jump(_) | :call(_) | :indirect_jump(_) | :indirect_call(_) => {}
+  }
+}
+
+// Narrows the compared registers, on an edge that's only taken if the condition holds.
+pub fn Registers.assume(edit self, condition: Condition) {
+  comparison = @comparison else return
+  relation = if comparison.is_limit_first { condition.mirrored() } else { condition }
+  for register in 0..register_count {
+    if comparison.subjects & only(register) != 0 {
+      @values[register] = narrowed(@values[register], relation, comparison.limit)
+    }
+  }
+}
+
+// Keeps only what also holds on another path to the same point. Returns whether anything was lost.
+pub fn Registers.merge(edit self, other: Registers, edit growth: Growth) -> Bool {
+  var has_changed = false
+  for register in 0..register_count {
+    joined = @values[register].join(other.values[register])
+    if joined != @values[register] {
+      has_changed = true
+      @values[register] = if growth.counts[register] < max_growth { joined } else { unknown }
+      growth.counts[register] += 1
+    }
+
+    if @copies[register] & ~other.copies[register] != 0 {
+      has_changed = true
+      @copies[register] &= other.copies[register]
+    }
+  }
+
+  comparison = common_comparison(@comparison, other.comparison)
+  if comparison != @comparison { has_changed = true }
+  @comparison = comparison
+  has_changed
+}
+
+fn Registers.operand(self, operand: Operand) -> Value {
+  match operand {
+    :register(register) => @values[register]
+    :number(number) => constant(number)
+  }
+}
+
+fn Registers.set(edit self, register: Register, value: Value) {
+  @values[register] = value
+  for edit others in @copies { others &= ~only(register) }
+  @copies[register] = 0
+  if edit @comparison is some(comparison) { comparison.subjects &= ~only(register) }
+}
+
+fn Registers.move(edit self, to: Register, source: Register) {
+  if to == source { return }
+  @set(to, @values[source])
+  equals = @with_copies(source)
+  @copies[to] = equals
+  for register in 0..register_count {
+    if equals & only(register) != 0 { @copies[register] |= only(to) }
+  }
+
+  if edit @comparison is some(comparison) and comparison.subjects & only(source) != 0 {
+    comparison.subjects |= only(to)
+  }
+}
+
+// Returns none unless one side is a known number.
+fn Registers.compare(self, image: Image, left: Register, right: Operand) -> Comparison? {
+  if @operand(right).number(image) is some(limit) {
+    return Comparison { subjects: @with_copies(left), limit, is_limit_first: false }
+  }
+
+  :register(subject) = right else return none
+  limit = try @values[left].number(image)
+  Comparison { subjects: @with_copies(subject), limit, is_limit_first: true }
+}
+
+fn Registers.with_copies(self, register: Register) -> RegisterSet {
+  @copies[register] | only(register)
+}
+
+fn only(register: Size) -> RegisterSet { u8(1) << register }
+
+fn common_comparison(a: Comparison?, b: Comparison?) -> Comparison? {
+  (some(left), some(right)) = (a, b) else return none
+  if left.limit != right.limit or left.is_limit_first != right.is_limit_first { return none }
+  Comparison { ..left, subjects: left.subjects & right.subjects }
+}
+
+// A known number is forgotten in favor of all that its check lets through, since it's the check
+// that says how long a table is. The same is done on an edge that no known value could take.
+fn narrowed(value: Value, relation: Condition, limit: u32) -> Value {
+  if relation is :not_equal and value is :among(span) { return :among(span.without(limit)) }
+  (low, high) = admitted(relation, limit) else return value
+  known = if value is :among(span) and span.number() is none { span } else { anything }
+  :among(known.within(low, high) else Span.between(low, high))
+}
+
+// The first and the last number that pass a bounds check. A signed range wraps. Returns none if
+// nothing passes, or the relation isn't an order.
+fn admitted(relation: Condition, limit: u32) -> (u32, u32)? {
+  is_signed = relation is :less | :less_or_equal | :greater | :greater_or_equal
+  lowest: u32 = if is_signed { 1 << 31 } else { 0 }
+  highest = lowest -% 1
+  match relation {
+    :equal | :not_equal => none
+    :below | :less => if limit == lowest { none } else { (lowest, limit -% 1) }
+    :above | :greater => if limit == highest { none } else { (limit +% 1, highest) }
+    :below_or_equal | :less_or_equal => (lowest, limit)
+    :above_or_equal | :greater_or_equal => (limit, highest)
+  }
+}

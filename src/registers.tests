@@ -1,0 +1,61 @@
+import ./assembler { assemble }
+import ./machine { decode }
+
+// Steps through straight code, in which no branch is taken.
+fn after(source: Str) -> Registers {
+  image = assemble(source).image
+  var registers = nothing_known, address = image.base
+  while image.has(address) {
+    instruction = decode(image, address) catch why { panic("{why.message}") }
+    registers.apply(image, instruction.operation)
+    if instruction.operation is :branch(condition, _) { registers.assume(condition.negated()) }
+    address = instruction.next()
+  }
+
+  registers
+}
+
+// Returns the first and the last number that r0 may hold.
+fn bounds_of_r0(source: Str) -> (u32, u32)? {
+  :among(span) = after(source).value(0) else return none
+  if span.is_unbounded() { none } else { (span.first, span.last()) }
+}
+
+test bounds_of_r0 {
+  "cmp r0, 5; ja 0"                             => (0, 5)
+  "cmp r0, 5; jae 0"                            => (0, 4)
+  "cmp r0, 5; jgt 0"                            => (0x8000_0000, 5)
+  "cmp r0, 5; jgt 0; cmp r0, 0; jlt 0"          => (0, 5)
+  "cmp r0, 3; jb 0; cmp r0, 5; ja 0; sub r0, 3" => (0, 2)
+  "cmp r0, 5; ja 0; cmp r0, 100; ja 0"          => (0, 5)
+  "cmp r0, 5; ja 0; jeq 0"                      => (0, 4)
+  "mov r0, 2; cmp r0, 5; ja 0"                  => (0, 5)
+  "mov r1, 5; cmp r0, r1; ja 0"                 => (0, 5)
+  "mov r1, 5; cmp r1, r0; jbe 0"                => (0, 4)
+  "cmp r0, r1; ja 0"                            => none
+  "cmp r1, 5; ja 0"                             => none
+  "cmp r0, 5; pop r0; ja 0"                     => none
+  "cmp r0, 5; cmp r1, r2; ja 0"                 => none
+  "mov r0, r1; cmp r1, 5; ja 0"                 => (0, 5)
+  "mov r1, r0; mov r2, r1; cmp r2, 5; ja 0"     => (0, 5)
+  "cmp r1, 5; mov r0, r1; ja 0"                 => (0, 5)
+  "mov r0, r1; add r1, 1; cmp r1, 5; ja 0"      => none
+}
+
+test "where paths meet, only what holds on both is kept" {
+  var registers = after("mov r1, r0; mov r2, 7; cmp r0, 5"), growth = Growth {}
+  expect not registers.merge(after("mov r2, 7; mov r1, r0; cmp r1, 5"), edit growth)
+  expect registers.merge(after("mov r2, 8; cmp r0, 5"), edit growth)
+  expect registers == after("cmp r0, 5")
+  expect registers.merge(after("cmp r0, 6"), edit growth)
+  expect registers == nothing_known
+}
+
+test "a value that keeps growing becomes unknown" {
+  var registers = after("and r0, 1"), growth = Growth {}
+  for limit in 2..=max_growth + 2 {
+    expect registers.merge(after("cmp r0, {limit}; ja 0; cmp r1, r2"), edit growth)
+  }
+
+  expect registers == nothing_known
+}
