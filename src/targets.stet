@@ -1,0 +1,74 @@
+// Decides where an indirect jump or call may go, from what's known about its register.
+import ./image { Image, Width }
+import ./machine { decode }
+import ./span { Span }
+import ./value { Lookup, Value }
+
+pub table Unproven | message: Str {
+  unbounded        | "its target isn't bounded in the same way on every path"
+  outside_image    | "its target is read from outside the image"
+  entries_overlap  | "the entries of its table would overlap"
+  bad_entry        | "an entry of its table doesn't lead to an instruction"
+  not_jumps        | "its target is computed, and isn't in a table of jumps"
+}
+
+// Each slot of a table has a number that gives a target, or else is a `jmp`, and so the target
+// itself.
+pub data Table {
+  slots: Span,
+  width: Width?,     // This is none in a table of jumps.
+  cases: List<u32>,  // The target for each slot.
+}
+
+// `targets` is sorted, and has no repeats. There's no table if the register holds a constant.
+pub type Resolution = resolved(targets: List<u32>, Table?) | unresolved(Unproven)
+
+pub fn resolve(image: Image, register: Value) -> Resolution {
+  if register is :among(span) and span.number() is some(target) { return :resolved([target], none) }
+
+  table = match register {
+    :among(span) => table_of_jumps(image, span)
+    :loaded(lookup) => table_of_numbers(image, lookup)
+  } catch why {
+    return :unresolved(why)
+  }
+
+  var targets = table.cases.sorted()
+  targets.dedup()
+  :resolved(targets, table)
+}
+
+// A range alone would also describe a pointer that was only checked to lie in flash. Following that
+// would decode every byte there, so each slot has to be a jump.
+fn table_of_jumps(image: Image, slots: Span) -> Table fails Unproven {
+  if slots.is_unbounded() { fail :unbounded }
+  var cases = List<u32>()
+  for index in 0..slots.count() {
+    instruction = decode(image, slots.nth(index)) catch _ { fail :not_jumps }
+    if instruction.operation is not :jump(_) or instruction.size > slots.step() { fail :not_jumps }
+    cases.push(instruction.address)
+  }
+
+  Table { slots, width: none, cases }
+}
+
+fn table_of_numbers(image: Image, lookup: Lookup) -> Table fails Unproven {
+  slots = lookup.addresses
+  if slots.step() < lookup.width.size { fail :entries_overlap }
+  if not image.has(slots.first) or not image.has(slots.last()) { fail :outside_image }
+
+  var cases = List<u32>()
+  for index in 0..slots.count() {
+    target = lookup.result_at(image, slots.nth(index)) else fail :outside_image
+
+    // A bound that's looser than its table takes in other bytes, and so proves nothing about where
+    // the table ends. A single pointer has no bound to doubt.
+    if slots.count() > 1 {
+      _ = decode(image, target) catch _ { fail :bad_entry }
+    }
+
+    cases.push(target)
+  }
+
+  Table { slots, width: lookup.width, cases }
+}
