@@ -1,7 +1,7 @@
 // Splits the reached instructions into basic blocks: straight runs that are entered only at the top
 // and left only at the bottom. A call ends its block, since it may not come back.
 import ./flow { EdgeKind, Flow }
-import ./machine { Instruction, transfers_control }
+import ./machine { Instruction }
 
 // The target isn't a block if it's outside the image, or isn't an instruction.
 pub data Edge { kind: EdgeKind, target: u32 }
@@ -66,7 +66,7 @@ fn Blocks.add(edit self, flow: Flow, start: u32) {
   first_instruction = u32(@instructions.size)
   var last = flow.instruction_at(start)
   @instructions.push(last)
-  while not ends_block(flow, last) {
+  while not flow.ends_block(last) {
     last = flow.instruction_at(last.next())
     @instructions.push(last)
   }
@@ -79,11 +79,4 @@ fn Blocks.add(edit self, flow: Flow, start: u32) {
     instructions: Positions { from: first_instruction, to: u32(@instructions.size) },
     edges: Positions { from: first_edge, to: u32(@edges.size) },
   })
-}
-
-fn ends_block(flow: Flow, instruction: Instruction) -> Bool {
-  next = instruction.next()
-  transfers_control(instruction.operation)
-    or flow.starts_block(next)
-    or not flow.is_instruction(next)
 }

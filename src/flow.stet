@@ -4,7 +4,7 @@
 // return. So both start empty and only ever grow, and each edge is handled once for each of them.
 // That's also why functions that only call each other are found never to return.
 import ./image { Image }
-import ./machine { Instruction, decode }
+import ./machine { Instruction, decode, transfers_control }
 
 pub type EdgeKind =
   | next    // to the following instruction
@@ -37,6 +37,7 @@ pub type Flow {
   waiters: List<Waiter> = [Waiter { offset: 0, is_call: false, next: no_waiter }],
   undecoded: List<u32> = [],
   newly_returning: List<u32> = [],
+  fresh_starts: List<u32> = [],
 }
 
 pub fn Flow.new(image: Image, entries: [u32]) -> Flow {
@@ -64,10 +65,19 @@ pub fn Flow.settle(edit self) {
   }
 }
 
+// Returns the addresses found since the last call where nothing is known about the registers: the
+// starts of functions, and where calls resume.
+pub fn Flow.take_fresh_starts(edit self) -> List<u32> { replace(edit @fresh_starts, []) }
+
 pub fn Flow.is_instruction(self, address: u32) -> Bool { @is_marked(address, :decoded) }
 
 // Whether the address is reached in any way but from the one plain instruction that ends there.
 pub fn Flow.starts_block(self, address: u32) -> Bool { @is_marked(address, :starts_block) }
+
+pub fn Flow.ends_block(self, instruction: Instruction) -> Bool {
+  next = instruction.next()
+  transfers_control(instruction.operation) or @starts_block(next) or not @is_instruction(next)
+}
 
 // Whether the address is an entry point, or is called.
 pub fn Flow.starts_function(self, address: u32) -> Bool { @is_marked(address, :starts_function) }
@@ -138,6 +148,8 @@ fn Flow.add_call(edit self, from: u32, callee: u32) {
 
 fn Flow.start_function(edit self, address: u32) {
   offset = @image.offset_of(address) else return
+  if @has(offset, :starts_function) { return }
+  @fresh_starts.push(address)
   @reach(offset)
   @mark(offset, :starts_block)
   @mark(offset, :starts_function)
@@ -146,7 +158,9 @@ fn Flow.start_function(edit self, address: u32) {
 fn Flow.resume_after(edit self, call: u32) {
   if @has(call, :resumes) { return }
   @mark(call, :resumes)
-  @add_jump(call, @instruction_at(@image.base + call).next())
+  next = @instruction_at(@image.base + call).next()
+  @fresh_starts.push(next)
+  @add_jump(call, next)
 }
 
 fn Flow.reach(edit self, offset: Size) {

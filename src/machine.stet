@@ -97,6 +97,11 @@ pub table Undecodable | message: Str {
 
 pub fn Instruction.next(self) -> u32 { @address +% u32(@size) }
 
+// Returns the register that has the target, if this is an indirect jump or call.
+pub fn Instruction.indirect_register(self) -> Register? {
+  if @operation is :indirect_jump(register) | :indirect_call(register) { register } else { none }
+}
+
 // Whether the operation may do anything but go on to the next instruction.
 pub table transfers_control(operation: Operation) -> Bool {
   :halt or :ret or :branch(_, _) or :jump(_) or :call(_)                   => true

@@ -23,7 +23,7 @@ Registers is Equal
 pub const nothing_known = Registers {}
 
 // How many times each register's value has been widened at one point in the code.
-pub type Growth { counts: [u8; register_count] = [0; register_count] }
+pub data Growth { counts: [u8; register_count] = [0; register_count] }
 
 // A loop that counts would widen its counter once for each turn, so after this many it's unknown.
 const max_growth = 8

@@ -1,0 +1,139 @@
+// Carries what's known about the registers along the edges of a Flow, until nothing changes.
+//
+// Only the start of each straight run, its anchor, stores the registers. The Flow may gain edges
+// between calls of `settle`, and then only the runs that they change are walked again.
+import ./byte_map { DataRead }
+import ./flow { Flow }
+import ./machine { Instruction }
+import ./registers { Growth, Registers, nothing_known }
+import ./value { Value }
+
+// A run also ends at each multiple of this, so that an edge into the middle of a long block costs
+// only a short walk.
+const max_run_size = 256
+
+// `registers` holds on every path to the address that has been walked.
+type Anchor {
+  address: u32,
+  registers: Registers,
+  growth: Growth = Growth {},
+  is_queued: Bool = false,
+}
+
+const no_anchor = u32.max_value()
+
+pub type Tracker {
+  base: u32,
+  anchors: List<Anchor> = [],
+  anchor_by_offset: List<u32>,  // The run that each instruction was in when it was last walked.
+  queue: Heap<u32> = Heap(),    // Taking the lowest address first usually walks a run just once.
+}
+
+// An indirect jump or call, and what its register may hold.
+pub data Site { instruction: Instruction, target: Value }
+
+pub fn Tracker.new(flow: Flow) -> Tracker {
+  Tracker { base: flow.image.base, anchor_by_offset: List.filled(flow.image.bytes.size, no_anchor) }
+}
+
+// Notes that control can get to an address with anything in the registers.
+pub fn Tracker.enter(edit self, flow: Flow, address: u32) { @arrive(flow, address, nothing_known) }
+
+// Has an indirect jump pass its registers on again, after it has gained targets.
+pub fn Tracker.revisit(edit self, site: u32) { @enqueue(@anchor_by_offset[site - @base]) }
+
+// Returns the sites that are new or may have changed, in order of address.
+pub fn Tracker.settle(edit self, flow: Flow) -> List<Site> {
+  var sites = List<u32>()
+  while @queue.pop((a, b) => a < b) is some(address) {
+    last = @walk(flow, @anchor_by_offset[address - @base])
+    if last.indirect_register() is not none { sites.push(last.address) }
+  }
+
+  sites.sort()
+  sites.dedup()
+  sites.map(address => {
+    instruction = flow.instruction_at(address)
+    register = instruction.indirect_register() else panic("only indirect ones were kept")
+    anchor = @anchors[@anchor_by_offset[address - @base]]
+    Site { instruction, target: anchor.registers.value(register) }
+  })
+}
+
+// Returns the loads from the image whose address is the same on every path.
+pub fn Tracker.fixed_reads(self, flow: Flow) -> List<DataRead> {
+  var reads = List<DataRead>()
+  for anchor in @anchors {
+    var registers = anchor.registers
+    _ = each_in_run(flow, anchor.address, instruction => {
+      if instruction.operation is :load(width, _, place)
+          and registers.address(place).number(flow.image) is some(address)
+          and flow.image.load(address, width) is not none {
+        reads.push(DataRead { address, width, reader: instruction.address })
+      }
+
+      registers.apply(flow.image, instruction.operation)
+    })
+  }
+
+  reads
+}
+
+// Steps through a run, passes the registers to its successors, and returns its last instruction.
+fn Tracker.walk(edit self, flow: Flow, index: u32) -> Instruction {
+  @anchors[index].is_queued = false
+  var registers = copy @anchors[index].registers
+  last = each_in_run(flow, @anchors[index].address, instruction => {
+    @anchor_by_offset[instruction.address - @base] = index
+    registers.apply(flow.image, instruction.operation)
+  })
+
+  flow.each_edge(last, (kind, target) => {
+    // The Flow reports these as fresh starts.
+    if kind is :call | :resume { return }
+    :branch(condition, _) = last.operation else return @arrive(flow, target, registers)
+    var narrowed = copy registers
+    narrowed.assume(if kind is :jump { condition } else { condition.negated() })
+    @arrive(flow, target, narrowed)
+  })
+
+  last
+}
+
+fn Tracker.arrive(edit self, flow: Flow, address: u32, registers: Registers) {
+  if not flow.is_instruction(address) { return }
+  index = @anchor_by_offset[address - @base]
+  if index != no_anchor and @anchors[index].address == address {
+    edit anchor = @anchors[index]
+    if anchor.registers.merge(registers, edit anchor.growth) { @enqueue(index) }
+    return
+  }
+
+  // If this splits a run, its first part has to pass its registers to the new anchor.
+  if index != no_anchor { @enqueue(index) }
+  new_index = u32(@anchors.size)
+  @anchors.push(Anchor { address, registers })
+  @anchor_by_offset[address - @base] = new_index
+  @enqueue(new_index)
+}
+
+fn Tracker.enqueue(edit self, index: u32) {
+  edit anchor = @anchors[index]
+  if anchor.is_queued { return }
+  anchor.is_queued = true
+  @queue.push(anchor.address, (a, b) => a < b)
+}
+
+// Returns the last instruction. An indirect jump or call is a run by itself, so that what its
+// register may hold is stored, and can only grow.
+fn each_in_run(flow: Flow, start: u32, visit: fn(Instruction)) -> Instruction {
+  var instruction = flow.instruction_at(start)
+  loop {
+    visit(instruction)
+    if flow.ends_block(instruction) { return instruction }
+    next = flow.instruction_at(instruction.next())
+    is_at_boundary = next.address / max_run_size != start / max_run_size
+    if is_at_boundary or next.indirect_register() is not none { return instruction }
+    instruction = next
+  }
+}
