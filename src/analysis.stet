@@ -1,10 +1,11 @@
 // Runs the passes in order, and gathers all that they find out about an image.
 import ./blocks { Blocks }
 import ./byte_map { ByteMap }
-import ./flow { Flow }
+import ./explore { Explored, explore }
 import ./functions { Function }
 import ./image { Image }
 import ./machine { Undecodable, decode }
+import ./targets { Resolution }
 
 // Control goes to `target`, where there's nothing to follow. `source` is none for an entry point.
 pub data DeadEnd { source: u32?, target: u32, why: Undecodable }
@@ -13,22 +14,25 @@ pub data Analysis {
   image: read Image,
   blocks: Blocks,
   functions: List<Function>,
+  resolutions: Map<u32, Resolution>,  // One for each indirect jump or call, in order of address.
   map: ByteMap,
   dead_ends: List<DeadEnd>,
 }
 
 pub fn analyze(image: Image, given_entries: [u32]) -> Analysis {
+  from image
+
   // Sorting makes the result the same for any order of the entry points.
   var entries = given_entries.sorted()
   entries.dedup()
 
-  var flow = Flow.new(image, entries)
-  flow.settle()
+  Explored { flow, reads } = explore(image, entries)
   blocks = Blocks.of(flow)
   Analysis {
     image,
     functions: functions.find(flow, blocks, entries),
-    map: ByteMap.of(image, blocks.instructions, []),
+    resolutions: Map.of(flow.resolutions.keys().sorted(), site => (site, flow.resolutions[site])),
+    map: ByteMap.of(image, blocks.instructions, reads),
     dead_ends: dead_ends(image, blocks, entries),
     blocks,
   }

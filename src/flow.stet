@@ -5,10 +5,12 @@
 // That's also why functions that only call each other are found never to return.
 import ./image { Image }
 import ./machine { Instruction, decode, transfers_control }
+import ./targets { Resolution }
 
 pub type EdgeKind =
   | next    // to the following instruction
   | jump    // by a jump, or a branch that's taken
+  | case    // by an indirect jump
   | call    // to a callee
   | resume  // to the instruction after a call, once the callee has returned
 
@@ -32,6 +34,7 @@ const no_waiter: u32 = 0
 // The lists that are as long as the image are indexed by offset.
 pub type Flow {
   pub readonly image: read Image,
+  pub readonly resolutions: Map<u32, Resolution> = Map(),  // By the address of the jump or call.
   marks: List<u8>,
   first_waiter: List<u32>,
   waiters: List<Waiter> = [Waiter { offset: 0, is_call: false, next: no_waiter }],
@@ -52,7 +55,8 @@ pub fn Flow.new(image: Image, entries: [u32]) -> Flow {
   flow
 }
 
-// Follows edges until there's nothing more to learn.
+// Follows edges until there's nothing more to learn. An indirect jump or call leads nowhere until
+// it has been given a resolution.
 pub fn Flow.settle(edit self) {
   loop {
     if @undecoded.pop() is some(offset) {
@@ -63,6 +67,21 @@ pub fn Flow.settle(edit self) {
       break
     }
   }
+}
+
+// Gives an indirect jump or call its targets. An unresolved one leads to code that can't be seen.
+// Nothing that was reached through an earlier resolution is taken back.
+pub fn Flow.set_resolution(edit self, site: Instruction, take resolution: Resolution) {
+  offset = site.address - @image.base
+  is_call = site.operation is :indirect_call(_)
+  match resolution {
+    :resolved(addresses, _) => for target in addresses {
+      if is_call { @add_call(offset, target) } else { @add_jump(offset, target) }
+    }
+    :unresolved(_) => if is_call { @resume_after(offset) } else { @set_returning(offset) }
+  }
+
+  @resolutions[site.address] = resolution
 }
 
 // Returns the addresses found since the last call where nothing is known about the registers: the
@@ -93,7 +112,9 @@ pub fn Flow.instruction_at(self, address: u32) -> Instruction {
 // Calls `visit` for each place that control may go to from a reached instruction.
 pub fn Flow.each_edge(self, instruction: Instruction, visit: fn(EdgeKind, u32)) {
   match instruction.operation {
-    :halt | :ret | :indirect_jump(_) | :indirect_call(_) => {}
+    :halt | :ret => {}
+    :indirect_jump(_) => for target in @targets_of(instruction) { visit(:case, target) }
+    :indirect_call(_) => for target in @targets_of(instruction) { visit(:call, target) }
     :jump(target) => visit(:jump, target)
     :call(target) => visit(:call, target)
     :branch(_, target) => {
@@ -106,6 +127,10 @@ pub fn Flow.each_edge(self, instruction: Instruction, visit: fn(EdgeKind, u32)) 
   if @is_marked(instruction.address, :resumes) { visit(:resume, instruction.next()) }
 }
 
+fn Flow.targets_of(self, site: Instruction) -> [u32] {
+  if @resolutions.get(site.address) is some(:resolved(addresses, _)) { addresses } else { [] }
+}
+
 fn Flow.visit(edit self, offset: u32) {
   instruction = decode(@image, @image.base + offset) catch why {
     // The machine stops at an invalid instruction, but the rest of a truncated one is unknown.
@@ -115,9 +140,8 @@ fn Flow.visit(edit self, offset: u32) {
 
   @mark(offset, :decoded)
   match instruction.operation {
-    :halt => {}
-    :ret | :indirect_jump(_) => @set_returning(offset)
-    :indirect_call(_) => @resume_after(offset)
+    :halt | :indirect_jump(_) | :indirect_call(_) => {}
+    :ret => @set_returning(offset)
     :jump(target) => @add_jump(offset, target)
     :call(target) => @add_call(offset, target)
     :branch(_, target) => {

@@ -38,8 +38,6 @@ test "recursion returns only if it has a way out" {
 }
 
 test "code that can't be seen may return" {
-  expect reached("a: call f; b: ret; f: jmp r0") == "a b f"
-  expect reached("a: call r0; b: ret") == "a b"
   expect reached("a: call 0x9000; b: jmp 0x9000") == "a b"
   expect reached("a: call f; b: ret; f: nop") == "a b f"
   expect reached("a: call f; b: ret; f: .byte 0xa1") == "a b"

@@ -64,15 +64,13 @@ pub fn Tracker.settle(edit self, flow: Flow) -> List<Site> {
 pub fn Tracker.fixed_reads(self, flow: Flow) -> List<DataRead> {
   var reads = List<DataRead>()
   for anchor in @anchors {
-    var registers = anchor.registers
-    _ = each_in_run(flow, anchor.address, instruction => {
+    var registers = copy anchor.registers
+    _ = step_through_run(flow, anchor.address, edit registers, (instruction, before) => {
       if instruction.operation is :load(width, _, place)
-          and registers.address(place).number(flow.image) is some(address)
+          and before.address(place).number(flow.image) is some(address)
           and flow.image.load(address, width) is not none {
         reads.push(DataRead { address, width, reader: instruction.address })
       }
-
-      registers.apply(flow.image, instruction.operation)
     })
   }
 
@@ -83,9 +81,8 @@ pub fn Tracker.fixed_reads(self, flow: Flow) -> List<DataRead> {
 fn Tracker.walk(edit self, flow: Flow, index: u32) -> Instruction {
   @anchors[index].is_queued = false
   var registers = copy @anchors[index].registers
-  last = each_in_run(flow, @anchors[index].address, instruction => {
+  last = step_through_run(flow, @anchors[index].address, edit registers, (instruction, _) => {
     @anchor_by_offset[instruction.address - @base] = index
-    registers.apply(flow.image, instruction.operation)
   })
 
   flow.each_edge(last, (kind, target) => {
@@ -124,12 +121,20 @@ fn Tracker.enqueue(edit self, index: u32) {
   @queue.push(anchor.address, (a, b) => a < b)
 }
 
-// Returns the last instruction. An indirect jump or call is a run by itself, so that what its
+// Visits each instruction with the registers before it, and returns the last one.
+//
+// An indirect jump or call is a run by itself, so that what its
 // register may hold is stored, and can only grow.
-fn each_in_run(flow: Flow, start: u32, visit: fn(Instruction)) -> Instruction {
+fn step_through_run(
+  flow: Flow,
+  start: u32,
+  edit registers: Registers,
+  visit: fn(Instruction, Registers),
+) -> Instruction {
   var instruction = flow.instruction_at(start)
   loop {
-    visit(instruction)
+    visit(instruction, registers)
+    registers.apply(flow.image, instruction.operation)
     if flow.ends_block(instruction) { return instruction }
     next = flow.instruction_at(instruction.next())
     is_at_boundary = next.address / max_run_size != start / max_run_size

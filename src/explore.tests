@@ -1,0 +1,87 @@
+import ./assembler { assemble }
+
+// Lists what became of each indirect jump or call, and then the labels that are code.
+fn explored(source: Str) -> Text {
+  program = assemble(source)
+  flow = explore(program.image, [program.image.base]).flow
+  sites = flow.resolutions.keys().sorted().map(site => match flow.resolutions[site] {
+    :resolved(addresses, _) => "[{addresses.map(target => program.name(target)).join(" ")}]"
+    :unresolved(why) => "{why.name}"
+  })
+
+  code = program.labels.keys().filter(label => flow.is_instruction(program.at(label)))
+  "{sites.join(" ")}: {code.join(" ")}"
+}
+
+// Jumps by r0, through a table that has one more entry than the tests' checks allow.
+const dispatch = "shl r0, 2; ldw r1, [r0+table]; jmp r1; table: .word a, b, c"
+
+test "a table is as long as its check says" {
+  expect explored("cmp r0, 1; ja out; {dispatch}; a: ret; b: ret; c: ret; out: ret")
+    == "[a b]: a b out"
+  expect explored("and r0, 1; {dispatch}; a: ret; b: ret; c: ret") == "[a b]: a b"
+}
+
+test "without a check on every path, a jump is unresolved and its table is not followed" {
+  cases = "a: ret; b: ret; c: ret; out: ret"
+  expect explored("{dispatch}; {cases}") == "unbounded: "
+  expect explored("jeq go; cmp r0, 1; ja out; go: {dispatch}; {cases}") == "unbounded: go out"
+  expect explored("cmp r0, 1; ja out; in r0, 0; {dispatch}; {cases}") == "unbounded: out"
+  expect explored("cmp r0, 1; ja out; call out; {dispatch}; {cases}") == "unbounded: out"
+}
+
+test "a signed check needs a lower bound too" {
+  cases = "a: ret; b: ret; c: ret; out: ret"
+  expect explored("cmp r0, 1; jgt out; {dispatch}; {cases}") == "unbounded: out"
+  expect explored("cmp r0, 1; jgt out; cmp r0, 0; jlt out; {dispatch}; {cases}") == "[a b]: a b out"
+}
+
+test "a case that gets back to the jump without the check takes back all that the table led to" {
+  expect explored("cmp r0, 1; ja out; go: {dispatch}; a: pop r0; jmp go; b: ret; c: ret; out: ret")
+    == "unbounded: go out"
+  expect explored("cmp r0, 1; ja out; go: {dispatch}; a: call go; b: ret; c: ret; out: ret")
+    == "unbounded: go out"
+}
+
+test "a case that comes back with a looser check makes the table longer" {
+  expect explored("and r0, 1; go: {dispatch}; a: pop r0; cmp r0, 2; jbe go; b: ret; c: ret")
+    == "[a b c]: go a b c"
+}
+
+test "a state machine may start without its check" {
+  expect explored("mov r0, 0; go: {dispatch}; a: pop r0; and r0, 1; jmp go; b: ret; c: ret")
+    == "[a b]: go a b"
+}
+
+test "a table of offsets, whose address was loaded before a loop" {
+  expect explored("""
+    ldw r7, [pointer]
+    top: in r0, 0; sub r0, 65; cmp r0, 2; jae top
+    add r0, r7; ldb r0, [r0]; add r0, r0; add r0, a; jmp r0
+    pointer: .word table; table: .byte 1, 0, 2
+    a: jmp.s top; b: jmp.s top; c: ret
+    """)
+    == "[a b]: top a b"
+}
+
+test "a table of jumps" {
+  expect explored("and r0, 2; add r0, a; jmp r0; a: jmp.s c; b: jmp.s c; c: ret") == "[a b]: a b c"
+}
+
+test "a table that's only reached through another" {
+  second = "and r2, 4; ldw r2, [r2+more]; jmp r2; more: .word d, e; d: ret; e: ret"
+  expect explored("and r0, 1; {dispatch}; c: ret; a: ret; b: {second}") == "[a b] [d e]: a b d e"
+}
+
+test "a function whose cases all stop never returns, and one that's unresolved may" {
+  cases = "a: halt; b: halt; c: ret"
+  expect explored("call f; after: ret; f: and r0, 1; {dispatch}; {cases}") == "[a b]: f a b"
+  expect explored("call f; after: ret; f: {dispatch}; {cases}") == "unbounded: after f"
+}
+
+test "an indirect call resumes if any callee may return, or if it's unresolved" {
+  call = "and r0, 4; ldw r1, [r0+table]; call r1; after: ret; table: .word f, g"
+  expect explored("{call}; f: halt; g: ret") == "[f g]: after f g"
+  expect explored("{call}; f: halt; g: halt") == "[f g]: f g"
+  expect explored("ldw r1, [0x9000]; call r1; after: ret") == "outside_image: after"
+}
