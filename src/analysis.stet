@@ -5,7 +5,7 @@ import ./explore { Explored, explore }
 import ./functions { Function }
 import ./image { Image }
 import ./machine { Undecodable, decode }
-import ./targets { Resolution }
+import ./targets { Resolution, Unproven }
 
 // Control goes to `target`, where there's nothing to follow. `source` is none for an entry point.
 pub data DeadEnd { source: u32?, target: u32, why: Undecodable }
@@ -36,6 +36,13 @@ pub fn analyze(image: Image, given_entries: [u32]) -> Analysis {
     dead_ends: dead_ends(image, blocks, entries),
     blocks,
   }
+}
+
+// Returns the address of each unresolved jump or call, and the reason.
+pub fn Analysis.unresolved(self) -> List<(u32, Unproven)> {
+  @resolutions.filter_map((site, resolution) => {
+    if resolution is :unresolved(why) { (site, why) } else { none }
+  })
 }
 
 fn dead_ends(image: Image, blocks: Blocks, entries: [u32]) -> List<DeadEnd> {

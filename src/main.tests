@@ -21,6 +21,7 @@ test "the report has a summary, the problems, the map and the functions" with sc
     bytes      10 (7 code, 0 data, 3 unknown)
     functions  2 (2 never returning)
     blocks     4
+    indirect   0 (0 unresolved)
     conflicts  1
     dead ends  1
 
@@ -89,5 +90,24 @@ test "a reader that goes away ends the tool with 141" with scenarios {
     process = start_command("image")
     process.close_output()
     expect process.wait_for_exit(1m) == 141
+  })
+}
+
+const thermostat_source: Str = embed "../examples/thermostat.s"
+const thermostat_image: [u8] = embed "../examples/thermostat.bin"
+const thermostat_report: Str = embed "../examples/thermostat.txt"
+
+test "the example's image and report match its source" with scenarios {
+  expect assemble(thermostat_source).image.bytes == thermostat_image
+  with_image(thermostat_source, () => {
+    expect run_command("image --base 0x1000") == CommandResult { stdout: thermostat_report }
+  })
+}
+
+test "a table of jumps is code, and is listed with its jump" with scenarios {
+  with_image("and r0, 2; add r0, a; jmp r0; a: jmp.s a; jmp.s a", () => {
+    report = run_command("image --base 0x1000").stdout
+    expect report.contains("(14 code, 0 data, 0 unknown)")
+    expect report.contains("jmp r0\n    table: 2 jumps\n      0x0000100a  0x0000100a\n")
   })
 }

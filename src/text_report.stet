@@ -6,9 +6,14 @@ import ./byte_map { Class, Conflict }
 import ./functions { Function }
 import ./listing { address_text, operation_text }
 import ./machine { Instruction, max_instruction_size }
+import ./targets { Resolution, Table }
 
 pub fn write<E>(analysis: Analysis, add: fn([u8]) fails E) {
   add(summary(analysis))
+
+  unresolved = analysis.unresolved()
+  if not unresolved.is_empty() { add("\nunresolved\n") }
+  for (site, why) in unresolved { add("  {address_text(site)}: {why.message}\n") }
 
   if not analysis.map.conflicts.is_empty() { add("\nconflicts\n") }
   for conflict in analysis.map.conflicts { add("  {conflict_text(conflict)}\n") }
@@ -46,6 +51,7 @@ fn summary(analysis: Analysis) -> Text {
     bytes      {analysis.image.bytes.size} ({sizes})
     functions  {analysis.functions.size} ({never_returning} never returning)
     blocks     {analysis.blocks.all.size}
+    indirect   {analysis.resolutions.size} ({analysis.unresolved().size} unresolved)
     conflicts  {analysis.map.conflicts.size}
     dead ends  {analysis.dead_ends.size}
 
@@ -72,11 +78,33 @@ fn block_text(analysis: Analysis, block: Block) -> Text {
     add_instruction(edit text, analysis, instruction)
   }
 
+  if analysis.resolutions.get(analysis.blocks.last_of(block).address) is some(resolution) {
+    add_resolution(edit text, resolution)
+  }
+
   for edge in analysis.blocks.edges_of(block) {
     text.add("    -> {edge.kind.name} {address_text(edge.target)}\n")
   }
 
   text
+}
+
+fn add_resolution(edit text: Text, resolution: Resolution) {
+  match resolution {
+    :unresolved(why) => text.add("    unresolved: {why.message}\n")
+    :resolved(_, none) => {}
+    :resolved(_, some(table)) => {
+      text.add("    table: {slots_text(table)}\n")
+      for index, target in table.cases {
+        text.add("      {address_text(table.slots.nth(index))}  {address_text(target)}\n")
+      }
+    }
+  }
+}
+
+fn slots_text(table: Table) -> Text {
+  width = table.width else return table.cases.size.with_noun("jump", "jumps")
+  "{table.cases.size.with_noun("entry", "entries")} of {width.size.with_noun("byte", "bytes")}"
 }
 
 fn add_instruction(edit text: Text, analysis: Analysis, instruction: Instruction) {
