@@ -85,3 +85,12 @@ test "an indirect call resumes if any callee may return, or if it's unresolved" 
   expect explored("{call}; f: halt; g: halt") == "[f g]: f g"
   expect explored("ldw r1, [0x9000]; call r1; after: ret") == "outside_image: after"
 }
+
+test "a case that lands in the middle of a block is merged with what ran into it" {
+  program = assemble("""
+    mov r1, x; inside: ldb r2, [r1]
+    and r0, 1; {dispatch}; a: mov r1, y; jmp inside; b: ret; c: ret; x: .byte 0; y: .byte 0
+    """)
+  reads = explore(program.image, [program.image.base]).reads
+  expect reads.map(read => read.address) == [program.at("table"), program.at("table") + 4]
+}

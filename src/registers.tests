@@ -1,5 +1,8 @@
+import random
 import ./assembler { assemble }
+import ./emulator { Machine }
 import ./machine { decode }
+import ./random_program { statement }
 
 // Steps through straight code, in which no branch is taken.
 fn after(source: Str) -> Registers {
@@ -58,4 +61,40 @@ test "a value that keeps growing becomes unknown" {
   }
 
   expect registers == nothing_known
+}
+
+fn Registers.allows(self, image: Image, machine: Machine) -> Bool {
+  List.filled_by(register_count, register => register).all(register => {
+    number = machine.registers[register]
+    match @values[register] {
+      :among(span) => span.has(number)
+      :loaded(lookup) => lookup.addresses.count() > 100
+        or List
+          .filled_by(lookup.addresses.count(), index => lookup.addresses.nth(index))
+          .any(address => (lookup.result_at(image, address) else number) == number)
+    }
+  })
+}
+
+test "what's known is true of the machine, through statements, branches and merges" (seed: Int) {
+  var rng = random.new(seed), machine = Machine.new(seed)
+  var registers = nothing_known, earlier = nothing_known
+  image = assemble(List.filled_by(60, _ => statement(edit rng)).join("\n")).image
+  var address = image.base
+  while image.has(address) {
+    instruction = decode(image, address)
+    address = machine.run(image, instruction)
+    registers.apply(image, instruction.operation)
+
+    condition = Condition.all[rng.below(Condition.all.size)]
+    registers.assume(if machine.holds(condition) { condition } else { condition.negated() })
+    if rng.chance(0.2) {
+      var growth = Growth {}
+      if rng.chance(0.5) { swap(edit registers, edit earlier) }
+      _ = registers.merge(earlier, edit growth)
+    }
+
+    if rng.chance(0.3) { earlier = copy registers }
+    expect registers.allows(image, machine)
+  }
 }

@@ -1,0 +1,179 @@
+// Checks the whole analysis of random programs: against running them, that it misses nothing, and
+// against a plain version, that it invents nothing.
+import ./blocks { Edge }
+import ./emulator { Machine }
+import ./flow { EdgeKind }
+import ./machine { Instruction }
+import ./random_program { random_image }
+
+// Whether the graph lets control go from one instruction to the other.
+fn Analysis.has_step(self, source: u32, target: u32, kinds: [EdgeKind]) -> Bool {
+  @blocks.all.any(block => {
+    addresses = @blocks.instructions_of(block).map(instruction => instruction.address)
+    index = addresses.find(source) else return false
+    if addresses.get(index + 1) is some(next) { return next == target }
+    kinds.any(kind => @blocks.edges_of(block).has(Edge { kind, target }))
+  })
+}
+
+fn Analysis.function_at(self, start: u32) -> read Function {
+  @functions.first_where(function => function.start == start) else panic("no function at {start}")
+}
+
+// Runs until the machine stops, or jumps to somewhere that the analysis says it can't see.
+fn expect_run_in_graph(analysis: Analysis, seed: Int) {
+  var machine = Machine.new(seed), address = analysis.image.base
+  var calls = List<(Instruction, u32)>()
+  for _ in 0..100 {
+    instruction = decode(analysis.image, address) catch _ { return }
+    is_unresolved = analysis.resolutions.get(address) is some(:unresolved(_))
+    address = machine.run(analysis.image, instruction)
+    match instruction.operation {
+      :halt => return
+      :ret => {
+        (call, callee) = calls.pop() else {
+          expect analysis.function_at(analysis.image.base).may_return
+          return
+        }
+
+        address = call.next()
+        expect analysis.function_at(callee).may_return
+        expect analysis.has_step(call.address, address, [:resume])
+      }
+      :call(_) | :indirect_call(_) => {
+        expect is_unresolved or analysis.has_step(instruction.address, address, [:call])
+        if is_unresolved or not analysis.image.has(address) {
+          machine.scramble()
+          address = instruction.next()
+          expect analysis.has_step(instruction.address, address, [:resume])
+        } else {
+          calls.push((instruction, address))
+        }
+      }
+      else => {
+        if is_unresolved { return }
+        expect analysis.has_step(instruction.address, address, [:next, :jump, :case])
+      }
+    }
+  }
+}
+
+test "every step that the machine takes is in the graph" (seed: Int) {
+  image = random_image(seed)
+  analysis = analyze(image, [image.base])
+  for run in 0..20 { expect_run_in_graph(analysis, run) }
+}
+
+// The plain version: rules that are applied to everything, over and over, until nothing changes. It
+// takes the targets of indirect jumps from the analysis.
+data Model { reached: Set<u32>, returning: Set<u32> = Set(), called: Set<u32> = Set() }
+
+fn model_of(analysis: Analysis) -> Model {
+  var model = Model { reached: Set.of([analysis.image.base]) }
+  loop {
+    before = copy model
+    for address in before.reached { model.apply_rules(analysis, address) }
+    if model == before { return model }
+  }
+}
+
+fn Model.apply_rules(edit self, analysis: Analysis, address: u32) {
+  instruction = decode(analysis.image, address) catch why {
+    if why is not :invalid { @returning.add(address) }
+    return
+  }
+
+  resolution = analysis.resolutions.get(address)
+  is_unresolved = resolution is some(:unresolved(_))
+  indirect: List<u32> = if resolution is some(:resolved(all, _)) { all } else { [] }
+  callees: List<u32> = match instruction.operation {
+    :call(target) => [target]
+    :indirect_call(_) => indirect
+    else => []
+  }
+
+  resumes = is_unresolved or callees.any(callee => @returning.has(callee))
+  successors: List<u32> = match instruction.operation {
+    :halt | :ret => []
+    :jump(target) => [target]
+    :branch(_, target) => [target, instruction.next()]
+    :indirect_jump(_) => indirect
+    :call(_) | :indirect_call(_) => if resumes { [instruction.next()] } else { [] }
+    else => [instruction.next()]
+  }
+
+  @called.extend(callees)
+  @reached.extend(callees + successors)
+  leaves =
+    instruction.operation is :ret or (instruction.operation is :indirect_jump(_) and is_unresolved)
+  if leaves or successors.any(next => @returning.has(next)) { @returning.add(address) }
+}
+
+test "the code, the functions and which of them return agree with the plain version" (seed: Int) {
+  image = random_image(seed)
+  analysis = analyze(image, [image.base])
+  model = model_of(analysis)
+
+  dead_ends = Set.of(analysis.dead_ends.map(dead_end => dead_end.target))
+  code = analysis.blocks.instructions.map(instruction => instruction.address)
+  expect code.sorted() == model.reached.difference(dead_ends).keys().sorted()
+  expect model.reached.has_all(dead_ends)
+  for instruction in analysis.blocks.instructions {
+    expect analysis.resolutions.has(instruction.address)
+      == (instruction.indirect_register() is not none)
+  }
+
+  for function in analysis.functions {
+    expect function.may_return == model.returning.has(function.start)
+    expect (function.origin is :shared)
+      != (model.called.has(function.start) or function.start == image.base)
+  }
+
+  expect model.called.difference(dead_ends)
+    .all(callee => analysis.function_at(callee).start == callee)
+}
+
+test "each block is in one function, which is only entered at its start" (seed: Int) {
+  image = random_image(seed)
+  analysis = analyze(image, [image.base])
+  listed = analysis.functions.flat_map(function => function.blocks)
+  expect listed.sorted() == List.filled_by(analysis.blocks.all.size, index => u32(index))
+  for function in analysis.functions {
+    for index in function.blocks {
+      for edge in analysis.blocks.edges_of(analysis.blocks.all[index]) {
+        to = analysis.blocks.index_at(edge.target) else continue
+        expect function.blocks.has(to) or analysis.functions.any(other => other.blocks[0] == to)
+      }
+    }
+  }
+}
+
+// The tests above would pass if every jump were unresolved, or if the programs had none.
+test "the random programs have tables that are resolved, and jumps that aren't" {
+  var resolved = 0, unresolved = 0, conflicts = 0
+  for seed in 0..100 {
+    image = random_image(seed)
+    analysis = analyze(image, [image.base])
+    unresolved += analysis.unresolved().size
+    resolved += analysis.resolutions.count((_, resolution) => resolution is :resolved(_, some(_)))
+    conflicts += analysis.map.conflicts.size
+  }
+
+  expect resolved > 100 and unresolved > 30 and conflicts > 10
+}
+
+test "any bytes, at any base, are covered exactly once" (
+  bytes: List<u8>,
+  base: u32,
+  starts: List<u8>,
+) {
+  image = Image.at(base, bytes) else return
+  analysis = analyze(image, starts.map(start => base +% u32(start)))
+  var covered = 0
+  for region in analysis.map.regions {
+    expect region.start == covered and region.end > covered
+    covered = region.end
+  }
+
+  expect covered == bytes.size
+}
