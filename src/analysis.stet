@@ -1,5 +1,5 @@
 // Runs the passes in order, and gathers all that they find out about an image.
-import ./blocks { Blocks }
+import ./blocks { Block, Blocks }
 import ./byte_map { ByteMap }
 import ./explore { Explored, explore }
 import ./functions { Function }
@@ -36,6 +36,14 @@ pub fn analyze(image: Image, given_entries: [u32]) -> Analysis {
     dead_ends: dead_ends(image, blocks, entries),
     blocks,
   }
+}
+
+// Returns none unless the block ends with an indirect jump or call.
+pub fn Analysis.resolution_of(self, block: Block) -> read Resolution? {
+  from self
+
+  last = @blocks.last_of(block)
+  if last.indirect_register() is none { none } else { @resolutions.get(last.address) }
 }
 
 // Returns the address of each unresolved jump or call, and the reason.

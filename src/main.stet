@@ -4,6 +4,7 @@ import io
 import system
 import ./analysis { analyze }
 import ./image { Image }
+import ./json_report
 import ./listing { address_text }
 import ./text_report
 
@@ -12,10 +13,16 @@ data Options {
   image: cli.File,
   base: Address = Address { value: 0 },  // where the image's first byte is loaded
   entries: List<Address>,                // where code is known to start; the base by default
+  format: Format = :text,                // how to print the result
 }
 
+type Format = text | json
+
 Options is cli.Cli {
-  image as "IMAGE", base as "-b --base ADDRESS", entries as "-e --entry ADDRESS"
+  image as "IMAGE",
+  base as "-b --base ADDRESS",
+  entries as "-e --entry ADDRESS",
+  format as "-f --format"
 }
 
 data Address { value: u32 }
@@ -62,7 +69,10 @@ fn entry_points(options: Options, image: Image) -> List<u32> {
 fn run(options: Options) {
   image = load_image(options)
   analysis = analyze(image, entry_points(options, image))
-  io.with_stdout(add => text_report.write(analysis, add)) catch e {
+  io.with_stdout(add => match options.format {
+    :text => text_report.write(analysis, add)
+    :json => json_report.write(analysis, add)
+  }) catch e {
     fail Failure.write_failed("the output is incomplete: {e}")
   }
 }

@@ -1,4 +1,5 @@
 // These tests run the real main on a simulated machine.
+import json
 import server/scenarios { CommandResult, run_command, start_command, write_file }
 import ./assembler { assemble }
 
@@ -109,5 +110,14 @@ test "a table of jumps is code, and is listed with its jump" with scenarios {
     report = run_command("image --base 0x1000").stdout
     expect report.contains("(14 code, 0 data, 0 unknown)")
     expect report.contains("jmp r0\n    table: 2 jumps\n      0x0000100a  0x0000100a\n")
+  })
+}
+
+test "--format json prints one JSON document" with scenarios {
+  with_image(thermostat_source, () => {
+    report = json.parse(run_command("image --base 0x1000 --format json").stdout)
+    expect report.at("base").int() == 0x1000 and report.at("size").int() == 97
+    expect report.at("functions").items().map(each => each.at("start").int())
+      == [0x1000, 0x104d, 0x1058]
   })
 }

@@ -78,9 +78,7 @@ fn block_text(analysis: Analysis, block: Block) -> Text {
     add_instruction(edit text, analysis, instruction)
   }
 
-  if analysis.resolutions.get(analysis.blocks.last_of(block).address) is some(resolution) {
-    add_resolution(edit text, resolution)
-  }
+  if analysis.resolution_of(block) is some(resolution) { add_resolution(edit text, resolution) }
 
   for edge in analysis.blocks.edges_of(block) {
     text.add("    -> {edge.kind.name} {address_text(edge.target)}\n")
