@@ -48,6 +48,10 @@ pub fn write<E>(analysis: Analysis, add: fn([u8]) fails E) {
   add("}\n")
 }
 
+pub fn write_function<E>(analysis: Analysis, function: Function, add: fn([u8]) fails E) {
+  add("{json.encode(function_json(analysis, function))}\n")
+}
+
 // Writes a member with an item on each line, so that the whole report is never in memory.
 fn write_list<T, E>(name: Str, items: [T], add: fn([u8]) fails E, encode: fn(T) -> Text) {
   add(",\n\"{name}\":[")

@@ -2,7 +2,9 @@
 import cli
 import io
 import system
-import ./analysis { analyze }
+import ./analysis { Analysis, analyze }
+import ./dot_report
+import ./functions { Function }
 import ./image { Image }
 import ./json_report
 import ./listing { address_text }
@@ -14,15 +16,17 @@ data Options {
   base: Address = Address { value: 0 },  // where the image's first byte is loaded
   entries: List<Address>,                // where code is known to start; the base by default
   format: Format = :text,                // how to print the result
+  function: Address?,                    // print only the function that starts here
 }
 
-type Format = text | json
+type Format = text | json | dot
 
 Options is cli.Cli {
   image as "IMAGE",
   base as "-b --base ADDRESS",
   entries as "-e --entry ADDRESS",
-  format as "-f --format"
+  format as "-f --format",
+  function as "--function ADDRESS"
 }
 
 data Address { value: u32 }
@@ -66,13 +70,38 @@ fn entry_points(options: Options, image: Image) -> List<u32> {
   options.entries.map(entry => entry.value)
 }
 
+fn function_at(analysis: Analysis, start: Address) -> read Function {
+  from analysis
+
+  analysis.functions.first_where(function => function.start == start.value)
+    else fail Failure.bad_input("no function starts at {start}")
+}
+
+fn write_all(analysis: Analysis, format: Format) {
+  io.with_stdout(add => match format {
+    :text => text_report.write(analysis, add)
+    :json => json_report.write(analysis, add)
+    :dot => dot_report.write(analysis, add)
+  })
+}
+
+fn write_function(analysis: Analysis, function: Function, format: Format) {
+  io.with_stdout(add => match format {
+    :text => text_report.write_function(analysis, function, add)
+    :json => json_report.write_function(analysis, function, add)
+    :dot => dot_report.write_function(analysis, function, add)
+  })
+}
+
 fn run(options: Options) {
   image = load_image(options)
   analysis = analyze(image, entry_points(options, image))
-  io.with_stdout(add => match options.format {
-    :text => text_report.write(analysis, add)
-    :json => json_report.write(analysis, add)
-  }) catch e {
+  {
+    match options.function {
+      some(start) => write_function(analysis, function_at(analysis, start), options.format)
+      none => write_all(analysis, options.format)
+    }
+  } catch io.Error(e) {
     fail Failure.write_failed("the output is incomplete: {e}")
   }
 }

@@ -121,3 +121,35 @@ test "--format json prints one JSON document" with scenarios {
       == [0x1000, 0x104d, 0x1058]
   })
 }
+
+test "--format dot prints a graph for each function" with scenarios {
+  with_image("call.s f; halt; f: jmp r0", () => {
+    expect run_command("image --format dot").stdout.lines() == [
+      `digraph "0x00000000" {`,
+      `  label="function 0x00000000 (entry, never returns)"; labelloc=t`,
+      `  node [fontname=monospace]`,
+      `  "0x00000000" [shape=box, label="0x00000000:\lcall 0x00000003\l"]`,
+      `  "0x00000000" -> "0x00000003" [style=dashed]`,
+      `  "0x00000000" -> "0x00000002"`,
+      `  "0x00000002" [shape=box, label="0x00000002:\lhalt\l"]`,
+      `}`,
+      `digraph "0x00000003" {`,
+      `  label="function 0x00000003 (called, may return)"; labelloc=t`,
+      `  node [fontname=monospace]`,
+      `  "0x00000003" [shape=box, label="0x00000003:\ljmp r0\l(unresolved)\l", color=red]`,
+      `}`,
+    ]
+  })
+}
+
+test "--function prints just that function, in each format" with scenarios {
+  with_image("call.s f; halt; f: jmp r0", () => {
+    for format in ["text", "json", "dot"] {
+      one = run_command("image --function 3 --format {format}").stdout
+      expect one.contains("jmp r0") and not one.contains("halt")
+      expect run_command("image --format {format}").stdout.contains(one.trim())
+    }
+
+    expect run_command("image --function 2") == refusal("no function starts at 0x00000002")
+  })
+}

@@ -34,12 +34,12 @@ pub fn write<E>(analysis: Analysis, add: fn([u8]) fails E) {
   }
 }
 
-fn write_function<E>(analysis: Analysis, function: Function, add: fn([u8]) fails E) {
+pub fn write_function<E>(analysis: Analysis, function: Function, add: fn([u8]) fails E) {
   add("{heading(function)}\n")
   for index in function.blocks { add(block_text(analysis, analysis.blocks.all[index])) }
 }
 
-fn heading(function: Function) -> Text {
+pub fn heading(function: Function) -> Text {
   ending = if function.may_return { "may return" } else { "never returns" }
   "function {address_text(function.start)} ({function.origin.name}, {ending})"
 }
