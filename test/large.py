@@ -1,0 +1,193 @@
+#!/usr/bin/env python3
+"""Runs the built program, $PROGRAM, on megabyte images whose right answers are known.
+
+One is like real firmware. Each of the others has a shape that would make a careless analysis take
+quadratic time or run out of stack. The first argument, if any, is another size in megabytes.
+"""
+import json
+import os
+import random
+import struct
+import subprocess
+import sys
+import time
+
+MEGABYTES = int(sys.argv[1]) if len(sys.argv) > 1 else 1
+SIZE = MEGABYTES << 20
+SECONDS_ALLOWED = 20 * MEGABYTES  # Quadratic work would take far longer, even on a fast machine.
+
+NOP, HALT, RET, JMP_R1, CALL_R1 = b"\x01", b"\x02", b"\x03", b"\x19", b"\x21"
+JEQ, JA, JMP, CALL = 0x90, 0x95, 0xA1, 0xA3
+
+
+class Image:
+    """Builds an image at address 0, and remembers what each byte really is."""
+
+    def __init__(self):
+        self.bytes, self.classes, self.labels, self.fixups = bytearray(), bytearray(), {}, []
+
+    def emit(self, encoding, byte_class=b"c"):
+        self.bytes += encoding
+        self.classes += byte_class * len(encoding)
+
+    def label(self, name):
+        self.labels[name] = len(self.bytes)
+
+    def address(self, name, byte_class=b"c", is_relative=False):
+        self.fixups.append((len(self.bytes), name, is_relative))
+        self.emit(bytes(4), byte_class)
+
+    def transfer(self, opcode, name):
+        self.emit(bytes([opcode]))
+        self.address(name, is_relative=True)
+
+    def dispatch(self, table, count, default):
+        # in r0, 0; cmp r0, count - 1; ja default; shl r0, 2; ldw r1, [r0+table]; jmp r1
+        self.emit(b"\x28\x00\x69\x00" + struct.pack("<I", count - 1))
+        self.transfer(JA, default)
+        self.emit(b"\x56\x00\x02\x76\x10")
+        self.address(table)
+        self.emit(JMP_R1)
+
+    def table(self, name, cases):
+        self.label(name)
+        for case in cases:
+            self.address(case, b"d")
+
+    def finish(self):
+        for at, name, is_relative in self.fixups:
+            origin = at + 4 if is_relative else 0
+            struct.pack_into("<i", self.bytes, at, self.labels[name] - origin)
+        return self.bytes
+
+
+def firmware(image):
+    """Functions with branches, switches and calls, and junk after each call that never returns."""
+    rng = random.Random(1)
+    count = SIZE // 130
+    for f in range(count):
+        image.label(f)
+        for child in (2 * f + 1, 2 * f + 2):
+            if child < count:
+                image.transfer(CALL, child)
+        cases = [(f, case) for case in range(rng.randint(2, 8))]
+        image.transfer(JEQ, (f, "end"))
+        image.dispatch((f, "table"), len(cases), (f, "fail"))
+        image.table((f, "table"), cases)
+        for case in cases:
+            image.label(case)
+            for _ in range(rng.randint(1, 6)):
+                registers = rng.randrange(8) * 16 + rng.randrange(8)
+                image.emit(bytes([0x40 + rng.randrange(10), registers]))
+            image.transfer(JMP, rng.choice([f, (f, "end"), (f, "end")]))
+        image.label((f, "fail"))
+        image.transfer(CALL, "panic")
+        image.emit(rng.randbytes(rng.randrange(30)), b"u")
+        image.label((f, "end"))
+        image.emit(RET)
+    image.label("panic")
+    image.emit(HALT)
+    return {"functions": count + 1, "never": 1, "unresolved": 0}
+
+
+def one_long_block(image):
+    image.emit(NOP * (SIZE - 1) + RET)
+    return {"functions": 1, "never": 0, "unresolved": 0}
+
+
+def deep_calls(image):
+    """Whether each function returns depends on the next, and only the last one says."""
+    count = SIZE // 6
+    for f in range(count):
+        image.label(f)
+        image.transfer(CALL, f + 1)
+        image.emit(RET)
+    image.label(count)
+    image.emit(RET)
+    return {"functions": count + 1, "never": 0, "unresolved": 0}
+
+
+def chain_of_tables(image):
+    """Each table is only found through the one before, and lands further into one long block."""
+    count = SIZE // 50
+    for link in range(count):
+        image.label(link)
+        image.dispatch((link, "table"), 2, "end")
+        image.table((link, "table"), [link + 1, (link, "inside")])
+    image.label(count)
+    for link in range(count):
+        image.label((link, "inside"))
+        image.emit(NOP * 19)
+    image.label("end")
+    image.emit(HALT)
+    return {"functions": 1, "never": 1, "unresolved": 0}
+
+
+def shared_tail(image):
+    """Many functions jump into the same long code."""
+    count = SIZE // 20
+    for f in range(count):
+        image.transfer(CALL, f)
+    image.emit(RET)
+    for f in range(count):
+        image.label(f)
+        image.transfer(JMP, "tail")
+    image.label("tail")
+    image.emit(b"\x80\x00" * (5 * count) + RET)
+    return {"functions": count + 2, "never": 0, "unresolved": 0}
+
+
+def interpreter(image):
+    """Every handler ends with its own jump through one table, which makes 262,144 edges."""
+    handlers = range(512)
+    for handler in handlers:
+        image.label(handler)
+        image.emit(b"\x51\x02\x01" * (SIZE // 512 // 3))
+        image.dispatch("table", len(handlers), 0)
+    image.table("table", handlers)
+    return {"functions": 1, "never": 1, "unresolved": 0}
+
+
+def unresolved_calls(image):
+    """Every byte is a block, and an unresolved call."""
+    image.emit(CALL_R1 * (SIZE - 1) + RET)
+    return {"functions": 1, "never": 0, "unresolved": SIZE - 1}
+
+
+def run(name, output_format):
+    start = time.monotonic()
+    command = [os.environ["PROGRAM"], "image", "--format", output_format]
+    result = subprocess.run(command, stdout=subprocess.PIPE, check=True, timeout=SECONDS_ALLOWED)
+    print(f"{name}, {output_format}: {time.monotonic() - start:.2f} s")
+    return result.stdout
+
+
+def check(shape):
+    image = Image()
+    expected = shape(image)
+    with open("image", "wb") as file:
+        file.write(image.finish())
+
+    # The functions are only counted, since parsing them takes Python far longer than the analysis.
+    head, functions = run(shape.__name__, "json").split(b',\n"functions":')
+    report = json.loads(head + b"}")
+    classes = "".join(region["class"][0] * region["size"] for region in report["map"])
+    assert classes == image.classes.decode(), "the map is wrong"
+    assert report["conflicts"] == [] and report["dead_ends"] == []
+    found = {
+        "functions": functions.count(b'"origin":'),
+        "never": functions.count(b'"may_return":false'),
+        "unresolved": functions.count(b'"unresolved":'),
+    }
+    assert found == expected, f"expected {expected}, but found {found}"
+    assert run(shape.__name__, "text").count(b"\nfunction ") == expected["functions"]
+    assert run(shape.__name__, "dot").count(b"digraph ") == expected["functions"]
+
+
+check(firmware)
+check(one_long_block)
+check(deep_calls)
+check(chain_of_tables)
+check(shared_tail)
+check(interpreter)
+check(unresolved_calls)
