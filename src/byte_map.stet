@@ -19,6 +19,8 @@ pub data ByteMap { regions: List<Region>, conflicts: List<Conflict> }
 // All the instructions and reads have to lie in the image. A byte that's both run and loaded is
 // code.
 pub fn ByteMap.of(image: Image, instructions: [Instruction], reads: [DataRead]) -> ByteMap {
+  claim tiles(result.regions, image.bytes.size)
+
   var classes = List.filled(image.bytes.size, Class.unknown)
   for read in reads {
     start = Int(read.address) - image.base
@@ -41,9 +43,36 @@ pub fn ByteMap.size_of(self, class: Class) -> Int {
   @regions.sum(region => if region.class == class { region.end - region.start } else { 0 })
 }
 
+// Whether the regions cover the offsets below `size` in order, with no gap and no overlap.
+spec fn tiles(regions: [Region], size: Int) -> Bool {
+  if regions.size == 0 { return size == 0 }
+  regions[0].start == 0
+    and regions[regions.size - 1].end == size
+    and every region in regions { region.start < region.end }
+    and every index in 1..regions.size { regions[index].start == regions[index - 1].end }
+}
+
 fn regions_of(classes: [Class]) -> List<Region> {
+  claim tiles(result, classes.size)
+  claim every region in result {
+    every offset in region.start..region.end { classes[offset] == region.class }
+  }
+
   var regions = List<Region>(), start = 0
-  for end in 1..=classes.size {
+  for last in 0..classes.size {
+    invariant start <= last
+      and (start < classes.size or last == classes.size)
+      and tiles(regions, start)
+    invariant every offset in start..min(last + 1, classes.size) {
+      classes[offset] == classes[start]
+    }
+
+    invariant every region in regions {
+      region.end <= start
+        and every offset in region.start..region.end { classes[offset] == region.class }
+    }
+
+    end = last + 1
     if end == classes.size or classes[end] != classes[start] {
       regions.push(Region { start, end, class: classes[start] })
       start = end

@@ -35,6 +35,31 @@ pub table Condition | mnemonic: Str {
   greater           | "jgt"
 }
 
+// Whether a branch is taken after `cmp left, right`.
+pub spec fn is_taken(condition: Condition, left: u32, right: u32) -> Bool {
+  match condition {
+    :equal => left == right
+    :not_equal => left != right
+    :below => left < right
+    :above_or_equal => left >= right
+    :below_or_equal => left <= right
+    :above => left > right
+    :less => signed(left) < signed(right)
+    :greater_or_equal => signed(left) >= signed(right)
+    :less_or_equal => signed(left) <= signed(right)
+    :greater => signed(left) > signed(right)
+  }
+}
+
+spec fn signed(number: u32) -> Int {
+  if number < 1 << 31 { number } else { number - (1 << 32) }
+}
+
+pub proof fn conditions_agree(condition: Condition, left: u32, right: u32) {
+  claim is_taken(condition.negated(), left, right) == not is_taken(condition, left, right)
+  claim is_taken(condition.mirrored(), right, left) == is_taken(condition, left, right)
+}
+
 // The condition under which a branch isn't taken.
 pub table Condition.negated(self) -> Condition {
   :equal            => :not_equal

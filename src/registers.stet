@@ -1,6 +1,6 @@
 // What's known about all the registers and the flags at one point in the code.
 import ./image { Image }
-import ./machine { Condition, Operand, Operation, Place, Register, register_count }
+import ./machine { Condition, is_taken, Operand, Operation, Place, Register, register_count }
 import ./span { Span, anything }
 import ./value { Value, compute, constant, unknown }
 
@@ -139,6 +139,13 @@ fn common_comparison(a: Comparison?, b: Comparison?) -> Comparison? {
 // A known number is forgotten in favor of all that its check lets through, since it's the check
 // that says how long a table is. The same is done on an edge that no known value could take.
 fn narrowed(value: Value, relation: Condition, limit: u32) -> Value {
+  // No number that passes the check is ruled out.
+  claim every number: u32 {
+    if value is :among(span) and span.has(number) and is_taken(relation, number, limit) {
+      result is :among(kept) and kept.has(number)
+    }
+  }
+
   if relation is :not_equal and value is :among(span) { return :among(span.without(limit)) }
   (low, high) = admitted(relation, limit) else return value
   known = if value is :among(span) and span.number() is none { span } else { anything }
@@ -148,6 +155,12 @@ fn narrowed(value: Value, relation: Condition, limit: u32) -> Value {
 // The first and the last number that pass a bounds check. A signed range wraps. Returns none if
 // nothing passes, or the relation isn't an order.
 fn admitted(relation: Condition, limit: u32) -> (u32, u32)? {
+  claim if result is some((low, high)) {
+    every number: u32 {
+      (number -% low <= high -% low) == is_taken(relation, number, limit)
+    }
+  }
+
   is_signed = relation is :less | :less_or_equal | :greater | :greater_or_equal
   lowest: u32 = if is_signed { 1 << 31 } else { 0 }
   highest = lowest -% 1
