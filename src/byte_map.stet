@@ -63,9 +63,6 @@ fn regions_of(classes: [Class]) -> List<Region> {
     invariant start <= last
       and (start < classes.size or last == classes.size)
       and tiles(regions, start)
-    invariant every offset in start..min(last + 1, classes.size) {
-      classes[offset] == classes[start]
-    }
 
     invariant every region in regions {
       region.end <= start

@@ -83,8 +83,6 @@ pub fn Span.shifted_left(self, count: Shift) -> Span {
   if @shift + count >= 32 {
     prove every number: u32 {
       if @has(number) { number <<% count == first }
-    } by {
-      prove number <<% count == first by bits
     }
 
     return Span.single(first)
@@ -231,12 +229,8 @@ fn Span.continued_by(self, other: Span) -> Span? {
   prove every number: u32 {
     is_among(@first, length, shift, number) == (@has(number) or other.has(number))
   } by {
-    prove @length & low_bits(shift) == 0 and other.length & low_bits(shift) == 0
-    prove u32(1) << shift == low_bits(shift) +% 1
     joining_is_exact(@length, distance, other.length, length, shift, number -% @first)
     prove (number -% @first) -% distance == number -% other.first by bits
-    prove @has(number) == is_among(@first, @length, shift, number)
-    prove other.has(number) == is_among(other.first, other.length, shift, number)
   }
 
   Span(@first, length, shift)
