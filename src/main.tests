@@ -153,3 +153,12 @@ test "--function prints just that function, in each format" with scenarios {
     expect run_command("image --function 2") == refusal("no function starts at 0x00000002")
   })
 }
+
+test "a case that lands in its own table is a conflict, and that byte is code" with scenarios {
+  // The second entry, 02, is also a halt.
+  with_image("and r0, 1; ldb r0, [r0+table]; add r0, table; jmp r0; table: .byte 1, 2; ret", () => {
+    report = run_command("image --base 0x1000").stdout
+    expect report.starts_with("bytes      19 (18 code, 1 data, 0 unknown)")
+    expect report.contains("conflicts\n  0x00001011 is code, and 0x0000100f reads it as data\n")
+  })
+}

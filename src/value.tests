@@ -41,3 +41,7 @@ test "lookups are joined only if they're of one table, and used alike" {
   expect table.join(table.plus(1)) == unknown
   expect table.join(constant(3)) == unknown
 }
+
+test "an entry that's shifted all the way out leaves only what was added to it" {
+  expect halves(constant(0x200)).shifted_left(20).plus(3).shifted_left(12) == constant(3 << 12)
+}
