@@ -4,11 +4,22 @@
 - **What is the machine?** SPEC.md only calls it invented. MACHINE.md defines one, with a read-only image and a return stack that programs can't touch.
 - **Who owns code that two functions jump into?** SPEC.md asks for a graph for each function. Here that code becomes a function of its own, marked `shared`, so that no block is listed twice.
 - **Can an unresolved jump land anywhere?** If it could, one such jump would leave nothing provable. So everything is proved over the paths in the graph, and an unresolved jump or call is only assumed to be able to return.
+- **What if a bound is looser than its table?** If any entry that the bound allows doesn't lead to an instruction in the image, the jump is unresolved, since following the rest would be a guess. That also leaves unresolved a table with null entries, or entries for another chip's code.
 
 ## Rules that must always hold
 1. Every byte of the image is exactly one of code, data and unknown.
 2. Nothing that the machine can run is missing from the graph, unless it lies beyond a jump or call that is marked unresolved.
 3. A jump has targets only if they're proven on every path to it. Otherwise it's marked unresolved, and nothing is called code because of it.
 4. A function that can return is never said not to, and the bytes after a call that never returns are code only if something else reaches them.
-5. Wherever two readings of a byte disagree, the conflict is reported.
-6. No image crashes or hangs the command, and a megabyte takes seconds at most.
+5. Wherever two instructions overlap, or an instruction is also read as data, the conflict is reported.
+6. No image crashes or hangs the command, and a megabyte takes seconds at most, unless its graph has tens of millions of edges.
+
+## Other rules
+- A table has all the entries that its comparison allows, even if the index is a known constant.
+- The width of a load and a right shift aren't bounds by themselves, and nor is a test for equality. A mask is one only if its bits are adjacent.
+- A range that has been widened eight times at one place in the code becomes unknown there.
+- A function may return if it can reach a `ret`, an unresolved jump, an address outside the image, or an instruction that the image's end cuts short. An invalid instruction stops the machine, as `halt` does, and its bytes aren't code.
+- A call to an address outside the image is assumed to return.
+- A call ends its block.
+- An entry point outside the image is refused, as is an empty image, or one that would run past address 0xffffffff. An entry point that isn't an instruction is a dead end.
+- The order of the entry points makes no difference.
