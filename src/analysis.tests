@@ -4,7 +4,7 @@ import ./blocks { Edge }
 import ./emulator { Machine }
 import ./flow { EdgeKind }
 import ./machine { Instruction }
-import ./random_program { random_image }
+import ./random_program { Sample, random_sample }
 
 // Whether the graph lets control go from one instruction to the other.
 fn Analysis.has_step(self, source: u32, target: u32, kinds: [EdgeKind]) -> Bool {
@@ -21,8 +21,8 @@ fn Analysis.function_at(self, start: u32) -> read Function {
 }
 
 // Runs until the machine stops, or jumps to somewhere that the analysis says it can't see.
-fn expect_run_in_graph(analysis: Analysis, seed: Int) {
-  var machine = Machine.new(seed), address = analysis.image.base
+fn expect_run_in_graph(analysis: Analysis, entry: u32, seed: Int) {
+  var machine = Machine.new(seed), address = entry
   var calls = List<(Instruction, u32)>()
   for _ in 0..100 {
     instruction = decode(analysis.image, address) catch _ { return }
@@ -32,7 +32,7 @@ fn expect_run_in_graph(analysis: Analysis, seed: Int) {
       :halt => return
       :ret => {
         (call, callee) = calls.pop() else {
-          expect analysis.function_at(analysis.image.base).may_return
+          expect analysis.function_at(entry).may_return
           return
         }
 
@@ -59,17 +59,19 @@ fn expect_run_in_graph(analysis: Analysis, seed: Int) {
 }
 
 test "every step that the machine takes is in the graph" (seed: Int) {
-  image = random_image(seed)
-  analysis = analyze(image, [image.base])
-  for run in 0..20 { expect_run_in_graph(analysis, run) }
+  Sample { image, entries } = random_sample(seed)
+  analysis = analyze(image, entries)
+  for entry in entries {
+    for run in 0..20 { expect_run_in_graph(analysis, entry, run) }
+  }
 }
 
 // The plain version: rules that are applied to everything, over and over, until nothing changes. It
 // takes the targets of indirect jumps from the analysis.
 data Model { reached: Set<u32>, returning: Set<u32> = Set(), called: Set<u32> = Set() }
 
-fn model_of(analysis: Analysis) -> Model {
-  var model = Model { reached: Set.of([analysis.image.base]) }
+fn model_of(analysis: Analysis, entries: [u32]) -> Model {
+  var model = Model { reached: Set.of(entries) }
   loop {
     before = copy model
     for address in before.reached { model.apply_rules(analysis, address) }
@@ -110,9 +112,9 @@ fn Model.apply_rules(edit self, analysis: Analysis, address: u32) {
 }
 
 test "the code, the functions and which of them return agree with the plain version" (seed: Int) {
-  image = random_image(seed)
-  analysis = analyze(image, [image.base])
-  model = model_of(analysis)
+  Sample { image, entries } = random_sample(seed)
+  analysis = analyze(image, entries)
+  model = model_of(analysis, entries)
 
   dead_ends = Set.of(analysis.dead_ends.map(dead_end => dead_end.target))
   code = analysis.blocks.instructions.map(instruction => instruction.address)
@@ -126,7 +128,7 @@ test "the code, the functions and which of them return agree with the plain vers
   for function in analysis.functions {
     expect function.may_return == model.returning.has(function.start)
     expect (function.origin is :shared)
-      != (model.called.has(function.start) or function.start == image.base)
+      != (model.called.has(function.start) or entries.has(function.start))
   }
 
   expect model.called.difference(dead_ends)
@@ -134,8 +136,8 @@ test "the code, the functions and which of them return agree with the plain vers
 }
 
 test "each block is in one function, which is only entered at its start" (seed: Int) {
-  image = random_image(seed)
-  analysis = analyze(image, [image.base])
+  Sample { image, entries } = random_sample(seed)
+  analysis = analyze(image, entries)
   listed = analysis.functions.flat_map(function => function.blocks)
   expect listed.sorted() == List.filled_by(analysis.blocks.all.size, index => u32(index))
   for function in analysis.functions {
@@ -148,12 +150,20 @@ test "each block is in one function, which is only entered at its start" (seed: 
   }
 }
 
+test "the order of the entry points makes no difference" (seed: Int) {
+  Sample { image, entries } = random_sample(seed)
+  forward = analyze(image, entries)
+  backward = analyze(image, entries.reversed() + entries)
+  expect forward.resolutions == backward.resolutions and forward.map == backward.map
+  expect forward.functions == backward.functions and forward.dead_ends == backward.dead_ends
+}
+
 // The tests above would pass if every jump were unresolved, or if the programs had none.
 test "the random programs have tables that are resolved, and jumps that aren't" {
   var resolved = 0, unresolved = 0, conflicts = 0
   for seed in 0..100 {
-    image = random_image(seed)
-    analysis = analyze(image, [image.base])
+    Sample { image, entries } = random_sample(seed)
+    analysis = analyze(image, entries)
     unresolved += analysis.unresolved().size
     resolved += analysis.resolutions.count((_, resolution) => resolution is :resolved(_, some(_)))
     conflicts += analysis.map.conflicts.size

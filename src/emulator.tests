@@ -2,9 +2,18 @@
 // and shares only the decoder with the program.
 import random
 import ./image { Image }
-import ./machine { Condition, Instruction, Operand, Operator }
+import ./machine { Condition, Instruction, Operand, Operator, Place }
 
-pub data Machine { rng: random.Rng, registers: [u32; 8] = [0; 8], compared: (u32, u32) = (0, 0) }
+// The numbers at which a shift, a sign, a width or an encoding changes.
+pub const landmarks: List<u32> = [0, 32, 0x80, 0x100, 0x1_0000, 0x8000_0000, 0xffff_ff80]
+
+pub data Machine {
+  rng: random.Rng,
+  registers: [u32; 8] = [0; 8],
+  compared: (u32, u32) = (0, 0),
+  stack: List<u32> = [],
+  stored: Map<u32, u8> = Map(),
+}
 
 pub fn Machine.new(seed: Int) -> Machine {
   var machine = Machine { rng: random.new(seed) }
@@ -16,24 +25,29 @@ pub fn Machine.new(seed: Int) -> Machine {
 pub fn Machine.scramble(edit self) {
   for register in 0..8 { @registers[register] = @any_number() }
   @compared = (@any_number(), @any_number())
+  @stack.clear()
+  @stored.clear()
 }
 
 // Returns the address that a jump or a call goes to, or else the next instruction's. The caller
 // keeps the return stack.
 pub fn Machine.run(edit self, image: Image, instruction: Instruction) -> u32 {
   match instruction.operation {
-    :pop(register) | :input(register, _) => @registers[register] = @any_number()
+    :push(register) => @stack.push(@registers[register])
+    :pop(register) => @registers[register] = @stack.pop() else @any_number()
+    :input(register, _) => @registers[register] = @any_number()
     :compute(operator, left, right) =>
       @registers[left] = result_of(operator, @registers[left], @operand(right))
     :compare(left, right) => @compared = (@registers[left], @operand(right))
-    :load(width, register, place) => {
-      address = (place.base.map(base => @registers[base]) else 0) +% place.displacement
-      @registers[register] = @load(image, address, width.size)
+    :load(width, register, place) =>
+      @registers[register] = @load(image, @address(place), width.size)
+    :store(width, register, place) => for index in 0..width.size {
+      @stored[@address(place) +% u32(index)] = @registers[register].le_bytes()[index]
     }
     :branch(condition, target) => if @holds(condition) { return target }
     :jump(target) | :call(target) => return target
     :indirect_jump(register) | :indirect_call(register) => return @registers[register]
-    :nop | :halt | :ret | :push(_) | :output(_, _) | :store(_, _, _) => {}
+    :nop | :halt | :ret | :output(_, _) => {}
   }
 
   instruction.address +% u32(instruction.size)
@@ -76,11 +90,17 @@ fn Machine.operand(self, operand: Operand) -> u32 {
   }
 }
 
+fn Machine.address(self, place: Place) -> u32 {
+  (place.base.map(base => @registers[base]) else 0) +% place.displacement
+}
+
+// The image hides whatever was stored at its addresses.
 fn Machine.load(edit self, image: Image, address: u32, size: Int) -> u32 {
   var number = u32(0)
   for index in reverse 0..size {
-    offset = (address +% u32(index)) -% image.base
-    number = (number << 8) | (image.bytes.get(offset) else u8.wrap(@any_number()))
+    at = address +% u32(index)
+    byte = image.bytes.get(at -% image.base) else @stored.get(at) else u8.wrap(@any_number())
+    number = (number << 8) | byte
   }
 
   number
@@ -88,5 +108,7 @@ fn Machine.load(edit self, image: Image, address: u32, size: Int) -> u32 {
 
 // Most are on either side of the limits that the tests' programs check.
 fn Machine.any_number(edit self) -> u32 {
-  if @rng.chance(0.9) { u32.wrap(@rng.below(9) - 2) } else { u32.wrap(@rng.next()) }
+  if @rng.chance(0.1) { return u32.wrap(@rng.next()) }
+  landmark = if @rng.chance(0.6) { 0 } else { landmarks[@rng.below(landmarks.size)] }
+  landmark +% u32.wrap(@rng.below(10) - 3)
 }

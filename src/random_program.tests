@@ -2,73 +2,144 @@
 // jump to each other's labels, so that many checks can be bypassed and some instructions overlap.
 import random
 import ./assembler { assemble }
-import ./image { Image }
+import ./emulator { landmarks }
+import ./image { Image, address_count }
 
 const label_count = 14
 
 const conditions = ["jeq", "jne", "jb", "jae", "jbe", "ja", "jlt", "jge", "jle", "jgt"]
 
-pub fn random_image(seed: Int) -> Image {
-  var rng = random.new(seed), source = ""
+pub data Sample { image: Image, entries: List<u32> }
+
+pub fn random_sample(seed: Int) -> Sample {
+  var writer = Writer.new(seed)
+  source = writer.program()
+
+  // The image may start at the first address, end at the last, or lie across the sign bit.
+  size = assemble(source).image.bytes.size
+  highest = address_count - size
+  bases = [0, 0x1000, (1 << 31) - size / 2, highest, writer.rng.below(highest)]
+  program = assemble(source, u32(bases[writer.rng.below(bases.size)]))
+
+  // A further entry point may be in the middle of an instruction, or in a table.
+  var entries: List<u32> = [program.image.base]
+  for _ in 0..writer.rng.below(3) {
+    anywhere = program.image.base + u32(writer.rng.below(size))
+    entries.push(if writer.rng.chance(0.7) { program.at(writer.label()) } else { anywhere })
+  }
+
+  Sample { image: program.image, entries }
+}
+
+// Each program favors the first three of `registers`, so that they often interact.
+pub data Writer { rng: random.Rng, registers: List<Text> }
+
+pub fn Writer.new(seed: Int) -> Writer {
+  var rng = random.new(seed), registers = List.filled_by(8, number => "r{number}")
+  rng.shuffle(edit registers)
+  Writer { rng, registers }
+}
+
+fn Writer.program(edit self) -> Text {
+  var source = ""
   for index in 0..label_count {
     source.add("l{index}: ")
-    for _ in 0..=rng.below(2) { source.add("{statement(edit rng)}; ") }
-    if rng.chance(0.3) { source.add("{check(edit rng)}; ") }
-    source.add("{transfer(edit rng)}\n")
+    for _ in 0..=@rng.below(2) { source.add("{@statement()}; ") }
+    if @rng.chance(0.3) { source.add("{@compare()}; {@pick(conditions)} {@label()}; ") }
+    source.add("{@transfer()}\n")
   }
 
   source.add("words: ")
-  for _ in 0..8 { source.add(".word {label(edit rng)}; ") }
+  for _ in 0..8 { source.add(".word {@label()}; ") }
   source.add("halves: ")
-  for _ in 0..8 { source.add(".half {label(edit rng)}-l0; ") }
+  for _ in 0..8 { source.add(".half {@label()}-l0; ") }
   source.add("jumps: ")
-  for _ in 0..8 { source.add("jmp {label(edit rng)}; .byte 0, 0, 0; ") }
-  assemble(source).image
+  for _ in 0..8 { source.add("jmp {@label()}; .byte 0, 0, 0; ") }
+  source + "end:"
 }
 
-// An instruction that goes on to the next one. It uses few registers, so that they often interact.
-pub fn statement(edit rng: random.Rng) -> Text {
-  a = "r{rng.below(3)}"
-  b = if rng.chance(0.4) { "r{rng.below(3)}" } else { "{rng.below(8) - 1}" }
-  match rng.below(10) {
+// An instruction that goes on to the next one. It may name the labels `l0`, `words` and `end`.
+pub fn Writer.statement(edit self) -> Text {
+  a = @register()
+  b = if @rng.chance(0.4) { @register() } else { @number() }
+  match @rng.below(14) {
     0 | 1 => "in {a}, 0"
     2 | 3 => "mov {a}, {b}"
     4 | 5 => "cmp {a}, {b}"
-    6 => "ld{pick(edit rng, ["b", "h", "w"])} {a}, [r{rng.below(3)}+0x1000]"
-    else => "{pick(edit rng, ["add", "sub", "and", "or", "xor", "shl", "shr", "mul"])} {a}, {b}"
+    6 | 7 => "ld{@pick(["b", "h", "w"])} {a}, [{@place()}]"
+    8 => "st{@pick(["b", "h", "w"])} {a}, [{@place()}]"
+    9 => @pick(["push {a}", "pop {a}", "out {a}, 0"])
+    else => "{@pick(["add", "sub", "and", "or", "xor", "shl", "shr", "mul"])} {a}, {b}"
   }
 }
 
-fn check(edit rng: random.Rng) -> Text {
-  "cmp r0, {rng.below(6)}; {pick(edit rng, conditions)} {label(edit rng)}"
+// Some of these lie across an end of the image.
+fn Writer.place(edit self) -> Text {
+  near = "{@pick(["l0", "words", "end"])}+{@rng.between(-4, 4)}"
+  match @rng.below(5) {
+    0 | 1 => near
+    2 | 3 => "{@register()}+{near}"
+    else => "{@register()}+{@rng.between(-4, 4)}"
+  }
 }
 
-fn transfer(edit rng: random.Rng) -> Text {
-  match rng.below(16) {
+fn Writer.transfer(edit self) -> Text {
+  index = @registers[0]
+  match @rng.below(18) {
     0 | 1 => "ret"
-    2 => pick(edit rng, ["halt", ".byte 0xff", "call 0x9000", "jeq 0x9000"])
-    3 => "jmp {label(edit rng)}"
-    4 | 5 => "call {label(edit rng)}"
-    6 => "jeq {label(edit rng)}+{rng.below(3)}"
-    7 | 8 => "{pick(edit rng, conditions)} {label(edit rng)}"
-    9 => dispatch(edit rng)
-    10 => "and r0, {rng.below(8)}; {dispatch(edit rng)}"
-    11 | 12 => "cmp r0, {rng.below(6)}; ja {label(edit rng)}; {dispatch(edit rng)}"
-    13 =>
-      "cmp r0, {rng.below(6)}; ja {label(edit rng)}; {statement(edit rng)}; {dispatch(edit rng)}"
-    else => "cmp r0, {rng.below(6)}; jbe {label(edit rng)}"
+    2 => @pick(["halt", ".byte 0xff", "call end+0x8000", "jeq l0-0x8000"])
+    3 => "jmp {@label()}"
+    4 | 5 => "call {@label()}"
+    6 => "jeq {@label()}+{@rng.below(3)}"
+    7 | 8 => "{@pick(conditions)} {@label()}"
+    9 => @dispatch()
+    10 => "and {index}, {@rng.below(8)}; {@dispatch()}"
+    11 | 12 => "{@compare()}; ja {@label()}; {@dispatch()}"
+    13 => "{@compare()}; ja {@label()}; {@statement()}; {@dispatch()}"
+    14 | 15 => "{@range_check()}; {@dispatch()}"
+    else => "{@compare()}; jbe {@label()}"
   }
 }
 
-fn dispatch(edit rng: random.Rng) -> Text {
-  lookup = pick(edit rng, [
-    "shl r0, 2; ldw r1, [r0+words]",
-    "mov r1, r0; add r1, r1; ldh r1, [r1+halves]; add r1, l0",
-    "mov r1, jumps; mul r0, 8; add r1, r0",
-  ])
-  "{lookup}; {pick(edit rng, ["jmp", "jmp", "call"])} r1"
+fn Writer.compare(edit self) -> Text { "cmp {@registers[0]}, {@rng.below(6)}" }
+
+// Checks both ends of a range of large numbers, which may wrap, and moves it to start at 0.
+fn Writer.range_check(edit self) -> Text {
+  index = @registers[0]
+  low = @large_number()
+  (too_low, too_high) = if @rng.chance(0.5) { ("jb", "ja") } else { ("jlt", "jgt") }
+  lower = "cmp {index}, {low}; {too_low} {@label()}"
+  upper = "cmp {index}, {low}+{@rng.below(6)}; {too_high} {@label()}"
+  "{lower}; {upper}; sub {index}, {low}"
 }
 
-fn label(edit rng: random.Rng) -> Text { "l{rng.below(label_count)}" }
+fn Writer.dispatch(edit self) -> Text {
+  index = copy @registers[0]
+  to = copy @registers[1]
+  lookup = @pick([
+    "shl {index}, 2; ldw {to}, [{index}+words]",
+    "mov {to}, {index}; add {to}, {to}; ldh {to}, [{to}+halves]; add {to}, l0",
+    "mov {to}, jumps; mul {index}, 8; add {to}, {index}",
+  ])
+  "{lookup}; {@pick(["jmp", "jmp", "call"])} {to}"
+}
 
-fn pick(edit rng: random.Rng, choices: [Str]) -> Text { choices[rng.below(choices.size)] }
+fn Writer.register(edit self) -> Text {
+  @registers[@rng.below(if @rng.chance(0.85) { 3 } else { 8 })]
+}
+
+fn Writer.number(edit self) -> Text {
+  match @rng.below(10) {
+    0 | 1 => "{@large_number()}"
+    2 => @pick(["l0", "words", "{u32.wrap(@rng.next())}"])
+    else => "{@rng.below(8) - 1}"
+  }
+}
+
+fn Writer.large_number(edit self) -> u32 {
+  landmarks[@rng.below(landmarks.size)] -% u32(@rng.below(3))
+}
+
+fn Writer.label(edit self) -> Text { "l{@rng.below(label_count)}" }
+
+fn Writer.pick(edit self, choices: [Str]) -> Text { choices[@rng.below(choices.size)] }

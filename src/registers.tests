@@ -2,7 +2,7 @@ import random
 import ./assembler { assemble }
 import ./emulator { Machine }
 import ./machine { decode }
-import ./random_program { statement }
+import ./random_program { Writer }
 
 // Steps through straight code, in which no branch is taken.
 fn after(source: Str) -> Registers {
@@ -79,7 +79,9 @@ fn Registers.allows(self, image: Image, machine: Machine) -> Bool {
 test "what's known is true of the machine, through statements, branches and merges" (seed: Int) {
   var rng = random.new(seed), machine = Machine.new(seed)
   var registers = nothing_known, earlier = nothing_known
-  image = assemble(List.filled_by(60, _ => statement(edit rng)).join("\n")).image
+  var writer = Writer.new(seed)
+  image =
+    assemble("l0: ; words: {List.filled_by(60, _ => writer.statement()).join("; ")}; end:").image
   var address = image.base
   while image.has(address) {
     instruction = decode(image, address)
