@@ -20,6 +20,7 @@
 - A range that has been widened eight times at one place in the code becomes unknown there.
 - A function may return if it can reach a `ret`, an unresolved jump, an address outside the image, or an instruction that the image's end cuts short. An invalid instruction stops the machine, as `halt` does, and its bytes aren't code.
 - A call to an address outside the image is assumed to return.
+- A load from a fixed address across an end of the image makes data of the bytes that are inside.
 - A call ends its block.
 - An entry point outside the image is refused, as is an empty image, or one that would run past address 0xffffffff. An entry point that isn't an instruction is a dead end.
 - The order of the entry points makes no difference.

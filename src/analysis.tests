@@ -1,7 +1,9 @@
 // Checks the whole analysis of random programs: against running them, that it misses nothing, and
 // against a plain version, that it invents nothing.
+import ./assembler { assemble }
 import ./blocks { Edge }
-import ./emulator { Machine }
+import ./byte_map { Class, Conflict, DataRead }
+import ./emulator { Load, Machine }
 import ./flow { EdgeKind }
 import ./machine { Instruction }
 import ./random_program { Sample, random_sample }
@@ -21,13 +23,13 @@ fn Analysis.function_at(self, start: u32) -> read Function {
 }
 
 // Runs until the machine stops, or jumps to somewhere that the analysis says it can't see.
-fn expect_run_in_graph(analysis: Analysis, entry: u32, seed: Int) {
-  var machine = Machine.new(seed), address = entry
-  var calls = List<(Instruction, u32)>()
+fn expect_run_in_graph(analysis: Analysis, entry: u32, edit machine: Machine) {
+  var address = entry, calls = List<(Instruction, u32)>()
   for _ in 0..100 {
     instruction = decode(analysis.image, address) catch _ { return }
     is_unresolved = analysis.resolutions.get(address) is some(:unresolved(_))
     address = machine.run(analysis.image, instruction)
+    expect_entry_was_loaded(analysis, instruction, address, machine)
     match instruction.operation {
       :halt => return
       :ret => {
@@ -58,12 +60,90 @@ fn expect_run_in_graph(analysis: Analysis, entry: u32, seed: Int) {
   }
 }
 
+// A jump through a table of numbers goes where one of the entries that the machine loaded says.
+fn expect_entry_was_loaded(analysis: Analysis, site: Instruction, target: u32, machine: Machine) {
+  some(:resolved(_, some(table))) = analysis.resolutions.get(site.address) else return
+  width = table.width else return
+  expect machine.loads.any(load => {
+    if load.size != width.size or not table.slots.has(load.address) { return false }
+    table.cases[(load.address -% table.slots.first) / table.slots.step()] == target
+  })
+}
+
+// Runs a program several times from each entry point, and returns what it loaded.
+fn expect_runs_in_graph(analysis: Analysis, entries: [u32]) -> List<Load> {
+  var loads = List<Load>()
+  for entry in entries {
+    for seed in 0..20 {
+      var machine = Machine.new(seed)
+      expect_run_in_graph(analysis, entry, edit machine)
+      loads.append(machine.loads)
+    }
+  }
+
+  loads
+}
+
 test "every step that the machine takes is in the graph" (seed: Int) {
   Sample { image, entries } = random_sample(seed)
-  analysis = analyze(image, entries)
-  for entry in entries {
-    for run in 0..20 { expect_run_in_graph(analysis, entry, run) }
+  _ = expect_runs_in_graph(analyze(image, entries), entries)
+}
+
+fn Analysis.class_at(self, address: u32) -> Class {
+  offset = address - @image.base
+  region = @map.regions.first_where(each => each.start <= offset < each.end)
+  region?.class else panic("no region has {address}")
+}
+
+fn DataRead.bytes(self) -> List<u32> { List.filled_by(@width.size, index => @address + u32(index)) }
+
+fn Instruction.bytes(self) -> List<u32> { List.filled_by(@size, index => @address + u32(index)) }
+
+test "a fixed read is of just the bytes that the machine loads there" (seed: Int) {
+  Sample { image, entries } = random_sample(seed)
+  Explored { flow, reads } = explore(image, Set.of(entries).keys().sorted())
+  for load in expect_runs_in_graph(analyze(image, entries), entries) {
+    listed = reads.filter(read => read.reader == load.reader).flat_map(read => read.bytes())
+    :load(_, _, place) = flow.instruction_at(load.reader).operation else panic("it's a load")
+    if place.base is none or not listed.is_empty() { expect listed == load.bytes_in(image) }
   }
+}
+
+test "the classes and conflicts follow from the instructions and the reads" (seed: Int) {
+  Sample { image, entries } = random_sample(seed)
+  analysis = analyze(image, entries)
+  reads = explore(image, Set.of(entries).keys().sorted()).reads
+  code = Set.of(analysis.blocks.instructions.flat_map(instruction => instruction.bytes()))
+  loaded = Set.of(reads.flat_map(read => read.bytes()))
+  for offset in 0..image.bytes.size {
+    address = image.base + u32(offset)
+    expect analysis.class_at(address)
+      == if code.has(address) { :code } else if loaded.has(address) { :data } else { :unknown }
+  }
+
+  starts = Set.of(analysis.blocks.instructions.map(instruction => instruction.address))
+  var conflicts = List<Conflict>()
+  for instruction in analysis.blocks.instructions {
+    bytes = instruction.bytes()
+    for inner in bytes[1..] {
+      if starts.has(inner) { conflicts.push(:overlap(instruction.address, inner)) }
+    }
+
+    if not bytes.any(byte => loaded.has(byte)) { continue }
+    read = reads.first_where(each => each.bytes().any(byte => bytes.has(byte)))
+    conflicts.push(:code_as_data(instruction.address, read?.reader else panic("it was read")))
+  }
+
+  expect analysis.map.conflicts.size == conflicts.size
+  expect conflicts.all(conflict => analysis.map.conflicts.has(conflict))
+}
+
+test "a load across an end of the image reads the bytes that are inside" {
+  image = assemble("ldw r0, [0xfff]; ldw r0, [last]; halt; .byte 0; last: .byte 0, 0").image
+  map = analyze(image, [image.base]).map
+  expect map.conflicts == [:code_as_data(0x1000, 0x1000)]
+  expect map.regions.map(region => (region.class, region.end))
+    == [(:code, 13), (:unknown, 14), (:data, 16)]
 }
 
 // The plain version: rules that are applied to everything, over and over, until nothing changes. It

@@ -7,12 +7,16 @@ import ./machine { Condition, Instruction, Operand, Operator, Place }
 // The numbers at which a shift, a sign, a width or an encoding changes.
 pub const landmarks: List<u32> = [0, 32, 0x80, 0x100, 0x1_0000, 0x8000_0000, 0xffff_ff80]
 
+// The instruction at `reader` loaded `size` bytes from `address`.
+pub data Load { reader: u32, address: u32, size: Int }
+
 pub data Machine {
   rng: random.Rng,
   registers: [u32; 8] = [0; 8],
   compared: (u32, u32) = (0, 0),
   stack: List<u32> = [],
   stored: Map<u32, u8> = Map(),
+  loads: List<Load> = [],
 }
 
 pub fn Machine.new(seed: Int) -> Machine {
@@ -39,8 +43,10 @@ pub fn Machine.run(edit self, image: Image, instruction: Instruction) -> u32 {
     :compute(operator, left, right) =>
       @registers[left] = result_of(operator, @registers[left], @operand(right))
     :compare(left, right) => @compared = (@registers[left], @operand(right))
-    :load(width, register, place) =>
+    :load(width, register, place) => {
+      @loads.push(Load { reader: instruction.address, address: @address(place), size: width.size })
       @registers[register] = @load(image, @address(place), width.size)
+    }
     :store(width, register, place) => for index in 0..width.size {
       @stored[@address(place) +% u32(index)] = @registers[register].le_bytes()[index]
     }
@@ -51,6 +57,13 @@ pub fn Machine.run(edit self, image: Image, instruction: Instruction) -> u32 {
   }
 
   instruction.address +% u32(instruction.size)
+}
+
+// Returns the addresses of those of its bytes that are in the image.
+pub fn Load.bytes_in(self, image: Image) -> List<u32> {
+  List
+    .filled_by(@size, index => @address +% u32(index))
+    .filter(address => address -% image.base < image.bytes.size)
 }
 
 pub fn Machine.holds(self, condition: Condition) -> Bool {

@@ -4,6 +4,7 @@
 // between calls of `settle`, and then only the runs that they change are walked again.
 import ./byte_map { DataRead }
 import ./flow { Flow }
+import ./image { Image }
 import ./machine { Instruction }
 import ./registers { Growth, Registers, nothing_known }
 import ./value { Value }
@@ -67,14 +68,22 @@ pub fn Tracker.fixed_reads(self, flow: Flow) -> List<DataRead> {
     var registers = copy anchor.registers
     _ = step_through_run(flow, anchor.address, edit registers, (instruction, before) => {
       if instruction.operation is :load(width, _, place)
-          and before.address(place).number(flow.image) is some(address)
-          and flow.image.load(address, width) is not none {
-        reads.push(DataRead { address, width, reader: instruction.address })
+          and before.address(place).number(flow.image) is some(address) {
+        add_read(edit reads, flow.image, DataRead { address, width, reader: instruction.address })
       }
     })
   }
 
   reads
+}
+
+// A load across an end of the image still reads the bytes that are inside it.
+fn add_read(edit reads: List<DataRead>, image: Image, read: DataRead) {
+  if image.load(read.address, read.width) is not none { return reads.push(read) }
+  for index in 0..read.width.size {
+    address = read.address +% u32(index)
+    if image.has(address) { reads.push(DataRead { ..read, address, width: :byte }) }
+  }
 }
 
 // Steps through a run, passes the registers to its successors, and returns its last instruction.
