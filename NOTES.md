@@ -5,6 +5,7 @@
 - **Who owns code that two functions jump into?** SPEC.md asks for a graph for each function. Here that code becomes a function of its own, marked `shared`, so that no block is listed twice.
 - **Can an unresolved jump land anywhere?** If it could, one such jump would leave nothing provable. So everything is proved over the paths in the graph, and an unresolved jump or call is only assumed to be able to return.
 - **What if a bound is looser than its table?** If any entry that the bound allows doesn't lead to an instruction in the image, the jump is unresolved, since following the rest would be a guess. That also leaves unresolved a table with null entries, or entries for another chip's code.
+- **Is a jump proven if its own cases get back to it without its check?** No. It's unresolved and its cases are left out, so the report shows only checked paths to it. Other jumps are judged without those cases. Of jumps that undo each other's checks, some are left unresolved so that the rest hold.
 
 ## Rules that must always hold
 1. Every byte of the image is exactly one of code, data and unknown.

@@ -1,62 +1,135 @@
 // Alternates between following edges and resolving indirect jumps, until neither finds anything
 // new.
+//
+// A jump can look proven until code that's found later, even one of its own cases, gets to it
+// without its check. The jump is then undone. What was found through it has no proof, so the
+// exploration starts again.
+//
+// An undone jump isn't ruled out at once, since the code that undid it may have been found through
+// another jump that's undone too. It becomes a suspect. The next attempt follows the suspects last,
+// and one at a time, which shows the ones that undo themselves.
 import ./byte_map { DataRead }
 import ./flow { Flow }
 import ./image { Image }
 import ./targets { Resolution, Unproven, resolve }
-import ./tracker { Tracker }
+import ./tracker { Site, Tracker }
 import ./value { Value }
+
+// Jumps that undo each other in a ring would do so forever. So after this many attempts, any jump
+// that can't be resolved is ruled out.
+const patient_attempts = 8
 
 // `reads` has the bytes that are known to be loaded: the jump tables, and then the fixed reads.
 pub data Explored { flow: Flow, reads: List<DataRead> }
 
-// A jump can look proven until code that's found later, even one of its own cases, gets to it
-// without its check. What was found through that jump then has no proof, so this starts again with
-// the jump known to be unresolved. Each attempt rules out more jumps, and two are nearly always
-// enough.
+// What the attempts have learned, by the addresses of the jumps and calls.
+type History {
+  failed_attempts: Int = 0,
+  ruled_out: Map<u32, Unproven> = Map(),
+  suspects: Map<u32, Int> = Map(),  // The one with the lowest rank gets the first turn.
+  lowest_rank: Int = 0,
+}
+
+type Attempt {
+  flow: Flow,
+  tracker: Tracker,
+  resolved_from: Map<u32, Value> = Map(),
+  held: Set<u32> = Set(),            // The suspects that have been reached.
+  turns: Heap<(Int, u32)> = Heap(),  // The rank and address of each that's yet to be followed.
+  released: Set<u32> = Set(),
+}
+
+data Undone { site: u32, why: Unproven }
+
 pub fn explore(image: Image, entries: [u32]) -> Explored {
   from image
 
-  var unproven = Map<u32, Unproven>()
+  var history = History {}
   loop {
-    var flow = Flow.new(image, entries)
-    var tracker = Tracker.new(flow)
-    if attempt(edit flow, edit tracker, edit unproven) {
-      reads = table_reads(flow) + tracker.fixed_reads(flow)
-      return Explored { flow, reads }
+    flow = Flow.new(image, entries)
+    var attempt = Attempt { tracker: Tracker.new(flow), flow }
+    if attempt.run(edit history) {
+      reads = table_reads(attempt.flow) + attempt.tracker.fixed_reads(attempt.flow)
+      return Explored { flow: take attempt.flow, reads }
+    }
+
+    history.failed_attempts += 1
+  }
+}
+
+// Returns false if any jump was undone.
+fn Attempt.run(edit self, edit history: History) -> Bool {
+  var is_sound = true, turn: u32? = none
+  loop {
+    undone = @follow(edit history)
+    if not undone.is_empty() {
+      is_sound = false
+      history.blame(turn, undone)
+    }
+
+    (_, suspect) = @turns.pop((a, b) => a < b) else return is_sound
+    turn = suspect
+    @released.add(suspect)
+    @tracker.revisit(suspect)
+  }
+}
+
+// Follows everything but the suspects that are waiting for their turns.
+fn Attempt.follow(edit self, edit history: History) -> List<Undone> {
+  var undone = List<Undone>()
+  loop {
+    @flow.settle()
+    for start in @flow.take_fresh_starts() { @tracker.enter(@flow, start) }
+    sites = @tracker.settle(@flow)
+    if sites.is_empty() { return undone }
+
+    for site in sites {
+      address = site.instruction.address
+      if history.suspects.get(address) is some(rank) and not @released.has(address) {
+        if @held.add(address) { @turns.push((rank, address), (a, b) => a < b) }
+      } else if @update(site, history) is some(why) {
+        if @resolved_from.has(address) { undone.push(Undone { site: address, why }) }
+        if history.failed_attempts >= patient_attempts { history.ruled_out[address] = why }
+      }
     }
   }
 }
 
-// Adds to `unproven` each site that it can't resolve. Returns false if it had followed one of
-// those.
-fn attempt(edit flow: Flow, edit tracker: Tracker, edit unproven: Map<u32, Unproven>) -> Bool {
-  var is_sound = true, resolved_from = Map<u32, Value>()
-  loop {
-    flow.settle()
-    for start in flow.take_fresh_starts() { tracker.enter(flow, start) }
-    sites = tracker.settle(flow)
-    if sites.is_empty() { return is_sound }
+// Resolves a site that's new or has changed. Returns the reason if it has just become unresolved.
+fn Attempt.update(edit self, site: Site, history: History) -> Unproven? {
+  address = site.instruction.address
+  if @resolved_from.get(address) == site.target { return none }
+  if @flow.resolutions.get(address) is some(:unresolved(_)) { return none }
 
-    for site in sites {
-      address = site.instruction.address
-      if resolved_from.get(address) == site.target { continue }
-      resolution: Resolution = if unproven.get(address) is some(why) {
-        :unresolved(why)
-      } else {
-        resolve(flow.image, site.target)
-      }
+  resolution: Resolution = if history.ruled_out.get(address) is some(why) {
+    :unresolved(why)
+  } else {
+    resolve(@flow.image, site.target)
+  }
 
-      if resolution is :unresolved(why) {
-        unproven[address] = why
-        if resolved_from.has(address) { is_sound = false }
-      } else {
-        resolved_from[address] = site.target
-        tracker.revisit(address)
-      }
+  reason = if resolution is :unresolved(why) { some(why) } else { none }
+  if reason is none {
+    @resolved_from[address] = site.target
+    @tracker.revisit(address)
+  }
 
-      flow.set_resolution(site.instruction, resolution)
-    }
+  @flow.set_resolution(site.instruction, resolution)
+  reason
+}
+
+// Learns from the jumps that were undone in one suspect's turn, or before the first turn.
+fn History.blame(edit self, turn: u32?, undone: [Undone]) {
+  has_new_suspect = undone.any(each => not @suspects.has(each.site))
+  for each in undone { _ = @suspects.get_or_insert(each.site, 0) }
+  culprit = turn else return
+
+  // Next time it goes first, so that those it undid are unresolved before they're followed.
+  @lowest_rank -= 1
+  @suspects[culprit] = @lowest_rank
+
+  // A jump that was followed in the same turn, and undone too, might be the one at fault.
+  if not has_new_suspect and undone.first_where(each => each.site == culprit) is some(own) {
+    @ruled_out[culprit] = own.why
   }
 }
 

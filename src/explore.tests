@@ -1,3 +1,4 @@
+import codec
 import ./assembler { assemble }
 
 // Lists what became of each indirect jump or call, and then the labels that are code.
@@ -93,4 +94,89 @@ test "a case that lands in the middle of a block is merged with what ran into it
     """)
   reads = explore(program.image, [program.image.base]).reads
   expect reads.map(read => read.address) == [program.at("table"), program.at("table") + 4]
+}
+
+// A switch whose first case runs `ending`. Jumping to `{name}_go` skips its check.
+fn switch(name: Str, default: Str, ending: Str) -> Text {
+  """
+    {name}: in r0, 0; cmp r0, 1; ja {default}
+    {name}_go: shl r0, 2; ldw r1, [r0+{name}_table]; jmp r1
+    {name}_table: .word {name}0, {name}1
+    {name}0: in r0, 0; {ending}; {name}1: ret
+
+    """
+}
+
+// Lists the switches whose jumps are resolved. Control begins at the label `a`.
+fn resolved_in(switches: [Text]) -> Text {
+  program = assemble(switches.join("") + "out: ret")
+  flow = explore(program.image, [program.at("a")]).flow
+  program.labels.keys()
+    .filter(name => program.labels.has("{name}_table"))
+    .filter(name => flow.resolutions.get(program.at("{name}_table") - 1) is some(:resolved(_, _)))
+    .sorted()
+    .join(" ")
+}
+
+// Runs `resolved_in` with the switches in each order of address.
+fn resolved_in_any_order(switches: [Text]) -> Text {
+  var rotated = copy switches
+  expected = resolved_in(switches)
+  for _ in switches {
+    rotated.push(rotated.remove(0))
+    expect resolved_in(rotated) == expected and resolved_in(rotated.reversed()) == expected
+  }
+
+  expected
+}
+
+test "a jump isn't blamed for a path that was taken back with another jump's cases" {
+  bytes = try codec.from_hex(
+    "28005900019518000000560002761039000000192800a1efffffff2800a10a000000280059000195"
+      + "0c00000056000276104100000019030303140000001b0000003600000037000000"
+  )
+  image = Image { base: 0, bytes }
+  flow = explore(image, [0]).flow
+  expect flow.resolutions[0x13] == :unresolved(:unbounded)
+  expect flow.resolutions[0x35] is :resolved([0x36, 0x37], _)
+}
+
+test "only the jump that undoes itself is ruled out, even if they're all in one loop" {
+  expect resolved_in_any_order([
+    switch("a", "b", "jeq a_go; jeq b_go; jmp c_go"),
+    switch("b", "c", "jmp a"),
+    switch("c", "a", "jmp b"),
+  ]) == "b c"
+}
+
+test "a jump that's cleared may undo another" {
+  expect resolved_in_any_order([
+    switch("a", "b", "jeq a_go; jmp b_go"),
+    switch("b", "c", "jmp c_go"),
+    switch("c", "d", "jmp d_go"),
+    switch("d", "out", "ret"),
+  ]) == "b d"
+}
+
+test "a jump isn't blamed for one that's only reached through it" {
+  expect resolved_in_any_order([
+    switch("a", "out", "jmp b"),
+    switch("b", "out", "jeq b_go; jmp a_go"),
+  ]) == "a"
+
+  // Here `c` keeps `b` from being followed until `a` has its turn.
+  expect resolved_in_any_order([
+    switch("a", "c", "jmp b"),
+    switch("b", "out", "jeq b_go; jmp a_go"),
+    switch("c", "out", "jeq c_go; jeq b_go; jmp a_go"),
+  ]) == "a"
+}
+
+test "of two jumps that undo each other, one is resolved" {
+  expect resolved_in([switch("a", "b", "jmp b_go"), switch("b", "out", "jmp a_go")]) == "a"
+}
+
+test "a ring of three jumps that undo each other comes to an end" {
+  ring = [switch("a", "b", "jmp b_go"), switch("b", "c", "jmp c_go"), switch("c", "d", "jmp a_go")]
+  expect resolved_in(ring + [switch("d", "out", "ret")]) == "b d"
 }
