@@ -18,6 +18,7 @@
 ## Other rules
 - A table has all the entries that its comparison allows, even if the index is a known constant.
 - The width of a load and a right shift aren't bounds by themselves, and nor is a test for equality. A mask is one only if its bits are adjacent.
+- At most 32 × 2²⁰ table entries are read for each megabyte of the image, or part of one. A jump whose table has more than an eighth of those that are left is unresolved, as `too_costly`.
 - A range that has been widened eight times at one place in the code becomes unknown there.
 - A function may return if it can reach a `ret`, an unresolved jump, an address outside the image, or an instruction that the image's end cuts short. An invalid instruction stops the machine, as `halt` does, and its bytes aren't code.
 - A call to an address outside the image is assumed to return.

@@ -11,7 +11,7 @@
 import ./byte_map { DataRead }
 import ./flow { Flow }
 import ./image { Image }
-import ./targets { Resolution, Unproven, resolve }
+import ./targets { Resolution, Resolver, Unproven }
 import ./tracker { Site, Tracker }
 import ./value { Value }
 
@@ -24,6 +24,7 @@ pub data Explored { flow: Flow, reads: List<DataRead> }
 
 // What the attempts have learned, by the addresses of the jumps and calls.
 type History {
+  resolver: Resolver,
   failed_attempts: Int = 0,
   ruled_out: Map<u32, Unproven> = Map(),
   suspects: Map<u32, Int> = Map(),  // The one with the lowest rank gets the first turn.
@@ -44,7 +45,7 @@ data Undone { site: u32, why: Unproven }
 pub fn explore(image: Image, entries: [u32]) -> Explored {
   from image
 
-  var history = History {}
+  var history = History { resolver: Resolver.new(image) }
   loop {
     flow = Flow.new(image, entries)
     var attempt = Attempt { tracker: Tracker.new(flow), flow }
@@ -87,7 +88,7 @@ fn Attempt.follow(edit self, edit history: History) -> List<Undone> {
       address = site.instruction.address
       if history.suspects.get(address) is some(rank) and not @released.has(address) {
         if @held.add(address) { @turns.push((rank, address), (a, b) => a < b) }
-      } else if @update(site, history) is some(why) {
+      } else if @update(site, edit history) is some(why) {
         if @resolved_from.has(address) { undone.push(Undone { site: address, why }) }
         if history.failed_attempts >= patient_attempts { history.ruled_out[address] = why }
       }
@@ -96,7 +97,7 @@ fn Attempt.follow(edit self, edit history: History) -> List<Undone> {
 }
 
 // Resolves a site that's new or has changed. Returns the reason if it has just become unresolved.
-fn Attempt.update(edit self, site: Site, history: History) -> Unproven? {
+fn Attempt.update(edit self, site: Site, edit history: History) -> Unproven? {
   address = site.instruction.address
   if @resolved_from.get(address) == site.target { return none }
   if @flow.resolutions.get(address) is some(:unresolved(_)) { return none }
@@ -104,7 +105,7 @@ fn Attempt.update(edit self, site: Site, history: History) -> Unproven? {
   resolution: Resolution = if history.ruled_out.get(address) is some(why) {
     :unresolved(why)
   } else {
-    resolve(@flow.image, site.target)
+    history.resolver.resolve(@flow.image, site.target)
   }
 
   reason = if resolution is :unresolved(why) { some(why) } else { none }

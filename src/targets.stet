@@ -10,6 +10,7 @@ pub table Unproven | message: Str {
   entries_overlap  | "the entries of its table would overlap"
   bad_entry        | "an entry of its table doesn't lead to an instruction"
   not_jumps        | "its target is computed, and isn't in a table of jumps"
+  too_costly       | "proving its targets would take too much work"
 }
 
 // Each slot of a table has a number that gives a target, or else is a `jmp`, and so the target
@@ -23,13 +24,45 @@ pub data Table {
 // `targets` is sorted, and has no repeats. There's no table if the register holds a constant.
 pub type Resolution = resolved(targets: List<u32>, Table?) | unresolved(Unproven)
 
-pub fn resolve(image: Image, register: Value) -> Resolution {
-  if register is :among(span) and span.number() is some(target) { return :resolved([target], none) }
+// Every jump may name its own table, and each may be nearly as long as the image. So only this many
+// entries are read in all, for each megabyte.
+const entries_per_megabyte = 32 << 20
+
+// No table may use more than this part of what's left, so that long ones can't starve the short.
+const largest_share = 8
+
+pub type Resolver {
+  entries_left: Int,
+  refused: Map<Value, Unproven> = Map(),  // Many jumps may share a table that fails at its end.
+}
+
+pub fn Resolver.new(image: Image) -> Resolver {
+  Resolver { entries_left: entries_per_megabyte * max(image.bytes.size.ceil_div(1 << 20), 1) }
+}
+
+pub fn Resolver.resolve(edit self, image: Image, register: Value) -> Resolution {
+  slots = match register {
+    :among(span) => span
+    :loaded(lookup) => lookup.addresses
+  }
+
+  if register is :among(span) {
+    if span.number() is some(target) { return :resolved([target], none) }
+    if span.is_unbounded() { return :unresolved(:unbounded) }
+  }
+
+  if @refused.get(register) is some(why) { return :unresolved(why) }
+
+  // Reading stops at the first slot that's outside the image.
+  if min(slots.count(), image.bytes.size) > @entries_left / largest_share {
+    return :unresolved(:too_costly)
+  }
 
   table = match register {
-    :among(span) => table_of_jumps(image, span)
-    :loaded(lookup) => table_of_numbers(image, lookup)
+    :among(_) => table_of_jumps(image, slots, edit @entries_left)
+    :loaded(lookup) => table_of_numbers(image, lookup, edit @entries_left)
   } catch why {
+    @refused[register] = why
     return :unresolved(why)
   }
 
@@ -40,10 +73,10 @@ pub fn resolve(image: Image, register: Value) -> Resolution {
 
 // A range alone would also describe a pointer that was only checked to lie in flash. Following that
 // would decode every byte there, so each slot has to be a jump.
-fn table_of_jumps(image: Image, slots: Span) -> Table fails Unproven {
-  if slots.is_unbounded() { fail :unbounded }
+fn table_of_jumps(image: Image, slots: Span, edit entries_left: Int) -> Table fails Unproven {
   var cases = List<u32>()
   for index in 0..slots.count() {
+    entries_left -= 1
     instruction = decode(image, slots.nth(index)) catch _ { fail :not_jumps }
     if instruction.operation is not :jump(_) or instruction.size > slots.step() { fail :not_jumps }
     cases.push(instruction.address)
@@ -52,13 +85,14 @@ fn table_of_jumps(image: Image, slots: Span) -> Table fails Unproven {
   Table { slots, width: none, cases }
 }
 
-fn table_of_numbers(image: Image, lookup: Lookup) -> Table fails Unproven {
+fn table_of_numbers(image: Image, lookup: Lookup, edit entries_left: Int) -> Table fails Unproven {
   slots = lookup.addresses
   if slots.step() < lookup.width.size { fail :entries_overlap }
   if not image.has(slots.first) or not image.has(slots.last()) { fail :outside_image }
 
   var cases = List<u32>()
   for index in 0..slots.count() {
+    entries_left -= 1
     target = lookup.result_at(image, slots.nth(index)) else fail :outside_image
 
     // A bound that's looser than its table takes in other bytes, and so proves nothing about where

@@ -9,6 +9,11 @@ fn slots(count: u32, shift: Shift) -> Span {
 
 fn words(addresses: Span) -> Value { :loaded(Lookup { addresses, width: :word }) }
 
+fn resolve(image: Image, register: Value) -> Resolution {
+  var resolver = Resolver.new(image)
+  resolver.resolve(image, register)
+}
+
 const pointers = assemble(".word b, a, b, 0x9000; a: ret; b: ret").image
 const jumps = assemble("jmp.s a; jmp.s a; nop; a: ret").image
 
@@ -37,4 +42,22 @@ test "anything else is unresolved, and says why" {
   expect resolve(pointers, words(slots(3, 1))) == :unresolved(:entries_overlap)
   expect resolve(jumps, :among(slots(3, 1))) == :unresolved(:not_jumps)
   expect resolve(jumps, :among(slots(3, 0))) == :unresolved(:not_jumps)
+}
+
+test "a table that was refused isn't read again" {
+  var resolver = Resolver { entries_left: 100 }
+  for _ in 0..3 {
+    expect resolver.resolve(pointers, words(slots(4, 2))) == :unresolved(:bad_entry)
+    expect resolver.entries_left == 96
+  }
+
+  expect resolver.resolve(pointers, words(slots(3, 2))) is :resolved(_, _)
+}
+
+test "when few entries are left to read, long tables are given up before short ones" {
+  var resolver = Resolver { entries_left: 3 * largest_share }
+  expect resolver.resolve(pointers, words(slots(3, 2))) is :resolved(_, _)
+  expect resolver.resolve(pointers, words(slots(3, 2))) == :unresolved(:too_costly)
+  expect resolver.resolve(jumps, :among(slots(2, 1))) is :resolved(_, _)
+  expect resolver.entries_left == 3 * largest_share - 5
 }

@@ -15,8 +15,10 @@ import time
 MEGABYTES = int(sys.argv[1]) if len(sys.argv) > 1 else 1
 SIZE = MEGABYTES << 20
 SECONDS_ALLOWED = 20 * MEGABYTES  # Quadratic work would take far longer, even on a fast machine.
+ENTRIES_ALLOWED = 32 * SIZE  # NOTES.md gives this limit on reading tables.
 
 NOP, HALT, RET, JMP_R1, CALL_R1 = b"\x01", b"\x02", b"\x03", b"\x19", b"\x21"
+IN_R0 = b"\x28\x00"
 JEQ, JA, JMP, CALL = 0x90, 0x95, 0xA1, 0xA3
 
 
@@ -41,18 +43,29 @@ class Image:
         self.emit(bytes([opcode]))
         self.address(name, is_relative=True)
 
-    def dispatch(self, table, count, default):
-        # in r0, 0; cmp r0, count - 1; ja default; shl r0, 2; ldw r1, [r0+table]; jmp r1
-        self.emit(b"\x28\x00\x69\x00" + struct.pack("<I", count - 1))
+    def check(self, count, default):
+        # in r0, 0; cmp r0, count - 1; ja default
+        self.emit(IN_R0 + b"\x69\x00" + struct.pack("<I", count - 1))
         self.transfer(JA, default)
+
+    def dispatch(self, table, count, default):
+        self.check(count, default)
+        self.jump_through(table)
+
+    def jump_through(self, table):
+        # shl r0, 2; ldw r1, [r0+table]; jmp r1
         self.emit(b"\x56\x00\x02\x76\x10")
         self.address(table)
         self.emit(JMP_R1)
 
-    def table(self, name, cases):
+    def table(self, name, cases, byte_class=b"d"):
         self.label(name)
         for case in cases:
-            self.address(case, b"d")
+            self.address(case, byte_class)
+
+    def forget(self, start):
+        """Notes that nothing reaches the bytes from start on."""
+        self.classes[start:] = b"u" * (len(self.classes) - start)
 
     def finish(self):
         for at, name, is_relative in self.fixups:
@@ -154,22 +167,88 @@ def unresolved_calls(image):
     return {"functions": 1, "never": 0, "unresolved": SIZE - 1}
 
 
-def run(name, output_format):
+def jumps_through_one_table(image, length_of):
+    """Emits checked jumps, each of which is the default of the one before, and returns how many."""
+    count = SIZE // 52
+    for jump in range(count):
+        image.label(jump)
+        image.dispatch("table", length_of(jump), jump + 1)
+    image.label(count)
+    image.label("end")
+    image.emit(RET)
+    return count
+
+
+def refused_table(image):
+    """Many jumps share a long table, whose last entry is no address."""
+    length = SIZE // 8
+    count = jumps_through_one_table(image, lambda jump: length)
+    image.table("table", ["end"] * (length - 1), b"u")
+    image.emit(b"\xff" * 4, b"u")
+    return {"functions": 1, "never": 0, "unresolved": count, "too_costly": 0}
+
+
+def refused_tables(image):
+    """The same, but no two checks allow the same entries, so each table has to be read."""
+    length = SIZE // 10
+    count = jumps_through_one_table(image, lambda jump: length + jump)
+    image.table("table", ["end"] * (length - 1), b"u")
+    image.emit(b"\xff" * 4 * count, b"u")
+    tables_read = (ENTRIES_ALLOWED - 8 * length) // length
+    return {"functions": 1, "never": 0, "unresolved": count, "too_costly": count - tables_read}
+
+
+def repeated_case(image):
+    """Many jumps share a long table that has one target, so each makes just one edge."""
+    length = SIZE // 8
+    count = jumps_through_one_table(image, lambda jump: length)
+    image.table("table", ["end"] * length)
+    given_up = count - (ENTRIES_ALLOWED // length - 7)
+    return {"functions": 1, "never": 0, "unresolved": given_up, "too_costly": given_up}
+
+
+def undone_table(image):
+    """Many jumps share a long table, and one of its cases gets past all of their checks."""
+    count, length = SIZE // 64, SIZE // 10
+    for jump in range(count):
+        image.label(jump)
+        image.check(length, jump + 1)
+        image.label((jump, "go"))
+        image.jump_through("table")
+    image.label(count)
+    image.emit(RET)
+    image.table("table", [(case, "case") for case in range(length)], b"u")
+    start = len(image.bytes)
+    for case in range(length):
+        image.label((case, "case"))
+        image.emit(NOP)
+    for jump in range(count):
+        image.transfer(JEQ, (jump, "go"))
+    image.emit(RET)
+    image.forget(start)
+
+    # The first attempt reads as many entries as are allowed, which leaves none for the second.
+    return {"functions": 1, "never": 0, "unresolved": count, "too_costly": count}
+
+
+def run(name, output_format, seconds=SECONDS_ALLOWED):
     start = time.monotonic()
     command = [os.environ["PROGRAM"], "image", "--format", output_format]
-    result = subprocess.run(command, stdout=subprocess.PIPE, check=True, timeout=SECONDS_ALLOWED)
+    result = subprocess.run(command, stdout=subprocess.PIPE, check=True, timeout=seconds)
     print(f"{name}, {output_format}: {time.monotonic() - start:.2f} s")
     return result.stdout
 
 
-def check(shape):
+def check(shape, is_at_limit=False):
+    """A shape that's at a limit takes seconds by design, so it gets longer, and just one run."""
     image = Image()
     expected = shape(image)
     with open("image", "wb") as file:
         file.write(image.finish())
 
     # The functions are only counted, since parsing them takes Python far longer than the analysis.
-    head, functions = run(shape.__name__, "json").split(b',\n"functions":')
+    seconds = SECONDS_ALLOWED * (3 if is_at_limit else 1)
+    head, functions = run(shape.__name__, "json", seconds).split(b',\n"functions":')
     report = json.loads(head + b"}")
     classes = "".join(region["class"][0] * region["size"] for region in report["map"])
     assert classes == image.classes.decode(), "the map is wrong"
@@ -178,8 +257,12 @@ def check(shape):
         "functions": functions.count(b'"origin":'),
         "never": functions.count(b'"may_return":false'),
         "unresolved": functions.count(b'"unresolved":'),
+        "too_costly": functions.count(b'"too_costly"'),
     }
+    expected = {"too_costly": 0} | expected
     assert found == expected, f"expected {expected}, but found {found}"
+    if is_at_limit:
+        return
     assert run(shape.__name__, "text").count(b"\nfunction ") == expected["functions"]
     assert run(shape.__name__, "dot").count(b"digraph ") == expected["functions"]
 
@@ -191,3 +274,7 @@ check(chain_of_tables)
 check(shared_tail)
 check(interpreter)
 check(unresolved_calls)
+check(refused_table)
+check(refused_tables)
+check(repeated_case, is_at_limit=True)
+check(undone_table, is_at_limit=True)
