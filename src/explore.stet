@@ -19,6 +19,10 @@ import ./value { Value }
 // that can't be resolved is ruled out.
 const patient_attempts = 8
 
+// An image can be made to undo one more jump in each attempt. The attempt after this many follows
+// no indirect jump or call, so it can't fail.
+const max_failed_attempts = 12
+
 // `reads` has the bytes that are known to be loaded: the jump tables, and then the fixed reads.
 pub data Explored { flow: Flow, reads: List<DataRead> }
 
@@ -104,6 +108,8 @@ fn Attempt.update(edit self, site: Site, edit history: History) -> Unproven? {
 
   resolution: Resolution = if history.ruled_out.get(address) is some(why) {
     :unresolved(why)
+  } else if history.failed_attempts == max_failed_attempts {
+    :unresolved(:too_costly)
   } else {
     history.resolver.resolve(@flow.image, site.target)
   }

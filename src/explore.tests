@@ -180,3 +180,42 @@ test "a ring of three jumps that undo each other comes to an end" {
   ring = [switch("a", "b", "jmp b_go"), switch("b", "c", "jmp c_go"), switch("c", "d", "jmp a_go")]
   expect resolved_in(ring + [switch("d", "out", "ret")]) == "b d"
 }
+
+// Each jump gets indexes up to 1 from its check, and 3 and 4 from its own second case. Those only
+// join if the first case of the jump before has filled the gap, so each is undone after that one.
+fn dominoes(count: Int) -> Text {
+  var source = ""
+  for n in 0..count {
+    source.add("""
+      head{n}: jeq head{n + 1}; in r0, 0; and r0, 1; go{n}: shl r0, 2; ldw r1, [r0+table{n}]; jmp r1
+
+      """)
+  }
+
+  source.add("head{count}: ; go{count}: ; out: ret\n")
+  for n in 0..count {
+    source.add("""
+      table{n}: .word fill{n}, gap{n}, out, out, out
+      gap{n}: in r0, 0; and r0, 1; add r0, 3; jmp go{n}
+      fill{n}: in r0, 0; cmp r0, 4; jbe go{n + 1}; ret
+
+      """)
+  }
+
+  source
+}
+
+fn reasons_in(source: Str) -> List<Unproven?> {
+  image = assemble(source).image
+  explore(image, [image.base]).flow.resolutions
+    .map((_, resolution) => if resolution is :unresolved(why) { some(why) } else { none })
+}
+
+test "if jumps keep being undone, the last attempt follows none" {
+  sound = "jeq head0; mov r2, out; jmp r2;"
+  few = reasons_in(sound + dominoes(3))
+  expect few.count(why => why is none) == 1 and few.count(why => why == :unbounded) == 3
+
+  many = reasons_in(sound + dominoes(50))
+  expect many.size == 51 and many.all(why => why is not none) and many.has(:too_costly)
+}

@@ -231,6 +231,59 @@ def undone_table(image):
     return {"functions": 1, "never": 0, "unresolved": count, "too_costly": count}
 
 
+def dominoes(image):
+    """Each jump is undone only once the one before is, as in src/explore.tests."""
+    count = SIZE // 90
+    for jump in range(count):
+        image.label(jump)
+        image.transfer(JEQ, jump + 1)
+        image.check(2, "end")
+        image.label((jump, "go"))
+        image.jump_through((jump, "table"))
+    for name in (count, (count, "go"), "end"):
+        image.label(name)
+    image.emit(RET)
+    start = len(image.bytes)
+    for jump in range(count):
+        image.table((jump, "table"), [(jump, "fill"), (jump, "gap"), "end", "end", "end"])
+        image.label((jump, "gap"))
+        image.check(2, "end")
+        image.emit(b"\x51\x00\x03")  # add r0, 3
+        image.transfer(JMP, (jump, "go"))
+        image.label((jump, "fill"))
+        image.check(5, "end")
+        image.transfer(JMP, (jump + 1, "go"))
+    image.forget(start)
+
+    # Twelve attempts rule out as many jumps, and the next gives up on the rest.
+    return {"functions": 1, "never": 0, "unresolved": count, "too_costly": count - 12}
+
+
+def wrongly_blamed(image):
+    """In each pair of jumps, the second's case gets past the checks of both."""
+    count = SIZE // 70
+    for pair in range(count):
+        image.label(pair)
+        image.check(1, (pair, "second"))
+        image.label((pair, "first go"))
+        image.jump_through((pair, "first table"))
+        image.label((pair, "second"))
+        image.check(2, pair + 1)
+        image.label((pair, "second go"))
+        image.jump_through((pair, "second table"))
+        image.table((pair, "first table"), [0])
+        start = len(image.bytes)
+        image.table((pair, "second table"), [(pair, "case"), 0])
+        image.label((pair, "case"))
+        image.emit(IN_R0)
+        image.transfer(JEQ, (pair, "first go"))
+        image.transfer(JMP, (pair, "second go"))
+        image.forget(start)
+    image.label(count)
+    image.emit(RET)
+    return {"functions": 1, "never": 0, "unresolved": count}
+
+
 def run(name, output_format, seconds=SECONDS_ALLOWED):
     start = time.monotonic()
     command = [os.environ["PROGRAM"], "image", "--format", output_format]
@@ -276,5 +329,7 @@ check(interpreter)
 check(unresolved_calls)
 check(refused_table)
 check(refused_tables)
+check(dominoes)
+check(wrongly_blamed)
 check(repeated_case, is_at_limit=True)
 check(undone_table, is_at_limit=True)
