@@ -12,8 +12,8 @@ import ./byte_map { DataRead }
 import ./flow { Flow }
 import ./image { Image }
 import ./targets { Resolution, Resolver, Unproven }
-import ./tracker { Site, Tracker }
-import ./value { Value }
+import ./tracker { Site, Tracker, steps_allowed }
+import ./value { Value, unknown }
 
 // Jumps that undo each other in a ring would do so forever. So after this many attempts, any jump
 // that can't be resolved is ruled out.
@@ -49,16 +49,17 @@ data Undone { site: u32, why: Unproven }
 pub fn explore(image: Image, entries: [u32]) -> Explored {
   from image
 
-  var history = History { resolver: Resolver.new(image) }
+  var history = History { resolver: Resolver.new(image) }, steps_left = steps_allowed(image)
   loop {
     flow = Flow.new(image, entries)
-    var attempt = Attempt { tracker: Tracker.new(flow), flow }
+    var attempt = Attempt { tracker: Tracker.new(flow, steps_left), flow }
     if attempt.run(edit history) {
       reads = table_reads(attempt.flow) + attempt.tracker.fixed_reads(attempt.flow)
       return Explored { flow: take attempt.flow, reads }
     }
 
     history.failed_attempts += 1
+    steps_left = attempt.tracker.steps_left
   }
 }
 
@@ -108,7 +109,8 @@ fn Attempt.update(edit self, site: Site, edit history: History) -> Unproven? {
 
   resolution: Resolution = if history.ruled_out.get(address) is some(why) {
     :unresolved(why)
-  } else if history.failed_attempts == max_failed_attempts {
+  } else if history.failed_attempts == max_failed_attempts
+      or (@tracker.is_exhausted() and site.target == unknown) {
     :unresolved(:too_costly)
   } else {
     history.resolver.resolve(@flow.image, site.target)

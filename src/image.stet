@@ -28,6 +28,9 @@ pub fn Image.offset_of(self, address: u32) -> Size? {
 
 pub fn Image.has(self, address: u32) -> Bool { @offset_of(address) is not none }
 
+// The limits on work are for each megabyte, or part of one.
+pub fn Image.megabytes(self) -> Size { max(@bytes.size.ceil_div(1 << 20), 1) }
+
 // Returns what a load gives, or none unless all of its bytes are in the image.
 pub fn Image.load(self, address: u32, width: Width) -> u32? {
   offset = try @offset_of(address)

@@ -37,7 +37,7 @@ pub type Resolver {
 }
 
 pub fn Resolver.new(image: Image) -> Resolver {
-  Resolver { entries_left: entries_per_megabyte * max(image.bytes.size.ceil_div(1 << 20), 1) }
+  Resolver { entries_left: entries_per_megabyte * image.megabytes() }
 }
 
 pub fn Resolver.resolve(edit self, image: Image, register: Value) -> Resolution {

@@ -13,6 +13,13 @@ import ./value { Value }
 // only a short walk.
 const max_run_size = 256
 
+// A step is an instruction or an edge that's walked. Each register can widen in turn, and so have
+// all the code walked a hundred times. After this many steps, an anchor that changes forgets
+// everything, and so can't change again.
+const steps_per_megabyte = 96 << 20
+
+pub fn steps_allowed(image: Image) -> Int { steps_per_megabyte * image.megabytes() }
+
 // `registers` holds on every path to the address that has been walked.
 type Anchor {
   address: u32,
@@ -24,6 +31,7 @@ type Anchor {
 const no_anchor = u32.max_value()
 
 pub type Tracker {
+  pub readonly steps_left: Int,
   base: u32,
   anchors: List<Anchor> = [],
   anchor_by_offset: List<u32>,  // The run that each instruction was in when it was last walked.
@@ -33,9 +41,12 @@ pub type Tracker {
 // An indirect jump or call, and what its register may hold.
 pub data Site { instruction: Instruction, target: Value }
 
-pub fn Tracker.new(flow: Flow) -> Tracker {
-  Tracker { base: flow.image.base, anchor_by_offset: List.filled(flow.image.bytes.size, no_anchor) }
+pub fn Tracker.new(flow: Flow, steps_left: Int) -> Tracker {
+  anchor_by_offset = List.filled(flow.image.bytes.size, no_anchor)
+  Tracker { steps_left, base: flow.image.base, anchor_by_offset }
 }
+
+pub fn Tracker.is_exhausted(self) -> Bool { @steps_left < 0 }
 
 // Notes that control can get to an address with anything in the registers.
 pub fn Tracker.enter(edit self, flow: Flow, address: u32) { @arrive(flow, address, nothing_known) }
@@ -92,6 +103,7 @@ fn Tracker.walk(edit self, flow: Flow, index: u32) -> Instruction {
   var registers = copy @anchors[index].registers
   last = step_through_run(flow, @anchors[index].address, edit registers, (instruction, _) => {
     @anchor_by_offset[instruction.address - @base] = index
+    @steps_left -= 1
   })
 
   flow.each_edge(last, (kind, target) => {
@@ -108,10 +120,13 @@ fn Tracker.walk(edit self, flow: Flow, index: u32) -> Instruction {
 
 fn Tracker.arrive(edit self, flow: Flow, address: u32, registers: Registers) {
   if not flow.is_instruction(address) { return }
+  @steps_left -= 1
   index = @anchor_by_offset[address - @base]
   if index != no_anchor and @anchors[index].address == address {
     edit anchor = @anchors[index]
-    if anchor.registers.merge(registers, edit anchor.growth) { @enqueue(index) }
+    if not anchor.registers.merge(registers, edit anchor.growth) { return }
+    if @is_exhausted() { @anchors[index].registers = nothing_known }
+    @enqueue(index)
     return
   }
 

@@ -9,10 +9,10 @@ fn settled(edit flow: Flow, edit tracker: Tracker) -> List<Site> {
 }
 
 // Returns what the register of the program's one indirect jump may hold.
-fn target_in(source: Str) -> Value {
+fn target_in(source: Str, steps: Int = 1_000_000) -> Value {
   image = assemble(source).image
   var flow = Flow.new(image, [image.base])
-  var tracker = Tracker.new(flow)
+  var tracker = Tracker.new(flow, steps)
   [site] = settled(edit flow, edit tracker) else panic("expected one indirect jump")
   site.target
 }
@@ -36,6 +36,12 @@ test "a value lasts through loops and long blocks that leave it alone" {
   expect target_in("and r7, 1; top: add r7, 1; jne top; jmp r7") == unknown
 }
 
+test "once its steps are used up, a place that changes forgets everything" {
+  source = "mov r7, 9; and r0, 1; top: add r0, 1; jne top; jmp r7"
+  expect target_in(source) == constant(9) and target_in(source, steps: 10) == unknown
+  expect target_in("cmp r0, 3; ja out; jmp r0; out: ret", steps: 0) == up_to(3)
+}
+
 test "nothing is known after a call, or in a callee" {
   expect target_in("mov r0, 9; call f; jmp r0; f: ret") == unknown
   expect target_in("mov r0, 9; call f; halt; f: jmp r0") == unknown
@@ -48,7 +54,7 @@ test "only a load whose address never varies is a fixed read" {
     a: .word 0
     """)
   var flow = Flow.new(program.image, [program.image.base])
-  var tracker = Tracker.new(flow)
+  var tracker = Tracker.new(flow, steps_allowed(program.image))
   _ = settled(edit flow, edit tracker)
   expect tracker.fixed_reads(flow)
     == [DataRead { address: program.at("a") + 2, width: :half, reader: program.at("first") }]

@@ -19,7 +19,7 @@ ENTRIES_ALLOWED = 32 * SIZE  # NOTES.md gives this limit on reading tables.
 
 NOP, HALT, RET, JMP_R1, CALL_R1 = b"\x01", b"\x02", b"\x03", b"\x19", b"\x21"
 IN_R0 = b"\x28\x00"
-JEQ, JA, JMP, CALL = 0x90, 0x95, 0xA1, 0xA3
+JEQ, JBE, JA, JMP, CALL = 0x90, 0x94, 0x95, 0xA1, 0xA3
 
 
 class Image:
@@ -231,9 +231,8 @@ def undone_table(image):
     return {"functions": 1, "never": 0, "unresolved": count, "too_costly": count}
 
 
-def dominoes(image):
+def dominoes(image, count=SIZE // 90):
     """Each jump is undone only once the one before is, as in src/explore.tests."""
-    count = SIZE // 90
     for jump in range(count):
         image.label(jump)
         image.transfer(JEQ, jump + 1)
@@ -282,6 +281,26 @@ def wrongly_blamed(image):
     image.label(count)
     image.emit(RET)
     return {"functions": 1, "never": 0, "unresolved": count}
+
+
+def slow_widening(image):
+    """The registers widen one at a time around a long loop, in every attempt that dominoes cause."""
+    image.transfer(JEQ, "loop")
+    dominoes(image, 50)
+    image.label("loop")
+    for register in range(8):
+        image.emit(bytes([0x53, register, 1]))  # and r, 1
+    image.label("top")
+    image.emit(b"\x80\x00" * (SIZE // 2 - 4000))
+    for register in range(8):
+        for limit in range(2, 11):
+            image.transfer(JEQ, ("past", register, limit))
+            image.emit(bytes([0x28 + register, 0, 0x59, register, limit]))  # in r, 0; cmp r, limit
+            image.transfer(JBE, "top")
+            image.emit(RET)
+            image.label(("past", register, limit))
+    image.emit(RET)
+    return {"functions": 1, "never": 0, "unresolved": 50, "too_costly": 50}
 
 
 def run(name, output_format, seconds=SECONDS_ALLOWED):
@@ -333,3 +352,4 @@ check(dominoes)
 check(wrongly_blamed)
 check(repeated_case, is_at_limit=True)
 check(undone_table, is_at_limit=True)
+check(slow_widening, is_at_limit=True)
