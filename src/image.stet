@@ -33,6 +33,10 @@ pub fn Image.megabytes(self) -> Size { max(@bytes.size.ceil_div(1 << 20), 1) }
 
 // Returns what a load gives, or none unless all of its bytes are in the image.
 pub fn Image.load(self, address: u32, width: Width) -> u32? {
+  spec start = Int(address) - @base
+  claim (result is not none) == (0 <= start and start + width.size <= @bytes.size)
+  claim if result is some(number) { number == little_endian(@bytes[start..start + width.size]) }
+
   offset = try @offset_of(address)
   match width {
     :byte => u32(@bytes[offset])

@@ -22,6 +22,26 @@ pub table Operator | mnemonic: Str {
   multiply         | "mul"
 }
 
+// What an operator leaves in its left operand.
+pub spec fn result_of(operator: Operator, left: u32, right: u32) -> u32 {
+  match operator {
+    :move => right
+    :add => left +% right
+    :subtract => left -% right
+    :bit_and => left & right
+    :bit_or => left | right
+    :bit_xor => left ^ right
+    :shift_left => left <<% u8(right & 31)
+    :shift_right => left >> u8(right & 31)
+    :multiply => left *% right
+  }
+}
+
+// Whether a load may give a number. Unless it's wholly in the image, it may give any.
+pub spec fn can_load(image: Image, address: u32, width: Width, number: u32) -> Bool {
+  (image.load(address, width) else number) == number
+}
+
 pub table Condition | mnemonic: Str {
   equal             | "jeq"
   not_equal         | "jne"
