@@ -133,6 +133,45 @@ pub type Operation =
 
 pub data Instruction { address: u32, size: InstructionSize, operation: Operation }
 
+// The registers, and the operands of the latest `cmp`.
+pub data State { registers: [u32; register_count], left: u32, right: u32 }
+
+pub spec fn State.operand(self, operand: Operand) -> u32 {
+  match operand {
+    :register(register) => @registers[register]
+    :number(number) => number
+  }
+}
+
+pub spec fn State.address(self, place: Place) -> u32 {
+  base = place.base else return place.displacement
+  @registers[base] +% place.displacement
+}
+
+// Whether an operation may change one state into the other, by MACHINE.md. For a call, that's the
+// state in which its callee starts.
+pub spec fn can_step(image: Image, operation: Operation, before: State, after: State) -> Bool {
+  match operation {
+    :pop(register) | :input(register, _) => changes_only(register, before, after)
+    :load(width, register, place) => changes_only(register, before, after)
+      and can_load(image, before.address(place), width, after.registers[register])
+    :compute(operator, left, right) => changes_only(left, before, after)
+      and after.registers[left]
+        == result_of(operator, before.registers[left], before.operand(right))
+    :compare(left, right) => after.registers == before.registers
+      and after.left == before.registers[left]
+      and after.right == before.operand(right)
+    :nop | :halt | :ret | :push(_) | :output(_, _) | :store(_, _, _) => after == before
+    :branch(_, _) | :jump(_) | :call(_) | :indirect_jump(_) | :indirect_call(_) => after == before
+  }
+}
+
+pub spec fn changes_only(register: Register, before: State, after: State) -> Bool {
+  after.left == before.left and after.right == before.right and every other in 0..register_count {
+    other == register or after.registers[other] == before.registers[other]
+  }
+}
+
 // Why there's no instruction at an address.
 pub table Undecodable | message: Str {
   outside             | "is outside the image"

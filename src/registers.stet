@@ -1,6 +1,7 @@
 // What's known about all the registers and the flags at one point in the code.
 import ./image { Image }
 import ./machine { Condition, is_taken, Operand, Operation, Place, Register, register_count }
+import ./machine { State, can_step, changes_only }
 import ./span { Span, anything }
 import ./value { Value, compute, constant, unknown }
 
@@ -28,15 +29,75 @@ pub data Growth { counts: [u8; register_count] = [0; register_count] }
 // A loop that counts would widen its counter once for each turn, so after this many it's unknown.
 const max_growth = 8
 
-pub fn Registers.value(self, register: Register) -> Value { @values[register] }
+// Whether all that's known is true of the machine in a state.
+pub spec fn Registers.describes(self, image: Image, state: State) -> Bool {
+  every register in 0..register_count { @values[register].allows(image, state.registers[register]) }
+    and every register in 0..register_count {
+      all_hold(@copies[register], state, state.registers[register])
+    }
+    and is_true_of(@comparison, state)
+}
+
+spec fn is_true_of(known: Comparison?, state: State) -> Bool {
+  comparison = known else return true
+  if comparison.is_limit_first {
+    state.left == comparison.limit and all_hold(comparison.subjects, state, state.right)
+  } else {
+    state.right == comparison.limit and all_hold(comparison.subjects, state, state.left)
+  }
+}
+
+spec fn all_hold(set: RegisterSet, state: State, number: u32) -> Bool {
+  every register in 0..register_count {
+    if is_in(set, register) { state.registers[register] == number }
+  }
+}
+
+spec fn covers(wide: Value, narrow: Value) -> Bool {
+  every image: Image {
+    every number: u32 {
+      if narrow.allows(image, number) { wide.allows(image, number) }
+    }
+  }
+}
+
+spec fn is_in(set: RegisterSet, register: Int) -> Bool { has_bit(set, register) }
+
+pub proof fn nothing_known_is_always_true(image: Image, state: State) {
+  claim nothing_known.describes(image, state)
+}
+
+pub fn Registers.value(self, register: Register) -> Value {
+  claim every image: Image {
+    every state: State {
+      if @describes(image, state) { result.allows(image, state.registers[register]) }
+    }
+  }
+
+  @values[register]
+}
 
 pub fn Registers.address(self, place: Place) -> Value {
+  claim every image: Image {
+    every state: State {
+      if @describes(image, state) { result.allows(image, state.address(place)) }
+    }
+  }
+
   base = place.base else return constant(place.displacement)
   @values[base].plus(place.displacement)
 }
 
 // Steps over an operation. A call changes nothing here, as nothing is passed along its edges.
 pub fn Registers.apply(edit self, image: Image, operation: Operation) {
+  claim every before: State {
+    every after: State {
+      if (old self).describes(image, before) and can_step(image, operation, before, after) {
+        @describes(image, after)
+      }
+    }
+  }
+
   match operation {
     :pop(register) | :input(register, _) => @set(register, unknown)
     :load(width, register, place) => @set(register, @address(place).load(image, width))
@@ -53,6 +114,14 @@ pub fn Registers.apply(edit self, image: Image, operation: Operation) {
 
 // Narrows the compared registers, on an edge that's only taken if the condition holds.
 pub fn Registers.assume(edit self, condition: Condition) {
+  claim every image: Image {
+    every state: State {
+      if (old self).describes(image, state) and is_taken(condition, state.left, state.right) {
+        @describes(image, state)
+      }
+    }
+  }
+
   comparison = @comparison else return
   relation = if comparison.is_limit_first { condition.mirrored() } else { condition }
   for register in 0..register_count {
@@ -64,8 +133,31 @@ pub fn Registers.assume(edit self, condition: Condition) {
 
 // Keeps only what also holds on another path to the same point. Returns whether anything was lost.
 pub fn Registers.merge(edit self, other: Registers, edit growth: Growth) -> Bool {
+  claim every image: Image {
+    every state: State {
+      if (old self).describes(image, state) or other.describes(image, state) {
+        @describes(image, state)
+      }
+    }
+  }
+
+  // The tracker stops when this is false, so no change may go unreported.
+  claim result or self == old self
+
   var has_changed = false
   for register in 0..register_count {
+    invariant every done in 0..register {
+      covers(@values[done], (old self).values[done])
+        and covers(@values[done], other.values[done])
+        and @copies[done] == (old self).copies[done] & other.copies[done]
+    }
+
+    invariant every left in register..register_count {
+      @values[left] == (old self).values[left] and @copies[left] == (old self).copies[left]
+    }
+
+    invariant has_changed or self == old self
+
     joined = @values[register].join(other.values[register])
     if joined != @values[register] {
       has_changed = true
@@ -93,6 +185,18 @@ fn Registers.operand(self, operand: Operand) -> Value {
 }
 
 fn Registers.set(edit self, register: Register, value: Value) {
+  claim every image: Image {
+    every before: State {
+      every after: State {
+        if (old self).describes(image, before)
+            and changes_only(register, before, after)
+            and value.allows(image, after.registers[register]) {
+          @describes(image, after)
+        }
+      }
+    }
+  }
+
   @values[register] = value
   for edit others in @copies { others &= ~only(register) }
   @copies[register] = 0
@@ -100,6 +204,18 @@ fn Registers.set(edit self, register: Register, value: Value) {
 }
 
 fn Registers.move(edit self, to: Register, source: Register) {
+  claim every image: Image {
+    every before: State {
+      every after: State {
+        if (old self).describes(image, before)
+            and changes_only(to, before, after)
+            and after.registers[to] == before.registers[source] {
+          @describes(image, after)
+        }
+      }
+    }
+  }
+
   if to == source { return }
   @set(to, @values[source])
   equals = @with_copies(source)
@@ -143,6 +259,14 @@ fn narrowed(value: Value, relation: Condition, limit: u32) -> Value {
   claim every number: u32 {
     if value is :among(span) and span.has(number) and is_taken(relation, number, limit) {
       result is :among(kept) and kept.has(number)
+    }
+  }
+
+  claim every image: Image {
+    every number: u32 {
+      if value.allows(image, number) and is_taken(relation, number, limit) {
+        result.allows(image, number)
+      }
     }
   }
 

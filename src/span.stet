@@ -52,8 +52,17 @@ pub fn Span.step(self) -> u32 { u32(1) << @shift }
 
 pub fn Span.nth(self, index: Size) -> u32 {
   require index < @count()
+  claim @has(result)
 
   @first +% (u32(index) << @shift)
+}
+
+pub spec fn Span.index_of(self, number: u32) -> Int { (number -% @first) >> @shift }
+
+// Counting through a span finds each of its numbers.
+pub proof fn Span.lists(self, number: u32) {
+  require @has(number)
+  claim @index_of(number) < @count() and @nth(@index_of(number)) == number
 }
 
 // Whether the span goes all the way around, so that it only says how its numbers are aligned.

@@ -41,6 +41,11 @@ pub fn Resolver.new(image: Image) -> Resolver {
 }
 
 pub fn Resolver.resolve(edit self, image: Image, register: Value) -> Resolution {
+  // No number that the register may hold is missing from the targets, and there are no others.
+  claim if result is :resolved(targets, _) {
+    every number: u32 { targets.has(number) == register.allows(image, number) }
+  }
+
   slots = match register {
     :among(span) => span
     :loaded(lookup) => lookup.addresses
@@ -74,24 +79,45 @@ pub fn Resolver.resolve(edit self, image: Image, register: Value) -> Resolution 
 // A range alone would also describe a pointer that was only checked to lie in flash. Following that
 // would decode every byte there, so each slot has to be a jump.
 fn table_of_jumps(image: Image, slots: Span, edit entries_left: Int) -> Table fails Unproven {
+  claim if succeeds {
+    every number: u32 { result.cases.has(number) == slots.has(number) }
+  }
+
   var cases = List<u32>()
   for index in 0..slots.count() {
+    invariant cases.size == index and every done in 0..index { cases[done] == slots.nth(done) }
+
     entries_left -= 1
     instruction = decode(image, slots.nth(index)) catch _ { fail :not_jumps }
     if instruction.operation is not :jump(_) or instruction.size > slots.step() { fail :not_jumps }
     cases.push(instruction.address)
   }
 
+  prove every number: u32 {
+    if slots.has(number) { cases[slots.index_of(number)] == number }
+  } by {
+    slots.lists(number)
+  }
+
   Table { slots, width: none, cases }
 }
 
 fn table_of_numbers(image: Image, lookup: Lookup, edit entries_left: Int) -> Table fails Unproven {
+  claim if succeeds {
+    every number: u32 {
+      result.cases.has(number) == Value.loaded(lookup).allows(image, number)
+    }
+  }
+
   slots = lookup.addresses
   if slots.step() < lookup.width.size { fail :entries_overlap }
   if not image.has(slots.first) or not image.has(slots.last()) { fail :outside_image }
 
   var cases = List<u32>()
   for index in 0..slots.count() {
+    invariant cases.size == index
+      and every done in 0..index { lookup.result_at(image, slots.nth(done)) == cases[done] }
+
     entries_left -= 1
     target = lookup.result_at(image, slots.nth(index)) else fail :outside_image
 
@@ -102,6 +128,23 @@ fn table_of_numbers(image: Image, lookup: Lookup, edit entries_left: Int) -> Tab
     }
 
     cases.push(target)
+  }
+
+  prove every address: u32 {
+    if slots.has(address) {
+      lookup.result_at(image, address) == cases[slots.index_of(address)]
+    }
+  } by {
+    slots.lists(address)
+  }
+
+  prove every index in 0..cases.size {
+    lookup.gives(
+      image,
+      slots.nth(index),
+      image.load(slots.nth(index), lookup.width) else 0,
+      cases[index],
+    )
   }
 
   Table { slots, width: lookup.width, cases }
