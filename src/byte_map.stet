@@ -20,16 +20,29 @@ pub data ByteMap { regions: List<Region>, conflicts: List<Conflict> }
 // code.
 pub fn ByteMap.of(image: Image, instructions: [Instruction], reads: [DataRead]) -> ByteMap {
   claim tiles(result.regions, image.bytes.size)
+  claim every region in result.regions {
+    every offset in region.start..region.end {
+      region.class == class_of(image.base + offset, instructions, reads)
+    }
+  }
 
   var classes = List.filled(image.bytes.size, Class.unknown)
-  for read in reads {
+  for done, read in reads {
+    invariant every offset, class in classes {
+      class == class_of(image.base + offset, [], reads[..done])
+    }
+
     start = Int(read.address) - image.base
     classes[start..start + read.width.size].fill(:data)
   }
 
   // The size of the instruction that starts at each offset, or 0.
   var sizes = List.filled(image.bytes.size, u8(0))
-  for instruction in instructions {
+  for done, instruction in instructions {
+    invariant every offset, class in classes {
+      class == class_of(image.base + offset, instructions[..done], reads)
+    }
+
     start = Int(instruction.address) - image.base
     classes[start..start + instruction.size].fill(:code)
     sizes[start] = instruction.size
@@ -41,6 +54,19 @@ pub fn ByteMap.of(image: Image, instructions: [Instruction], reads: [DataRead]) 
 
 pub fn ByteMap.size_of(self, class: Class) -> Int {
   @regions.sum(region => if region.class == class { region.end - region.start } else { 0 })
+}
+
+spec fn class_of(address: Int, instructions: [Instruction], reads: [DataRead]) -> Class {
+  if any instruction in instructions { runs(instruction, address) } { return :code }
+  if any read in reads { loads(read, address) } { :data } else { :unknown }
+}
+
+spec fn runs(instruction: Instruction, address: Int) -> Bool {
+  instruction.address <= address < instruction.address + instruction.size
+}
+
+spec fn loads(read: DataRead, address: Int) -> Bool {
+  read.address <= address < read.address + read.width.size
 }
 
 // Whether the regions cover the offsets below `size` in order, with no gap and no overlap.
