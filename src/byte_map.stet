@@ -26,6 +26,29 @@ pub fn ByteMap.of(image: Image, instructions: [Instruction], reads: [DataRead]) 
     }
   }
 
+  // No conflict is missed, and none is invented.
+  claim if has_one_size_per_address(instructions) {
+    every outer in instructions {
+      every inner in instructions {
+        if starts_inside(outer, inner) {
+          result.conflicts.has(:overlap(outer.address, inner.address))
+        }
+      }
+    }
+  }
+
+  claim if has_one_size_per_address(instructions) {
+    every instruction in instructions {
+      every read in reads {
+        if touches(read, instruction.address, instruction.size) {
+          reports_read(result.conflicts, instruction.address)
+        }
+      }
+    }
+  }
+
+  claim every conflict in result.conflicts { is_real(conflict, instructions, reads) }
+
   var classes = List.filled(image.bytes.size, Class.unknown)
   for done, read in reads {
     invariant every offset, class in classes {
@@ -41,6 +64,16 @@ pub fn ByteMap.of(image: Image, instructions: [Instruction], reads: [DataRead]) 
   for done, instruction in instructions {
     invariant every offset, class in classes {
       class == class_of(image.base + offset, instructions[..done], reads)
+    }
+
+    invariant every offset, size in sizes {
+      size <= max_instruction_size
+        and (size == 0
+          or any each in instructions { each.address == image.base + offset and each.size == size })
+    }
+
+    invariant every each in instructions[..done] {
+      0 <= each.address - image.base < sizes.size and sizes[each.address - image.base] > 0
     }
 
     start = Int(instruction.address) - image.base
@@ -67,6 +100,44 @@ spec fn runs(instruction: Instruction, address: Int) -> Bool {
 
 spec fn loads(read: DataRead, address: Int) -> Bool {
   read.address <= address < read.address + read.width.size
+}
+
+spec fn has_one_size_per_address(instructions: [Instruction]) -> Bool {
+  every a in instructions {
+    every b in instructions { a.address != b.address or a.size == b.size }
+  }
+}
+
+spec fn starts_inside(outer: Instruction, inner: Instruction) -> Bool {
+  inner.address != outer.address and runs(outer, inner.address)
+}
+
+// Whether a read has any of the `size` bytes from `address` on.
+spec fn touches(read: DataRead, address: Int, size: Int) -> Bool {
+  size > 0 and read.address < address + size and address < read.address + read.width.size
+}
+
+spec fn reports_read(conflicts: [Conflict], address: Int) -> Bool {
+  any conflict in conflicts {
+    conflict is :code_as_data(instruction, _) and instruction == address
+  }
+}
+
+spec fn is_real(conflict: Conflict, instructions: [Instruction], reads: [DataRead]) -> Bool {
+  match conflict {
+    :overlap(first, second) => any outer in instructions {
+      any inner in instructions {
+        outer.address == first and inner.address == second and starts_inside(outer, inner)
+      }
+    }
+    :code_as_data(address, reader) => any instruction in instructions {
+      any read in reads {
+        instruction.address == address
+          and read.reader == reader
+          and touches(read, address, instruction.size)
+      }
+    }
+  }
 }
 
 // Whether the regions cover the offsets below `size` in order, with no gap and no overlap.
@@ -106,9 +177,19 @@ fn regions_of(classes: [Class]) -> List<Region> {
 }
 
 fn overlaps(base: u32, sizes: [u8]) -> List<Conflict> {
+  claim every outer in 0..sizes.size { has_overlaps(result, base, sizes, outer, sizes.size) }
+  claim every conflict in result { is_overlap(conflict, base, sizes) }
+
   var conflicts = List<Conflict>()
   for outer, size in sizes {
+    invariant every done in 0..outer { has_overlaps(conflicts, base, sizes, done, sizes.size) }
+    invariant every conflict in conflicts { is_overlap(conflict, base, sizes) }
+
     for inner in outer + 1..outer + size {
+      invariant every done in 0..outer { has_overlaps(conflicts, base, sizes, done, sizes.size) }
+      invariant has_overlaps(conflicts, base, sizes, outer, inner)
+      invariant every conflict in conflicts { is_overlap(conflict, base, sizes) }
+
       if sizes[inner] > 0 {
         conflicts.push(:overlap(base + u32(outer), base + u32(inner)))
       }
@@ -118,12 +199,58 @@ fn overlaps(base: u32, sizes: [u8]) -> List<Conflict> {
   conflicts
 }
 
+// Whether each instruction that starts inside the one at `outer`, and before `end`, is listed.
+spec fn has_overlaps(conflicts: [Conflict], base: u32, sizes: [u8], outer: Int, end: Int) -> Bool {
+  every inner in 0..sizes.size {
+    if 0 <= outer < inner < end and inner < outer + sizes[outer] and sizes[inner] > 0 {
+      any conflict in conflicts {
+        conflict is :overlap(a, b) and a == base + outer and b == base + inner
+      }
+    }
+  }
+}
+
+spec fn is_overlap(conflict: Conflict, base: u32, sizes: [u8]) -> Bool {
+  conflict is :overlap(outer, inner)
+    and outer < inner < outer + size_at(base, sizes, outer)
+    and size_at(base, sizes, inner) > 0
+}
+
+spec fn size_at(base: u32, sizes: [u8], address: Int) -> Int {
+  if 0 <= address - base < sizes.size { sizes[address - base] } else { 0 }
+}
+
 // Has one conflict for each instruction that's read, which names its first reader in `reads`.
 fn code_read_as_data(base: u32, sizes: [u8], reads: [DataRead]) -> List<Conflict> {
+  claim every read in reads {
+    every offset, size in sizes {
+      if size <= max_instruction_size and touches(read, base + offset, size) {
+        reports_read(result, base + offset)
+      }
+    }
+  }
+
+  claim every conflict in result {
+    conflict is :code_as_data(address, reader) and is_read_by(base, sizes, reads, address, reader)
+  }
+
   var readers = Map<u32, u32>()
-  for read in reads {
+  for done, read in reads {
+    invariant every earlier in reads[..done] {
+      has_readers(readers, base, sizes, earlier, sizes.size)
+    }
+
+    invariant every address, reader in readers { is_read_by(base, sizes, reads, address, reader) }
+
     start = Int(read.address) - base
     for offset in max(start - max_instruction_size + 1, 0)..start + read.width.size {
+      invariant every earlier in reads[..done] {
+        has_readers(readers, base, sizes, earlier, sizes.size)
+      }
+
+      invariant has_readers(readers, base, sizes, read, offset)
+      invariant every address, reader in readers { is_read_by(base, sizes, reads, address, reader) }
+
       if sizes[offset] > 0 and offset + sizes[offset] > start {
         _ = readers.get_or_insert(base + u32(offset), read.reader)
       }
@@ -131,4 +258,25 @@ fn code_read_as_data(base: u32, sizes: [u8], reads: [DataRead]) -> List<Conflict
   }
 
   readers.keys().sorted().map(address => Conflict.code_as_data(address, readers[address]))
+}
+
+// Whether each instruction that a read touches, and that starts before `end`, has a reader.
+spec fn has_readers(
+  readers: Map<u32, u32>,
+  base: u32,
+  sizes: [u8],
+  read: DataRead,
+  end: Int,
+) -> Bool {
+  every offset, size in sizes {
+    if offset < end and size <= max_instruction_size and touches(read, base + offset, size) {
+      base + offset < 1 << 32 and readers.has(u32(base + offset))
+    }
+  }
+}
+
+spec fn is_read_by(base: u32, sizes: [u8], reads: [DataRead], address: u32, reader: u32) -> Bool {
+  any read in reads {
+    read.reader == reader and touches(read, address, size_at(base, sizes, address))
+  }
 }
