@@ -1,5 +1,8 @@
 import ./assembler { assemble }
+import ./machine { transfers_control }
+import ./random_program { Sample, random_sample }
 import ./span { Span }
+import ./targets { Resolver }
 import ./value { constant, unknown }
 
 fn settled(edit flow: Flow, edit tracker: Tracker) -> List<Site> {
@@ -58,4 +61,67 @@ test "only a load whose address never varies is a fixed read" {
   _ = settled(edit flow, edit tracker)
   expect tracker.fixed_reads(flow)
     == [DataRead { address: program.at("a") + 2, width: :half, reader: program.at("first") }]
+}
+
+// Whether an anchor is at the address, and already allows all that the registers do.
+fn Tracker.allows(self, address: u32, registers: Registers) -> Bool {
+  var anchor = copy (@anchors.first_where(each => each.address == address) else return false)
+  not anchor.registers.merge(registers, edit anchor.growth)
+}
+
+// Steps from an anchor as far as the next ones, and returns the addresses on the way.
+fn Tracker.expect_passed_on(self, flow: Flow, anchor: Anchor) -> List<u32> {
+  var registers = copy anchor.registers, walked: List<u32> = [], next: u32? = anchor.address
+  while next.take() is some(address) {
+    walked.push(address)
+    instruction = flow.instruction_at(address)
+    registers.apply(flow.image, instruction.operation)
+    flow.each_edge(instruction, (kind, target) => {
+      if not flow.is_instruction(target) { return }
+      var arriving = if kind is :call | :resume { nothing_known } else { copy registers }
+      if instruction.operation is :branch(condition, _) {
+        arriving.assume(if kind is :next { condition.negated() } else { condition })
+      }
+
+      if transfers_control(instruction.operation) or @anchors.any(each => each.address == target) {
+        expect @allows(target, arriving)
+      } else {
+        next = target
+      }
+    })
+  }
+
+  walked
+}
+
+// The proofs cover one instruction, branch or merge. This checks that they add up to whole paths.
+test "once it has settled, walking any edge again would change nothing" (seed: Int) {
+  Sample { image, entries } = random_sample(seed)
+  for steps in [steps_allowed(image), 100] {
+    var flow = Flow.new(image, entries), resolver = Resolver.new(image)
+    var tracker = Tracker.new(flow, steps), reported = Map<u32, Value>()
+    loop {
+      sites = settled(edit flow, edit tracker)
+      if sites.is_empty() { break }
+      for site in sites {
+        address = site.instruction.address
+        if reported.get(address) == site.target { continue }
+        reported[address] = site.target
+        flow.set_resolution(site.instruction, resolver.resolve(image, site.target))
+        tracker.revisit(address)
+      }
+    }
+
+    expect entries.all(
+      entry => not flow.is_instruction(entry) or tracker.allows(entry, nothing_known)
+    )
+    walked = tracker.anchors.flat_map(anchor => tracker.expect_passed_on(flow, anchor))
+    expect Set.of(walked).size == walked.size
+    for address in walked {
+      register = flow.instruction_at(address).indirect_register() else continue
+      anchor = tracker.anchors.first_where(each => each.address == address)
+      expect reported.get(address) == anchor.map(each => each.registers.value(register))
+      expect reported.has(address)
+    }
+  }
 }
