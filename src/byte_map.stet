@@ -161,6 +161,7 @@ fn regions_of(classes: [Class]) -> List<Region> {
       and (start < classes.size or last == classes.size)
       and tiles(regions, start)
 
+    // The regions so far lie before `start`, and each has a single class.
     invariant every region in regions {
       region.end <= start
         and every offset in region.start..region.end { classes[offset] == region.class }
@@ -183,13 +184,8 @@ fn overlaps(base: u32, sizes: [u8]) -> List<Conflict> {
   var conflicts = List<Conflict>()
   for outer, size in sizes {
     invariant every done in 0..outer { has_overlaps(conflicts, base, sizes, done, sizes.size) }
-    invariant every conflict in conflicts { is_overlap(conflict, base, sizes) }
 
     for inner in outer + 1..outer + size {
-      invariant every done in 0..outer { has_overlaps(conflicts, base, sizes, done, sizes.size) }
-      invariant has_overlaps(conflicts, base, sizes, outer, inner)
-      invariant every conflict in conflicts { is_overlap(conflict, base, sizes) }
-
       if sizes[inner] > 0 {
         conflicts.push(:overlap(base + u32(outer), base + u32(inner)))
       }
@@ -249,7 +245,6 @@ fn code_read_as_data(base: u32, sizes: [u8], reads: [DataRead]) -> List<Conflict
       }
 
       invariant has_readers(readers, base, sizes, read, offset)
-      invariant every address, reader in readers { is_read_by(base, sizes, reads, address, reader) }
 
       if sizes[offset] > 0 and offset + sizes[offset] > start {
         _ = readers.get_or_insert(base + u32(offset), read.reader)

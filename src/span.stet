@@ -90,6 +90,7 @@ pub fn Span.shifted_left(self, count: Shift) -> Span {
 
   first = @first <<% count
   if @shift + count >= 32 {
+    // Only the low bits are left, which all the numbers share.
     prove every number: u32 {
       if @has(number) { number <<% count == first }
     }
