@@ -44,20 +44,35 @@ An address is decimal, or hex after `0x`. The exit code is 0 for any report, eve
 - An edge is `next`, `jump`, `case` (of an indirect jump), `call`, or `resume` (after a call). A call has no `resume` if its callee never returns.
 - A function is an `entry`, is `called`, or is `shared`: code that several functions jump into.
 - An indirect jump or call is resolved if, on every path to it, its register has one constant, an entry of a table whose index is bounded, or the address of a slot in such a table of `jmp`s. The bound may be signed or unsigned comparisons, or a mask, any distance back. Entries may be 1, 2 or 4 bytes, and may be scaled and added to a base.
-- Any other is **unresolved**, with a reason, and has no targets. That includes an index that's kept in memory or across a call after its check, and one that comes out of another table with no check of its own. If you know the targets, pass them with `--entry`.
+- Any other is **unresolved**, with a reason, and has no targets. That includes an index that's kept in memory or across a call after its check, and one that comes out of another table with no check of its own. So is a jump whose own cases get back to it without its check, though the report leaves those cases out. If you know the targets, pass them with `--entry`.
 
 ## Speed
-A megabyte of firmware takes about 0.3 seconds and 35 MB, and 15 megabytes about 3 seconds. The slowest megabyte that the tests have, a million unresolved calls, takes about 2 seconds. Each jump's table is read and listed separately, so jumps that share a table multiply: 3,000 jumps through 3,000 entries make nine million edges, and take about 2 seconds and 370 MB.
+A megabyte of firmware takes about 0.3 seconds and 35 MB, and 15 megabytes about 3 seconds. A million unresolved calls take about 2 seconds. Each jump's table is read and listed separately, so jumps that share a table multiply: 3,000 jumps through 3,000 entries make nine million edges, and take about 2 seconds and 370 MB.
+
+There are limits on the table entries that are read, the steps that are walked, and the times that the analysis starts again. [NOTES.md](NOTES.md) has the numbers. Past a limit, jumps are left unresolved as "too much work". The megabytes that were crafted to reach one limit take up to about 8 seconds and 700 MB, and one that reached them all would take longer.
 
 ## How sure it is
-Proved, for every input:
-- The map's regions cover each byte of the image exactly once, with no gaps. That each has the right class is only tested.
-- No bytes can crash the decoder, and each instruction that it returns lies wholly in the image.
-- Narrowing a range of indexes by a comparison never drops one that passes it. Nor does adding a constant, shifting or masking drop a result, and merging two ranges adds and drops nothing, or gives up. That ranges are tight, and that the right one is carried to each jump, is only tested.
+### Proved
+These hold for every input. Only the decoder's also rules out a crash.
 
-Only tested:
-- Each step that an emulator takes through a random program is in the graph, up to an unresolved jump, and no function that it returns from is said never to return.
-- The code that's found, and which functions return, agree with a slow, plain version that's given the same jump targets. So do the classes and the conflicts.
-- Which jumps are resolved, and that an unresolved one leaves no code behind, on handwritten cases.
+- **The decoder** can't be crashed by any bytes, and each instruction that it returns lies wholly in the image. That it's the right instruction is only tested.
+- **The map** covers each byte exactly once. A byte is code if an instruction that was found has it, or else data if a read that was found has it, or else unknown. Finding the instructions and the reads is only tested.
+- **The conflicts** name every two of those instructions that overlap, and each one that those reads touch, and nothing else. That none is missed assumes one instruction to an address, which is only tested.
+- **What's known of the registers** and the flags stays true across any instruction, along either edge of a branch, and where two paths meet. A merge never changes it without saying so. The machine here is `can_step` and `is_taken` in src/machine.stet, which restate MACHINE.md. Knowing nothing would be true too, so that enough is known is only tested, and so is carrying it along every edge of the graph.
+- **A resolved jump's targets** are just the numbers that its register may hold by what's known there, with none missing and none added. Which jumps get resolved is only tested.
+- **Ranges.** Narrowing one by a comparison never drops a number that passes. Nor does adding a constant, shifting or masking drop a result, and merging two adds and drops nothing, or gives up. That they're tight is only tested.
+
+### Only tested
+On random, tangled programs, with any base, several entry points and every kind of instruction:
+- Each step that an emulator takes is in the graph, up to an unresolved jump, and no function that it returns from is said never to return.
+- A load that's said to have a fixed address loads just those bytes in each run.
+- When tracking the registers has finished, walking any edge again would change nothing.
+- The code that's found, and which functions return, agree with a slow, plain version that's given the same jump targets.
+
+On random programs of five switches that jump past each other's checks, against a plain version that works out its own targets:
+- A resolved jump has just the targets that its checks allow, and a jump that's checked on every path is resolved, unless its own cases could undo that. These checks are all unsigned upper bounds. That other kinds are resolved is tested on handwritten cases.
+- The data is just the bytes that are loaded when the program is run with every input that matters.
+
+Also:
 - The encoding agrees with a separate assembler, and the reports with examples.
-- The rest of the analysis doesn't crash or hang, on random bytes and on seven shapes of megabyte image.
+- The rest of the analysis doesn't crash or hang, on random bytes and on 14 shapes of megabyte image. Some of those have tables that are read and then refused, or reach a limit on work.

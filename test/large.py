@@ -2,7 +2,8 @@
 """Runs the built program, $PROGRAM, on megabyte images whose right answers are known.
 
 One is like real firmware. Each of the others has a shape that would make a careless analysis take
-quadratic time or run out of stack. The first argument, if any, is another size in megabytes.
+quadratic time, or run out of stack or memory. The first argument, if any, is another size in
+megabytes.
 """
 import json
 import os
@@ -284,7 +285,7 @@ def wrongly_blamed(image):
 
 
 def slow_widening(image):
-    """The registers widen one at a time around a long loop, in every attempt that dominoes cause."""
+    """The registers widen one at a time around a long loop, in each of many attempts."""
     image.transfer(JEQ, "loop")
     dominoes(image, 50)
     image.label("loop")
