@@ -27,6 +27,13 @@ expect_text out 'function 0x00000003 (called, never returns)'
 expect_exit 2 "$PROGRAM" missing
 expect_text err 'no such file or folder'
 
+# A device may never end, so reading has to stop once the image can't fit.
+head -c 10000000 /dev/zero | {
+  expect_exit 2 "$PROGRAM" /dev/stdin --base 0xffffff00
+  expect_text err 'the image would run past the last address'
+  [ "$(wc -c)" -gt 0 ] || { echo "all of an image that can't fit was read"; exit 1; }
+}
+
 expect_exit 0 "$PROGRAM" --help
 expect_text out usage
 
