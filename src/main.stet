@@ -5,7 +5,7 @@ import system
 import ./analysis { Analysis, analyze }
 import ./dot_report
 import ./functions { Function }
-import ./image { Image }
+import ./image { Image, address_count }
 import ./json_report
 import ./listing { address_text }
 import ./text_report
@@ -54,9 +54,13 @@ Address is FromText {
 type Failure = bad_input(Text) | write_failed(Text)
 
 fn load_image(options: Options) -> Image {
-  bytes = io.reader(options.image.path()).read_all() catch e { fail Failure.bad_input("{e}") }
-  Image.at(options.base.value, bytes)
-    else fail Failure.bad_input("at {options.base}, the image would run past the last address")
+  base = options.base.value
+  bytes = io.reader(options.image.path()).read_all(max_bytes: address_count - base) catch e {
+    if e.reason is not :too_large { fail Failure.bad_input("{e}") }
+    fail Failure.bad_input("at {options.base}, the image would run past the last address")
+  }
+
+  Image.at(base, bytes) else panic("no more was read than fits")
 }
 
 fn entry_points(options: Options, image: Image) -> List<u32> {
