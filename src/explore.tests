@@ -219,3 +219,8 @@ test "if jumps keep being undone, the last attempt follows none" {
   many = reasons_in(sound + dominoes(50))
   expect many.size == 51 and many.all(why => why is not none) and many.has(:too_costly)
 }
+
+test "a mask after a check doesn't make the table longer" {
+  digit = "cmp r0, 0x30; jb out; cmp r0, 0x31; ja out; and r0, 3"
+  expect explored("{digit}; {dispatch}, c; a: ret; b: ret; c: ret; out: ret") == "[a b]: a b out"
+}
