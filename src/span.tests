@@ -8,7 +8,9 @@ data Small { first: Near, length: Length, shift: SmallShift }
 
 fn Small.span(self) -> Span { Span(u32.wrap(@first), @length, @shift) }
 
-fn Span.is_exactly(self, numbers: [u32]) -> Bool { Set.of(@numbers()) == Set.of(numbers) }
+fn Span.is_exactly(self, numbers: [u32]) -> Bool {
+  @count() <= numbers.size and Set.of(@numbers()) == Set.of(numbers)
+}
 
 test "a span has the numbers that it lists" (small: Small, near: Near) {
   expect small.span().has(u32.wrap(near)) == small.span().numbers().has(u32.wrap(near))
@@ -20,6 +22,20 @@ test "arithmetic gains no numbers and loses none" (small: Small, addend: u32, co
   expect span.shifted_left(count).is_exactly(span.numbers().map(n => n <<% count))
   if not span.wraps() {
     expect span.shifted_right(count).is_exactly(span.numbers().map(n => n >> count))
+  }
+}
+
+// The bits that are left when some are cleared at each end.
+fn adjacent_bits(low: Shift, high: Shift) -> u32 { (u32.max_value() >> high) & ~low_bits(low) }
+
+test "a mask gains no numbers, unless its results wrap around" (small: Small, addend: u32) {
+  span = small.span().plus(addend)
+  for low in 0..32 {
+    for high in 0..32 {
+      mask = adjacent_bits(Shift(low), Shift(high))
+      results = span.numbers().map(n => n & mask)
+      if results.is_sorted() { expect span.masked(mask).is_exactly(results) }
+    }
   }
 }
 
