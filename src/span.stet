@@ -141,7 +141,8 @@ pub fn Span.masked(self, mask: u32) -> Span {
 
   shift = max(@shift, zeros)
   prove mask & low_bits(zeros) == 0
-  if not @wraps() and @last() <= filled {
+  if @length <= filled - (@first & filled) {
+    // The bits above the mask are the same in all the numbers, so the results are in order.
     prove every number: u32 {
       if @has(number) {
         is_among(@first & mask, (@last() & mask) -% (@first & mask), shift, number & mask)
@@ -263,7 +264,7 @@ proof fn masking_keeps(
   spec last = first +% length
 
   require mask & low_bits(zeros) == 0, filled & (filled +% 1) == 0
-  require first <= last, last <= filled, is_among(first, length, shift, number)
+  require length <= filled -% (first & filled), is_among(first, length, shift, number)
 
   claim is_among(
     first & mask,
