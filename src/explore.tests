@@ -224,3 +224,8 @@ test "a mask after a check doesn't make the table longer" {
   digit = "cmp r0, 0x30; jb out; cmp r0, 0x31; ja out; and r0, 3"
   expect explored("{digit}; {dispatch}, c; a: ret; b: ret; c: ret; out: ret") == "[a b]: a b out"
 }
+
+test "a mask of the top bits is a bound" {
+  expect explored("and r0, 0x80000000; shr r0, 31; {dispatch}; a: ret; b: ret; c: ret")
+    == "[a b]: a b"
+}
