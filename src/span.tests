@@ -39,6 +39,21 @@ test "a mask gains no numbers, unless its results wrap around" (small: Small, ad
   }
 }
 
+test "a masked field keeps its bounds when it's shifted right" {
+  for low in 0..32 {
+    for high in 0..32 {
+      mask = adjacent_bits(Shift(low), Shift(high))
+      if mask == u32.max_value() { continue }
+      for count in 0..32 {
+        field = anything.masked(mask).shifted_right(Shift(count))
+        expect (field.first, field.last()) == (0, mask >> count)
+      }
+    }
+  }
+
+  expect anything.shifted_right(30) == anything
+}
+
 test "a union has the numbers of both, and no others" (a: Small, b: Small) {
   if a.span().union(b.span()) is some(both) {
     expect both.is_exactly(a.span().numbers() + b.span().numbers())
