@@ -19,7 +19,7 @@
 
 ## Other rules
 - A table has all the entries that its comparison allows, even if the index is a known constant.
-- The width of a load and a right shift aren't bounds by themselves, and nor is a test for equality. A mask is one only if its bits are adjacent.
+- The width of a load and a right shift aren't bounds by themselves, and nor is a test for equality. A mask is one only if its bits are adjacent. A left shift and then a right shift count as a mask.
 - At most 32 × 2²⁰ table entries are read for each megabyte of the image, or part of one. A jump whose table has more than an eighth of those that are left is unresolved, as `too_costly`.
 - The analysis starts again whenever it has followed a jump that turns out to be unproven. After 8 such attempts it stops asking which jump was at fault, and after 12 it leaves every indirect jump and call unresolved, as `too_costly` unless it was already ruled out.
 - Once 96 × 2²⁰ instructions and edges have been walked for each megabyte, any place where what's known of the registers changes forgets it all. Jumps that this leaves unbounded are `too_costly`.

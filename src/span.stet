@@ -109,13 +109,13 @@ pub fn Span.shifted_left(self, count: Shift) -> Span {
   Span(first, length, shift)
 }
 
-// A shift alone isn't taken for a bounds check, so an unbounded span stays that way.
+// A shift alone isn't taken for a bounds check, so an unknown number stays that way.
 pub fn Span.shifted_right(self, count: Shift) -> Span {
   claim every number: u32 {
     if @has(number) { result.has(number >> count) }
   }
 
-  if @is_unbounded() or @wraps() { return anything }
+  if self == anything or @wraps() { return anything }
   first = @first >> count
   length = (@last() >> count) - first
   shift: Shift = if @shift > count { @shift - count } else { 0 }
