@@ -146,6 +146,11 @@ test "a load across an end of the image reads the bytes that are inside" {
     == [(:code, 13), (:unknown, 14), (:data, 16)]
 }
 
+test "code that's read through a checked pointer is a conflict" {
+  image = assemble("mov r1, 0x1000; cmp r1, out; jae.s out; ldw r0, [r1]; out: ret").image
+  expect analyze(image, [image.base]).map.conflicts == [:code_as_data(0x1000, 0x100e)]
+}
+
 // The plain version: rules that are applied to everything, over and over, until nothing changes. It
 // takes the targets of indirect jumps from the analysis.
 data Model { reached: Set<u32>, returning: Set<u32> = Set(), called: Set<u32> = Set() }

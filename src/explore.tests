@@ -229,3 +229,9 @@ test "a mask of the top bits is a bound" {
   expect explored("and r0, 0x80000000; shr r0, 31; {dispatch}; a: ret; b: ret; c: ret")
     == "[a b]: a b"
 }
+
+test "a loop may compare its limit with its counter" {
+  top = "mov r3, 2; mov r2, 0; top: cmp r3, r2; jbe out; mov r0, r2"
+  expect explored("{top}; {dispatch}; a: nop; b: add r2, 1; jmp top; c: ret; out: ret")
+    == "[a b]: top a b out"
+}
