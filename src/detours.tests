@@ -1,0 +1,78 @@
+// The proofs allow the analysis to forget what it knows. These tests put further comparisons in a
+// program's way, and check that they neither lose anything nor add anything.
+import ./analysis { analyze }
+import ./assembler { Program, assemble }
+import ./emulator { Machine, landmarks }
+import ./machine { Condition }
+
+type Near = Int where -3 <= it <= 8
+
+// Where a branch goes: out for good, past the next instruction, or there by way of the image's end.
+type Way = out | past | aside
+
+// A comparison of r7, and a branch.
+data Detour { condition: Condition, landmark: u8, near: Near, is_limit_first: Bool, way: Way }
+
+type Detours = List<Detour> where it.size <= 4
+
+fn Detour.limit(self) -> u32 { (landmarks.get(@landmark % 16) else 0) +% u32.wrap(@near) }
+
+fn Detour.leaves(self, number: u32) -> Bool {
+  var machine = Machine.new(0)
+  machine.compared = if @is_limit_first { (@limit(), number) } else { (number, @limit()) }
+  @way is :out and machine.holds(@condition)
+}
+
+// The tables and their cases come first, so that their addresses don't depend on the detours.
+fn program_with(before: Str, detours: [Detour], after: Str, base: u32) -> Program {
+  var source = """
+    out: ret; a: ret; b: ret; c: ret; d: ret; e: ret; f: ret; g: ret; h: ret
+    table: .word a, b, c, d, e, f, g, h
+    pool: .word a, table, 3
+    main: {before}
+
+    """
+  for n, detour in detours {
+    operands = if detour.is_limit_first { "r6, r7" } else { "r7, r6" }
+    target = if detour.way is :out { "out" } else { "{detour.way.name}{n}" }
+    source.add("mov r6, {detour.limit()}; cmp {operands}\n")
+    source.add("{detour.condition.mnemonic} {target}; nop; past{n}:\n")
+  }
+
+  source.add(after)
+  for n in 0..detours.size { source.add("; aside{n}: jmp past{n}") }
+  assemble(source, base)
+}
+
+// The targets of a program's resolved jumps, and how many of its bytes are data.
+data Found { targets: List<u32>, data_size: Int }
+
+fn found_in(program: Program) -> Found {
+  analysis = analyze(program.image, [program.at("main")])
+  var targets = List<u32>()
+  for _, resolution in analysis.resolutions {
+    if resolution is :resolved(addresses, _) { targets.extend(addresses) }
+  }
+
+  Found { targets, data_size: analysis.map.size_of(:data) }
+}
+
+test "comparing a known number makes no difference to what's found through it" (drawn: Detours) {
+  uses = [
+    ("a", "jmp r7"),
+    ("table", "ldb r1, [r7+20]; ldw r1, [r7+24]; and r0, 4; add r0, r7; ldw r1, [r0]; jmp r1"),
+    ("3", "cmp r0, r7; ja out; shl r0, 2; ldw r1, [r0+table]; jmp r1"),
+  ]
+
+  for base in [u32(0), 0x1000] {
+    for index, (name, use) in uses {
+      for before in ["mov r7, {name}", "ldw r7, [pool+{4 * index}]"] {
+        direct = program_with(before, [], use, base)
+        number = try direct.image.load(direct.at("pool") + u32(4 * index), :word)
+        detours = drawn.filter(detour => not detour.leaves(number))
+        expect not found_in(direct).targets.is_empty()
+        expect found_in(program_with(before, detours, use, base)) == found_in(direct)
+      }
+    }
+  }
+}
