@@ -18,7 +18,7 @@
 6. No image crashes or hangs the command, and a megabyte takes seconds at most, unless its graph has tens of millions of edges.
 
 ## Other rules
-- A table has all the entries that its comparison allows, even if the index is a known constant.
+- A table has all the entries that its comparison allows, even if the index is a known constant, so long as they lie in the image. If the limit is a constant too, the left operand is taken to be the index. For any other use, a constant is still known after it's compared.
 - The width of a load and a right shift aren't bounds by themselves, and nor is a test for equality. A mask is one only if its bits are adjacent. A left shift and then a right shift count as a mask.
 - At most 32 × 2²⁰ table entries are read for each megabyte of the image, or part of one. A jump whose table has more than an eighth of those that are left is unresolved, as `too_costly`.
 - The analysis starts again whenever it has followed a jump that turns out to be unproven. After 8 such attempts it stops asking which jump was at fault, and after 12 it leaves every indirect jump and call unresolved, as `too_costly` unless it was already ruled out.

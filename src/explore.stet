@@ -104,21 +104,25 @@ fn Attempt.follow(edit self, edit history: History) -> List<Undone> {
 // Resolves a site that's new or has changed. Returns the reason if it has just become unresolved.
 fn Attempt.update(edit self, site: Site, edit history: History) -> Unproven? {
   address = site.instruction.address
-  if @resolved_from.get(address) == site.target { return none }
+
+  // An attempt can't take back an edge, so a jump never loses a target without being undone.
+  earlier = @resolved_from.get(address)
+  target = if earlier is some(value) { value.join(site.target) } else { site.target }
+  if earlier == target { return none }
   if @flow.resolutions.get(address) is some(:unresolved(_)) { return none }
 
   resolution: Resolution = if history.ruled_out.get(address) is some(why) {
     :unresolved(why)
   } else if history.failed_attempts == max_failed_attempts
-      or (@tracker.is_exhausted() and site.target == unknown) {
+      or (@tracker.is_exhausted() and target == unknown) {
     :unresolved(:too_costly)
   } else {
-    history.resolver.resolve(@flow.image, site.target)
+    history.resolver.resolve(@flow.image, target)
   }
 
   reason = if resolution is :unresolved(why) { some(why) } else { none }
   if reason is none {
-    @resolved_from[address] = site.target
+    @resolved_from[address] = target
     @tracker.revisit(address)
   }
 

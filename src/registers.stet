@@ -1,9 +1,9 @@
 // What's known about all the registers and the flags at one point in the code.
+import ./content { Content }
 import ./image { Image }
 import ./machine { Condition, is_taken, Operand, Operation, Place, Register, register_count }
 import ./machine { State, can_step, changes_only }
-import ./span { Span, anything }
-import ./value { Value, compute, constant, unknown }
+import ./value { constant, unknown }
 
 // A bit for each register.
 type RegisterSet = u8
@@ -13,7 +13,7 @@ data Comparison { subjects: RegisterSet, limit: u32, is_limit_first: Bool }
 
 // By default, nothing is known.
 pub type Registers {
-  values: [Value; register_count] = [unknown; register_count],
+  values: [Content; register_count] = [Content.plain(unknown); register_count],
   // For each register, the others that hold the same number. A check of one bounds them all.
   copies: [RegisterSet; register_count] = [0; register_count],
   comparison: Comparison? = none,
@@ -53,11 +53,9 @@ spec fn all_hold(set: RegisterSet, state: State, number: u32) -> Bool {
   }
 }
 
-spec fn covers(wide: Value, narrow: Value) -> Bool {
-  every image: Image {
-    every number: u32 {
-      if narrow.allows(image, number) { wide.allows(image, number) }
-    }
+spec fn covers(image: Image, wide: Content, narrow: Content) -> Bool {
+  every number: u32 {
+    if narrow.allows(image, number) { wide.allows(image, number) }
   }
 }
 
@@ -67,7 +65,7 @@ pub proof fn nothing_known_is_always_true(image: Image, state: State) {
   claim nothing_known.describes(image, state)
 }
 
-pub fn Registers.value(self, register: Register) -> Value {
+pub fn Registers.value(self, register: Register) -> Content {
   claim every image: Image {
     every state: State {
       if @describes(image, state) { result.allows(image, state.registers[register]) }
@@ -77,16 +75,19 @@ pub fn Registers.value(self, register: Register) -> Value {
   @values[register]
 }
 
-pub fn Registers.address(self, place: Place) -> Value {
+pub fn Registers.address(self, place: Place) -> Content {
   claim every image: Image {
     every state: State {
       if @describes(image, state) { result.allows(image, state.address(place)) }
     }
   }
 
-  base = place.base else return constant(place.displacement)
+  base = place.base else return :plain(constant(place.displacement))
   @values[base].plus(place.displacement)
 }
+
+// Whether every path that's been seen has a branch that can't go that way.
+pub fn Registers.is_impossible(self) -> Bool { @values.any(value => value.is_impossible()) }
 
 // Steps over an operation. A call changes nothing here, as nothing is passed along its edges.
 pub fn Registers.apply(edit self, image: Image, operation: Operation) {
@@ -99,13 +100,14 @@ pub fn Registers.apply(edit self, image: Image, operation: Operation) {
   }
 
   match operation {
-    :pop(register) | :input(register, _) => @set(register, unknown)
-    :load(width, register, place) => @set(register, @address(place).load(image, width))
+    :pop(register) | :input(register, _) => @set(register, :plain(unknown))
+    :load(width, register, place) =>
+      @set(register, :plain(@address(place).as_address(image, width.size).load(image, width)))
     :compute(:move, to, :register(source)) => @move(to, source)
     :compute(:add, left, :register(right)) if left == right =>
-      @set(left, @values[left].shifted_left(1))
+      @set(left, @values[left].computed(image, :shift_left, :plain(constant(1))))
     :compute(operator, left, right) =>
-      @set(left, compute(image, operator, @values[left], @operand(right)))
+      @set(left, @values[left].computed(image, operator, @operand(right)))
     :compare(left, right) => @comparison = @compare(image, left, right)
     :nop | :halt | :ret | :push(_) | :output(_, _) | :store(_, _, _) => {}
     :branch(_, _) | :jump(_) | :call(_) | :indirect_jump(_) | :indirect_call(_) => {}
@@ -113,12 +115,10 @@ pub fn Registers.apply(edit self, image: Image, operation: Operation) {
 }
 
 // Narrows the compared registers, on an edge that's only taken if the condition holds.
-pub fn Registers.assume(edit self, condition: Condition) {
-  claim every image: Image {
-    every state: State {
-      if (old self).describes(image, state) and is_taken(condition, state.left, state.right) {
-        @describes(image, state)
-      }
+pub fn Registers.assume(edit self, image: Image, condition: Condition) {
+  claim every state: State {
+    if (old self).describes(image, state) and is_taken(condition, state.left, state.right) {
+      @describes(image, state)
     }
   }
 
@@ -126,18 +126,16 @@ pub fn Registers.assume(edit self, condition: Condition) {
   relation = if comparison.is_limit_first { condition.mirrored() } else { condition }
   for register in 0..register_count {
     if comparison.subjects & only(register) != 0 {
-      @values[register] = narrowed(@values[register], relation, comparison.limit)
+      @values[register] = @values[register].narrowed(image, relation, comparison.limit)
     }
   }
 }
 
 // Keeps only what also holds on another path to the same point. Returns whether anything was lost.
-pub fn Registers.merge(edit self, other: Registers, edit growth: Growth) -> Bool {
-  claim every image: Image {
-    every state: State {
-      if (old self).describes(image, state) or other.describes(image, state) {
-        @describes(image, state)
-      }
+pub fn Registers.merge(edit self, image: Image, other: Registers, edit growth: Growth) -> Bool {
+  claim every state: State {
+    if (old self).describes(image, state) or other.describes(image, state) {
+      @describes(image, state)
     }
   }
 
@@ -147,8 +145,8 @@ pub fn Registers.merge(edit self, other: Registers, edit growth: Growth) -> Bool
   var has_changed = false
   for register in 0..register_count {
     invariant every done in 0..register {
-      covers(@values[done], (old self).values[done])
-        and covers(@values[done], other.values[done])
+      covers(image, @values[done], (old self).values[done])
+        and covers(image, @values[done], other.values[done])
         and @copies[done] == (old self).copies[done] & other.copies[done]
     }
 
@@ -158,16 +156,23 @@ pub fn Registers.merge(edit self, other: Registers, edit growth: Growth) -> Bool
 
     invariant has_changed or self == old self
 
-    joined = @values[register].join(other.values[register])
-    if joined != @values[register] {
-      has_changed = true
-      @values[register] = if growth.counts[register] < max_growth { joined } else { unknown }
-      growth.counts[register] += 1
-    }
-
     if @copies[register] & ~other.copies[register] != 0 {
       has_changed = true
       @copies[register] &= other.copies[register]
+    }
+
+    // Most registers are the same on both paths, and this is much quicker than joining them.
+    if @values[register] == other.values[register] { continue }
+    joined = @values[register].join(image, other.values[register])
+    if joined != @values[register] {
+      has_changed = true
+      @values[register] = if growth.counts[register] < max_growth {
+        joined
+      } else {
+        :plain(unknown)
+      }
+
+      growth.counts[register] += 1
     }
   }
 
@@ -177,14 +182,14 @@ pub fn Registers.merge(edit self, other: Registers, edit growth: Growth) -> Bool
   has_changed
 }
 
-fn Registers.operand(self, operand: Operand) -> Value {
+fn Registers.operand(self, operand: Operand) -> Content {
   match operand {
     :register(register) => @values[register]
-    :number(number) => constant(number)
+    :number(number) => :plain(constant(number))
   }
 }
 
-fn Registers.set(edit self, register: Register, value: Value) {
+fn Registers.set(edit self, register: Register, value: Content) {
   claim every image: Image {
     every before: State {
       every after: State {
@@ -250,49 +255,4 @@ fn common_comparison(a: Comparison?, b: Comparison?) -> Comparison? {
   (some(left), some(right)) = (a, b) else return none
   if left.limit != right.limit or left.is_limit_first != right.is_limit_first { return none }
   Comparison { ..left, subjects: left.subjects & right.subjects }
-}
-
-// A known number is forgotten in favor of all that its check lets through, since it's the check
-// that says how long a table is. The same is done on an edge that no known value could take.
-fn narrowed(value: Value, relation: Condition, limit: u32) -> Value {
-  // No number that passes the check is ruled out.
-  claim every number: u32 {
-    if value is :among(span) and span.has(number) and is_taken(relation, number, limit) {
-      result is :among(kept) and kept.has(number)
-    }
-  }
-
-  claim every image: Image {
-    every number: u32 {
-      if value.allows(image, number) and is_taken(relation, number, limit) {
-        result.allows(image, number)
-      }
-    }
-  }
-
-  if relation is :not_equal and value is :among(span) { return :among(span.without(limit)) }
-  (low, high) = admitted(relation, limit) else return value
-  known = if value is :among(span) and span.number() is none { span } else { anything }
-  :among(known.within(low, high) else Span.between(low, high))
-}
-
-// The first and the last number that pass a bounds check. A signed range wraps. Returns none if
-// nothing passes, or the relation isn't an order.
-fn admitted(relation: Condition, limit: u32) -> (u32, u32)? {
-  claim if result is some((low, high)) {
-    every number: u32 {
-      (number -% low <= high -% low) == is_taken(relation, number, limit)
-    }
-  }
-
-  is_signed = relation is :less | :less_or_equal | :greater | :greater_or_equal
-  lowest: u32 = if is_signed { 1 << 31 } else { 0 }
-  highest = lowest -% 1
-  match relation {
-    :equal | :not_equal => none
-    :below | :less => if limit == lowest { none } else { (lowest, limit -% 1) }
-    :above | :greater => if limit == highest { none } else { (limit +% 1, highest) }
-    :below_or_equal | :less_or_equal => (lowest, limit)
-    :above_or_equal | :greater_or_equal => (limit, highest)
-  }
 }

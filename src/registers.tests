@@ -4,6 +4,8 @@ import ./emulator { Machine }
 import ./machine { decode }
 import ./random_program { Writer }
 
+const no_image = Image { base: 0, bytes: [] }
+
 // Steps through straight code, in which no branch is taken.
 fn after(source: Str) -> Registers {
   image = assemble(source).image
@@ -11,16 +13,23 @@ fn after(source: Str) -> Registers {
   while image.has(address) {
     instruction = decode(image, address) catch why { panic("{why.message}") }
     registers.apply(image, instruction.operation)
-    if instruction.operation is :branch(condition, _) { registers.assume(condition.negated()) }
+    if instruction.operation is :branch(condition, _) {
+      registers.assume(image, condition.negated())
+    }
+
     address = instruction.next()
   }
 
   registers
 }
 
-// Returns the first and the last number that r0 may hold.
+// Returns the first and the last number that r0's checks let through.
 fn bounds_of_r0(source: Str) -> (u32, u32)? {
-  :among(span) = after(source).value(0) else return none
+  span = match after(source).value(0) {
+    :plain(:among(passed)) | :checked(_, passed) => passed
+    :plain(:loaded(_)) => return none
+  }
+
   if span.is_unbounded() { none } else { (span.first, span.last()) }
 }
 
@@ -47,17 +56,17 @@ test bounds_of_r0 {
 
 test "where paths meet, only what holds on both is kept" {
   var registers = after("mov r1, r0; mov r2, 7; cmp r0, 5"), growth = Growth {}
-  expect not registers.merge(after("mov r2, 7; mov r1, r0; cmp r1, 5"), edit growth)
-  expect registers.merge(after("mov r2, 8; cmp r0, 5"), edit growth)
+  expect not registers.merge(no_image, after("mov r2, 7; mov r1, r0; cmp r1, 5"), edit growth)
+  expect registers.merge(no_image, after("mov r2, 8; cmp r0, 5"), edit growth)
   expect registers == after("cmp r0, 5")
-  expect registers.merge(after("cmp r0, 6"), edit growth)
+  expect registers.merge(no_image, after("cmp r0, 6"), edit growth)
   expect registers == nothing_known
 }
 
 test "a value that keeps growing becomes unknown" {
   var registers = after("and r0, 1"), growth = Growth {}
   for limit in 2..=max_growth + 2 {
-    expect registers.merge(after("cmp r0, {limit}; ja 0; cmp r1, r2"), edit growth)
+    expect registers.merge(no_image, after("cmp r0, {limit}; ja 0; cmp r1, r2"), edit growth)
   }
 
   expect registers == nothing_known
@@ -67,8 +76,9 @@ fn Registers.allows(self, image: Image, machine: Machine) -> Bool {
   List.filled_by(register_count, register => register).all(register => {
     number = machine.registers[register]
     match @values[register] {
-      :among(span) => span.has(number)
-      :loaded(lookup) => lookup.addresses.count() > 100
+      :checked(only, passed) => only == number and passed.has(number)
+      :plain(:among(span)) => span.has(number)
+      :plain(:loaded(lookup)) => lookup.addresses.count() > 100
         or List
           .filled_by(lookup.addresses.count(), index => lookup.addresses.nth(index))
           .any(address => (lookup.result_at(image, address) else number) == number)
@@ -89,11 +99,11 @@ test "what's known is true of the machine, through statements, branches and merg
     registers.apply(image, instruction.operation)
 
     condition = Condition.all[rng.below(Condition.all.size)]
-    registers.assume(if machine.holds(condition) { condition } else { condition.negated() })
+    registers.assume(image, if machine.holds(condition) { condition } else { condition.negated() })
     if rng.chance(0.2) {
       var growth = Growth {}
       if rng.chance(0.5) { swap(edit registers, edit earlier) }
-      _ = registers.merge(earlier, edit growth)
+      _ = registers.merge(image, earlier, edit growth)
     }
 
     if rng.chance(0.3) { earlier = copy registers }

@@ -35,8 +35,14 @@ pub type Tracker {
   base: u32,
   anchors: List<Anchor> = [],
   anchor_by_offset: List<u32>,  // The run that each instruction was in when it was last walked.
-  queue: Heap<u32> = Heap(),    // Taking the lowest address first usually walks a run just once.
+  queue: Heap<Turn> = Heap(),
 }
+
+// Taking the lowest address first usually walks a run just once. A run that can't be reached yet
+// waits for the rest, in case a path that can be taken gets there and says what the registers hold.
+data Turn { is_impossible: Bool, address: u32 }
+
+Turn is Ordered
 
 // An indirect jump or call, and what its register may hold.
 pub data Site { instruction: Instruction, target: Value }
@@ -57,8 +63,8 @@ pub fn Tracker.revisit(edit self, site: u32) { @enqueue(@anchor_by_offset[site -
 // Returns the sites that are new or may have changed, in order of address.
 pub fn Tracker.settle(edit self, flow: Flow) -> List<Site> {
   var sites = List<u32>()
-  while @queue.pop((a, b) => a < b) is some(address) {
-    last = @walk(flow, @anchor_by_offset[address - @base])
+  while @queue.pop((a, b) => a < b) is some(turn) {
+    last = @walk(flow, @anchor_by_offset[turn.address - @base])
     if last.indirect_register() is not none { sites.push(last.address) }
   }
 
@@ -68,7 +74,7 @@ pub fn Tracker.settle(edit self, flow: Flow) -> List<Site> {
     instruction = flow.instruction_at(address)
     register = instruction.indirect_register() else panic("only indirect ones were kept")
     anchor = @anchors[@anchor_by_offset[address - @base]]
-    Site { instruction, target: anchor.registers.value(register) }
+    Site { instruction, target: anchor.registers.value(register).as_target(flow.image) }
   })
 }
 
@@ -111,7 +117,7 @@ fn Tracker.walk(edit self, flow: Flow, index: u32) -> Instruction {
     if kind is :call | :resume { return }
     :branch(condition, _) = last.operation else return @arrive(flow, target, registers)
     var narrowed = copy registers
-    narrowed.assume(if kind is :jump { condition } else { condition.negated() })
+    narrowed.assume(flow.image, if kind is :jump { condition } else { condition.negated() })
     @arrive(flow, target, narrowed)
   })
 
@@ -124,7 +130,7 @@ fn Tracker.arrive(edit self, flow: Flow, address: u32, registers: Registers) {
   index = @anchor_by_offset[address - @base]
   if index != no_anchor and @anchors[index].address == address {
     edit anchor = @anchors[index]
-    if not anchor.registers.merge(registers, edit anchor.growth) { return }
+    if not anchor.registers.merge(flow.image, registers, edit anchor.growth) { return }
     if @is_exhausted() { @anchors[index].registers = nothing_known }
     @enqueue(index)
     return
@@ -142,13 +148,13 @@ fn Tracker.enqueue(edit self, index: u32) {
   edit anchor = @anchors[index]
   if anchor.is_queued { return }
   anchor.is_queued = true
-  @queue.push(anchor.address, (a, b) => a < b)
+  turn = Turn { is_impossible: anchor.registers.is_impossible(), address: anchor.address }
+  @queue.push(turn, (a, b) => a < b)
 }
 
 // Visits each instruction with the registers before it, and returns the last one.
 //
-// An indirect jump or call is a run by itself, so that what its
-// register may hold is stored, and can only grow.
+// An indirect jump or call is a run by itself, so that what its register may hold is stored.
 fn step_through_run(
   flow: Flow,
   start: u32,

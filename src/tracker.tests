@@ -64,9 +64,9 @@ test "only a load whose address never varies is a fixed read" {
 }
 
 // Whether an anchor is at the address, and already allows all that the registers do.
-fn Tracker.allows(self, address: u32, registers: Registers) -> Bool {
+fn Tracker.allows(self, image: Image, address: u32, registers: Registers) -> Bool {
   var anchor = copy (@anchors.first_where(each => each.address == address) else return false)
-  not anchor.registers.merge(registers, edit anchor.growth)
+  not anchor.registers.merge(image, registers, edit anchor.growth)
 }
 
 // Steps from an anchor as far as the next ones, and returns the addresses on the way.
@@ -80,11 +80,11 @@ fn Tracker.expect_passed_on(self, flow: Flow, anchor: Anchor) -> List<u32> {
       if not flow.is_instruction(target) { return }
       var arriving = if kind is :call | :resume { nothing_known } else { copy registers }
       if instruction.operation is :branch(condition, _) {
-        arriving.assume(if kind is :next { condition.negated() } else { condition })
+        arriving.assume(flow.image, if kind is :next { condition.negated() } else { condition })
       }
 
       if transfers_control(instruction.operation) or @anchors.any(each => each.address == target) {
-        expect @allows(target, arriving)
+        expect @allows(flow.image, target, arriving)
       } else {
         next = target
       }
@@ -113,14 +113,15 @@ test "once it has settled, walking any edge again would change nothing" (seed: I
     }
 
     expect entries.all(
-      entry => not flow.is_instruction(entry) or tracker.allows(entry, nothing_known)
+      entry => not flow.is_instruction(entry) or tracker.allows(image, entry, nothing_known)
     )
     walked = tracker.anchors.flat_map(anchor => tracker.expect_passed_on(flow, anchor))
     expect Set.of(walked).size == walked.size
     for address in walked {
       register = flow.instruction_at(address).indirect_register() else continue
       anchor = tracker.anchors.first_where(each => each.address == address)
-      expect reported.get(address) == anchor.map(each => each.registers.value(register))
+      expect reported.get(address)
+        == anchor.map(each => each.registers.value(register).as_target(image))
       expect reported.has(address)
     }
   }

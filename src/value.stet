@@ -154,7 +154,7 @@ pub fn Value.join(self, other: Value) -> Value {
   }
 }
 
-fn Value.span(self, image: Image) -> Span {
+pub fn Value.span(self, image: Image) -> Span {
   claim every number: u32 {
     if @allows(image, number) { result.has(number) }
   }
