@@ -235,3 +235,13 @@ test "a loop may compare its limit with its counter" {
   expect explored("{top}; {dispatch}; a: nop; b: add r2, 1; jmp top; c: ret; out: ret")
     == "[a b]: top a b out"
 }
+
+test "a further comparison neither loses a bound nor loosens it" {
+  rest = "go: {dispatch}; a: ret; b: ret; c: ret; out: ret"
+  further = each(
+    "cmp r0, 0; jge go; nop",
+    "cmp r0, 2; jb go; cmp r0, 2; ja out",
+    "jb go; cmp r0, 2; ja out",
+  )
+  expect explored("cmp r0, 1; ja out; {further}; {rest}") == "[a b]: go a b out"
+}
