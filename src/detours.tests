@@ -17,11 +17,13 @@ type Detours = List<Detour> where it.size <= 4
 
 fn Detour.limit(self) -> u32 { (landmarks.get(@landmark % 16) else 0) +% u32.wrap(@near) }
 
-fn Detour.leaves(self, number: u32) -> Bool {
+fn Detour.is_taken(self, number: u32) -> Bool {
   var machine = Machine.new(0)
   machine.compared = if @is_limit_first { (@limit(), number) } else { (number, @limit()) }
-  @way is :out and machine.holds(@condition)
+  machine.holds(@condition)
 }
+
+fn Detour.leaves(self, number: u32) -> Bool { @way is :out and @is_taken(number) }
 
 // The tables and their cases come first, so that their addresses don't depend on the detours.
 fn program_with(before: Str, detours: [Detour], after: Str, base: u32) -> Program {
@@ -75,4 +77,32 @@ test "comparing a known number makes no difference to what's found through it" (
       }
     }
   }
+}
+
+type LastIndex = u32 where it <= 5
+
+fn switch_with(last: LastIndex, detours: [Detour]) -> Program {
+  program_with("cmp r7, {last}; ja out", detours, "shl r7, 2; ldw r1, [r7+table]; jmp r1", 0x1000)
+}
+
+fn indexes_to(last: LastIndex) -> List<u32> { List.filled_by(last + 1, index => u32(index)) }
+
+test "further comparisons add no case to a switch" (last: LastIndex, detours: Detours) {
+  // If no index gets to the jump, its table is as long as the last checks say.
+  if indexes_to(last).all(index => detours.any(detour => detour.leaves(index))) { return }
+  cases = found_in(switch_with(last, [])).targets
+  expect found_in(switch_with(last, detours)).targets.all(target => cases.has(target))
+}
+
+test "a branch that goes the same way for every index makes no difference" (
+  last: LastIndex,
+  drawn: Detours,
+) {
+  detours = drawn.filter(detour => {
+    not detour.leaves(0)
+      and indexes_to(last).all(index => detour.is_taken(index) == detour.is_taken(0))
+  })
+
+  direct = found_in(switch_with(last, []))
+  expect direct.targets.size == last + 1 and found_in(switch_with(last, detours)) == direct
 }
