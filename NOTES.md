@@ -23,6 +23,7 @@
 - At most 32 × 2²⁰ table entries are read for each megabyte of the image, or part of one. A jump whose table has more than an eighth of those that are left is unresolved, as `too_costly`.
 - The analysis starts again whenever it has followed a jump that turns out to be unproven. After 8 such attempts it stops asking which jump was at fault, and after 12 it leaves every indirect jump and call unresolved, as `too_costly` unless it was already ruled out.
 - Once 96 × 2²⁰ instructions and edges have been walked for each megabyte, any place where what's known of the registers changes forgets it all. Jumps that this leaves unbounded are `too_costly`.
+- Ranges that meet with a gap between them are no bound, unless another path fills the gap or the index is checked again.
 - A range that has been widened eight times at one place in the code becomes unknown there.
 - A function may return if it can reach a `ret`, an unresolved jump, an address outside the image, or an instruction that the image's end cuts short. An invalid instruction stops the machine, as `halt` does, and its bytes aren't code.
 - A call to an address outside the image is assumed to return.

@@ -4,8 +4,9 @@
 // is a constant. But a pointer or a limit is the same number after it has been compared.
 import ./image { Image }
 import ./machine { Condition, Operator, is_taken, result_of }
+import ./patchy { Patchy }
 import ./span { Span, anything }
-import ./value { Value, compute, constant }
+import ./value { Value, compute, constant, unknown }
 
 const short_jump_size = 2
 
@@ -13,16 +14,20 @@ pub type Content =
   | plain(Value)
   // There's no number on an edge that nothing in the register could take.
   | checked(number: u32?, passed: Span)
+  // This is no bound for a table, since the entries in its gap may be anything.
+  | patchy(Patchy)
 
 // Whether a register that this describes may hold the number.
 pub spec fn Content.allows(self, image: Image, number: u32) -> Bool {
   match self {
     :plain(value) => value.allows(image, number)
     :checked(only, passed) => only == number and passed.has(number)
+    :patchy(patchy) => patchy.hull.has(number)
   }
 }
 
-pub fn Content.is_impossible(self) -> Bool { self is :checked(none, _) }
+// Whether another path could add to what's known, where it would usually take away.
+pub fn Content.is_provisional(self) -> Bool { @is_impossible() or self is :patchy(_) }
 
 pub fn Content.number(self, image: Image) -> u32? {
   claim if result is some(only) {
@@ -34,6 +39,7 @@ pub fn Content.number(self, image: Image) -> u32? {
   match self {
     :plain(value) => value.number(image)
     :checked(number, _) => number
+    :patchy(_) => none
   }
 }
 
@@ -67,6 +73,7 @@ pub fn Content.plus(self, addend: u32) -> Content {
   match self {
     :plain(value) => :plain(value.plus(addend))
     :checked(only, passed) => :checked(only.map(number => number +% addend), passed.plus(addend))
+    :patchy(_) => :plain(unknown)
   }
 }
 
@@ -106,8 +113,8 @@ pub fn Content.narrowed(self, image: Image, relation: Condition, limit: u32) -> 
 
   if relation is :not_equal {
     return match self {
-      :plain(:among(span)) => :plain(:among(span.without(limit)))
-      :plain(:loaded(_)) => self
+      :plain(:among(span)) if span.number() is none => remainder(span.without(limit))
+      :plain(_) | :patchy(_) => self
       :checked(number, passed) => checked(number, passed.without(limit))
     }
   }
@@ -116,9 +123,12 @@ pub fn Content.narrowed(self, image: Image, relation: Condition, limit: u32) -> 
   whole = Span.between(low, high)
   match self {
     :checked(number, passed) => checked(number, passed.within(low, high) else whole)
+    // A check that lets through too much for any table mustn't make a bound of the hull.
+    :patchy(_) if whole.count() > image.bytes.size => :plain(:among(whole))
+    :patchy(patchy) => remainder(patchy.hull.within(low, high) else return :checked(none, whole))
     :plain(value) => {
       if value.number(image) is some(number) { return checked(number, whole) }
-      :plain(:among(value.span(image).within(low, high) else whole))
+      remainder(value.span(image).within(low, high) else return :checked(none, whole))
     }
   }
 }
@@ -129,21 +139,57 @@ pub fn Content.join(self, image: Image, other: Content) -> Content {
     if @allows(image, number) or other.allows(image, number) { result.allows(image, number) }
   }
 
-  if self is :plain(a) and other is :plain(b) { return :plain(a.join(b)) }
   if @is_impossible() != other.is_impossible() {
     return if @is_impossible() { other } else { self }
   }
 
-  only = @number(image)
-  if @is_impossible() or (only is not none and only == other.number(image)) {
-    :checked(only, @widest().span(image).union(other.widest().span(image)) else anything)
-  } else {
-    :plain(@widest().join(other.widest()))
+  joined = @widest().join(other.widest())
+  if self is :checked(_, _) or other is :checked(_, _) {
+    only = @number(image)
+    if @is_impossible() or (only is not none and only == other.number(image)) {
+      return :checked(only, @widest().span(image).union(other.widest().span(image)) else anything)
+    }
+  }
+
+  if joined == unknown { @joined_across_gap(other) else :plain(unknown) } else { :plain(joined) }
+}
+
+// Two constants aren't taken for the ends of a range, so that a later check still says how long
+// their table is.
+fn Content.joined_across_gap(self, other: Content) -> Content? {
+  claim if result is some(both) {
+    every image: Image {
+      every number: u32 {
+        if @allows(image, number) or other.allows(image, number) { both.allows(image, number) }
+      }
+    }
+  }
+
+  if @is_constant() and other.is_constant() { return none }
+  both = try (try @as_patchy()).join(try other.as_patchy())
+  if both.has_gap() { :patchy(both) } else { :plain(:among(both.hull)) }
+}
+
+fn Content.is_constant(self) -> Bool { self is :plain(:among(span)) and span.number() is not none }
+
+fn Content.is_impossible(self) -> Bool { self is :checked(none, _) }
+
+fn Content.as_patchy(self) -> Patchy? {
+  match self {
+    :plain(:among(hull)) | :checked(_, hull) => Patchy { hull }
+    :patchy(patchy) => patchy
+    :plain(:loaded(_)) => none
   }
 }
 
 fn checked(only: u32?, passed: Span) -> Content {
   :checked(if only is some(number) and passed.has(number) { only } else { none }, passed)
+}
+
+// What checks have left of a range. If that's one number, a looser check mustn't widen it again, as
+// it would a constant.
+fn remainder(passed: Span) -> Content {
+  if passed.number() is some(number) { :checked(number, passed) } else { :plain(:among(passed)) }
 }
 
 fn Content.narrowest(self) -> Value {
@@ -166,6 +212,7 @@ fn Content.widest(self) -> Value {
   match self {
     :plain(value) => value
     :checked(_, passed) => :among(passed)
+    :patchy(_) => unknown
   }
 }
 

@@ -245,3 +245,19 @@ test "a further comparison neither loses a bound nor loosens it" {
   )
   expect explored("cmp r0, 1; ja out; {further}; {rest}") == "[a b]: go a b out"
 }
+
+test "the parts of a checked range may come back in any order" {
+  rest = "go: {dispatch}, a, a, out; a: ret; b: ret; c: ret; out: ret"
+  expect explored("cmp r0, 4; ja out; cmp r0, 2; jb go; ja go; nop; {rest}").starts_with("[a b c]:")
+
+  splits = "cmp r0, 3; jle x; p: cmp r0, 1; jge y; q: cmp r0, 5; ja out"
+  expect explored("cmp r0, 4; ja out; {splits}; {rest}; x: jmp p; y: jmp q").starts_with("[a b c]:")
+}
+
+test "a range with a gap is no bound, until it's checked again" {
+  gap = "cmp r0, 4; ja out; cmp r0, 2; jb go; ja go; ret; go:"
+  rest = "{dispatch}, a, a; a: ret; b: ret; c: ret; out: ret"
+  expect explored("{gap} {rest}") == "unbounded: go out"
+  expect explored("{gap} cmp r0, 0; jlt out; {rest}") == "unbounded: go out"
+  expect explored("{gap} cmp r0, 4; ja out; {rest}") == "[a b c]: go a b c out"
+}

@@ -86,8 +86,8 @@ pub fn Registers.address(self, place: Place) -> Content {
   @values[base].plus(place.displacement)
 }
 
-// Whether every path that's been seen has a branch that can't go that way.
-pub fn Registers.is_impossible(self) -> Bool { @values.any(value => value.is_impossible()) }
+// Whether another path to the same point could add to what's known.
+pub fn Registers.is_provisional(self) -> Bool { @values.any(value => value.is_provisional()) }
 
 // Steps over an operation. A call changes nothing here, as nothing is passed along its edges.
 pub fn Registers.apply(edit self, image: Image, operation: Operation) {

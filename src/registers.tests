@@ -27,7 +27,7 @@ fn after(source: Str) -> Registers {
 fn bounds_of_r0(source: Str) -> (u32, u32)? {
   span = match after(source).value(0) {
     :plain(:among(passed)) | :checked(_, passed) => passed
-    :plain(:loaded(_)) => return none
+    :plain(:loaded(_)) | :patchy(_) => return none
   }
 
   if span.is_unbounded() { none } else { (span.first, span.last()) }
@@ -77,6 +77,7 @@ fn Registers.allows(self, image: Image, machine: Machine) -> Bool {
     number = machine.registers[register]
     match @values[register] {
       :checked(only, passed) => only == number and passed.has(number)
+      :patchy(patchy) => patchy.hull.has(number)
       :plain(:among(span)) => span.has(number)
       :plain(:loaded(lookup)) => lookup.addresses.count() > 100
         or List

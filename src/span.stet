@@ -208,6 +208,45 @@ pub fn Span.union(self, other: Span) -> Span? {
   @continued_by(other) else other.continued_by(self)
 }
 
+// The shortest span that starts where one of the two does, and has both. Returns none if that would
+// take more than a full turn.
+pub fn Span.hull(self, other: Span) -> Span? {
+  claim if result is some(both) {
+    every number: u32 {
+      if @has(number) or other.has(number) { both.has(number) }
+    }
+  }
+
+  forward = @stretched_over(other) else return other.stretched_over(self)
+  backward = other.stretched_over(self) else return forward
+  if forward.length <= backward.length { forward } else { backward }
+}
+
+fn Span.stretched_over(self, other: Span) -> Span? {
+  claim if result is some(both) {
+    every number: u32 {
+      if @has(number) or other.has(number) { both.has(number) }
+    }
+  }
+
+  distance = other.first -% @first
+  if other.length > ~distance { return none }
+  length = max(@length, distance +% other.length)
+  shift = Shift((distance | @step() | other.step()).trailing_zeros())
+  prove shift <= @shift and shift <= other.shift and distance & low_bits(shift) == 0 by bits
+  prove every number: u32 {
+    if @has(number) or other.has(number) { is_among(@first, length, shift, number) }
+  } by {
+    if @has(number) {
+      stretching_keeps(@first, @length, @shift, @first, length, shift, number)
+    } else {
+      stretching_keeps(other.first, other.length, other.shift, @first, length, shift, number)
+    }
+  }
+
+  Span(@first, length, shift)
+}
+
 fn Span.includes(self, other: Span) -> Bool {
   claim every number: u32 {
     if result and other.has(number) { @has(number) }
@@ -272,6 +311,24 @@ proof fn masking_keeps(
     max(shift, zeros),
     number & mask,
   ) by bits
+}
+
+proof fn stretching_keeps(
+  first: u32,
+  length: u32,
+  shift: Shift,
+  wide_first: u32,
+  wide_length: u32,
+  wide_shift: Shift,
+  number: u32,
+) {
+  spec distance = first -% wide_first
+
+  require wide_shift <= shift, distance & low_bits(wide_shift) == 0
+  require length <= ~distance, distance +% length <= wide_length
+  require is_among(first, length, shift, number)
+
+  claim is_among(wide_first, wide_length, wide_shift, number) by bits
 }
 
 // One span starts at 0 and the other at `distance`, and `both` is the length of their union.

@@ -38,9 +38,9 @@ pub type Tracker {
   queue: Heap<Turn> = Heap(),
 }
 
-// Taking the lowest address first usually walks a run just once. A run that can't be reached yet
-// waits for the rest, in case a path that can be taken gets there and says what the registers hold.
-data Turn { is_impossible: Bool, address: u32 }
+// Taking the lowest address first usually walks a run just once. A run whose registers are
+// provisional is put off until the rest are done, since what it passes on can't be taken back.
+data Turn { is_put_off: Bool, address: u32 }
 
 Turn is Ordered
 
@@ -64,7 +64,13 @@ pub fn Tracker.revisit(edit self, site: u32) { @enqueue(@anchor_by_offset[site -
 pub fn Tracker.settle(edit self, flow: Flow) -> List<Site> {
   var sites = List<u32>()
   while @queue.pop((a, b) => a < b) is some(turn) {
-    last = @walk(flow, @anchor_by_offset[turn.address - @base])
+    index = @anchor_by_offset[turn.address - @base]
+    if not turn.is_put_off and @anchors[index].registers.is_provisional() {
+      @queue.push(Turn { ..turn, is_put_off: true }, (a, b) => a < b)
+      continue
+    }
+
+    last = @walk(flow, index)
     if last.indirect_register() is not none { sites.push(last.address) }
   }
 
@@ -148,8 +154,7 @@ fn Tracker.enqueue(edit self, index: u32) {
   edit anchor = @anchors[index]
   if anchor.is_queued { return }
   anchor.is_queued = true
-  turn = Turn { is_impossible: anchor.registers.is_impossible(), address: anchor.address }
-  @queue.push(turn, (a, b) => a < b)
+  @queue.push(Turn { is_put_off: false, address: anchor.address }, (a, b) => a < b)
 }
 
 // Visits each instruction with the registers before it, and returns the last one.
