@@ -261,3 +261,8 @@ test "a range with a gap is no bound, until it's checked again" {
   expect explored("{gap} cmp r0, 0; jlt out; {rest}") == "unbounded: go out"
   expect explored("{gap} cmp r0, 4; ja out; {rest}") == "[a b c]: go a b c out"
 }
+
+test "an entry that's tested for and passed over isn't a target" {
+  lookup = "and r0, 1; ldb r0, [r0+table]; cmp r0, 0; jeq out; add r0, table; jmp r0"
+  expect explored("{lookup}; table: .byte a-table, 0; a: ret; out: ret") == "[a]: a out"
+}
