@@ -3,6 +3,7 @@
 import ./analysis { analyze }
 import ./assembler { Program, assemble }
 import ./emulator { Machine, landmarks }
+import ./image { Width }
 import ./machine { Condition }
 
 type Near = Int where -3 <= it <= 8
@@ -105,4 +106,33 @@ test "a branch that goes the same way for every index makes no difference" (
 
   direct = found_in(switch_with(last, []))
   expect direct.targets.size == last + 1 and found_in(switch_with(last, detours)) == direct
+}
+
+type Case = u8 where it < 4
+type Cases = List<Case> where 1 <= it.size <= 5
+
+test "a jump goes to each entry but the one that it tests for" (
+  cases: Cases,
+  avoided: Case,
+  width: Width,
+) {
+  load = "mul r0, {width.size}; ld{width.suffix} r1, [r0+entries]"
+  entries = "entries: .{width.name} {cases.map(case => "{case}").join(",")}"
+  starts = ["cmp r0, {cases.size}; jae out; {load}", "mov r0, 0; {load}", "mov r1, {cases[0]}"]
+  for index, start in starts {
+    // Each step is paired with what it makes of the avoided entry. The cases are two bytes apart.
+    steps = [(start, "{avoided}"), ("shl r1, 1", "{2 * avoided}"), ("add r1, a", "a+{2 * avoided}")]
+    possible = if index == 0 { cases[..] } else { cases[..1] }
+    for tested in 0..steps.size {
+      var source = ""
+      for at, (step, number) in steps {
+        source.add("{step}; ")
+        if at == tested { source.add("cmp r1, {number}; jeq out; ") }
+      }
+
+      program = program_with(source, [], "jmp r1; {entries}", 0)
+      targets = possible.filter(case => case != avoided).map(case => program.at("a") + 2 * case)
+      expect Set.of(found_in(program).targets) == Set.of(targets)
+    }
+  }
 }
