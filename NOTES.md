@@ -4,7 +4,7 @@
 - **What is the machine?** SPEC.md only calls it invented. MACHINE.md defines one, with a read-only image and a return stack that programs can't touch.
 - **Who owns code that two functions jump into?** SPEC.md asks for a graph for each function. Here that code becomes a function of its own, marked `shared`, so that no block is listed twice.
 - **Can an unresolved jump land anywhere?** If it could, one such jump would leave nothing provable. So everything is proved over the paths in the graph, and an unresolved jump or call is only assumed to be able to return.
-- **What if a bound is looser than its table?** If any entry that the bound allows doesn't lead to an instruction in the image, the jump is unresolved, since following the rest would be a guess. That also leaves unresolved a table with null entries, or entries for another chip's code.
+- **What if a bound is looser than its table?** If any entry that the bound allows doesn't lead to an instruction in the image, the jump is unresolved, since following the rest would be a guess. That also leaves unresolved a table with entries for another chip's code, or with null entries that the code doesn't test for, unless address 0 has an instruction.
 - **Is a jump proven if its own cases get back to it without its check?** No. It's unresolved and its cases are left out, so the report shows only checked paths to it. Other jumps are judged without those cases. Of jumps that undo each other's checks, some are left unresolved so that the rest hold.
 - **Which loads count as reading data?** Only a resolved jump's table, and a load whose address never varies. A load with a varying address makes no data and no conflict, even if it may touch code.
 - **What gives, if proving a jump would take minutes?** SPEC.md asks for seconds, so the jump is left unresolved, as `too_costly`. The limits are below. They also cut short a real graph with over 30 million cases to the megabyte.
@@ -23,6 +23,7 @@
 - At most 32 × 2²⁰ table entries are read for each megabyte of the image, or part of one. A jump whose table has more than an eighth of those that are left is unresolved, as `too_costly`.
 - The analysis starts again whenever it has followed a jump that turns out to be unproven. After 8 such attempts it stops asking which jump was at fault, and after 12 it leaves every indirect jump and call unresolved, as `too_costly` unless it was already ruled out.
 - Once 96 × 2²⁰ instructions and edges have been walked for each megabyte, any place where what's known of the registers changes forgets it all. Jumps that this leaves unbounded are `too_costly`.
+- An entry that the code tests for equality, and passes over on every path, is data but not a target. Its case is `null` in JSON. A jump is unresolved if it passes over two different numbers, or all that it could hold.
 - Ranges that meet with a gap between them are no bound, unless another path fills the gap or the index is checked again.
 - A range that has been widened eight times at one place in the code becomes unknown there.
 - A function may return if it can reach a `ret`, an unresolved jump, an address outside the image, or an instruction that the image's end cuts short. An invalid instruction stops the machine, as `halt` does, and its bytes aren't code.

@@ -60,6 +60,8 @@ pub fn Content.as_target(self, image: Image) -> Value {
     if @allows(image, number) { result.allows(image, number) }
   }
 
+  // This is a null pointer, say, on the edge where it has just been found not to be null.
+  if self is :checked(none, passed) and passed.count() == 1 { return unknown }
   @as_address(image, short_jump_size)
 }
 
@@ -111,14 +113,7 @@ pub fn Content.narrowed(self, image: Image, relation: Condition, limit: u32) -> 
     result.number(image) == number or not @allows(image, number)
   }
 
-  if relation is :not_equal {
-    return match self {
-      :plain(:among(span)) if span.number() is none => remainder(span.without(limit))
-      :plain(_) | :patchy(_) => self
-      :checked(number, passed) => checked(number, passed.without(limit))
-    }
-  }
-
+  if relation is :not_equal { return @without(image, limit) }
   (low, high) = admitted(relation, limit) else return self
   whole = Span.between(low, high)
   match self {
@@ -130,6 +125,17 @@ pub fn Content.narrowed(self, image: Image, relation: Condition, limit: u32) -> 
       if value.number(image) is some(number) { return checked(number, whole) }
       remainder(value.span(image).within(low, high) else return :checked(none, whole))
     }
+  }
+}
+
+fn Content.without(self, image: Image, avoided: u32) -> Content {
+  match self {
+    :checked(number, passed) =>
+      checked(if number == avoided { none } else { number }, passed.without(avoided))
+    :plain(value) if value.number(image) == avoided => :checked(none, Span.single(avoided))
+    :plain(:loaded(lookup)) => :plain(lookup.without(avoided))
+    :plain(:among(span)) if span.number() is none => remainder(span.without(avoided))
+    :plain(:among(_)) | :patchy(_) => self
   }
 }
 

@@ -266,3 +266,10 @@ test "an entry that's tested for and passed over isn't a target" {
   lookup = "and r0, 1; ldb r0, [r0+table]; cmp r0, 0; jeq out; add r0, table; jmp r0"
   expect explored("{lookup}; table: .byte a-table, 0; a: ret; out: ret") == "[a]: a out"
 }
+
+test "an entry is only passed over if every path tests for it, and for no other" {
+  lookup = "and r0, 4; ldw r0, [r0+table]"
+  rest = "go: jmp r0; table: .word a, b; a: ret; b: ret; out: ret"
+  expect explored("{lookup}; cmp r0, b; jeq go; nop; {rest}") == "[a b]: go a b"
+  expect explored("{lookup}; cmp r0, 0; jeq out; cmp r0, b; jeq out; {rest}") == "unbounded: go out"
+}

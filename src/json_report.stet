@@ -25,8 +25,8 @@ data BlockJson {
 data InstructionJson { address: u32, size: Int, text: Text }
 data EdgeJson { kind: Text, target: u32 }
 
-// A table of jumps has no `entry_size`.
-data TableJson { start: u32, stride: Int, entry_size: Int?, cases: List<u32> }
+// A table of jumps has no `entry_size`. A case is null if the code passes over its entry.
+data TableJson { start: u32, stride: Int, entry_size: Int?, cases: List<u32?> }
 
 pub fn write<E>(analysis: Analysis, add: fn([u8]) fails E) {
   image = analysis.image

@@ -162,3 +162,12 @@ test "a case that lands in its own table is a conflict, and that byte is code" w
     expect report.contains("conflicts\n  0x00001011 is code, and 0x0000100f reads it as data\n")
   })
 }
+
+test "an entry that's passed over is data, and is listed with no target" with scenarios {
+  lookup = "and r0, 4; ldw r0, [r0+table]; cmp r0, 0; jeq.s a; jmp r0"
+  with_image("{lookup}; a: ret; table: .word 0, a", () => {
+    report = run_command("image --base 0x1000").stdout
+    expect report.contains("8 data") and report.contains("0x00001010  passed over\n")
+    expect run_command("image --base 0x1000 --format json").stdout.contains(`"cases":[null,4111]`)
+  })
+}

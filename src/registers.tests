@@ -82,6 +82,7 @@ fn Registers.allows(self, image: Image, machine: Machine) -> Bool {
       :plain(:loaded(lookup)) => lookup.addresses.count() > 100
         or List
           .filled_by(lookup.addresses.count(), index => lookup.addresses.nth(index))
+          .filter(address => not lookup.skips(image, address))
           .any(address => (lookup.result_at(image, address) else number) == number)
     }
   })

@@ -17,8 +17,8 @@ pub table Unproven | message: Str {
 // itself.
 pub data Table {
   slots: Span,
-  width: Width?,     // This is none in a table of jumps.
-  cases: List<u32>,  // The target for each slot.
+  width: Width?,      // This is none in a table of jumps.
+  cases: List<u32?>,  // The target for each slot, or none if the code passes over its entry.
 }
 
 // `targets` is sorted, and has no repeats. There's no table if the register holds a constant.
@@ -71,7 +71,9 @@ pub fn Resolver.resolve(edit self, image: Image, register: Value) -> Resolution 
     return :unresolved(why)
   }
 
-  var targets = table.cases.sorted()
+  var targets = table.cases.filter_map(case => case)
+  if targets.is_empty() { return :unresolved(:bad_entry) }
+  targets.sort()
   targets.dedup()
   :resolved(targets, table)
 }
@@ -83,7 +85,7 @@ fn table_of_jumps(image: Image, slots: Span, edit entries_left: Int) -> Table fa
     every number: u32 { result.cases.has(number) == slots.has(number) }
   }
 
-  var cases = List<u32>()
+  var cases = List<u32?>()
   for index in 0..slots.count() {
     invariant cases.size == index and every done in 0..index { cases[done] == slots.nth(done) }
 
@@ -113,13 +115,17 @@ fn table_of_numbers(image: Image, lookup: Lookup, edit entries_left: Int) -> Tab
   if slots.step() < lookup.width.size { fail :entries_overlap }
   if not image.has(slots.first) or not image.has(slots.last()) { fail :outside_image }
 
-  var cases = List<u32>()
+  var cases = List<u32?>()
   for index in 0..slots.count() {
     invariant cases.size == index
-      and every done in 0..index { lookup.result_at(image, slots.nth(done)) == cases[done] }
+      and every done in 0..index { is_case_at(image, lookup, slots.nth(done), cases[done]) }
 
     entries_left -= 1
     target = lookup.result_at(image, slots.nth(index)) else fail :outside_image
+    if lookup.skips(image, slots.nth(index)) {
+      cases.push(none)
+      continue
+    }
 
     // A bound that's looser than its table takes in other bytes, and so proves nothing about where
     // the table ends. A single pointer has no bound to doubt.
@@ -132,20 +138,27 @@ fn table_of_numbers(image: Image, lookup: Lookup, edit entries_left: Int) -> Tab
 
   prove every address: u32 {
     if slots.has(address) {
-      lookup.result_at(image, address) == cases[slots.index_of(address)]
+      is_case_at(image, lookup, address, cases[slots.index_of(address)])
     }
   } by {
     slots.lists(address)
   }
 
   prove every index in 0..cases.size {
-    lookup.gives(
-      image,
-      slots.nth(index),
-      image.load(slots.nth(index), lookup.width) else 0,
-      cases[index],
-    )
+    if cases[index] is some(target) {
+      lookup.gives(
+        image,
+        slots.nth(index),
+        image.load(slots.nth(index), lookup.width) else 0,
+        target,
+      )
+    }
   }
 
   Table { slots, width: lookup.width, cases }
+}
+
+spec fn is_case_at(image: Image, lookup: Lookup, address: u32, case: u32?) -> Bool {
+  target = lookup.result_at(image, address) else return false
+  if lookup.skips(image, address) { case is none } else { case == target }
 }

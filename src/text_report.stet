@@ -93,8 +93,9 @@ fn add_resolution(edit text: Text, resolution: Resolution) {
     :resolved(_, none) => {}
     :resolved(_, some(table)) => {
       text.add("    table: {slots_text(table)}\n")
-      for index, target in table.cases {
-        text.add("      {address_text(table.slots.nth(index))}  {address_text(target)}\n")
+      for index, case in table.cases {
+        target = case.map(address => address_text(address)) else "passed over"
+        text.add("      {address_text(table.slots.nth(index))}  {target}\n")
       }
     }
   }

@@ -5,7 +5,13 @@ import ./span { Shift, Span, anything }
 
 // `(entry << shift) + addend`, where the entry was loaded from one of the addresses. The entries
 // themselves are only read if a jump uses them.
-pub data Lookup { addresses: Span, width: Width, shift: Shift = 0, addend: u32 = 0 }
+pub data Lookup {
+  addresses: Span,
+  width: Width,
+  shift: Shift = 0,
+  addend: u32 = 0,
+  skipped: u32? = none,  // An entry that a comparison has ruled out, such as a null.
+}
 
 pub type Value = among(Span) | loaded(Lookup)
 
@@ -24,6 +30,7 @@ pub spec fn Value.allows(self, image: Image, number: u32) -> Bool {
 pub spec fn Lookup.gives(self, image: Image, address: u32, entry: u32, number: u32) -> Bool {
   @addresses.has(address)
     and can_load(image, address, @width, entry)
+    and @skipped != entry
     and number == (entry <<% @shift) +% @addend
 }
 
@@ -32,6 +39,27 @@ pub fn constant(number: u32) -> Value { :among(Span.single(number)) }
 // Returns none if the entry isn't in the image, since other memory can change.
 pub fn Lookup.result_at(self, image: Image, address: u32) -> u32? {
   ((try image.load(address, @width)) <<% @shift) +% @addend
+}
+
+pub fn Lookup.skips(self, image: Image, address: u32) -> Bool {
+  @skipped is some(entry) and image.load(address, @width) == entry
+}
+
+// What's known once the register has been found to differ from a number. A table can only skip one
+// entry, so a second makes it unknown, where it would otherwise be followed.
+pub fn Lookup.without(self, avoided: u32) -> Value {
+  claim every image: Image {
+    every number: u32 {
+      if Value.loaded(self).allows(image, number) and number != avoided {
+        result.allows(image, number)
+      }
+    }
+  }
+
+  entry = (avoided -% @addend) >> @shift
+  if (entry <<% @shift) +% @addend != avoided { return :loaded(self) }
+  if @skipped is some(earlier) and earlier != entry and @addresses.count() > 1 { return unknown }
+  :loaded(Lookup { ..self, skipped: entry })
 }
 
 pub fn Value.number(self, image: Image) -> u32? {
@@ -137,7 +165,7 @@ pub fn compute(image: Image, operator: Operator, left: Value, right: Value) -> V
   }
 }
 
-// What's known where two paths meet. It's unknown unless the two can be described exactly.
+// What's known where two paths meet. It's unknown unless their ranges make just one range.
 pub fn Value.join(self, other: Value) -> Value {
   claim every image: Image {
     every number: u32 {
@@ -148,8 +176,11 @@ pub fn Value.join(self, other: Value) -> Value {
   match (self, other) {
     (:among(a), :among(b)) => :among(a.union(b) else anything)
     (:loaded(a), :loaded(b))
-      if a.width == b.width and a.shift == b.shift and a.addend == b.addend =>
-        :loaded(Lookup { ..a, addresses: a.addresses.union(b.addresses) else return unknown })
+      if a.width == b.width and a.shift == b.shift and a.addend == b.addend => :loaded(Lookup {
+        ..a,
+        addresses: a.addresses.union(b.addresses) else return unknown,
+        skipped: if a.skipped == b.skipped { a.skipped } else { none },
+      })
     else => unknown
   }
 }
