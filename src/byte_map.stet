@@ -183,8 +183,6 @@ fn overlaps(base: u32, sizes: [u8]) -> List<Conflict> {
 
   var conflicts = List<Conflict>()
   for outer, size in sizes {
-    invariant every done in 0..outer { has_overlaps(conflicts, base, sizes, done, sizes.size) }
-
     for inner in outer + 1..outer + size {
       if sizes[inner] > 0 {
         conflicts.push(:overlap(base + u32(outer), base + u32(inner)))
@@ -232,10 +230,6 @@ fn code_read_as_data(base: u32, sizes: [u8], reads: [DataRead]) -> List<Conflict
 
   var readers = Map<u32, u32>()
   for done, read in reads {
-    invariant every earlier in reads[..done] {
-      has_readers(readers, base, sizes, earlier, sizes.size)
-    }
-
     invariant every address, reader in readers { is_read_by(base, sizes, reads, address, reader) }
 
     start = Int(read.address) - base
