@@ -66,7 +66,7 @@ These hold for every input. Only the decoder's also rules out a crash.
 On random, tangled programs, with any base, several entry points and every kind of instruction:
 - Each step that an emulator takes is in the graph, up to an unresolved jump, and no function that it returns from is said never to return.
 - A load that's said to have a fixed address loads just those bytes in each run.
-- When tracking the registers has finished, walking any edge again would change nothing.
+- When tracking the registers has finished, walking any edge again would allow no more numbers.
 - The code that's found, and which functions return, agree with a slow, plain version that's given the same jump targets.
 
 On random programs of five switches that jump past each other's checks, against a plain version that works out its own targets:
