@@ -273,3 +273,9 @@ test "an entry is only passed over if every path tests for it, and for no other"
   expect explored("{lookup}; cmp r0, b; jeq go; nop; {rest}") == "[a b]: go a b"
   expect explored("{lookup}; cmp r0, 0; jeq out; cmp r0, b; jeq out; {rest}") == "unbounded: go out"
 }
+
+test "a number that's loaded from the image is still known where paths meet" {
+  cases = "a: ret; b: ret; c: ret; pool: .word 1, a"
+  expect explored("cmp r0, 1; jbe go; ldw r0, [pool]; go: {dispatch}; {cases}") == "[a b]: go a b"
+  expect explored("mov r0, a; jeq go; ldw r0, [pool+4]; go: jmp r0; {cases}") == "[a]: go a"
+}
