@@ -157,34 +157,38 @@ pub fn Content.join(self, image: Image, other: Content) -> Content {
     }
   }
 
-  if joined == unknown { @joined_across_gap(other) else :plain(unknown) } else { :plain(joined) }
+  if joined != unknown { return :plain(joined) }
+  @joined_as_ranges(image, other) else :plain(unknown)
 }
 
 // Two constants aren't taken for the ends of a range, so that a later check still says how long
 // their table is.
-fn Content.joined_across_gap(self, other: Content) -> Content? {
+fn Content.joined_as_ranges(self, image: Image, other: Content) -> Content? {
   claim if result is some(both) {
-    every image: Image {
-      every number: u32 {
-        if @allows(image, number) or other.allows(image, number) { both.allows(image, number) }
-      }
+    every number: u32 {
+      if @allows(image, number) or other.allows(image, number) { both.allows(image, number) }
     }
   }
 
-  if @is_constant() and other.is_constant() { return none }
-  both = try (try @as_patchy()).join(try other.as_patchy())
+  if @as_constant(image) is some(a) and other.as_constant(image) is some(b) and a != b {
+    return none
+  }
+
+  both = try (try @as_patchy(image)).join(try other.as_patchy(image))
   if both.has_gap() { :patchy(both) } else { :plain(:among(both.hull)) }
 }
 
-fn Content.is_constant(self) -> Bool { self is :plain(:among(span)) and span.number() is not none }
+fn Content.as_constant(self, image: Image) -> u32? {
+  if self is :plain(value) { value.number(image) } else { none }
+}
 
 fn Content.is_impossible(self) -> Bool { self is :checked(none, _) }
 
-fn Content.as_patchy(self) -> Patchy? {
+fn Content.as_patchy(self, image: Image) -> Patchy? {
   match self {
     :plain(:among(hull)) | :checked(_, hull) => Patchy { hull }
     :patchy(patchy) => patchy
-    :plain(:loaded(_)) => none
+    :plain(:loaded(_)) => Patchy { hull: Span.single(try @number(image)) }
   }
 }
 
