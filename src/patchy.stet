@@ -16,6 +16,7 @@ pub fn Patchy.join(self, other: Patchy) -> Patchy? {
     }
   }
 
+  if @hull.is_unbounded() or other.hull.is_unbounded() { return none }
   hull = try @hull.hull(other.hull)
   if hull.is_unbounded() { return none }
 

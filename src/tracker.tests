@@ -148,3 +148,5 @@ test "once it has settled, walking any edge again would allow no more" (seed: In
 test "it settles where a range falls between two gaps" { expect_settled(-345_400) }
 
 test "it settles where a loaded number meets a range" { expect_settled(926_882_798_727) }
+
+test "it settles where a number that's only aligned meets a range" { expect_settled(969) }
