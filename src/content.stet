@@ -149,7 +149,6 @@ pub fn Content.join(self, image: Image, other: Content) -> Content {
     return if @is_impossible() { other } else { self }
   }
 
-  joined = @widest().join(other.widest())
   if self is :checked(_, _) or other is :checked(_, _) {
     only = @number(image)
     if @is_impossible() or (only is not none and only == other.number(image)) {
@@ -157,38 +156,47 @@ pub fn Content.join(self, image: Image, other: Content) -> Content {
     }
   }
 
-  if joined != unknown { return :plain(joined) }
-  @joined_as_ranges(image, other) else :plain(unknown)
+  if self is :plain(a) and other is :plain(b) {
+    joined = a.join(b)
+    if joined != unknown { return :plain(joined) }
+  }
+
+  (ours, theirs) = (@as_literal(image), other.as_literal(image))
+  range = ours.widest().join(theirs.widest())
+  if range == unknown { ours.joined_across_gap(theirs) else :plain(unknown) } else { :plain(range) }
+}
+
+// Forgets where a known number was loaded from.
+fn Content.as_literal(self, image: Image) -> Content {
+  :plain(value) = self else return self
+  :plain(constant(value.number(image) else return self))
 }
 
 // Two constants aren't taken for the ends of a range, so that a later check still says how long
 // their table is.
-fn Content.joined_as_ranges(self, image: Image, other: Content) -> Content? {
+fn Content.joined_across_gap(self, other: Content) -> Content? {
   claim if result is some(both) {
-    every number: u32 {
-      if @allows(image, number) or other.allows(image, number) { both.allows(image, number) }
+    every image: Image {
+      every number: u32 {
+        if @allows(image, number) or other.allows(image, number) { both.allows(image, number) }
+      }
     }
   }
 
-  if @as_constant(image) is some(a) and other.as_constant(image) is some(b) and a != b {
-    return none
-  }
-
-  both = try (try @as_patchy(image)).join(try other.as_patchy(image))
+  if @is_constant() and other.is_constant() { return none }
+  both = try (try @as_patchy()).join(try other.as_patchy())
   if both.has_gap() { :patchy(both) } else { :plain(:among(both.hull)) }
 }
 
-fn Content.as_constant(self, image: Image) -> u32? {
-  if self is :plain(value) { value.number(image) } else { none }
-}
+fn Content.is_constant(self) -> Bool { self is :plain(:among(span)) and span.number() is not none }
 
 fn Content.is_impossible(self) -> Bool { self is :checked(none, _) }
 
-fn Content.as_patchy(self, image: Image) -> Patchy? {
+fn Content.as_patchy(self) -> Patchy? {
   match self {
     :plain(:among(hull)) | :checked(_, hull) => Patchy { hull }
     :patchy(patchy) => patchy
-    :plain(:loaded(_)) => Patchy { hull: Span.single(try @number(image)) }
+    :plain(:loaded(_)) => none
   }
 }
 

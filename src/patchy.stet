@@ -16,9 +16,12 @@ pub fn Patchy.join(self, other: Patchy) -> Patchy? {
     }
   }
 
-  if @hull.is_unbounded() or other.hull.is_unbounded() { return none }
   hull = try @hull.hull(other.hull)
   if hull.is_unbounded() { return none }
+
+  // A span that goes all the way around has no ends to make a new hull from.
+  is_new = hull != @hull and hull != other.hull
+  if is_new and (@hull.is_unbounded() or other.hull.is_unbounded()) { return none }
 
   var gap_after = Int(hull.length), gap_before = 0
   for ours in @gaps_in(hull) {
