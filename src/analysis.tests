@@ -66,7 +66,7 @@ fn expect_entry_was_loaded(analysis: Analysis, site: Instruction, target: u32, m
   width = table.width else return
   expect machine.loads.any(load => {
     if load.size != width.size or not table.slots.has(load.address) { return false }
-    table.cases[(load.address -% table.slots.first) / table.slots.step()] == target
+    table.cases[(load.address -% table.slots.first) / table.slots.step] == target
   })
 }
 

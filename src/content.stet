@@ -50,7 +50,7 @@ pub fn Content.as_address(self, image: Image, slot_size: Int) -> Value {
   }
 
   :checked(_, passed) = self else return @narrowest()
-  is_table = passed.step() >= slot_size and image.has(passed.first) and image.has(passed.last())
+  is_table = passed.step >= slot_size and image.has(passed.first) and image.has(passed.last())
   if is_table { :among(passed) } else { @narrowest() }
 }
 

@@ -102,7 +102,7 @@ fn block_json(analysis: Analysis, block: Block) -> BlockJson {
 fn table_json(table: Table) -> TableJson {
   TableJson {
     start: table.slots.first,
-    stride: if table.cases.size > 1 { table.slots.step() } else { 0 },
+    stride: if table.cases.size > 1 { table.slots.step } else { 0 },
     entry_size: table.width?.size,
     cases: table.cases,
   }

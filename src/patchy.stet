@@ -28,7 +28,7 @@ pub fn Patchy.join(self, other: Patchy) -> Patchy? {
     for theirs in other.gaps_in(hull) {
       after = max(ours.0, theirs.0)
       before = min(ours.1, theirs.1)
-      if before - after > hull.step() {
+      if before - after > hull.step {
         gap_after = min(gap_after, after)
         gap_before = max(gap_before, before)
       }
@@ -43,7 +43,7 @@ pub fn Patchy.join(self, other: Patchy) -> Patchy? {
 fn Patchy.gaps_in(self, wider: Span) -> [(Int, Int); 3] {
   first = Int(@hull.first -% wider.first)
   last = first + @hull.length
-  inside = if @hull.shift == wider.shift {
+  inside = if @hull.step == wider.step {
     (first + @gap_after, first + @gap_before)
   } else {
     (first, last)

@@ -1,13 +1,9 @@
-import ./span { Shift }
-
 type Near = Int where -12 <= it <= 12
 type Steps = u32 where it <= 6
-type SmallShift = u8 where it <= 2
-data Piece { first: Near, steps: Steps, shift: SmallShift }
+type SmallStep = u32 where 1 <= it <= 5
+data Piece { first: Near, steps: Steps, step: SmallStep }
 
-fn Piece.span(self) -> Span {
-  Span.between(0, @steps).shifted_left(Shift(@shift)).plus(u32.wrap(@first))
-}
+fn Piece.span(self) -> Span { Span.between(0, @steps).times(@step).plus(u32.wrap(@first)) }
 
 test "each number outside the gap came from some piece" (first: Piece, more: List<Piece>) {
   var joined = Patchy { hull: first.span() }

@@ -6,38 +6,33 @@
 
 pub type Shift = u8 where it < 32
 
-// The numbers from `first` to `first + length` in steps of `1 << shift`. They wrap at 2^32, so a
-// range of signed numbers is a span too. `Span.new` gives each set just one form.
-pub type Span { pub readonly first: u32, pub readonly length: u32, pub readonly shift: Shift }
-  where length & low_bits(shift) == 0, length != 0 or shift == 31
+type Step = u32 where 1 <= it <= largest_step
+
+const largest_step: u32 = 1 << 31
+
+// The numbers from `first` to `first + length`, `step` apart. They wrap at 2^32, so a range of
+// signed numbers is a span too. `Span.new` gives each set just one form.
+pub type Span { pub readonly first: u32, pub readonly length: u32, pub readonly step: Step }
+  where length % step == 0, length != 0 or step == largest_step
 
 pub const anything = Span.between(0, u32.max_value())
 
 // Rounds the length down to a whole number of steps.
-fn Span.new(first: u32, length: u32, shift: Shift) -> Span {
-  claim every number: u32 { result.has(number) == is_among(first, length, shift, number) }
+fn Span.new(first: u32, length: u32, step: Step) -> Span {
+  claim every number: u32 { result.has(number) == is_among(first, length, step, number) }
 
-  low = low_bits(shift)
-  prove every number: u32 {
-    is_among(first, length, shift, number)
-      == if length <= low {
-        is_among(first, 0, 31, number)
-      } else {
-        is_among(if length >= ~low { first & low } else { first }, length & ~low, shift, number)
-      }
-  } by bits
-
-  if length <= low { return Span.single(first) }
-  Span { first: if length >= ~low { first & low } else { first }, length: length & ~low, shift }
+  if length < step { return Span.single(first) }
+  rounded = length - length % step
+  Span { first: if rounded +% step == 0 { first % step } else { first }, length: rounded, step }
 }
 
-// One number is given the largest step, so that it fits any other.
-pub fn Span.single(number: u32) -> Span { Span { first: number, length: 0, shift: 31 } }
+// One number is given the largest step, so that it's wide enough for any slot.
+pub fn Span.single(number: u32) -> Span { Span { first: number, length: 0, step: largest_step } }
 
 pub fn Span.between(first: u32, last: u32) -> Span {
   claim every number: u32 { result.has(number) == (number -% first <= last -% first) }
 
-  Span(first, last -% first, 0)
+  Span(first, last -% first, 1)
 }
 
 pub fn Span.number(self) -> u32? {
@@ -46,18 +41,16 @@ pub fn Span.number(self) -> u32? {
 
 pub fn Span.last(self) -> u32 { @first +% @length }
 
-pub fn Span.count(self) -> Int { Int(@length >> @shift) + 1 }
-
-pub fn Span.step(self) -> u32 { u32(1) << @shift }
+pub fn Span.count(self) -> Int { Int(@length / @step) + 1 }
 
 pub fn Span.nth(self, index: Size) -> u32 {
   require index < @count()
   claim @has(result)
 
-  @first +% (u32(index) << @shift)
+  @first +% u32(index) * @step
 }
 
-pub spec fn Span.index_of(self, number: u32) -> Int { (number -% @first) >> @shift }
+pub spec fn Span.index_of(self, number: u32) -> Int { (number -% @first) / @step }
 
 // Counting through a span finds each of its numbers.
 pub proof fn Span.lists(self, number: u32) {
@@ -66,13 +59,13 @@ pub proof fn Span.lists(self, number: u32) {
 }
 
 // Whether the span goes all the way around, so that it only says how its numbers are aligned.
-pub fn Span.is_unbounded(self) -> Bool { @length == ~low_bits(@shift) }
+pub fn Span.is_unbounded(self) -> Bool { @length +% @step == 0 }
 
-pub fn Span.has(self, number: u32) -> Bool { is_among(@first, @length, @shift, number) }
+pub fn Span.has(self, number: u32) -> Bool { is_among(@first, @length, @step, number) }
 
-fn is_among(first: u32, length: u32, shift: Shift, number: u32) -> Bool {
+fn is_among(first: u32, length: u32, step: Step, number: u32) -> Bool {
   distance = number -% first
-  distance <= length and distance & low_bits(shift) == 0
+  distance <= length and distance % step == 0
 }
 
 pub fn Span.plus(self, addend: u32) -> Span {
@@ -80,7 +73,26 @@ pub fn Span.plus(self, addend: u32) -> Span {
     if @has(number) { result.has(number +% addend) }
   }
 
-  Span(@first +% addend, @length, @shift)
+  Span(@first +% addend, @length, @step)
+}
+
+// Products that go more than once around aren't evenly spaced, unless the factor is a power of two.
+pub fn Span.times(self, factor: u32) -> Span {
+  claim every number: u32 {
+    if @has(number) { result.has(number *% factor) }
+  }
+
+  first = @first *% factor
+  if @length == 0 { return Span.single(first) }
+  if @length.checked_mul(factor) is some(length) and Step.of(@step * factor) is some(step) {
+    return Span(first, length, step)
+  }
+
+  if not factor.is_power_of_two() { return anything }
+
+  // With no step, only the low bits are left, which all the numbers share.
+  shift = Shift.of(@step.trailing_zeros() + factor.trailing_zeros()) else return Span.single(first)
+  Span(first, u32.max_value(), u32(1) << shift)
 }
 
 pub fn Span.shifted_left(self, count: Shift) -> Span {
@@ -88,25 +100,7 @@ pub fn Span.shifted_left(self, count: Shift) -> Span {
     if @has(number) { result.has(number <<% count) }
   }
 
-  first = @first <<% count
-  if @shift + count >= 32 {
-    // Only the low bits are left, which all the numbers share.
-    prove every number: u32 {
-      if @has(number) { number <<% count == first }
-    }
-
-    return Span.single(first)
-  }
-
-  shift: Shift = @shift + count
-  length = if @length > u32.max_value() >> count { u32.max_value() } else { @length <<% count }
-  prove every number: u32 {
-    if @has(number) { is_among(first, length, shift, number <<% count) }
-  } by {
-    prove is_among(first, length, shift, number <<% count) by bits
-  }
-
-  Span(first, length, shift)
+  @times(u32(1) << count)
 }
 
 // A shift alone isn't taken for a bounds check, so an unknown number stays that way.
@@ -115,17 +109,9 @@ pub fn Span.shifted_right(self, count: Shift) -> Span {
     if @has(number) { result.has(number >> count) }
   }
 
-  if self == anything or @wraps() { return anything }
+  if self == anything or @wraps() or not @stays_even_without(count) { return anything }
   first = @first >> count
-  length = (@last() >> count) - first
-  shift: Shift = if @shift > count { @shift - count } else { 0 }
-  prove every number: u32 {
-    if @has(number) { is_among(first, length, shift, number >> count) }
-  } by {
-    prove is_among(first, length, shift, number >> count) by bits
-  }
-
-  Span(first, length, shift)
+  Span(first, (@last() >> count) - first, max(@step >> count, 1))
 }
 
 // The results of `and`. A mask with a gap in it leaves numbers that aren't evenly spaced.
@@ -139,30 +125,19 @@ pub fn Span.masked(self, mask: u32) -> Span {
   filled = mask | low_bits(zeros)
   if filled & (filled +% 1) != 0 { return anything }
 
-  shift = max(@shift, zeros)
-  prove mask & low_bits(zeros) == 0
-  if @length <= filled - (@first & filled) {
-    // The bits above the mask are the same in all the numbers, so the results are in order.
-    prove every number: u32 {
-      if @has(number) {
-        is_among(@first & mask, (@last() & mask) -% (@first & mask), shift, number & mask)
-      }
-    } by {
-      masking_keeps(@first, @length, @shift, zeros, mask, number)
-    }
-
-    Span(@first & mask, (@last() & mask) - (@first & mask), shift)
-  } else {
-    prove every number: u32 {
-      if @has(number) {
-        is_among(@first & mask & low_bits(shift), mask, shift, number & mask)
-      }
-    } by {
-      prove is_among(@first & mask & low_bits(shift), mask, shift, number & mask) by bits
-    }
-
-    Span(@first & mask & low_bits(shift), mask, shift)
+  // If the bits above the mask are the same in all the numbers, the results are in order.
+  step = max(@step, u32(1) << zeros)
+  if @length <= filled - (@first & filled) and @stays_even_without(zeros) {
+    return Span(@first & mask, (@last() & mask) - (@first & mask), step)
   }
+
+  if not @step.is_power_of_two() { return Span(0, mask, u32(1) << zeros) }
+  Span((@first & mask) % step, mask, step)
+}
+
+// Whether the numbers are still evenly spaced once their lowest bits are dropped.
+fn Span.stays_even_without(self, bits: Shift) -> Bool {
+  @step.is_power_of_two() or @step & low_bits(bits) == 0
 }
 
 // Keeps the numbers from `low` up to `high`, which may wrap. Returns none if there aren't any.
@@ -175,26 +150,23 @@ pub fn Span.within(self, low: u32, high: u32) -> Span? {
   limit = high -% low
   start = @first -% low
   end = start +% @length
-  first = if end < start { start & low_bits(@shift) } else { start }
-  last = if end < start and start <= limit { limit } else { min(end, limit) }
-  prove every number: u32 {
-    if @has(number) and number -% low <= limit {
-      first <= last and is_among(low +% first, last -% first, @shift, number)
-    }
-  } by bits
+  is_in_two_parts = end < start and start <= limit
+  if is_in_two_parts and not @step.is_power_of_two() { return self }
 
+  first = if end < start { end % @step } else { start }
+  last = if is_in_two_parts { limit } else { min(end, limit) }
   if first > last { return none }
-  if last - first >= @length { self } else { Span(low +% first, last - first, @shift) }
+  if last - first >= @length { self } else { Span(low +% first, last - first, @step) }
 }
 
 // Leaves out a number if it's at either end.
 pub fn Span.without(self, number: u32) -> Span {
   claim every other: u32 {
     if @has(other) and other != number { result.has(other) }
-  } by bits
+  }
 
   if @length == 0 or @is_unbounded() or (number != @first and number != @last()) { return self }
-  Span(if number == @first { @first +% @step() } else { @first }, @length - @step(), @shift)
+  Span(if number == @first { @first +% @step } else { @first }, @length - @step, @step)
 }
 
 // Returns none unless the numbers of the two make one span, with no others between them.
@@ -232,27 +204,16 @@ fn Span.stretched_over(self, other: Span) -> Span? {
   distance = other.first -% @first
   if other.length > ~distance { return none }
   length = max(@length, distance +% other.length)
-  shift = Shift((distance | @step() | other.step()).trailing_zeros())
-  prove shift <= @shift and shift <= other.shift and distance & low_bits(shift) == 0 by bits
-  prove every number: u32 {
-    if @has(number) or other.has(number) { is_among(@first, length, shift, number) }
-  } by {
-    if @has(number) {
-      stretching_keeps(@first, @length, @shift, @first, length, shift, number)
-    } else {
-      stretching_keeps(other.first, other.length, other.shift, @first, length, shift, number)
-    }
-  }
-
-  Span(@first, length, shift)
+  if length == 0 { return self }
+  Span(@first, length, try Step.of(distance.gcd(@spacing()).gcd(other.spacing())))
 }
 
 fn Span.includes(self, other: Span) -> Bool {
   claim every number: u32 {
     if result and other.has(number) { @has(number) }
-  } by bits
+  }
 
-  other.shift >= @shift
+  other.spacing() % @step == 0
     and @has(other.first)
     and (@is_unbounded() or other.length <= @length - (other.first -% @first))
 }
@@ -263,100 +224,24 @@ fn Span.continued_by(self, other: Span) -> Span? {
     every number: u32 { both.has(number) == (@has(number) or other.has(number)) }
   }
 
-  if @shift != other.shift and @length != 0 and other.length != 0 { return none }
-  shift = min(@shift, other.shift)
+  if @step != other.step and @length != 0 and other.length != 0 { return none }
+  step = min(@step, other.step)
   distance = other.first -% @first
-  if distance & low_bits(shift) != 0 { return none }
-  if distance > @length and distance - @length > u32(1) << shift { return none }
-
-  // Anything longer than a full turn is unbounded.
-  length = if other.length > ~distance {
-    u32.max_value()
-  } else {
-    max(@length, distance + other.length)
+  if distance % step != 0 { return none }
+  if distance > @length and distance - @length > step { return none }
+  if other.length <= ~distance {
+    return Span(@first, max(@length, distance + other.length), step)
   }
 
-  prove every number: u32 {
-    is_among(@first, length, shift, number) == (@has(number) or other.has(number))
-  } by {
-    joining_is_exact(@length, distance, other.length, length, shift, number -% @first)
-    prove (number -% @first) -% distance == number -% other.first by bits
-  }
+  // After a full turn, only a power of two comes back to the same numbers.
+  if step.is_power_of_two() { Span(@first, u32.max_value(), step) } else { none }
+}
 
-  Span(@first, length, shift)
+// The step, or 0 for one number, which fits in with any step.
+fn Span.spacing(self) -> u32 {
+  if @length == 0 { 0 } else { @step }
 }
 
 fn Span.wraps(self) -> Bool { @last() < @first }
 
 fn low_bits(count: Shift) -> u32 { (u32(1) << count) - 1 }
-
-// These are about plain numbers, so that they can be proved a bit at a time.
-proof fn masking_keeps(
-  first: u32,
-  length: u32,
-  shift: Shift,
-  zeros: Shift,
-  mask: u32,
-  number: u32,
-) {
-  spec filled = mask | low_bits(zeros)
-  spec last = first +% length
-
-  require mask & low_bits(zeros) == 0, filled & (filled +% 1) == 0
-  require length <= filled -% (first & filled), is_among(first, length, shift, number)
-
-  claim is_among(
-    first & mask,
-    (last & mask) -% (first & mask),
-    max(shift, zeros),
-    number & mask,
-  ) by bits
-}
-
-proof fn stretching_keeps(
-  first: u32,
-  length: u32,
-  shift: Shift,
-  wide_first: u32,
-  wide_length: u32,
-  wide_shift: Shift,
-  number: u32,
-) {
-  spec distance = first -% wide_first
-
-  require wide_shift <= shift, distance & low_bits(wide_shift) == 0
-  require length <= ~distance, distance +% length <= wide_length
-  require is_among(first, length, shift, number)
-
-  claim is_among(wide_first, wide_length, wide_shift, number) by bits
-}
-
-// One span starts at 0 and the other at `distance`, and `both` is the length of their union.
-proof fn joining_is_exact(
-  length: u32,
-  distance: u32,
-  other_length: u32,
-  both: u32,
-  shift: Shift,
-  number: u32,
-) {
-  require length & low_bits(shift) == 0,
-    other_length & low_bits(shift) == 0,
-    distance & low_bits(shift) == 0
-  require distance <= length or distance -% length <= low_bits(shift) +% 1
-  require both
-    == if other_length > ~distance {
-      u32.max_value()
-    } else {
-      max(length, distance +% other_length)
-    }
-
-  claim if is_among(0, length, shift, number) { is_among(0, both, shift, number) } by bits
-  claim if is_among(distance, other_length, shift, number) {
-    is_among(0, both, shift, number)
-  } by bits
-
-  claim if is_among(0, both, shift, number) and number > length {
-    is_among(distance, other_length, shift, number)
-  } by bits
-}

@@ -6,13 +6,19 @@ type Length = u32 where it <= 24
 type SmallShift = u8 where it <= 3
 data Small { first: Near, length: Length, shift: SmallShift }
 
-fn Small.span(self) -> Span { Span(u32.wrap(@first), @length, @shift) }
+fn Small.span(self) -> Span { Span(u32.wrap(@first), @length, u32(1) << @shift) }
+
+// The same, with any small step.
+type SmallStep = u32 where 1 <= it <= 12
+data Stepped { first: Near, length: Length, step: SmallStep }
+
+fn Stepped.span(self) -> Span { Span(u32.wrap(@first), @length, @step) }
 
 fn Span.is_exactly(self, numbers: [u32]) -> Bool {
   @count() <= numbers.size and Set.of(@numbers()) == Set.of(numbers)
 }
 
-test "a span has the numbers that it lists" (small: Small, near: Near) {
+test "a span has the numbers that it lists" (small: Stepped, near: Near) {
   expect small.span().has(u32.wrap(near)) == small.span().numbers().has(u32.wrap(near))
 }
 
@@ -22,6 +28,29 @@ test "arithmetic gains no numbers and loses none" (small: Small, addend: u32, co
   expect span.shifted_left(count).is_exactly(span.numbers().map(n => n <<% count))
   if not span.wraps() {
     expect span.shifted_right(count).is_exactly(span.numbers().map(n => n >> count))
+  }
+}
+
+test "a product is exact, or else is no bound" (small: Stepped, factor: u32) {
+  span = small.span()
+  product = span.times(factor)
+  expect product.is_exactly(span.numbers().map(n => n *% factor)) or product.is_unbounded()
+  if 0 < factor < 1 << 26 { expect product.count() == span.count() }
+}
+
+test "dropping low bits gains no numbers, or else forgets the span" (
+  small: Stepped,
+  bits: SmallShift,
+) {
+  span = small.span().plus(12)
+  shifted = span.shifted_right(bits)
+  mask = 0xff & ~low_bits(bits)
+  is_even = span.step.is_power_of_two() or span.step % (u32(1) << bits) == 0
+  if is_even {
+    expect shifted.is_exactly(span.numbers().map(n => n >> bits))
+    expect span.masked(mask).is_exactly(span.numbers().map(n => n & mask))
+  } else {
+    expect shifted == anything and span.masked(mask) == anything.masked(mask)
   }
 }
 
@@ -54,13 +83,13 @@ test "a masked field keeps its bounds when it's shifted right" {
   expect anything.shifted_right(30) == anything
 }
 
-test "a union has the numbers of both, and no others" (a: Small, b: Small) {
+test "a union has the numbers of both, and no others" (a: Stepped, b: Stepped) {
   if a.span().union(b.span()) is some(both) {
     expect both.is_exactly(a.span().numbers() + b.span().numbers())
   }
 }
 
-test "narrowing keeps just the numbers in the range" (small: Small, low: Near, high: Near) {
+test "narrowing keeps just the numbers in the range" (small: Stepped, low: Near, high: Near) {
   if low > high { return }
   kept = small.span().numbers().filter(n => low <= i32.wrap(n) <= high)
   narrowed = small.span().within(u32.wrap(low), u32.wrap(high))
@@ -71,13 +100,15 @@ test "no operation loses a number" (
   first: u32,
   length: u32,
   shift: Shift,
+  step: Step?,
   pick: u32,
   a: u32,
   b: u32,
 ) {
-  span = Span(first, length, shift)
+  span = Span(first, length, step else (u32(1) << shift))
   number = span.nth(pick % span.count())
   count: Shift = u8(a & 31)
+  expect span.times(a).has(number *% a)
   expect span.shifted_left(count).has(number <<% count)
   expect span.shifted_right(count).has(number >> count)
   expect span.masked(a).has(number & a)

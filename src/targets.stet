@@ -91,7 +91,7 @@ fn table_of_jumps(image: Image, slots: Span, edit entries_left: Int) -> Table fa
 
     entries_left -= 1
     instruction = decode(image, slots.nth(index)) catch _ { fail :not_jumps }
-    if instruction.operation is not :jump(_) or instruction.size > slots.step() { fail :not_jumps }
+    if instruction.operation is not :jump(_) or instruction.size > slots.step { fail :not_jumps }
     cases.push(instruction.address)
   }
 
@@ -112,7 +112,7 @@ fn table_of_numbers(image: Image, lookup: Lookup, edit entries_left: Int) -> Tab
   }
 
   slots = lookup.addresses
-  if slots.step() < lookup.width.size { fail :entries_overlap }
+  if slots.step < lookup.width.size { fail :entries_overlap }
   if not image.has(slots.first) or not image.has(slots.last()) { fail :outside_image }
 
   var cases = List<u32?>()
