@@ -90,8 +90,22 @@ pub fn Content.computed(self, image: Image, operator: Operator, right: Content) 
   }
 
   if operator is :move { return right }
-  if operator is :add and self is :plain(value) and right is :checked(_, _) {
-    if value.number(image) is some(addend) { return right.plus(addend) }
+  is_index_second = self is :plain(_) and @number(image) is not none and right is :checked(_, _)
+  if is_index_second and operator is :add | :multiply {
+    right.computed_in_order(image, operator, self)
+  } else {
+    @computed_in_order(image, operator, right)
+  }
+}
+
+// Only the left operand's checks carry over to the result.
+fn Content.computed_in_order(self, image: Image, operator: Operator, right: Content) -> Content {
+  claim every a: u32 {
+    every b: u32 {
+      if @allows(image, a) and right.allows(image, b) {
+        result.allows(image, result_of(operator, a, b))
+      }
+    }
   }
 
   exact = compute(image, operator, @narrowest(), right.narrowest())

@@ -126,6 +126,16 @@ pub fn Value.shifted_left(self, count: Shift) -> Value {
   }
 }
 
+// An index may be scaled by any factor, and an entry only by a power of two.
+pub fn Value.times(self, image: Image, factor: u32) -> Value {
+  claim every number: u32 {
+    if @allows(image, number) { result.allows(image, number *% factor) }
+  }
+
+  if factor.is_power_of_two() { return @shifted_left(Shift(factor.trailing_zeros())) }
+  :among(@span(image).times(factor))
+}
+
 // A lookup of one entry is kept as a lookup where it can be, and isn't replaced by its number. That
 // way it can still be joined with a lookup of the whole table that arrives by another path.
 pub fn compute(image: Image, operator: Operator, left: Value, right: Value) -> Value {
@@ -143,10 +153,10 @@ pub fn compute(image: Image, operator: Operator, left: Value, right: Value) -> V
   }
 
   number = right.number(image) else {
-    return if operator is :add and left.number(image) is some(addend) {
-      right.plus(addend)
-    } else {
-      unknown
+    return match (operator, left.number(image)) {
+      (:add, some(addend)) => right.plus(addend)
+      (:multiply, some(factor)) => right.times(image, factor)
+      else => unknown
     }
   }
 
@@ -158,8 +168,7 @@ pub fn compute(image: Image, operator: Operator, left: Value, right: Value) -> V
     :shift_left => left.shifted_left(count)
     :shift_right => :among(left.span(image).shifted_right(count))
     :bit_and => :among(left.span(image).masked(number))
-    :multiply if number.is_power_of_two() => left.shifted_left(Shift(number.trailing_zeros()))
-    :multiply => constant((left.number(image) else return unknown) *% number)
+    :multiply => left.times(image, number)
     :bit_or => constant((left.number(image) else return unknown) | number)
     :bit_xor => constant((left.number(image) else return unknown) ^ number)
   }

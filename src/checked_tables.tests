@@ -1,0 +1,123 @@
+// Whole reports for the kinds of table that have a check. In each image, `out r7, 194` does
+// nothing.
+import codec
+import ./analysis { analyze }
+import ./image { Image }
+import ./text_report
+
+fn report_of(hex: Str) -> Text {
+  image = Image { base: 0x1000, bytes: codec.from_hex(hex) else panic("that isn't hex") }
+  var report = List<u8>()
+  text_report.write(analyze(image, [image.base]), piece => report.extend(piece))
+  report.into_text() else panic("that isn't text")
+}
+
+test "a table of five-byte jumps" {
+  image = "280059000237c2851b58000561001410000018c2a1271000c2a1222000c2a1000000000203"
+  expect report_of(image) == """
+    bytes      37 (36 code, 0 data, 1 unknown)
+    functions  1 (0 never returning)
+    blocks     7
+    indirect   1 (0 unresolved)
+    conflicts  0
+    dead ends  2
+
+    dead ends
+      0x00001014 leads to 0xc2002040, which is outside the image
+      0x00001019 leads to 0xc2003040, which is outside the image
+
+    map
+      0x00001000-0x00001012  code     19
+      0x00001013-0x00001013  unknown  1
+      0x00001014-0x00001024  code     17
+
+    function 0x00001000 (entry, may return)
+      block 0x00001000
+        0x00001000  2800          in r0, 0
+        0x00001002  590002        cmp r0, 2
+        0x00001005  37c2          out r7, 194
+        0x00001007  851b          ja 0x00001024
+        -> jump 0x00001024
+        -> next 0x00001009
+      block 0x00001009
+        0x00001009  580005        mul r0, 5
+        0x0000100c  610014100000  add r0, 0x1014
+        0x00001012  18            jmp r0
+        table: 3 jumps
+          0x00001014  0x00001014
+          0x00001019  0x00001019
+          0x0000101e  0x0000101e
+        -> case 0x00001014
+        -> case 0x00001019
+        -> case 0x0000101e
+      block 0x00001014
+        0x00001014  a1271000c2    jmp 0xc2002040
+        -> jump 0xc2002040
+      block 0x00001019
+        0x00001019  a1222000c2    jmp 0xc2003040
+        -> jump 0xc2003040
+      block 0x0000101e
+        0x0000101e  a100000000    jmp 0x00001023
+        -> jump 0x00001023
+      block 0x00001023
+        0x00001023  02            halt
+      block 0x00001024
+        0x00001024  03            ret
+
+    """
+}
+
+test "a table of twelve-byte records" {
+  image = "280059000237c2850a58000c761018100000210301000000381000000700000002000000"
+    + "39100000080000000300000038100000090000000302"
+  expect report_of(image) == """
+    bytes      58 (22 code, 12 data, 24 unknown)
+    functions  3 (1 never returning)
+    blocks     5
+    indirect   1 (0 unresolved)
+    conflicts  0
+    dead ends  0
+
+    map
+      0x00001000-0x00001013  code     20
+      0x00001014-0x00001017  unknown  4
+      0x00001018-0x0000101b  data     4
+      0x0000101c-0x00001023  unknown  8
+      0x00001024-0x00001027  data     4
+      0x00001028-0x0000102f  unknown  8
+      0x00001030-0x00001033  data     4
+      0x00001034-0x00001037  unknown  4
+      0x00001038-0x00001039  code     2
+
+    function 0x00001000 (entry, may return)
+      block 0x00001000
+        0x00001000  2800          in r0, 0
+        0x00001002  590002        cmp r0, 2
+        0x00001005  37c2          out r7, 194
+        0x00001007  850a          ja 0x00001013
+        -> jump 0x00001013
+        -> next 0x00001009
+      block 0x00001009
+        0x00001009  58000c        mul r0, 12
+        0x0000100c  761018100000  ldw r1, [r0+0x1018]
+        0x00001012  21            call r1
+        table: 3 entries of 4 bytes
+          0x00001018  0x00001038
+          0x00001024  0x00001039
+          0x00001030  0x00001038
+        -> call 0x00001038
+        -> call 0x00001039
+        -> resume 0x00001013
+      block 0x00001013
+        0x00001013  03            ret
+
+    function 0x00001038 (called, may return)
+      block 0x00001038
+        0x00001038  03            ret
+
+    function 0x00001039 (called, never returns)
+      block 0x00001039
+        0x00001039  02            halt
+
+    """
+}

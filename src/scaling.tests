@@ -1,0 +1,112 @@
+// Draws the ways in which a checked index gets to its slot. Each table has a slot past its bound,
+// and the rest of each record is filled with the address of an instruction, so that a spare case
+// would be followed.
+import ./analysis { analyze }
+import ./assembler { assemble }
+import ./byte_map { Class }
+
+type LastIndex = Int where 1 <= it <= 4
+type Stride = Int where 1 <= it <= 40
+
+table Base        | address: u32 {
+  low             | 0
+  across_sign_bit | 0x7fff_ffc0
+  high            | 0xffff_f000
+}
+
+// A table of `jmp`s, or else of words.
+data Layout { last: LastIndex, stride: Stride, has_jumps: Bool, base: Base }
+
+fn Layout.slot_size(self) -> Int {
+  if @has_jumps { 5 } else { 4 }
+}
+
+// The labels that the jump goes to, or none if it's unresolved, and how many bytes are data.
+data Found { targets: List<Text>?, data_size: Int }
+
+// `source` leaves the address of a slot in r2, or goes to `out`.
+fn Layout.found_by(self, source: Str) -> Found {
+  var text = "{source}; {if @has_jumps { "jmp r2" } else { "ldw r1, [r2]; jmp r1" }}; table:\n"
+  for index in 0..=@last + 1 {
+    text.add(if @has_jumps { "slot{index}: jmp out" } else { ".word case{index}" })
+    rest = max(@stride - @slot_size(), 0)
+    text.add("{"; .word out".repeat(rest / 4)}{"; ret".repeat(rest % 4)}\n")
+  }
+
+  for index in 0..=@last + 1 { text.add("case{index}: ret\n") }
+  program = assemble(text + "out: ret", @base.address)
+
+  analysis = analyze(program.image, [program.image.base])
+  [resolution] = analysis.resolutions.values() else panic("expected one indirect jump")
+  :resolved(targets, _) = resolution else return Found { targets: none, data_size: 0 }
+  Found {
+    targets: targets.map(target => program.name(target).replace("table", "slot0")),
+    data_size: analysis.map.size_of(Class.data),
+  }
+}
+
+// Every slot that the check allows, unless they overlap.
+fn Layout.expected(self) -> Found {
+  if @stride < @slot_size() { return Found { targets: none, data_size: 0 } }
+  Found {
+    targets: List.filled_by(@last + 1, index => if @has_jumps {
+      "slot{index}"
+    } else {
+      "case{index}"
+    }),
+    data_size: if @has_jumps { 0 } else { 4 * (@last + 1) },
+  }
+}
+
+// Each of these multiplies r2 by the stride.
+fn Layout.scalings(self) -> List<Text> {
+  twos = @stride.trailing_zeros()
+  [
+    "mul r2, {@stride}",
+    "mov r5, {@stride}; mul r2, r5",
+    "mov r5, {@stride}; mul r5, r2; mov r2, r5",
+    "mul r2, {@stride >> twos}; shl r2, {twos}",
+    "{"add r2, r2; ".repeat(twos)}mul r2, {@stride >> twos}",
+  ]
+}
+
+test "a checked index may be multiplied by any stride" (layout: Layout) {
+  last = layout.last
+  checks = [
+    "cmp r2, {last}; ja out",
+    "mov r2, 1; cmp r2, {last}; ja out",
+    "cmp r2, -1; jlt out; cmp r2, {last - 1}; jgt out; add r2, 1",
+  ]
+
+  for check in checks {
+    for scaling in layout.scalings() {
+      // A known index whose slots would overlap is taken for a pointer.
+      if check.starts_with("mov") and layout.stride < layout.slot_size() { continue }
+      expect layout.found_by("{check}; {scaling}; add r2, table") == layout.expected()
+    }
+  }
+}
+
+test "a scaled index keeps its slots through further comparisons" (layout: Layout, at: LastIndex) {
+  start = "cmp r2, {layout.last}; ja out; mul r2, {layout.stride}; cmp r2, {at * layout.stride}"
+  for further in ["jb go; nop", "jbe go; nop", "jb go; ja go; nop", "jeq go; and r2, 0xff"] {
+    expect layout.found_by("{start}; {further}; go: add r2, table") == layout.expected()
+  }
+}
+
+test "a product that may wrap is no bound" {
+  layout = Layout { last: 2, stride: 12, has_jumps: false, base: :low }
+  source = each(
+    "mul r2, 12; cmp r2, 24; ja out",
+    "cmp r2, 0x15555556; ja out; mul r2, 12; cmp r2, 24; ja out",
+    "cmp r2, 2; ja out; mul r2, 0x8000000c",
+    "cmp r2, 2; jgt out; mul r2, 12",
+  )
+  expect layout.found_by("{source}; add r2, table").targets is none
+}
+
+test "a product and a sum may wrap, if all the slots do" {
+  layout = Layout { last: 2, stride: 12, has_jumps: each(false, true), base: each(Base.all) }
+  check = "cmp r2, 0x15555555; jb out; cmp r2, 0x15555557; ja out"
+  expect layout.found_by("{check}; mul r2, 12; add r2, table+4") == layout.expected()
+}
