@@ -121,3 +121,49 @@ test "a table of twelve-byte records" {
 
     """
 }
+
+test "a byte with only a signed upper check" {
+  image = "74060000000059000237c289195600027610171000001923100000241000002510000003030303"
+  expect report_of(image) == """
+    bytes      39 (27 code, 12 data, 0 unknown)
+    functions  1 (0 never returning)
+    blocks     6
+    indirect   1 (0 unresolved)
+    conflicts  0
+    dead ends  0
+
+    map
+      0x00001000-0x00001016  code     23
+      0x00001017-0x00001022  data     12
+      0x00001023-0x00001026  code     4
+
+    function 0x00001000 (entry, may return)
+      block 0x00001000
+        0x00001000  740600000000  ldb r0, [r6]
+        0x00001006  590002        cmp r0, 2
+        0x00001009  37c2          out r7, 194
+        0x0000100b  8919          jgt 0x00001026
+        -> jump 0x00001026
+        -> next 0x0000100d
+      block 0x0000100d
+        0x0000100d  560002        shl r0, 2
+        0x00001010  761017100000  ldw r1, [r0+0x1017]
+        0x00001016  19            jmp r1
+        table: 3 entries of 4 bytes
+          0x00001017  0x00001023
+          0x0000101b  0x00001024
+          0x0000101f  0x00001025
+        -> case 0x00001023
+        -> case 0x00001024
+        -> case 0x00001025
+      block 0x00001023
+        0x00001023  03            ret
+      block 0x00001024
+        0x00001024  03            ret
+      block 0x00001025
+        0x00001025  03            ret
+      block 0x00001026
+        0x00001026  03            ret
+
+    """
+}

@@ -43,6 +43,14 @@ pub fn Content.number(self, image: Image) -> u32? {
   }
 }
 
+pub fn Content.span(self, image: Image) -> Span {
+  claim every number: u32 {
+    if @allows(image, number) { result.has(number) }
+  }
+
+  if self is :patchy(patchy) { patchy.hull } else { @narrowest().span(image) }
+}
+
 // A known number stands for all that its checks let through, if those could be a table's slots.
 pub fn Content.as_address(self, image: Image, slot_size: Int) -> Value {
   claim every number: u32 {
@@ -112,6 +120,7 @@ fn Content.computed_in_order(self, image: Image, operator: Operator, right: Cont
   :checked(only, passed) = self else return :plain(exact)
   wide = compute(image, operator, :among(passed), right.narrowest()).span(image)
   if only is none { return :checked(none, wide) }
+  if wide == anything and @is_half_checked() { return :plain(exact) }
   :checked(exact.number(image) else return :plain(exact), wide)
 }
 
@@ -163,6 +172,8 @@ pub fn Content.join(self, image: Image, other: Content) -> Content {
     return if @is_impossible() { other } else { self }
   }
 
+  if @yields_to(image, other) { return other }
+  if other.yields_to(image, self) { return self }
   if self is :checked(_, _) or other is :checked(_, _) {
     only = @number(image)
     if @is_impossible() or (only is not none and only == other.number(image)) {
@@ -178,6 +189,19 @@ pub fn Content.join(self, image: Image, other: Content) -> Content {
   (ours, theirs) = (@as_literal(image), other.as_literal(image))
   range = ours.widest().join(theirs.widest())
   if range == unknown { ours.joined_across_gap(theirs) else :plain(unknown) } else { :plain(range) }
+}
+
+// A known number that's checked at only one end adds nothing to a range that has it. Otherwise a
+// state machine that starts from a constant would lose the bound that a signed check gives a byte.
+fn Content.yields_to(self, image: Image, other: Content) -> Bool {
+  :checked(some(number), _) = self else return false
+  if not @is_half_checked() or other.is_half_checked() or other.is_constant() { return false }
+  other.as_patchy() is some(range) and range.hull.has(number) and other.span(image).has(number)
+}
+
+// Whether this is a known number whose checks leave out some numbers, but far too few for a table.
+fn Content.is_half_checked(self) -> Bool {
+  self is :checked(some(_), passed) and passed.length >= 1 << 30 and passed != anything
 }
 
 // Forgets where a known number was loaded from.
@@ -204,7 +228,7 @@ fn Content.joined_across_gap(self, other: Content) -> Content? {
 
 fn Content.is_constant(self) -> Bool { self is :plain(:among(span)) and span.number() is not none }
 
-fn Content.is_impossible(self) -> Bool { self is :checked(none, _) }
+pub fn Content.is_impossible(self) -> Bool { self is :checked(none, _) }
 
 fn Content.as_patchy(self) -> Patchy? {
   match self {

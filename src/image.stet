@@ -3,10 +3,10 @@ must not panic
 
 pub const address_count = 1 << 32
 
-pub table Width | size: Int | suffix: Str {
-  byte          | 1         | "b"
-  half          | 2         | "h"
-  word          | 4         | "w"
+pub table Width | size: Int | suffix: Str | largest: u32 {
+  byte          | 1         | "b"         | 0xff
+  half          | 2         | "h"         | 0xffff
+  word          | 4         | "w"         | 0xffff_ffff
 }
 
 pub data Image { base: u32, bytes: List<u8> } where base + bytes.size <= address_count

@@ -37,9 +37,13 @@ pub spec fn result_of(operator: Operator, left: u32, right: u32) -> u32 {
   }
 }
 
-// Whether a load may give a number. Unless it's wholly in the image, it may give any.
+// Whether a load may give a number. Unless it's wholly in the image, it may give any that fits.
 pub spec fn can_load(image: Image, address: u32, width: Width, number: u32) -> Bool {
-  (image.load(address, width) else number) == number
+  if image.load(address, width) is some(stored) {
+    number == stored
+  } else {
+    number < 1 << (8 * width.size)
+  }
 }
 
 pub table Condition | mnemonic: Str {

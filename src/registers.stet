@@ -1,9 +1,10 @@
 // What's known about all the registers and the flags at one point in the code.
 import ./content { Content }
+import ./facts { Facts }
 import ./image { Image }
 import ./machine { Condition, is_taken, Operand, Operation, Place, Register, register_count }
 import ./machine { State, can_step, changes_only }
-import ./value { constant, unknown }
+import ./value { constant }
 
 // A bit for each register.
 type RegisterSet = u8
@@ -13,7 +14,7 @@ data Comparison { subjects: RegisterSet, limit: u32, is_limit_first: Bool }
 
 // By default, nothing is known.
 pub type Registers {
-  values: [Content; register_count] = [Content.plain(unknown); register_count],
+  values: [Facts; register_count] = [Facts {}; register_count],
   // For each register, the others that hold the same number. A check of one bounds them all.
   copies: [RegisterSet; register_count] = [0; register_count],
   comparison: Comparison? = none,
@@ -53,7 +54,7 @@ spec fn all_hold(set: RegisterSet, state: State, number: u32) -> Bool {
   }
 }
 
-spec fn covers(image: Image, wide: Content, narrow: Content) -> Bool {
+spec fn covers(image: Image, wide: Facts, narrow: Facts) -> Bool {
   every number: u32 {
     if narrow.allows(image, number) { wide.allows(image, number) }
   }
@@ -72,7 +73,7 @@ pub fn Registers.value(self, register: Register) -> Content {
     }
   }
 
-  @values[register]
+  @values[register].content
 }
 
 pub fn Registers.address(self, place: Place) -> Content {
@@ -83,11 +84,13 @@ pub fn Registers.address(self, place: Place) -> Content {
   }
 
   base = place.base else return :plain(constant(place.displacement))
-  @values[base].plus(place.displacement)
+  @values[base].content.plus(place.displacement)
 }
 
 // Whether another path to the same point could add to what's known.
-pub fn Registers.is_provisional(self) -> Bool { @values.any(value => value.is_provisional()) }
+pub fn Registers.is_provisional(self) -> Bool {
+  @values.any(value => value.content.is_provisional())
+}
 
 // Steps over an operation. A call changes nothing here, as nothing is passed along its edges.
 pub fn Registers.apply(edit self, image: Image, operation: Operation) {
@@ -100,12 +103,11 @@ pub fn Registers.apply(edit self, image: Image, operation: Operation) {
   }
 
   match operation {
-    :pop(register) | :input(register, _) => @set(register, :plain(unknown))
-    :load(width, register, place) =>
-      @set(register, :plain(@address(place).as_address(image, width.size).load(image, width)))
+    :pop(register) | :input(register, _) => @set(register, Facts {})
+    :load(width, register, place) => @set(register, Facts.loaded(image, @address(place), width))
     :compute(:move, to, :register(source)) => @move(to, source)
     :compute(:add, left, :register(right)) if left == right =>
-      @set(left, @values[left].computed(image, :shift_left, :plain(constant(1))))
+      @set(left, @values[left].computed(image, :shift_left, Facts.literal(1)))
     :compute(operator, left, right) =>
       @set(left, @values[left].computed(image, operator, @operand(right)))
     :compare(left, right) => @comparison = @compare(image, left, right)
@@ -166,11 +168,7 @@ pub fn Registers.merge(edit self, image: Image, other: Registers, edit growth: G
     joined = @values[register].join(image, other.values[register])
     if joined != @values[register] {
       has_changed = true
-      @values[register] = if growth.counts[register] < max_growth {
-        joined
-      } else {
-        :plain(unknown)
-      }
+      @values[register] = if growth.counts[register] < max_growth { joined } else { Facts {} }
 
       growth.counts[register] += 1
     }
@@ -182,14 +180,14 @@ pub fn Registers.merge(edit self, image: Image, other: Registers, edit growth: G
   has_changed
 }
 
-fn Registers.operand(self, operand: Operand) -> Content {
+fn Registers.operand(self, operand: Operand) -> Facts {
   match operand {
     :register(register) => @values[register]
-    :number(number) => :plain(constant(number))
+    :number(number) => Facts.literal(number)
   }
 }
 
-fn Registers.set(edit self, register: Register, value: Content) {
+fn Registers.set(edit self, register: Register, value: Facts) {
   claim every image: Image {
     every before: State {
       every after: State {
@@ -236,12 +234,12 @@ fn Registers.move(edit self, to: Register, source: Register) {
 
 // Returns none unless one side is a known number.
 fn Registers.compare(self, image: Image, left: Register, right: Operand) -> Comparison? {
-  if @operand(right).number(image) is some(limit) {
+  if @operand(right).content.number(image) is some(limit) {
     return Comparison { subjects: @with_copies(left), limit, is_limit_first: false }
   }
 
   :register(subject) = right else return none
-  limit = try @values[left].number(image)
+  limit = try @values[left].content.number(image)
   Comparison { subjects: @with_copies(subject), limit, is_limit_first: true }
 }
 

@@ -75,7 +75,7 @@ test "a value that keeps growing becomes unknown" {
 fn Registers.allows(self, image: Image, machine: Machine) -> Bool {
   List.filled_by(register_count, register => register).all(register => {
     number = machine.registers[register]
-    match @values[register] {
+    @values[register].extent.has(number) and match @value(u8(register)) {
       :checked(only, passed) => only == number and passed.has(number)
       :patchy(patchy) => patchy.hull.has(number)
       :plain(:among(span)) => span.has(number)

@@ -110,3 +110,66 @@ test "a product and a sum may wrap, if all the slots do" {
   check = "cmp r2, 0x15555555; jb out; cmp r2, 0x15555557; ja out"
   expect layout.found_by("{check}; mul r2, 12; add r2, table+4") == layout.expected()
 }
+
+// Each leaves a number in r2 that can't be negative.
+const never_negative = [
+  "ldb r2, [r6]",
+  "ldh r2, [0x9000]",
+  "shr r2, 1",
+  "shr r2, 31",
+  "mov r5, 30; shr r2, r5",
+  "ldb r3, [r6]; mov r2, r3",
+  "ldb r2, [r6]; add r2, 1",
+  "ldb r2, [r6]; cmp r2, 97; jb out; sub r2, 97",
+  "ldb r2, [r6]; jeq join; ldh r2, [r6]; join: nop",
+  "ldb r2, [r6]; jeq join; mov r2, 1; join: nop",
+  "ldb r2, [r6]; cmp r2, 9; jgt join; nop; join: nop",
+  "mov r2, 0; join: jeq go; ldb r2, [r6]; jmp join; go: nop",
+]
+
+test "a signed upper check is enough for a number that can't be negative" (layout: Layout) {
+  last = layout.last
+  checks = [
+    "cmp r2, {last}; ja out",
+    "cmp r2, {last}; jgt out",
+    "cmp r2, {last + 1}; jge out",
+    "mov r5, {last}; cmp r5, r2; jlt out",
+  ]
+
+  for start in never_negative {
+    for check in checks {
+      source = "{start}; {check}; mul r2, {layout.stride}; add r2, table"
+      expect layout.found_by(source) == layout.expected()
+    }
+  }
+}
+
+const words = Layout { last: 2, stride: 4, has_jumps: false, base: :low }
+
+// The table starts a slot late, so that an index of -1 would find a case.
+test "a number that may be negative needs a lower check" {
+  start = each(
+    "ldw r2, [r6]",
+    "shr r2, 0",
+    "shr r2, 32",
+    "shr r2, r5",
+    "shr r2, 1; add r2, 1",
+    "ldh r2, [r6]; shl r2, 16",
+    "ldb r2, [r6]; sub r2, 1",
+    "ldb r2, [r6]; cmp r2, 9; jgt join; nop; join: sub r2, 1",
+    "ldb r2, [r6]; jeq join; ldw r2, [r6]; join: nop",
+    "ldb r2, [r6]; jeq join; mov r2, -1; join: nop",
+    "ldb r2, [r6]; call out",
+  )
+  expect words.found_by("{start}; cmp r2, 1; jgt out; shl r2, 2; add r2, table+4").targets is none
+}
+
+test "a width or a shift is no bound by itself" {
+  start = each("shr r2, 31", "shr r2, 31; cmp r2, 0; jlt out", "ldb r2, [r6]; shr r2, 7")
+  expect words.found_by("{start}; shl r2, 2; add r2, table").targets is none
+}
+
+test "a state machine with a signed check may start from a constant" (layout: Layout) {
+  top = "mov r2, 0; top: cmp r2, {layout.last}; jgt out; mul r2, {layout.stride}; add r2, table"
+  expect layout.found_by("{top}; jeq go; ldb r2, [r6]; jmp top; go: nop") == layout.expected()
+}

@@ -208,7 +208,7 @@ fn Span.stretched_over(self, other: Span) -> Span? {
   Span(@first, length, try Step.of(distance.gcd(@spacing()).gcd(other.spacing())))
 }
 
-fn Span.includes(self, other: Span) -> Bool {
+pub fn Span.includes(self, other: Span) -> Bool {
   claim every number: u32 {
     if result and other.has(number) { @has(number) }
   }

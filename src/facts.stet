@@ -1,0 +1,151 @@
+// All that's known about the number in one register.
+import ./content { Content }
+import ./image { Image, Width }
+import ./machine { Condition, Operator, can_load, is_taken, result_of }
+import ./span { Shift, Span, anything }
+import ./value { compute, constant, unknown }
+
+// By default, nothing is known.
+pub data Facts {
+  content: Content = Content.plain(unknown),
+  // What a narrow load or a right shift has left room for. That's no bound for a table, but it may
+  // show that the number isn't negative.
+  extent: Span = anything,
+}
+
+const non_negative = Span.between(0, u32.max_value() >> 1)
+
+// Whether a register that this describes may hold the number.
+pub spec fn Facts.allows(self, image: Image, number: u32) -> Bool {
+  @content.allows(image, number) and @extent.has(number)
+}
+
+pub fn Facts.literal(number: u32) -> Facts { Facts { content: :plain(constant(number)) } }
+
+pub fn Facts.loaded(image: Image, address: Content, width: Width) -> Facts {
+  claim every at: u32 {
+    every number: u32 {
+      if address.allows(image, at) and can_load(image, at, width, number) {
+        result.allows(image, number)
+      }
+    }
+  }
+
+  Facts {
+    content: :plain(address.as_address(image, width.size).load(image, width)),
+    extent: Span.between(0, width.largest),
+  }
+}
+
+// What an operator leaves in its left operand.
+pub fn Facts.computed(self, image: Image, operator: Operator, right: Facts) -> Facts {
+  claim every a: u32 {
+    every b: u32 {
+      if @allows(image, a) and right.allows(image, b) {
+        result.allows(image, result_of(operator, a, b))
+      }
+    }
+  }
+
+  Facts {
+    content: @content.computed(image, operator, right.content),
+    extent: @extent_after(image, operator, right.content),
+  }
+}
+
+fn Facts.extent_after(self, image: Image, operator: Operator, right: Content) -> Span {
+  claim every a: u32 {
+    every b: u32 {
+      if @allows(image, a) and right.allows(image, b) { result.has(result_of(operator, a, b)) }
+    }
+  }
+
+  if @extent == anything and operator is not :shift_right { return anything }
+  number = right.number(image) else return anything
+  count: Shift = u8(number & 31)
+  if operator is :shift_right and count > 0 { return Span.between(0, u32.max_value() >> count) }
+  if @extent == anything { return anything }
+
+  // Checks may have left only a part of the extent.
+  checked = @content.span(image)
+  possible = @extent.within(checked.first, checked.last()) else @extent
+  compute(image, operator, :among(possible), constant(number)).span(image)
+}
+
+// What's known on an edge that's only taken if the register has this relation to the limit.
+pub fn Facts.narrowed(self, image: Image, relation: Condition, limit: u32) -> Facts {
+  // No number that passes the check is ruled out.
+  claim every number: u32 {
+    if @allows(image, number) and is_taken(relation, number, limit) { result.allows(image, number) }
+  }
+
+  Facts { ..self, content: @content.narrowed(image, @plainest(relation, limit), limit) }
+}
+
+// A signed upper check of a number that can't be negative is as good as an unsigned one.
+fn Facts.plainest(self, relation: Condition, limit: u32) -> Condition {
+  claim every number: u32 {
+    if @extent.has(number) {
+      is_taken(result, number, limit) == is_taken(relation, number, limit)
+    }
+  }
+
+  if not is_non_negative(@extent) or not non_negative.has(limit) { return relation }
+  match relation {
+    :less if limit > 0 => :below
+    :less_or_equal => :below_or_equal
+    else => relation
+  }
+}
+
+// What's known where two paths meet.
+pub fn Facts.join(self, image: Image, other: Facts) -> Facts {
+  claim every number: u32 {
+    if @allows(image, number) or other.allows(image, number) { result.allows(image, number) }
+  }
+
+  if @content.is_impossible() != other.content.is_impossible() {
+    return if @content.is_impossible() { other } else { self }
+  }
+
+  content = @content.join(image, other.content)
+  if @extent == anything and other.extent == anything { return Facts { content } }
+
+  // Both sides of a signed check make this range again, but nothing has checked its lower end.
+  is_unchecked =
+    content == :plain(:among(non_negative)) and content != @content and content != other.content
+  Facts {
+    content: if is_unchecked { :plain(unknown) } else { content },
+    extent: @extent_with(image, other),
+  }
+}
+
+// Extents that differ are widened at once, so that a loop that counts isn't walked for each turn.
+fn Facts.extent_with(self, image: Image, other: Facts) -> Span {
+  claim every number: u32 {
+    if @allows(image, number) or other.allows(image, number) { result.has(number) }
+  }
+
+  if @extent == other.extent { return @extent }
+  match (is_non_negative(@extent), is_non_negative(other.extent)) {
+    (true, true) if other.extent.includes(@extent) => other.extent
+    (true, true) => widened(@extent, other.extent)
+    (true, false) => widened(@extent, other.content.span(image))
+    (false, true) => widened(other.extent, @content.span(image))
+    (false, false) => anything
+  }
+}
+
+fn widened(extent: Span, other: Span) -> Span {
+  require is_non_negative(extent)
+
+  if extent.includes(other) {
+    extent
+  } else if is_non_negative(other) {
+    non_negative
+  } else {
+    anything
+  }
+}
+
+fn is_non_negative(span: Span) -> Bool { non_negative.includes(span) }
