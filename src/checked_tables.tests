@@ -167,3 +167,135 @@ test "a byte with only a signed upper check" {
 
     """
 }
+
+test "an index that's copied and scaled before its check" {
+  image = "2800402056020259000237c285167612151000001921100000221000002310000003030303"
+  expect report_of(image) == """
+    bytes      37 (25 code, 12 data, 0 unknown)
+    functions  1 (0 never returning)
+    blocks     6
+    indirect   1 (0 unresolved)
+    conflicts  0
+    dead ends  0
+
+    map
+      0x00001000-0x00001014  code     21
+      0x00001015-0x00001020  data     12
+      0x00001021-0x00001024  code     4
+
+    function 0x00001000 (entry, may return)
+      block 0x00001000
+        0x00001000  2800          in r0, 0
+        0x00001002  4020          mov r2, r0
+        0x00001004  560202        shl r2, 2
+        0x00001007  590002        cmp r0, 2
+        0x0000100a  37c2          out r7, 194
+        0x0000100c  8516          ja 0x00001024
+        -> jump 0x00001024
+        -> next 0x0000100e
+      block 0x0000100e
+        0x0000100e  761215100000  ldw r1, [r2+0x1015]
+        0x00001014  19            jmp r1
+        table: 3 entries of 4 bytes
+          0x00001015  0x00001021
+          0x00001019  0x00001022
+          0x0000101d  0x00001023
+        -> case 0x00001021
+        -> case 0x00001022
+        -> case 0x00001023
+      block 0x00001021
+        0x00001021  03            ret
+      block 0x00001022
+        0x00001022  03            ret
+      block 0x00001023
+        0x00001023  03            ret
+      block 0x00001024
+        0x00001024  03            ret
+
+    """
+}
+
+test "an index that's scaled between its cmp and its branch" {
+  image = "280059000256000237c28516761013100000191f100000201000002110000003030303"
+  expect report_of(image) == """
+    bytes      35 (23 code, 12 data, 0 unknown)
+    functions  1 (0 never returning)
+    blocks     6
+    indirect   1 (0 unresolved)
+    conflicts  0
+    dead ends  0
+
+    map
+      0x00001000-0x00001012  code     19
+      0x00001013-0x0000101e  data     12
+      0x0000101f-0x00001022  code     4
+
+    function 0x00001000 (entry, may return)
+      block 0x00001000
+        0x00001000  2800          in r0, 0
+        0x00001002  590002        cmp r0, 2
+        0x00001005  560002        shl r0, 2
+        0x00001008  37c2          out r7, 194
+        0x0000100a  8516          ja 0x00001022
+        -> jump 0x00001022
+        -> next 0x0000100c
+      block 0x0000100c
+        0x0000100c  761013100000  ldw r1, [r0+0x1013]
+        0x00001012  19            jmp r1
+        table: 3 entries of 4 bytes
+          0x00001013  0x0000101f
+          0x00001017  0x00001020
+          0x0000101b  0x00001021
+        -> case 0x0000101f
+        -> case 0x00001020
+        -> case 0x00001021
+      block 0x0000101f
+        0x0000101f  03            ret
+      block 0x00001020
+        0x00001020  03            ret
+      block 0x00001021
+        0x00001021  03            ret
+      block 0x00001022
+        0x00001022  03            ret
+
+    """
+}
+
+test "a check of a register that has been overwritten since the copy" {
+  image = "28004020560202280159000237c285167612171000001923100000241000002510000003030303"
+  expect report_of(image) == """
+    bytes      39 (24 code, 0 data, 15 unknown)
+    functions  1 (0 never returning)
+    blocks     3
+    indirect   1 (1 unresolved)
+    conflicts  0
+    dead ends  0
+
+    unresolved
+      0x00001016: its target isn't bounded in the same way on every path
+
+    map
+      0x00001000-0x00001016  code     23
+      0x00001017-0x00001025  unknown  15
+      0x00001026-0x00001026  code     1
+
+    function 0x00001000 (entry, may return)
+      block 0x00001000
+        0x00001000  2800          in r0, 0
+        0x00001002  4020          mov r2, r0
+        0x00001004  560202        shl r2, 2
+        0x00001007  2801          in r0, 1
+        0x00001009  590002        cmp r0, 2
+        0x0000100c  37c2          out r7, 194
+        0x0000100e  8516          ja 0x00001026
+        -> jump 0x00001026
+        -> next 0x00001010
+      block 0x00001010
+        0x00001010  761217100000  ldw r1, [r2+0x1017]
+        0x00001016  19            jmp r1
+        unresolved: its target isn't bounded in the same way on every path
+      block 0x00001026
+        0x00001026  03            ret
+
+    """
+}

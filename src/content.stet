@@ -3,6 +3,7 @@
 // Those differ for a known number. It's the check that says how long a table is, even if the index
 // is a constant. But a pointer or a limit is the same number after it has been compared.
 import ./image { Image }
+import ./links { Scale }
 import ./machine { Condition, Operator, is_taken, result_of }
 import ./patchy { Patchy }
 import ./span { Span, anything }
@@ -87,6 +88,14 @@ pub fn Content.plus(self, addend: u32) -> Content {
   }
 }
 
+pub fn Content.scaled(self, image: Image, scale: Scale) -> Content {
+  claim every number: u32 {
+    if @allows(image, number) { result.allows(image, scale.applied_to(number)) }
+  }
+
+  @computed(image, :multiply, :plain(constant(scale.factor))).plus(scale.addend)
+}
+
 // What an operator leaves in its left operand.
 pub fn Content.computed(self, image: Image, operator: Operator, right: Content) -> Content {
   claim every a: u32 {
@@ -149,6 +158,25 @@ pub fn Content.narrowed(self, image: Image, relation: Condition, limit: u32) -> 
       remainder(value.span(image).within(low, high) else return :checked(none, whole))
     }
   }
+}
+
+// Adds the bounds that the same number has been found to have in another way.
+pub fn Content.also(self, image: Image, other: Content) -> Content {
+  claim every number: u32 {
+    if @allows(image, number) and other.allows(image, number) { result.allows(image, number) }
+  }
+
+  :among(bounds) = other.widest() else return self
+  if bounds.is_unbounded() or other.is_constant() { return self }
+  if self is :patchy(_) and bounds.count() > image.bytes.size { return self }
+  if @number(image) is not none and self is :plain(_) {
+    return checked(if other.is_impossible() { none } else { @number(image) }, bounds)
+  }
+
+  own = if self is :checked(_, passed) { passed } else { @span(image) }
+  both = own.overlap(bounds) else return :checked(none, bounds)
+  if other.is_impossible() { return :checked(none, both) }
+  if self is :checked(number, _) { checked(number, both) } else { remainder(both) }
 }
 
 fn Content.without(self, image: Image, avoided: u32) -> Content {

@@ -279,3 +279,10 @@ test "a number that's loaded from the image is still known where paths meet" {
   expect explored("cmp r0, 1; jbe go; ldw r0, [pool]; go: {dispatch}; {cases}") == "[a b]: go a b"
   expect explored("mov r0, a; jeq go; ldw r0, [pool+4]; go: jmp r0; {cases}") == "[a]: go a"
 }
+
+test "a range with a gap is no bound for a copy either, until it's checked again" {
+  gap = "cmp r2, 4; ja out; mov r0, r2; add r0, 0; cmp r2, 2; jb go; ja go; ret; go:"
+  rest = "{dispatch}, a, a; a: ret; b: ret; c: ret; out: ret"
+  expect explored("{gap} cmp r2, 0; jlt out; {rest}") == "unbounded: go out"
+  expect explored("{gap} cmp r2, 4; ja out; {rest}") == "[a b c]: go a b c out"
+}

@@ -3,7 +3,10 @@ import ./content { Content }
 import ./facts { Facts }
 import ./holder { Holder, HolderSet, Numbers, compared, holder_count, is_in, only }
 import ./image { Image }
-import ./machine { Condition, is_taken, Operand, Operation, Place, Register, register_count }
+import ./links { Link, Links, Scale }
+import ./machine {
+  Condition, is_taken, Operand, Operation, Operator, Place, Register, register_count,
+}
 import ./machine { State, can_step }
 import ./value { constant }
 
@@ -15,6 +18,7 @@ pub type Registers {
   values: [Facts; holder_count] = [Facts {}; holder_count],
   // For each holder, the others that have the same number. A check of one bounds them all.
   copies: [HolderSet; holder_count] = [0; holder_count],
+  links: Links = Links {},
   comparison: Comparison? = none,
 }
 
@@ -52,6 +56,7 @@ spec fn numbers_in(state: State, comparison: Comparison?) -> Numbers {
 spec fn Registers.fits(self, image: Image, numbers: Numbers) -> Bool {
   every holder in 0..holder_count { @values[holder].allows(image, numbers[holder]) }
     and every holder in 0..holder_count { all_hold(@copies[holder], numbers, numbers[holder]) }
+    and @links.hold(numbers)
 }
 
 spec fn is_true_of(known: Comparison?, state: State) -> Bool {
@@ -116,9 +121,8 @@ pub fn Registers.apply(edit self, image: Image, operation: Operation) {
     :load(width, register, place) => @set(register, Facts.loaded(image, @address(place), width))
     :compute(:move, to, :register(source)) => @move(to, source)
     :compute(:add, left, :register(right)) if left == right =>
-      @set(left, @values[left].computed(image, :shift_left, Facts.literal(1)))
-    :compute(operator, left, right) =>
-      @set(left, @values[left].computed(image, operator, @operand(right)))
+      @compute(image, :shift_left, left, :number(1))
+    :compute(operator, left, right) => @compute(image, operator, left, right)
     :compare(left, right) => @compare(image, left, right)
     :nop | :halt | :ret | :push(_) | :output(_, _) | :store(_, _, _) => {}
     :branch(_, _) | :jump(_) | :call(_) | :indirect_jump(_) | :indirect_call(_) => {}
@@ -141,6 +145,12 @@ pub fn Registers.assume(edit self, image: Image, condition: Condition) {
       @values[holder] = @values[holder].narrowed(image, relation, comparison.limit)
     }
   }
+
+  for link in @links.all {
+    if link.source != compared { continue }
+    scaled = @values[compared].content.scaled(image, link.scale)
+    @values[link.target].content = @values[link.target].content.also(image, scaled)
+  }
 }
 
 // Keeps only what also holds on another path to the same point. Returns whether anything was lost.
@@ -156,6 +166,7 @@ pub fn Registers.merge(edit self, image: Image, other: Registers, edit growth: G
 
   var has_changed = @comparison is not none and @comparison != other.comparison
   if has_changed { @forget_comparison() }
+  if @links.merge(other.links) { has_changed = true }
   for holder in 0..holder_count {
     invariant every done in 0..holder {
       covers(image, @values[done], (old self).values[done])
@@ -200,11 +211,40 @@ fn Registers.set(edit self, holder: Holder, take value: Facts) {
   @values[holder] = value
   for edit others in @copies { others &= ~only(holder) }
   @copies[holder] = 0
+  @links.forget(holder)
+}
+
+fn Registers.compute(edit self, image: Image, operator: Operator, left: Register, right: Operand) {
+  links = @links_after(image, operator, left, right)
+  @set(left, @values[left].computed(image, operator, @operand(right)))
+  @links.all.append(links)
+}
+
+// How an operator's result follows from the numbers that the other holders have.
+fn Registers.links_after(
+  self,
+  image: Image,
+  operator: Operator,
+  left: Register,
+  right: Operand,
+) -> List<Link> {
+  if @operand(right).content.number(image) is some(number)
+      and Scale.of(operator, number) is some(scale) {
+    links = @links.leading_to(left, left, @copies[left], scale)
+    if not links.is_empty() { return links }
+  }
+
+  // The constant may come first, as a table's address often does.
+  if operator is not :add | :multiply { return [] }
+  :register(index) = right else return []
+  number = @values[left].content.number(image) else return []
+  @links.leading_to(left, index, @with_copies(index), Scale.of(operator, number) else return [])
 }
 
 fn Registers.move(edit self, to: Holder, source: Holder) {
   if to == source { return }
   @set(to, @values[source])
+  @links.share(to, source)
   equals = @with_copies(source)
   @copies[to] = equals
   for holder in 0..holder_count {

@@ -34,24 +34,29 @@ fn bounds_of_r0(source: Str) -> (u32, u32)? {
 }
 
 test bounds_of_r0 {
-  "cmp r0, 5; ja 0"                             => (0, 5)
-  "cmp r0, 5; jae 0"                            => (0, 4)
-  "cmp r0, 5; jgt 0"                            => (0x8000_0000, 5)
-  "cmp r0, 5; jgt 0; cmp r0, 0; jlt 0"          => (0, 5)
-  "cmp r0, 3; jb 0; cmp r0, 5; ja 0; sub r0, 3" => (0, 2)
-  "cmp r0, 5; ja 0; cmp r0, 100; ja 0"          => (0, 5)
-  "cmp r0, 5; ja 0; jeq 0"                      => (0, 4)
-  "mov r0, 2; cmp r0, 5; ja 0"                  => (0, 5)
-  "mov r1, 5; cmp r0, r1; ja 0"                 => (0, 5)
-  "mov r1, 5; cmp r1, r0; jbe 0"                => (0, 4)
-  "cmp r0, r1; ja 0"                            => none
-  "cmp r1, 5; ja 0"                             => none
-  "cmp r0, 5; pop r0; ja 0"                     => none
-  "cmp r0, 5; cmp r1, r2; ja 0"                 => none
-  "mov r0, r1; cmp r1, 5; ja 0"                 => (0, 5)
-  "mov r1, r0; mov r2, r1; cmp r2, 5; ja 0"     => (0, 5)
-  "cmp r1, 5; mov r0, r1; ja 0"                 => (0, 5)
-  "mov r0, r1; add r1, 1; cmp r1, 5; ja 0"      => none
+  "cmp r0, 5; ja 0"                                         => (0, 5)
+  "cmp r0, 5; jae 0"                                        => (0, 4)
+  "cmp r0, 5; jgt 0"                                        => (0x8000_0000, 5)
+  "cmp r0, 5; jgt 0; cmp r0, 0; jlt 0"                      => (0, 5)
+  "cmp r0, 3; jb 0; cmp r0, 5; ja 0; sub r0, 3"             => (0, 2)
+  "cmp r0, 5; ja 0; cmp r0, 100; ja 0"                      => (0, 5)
+  "cmp r0, 5; ja 0; jeq 0"                                  => (0, 4)
+  "mov r0, 2; cmp r0, 5; ja 0"                              => (0, 5)
+  "mov r1, 5; cmp r0, r1; ja 0"                             => (0, 5)
+  "mov r1, 5; cmp r1, r0; jbe 0"                            => (0, 4)
+  "cmp r0, r1; ja 0"                                        => none
+  "cmp r1, 5; ja 0"                                         => none
+  "cmp r0, 5; pop r0; ja 0"                                 => none
+  "cmp r0, 5; cmp r1, r2; ja 0"                             => none
+  "mov r0, r1; cmp r1, 5; ja 0"                             => (0, 5)
+  "mov r1, r0; mov r2, r1; cmp r2, 5; ja 0"                 => (0, 5)
+  "cmp r1, 5; mov r0, r1; ja 0"                             => (0, 5)
+  "mov r0, r1; add r1, 1; cmp r1, 5; ja 0"                  => none
+  "mov r0, r1; add r0, 1; cmp r1, 5; ja 0"                  => (1, 6)
+  "cmp r0, 5; mul r0, 3; ja 0; jeq 0"                       => (0, 12)
+  "mov r0, r1; shl r0, 2; pop r1; cmp r1, 5; ja 0"          => none
+  "mov r0, r1; shl r0, 2; cmp r0, 8; ja 0; cmp r1, 5; ja 0" => (0, 8)
+  "mov r0, r1; shl r0, 2; cmp r0, 80; ja 0; cmp r1, 5; ja 0" => (0, 20)
 }
 
 test "where paths meet, only what holds on both is kept" {

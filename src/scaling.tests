@@ -1,6 +1,7 @@
 // Draws the ways in which a checked index gets to its slot. Each table has a slot past its bound,
 // and the rest of each record is filled with the address of an instruction, so that a spare case
 // would be followed.
+import random
 import ./analysis { analyze }
 import ./assembler { assemble }
 import ./byte_map { Class }
@@ -172,4 +173,79 @@ test "a width or a shift is no bound by itself" {
 test "a state machine with a signed check may start from a constant" (layout: Layout) {
   top = "mov r2, 0; top: cmp r2, {layout.last}; jgt out; mul r2, {layout.stride}; add r2, table"
   expect layout.found_by("{top}; jeq go; ldb r2, [r6]; jmp top; go: nop") == layout.expected()
+}
+
+// The steps of a check, among which the steps from an index to its slot are placed.
+type Check = unsigned | signed | signed_byte | known | known_and_signed
+
+fn Check.steps(self, last: Int) -> (Text, List<Text>) {
+  match self {
+    :unsigned => ("in r0, 0", ["cmp r0, {last}", "ja out"])
+    :signed => ("in r0, 0", ["cmp r0, 0", "jlt out", "cmp r0, {last}", "jgt out"])
+    :signed_byte => ("ldb r0, [r6]", ["cmp r0, {last}", "jgt out"])
+    :known => ("mov r0, 1", ["cmp r0, {last + 1}", "ja out", "jeq out"])
+    :known_and_signed => ("mov r0, 0", ["cmp r0, {last}", "jgt out", "cmp r0, 0", "jlt out"])
+  }
+}
+
+// Each of these leaves the address of r0's slot in r2.
+fn Layout.routes(self) -> List<Text> {
+  @scalings().map(scaling => "mov r2, r0; {scaling}; add r2, table") + [
+    "mov r3, r0; add r3, 3; mov r2, r3; mul r2, {@stride}; pop r3; add r2, table-{3 * @stride}",
+    "mov r3, r0; mul r3, {@stride}; mov r2, table; add r2, r3",
+    "mov r3, r0; sub r3, 1; mul r3, {@stride}; mov r4, table+{@stride}; add r3, r4; mov r2, r3",
+  ]
+}
+
+test "an index may be copied, scaled and added to at any point of its check" (
+  layout: Layout,
+  check: Check,
+  seed: Int,
+) {
+  // A known index whose slots would overlap is taken for a pointer.
+  if check is :known | :known_and_signed and layout.stride < layout.slot_size() { return }
+  var rng = random.new(seed)
+  for route in layout.routes() {
+    (start, checking) = check.steps(layout.last)
+    var steps = route.split(';').map(step => "{step}"), at = 0
+    for step in checking {
+      at = rng.between(at, steps.size)
+      steps.insert(at, step)
+      at += 1
+    }
+
+    // Once it has been compared, the index's own register is free.
+    steps.insert(
+      max(at - 1, (steps.find("mov r2, r0") else steps.find("mov r3, r0") else 0) + 1),
+      "pop r0",
+    )
+    expect layout.found_by("{start}; {steps.join("; ")}") == layout.expected()
+  }
+}
+
+test "a check of some other number bounds nothing" {
+  source = each(
+    "mov r2, r0; shl r2, 2; in r0, 0; cmp r0, 2; ja out",
+    "mov r2, r0; shl r2, 2; add r0, 1; cmp r0, 2; ja out",
+    "mov r2, r0; shl r2, 2; shr r0, 1; cmp r0, 2; ja out",
+    "mov r2, r0; shl r2, 2; ldw r0, [r0]; cmp r0, 2; ja out",
+    "mov r2, r0; shl r2, 2; call out; cmp r0, 2; ja out",
+    "mov r2, r0; shl r2, 2; add r2, r3; cmp r0, 2; ja out",
+    "mov r2, r0; shl r2, 2; jeq go; pop r0; go: cmp r0, 2; ja out",
+    "mov r2, r0; shl r2, 2; jeq go; shl r2, 1; go: cmp r0, 1; ja out",
+    "cmp r2, 2; shl r2, 2; cmp r0, 2; ja out",
+    "mov r2, r0; shl r0, 2; cmp r0, 8; ja out; shl r2, 2",
+  )
+  expect words.found_by("{source}; add r2, table").targets is none
+}
+
+test "an index that's scaled early is bounded across paths and loops" {
+  source = each(
+    "jeq other; mov r2, r0; shl r2, 2; jmp go; other: mov r2, r0; mul r2, 4; go: cmp r0, 2; ja out",
+    "mov r2, r0; shl r2, 2; top: add r4, 1; cmp r4, r5; jne top; cmp r0, 2; ja out",
+    "mov r2, r0; shl r2, 2; cmp r0, 2; jbe go; mov r2, 8; go: nop",
+    "mov r2, r0; shl r2, 2; cmp r0, 2; ja out; cmp r0, 1; jb go; ja go; nop; go: nop",
+    "mov r0, 0; top: mov r2, r0; shl r2, 2; cmp r0, 2; ja out; jeq go; add r0, 1; jmp top; go: nop",
+  )
+  expect words.found_by("{source}; add r2, table") == words.expected()
 }

@@ -159,6 +159,20 @@ pub fn Span.within(self, low: u32, high: u32) -> Span? {
   if last - first >= @length { self } else { Span(low +% first, last - first, @step) }
 }
 
+// Has each number that both spans do. Returns none if there aren't any.
+pub fn Span.overlap(self, other: Span) -> Span? {
+  claim every number: u32 {
+    if @has(number) and other.has(number) { result is some(kept) and kept.has(number) }
+  }
+
+  // The one with the wider step is cut to the other's ends.
+  if @step < other.step {
+    other.within(@first, @last())
+  } else {
+    @within(other.first, other.last())
+  }
+}
+
 // Leaves out a number if it's at either end.
 pub fn Span.without(self, number: u32) -> Span {
   claim every other: u32 {
