@@ -299,3 +299,111 @@ test "a check of a register that has been overwritten since the copy" {
 
     """
 }
+
+test "an entry that's tested against two numbers" {
+  image = "280059000337c2852a56000276102110000059010037c2801a59010137c2801319311000"
+    + "00000000000100000032100000030303"
+  expect report_of(image) == """
+    bytes      52 (36 code, 16 data, 0 unknown)
+    functions  1 (0 never returning)
+    blocks     7
+    indirect   1 (0 unresolved)
+    conflicts  0
+    dead ends  0
+
+    map
+      0x00001000-0x00001020  code     33
+      0x00001021-0x00001030  data     16
+      0x00001031-0x00001033  code     3
+
+    function 0x00001000 (entry, may return)
+      block 0x00001000
+        0x00001000  2800          in r0, 0
+        0x00001002  590003        cmp r0, 3
+        0x00001005  37c2          out r7, 194
+        0x00001007  852a          ja 0x00001033
+        -> jump 0x00001033
+        -> next 0x00001009
+      block 0x00001009
+        0x00001009  560002        shl r0, 2
+        0x0000100c  761021100000  ldw r1, [r0+0x1021]
+        0x00001012  590100        cmp r1, 0
+        0x00001015  37c2          out r7, 194
+        0x00001017  801a          jeq 0x00001033
+        -> jump 0x00001033
+        -> next 0x00001019
+      block 0x00001019
+        0x00001019  590101        cmp r1, 1
+        0x0000101c  37c2          out r7, 194
+        0x0000101e  8013          jeq 0x00001033
+        -> jump 0x00001033
+        -> next 0x00001020
+      block 0x00001020
+        0x00001020  19            jmp r1
+        table: 4 entries of 4 bytes
+          0x00001021  0x00001031
+          0x00001025  passed over
+          0x00001029  passed over
+          0x0000102d  0x00001032
+        -> case 0x00001031
+        -> case 0x00001032
+      block 0x00001031
+        0x00001031  03            ret
+      block 0x00001032
+        0x00001032  03            ret
+      block 0x00001033
+        0x00001033  03            ret
+
+    """
+}
+
+test "an entry that's checked against a range" {
+  image = "280059000337c2852656000276101d10000069010020000037c28313192d1000007f7f7f"
+    + "7f2e1000002d100000030303"
+  expect report_of(image) == """
+    bytes      48 (32 code, 16 data, 0 unknown)
+    functions  1 (0 never returning)
+    blocks     6
+    indirect   1 (0 unresolved)
+    conflicts  0
+    dead ends  0
+
+    map
+      0x00001000-0x0000101c  code     29
+      0x0000101d-0x0000102c  data     16
+      0x0000102d-0x0000102f  code     3
+
+    function 0x00001000 (entry, may return)
+      block 0x00001000
+        0x00001000  2800          in r0, 0
+        0x00001002  590003        cmp r0, 3
+        0x00001005  37c2          out r7, 194
+        0x00001007  8526          ja 0x0000102f
+        -> jump 0x0000102f
+        -> next 0x00001009
+      block 0x00001009
+        0x00001009  560002        shl r0, 2
+        0x0000100c  76101d100000  ldw r1, [r0+0x101d]
+        0x00001012  690100200000  cmp r1, 0x2000
+        0x00001018  37c2          out r7, 194
+        0x0000101a  8313          jae 0x0000102f
+        -> jump 0x0000102f
+        -> next 0x0000101c
+      block 0x0000101c
+        0x0000101c  19            jmp r1
+        table: 4 entries of 4 bytes
+          0x0000101d  0x0000102d
+          0x00001021  passed over
+          0x00001025  0x0000102e
+          0x00001029  0x0000102d
+        -> case 0x0000102d
+        -> case 0x0000102e
+      block 0x0000102d
+        0x0000102d  03            ret
+      block 0x0000102e
+        0x0000102e  03            ret
+      block 0x0000102f
+        0x0000102f  03            ret
+
+    """
+}
