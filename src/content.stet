@@ -4,7 +4,7 @@
 // is a constant. But a pointer or a limit is the same number after it has been compared.
 import ./image { Image }
 import ./links { Scale }
-import ./machine { Condition, Operator, is_taken, result_of }
+import ./machine { Condition, Operator, admitted, is_taken, result_of }
 import ./patchy { Patchy }
 import ./span { Span, anything }
 import ./value { Value, compute, constant, unknown }
@@ -145,6 +145,8 @@ pub fn Content.narrowed(self, image: Image, relation: Condition, limit: u32) -> 
     result.number(image) == number or not @allows(image, number)
   }
 
+  // A test for equality is no bound.
+  if relation is :equal { return self }
   if relation is :not_equal { return @without(image, limit) }
   (low, high) = admitted(relation, limit) else return self
   whole = Span.between(low, high)
@@ -184,9 +186,8 @@ fn Content.without(self, image: Image, avoided: u32) -> Content {
     :checked(number, passed) =>
       checked(if number == avoided { none } else { number }, passed.without(avoided))
     :plain(value) if value.number(image) == avoided => :checked(none, Span.single(avoided))
-    :plain(:loaded(lookup)) => :plain(lookup.without(avoided))
     :plain(:among(span)) if span.number() is none => remainder(span.without(avoided))
-    :plain(:among(_)) | :patchy(_) => self
+    :plain(_) | :patchy(_) => self
   }
 }
 
@@ -297,26 +298,5 @@ fn Content.widest(self) -> Value {
     :plain(value) => value
     :checked(_, passed) => :among(passed)
     :patchy(_) => unknown
-  }
-}
-
-// The first and the last number that pass a bounds check. A signed range wraps. Returns none if
-// nothing passes, or the relation isn't an order.
-fn admitted(relation: Condition, limit: u32) -> (u32, u32)? {
-  claim if result is some((low, high)) {
-    every number: u32 {
-      (number -% low <= high -% low) == is_taken(relation, number, limit)
-    }
-  }
-
-  is_signed = relation is :less | :less_or_equal | :greater | :greater_or_equal
-  lowest: u32 = if is_signed { 1 << 31 } else { 0 }
-  highest = lowest -% 1
-  match relation {
-    :equal | :not_equal => none
-    :below | :less => if limit == lowest { none } else { (lowest, limit -% 1) }
-    :above | :greater => if limit == highest { none } else { (limit +% 1, highest) }
-    :below_or_equal | :less_or_equal => (lowest, limit)
-    :above_or_equal | :greater_or_equal => (limit, highest)
   }
 }

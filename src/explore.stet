@@ -11,9 +11,9 @@
 import ./byte_map { DataRead }
 import ./flow { Flow }
 import ./image { Image }
-import ./targets { Resolution, Resolver, Unproven }
+import ./targets { Resolution, Resolver, Target, Unproven }
 import ./tracker { Site, Tracker, steps_allowed }
-import ./value { Value, unknown }
+import ./value { unknown }
 
 // Jumps that undo each other in a ring would do so forever. So after this many attempts, any jump
 // that can't be resolved is ruled out.
@@ -38,7 +38,7 @@ type History {
 type Attempt {
   flow: Flow,
   tracker: Tracker,
-  resolved_from: Map<u32, Value> = Map(),
+  resolved_from: Map<u32, Target> = Map(),
   held: Set<u32> = Set(),            // The suspects that have been reached.
   turns: Heap<(Int, u32)> = Heap(),  // The rank and address of each that's yet to be followed.
   released: Set<u32> = Set(),
@@ -106,18 +106,22 @@ fn Attempt.update(edit self, site: Site, edit history: History) -> Unproven? {
   address = site.instruction.address
 
   // An attempt can't take back an edge, so a jump never loses a target without being undone.
-  earlier = @resolved_from.get(address)
-  target = if earlier is some(value) { value.join(site.target) } else { site.target }
-  if earlier == target { return none }
+  target = if @resolved_from.get(address) is some(earlier) {
+    earlier.join(site.target)
+  } else {
+    site.target
+  }
+
+  if @resolved_from.get(address) == target { return none }
   if @flow.resolutions.get(address) is some(:unresolved(_)) { return none }
 
   resolution: Resolution = if history.ruled_out.get(address) is some(why) {
     :unresolved(why)
   } else if history.failed_attempts == max_failed_attempts
-      or (@tracker.is_exhausted() and target == unknown) {
+      or (@tracker.is_exhausted() and target == Target { value: unknown }) {
     :unresolved(:too_costly)
   } else {
-    history.resolver.resolve(@flow.image, target)
+    @keeping_targets(address, history.resolver.resolve_target(@flow.image, target))
   }
 
   reason = if resolution is :unresolved(why) { some(why) } else { none }
@@ -128,6 +132,16 @@ fn Attempt.update(edit self, site: Site, edit history: History) -> Unproven? {
 
   @flow.set_resolution(site.instruction, resolution)
   reason
+}
+
+// A checked entry may look like an index into a table of jumps until its range grows. The jumps
+// that it then doesn't go to have been followed already.
+fn Attempt.keeping_targets(self, site: u32, take resolution: Resolution) -> Resolution {
+  some(:resolved(before, _)) = @flow.resolutions.get(site) else return resolution
+  :resolved(targets, _) = resolution else return resolution
+  is_kept =
+    before.all(target => targets.get(targets.partition_point(each => each < target)) == target)
+  if is_kept { resolution } else { :unresolved(:not_jumps) }
 }
 
 // Learns from the jumps that were undone in one suspect's turn, or before the first turn.

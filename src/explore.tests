@@ -267,11 +267,54 @@ test "an entry that's tested for and passed over isn't a target" {
   expect explored("{lookup}; table: .byte a-table, 0; a: ret; out: ret") == "[a]: a out"
 }
 
-test "an entry is only passed over if every path tests for it, and for no other" {
+test "an entry is only passed over if every path rules it out" {
   lookup = "and r0, 4; ldw r0, [r0+table]"
   rest = "go: jmp r0; table: .word a, b; a: ret; b: ret; out: ret"
   expect explored("{lookup}; cmp r0, b; jeq go; nop; {rest}") == "[a b]: go a b"
-  expect explored("{lookup}; cmp r0, 0; jeq out; cmp r0, b; jeq out; {rest}") == "unbounded: go out"
+  expect explored("{lookup}; cmp r0, 0; jeq out; cmp r0, b; jeq out; {rest}") == "[a]: go a out"
+  expect explored("{lookup}; cmp r0, b; jb go; cmp r0, 0; jeq go; ret; {rest}") == "[a]: go a"
+  expect explored("{lookup}; cmp r0, a; jeq out; cmp r0, b; jae out; {rest}") == "bad_entry: go out"
+}
+
+test "past the limit on what's ruled out, a jump is unresolved" {
+  lookup = "and r0, 4; ldw r0, [r0+table]; cmp r0, b; jeq out"
+  rest = "jmp r0; table: .word a, b; a: ret; b: ret; out: ret"
+  tests = List.filled_by(8, n => "cmp r0, {2 * n}; jeq out")
+  expect explored("{lookup}; {tests[..7].join("; ")}; {rest}") == "[a]: a out"
+  expect explored("{lookup}; {tests.join("; ")}; {rest}") == "unbounded: out"
+}
+
+test "a check of one entry says nothing of the next that the same load gives" {
+  lookup = "top: mov r2, r1; in r0, 0; and r0, 4; ldw r1, [r0+table]"
+  rest = "cmp r2, b; jeq top; jmp r1; table: .word a, b; a: ret; b: ret"
+  expect explored("and r0, 4; ldw r1, [r0+table]; {lookup}; {rest}") == "[a b]: top a b"
+}
+
+test "an entry that's checked may index a second table" {
+  first = "and r0, 1; ldb r0, [r0+first]; cmp r0, 1; {each("ja", "jgt")} out"
+  cases = "first: .byte 0, 9; a: jmp.s out; b: jmp.s out; c: jmp.s out; out: ret"
+  expect explored("{first}; {dispatch}; {cases}") == "[a b]: a b out"
+  expect explored("{first}; shl r0, 1; add r0, a; jmp r0; {cases}") == "[a b]: a b out"
+}
+
+test "a range check of an entry's target doesn't make a table of the jumps in that range" {
+  lookup = "and r0, 1; ldb r0, [r0+table]; shl r0, 1; add r0, a"
+  rest = "jmp r0; table: .byte 0, 2; a: jmp.s out; b: jmp.s out; c: jmp.s out; out: ret"
+  expect explored("{lookup}; cmp r0, a; jb out; cmp r0, b; ja out; {rest}") == "[a]: a out"
+}
+
+test "jumps that were followed as a second table are taken back if it turns out not to be one" {
+  lookup = "in r0, 0; and r0, 1; ldb r0, [r0+table]"
+  rest =
+    "go: shl r0, 1; add r0, a; jmp r0; table: .byte 0, 9; a: jmp.s out; b: jmp.s more; out: ret"
+  more = "more: {lookup}; cmp r0, 5; jbe go; ret"
+  expect explored("{lookup}; cmp r0, 1; ja out; {rest}; {more}") == "not_jumps: go out"
+}
+
+test "a state machine whose entry is checked may start without its check" {
+  lookup = "mov r0, 0; go: shl r0, 2; ldw r1, [r0+table]; cmp r1, c; jae a; jmp r1"
+  rest = "table: .word a, b, c; a: pop r0; cmp r0, 2; jbe go; b: ret; c: ret"
+  expect explored("{lookup}; {rest}") == "[a b]: go a b"
 }
 
 test "a number that's loaded from the image is still known where paths meet" {

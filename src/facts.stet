@@ -1,6 +1,8 @@
 // All that's known about the number in one register.
 import ./content { Content }
+import ./entry { Entry }
 import ./image { Image, Width }
+import ./links { Scale }
 import ./machine { Condition, Operator, can_load, is_taken, result_of }
 import ./span { Shift, Span, anything }
 import ./value { compute, constant, unknown }
@@ -11,6 +13,9 @@ pub data Facts {
   // What a narrow load or a right shift has left room for. That's no bound for a table, but it may
   // show that the number isn't negative.
   extent: Span = anything,
+  // The table that it's from. This outlasts a range check, after which `content` has just the
+  // range.
+  entry: Frozen<Entry>? = none,
 }
 
 const non_negative = Span.between(0, u32.max_value() >> 1)
@@ -31,9 +36,15 @@ pub fn Facts.loaded(image: Image, address: Content, width: Width) -> Facts {
     }
   }
 
+  value = address.as_address(image, width.size).load(image, width)
+  entry = Entry.of(image, value)
+
+  // Only `entry` knows what's been ruled out, so nothing else may lead a jump to the table.
+  is_table = entry is not none and value.number(image) is none
   Facts {
-    content: :plain(address.as_address(image, width.size).load(image, width)),
+    content: :plain(if is_table { unknown } else { value }),
     extent: Span.between(0, width.largest),
+    entry: entry.map(each => Frozen.of(each)),
   }
 }
 
@@ -47,10 +58,32 @@ pub fn Facts.computed(self, image: Image, operator: Operator, right: Facts) -> F
     }
   }
 
-  Facts {
-    content: @content.computed(image, operator, right.content),
-    extent: @extent_after(image, operator, right.content),
+  entry = if @is_scaled_entry(image, right) {
+    @entry_after(image, operator, right)
+  } else if operator is :add | :multiply {
+    right.entry_after(image, operator, self)
+  } else {
+    none
   }
+
+  // A range check of a shifted entry mustn't make it look like an index into a table of jumps.
+  content = @content.computed(image, operator, right.content)
+  is_only_aligned = entry is not none and content.span(image).is_unbounded()
+  Facts {
+    content: if is_only_aligned { :plain(unknown) } else { content },
+    extent: @extent_after(image, operator, right.content),
+    entry,
+  }
+}
+
+// Whether an operator's result takes its entry from this, the left operand, and not from the right.
+pub fn Facts.is_scaled_entry(self, image: Image, right: Facts) -> Bool {
+  @entry is not none and right.content.number(image) is not none
+}
+
+fn Facts.entry_after(self, image: Image, operator: Operator, right: Facts) -> Frozen<Entry>? {
+  entry = try @entry
+  Frozen.of(try entry.scaled(image, try Scale.of(operator, try right.content.number(image))))
 }
 
 fn Facts.extent_after(self, image: Image, operator: Operator, right: Content) -> Span {
@@ -109,7 +142,8 @@ pub fn Facts.join(self, image: Image, other: Facts) -> Facts {
   }
 
   content = @content.join(image, other.content)
-  if @extent == anything and other.extent == anything { return Facts { content } }
+  entry = @entry_with(other)
+  if @extent == anything and other.extent == anything { return Facts { content, entry } }
 
   // Both sides of a signed check make this range again, but nothing has checked its lower end.
   is_unchecked =
@@ -117,7 +151,13 @@ pub fn Facts.join(self, image: Image, other: Facts) -> Facts {
   Facts {
     content: if is_unchecked { :plain(unknown) } else { content },
     extent: @extent_with(image, other),
+    entry,
   }
+}
+
+fn Facts.entry_with(self, other: Facts) -> Frozen<Entry>? {
+  if @entry == other.entry { return @entry }
+  Frozen.of(try (try @entry).join((try other.entry).value))
 }
 
 // Extents that differ are widened at once, so that a loop that counts isn't walked for each turn.

@@ -18,3 +18,46 @@ pub type HolderSet = u16
 pub fn only(holder: Size) -> HolderSet { u16(1) << holder }
 
 pub fn is_in(set: HolderSet, holder: Size) -> Bool { set & only(holder) != 0 }
+
+// Which holders have something in common. By default, none do.
+pub type Groups { others: [HolderSet; holder_count] = [0; holder_count] }
+
+Groups is Equal
+
+pub const ungrouped = Groups {}
+
+// Whether the holders in each group have the same number.
+pub spec fn Groups.agree(self, numbers: Numbers) -> Bool {
+  every a in 0..holder_count {
+    every b in 0..holder_count {
+      if is_in(@others[a], b) { numbers[a] == numbers[b] }
+    }
+  }
+}
+
+// A holder's group, which includes it.
+pub fn Groups.of(self, holder: Holder) -> HolderSet { @others[holder] | only(holder) }
+
+pub fn Groups.leave(edit self, holder: Holder) {
+  for edit others in @others { others &= ~only(holder) }
+  @others[holder] = 0
+}
+
+// Moves a holder to the group of another.
+pub fn Groups.follow(edit self, holder: Holder, leader: Holder) {
+  require holder != leader
+
+  @leave(holder)
+  group = @of(leader)
+  @others[holder] = group
+  for member in 0..holder_count {
+    if is_in(group, member) { @others[member] |= only(holder) }
+  }
+}
+
+// Parts the holders that another path has apart. Returns whether there were any.
+pub fn Groups.merge(edit self, other: Groups) -> Bool {
+  before = @others
+  for holder in 0..holder_count { @others[holder] &= other.others[holder] }
+  @others != before
+}

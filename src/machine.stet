@@ -112,6 +112,32 @@ pub table Condition.mirrored(self) -> Condition {
   :greater          => :less
 }
 
+// The first and the last number that pass a comparison, as a range that may wrap. Returns none if
+// nothing passes.
+pub fn admitted(relation: Condition, limit: u32) -> (u32, u32)? {
+  claim if result is some((low, high)) {
+    every number: u32 {
+      (number -% low <= high -% low) == is_taken(relation, number, limit)
+    }
+  }
+
+  claim if result is none {
+    every number: u32 { not is_taken(relation, number, limit) }
+  }
+
+  is_signed = relation is :less | :less_or_equal | :greater | :greater_or_equal
+  lowest: u32 = if is_signed { 1 << 31 } else { 0 }
+  highest = lowest -% 1
+  match relation {
+    :equal => (limit, limit)
+    :not_equal => (limit +% 1, limit -% 1)
+    :below | :less => if limit == lowest { none } else { (lowest, limit -% 1) }
+    :above | :greater => if limit == highest { none } else { (limit +% 1, highest) }
+    :below_or_equal | :less_or_equal => (lowest, limit)
+    :above_or_equal | :greater_or_equal => (limit, highest)
+  }
+}
+
 pub type Operand = register(Register) | number(u32)
 
 // The address that a load or a store uses.

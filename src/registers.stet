@@ -1,13 +1,14 @@
 // What's known about all the registers and the flags at one point in the code.
 import ./content { Content }
 import ./facts { Facts }
-import ./holder { Holder, HolderSet, Numbers, compared, holder_count, is_in, only }
+import ./holder { Groups, Holder, Numbers, compared, holder_count, is_in, only, ungrouped }
 import ./image { Image }
 import ./links { Link, Links, Scale }
 import ./machine {
   Condition, is_taken, Operand, Operation, Operator, Place, Register, register_count,
 }
 import ./machine { State, can_step }
+import ./targets { Target }
 import ./value { constant }
 
 // The flags are from a `cmp` of `limit` with the number in `compared`.
@@ -16,8 +17,8 @@ data Comparison { limit: u32, is_limit_first: Bool }
 // By default, nothing is known.
 pub type Registers {
   values: [Facts; holder_count] = [Facts {}; holder_count],
-  // For each holder, the others that have the same number. A check of one bounds them all.
-  copies: [HolderSet; holder_count] = [0; holder_count],
+  copies: Groups = ungrouped,     // These have the same number, so a check of one bounds them all.
+  relatives: Groups = ungrouped,  // These were made from one load of a table's entry.
   links: Links = Links {},
   comparison: Comparison? = none,
 }
@@ -55,25 +56,13 @@ spec fn numbers_in(state: State, comparison: Comparison?) -> Numbers {
 
 spec fn Registers.fits(self, image: Image, numbers: Numbers) -> Bool {
   every holder in 0..holder_count { @values[holder].allows(image, numbers[holder]) }
-    and every holder in 0..holder_count { all_hold(@copies[holder], numbers, numbers[holder]) }
+    and @copies.agree(numbers)
     and @links.hold(numbers)
 }
 
 spec fn is_true_of(known: Comparison?, state: State) -> Bool {
   comparison = known else return true
   comparison.limit == if comparison.is_limit_first { state.left } else { state.right }
-}
-
-spec fn all_hold(set: HolderSet, numbers: Numbers, number: u32) -> Bool {
-  every holder in 0..holder_count {
-    if is_in(set, holder) { numbers[holder] == number }
-  }
-}
-
-spec fn covers(image: Image, wide: Facts, narrow: Facts) -> Bool {
-  every number: u32 {
-    if narrow.allows(image, number) { wide.allows(image, number) }
-  }
 }
 
 pub proof fn nothing_known_is_always_true(image: Image, state: State) {
@@ -88,6 +77,12 @@ pub fn Registers.value(self, register: Register) -> Content {
   }
 
   @values[register].content
+}
+
+// Where a jump or a call through the register may go.
+pub fn Registers.target(self, image: Image, register: Register) -> Target {
+  facts = @values[register]
+  Target { value: facts.content.as_target(image), entry: facts.entry?.value }
 }
 
 pub fn Registers.address(self, place: Place) -> Content {
@@ -139,7 +134,7 @@ pub fn Registers.assume(edit self, image: Image, condition: Condition) {
 
   comparison = @comparison else return
   relation = if comparison.is_limit_first { condition.mirrored() } else { condition }
-  subjects = @with_copies(compared)
+  subjects = @copies.of(compared)
   for holder in 0..holder_count {
     if is_in(subjects, holder) {
       @values[holder] = @values[holder].narrowed(image, relation, comparison.limit)
@@ -150,6 +145,26 @@ pub fn Registers.assume(edit self, image: Image, condition: Condition) {
     if link.source != compared { continue }
     scaled = @values[compared].content.scaled(image, link.scale)
     @values[link.target].content = @values[link.target].content.also(image, scaled)
+  }
+
+  @sift(relation, comparison.limit)
+}
+
+// Rules out the entries that fail a comparison, wherever the compared entry has got to.
+fn Registers.sift(edit self, relation: Condition, limit: u32) {
+  relatives = @relatives.of(compared)
+  if relatives == only(compared) { return }
+
+  // If the compared entry was forgotten, there's no telling which of the others are ruled out.
+  failing = @values[compared].entry.map(entry => entry.failing(relation, limit))
+  for holder in 0..holder_count {
+    if not is_in(relatives, holder) { continue }
+    edit entry = @values[holder].entry
+    entry = if (entry, failing) is (some(before), some(holes)) {
+      before.without(holes).map(after => Frozen.of(after))
+    } else {
+      none
+    }
   }
 }
 
@@ -166,25 +181,10 @@ pub fn Registers.merge(edit self, image: Image, other: Registers, edit growth: G
 
   var has_changed = @comparison is not none and @comparison != other.comparison
   if has_changed { @forget_comparison() }
+  if @copies.merge(other.copies) { has_changed = true }
+  if @relatives.merge(other.relatives) { has_changed = true }
   if @links.merge(other.links) { has_changed = true }
   for holder in 0..holder_count {
-    invariant every done in 0..holder {
-      covers(image, @values[done], (old self).values[done])
-        and covers(image, @values[done], other.values[done])
-        and @copies[done] == (old self).copies[done] & other.copies[done]
-    }
-
-    invariant every left in holder..holder_count {
-      @values[left] == (old self).values[left] and @copies[left] == (old self).copies[left]
-    }
-
-    invariant has_changed or self == old self
-
-    if @copies[holder] & ~other.copies[holder] != 0 {
-      has_changed = true
-      @copies[holder] &= other.copies[holder]
-    }
-
     // Most are the same on both paths, and this is much quicker than joining them.
     if @values[holder] == other.values[holder] { continue }
     if holder == compared and @comparison is none { continue }
@@ -209,14 +209,26 @@ fn Registers.operand(self, operand: Operand) -> Facts {
 
 fn Registers.set(edit self, holder: Holder, take value: Facts) {
   @values[holder] = value
-  for edit others in @copies { others &= ~only(holder) }
-  @copies[holder] = 0
+  @copies.leave(holder)
+  @relatives.leave(holder)
   @links.forget(holder)
 }
 
 fn Registers.compute(edit self, image: Image, operator: Operator, left: Register, right: Operand) {
+  operand = @operand(right)
+  value = @values[left].computed(image, operator, operand)
+  var relatives = @relatives
+  if value.entry is none {
+    relatives.leave(left)
+  } else if right is :register(origin)
+      and origin != left
+      and not @values[left].is_scaled_entry(image, operand) {
+    relatives.follow(left, origin)
+  }
+
   links = @links_after(image, operator, left, right)
-  @set(left, @values[left].computed(image, operator, @operand(right)))
+  @set(left, value)
+  @relatives = relatives
   @links.all.append(links)
 }
 
@@ -230,7 +242,7 @@ fn Registers.links_after(
 ) -> List<Link> {
   if @operand(right).content.number(image) is some(number)
       and Scale.of(operator, number) is some(scale) {
-    links = @links.leading_to(left, left, @copies[left], scale)
+    links = @links.leading_to(left, left, @copies.of(left), scale)
     if not links.is_empty() { return links }
   }
 
@@ -238,18 +250,15 @@ fn Registers.links_after(
   if operator is not :add | :multiply { return [] }
   :register(index) = right else return []
   number = @values[left].content.number(image) else return []
-  @links.leading_to(left, index, @with_copies(index), Scale.of(operator, number) else return [])
+  @links.leading_to(left, index, @copies.of(index), Scale.of(operator, number) else return [])
 }
 
 fn Registers.move(edit self, to: Holder, source: Holder) {
   if to == source { return }
   @set(to, @values[source])
   @links.share(to, source)
-  equals = @with_copies(source)
-  @copies[to] = equals
-  for holder in 0..holder_count {
-    if is_in(equals, holder) { @copies[holder] |= only(to) }
-  }
+  @copies.follow(to, source)
+  if @values[to].entry is not none { @relatives.follow(to, source) }
 }
 
 // Nothing is known of the flags unless one side is a known number.
@@ -269,5 +278,3 @@ fn Registers.forget_comparison(edit self) {
   @set(compared, Facts {})
   @comparison = none
 }
-
-fn Registers.with_copies(self, holder: Holder) -> HolderSet { @copies[holder] | only(holder) }

@@ -1,6 +1,7 @@
 import random
 import ./assembler { assemble }
 import ./emulator { Machine }
+import ./entry { Entry }
 import ./machine { decode }
 import ./random_program { Writer }
 
@@ -77,18 +78,26 @@ test "a value that keeps growing becomes unknown" {
   expect registers == nothing_known
 }
 
+fn Entry.may_be(self, image: Image, number: u32) -> Bool {
+  addresses = @lookup.addresses
+  addresses.count() > 100
+    or List
+      .filled_by(addresses.count(), index => addresses.nth(index))
+      .filter(address => not @is_passed_over(image, address))
+      .any(address => (@lookup.result_at(image, address) else number) == number)
+}
+
 fn Registers.allows(self, image: Image, machine: Machine) -> Bool {
   List.filled_by(register_count, register => register).all(register => {
     number = machine.registers[register]
-    @values[register].extent.has(number) and match @value(u8(register)) {
+    facts = @values[register]
+    if not facts.extent.has(number) { return false }
+    if facts.entry is some(entry) and not entry.may_be(image, number) { return false }
+    match facts.content {
       :checked(only, passed) => only == number and passed.has(number)
       :patchy(patchy) => patchy.hull.has(number)
       :plain(:among(span)) => span.has(number)
-      :plain(:loaded(lookup)) => lookup.addresses.count() > 100
-        or List
-          .filled_by(lookup.addresses.count(), index => lookup.addresses.nth(index))
-          .filter(address => not lookup.skips(image, address))
-          .any(address => (lookup.result_at(image, address) else number) == number)
+      :plain(:loaded(lookup)) => Entry { lookup }.may_be(image, number)
     }
   })
 }

@@ -22,11 +22,10 @@ test "a sieve rules out just what its holes have, in any order" (drawn: Few) {
 test "two sieves have in common just what both rule out" (a: Few, b: Few) {
   (ours, theirs) = (sieve_of(a), sieve_of(b))
   expect ours.common(ours) == ours
-  both = ours.common(theirs) else {
-    expect (a + b).any(each => each.bits != (a + b)[0].bits)
-    return
-  }
 
+  // Holes of different widths may overlap in too many places.
+  if (a + b).all(each => each.bits == (a + b)[0].bits) { expect ours.common(theirs) is not none }
+  both = ours.common(theirs) else return
   for entry in u32(0)..32 {
     expect both.rules_out(entry) == (ours.rules_out(entry) and theirs.rules_out(entry))
   }

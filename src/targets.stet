@@ -1,8 +1,10 @@
 // Decides where an indirect jump or call may go, from what's known about its register.
+import ./entry { Entry }
 import ./image { Image, Width }
 import ./machine { decode }
+import ./sieve { Sieve, nothing_ruled_out }
 import ./span { Span }
-import ./value { Lookup, Value }
+import ./value { Value }
 
 pub table Unproven | message: Str {
   unbounded        | "its target isn't bounded in the same way on every path"
@@ -24,6 +26,14 @@ pub data Table {
 // `targets` is sorted, and has no repeats. There's no table if the register holds a constant.
 pub type Resolution = resolved(targets: List<u32>, Table?) | unresolved(Unproven)
 
+// What's known about the register of a jump or a call. Each part allows all that it may hold.
+pub data Target { value: Value, entry: Entry? = none }
+
+pub fn Target.join(self, other: Target) -> Target {
+  entry = if (@entry, other.entry) is (some(ours), some(theirs)) { ours.join(theirs) } else { none }
+  Target { value: @value.join(other.value), entry }
+}
+
 // Every jump may name its own table, and each may be nearly as long as the image. So only this many
 // entries are read in all, for each megabyte.
 const entries_per_megabyte = 32 << 20
@@ -33,17 +43,41 @@ const largest_share = 8
 
 pub type Resolver {
   entries_left: Int,
-  refused: Map<Value, Unproven> = Map(),  // Many jumps may share a table that fails at its end.
+  // Many jumps may share a table that fails at its end.
+  refused: Map<(Value, Sieve), Unproven> = Map(),
 }
 
 pub fn Resolver.new(image: Image) -> Resolver {
   Resolver { entries_left: entries_per_megabyte * image.megabytes() }
 }
 
-pub fn Resolver.resolve(edit self, image: Image, register: Value) -> Resolution {
+// An entry that has been checked against a range may be an index itself, into a table of jumps.
+// That's tried first, and otherwise the jump goes to the entries that pass.
+pub fn Resolver.resolve_target(edit self, image: Image, target: Target) -> Resolution {
+  entry = target.entry else return @resolve(image, target.value)
+  if target.value is :among(span) and not span.is_unbounded() {
+    by_range = @resolve(image, target.value)
+    if by_range is :resolved(_, some(_)) or not entry.lookup.is_in(image) { return by_range }
+
+    // A pointer that has passed its checks is a known number, and has no table.
+    if by_range is :resolved(_, none) and entry.is_known(image) { return by_range }
+  }
+
+  @resolve(image, :loaded(entry.lookup), entry.sieve)
+}
+
+// The sieve only applies to a register that's loaded.
+fn Resolver.resolve(
+  edit self,
+  image: Image,
+  register: Value,
+  sieve: Sieve = nothing_ruled_out,
+) -> Resolution {
   // No number that the register may hold is missing from the targets, and there are no others.
   claim if result is :resolved(targets, _) {
-    every number: u32 { targets.has(number) == register.allows(image, number) }
+    every number: u32 {
+      targets.has(number) == allows(image, register, sieve, number)
+    }
   }
 
   slots = match register {
@@ -56,7 +90,7 @@ pub fn Resolver.resolve(edit self, image: Image, register: Value) -> Resolution 
     if span.is_unbounded() { return :unresolved(:unbounded) }
   }
 
-  if @refused.get(register) is some(why) { return :unresolved(why) }
+  if @refused.get((register, sieve)) is some(why) { return :unresolved(why) }
 
   // Reading stops at the first slot that's outside the image.
   if min(slots.count(), image.bytes.size) > @entries_left / largest_share {
@@ -65,9 +99,9 @@ pub fn Resolver.resolve(edit self, image: Image, register: Value) -> Resolution 
 
   table = match register {
     :among(_) => table_of_jumps(image, slots, edit @entries_left)
-    :loaded(lookup) => table_of_numbers(image, lookup, edit @entries_left)
+    :loaded(lookup) => table_of_numbers(image, Entry { lookup, sieve }, edit @entries_left)
   } catch why {
-    @refused[register] = why
+    @refused[(register, sieve)] = why
     return :unresolved(why)
   }
 
@@ -76,6 +110,11 @@ pub fn Resolver.resolve(edit self, image: Image, register: Value) -> Resolution 
   targets.sort()
   targets.dedup()
   :resolved(targets, table)
+}
+
+spec fn allows(image: Image, register: Value, sieve: Sieve, number: u32) -> Bool {
+  :loaded(lookup) = register else return register.allows(image, number)
+  Entry { lookup, sieve }.allows(image, number)
 }
 
 // A range alone would also describe a pointer that was only checked to lie in flash. Following that
@@ -104,25 +143,24 @@ fn table_of_jumps(image: Image, slots: Span, edit entries_left: Int) -> Table fa
   Table { slots, width: none, cases }
 }
 
-fn table_of_numbers(image: Image, lookup: Lookup, edit entries_left: Int) -> Table fails Unproven {
+fn table_of_numbers(image: Image, entry: Entry, edit entries_left: Int) -> Table fails Unproven {
   claim if succeeds {
-    every number: u32 {
-      result.cases.has(number) == Value.loaded(lookup).allows(image, number)
-    }
+    every number: u32 { result.cases.has(number) == entry.allows(image, number) }
   }
 
+  lookup = entry.lookup
   slots = lookup.addresses
   if slots.step < lookup.width.size { fail :entries_overlap }
-  if not image.has(slots.first) or not image.has(slots.last()) { fail :outside_image }
+  if not lookup.is_in(image) { fail :outside_image }
 
   var cases = List<u32?>()
   for index in 0..slots.count() {
     invariant cases.size == index
-      and every done in 0..index { is_case_at(image, lookup, slots.nth(done), cases[done]) }
+      and every done in 0..index { is_case_at(image, entry, slots.nth(done), cases[done]) }
 
     entries_left -= 1
     target = lookup.result_at(image, slots.nth(index)) else fail :outside_image
-    if lookup.skips(image, slots.nth(index)) {
+    if entry.is_passed_over(image, slots.nth(index)) {
       cases.push(none)
       continue
     }
@@ -138,7 +176,7 @@ fn table_of_numbers(image: Image, lookup: Lookup, edit entries_left: Int) -> Tab
 
   prove every address: u32 {
     if slots.has(address) {
-      is_case_at(image, lookup, address, cases[slots.index_of(address)])
+      is_case_at(image, entry, address, cases[slots.index_of(address)])
     }
   } by {
     slots.lists(address)
@@ -158,7 +196,7 @@ fn table_of_numbers(image: Image, lookup: Lookup, edit entries_left: Int) -> Tab
   Table { slots, width: lookup.width, cases }
 }
 
-spec fn is_case_at(image: Image, lookup: Lookup, address: u32, case: u32?) -> Bool {
-  target = lookup.result_at(image, address) else return false
-  if lookup.skips(image, address) { case is none } else { case == target }
+spec fn is_case_at(image: Image, entry: Entry, address: u32, case: u32?) -> Bool {
+  target = entry.lookup.result_at(image, address) else return false
+  if entry.is_passed_over(image, address) { case is none } else { case == target }
 }

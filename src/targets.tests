@@ -1,6 +1,6 @@
 import ./assembler { assemble }
 import ./span { Shift }
-import ./value { constant, unknown }
+import ./value { Lookup, constant, unknown }
 
 // The addresses from 0x1000 on, a power of two apart.
 fn slots(count: u32, shift: Shift) -> Span {

@@ -7,7 +7,7 @@ import ./flow { Flow }
 import ./image { Image }
 import ./machine { Instruction }
 import ./registers { Growth, Registers, nothing_known }
-import ./value { Value }
+import ./targets { Target }
 
 // A run also ends at each multiple of this, so that an edge into the middle of a long block costs
 // only a short walk.
@@ -45,7 +45,7 @@ data Turn { is_put_off: Bool, address: u32 }
 Turn is Ordered
 
 // An indirect jump or call, and what its register may hold.
-pub data Site { instruction: Instruction, target: Value }
+pub data Site { instruction: Instruction, target: Target }
 
 pub fn Tracker.new(flow: Flow, steps_left: Int) -> Tracker {
   anchor_by_offset = List.filled(flow.image.bytes.size, no_anchor)
@@ -80,7 +80,7 @@ pub fn Tracker.settle(edit self, flow: Flow) -> List<Site> {
     instruction = flow.instruction_at(address)
     register = instruction.indirect_register() else panic("only indirect ones were kept")
     anchor = @anchors[@anchor_by_offset[address - @base]]
-    Site { instruction, target: anchor.registers.value(register).as_target(flow.image) }
+    Site { instruction, target: anchor.registers.target(flow.image, register) }
   })
 }
 

@@ -4,7 +4,7 @@ import ./machine { register_count, transfers_control }
 import ./random_program { Sample, random_sample }
 import ./span { Span }
 import ./targets { Resolver }
-import ./value { constant, unknown }
+import ./value { Value, constant, unknown }
 
 fn settled(edit flow: Flow, edit tracker: Tracker) -> List<Site> {
   flow.settle()
@@ -18,7 +18,7 @@ fn target_in(source: Str, steps: Int = 1_000_000) -> Value {
   var flow = Flow.new(image, [image.base])
   var tracker = Tracker.new(flow, steps)
   [site] = settled(edit flow, edit tracker) else panic("expected one indirect jump")
-  site.target
+  site.target.value
 }
 
 fn up_to(last: u32) -> Value { :among(Span.between(0, last)) }
@@ -113,7 +113,7 @@ fn expect_settled(seed: Int) {
   Sample { image, entries } = random_sample(seed)
   for steps in [steps_allowed(image), 100] {
     var flow = Flow.new(image, entries), resolver = Resolver.new(image)
-    var tracker = Tracker.new(flow, steps), reported = Map<u32, Value>()
+    var tracker = Tracker.new(flow, steps), reported = Map<u32, Target>()
     loop {
       sites = settled(edit flow, edit tracker)
       if sites.is_empty() { break }
@@ -121,7 +121,7 @@ fn expect_settled(seed: Int) {
         address = site.instruction.address
         if reported.get(address) == site.target { continue }
         reported[address] = site.target
-        flow.set_resolution(site.instruction, resolver.resolve(image, site.target))
+        flow.set_resolution(site.instruction, resolver.resolve_target(image, site.target))
         tracker.revisit(address)
       }
     }
@@ -134,8 +134,7 @@ fn expect_settled(seed: Int) {
     for address in walked {
       register = flow.instruction_at(address).indirect_register() else continue
       anchor = tracker.anchors.first_where(each => each.address == address)
-      expect reported.get(address)
-        == anchor.map(each => each.registers.value(register).as_target(image))
+      expect reported.get(address) == anchor.map(each => each.registers.target(image, register))
       expect reported.has(address)
     }
   }

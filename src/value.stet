@@ -5,13 +5,7 @@ import ./span { Shift, Span, anything }
 
 // `(entry << shift) + addend`, where the entry was loaded from one of the addresses. The entries
 // themselves are only read if a jump uses them.
-pub data Lookup {
-  addresses: Span,
-  width: Width,
-  shift: Shift = 0,
-  addend: u32 = 0,
-  skipped: u32? = none,  // An entry that a comparison has ruled out, such as a null.
-}
+pub data Lookup { addresses: Span, width: Width, shift: Shift = 0, addend: u32 = 0 }
 
 pub type Value = among(Span) | loaded(Lookup)
 
@@ -30,7 +24,6 @@ pub spec fn Value.allows(self, image: Image, number: u32) -> Bool {
 pub spec fn Lookup.gives(self, image: Image, address: u32, entry: u32, number: u32) -> Bool {
   @addresses.has(address)
     and can_load(image, address, @width, entry)
-    and @skipped != entry
     and number == (entry <<% @shift) +% @addend
 }
 
@@ -41,25 +34,9 @@ pub fn Lookup.result_at(self, image: Image, address: u32) -> u32? {
   ((try image.load(address, @width)) <<% @shift) +% @addend
 }
 
-pub fn Lookup.skips(self, image: Image, address: u32) -> Bool {
-  @skipped is some(entry) and image.load(address, @width) == entry
-}
-
-// What's known once the register has been found to differ from a number. A table can only skip one
-// entry, so a second makes it unknown, where it would otherwise be followed.
-pub fn Lookup.without(self, avoided: u32) -> Value {
-  claim every image: Image {
-    every number: u32 {
-      if Value.loaded(self).allows(image, number) and number != avoided {
-        result.allows(image, number)
-      }
-    }
-  }
-
-  entry = (avoided -% @addend) >> @shift
-  if (entry <<% @shift) +% @addend != avoided { return :loaded(self) }
-  if @skipped is some(earlier) and earlier != entry and @addresses.count() > 1 { return unknown }
-  :loaded(Lookup { ..self, skipped: entry })
+// Whether both ends of the table are in the image.
+pub fn Lookup.is_in(self, image: Image) -> Bool {
+  image.has(@addresses.first) and image.has(@addresses.last())
 }
 
 pub fn Value.number(self, image: Image) -> u32? {
@@ -185,11 +162,8 @@ pub fn Value.join(self, other: Value) -> Value {
   match (self, other) {
     (:among(a), :among(b)) => :among(a.union(b) else anything)
     (:loaded(a), :loaded(b))
-      if a.width == b.width and a.shift == b.shift and a.addend == b.addend => :loaded(Lookup {
-        ..a,
-        addresses: a.addresses.union(b.addresses) else return unknown,
-        skipped: if a.skipped == b.skipped { a.skipped } else { none },
-      })
+      if a.width == b.width and a.shift == b.shift and a.addend == b.addend =>
+        :loaded(Lookup { ..a, addresses: a.addresses.union(b.addresses) else return unknown })
     else => unknown
   }
 }
