@@ -55,6 +55,11 @@ fn Writer.program(edit self) -> Text {
   for _ in 0..8 { source.add(".half {@label()}-l0; ") }
   source.add("jumps: ")
   for _ in 0..8 { source.add("jmp {@label()}; .byte 0, 0, 0; ") }
+  source.add("records: ")
+  for _ in 0..8 {
+    source.add("jmp {@label()}; .word {@label()}; .byte 0, 0, 0; ")
+  }
+
   source + "end:"
 }
 
@@ -85,7 +90,7 @@ fn Writer.place(edit self) -> Text {
 
 fn Writer.transfer(edit self) -> Text {
   index = @registers[0]
-  match @rng.below(18) {
+  match @rng.below(22) {
     0 | 1 => "ret"
     2 => @pick(["halt", ".byte 0xff", "call end+0x8000", "jeq l0-0x8000"])
     3 => "jmp {@label()}"
@@ -97,6 +102,9 @@ fn Writer.transfer(edit self) -> Text {
     11 | 12 => "{@compare()}; ja {@label()}; {@dispatch()}"
     13 => "{@compare()}; ja {@label()}; {@statement()}; {@dispatch()}"
     14 | 15 => "{@range_check()}; {@dispatch()}"
+    16 =>
+      "{@pick(["ldb", "ldh"])} {index}, [{@place()}]; {@compare()}; jgt {@label()}; {@dispatch()}"
+    17 | 18 | 19 => @early_dispatch()
     else => "{@compare()}; jbe {@label()}"
   }
 }
@@ -120,8 +128,30 @@ fn Writer.dispatch(edit self) -> Text {
     "shl {index}, 2; ldw {to}, [{index}+words]",
     "mov {to}, {index}; add {to}, {to}; ldh {to}, [{to}+halves]; add {to}, l0",
     "mov {to}, jumps; mul {index}, 8; add {to}, {index}",
+    "mov {to}, 12; mul {to}, {index}; add {to}, records",
+    "mul {index}, 12; ldw {to}, [{index}+records+5]",
   ])
-  "{lookup}; {@pick(["jmp", "jmp", "call"])} {to}"
+  "{lookup}; {@jump_through(to)}"
+}
+
+// Scales a copy of the index before its check, or inside it, with other statements in the way.
+fn Writer.early_dispatch(edit self) -> Text {
+  to = copy @registers[1]
+  var steps: List<Text> = ["mov {to}, {@registers[0]}", "mul {to}, 12", "add {to}, records"]
+  steps.insert(@rng.below(4), @compare())
+  if @rng.chance(0.5) { steps.insert(@rng.below(5), @statement()) }
+  load = @pick(["", "ldw {to}, [{to}+5]"])
+  "{steps.join("; ")}; ja {@label()}; {load}; {@jump_through(to)}"
+}
+
+// The target may be compared first.
+fn Writer.jump_through(edit self, to: Str) -> Text {
+  var source = ""
+  while @rng.chance(0.25) {
+    source.add("cmp {to}, {@label()}; {@pick(conditions)} {@label()}; ")
+  }
+
+  source + "{@pick(["jmp", "jmp", "call"])} {to}"
 }
 
 fn Writer.register(edit self) -> Text {
