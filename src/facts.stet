@@ -15,8 +15,10 @@ pub data Facts {
   extent: Span = anything,
   // The table that it's from. This outlasts a range check, after which `content` has just the
   // range.
-  entry: Frozen<Entry>? = none,
+  entry: Entry? = none,
 }
+
+pub const no_facts = Facts {}
 
 const non_negative = Span.between(0, u32.max_value() >> 1)
 
@@ -44,7 +46,7 @@ pub fn Facts.loaded(image: Image, address: Content, width: Width) -> Facts {
   Facts {
     content: :plain(if is_table { unknown } else { value }),
     extent: Span.between(0, width.largest),
-    entry: entry.map(each => Frozen.of(each)),
+    entry,
   }
 }
 
@@ -81,9 +83,8 @@ pub fn Facts.is_scaled_entry(self, image: Image, right: Facts) -> Bool {
   @entry is not none and right.content.number(image) is not none
 }
 
-fn Facts.entry_after(self, image: Image, operator: Operator, right: Facts) -> Frozen<Entry>? {
-  entry = try @entry
-  Frozen.of(try entry.scaled(image, try Scale.of(operator, try right.content.number(image))))
+fn Facts.entry_after(self, image: Image, operator: Operator, right: Facts) -> Entry? {
+  (try @entry).scaled(image, try Scale.of(operator, try right.content.number(image)))
 }
 
 fn Facts.extent_after(self, image: Image, operator: Operator, right: Content) -> Span {
@@ -155,9 +156,9 @@ pub fn Facts.join(self, image: Image, other: Facts) -> Facts {
   }
 }
 
-fn Facts.entry_with(self, other: Facts) -> Frozen<Entry>? {
+fn Facts.entry_with(self, other: Facts) -> Entry? {
   if @entry == other.entry { return @entry }
-  Frozen.of(try (try @entry).join((try other.entry).value))
+  (try @entry).join(try other.entry)
 }
 
 // Extents that differ are widened at once, so that a loop that counts isn't walked for each turn.

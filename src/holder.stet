@@ -57,6 +57,7 @@ pub fn Groups.follow(edit self, holder: Holder, leader: Holder) {
 
 // Parts the holders that another path has apart. Returns whether there were any.
 pub fn Groups.merge(edit self, other: Groups) -> Bool {
+  if self == other { return false }
   before = @others
   for holder in 0..holder_count { @others[holder] &= other.others[holder] }
   @others != before

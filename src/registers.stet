@@ -1,6 +1,6 @@
 // What's known about all the registers and the flags at one point in the code.
 import ./content { Content }
-import ./facts { Facts }
+import ./facts { Facts, no_facts }
 import ./holder { Groups, Holder, Numbers, compared, holder_count, is_in, only, ungrouped }
 import ./image { Image }
 import ./links { Link, Links, Scale }
@@ -16,7 +16,8 @@ data Comparison { limit: u32, is_limit_first: Bool }
 
 // By default, nothing is known.
 pub type Registers {
-  values: [Facts; holder_count] = [Facts {}; holder_count],
+  // These are copied along every edge, and most are unknown or don't change. So they're shared.
+  values: [Frozen<Facts>?; holder_count] = [none; holder_count],
   copies: Groups = ungrouped,     // These have the same number, so a check of one bounds them all.
   relatives: Groups = ungrouped,  // These were made from one load of a table's entry.
   links: Links = Links {},
@@ -55,7 +56,7 @@ spec fn numbers_in(state: State, comparison: Comparison?) -> Numbers {
 }
 
 spec fn Registers.fits(self, image: Image, numbers: Numbers) -> Bool {
-  every holder in 0..holder_count { @values[holder].allows(image, numbers[holder]) }
+  every holder in 0..holder_count { @facts(Holder(holder)).allows(image, numbers[holder]) }
     and @copies.agree(numbers)
     and @links.hold(numbers)
 }
@@ -76,13 +77,13 @@ pub fn Registers.value(self, register: Register) -> Content {
     }
   }
 
-  @values[register].content
+  @facts(register).content
 }
 
 // Where a jump or a call through the register may go.
 pub fn Registers.target(self, image: Image, register: Register) -> Target {
-  facts = @values[register]
-  Target { value: facts.content.as_target(image), entry: facts.entry?.value }
+  facts = @facts(register)
+  Target { value: facts.content.as_target(image), entry: facts.entry }
 }
 
 pub fn Registers.address(self, place: Place) -> Content {
@@ -93,13 +94,16 @@ pub fn Registers.address(self, place: Place) -> Content {
   }
 
   base = place.base else return :plain(constant(place.displacement))
-  @values[base].content.plus(place.displacement)
+  @facts(base).content.plus(place.displacement)
 }
 
 // Whether another path to the same point could add to what's known.
 pub fn Registers.is_provisional(self) -> Bool {
-  @values[..register_count].any(value => value.content.is_provisional())
+  @values[..register_count].any(value => value is some(facts) and facts.content.is_provisional())
 }
+
+// Whether a branch could narrow anything.
+pub fn Registers.has_comparison(self) -> Bool { @comparison is not none }
 
 // Steps over an operation. A call changes nothing here, as nothing is passed along its edges.
 pub fn Registers.apply(edit self, image: Image, operation: Operation) {
@@ -112,8 +116,9 @@ pub fn Registers.apply(edit self, image: Image, operation: Operation) {
   }
 
   match operation {
-    :pop(register) | :input(register, _) => @set(register, Facts {})
-    :load(width, register, place) => @set(register, Facts.loaded(image, @address(place), width))
+    :pop(register) | :input(register, _) => @set(register, none)
+    :load(width, register, place) =>
+      @set(register, stored(Facts.loaded(image, @address(place), width)))
     :compute(:move, to, :register(source)) => @move(to, source)
     :compute(:add, left, :register(right)) if left == right =>
       @compute(image, :shift_left, left, :number(1))
@@ -135,16 +140,17 @@ pub fn Registers.assume(edit self, image: Image, condition: Condition) {
   comparison = @comparison else return
   relation = if comparison.is_limit_first { condition.mirrored() } else { condition }
   subjects = @copies.of(compared)
-  for holder in 0..holder_count {
+  for holder in Holder(0)..holder_count {
     if is_in(subjects, holder) {
-      @values[holder] = @values[holder].narrowed(image, relation, comparison.limit)
+      @values[holder] = stored(@facts(holder).narrowed(image, relation, comparison.limit))
     }
   }
 
   for link in @links.all {
     if link.source != compared { continue }
-    scaled = @values[compared].content.scaled(image, link.scale)
-    @values[link.target].content = @values[link.target].content.also(image, scaled)
+    scaled = @facts(compared).content.scaled(image, link.scale)
+    facts = @facts(link.target)
+    @values[link.target] = stored(Facts { ..facts, content: facts.content.also(image, scaled) })
   }
 
   @sift(relation, comparison.limit)
@@ -153,18 +159,20 @@ pub fn Registers.assume(edit self, image: Image, condition: Condition) {
 // Rules out the entries that fail a comparison, wherever the compared entry has got to.
 fn Registers.sift(edit self, relation: Condition, limit: u32) {
   relatives = @relatives.of(compared)
-  if relatives == only(compared) { return }
+  if relatives == only(compared) and @facts(compared).entry is none { return }
 
   // If the compared entry was forgotten, there's no telling which of the others are ruled out.
-  failing = @values[compared].entry.map(entry => entry.failing(relation, limit))
-  for holder in 0..holder_count {
+  failing = @facts(compared).entry.map(entry => entry.failing(relation, limit))
+  for holder in Holder(0)..holder_count {
     if not is_in(relatives, holder) { continue }
-    edit entry = @values[holder].entry
-    entry = if (entry, failing) is (some(before), some(holes)) {
-      before.without(holes).map(after => Frozen.of(after))
+    facts = @facts(holder)
+    entry = if facts.entry is some(before) and failing is some(holes) {
+      before.without(holes)
     } else {
       none
     }
+
+    @values[holder] = stored(Facts { ..facts, entry })
   }
 }
 
@@ -184,15 +192,13 @@ pub fn Registers.merge(edit self, image: Image, other: Registers, edit growth: G
   if @copies.merge(other.copies) { has_changed = true }
   if @relatives.merge(other.relatives) { has_changed = true }
   if @links.merge(other.links) { has_changed = true }
-  for holder in 0..holder_count {
-    // Most are the same on both paths, and this is much quicker than joining them.
-    if @values[holder] == other.values[holder] { continue }
-    if holder == compared and @comparison is none { continue }
-    joined = @values[holder].join(image, other.values[holder])
-    if joined != @values[holder] {
+  for holder in Holder(0)..holder_count {
+    // Most are unknown, or the same on both paths, and this is much quicker than joining them.
+    if @values[holder] is none or @values[holder] == other.values[holder] { continue }
+    joined = @facts(holder).join(image, other.facts(holder))
+    if joined != @facts(holder) {
       has_changed = true
-      @values[holder] = if growth.counts[holder] < max_growth { joined } else { Facts {} }
-
+      @values[holder] = if growth.counts[holder] < max_growth { stored(joined) } else { none }
       growth.counts[holder] += 1
     }
   }
@@ -200,14 +206,22 @@ pub fn Registers.merge(edit self, image: Image, other: Registers, edit growth: G
   has_changed
 }
 
+fn Registers.facts(self, holder: Holder) -> read Facts {
+  if @values[holder] is some(facts) { facts.value } else { no_facts }
+}
+
+fn stored(take facts: Facts) -> Frozen<Facts>? {
+  if facts == no_facts { none } else { Frozen.of(facts) }
+}
+
 fn Registers.operand(self, operand: Operand) -> Facts {
   match operand {
-    :register(register) => @values[register]
+    :register(register) => @facts(register)
     :number(number) => Facts.literal(number)
   }
 }
 
-fn Registers.set(edit self, holder: Holder, take value: Facts) {
+fn Registers.set(edit self, holder: Holder, take value: Frozen<Facts>?) {
   @values[holder] = value
   @copies.leave(holder)
   @relatives.leave(holder)
@@ -216,18 +230,18 @@ fn Registers.set(edit self, holder: Holder, take value: Facts) {
 
 fn Registers.compute(edit self, image: Image, operator: Operator, left: Register, right: Operand) {
   operand = @operand(right)
-  value = @values[left].computed(image, operator, operand)
+  value = @facts(left).computed(image, operator, operand)
   var relatives = @relatives
   if value.entry is none {
     relatives.leave(left)
   } else if right is :register(origin)
       and origin != left
-      and not @values[left].is_scaled_entry(image, operand) {
+      and not @facts(left).is_scaled_entry(image, operand) {
     relatives.follow(left, origin)
   }
 
   links = @links_after(image, operator, left, right)
-  @set(left, value)
+  @set(left, stored(value))
   @relatives = relatives
   @links.all.append(links)
 }
@@ -249,7 +263,7 @@ fn Registers.links_after(
   // The constant may come first, as a table's address often does.
   if operator is not :add | :multiply { return [] }
   :register(index) = right else return []
-  number = @values[left].content.number(image) else return []
+  number = @facts(left).content.number(image) else return []
   @links.leading_to(left, index, @copies.of(index), Scale.of(operator, number) else return [])
 }
 
@@ -258,7 +272,7 @@ fn Registers.move(edit self, to: Holder, source: Holder) {
   @set(to, @values[source])
   @links.share(to, source)
   @copies.follow(to, source)
-  if @values[to].entry is not none { @relatives.follow(to, source) }
+  if @facts(to).entry is not none { @relatives.follow(to, source) }
 }
 
 // Nothing is known of the flags unless one side is a known number.
@@ -266,7 +280,7 @@ fn Registers.compare(edit self, image: Image, left: Register, right: Operand) {
   if @operand(right).content.number(image) is some(limit) {
     @move(compared, left)
     @comparison = Comparison { limit, is_limit_first: false }
-  } else if right is :register(subject) and @values[left].content.number(image) is some(limit) {
+  } else if right is :register(subject) and @facts(left).content.number(image) is some(limit) {
     @move(compared, subject)
     @comparison = Comparison { limit, is_limit_first: true }
   } else {
@@ -275,6 +289,6 @@ fn Registers.compare(edit self, image: Image, left: Register, right: Operand) {
 }
 
 fn Registers.forget_comparison(edit self) {
-  @set(compared, Facts {})
+  @set(compared, none)
   @comparison = none
 }

@@ -90,7 +90,7 @@ fn Entry.may_be(self, image: Image, number: u32) -> Bool {
 fn Registers.allows(self, image: Image, machine: Machine) -> Bool {
   List.filled_by(register_count, register => register).all(register => {
     number = machine.registers[register]
-    facts = @values[register]
+    facts = @facts(u8(register))
     if not facts.extent.has(number) { return false }
     if facts.entry is some(entry) and not entry.may_be(image, number) { return false }
     match facts.content {

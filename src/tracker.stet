@@ -122,6 +122,7 @@ fn Tracker.walk(edit self, flow: Flow, index: u32) -> Instruction {
     // The Flow reports these as fresh starts.
     if kind is :call | :resume { return }
     :branch(condition, _) = last.operation else return @arrive(flow, target, registers)
+    if not registers.has_comparison() { return @arrive(flow, target, registers) }
     var narrowed = copy registers
     narrowed.assume(flow.image, if kind is :jump { condition } else { condition.negated() })
     @arrive(flow, target, narrowed)
