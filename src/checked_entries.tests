@@ -76,7 +76,8 @@ fn Plan.text_of(self, test: Test, label: Str) -> Text {
     :offset_copy => "mov r6, r1; sub r6, 2; cmp r6, {limit}-2"
   }
 
-  "{comparison}; {test.condition.mnemonic} {if test.leaves { "out" } else { label }}; nop; {label}:\n"
+  target = if test.leaves { "out" } else { label }
+  "{comparison}; {test.condition.mnemonic} {target}; nop; {label}:\n"
 }
 
 // Where the jump goes for an index, or none if neither path gets to it.

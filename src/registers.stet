@@ -34,6 +34,8 @@ pub data Growth { counts: [u8; holder_count] = [0; holder_count] }
 // A loop that counts would widen its counter once for each turn, so after this many it's unknown.
 const max_growth = 8
 
+const ordinary_burden = 3
+
 // Whether all that's known is true of the machine in a state.
 pub spec fn Registers.describes(self, image: Image, state: State) -> Bool {
   is_true_of(@comparison, state) and @fits(image, numbers_in(state, @comparison))
@@ -100,6 +102,17 @@ pub fn Registers.address(self, place: Place) -> Content {
 // Whether another path to the same point could add to what's known.
 pub fn Registers.is_provisional(self) -> Bool {
   @values[..register_count].any(value => value is some(facts) and facts.content.is_provisional())
+}
+
+// How many links, entries and holes there are, beyond those of an ordinary switch. Each makes an
+// edge take about one step longer to walk.
+pub fn Registers.burden(self) -> Size {
+  var count = Int(@links.all.size)
+  for value in @values {
+    if value is some(facts) and facts.entry is some(entry) { count += 1 + entry.sieve.size() }
+  }
+
+  max(count - ordinary_burden, 0)
 }
 
 // Whether a branch could narrow anything.

@@ -22,6 +22,8 @@ Sieve is Equal
 
 pub const nothing_ruled_out = Sieve {}
 
+pub fn Sieve.size(self) -> Size { @holes.size }
+
 pub fn Sieve.rules_out(self, entry: u32) -> Bool { @holes.any(hole => hole.has(entry)) }
 
 // Rules out more entries. Returns none if there'd be too many holes.

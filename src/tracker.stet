@@ -15,7 +15,7 @@ const max_run_size = 256
 
 // A step is an instruction or an edge that's walked. Each register can widen in turn, and so have
 // all the code walked a hundred times. After this many steps, an anchor that changes forgets
-// everything, and so can't change again.
+// everything, and so can't change again. So does a run whose registers are a burden.
 const steps_per_megabyte = 96 << 20
 
 pub fn steps_allowed(image: Image) -> Int { steps_per_megabyte * image.megabytes() }
@@ -118,9 +118,16 @@ fn Tracker.walk(edit self, flow: Flow, index: u32) -> Instruction {
     @steps_left -= 1
   })
 
+  var burden = registers.burden()
+  if burden > 0 and @is_exhausted() {
+    registers = nothing_known
+    burden = 0
+  }
+
   flow.each_edge(last, (kind, target) => {
     // The Flow reports these as fresh starts.
     if kind is :call | :resume { return }
+    @steps_left -= burden
     :branch(condition, _) = last.operation else return @arrive(flow, target, registers)
     if not registers.has_comparison() { return @arrive(flow, target, registers) }
     var narrowed = copy registers

@@ -46,6 +46,12 @@ test "once its steps are used up, a place that changes forgets everything" {
   expect target_in("cmp r0, 3; ja out; jmp r0; out: ret", steps: 0) == up_to(3)
 }
 
+test "once its steps are used up, a run that has many links forgets everything" {
+  scaled = "mov r1, r0; shl r1, 1; mov r2, r1; shl r2, 1; mov r3, r2; shl r3, 1"
+  source = "{scaled}; cmp r0, 3; ja out; jmp r0; out: ret"
+  expect target_in(source) == up_to(3) and target_in(source, steps: 0) == unknown
+}
+
 test "nothing is known after a call, or in a callee" {
   expect target_in("mov r0, 9; call f; jmp r0; f: ret") == unknown
   expect target_in("mov r0, 9; call f; halt; f: jmp r0") == unknown

@@ -20,7 +20,7 @@ ENTRIES_ALLOWED = 32 * SIZE  # NOTES.md gives this limit on reading tables.
 
 NOP, HALT, RET, JMP_R1, CALL_R1 = b"\x01", b"\x02", b"\x03", b"\x19", b"\x21"
 IN_R0 = b"\x28\x00"
-JEQ, JBE, JA, JMP, CALL = 0x90, 0x94, 0x95, 0xA1, 0xA3
+JEQ, JBE, JA, JGT, JMP, CALL = 0x90, 0x94, 0x95, 0x99, 0xA1, 0xA3
 
 
 class Image:
@@ -102,6 +102,36 @@ def firmware(image):
     image.label("panic")
     image.emit(HALT)
     return {"functions": count + 1, "never": 1, "unresolved": 0}
+
+
+def checked_tables(image):
+    """Signed checks of a byte that's scaled early, into records whose entries are checked too."""
+    count = SIZE // 125
+    for f in range(count):
+        image.label(f)
+        image.transfer(JEQ, f + 1)
+        image.emit(b"\x70\x06\x00\x40\x20\x58\x02\x0c")  # ldb r0, [r6]; mov r2, r0; mul r2, 12
+        image.emit(b"\x59\x00\x04")  # cmp r0, 4
+        image.transfer(JGT, "end")
+        image.emit(b"\x76\x12")  # ldw r1, [r2+table]
+        image.address((f, "table"))
+        for limit, condition in ((0, JEQ), (1, JEQ), (2 * SIZE, JA)):
+            image.emit(b"\x69\x01" + struct.pack("<I", limit))  # cmp r1, limit
+            image.transfer(condition, "end")
+        image.emit(JMP_R1)
+        image.label((f, "table"))
+        for entry in (0, 1, 3 * SIZE, None, None):
+            if entry is None:
+                image.address((f, "case"), b"d")
+            else:
+                image.emit(struct.pack("<I", entry), b"d")
+            image.emit(RET * 8, b"u")
+        image.label((f, "case"))
+        image.emit(RET)
+    image.label(count)
+    image.label("end")
+    image.emit(RET)
+    return {"functions": 1, "never": 0, "unresolved": 0}
 
 
 def one_long_block(image):
@@ -304,6 +334,51 @@ def slow_widening(image):
     return {"functions": 1, "never": 0, "unresolved": 50, "too_costly": 50}
 
 
+def costly_branches(image, start, ruled_out):
+    """A loop of branches on one comparison, in each of many attempts, whose registers widen."""
+    image.transfer(JEQ, "loop")
+    dominoes(image, 50)
+    image.label("loop")
+    for length in range(2, 10):
+        image.transfer(JEQ, ("past", length))
+        image.check(length, "end")
+        start()
+        image.transfer(JMP, "top")
+        image.label(("past", length))
+    image.emit(RET)
+    image.label("top")
+    image.emit(b"\x82\x00" * (SIZE // 2 - 4000) + RET)  # jb, to the next instruction
+
+    # `ruled_out` is how many of the dominoes fall before the steps run out.
+    return {"functions": 1, "never": 0, "unresolved": 50, "too_costly": 50 - ruled_out}
+
+
+def many_links(image):
+    """Each register is made from all the earlier ones, and each branch narrows them all."""
+
+    def start():
+        for register in range(1, 8):
+            image.emit(bytes([0x40, 17 * register - 1, 0x58, register, 3]))  # mov r, r-1; mul r, 3
+        image.emit(b"\x59\x00\x01")  # cmp r0, 1
+
+    return costly_branches(image, start, ruled_out=1)
+
+
+def many_holes(image):
+    """Each register has the same entry, for which each branch rules out all that a sieve can."""
+
+    def start():
+        image.emit(b"\x56\x00\x02\x72\x00\x00")  # shl r0, 2; ldw r0, [r0]
+        for number in range(7):
+            image.emit(bytes([0x59, 0, 2 * number]))  # cmp r0, number
+            image.transfer(JEQ, "end")
+        for register in range(1, 8):
+            image.emit(bytes([0x40, 16 * register, 0x51, register, 1]))  # mov r, r0; add r, 1
+        image.emit(b"\x59\x00\x40")  # cmp r0, 64
+
+    return costly_branches(image, start, ruled_out=0)
+
+
 def run(name, output_format, seconds=SECONDS_ALLOWED):
     start = time.monotonic()
     command = [os.environ["PROGRAM"], "image", "--format", output_format]
@@ -341,6 +416,7 @@ def check(shape, is_at_limit=False):
 
 
 check(firmware)
+check(checked_tables)
 check(one_long_block)
 check(deep_calls)
 check(chain_of_tables)
@@ -354,3 +430,5 @@ check(wrongly_blamed)
 check(repeated_case, is_at_limit=True)
 check(undone_table, is_at_limit=True)
 check(slow_widening, is_at_limit=True)
+check(many_links, is_at_limit=True)
+check(many_holes, is_at_limit=True)
