@@ -76,11 +76,7 @@ fn Entry.shifted_into(self, low: u32, high: u32) -> Hole? {
   shift = @lookup.shift
   first = low.ceil_div(u32(1) << shift)
   last = min(high >> shift, @lookup.width.largest)
-  if first <= last {
-    Hole { mask: u32.max_value() >> shift, low: first, high: last }
-  } else {
-    none
-  }
+  if first <= last { Hole { lost_bits: shift, low: first, high: last } } else { none }
 }
 
 // Returns none if the sieve has no room for the holes.

@@ -2,14 +2,17 @@
 //
 // A sieve is always exact. An entry that it forgot would be followed, and whatever that leads to
 // would be called code, so an operation that can't be exact returns none.
+import ./span { Shift }
 
-// The entries whose bits in `mask` make a number from `low` to `high`. A comparison of an entry
-// that has been shifted left can't see its top bits, so those aren't in the mask.
-pub data Hole { mask: u32, low: u32, high: u32 }
+// The entries that are from `low` to `high` without their top `lost_bits`. A comparison of an entry
+// that has been shifted left can't see those.
+pub data Hole { lost_bits: Shift, low: u32, high: u32 } where high <= u32.max_value() >> lost_bits
 
 Hole is Ordered
 
-pub fn Hole.has(self, entry: u32) -> Bool { @low <= entry & @mask <= @high }
+pub fn Hole.has(self, entry: u32) -> Bool {
+  @low <= entry & (u32.max_value() >> @lost_bits) <= @high
+}
 
 // A range and two single numbers make at most four holes. The rest leave room for comparisons whose
 // two sides meet again.
@@ -54,7 +57,11 @@ pub fn Sieve.common(self, other: Sieve) -> Sieve? {
     if other.covers(ours) { continue }
     for their in theirs {
       holes.append(
-        try if ours.mask >= their.mask { ours.overlap(their) } else { their.overlap(ours) }
+        try if ours.lost_bits <= their.lost_bits {
+          ours.overlap(their)
+        } else {
+          their.overlap(ours)
+        }
       )
     }
   }
@@ -75,17 +82,19 @@ fn Sieve.add(edit self, hole: Hole) {
 }
 
 fn Sieve.covers(self, hole: Hole) -> Bool {
-  @holes.any(each => each.mask == hole.mask and each.low <= hole.low and hole.high <= each.high)
+  @holes.any(
+    each => each.lost_bits == hole.lost_bits and each.low <= hole.low and hole.high <= each.high
+  )
 }
 
 fn Hole.touches(self, other: Hole) -> Bool {
-  @mask == other.mask and Int(max(@low, other.low)) - min(@high, other.high) <= 1
+  @lost_bits == other.lost_bits and Int(max(@low, other.low)) - min(@high, other.high) <= 1
 }
 
 // The entries that are in both. The hole with fewer bits comes again for each value of the bits
 // that it lacks. Returns none if this one runs through too many of those.
 fn Hole.overlap(self, coarse: Hole) -> List<Hole>? {
-  period = Int(coarse.mask) + 1
+  period = 1 << (32 - coarse.lost_bits)
   (first, last) = (@low / period, @high / period)
   if last - first > max_holes { return none }
 
@@ -94,7 +103,7 @@ fn Hole.overlap(self, coarse: Hole) -> List<Hole>? {
     low = max(turn * period + coarse.low, @low)
     high = min(turn * period + coarse.high, @high)
     if low <= high {
-      holes.push(Hole { mask: @mask, low: u32(low), high: u32(high) })
+      holes.push(Hole { lost_bits: @lost_bits, low: u32(low), high: u32(high) })
     }
   }
 

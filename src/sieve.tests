@@ -1,11 +1,11 @@
-// Masks of two to four bits, so that every entry can be tried.
+// Holes in the lowest two to four bits, so that every entry can be tried.
 type Bits = u8 where 2 <= it <= 4
 data Drawn { bits: Bits, a: u8, b: u8 }
 type Few = List<Drawn> where it.size <= 4
 
 fn Drawn.hole(self) -> Hole {
   mask = (u32(1) << @bits) - 1
-  Hole { mask, low: min(@a & mask, @b & mask), high: max(@a & mask, @b & mask) }
+  Hole { lost_bits: 32 - @bits, low: min(@a & mask, @b & mask), high: max(@a & mask, @b & mask) }
 }
 
 fn sieve_of(drawn: [Drawn]) -> Sieve {
@@ -32,7 +32,7 @@ test "two sieves have in common just what both rule out" (a: Few, b: Few) {
 }
 
 test "holes that touch count as one, and a ninth is too many" {
-  singles = List.filled_by(18, n => Hole { mask: 0xff, low: u32(n), high: u32(n) })
+  singles = List.filled_by(18, n => Hole { lost_bits: 0, low: u32(n), high: u32(n) })
   apart = singles.filter(hole => hole.low % 2 == 0)
   expect nothing_ruled_out.with(singles)?.holes.size == 1
   expect nothing_ruled_out.with(apart[..8]) is not none and nothing_ruled_out.with(apart) is none
