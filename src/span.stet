@@ -85,12 +85,26 @@ pub fn Span.times(self, factor: u32) -> Span {
   first = @first *% factor
   if @length == 0 { return Span.single(first) }
   if @length.checked_mul(factor) is some(length) and Step.of(@step * factor) is some(step) {
+    prove every number: u32 {
+      if @has(number) { is_among(first, length, step, number *% factor) }
+    } by {
+      multiplying_keeps(@first, @length, @step, factor, number)
+    }
+
     return Span(first, length, step)
   }
 
   if not factor.is_power_of_two() { return anything }
 
   // With no step, only the low bits are left, which all the numbers share.
+  prove every number: u32 {
+    if @has(number) {
+      is_aligned(number *% factor -% first, @step.trailing_zeros() + factor.trailing_zeros())
+    }
+  } by {
+    product_is_aligned(@first, @step, factor, number)
+  }
+
   shift = Shift.of(@step.trailing_zeros() + factor.trailing_zeros()) else return Span.single(first)
   Span(first, u32.max_value(), u32(1) << shift)
 }
@@ -127,11 +141,30 @@ pub fn Span.masked(self, mask: u32) -> Span {
 
   // If the bits above the mask are the same in all the numbers, the results are in order.
   step = max(@step, u32(1) << zeros)
+  prove mask & low_bits(zeros) == 0
   if @length <= filled - (@first & filled) and @stays_even_without(zeros) {
+    prove every number: u32 {
+      if @has(number) {
+        is_among(@first & mask, (@last() & mask) -% (@first & mask), step, number & mask)
+      }
+    } by {
+      masking_keeps(@first, @length, @step, zeros, mask, number)
+    }
+
     return Span(@first & mask, (@last() & mask) - (@first & mask), step)
   }
 
+  prove every number: u32 { is_among(0, mask, u32(1) << zeros, number & mask) } by {
+    masking_aligns(0, 0, zeros, mask, number)
+  }
+
   if not @step.is_power_of_two() { return Span(0, mask, u32(1) << zeros) }
+  prove every number: u32 {
+    if @has(number) { is_among((@first & mask) % step, mask, step, number & mask) }
+  } by {
+    masking_aligns(@first, Shift(@step.trailing_zeros()), zeros, mask, number)
+  }
+
   Span((@first & mask) % step, mask, step)
 }
 
@@ -155,6 +188,15 @@ pub fn Span.within(self, low: u32, high: u32) -> Span? {
 
   first = if end < start { end % @step } else { start }
   last = if is_in_two_parts { limit } else { min(end, limit) }
+  prove every number: u32 {
+    if @has(number) and number -% low <= limit {
+      first <= number -% low <= last and (number -% low - first) % @step == 0
+    }
+  } by {
+    prove number -% low == start +% (number -% @first)
+    narrowing_keeps(start, @length, @step, limit, number -% @first)
+  }
+
   if first > last { return none }
   if last - first >= @length { self } else { Span(low +% first, last - first, @step) }
 }
@@ -227,6 +269,28 @@ pub fn Span.includes(self, other: Span) -> Bool {
     if result and other.has(number) { @has(number) }
   }
 
+  prove every number: u32 {
+    if other.spacing() % @step == 0 and @has(other.first) and other.has(number) {
+      ((other.first -% @first) + (number -% other.first)) % @step == 0
+    }
+  } by {
+    if other.length > 0 {
+      multiple_of_multiple(number -% other.first, other.step, @step)
+    }
+
+    multiples(other.first -% @first, number -% other.first, @step)
+  }
+
+  prove every number: u32 {
+    if @is_unbounded() and ((other.first -% @first) + (number -% other.first)) % @step == 0 {
+      @has(number)
+    }
+  } by {
+    multiples(@length, @step, @step)
+    multiples((other.first -% @first) + (number -% other.first), 1 << 32, @step)
+    multiples(number -% @first, 1 << 32, @step)
+  }
+
   other.spacing() % @step == 0
     and @has(other.first)
     and (@is_unbounded() or other.length <= @length - (other.first -% @first))
@@ -243,6 +307,16 @@ fn Span.continued_by(self, other: Span) -> Span? {
   distance = other.first -% @first
   if distance % step != 0 { return none }
   if distance > @length and distance - @length > step { return none }
+  prove every number: u32 {
+    if other.length <= ~distance or step.is_power_of_two() {
+      is_among(@first, joined_length(@length, distance, other.length), step, number)
+        == (@has(number) or other.has(number))
+    }
+  } by {
+    joining_is_exact(@length, distance, other.length, step, number -% @first)
+    prove (number -% @first) -% distance == number -% other.first
+  }
+
   if other.length <= ~distance {
     return Span(@first, max(@length, distance + other.length), step)
   }
@@ -259,3 +333,159 @@ fn Span.spacing(self) -> u32 {
 fn Span.wraps(self) -> Bool { @last() < @first }
 
 fn low_bits(count: Shift) -> u32 { (u32(1) << count) - 1 }
+
+// The rest of this file is lemmas about plain numbers.
+proof fn multiples(a: Int, b: Int, step: Int) {
+  require a >= 0, b >= 0, step > 0, a % step == 0, b % step == 0
+  claim (a + b) % step == 0
+  claim if a > b { (a - b) % step == 0 and a - b >= step }
+
+  division_is_unique(a + b, step, a / step + b / step, 0)
+  if a > b { division_is_unique(a - b, step, a / step - b / step, 0) }
+}
+
+proof fn multiple_of_multiple(number: Int, wide: Int, narrow: Int) {
+  require number >= 0, wide > 0, narrow > 0, number % wide == 0, wide % narrow == 0
+  claim number % narrow == 0
+
+  division_is_unique(number, narrow, (number / wide) * (wide / narrow), 0)
+}
+
+proof fn power_of_two_divides(step: u32) {
+  require step.is_power_of_two()
+  claim (1 << 32) % step == 0
+
+  prove step == u32(1) << step.trailing_zeros()
+  prove (1 << 32) % step == 0 by { cases step.trailing_zeros() }
+}
+
+proof fn multiplying_keeps(first: u32, length: u32, step: Step, factor: u32, number: u32) {
+  require length * factor < 1 << 32, 1 <= step * factor <= largest_step
+  require is_among(first, length, step, number)
+  claim is_among(first *% factor, u32(length * factor), u32(step * factor), number *% factor)
+
+  spec distance = number -% first
+  mul_monotonic(distance, length, factor)
+  prove number *% factor -% first *% factor == distance * factor
+  division_is_unique(distance * factor, step * factor, distance / step, 0)
+}
+
+// Whether the lowest `zeros` bits are 0. That may be more bits than there are.
+spec fn is_aligned(number: u32, zeros: Int) -> Bool {
+  if 0 <= zeros < 32 { number % (u32(1) << zeros) == 0 } else { number == 0 }
+}
+
+proof fn product_is_aligned(first: u32, step: Step, factor: u32, number: u32) {
+  require factor.is_power_of_two(), (number -% first) % step == 0
+  claim is_aligned(
+    number *% factor -% first *% factor,
+    step.trailing_zeros() + factor.trailing_zeros(),
+  )
+
+  spec shift = Shift(step.trailing_zeros())
+  spec count = Shift(factor.trailing_zeros())
+  prove step % (u32(1) << shift) == 0
+  multiple_of_multiple(number -% first, step, u32(1) << shift)
+  prove factor == u32(1) << count
+  prove number *% factor == number <<% count and first *% factor == first <<% count
+  shifting_aligns(first, shift, count, number)
+}
+
+proof fn shifting_aligns(first: u32, shift: Shift, count: Shift, number: u32) {
+  require (number -% first) % (u32(1) << shift) == 0
+  claim is_aligned((number <<% count) -% (first <<% count), shift + count) by bits
+}
+
+proof fn masking_keeps(first: u32, length: u32, step: Step, zeros: Shift, mask: u32, number: u32) {
+  spec filled = mask | low_bits(zeros)
+  spec last = first +% length
+
+  require mask & low_bits(zeros) == 0, filled & (filled +% 1) == 0
+  require length <= filled -% (first & filled), is_among(first, length, step, number)
+  require step.is_power_of_two() or step & low_bits(zeros) == 0
+
+  claim is_among(
+    first & mask,
+    (last & mask) -% (first & mask),
+    max(step, u32(1) << zeros),
+    number & mask,
+  )
+
+  masking_keeps_order(first, length, zeros, mask, number)
+  if step >= u32(1) << zeros {
+    prove step % (u32(1) << zeros) == 0 by bits
+    multiple_of_multiple(number -% first, step, u32(1) << zeros)
+  }
+}
+
+proof fn masking_keeps_order(first: u32, length: u32, zeros: Shift, mask: u32, number: u32) {
+  spec filled = mask | low_bits(zeros)
+  spec distance = (number & mask) -% (first & mask)
+
+  require mask & low_bits(zeros) == 0, filled & (filled +% 1) == 0
+  require length <= filled -% (first & filled), number -% first <= length
+
+  claim distance <= ((first +% length) & mask) -% (first & mask) by bits
+  claim distance % (u32(1) << zeros) == 0 by bits
+  claim if (number -% first) % (u32(1) << zeros) == 0 { distance == number -% first } by bits
+}
+
+proof fn masking_aligns(first: u32, shift: Shift, zeros: Shift, mask: u32, number: u32) {
+  spec step = u32(1) << max(shift, zeros)
+
+  require mask & low_bits(zeros) == 0, (number -% first) % (u32(1) << shift) == 0
+
+  claim is_among((first & mask) % step, mask, step, number & mask) by bits
+}
+
+// A span starts at `start`, and one of its numbers is `distance` after that and at most `limit`.
+proof fn narrowing_keeps(start: u32, length: u32, step: Step, limit: u32, distance: u32) {
+  spec end = start +% length
+  spec number = start +% distance
+  spec first = if end < start { end % step } else { start }
+
+  require length % step == 0, distance <= length, distance % step == 0, number <= limit
+  require end >= start or start > limit or step.is_power_of_two()
+
+  claim first <= number and (number - first) % step == 0
+
+  if end < start {
+    multiples(length, distance, step)
+    spec steps = (length - distance) / step
+    if number < start {
+      division_is_unique(end, step, number / step + steps, number % step)
+    } else {
+      power_of_two_divides(step)
+      division_is_unique(end, step, number / step + steps - (1 << 32) / step, number % step)
+    }
+
+    division_is_unique(number - first, step, number / step, 0)
+  }
+}
+
+spec fn joined_length(length: u32, distance: u32, other_length: u32) -> u32 {
+  if other_length > ~distance { u32.max_value() } else { max(length, distance +% other_length) }
+}
+
+// One span starts at 0 and the other at `distance`.
+proof fn joining_is_exact(length: u32, distance: u32, other_length: u32, step: Step, number: u32) {
+  require length % step == 0, other_length % step == 0, distance % step == 0
+  require distance <= length or distance - length <= step
+  require other_length <= ~distance or step.is_power_of_two()
+
+  claim is_among(0, joined_length(length, distance, other_length), step, number)
+    == (is_among(0, length, step, number) or is_among(distance, other_length, step, number))
+
+  if number % step == 0 {
+    multiples(number, length, step)
+    multiples(number, distance, step)
+  }
+
+  if is_among(distance, other_length, step, number) {
+    multiples(number -% distance, distance, step)
+    if number < distance {
+      power_of_two_divides(step)
+      multiples((number -% distance) + distance, 1 << 32, step)
+    }
+  }
+}
