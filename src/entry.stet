@@ -41,10 +41,8 @@ pub fn Entry.of(image: Image, value: Value) -> Entry? {
 // Returns none unless the factor is a power of two.
 pub fn Entry.scaled(self, image: Image, scale: Scale) -> Entry? {
   claim if result is some(scaled) {
-    every loaded: u32 {
-      every number: u32 {
-        if @gives(image, loaded, number) { scaled.gives(image, loaded, scale.applied_to(number)) }
-      }
+    every loaded: u32, number: u32 {
+      if @gives(image, loaded, number) { scaled.gives(image, loaded, scale.applied_to(number)) }
     }
   }
 
@@ -62,17 +60,18 @@ pub fn Entry.failing(self, relation: Condition, limit: u32) -> List<Hole> {
 
   (first, last) = admitted(relation.negated(), limit) else return []
   (low, high) = (first -% @lookup.addend, last -% @lookup.addend)
-  parts: List<(u32, u32)> = if low <= high {
-    [(low, high)]
-  } else {
-    [(0, high), (low, u32.max_value())]
-  }
-
-  parts.filter_map(((from, to)) => @shifted_into(from, to))
+  var holes = List<Hole>()
+  if @shifted_into(if low <= high { low } else { 0 }, high) is some(hole) { holes.push(hole) }
+  if low > high and @shifted_into(low, u32.max_value()) is some(hole) { holes.push(hole) }
+  holes
 }
 
 // The entries that are from `low` to `high` once they're shifted. Returns none if there aren't any.
 fn Entry.shifted_into(self, low: u32, high: u32) -> Hole? {
+  claim every loaded in 0..=@lookup.width.largest {
+    (result is some(hole) and hole.has(loaded)) == (low <= loaded <<% @lookup.shift <= high)
+  }
+
   shift = @lookup.shift
   first = low.ceil_div(u32(1) << shift)
   last = min(high >> shift, @lookup.width.largest)
@@ -87,13 +86,9 @@ pub fn Entry.without(self, holes: [Hole]) -> Entry? {
 // What's known where two paths meet. Returns none unless both have an entry of one table.
 pub fn Entry.join(self, other: Entry) -> Entry? {
   claim if result is some(both) {
-    every image: Image {
-      every loaded: u32 {
-        every number: u32 {
-          if @gives(image, loaded, number) or other.gives(image, loaded, number) {
-            both.gives(image, loaded, number)
-          }
-        }
+    every image: Image, loaded: u32, number: u32 {
+      if @gives(image, loaded, number) or other.gives(image, loaded, number) {
+        both.gives(image, loaded, number)
       }
     }
   }

@@ -22,19 +22,26 @@ pub const no_facts = Facts {}
 
 const non_negative = Span.between(0, u32.max_value() >> 1)
 
-// Whether a register that this describes may hold the number.
-pub spec fn Facts.allows(self, image: Image, number: u32) -> Bool {
+// Whether a register that this describes may hold the number, when it was made from `loaded`.
+pub spec fn Facts.allows(self, image: Image, number: u32, loaded: u32) -> Bool {
+  @may_be(image, number) and fits(@entry, image, number, loaded)
+}
+
+spec fn Facts.may_be(self, image: Image, number: u32) -> Bool {
   @content.allows(image, number) and @extent.has(number)
+}
+
+spec fn fits(known: Entry?, image: Image, number: u32, loaded: u32) -> Bool {
+  entry = known else return true
+  entry.gives(image, loaded, number)
 }
 
 pub fn Facts.literal(number: u32) -> Facts { Facts { content: :plain(constant(number)) } }
 
 pub fn Facts.loaded(image: Image, address: Content, width: Width) -> Facts {
-  claim every at: u32 {
-    every number: u32 {
-      if address.allows(image, at) and can_load(image, at, width, number) {
-        result.allows(image, number)
-      }
+  claim every at: u32, number: u32 {
+    if address.allows(image, at) and can_load(image, at, width, number) {
+      result.allows(image, number, number)
     }
   }
 
@@ -52,11 +59,13 @@ pub fn Facts.loaded(image: Image, address: Content, width: Width) -> Facts {
 
 // What an operator leaves in its left operand.
 pub fn Facts.computed(self, image: Image, operator: Operator, right: Facts) -> Facts {
-  claim every a: u32 {
-    every b: u32 {
-      if @allows(image, a) and right.allows(image, b) {
-        result.allows(image, result_of(operator, a, b))
-      }
+  claim every a: u32, b: u32, ours: u32, theirs: u32 {
+    if @allows(image, a, ours) and right.allows(image, b, theirs) {
+      result.allows(
+        image,
+        result_of(operator, a, b),
+        if @is_scaled_entry(image, right) { ours } else { theirs },
+      )
     }
   }
 
@@ -88,10 +97,8 @@ fn Facts.entry_after(self, image: Image, operator: Operator, right: Facts) -> En
 }
 
 fn Facts.extent_after(self, image: Image, operator: Operator, right: Content) -> Span {
-  claim every a: u32 {
-    every b: u32 {
-      if @allows(image, a) and right.allows(image, b) { result.has(result_of(operator, a, b)) }
-    }
+  claim every a: u32, b: u32 {
+    if @may_be(image, a) and right.allows(image, b) { result.has(result_of(operator, a, b)) }
   }
 
   if @extent == anything and operator is not :shift_right { return anything }
@@ -109,8 +116,10 @@ fn Facts.extent_after(self, image: Image, operator: Operator, right: Content) ->
 // What's known on an edge that's only taken if the register has this relation to the limit.
 pub fn Facts.narrowed(self, image: Image, relation: Condition, limit: u32) -> Facts {
   // No number that passes the check is ruled out.
-  claim every number: u32 {
-    if @allows(image, number) and is_taken(relation, number, limit) { result.allows(image, number) }
+  claim every number: u32, loaded: u32 {
+    if @allows(image, number, loaded) and is_taken(relation, number, limit) {
+      result.allows(image, number, loaded)
+    }
   }
 
   Facts { ..self, content: @content.narrowed(image, @plainest(relation, limit), limit) }
@@ -134,8 +143,10 @@ fn Facts.plainest(self, relation: Condition, limit: u32) -> Condition {
 
 // What's known where two paths meet.
 pub fn Facts.join(self, image: Image, other: Facts) -> Facts {
-  claim every number: u32 {
-    if @allows(image, number) or other.allows(image, number) { result.allows(image, number) }
+  claim every number: u32, loaded: u32 {
+    if @allows(image, number, loaded) or other.allows(image, number, loaded) {
+      result.allows(image, number, loaded)
+    }
   }
 
   if @content.is_impossible() != other.content.is_impossible() {
@@ -164,7 +175,7 @@ fn Facts.entry_with(self, other: Facts) -> Entry? {
 // Extents that differ are widened at once, so that a loop that counts isn't walked for each turn.
 fn Facts.extent_with(self, image: Image, other: Facts) -> Span {
   claim every number: u32 {
-    if @allows(image, number) or other.allows(image, number) { result.has(number) }
+    if @may_be(image, number) or other.may_be(image, number) { result.has(number) }
   }
 
   if @extent == other.extent { return @extent }

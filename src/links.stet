@@ -3,7 +3,7 @@
 //
 // A link only leads from a number to what was made from it. A check of the result says nothing of
 // the source, and a source that changes loses its links.
-import ./holder { Holder, HolderSet, Numbers, holder_count, is_in }
+import ./holder { Holder, HolderSet, Numbers, differ_only_at, holder_count, is_in }
 import ./machine { Operator, result_of }
 
 // Multiplies by `factor`, and then adds `addend`.
@@ -56,6 +56,17 @@ pub fn Links.leading_to(
   equals: HolderSet,
   scale: Scale,
 ) -> List<Link> {
+  claim every link in result { link.target == target and link.source != target }
+  claim every numbers: Numbers {
+    if @hold(numbers) and every holder in Holder(0)..holder_count {
+      if is_in(equals, holder) { numbers[holder] == numbers[origin] }
+    } {
+      every link in result {
+        link.scale.applied_to(numbers[link.source]) == scale.applied_to(numbers[origin])
+      }
+    }
+  }
+
   var links = List<Link>()
   for link in @all {
     if link.target == origin and link.source != target {
@@ -63,10 +74,8 @@ pub fn Links.leading_to(
     }
   }
 
-  for source in 0..holder_count {
-    if is_in(equals, source) and source != target {
-      links.push(Link { source: Holder(source), target, scale })
-    }
+  for source in Holder(0)..holder_count {
+    if is_in(equals, source) and source != target { links.push(Link { source, target, scale }) }
   }
 
   links
@@ -74,11 +83,19 @@ pub fn Links.leading_to(
 
 // Notes that a holder has been overwritten.
 pub fn Links.forget(edit self, holder: Holder) {
+  claim every before: Numbers, after: Numbers {
+    if (old self).hold(before) and differ_only_at(holder, before, after) { @hold(after) }
+  }
+
   @all.retain(link => link.source != holder and link.target != holder)
 }
 
 // Gives a holder that has no links those of the one that it's a copy of.
 pub fn Links.share(edit self, to: Holder, original: Holder) {
+  claim every numbers: Numbers {
+    if (old self).hold(numbers) and numbers[to] == numbers[original] { @hold(numbers) }
+  }
+
   for index in 0..@all.size {
     link = @all[index]
     if link.source == original { @all.push(Link { ..link, source: to }) }
@@ -88,6 +105,12 @@ pub fn Links.share(edit self, to: Holder, original: Holder) {
 
 // Keeps the links that another path has too. Returns whether any were lost.
 pub fn Links.merge(edit self, other: Links) -> Bool {
+  claim every numbers: Numbers {
+    if (old self).hold(numbers) or other.hold(numbers) { @hold(numbers) }
+  }
+
+  claim result or self == old self
+
   if self == other { return false }
   size = @all.size
   @all.retain(link => other.all.has(link))

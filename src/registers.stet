@@ -1,13 +1,15 @@
 // What's known about all the registers and the flags at one point in the code.
 import ./content { Content }
 import ./facts { Facts, no_facts }
-import ./holder { Groups, Holder, Numbers, compared, holder_count, is_in, only, ungrouped }
+import ./holder {
+  Groups, Holder, Numbers, compared, holder_count, is_in, only, replaced, ungrouped,
+}
 import ./image { Image }
 import ./links { Link, Links, Scale }
 import ./machine {
   Condition, is_taken, Operand, Operation, Operator, Place, Register, register_count,
 }
-import ./machine { State, can_step }
+import ./machine { State, can_step, changes_only, result_of }
 import ./targets { Target }
 import ./value { constant }
 
@@ -38,45 +40,62 @@ const ordinary_burden = 3
 
 // Whether all that's known is true of the machine in a state.
 pub spec fn Registers.describes(self, image: Image, state: State) -> Bool {
-  is_true_of(@comparison, state) and @fits(image, numbers_in(state, @comparison))
+  any numbers: Numbers {
+    are_in(state, @comparison, numbers) and @matches(image, numbers)
+  }
 }
 
-spec fn numbers_in(state: State, comparison: Comparison?) -> Numbers {
-  r = state.registers
-  is_limit_first = comparison is some(known) and known.is_limit_first
-  [
-    r[0],
-    r[1],
-    r[2],
-    r[3],
-    r[4],
-    r[5],
-    r[6],
-    r[7],
-    if is_limit_first { state.right } else { state.left },
-  ]
+spec fn are_in(state: State, known: Comparison?, numbers: Numbers) -> Bool {
+  every register in 0..register_count { numbers[register] == state.registers[register] }
+    and is_true_of(known, state, numbers[compared])
 }
 
-spec fn Registers.fits(self, image: Image, numbers: Numbers) -> Bool {
-  every holder in 0..holder_count { @facts(Holder(holder)).allows(image, numbers[holder]) }
+spec fn is_true_of(known: Comparison?, state: State, subject: u32) -> Bool {
+  comparison = known else return true
+  if comparison.is_limit_first {
+    state.left == comparison.limit and state.right == subject
+  } else {
+    state.right == comparison.limit and state.left == subject
+  }
+}
+
+spec fn Registers.matches(self, image: Image, numbers: Numbers) -> Bool {
+  any entries: Numbers { @fits(image, numbers, entries) }
+}
+
+// `entries` has the table's entry that each holder's number was made from, if it was.
+spec fn Registers.fits(self, image: Image, numbers: Numbers, entries: Numbers) -> Bool {
+  every holder in Holder(0)..holder_count {
+    @facts(holder).allows(image, numbers[holder], entries[holder])
+  }
     and @copies.agree(numbers)
+    and @relatives.agree(entries)
     and @links.hold(numbers)
 }
 
-spec fn is_true_of(known: Comparison?, state: State) -> Bool {
-  comparison = known else return true
-  comparison.limit == if comparison.is_limit_first { state.left } else { state.right }
+spec fn computed(numbers: Numbers, operator: Operator, left: Register, right: Operand) -> Numbers {
+  replaced(numbers, left, result_of(operator, numbers[left], number_of(right, numbers)))
+}
+
+spec fn number_of(operand: Operand, numbers: Numbers) -> u32 {
+  match operand {
+    :register(register) => numbers[register]
+    :number(number) => number
+  }
 }
 
 pub proof fn nothing_known_is_always_true(image: Image, state: State) {
   claim nothing_known.describes(image, state)
+
+  spec r = state.registers
+  spec numbers: Numbers = [r[0], r[1], r[2], r[3], r[4], r[5], r[6], r[7], 0]
+  prove nothing_known.fits(image, numbers, numbers)
+  prove nothing_known.matches(image, numbers) and are_in(state, none, numbers)
 }
 
 pub fn Registers.value(self, register: Register) -> Content {
-  claim every image: Image {
-    every state: State {
-      if @describes(image, state) { result.allows(image, state.registers[register]) }
-    }
+  claim every image: Image, state: State {
+    if @describes(image, state) { result.allows(image, state.registers[register]) }
   }
 
   @facts(register).content
@@ -84,15 +103,17 @@ pub fn Registers.value(self, register: Register) -> Content {
 
 // Where a jump or a call through the register may go.
 pub fn Registers.target(self, image: Image, register: Register) -> Target {
+  claim every state: State {
+    if @describes(image, state) { result.allows(image, state.registers[register]) }
+  }
+
   facts = @facts(register)
   Target { value: facts.content.as_target(image), entry: facts.entry }
 }
 
 pub fn Registers.address(self, place: Place) -> Content {
-  claim every image: Image {
-    every state: State {
-      if @describes(image, state) { result.allows(image, state.address(place)) }
-    }
+  claim every image: Image, state: State {
+    if @describes(image, state) { result.allows(image, state.address(place)) }
   }
 
   base = place.base else return :plain(constant(place.displacement))
@@ -120,18 +141,16 @@ pub fn Registers.has_comparison(self) -> Bool { @comparison is not none }
 
 // Steps over an operation. A call changes nothing here, as nothing is passed along its edges.
 pub fn Registers.apply(edit self, image: Image, operation: Operation) {
-  claim every before: State {
-    every after: State {
-      if (old self).describes(image, before) and can_step(image, operation, before, after) {
-        @describes(image, after)
-      }
+  claim every before: State, after: State {
+    if (old self).describes(image, before) and can_step(image, operation, before, after) {
+      @describes(image, after)
     }
   }
 
   match operation {
-    :pop(register) | :input(register, _) => @set(register, none)
+    :pop(register) | :input(register, _) => @overwrite(register, no_facts)
     :load(width, register, place) =>
-      @set(register, stored(Facts.loaded(image, @address(place), width)))
+      @overwrite(register, Facts.loaded(image, @address(place), width))
     :compute(:move, to, :register(source)) => @move(to, source)
     :compute(:add, left, :register(right)) if left == right =>
       @compute(image, :shift_left, left, :number(1))
@@ -154,12 +173,26 @@ pub fn Registers.assume(edit self, image: Image, condition: Condition) {
   relation = if comparison.is_limit_first { condition.mirrored() } else { condition }
   subjects = @copies.of(compared)
   for holder in Holder(0)..holder_count {
+    invariant every numbers: Numbers, entries: Numbers {
+      if (old self).fits(image, numbers, entries)
+          and is_taken(relation, numbers[compared], comparison.limit) {
+        @fits(image, numbers, entries)
+      }
+    }
+
     if is_in(subjects, holder) {
       @values[holder] = stored(@facts(holder).narrowed(image, relation, comparison.limit))
     }
   }
 
   for link in @links.all {
+    invariant every numbers: Numbers, entries: Numbers {
+      if (old self).fits(image, numbers, entries)
+          and is_taken(relation, numbers[compared], comparison.limit) {
+        @fits(image, numbers, entries)
+      }
+    }
+
     if link.source != compared { continue }
     scaled = @facts(compared).content.scaled(image, link.scale)
     facts = @facts(link.target)
@@ -171,6 +204,12 @@ pub fn Registers.assume(edit self, image: Image, condition: Condition) {
 
 // Rules out the entries that fail a comparison, wherever the compared entry has got to.
 fn Registers.sift(edit self, relation: Condition, limit: u32) {
+  claim every numbers: Numbers, entries: Numbers, image: Image {
+    if (old self).fits(image, numbers, entries) and is_taken(relation, numbers[compared], limit) {
+      @fits(image, numbers, entries)
+    }
+  }
+
   relatives = @relatives.of(compared)
   if relatives == only(compared) and @facts(compared).entry is none { return }
 
@@ -206,6 +245,20 @@ pub fn Registers.merge(edit self, image: Image, other: Registers, edit growth: G
   if @relatives.merge(other.relatives) { has_changed = true }
   if @links.merge(other.links) { has_changed = true }
   for holder in Holder(0)..holder_count {
+    invariant every numbers: Numbers, entries: Numbers {
+      if (old self).fits(image, numbers, entries) { @fits(image, numbers, entries) }
+    }
+
+    invariant every numbers: Numbers, entries: Numbers {
+      if other.fits(image, numbers, entries) {
+        every done in Holder(0)..holder_count {
+          done >= holder or @facts(done).allows(image, numbers[done], entries[done])
+        }
+      }
+    }
+
+    invariant has_changed or self == old self
+
     // Most are unknown, or the same on both paths, and this is much quicker than joining them.
     if @values[holder] is none or @values[holder] == other.values[holder] { continue }
     joined = @facts(holder).join(image, other.facts(holder))
@@ -216,6 +269,19 @@ pub fn Registers.merge(edit self, image: Image, other: Registers, edit growth: G
     }
   }
 
+  prove every numbers: Numbers, entries: Numbers {
+    if (old self).fits(image, numbers, entries) or other.fits(image, numbers, entries) {
+      @fits(image, numbers, entries)
+    }
+  }
+
+  prove every numbers: Numbers {
+    if (old self).matches(image, numbers) or other.matches(image, numbers) {
+      @matches(image, numbers)
+    }
+  }
+
+  prove @comparison is none or (@comparison == old @comparison and @comparison == other.comparison)
   has_changed
 }
 
@@ -234,29 +300,78 @@ fn Registers.operand(self, operand: Operand) -> Facts {
   }
 }
 
-fn Registers.set(edit self, holder: Holder, take value: Frozen<Facts>?) {
+// `origin` is the holder whose entry the value is made from, unless it's a fresh one.
+fn Registers.set(edit self, holder: Holder, take value: Frozen<Facts>?, origin: Holder? = none) {
+  claim @comparison == old @comparison
+  claim every image: Image, numbers: Numbers, entries: Numbers, number: u32, loaded: u32 {
+    if (old self).fits(image, numbers, entries)
+        and @facts(holder).allows(image, number, loaded)
+        and (origin is none or entries[origin else holder] == loaded) {
+      @fits(image, replaced(numbers, holder, number), replaced(entries, holder, loaded))
+    }
+  }
+
   @values[holder] = value
   @copies.leave(holder)
-  @relatives.leave(holder)
   @links.forget(holder)
+  if origin is some(relative) and @facts(holder).entry is not none {
+    if relative != holder { @relatives.follow(holder, relative) }
+  } else {
+    @relatives.leave(holder)
+  }
+}
+
+// Gives a register a number that's made from none of the others.
+fn Registers.overwrite(edit self, register: Register, value: Facts) {
+  claim every image: Image, before: State, after: State {
+    if (old self).describes(image, before)
+        and changes_only(register, before, after)
+        and value.allows(image, after.registers[register], after.registers[register]) {
+      @describes(image, after)
+    }
+  }
+
+  @set(register, stored(value))
+  prove every image: Image, numbers: Numbers, entries: Numbers, number: u32 {
+    if (old self).fits(image, numbers, entries) and value.allows(image, number, number) {
+      @fits(image, replaced(numbers, register, number), replaced(entries, register, number))
+    }
+  }
 }
 
 fn Registers.compute(edit self, image: Image, operator: Operator, left: Register, right: Operand) {
+  claim every numbers: Numbers {
+    if (old self).matches(image, numbers) {
+      @matches(image, computed(numbers, operator, left, right))
+    }
+  }
+
   operand = @operand(right)
   value = @facts(left).computed(image, operator, operand)
-  var relatives = @relatives
-  if value.entry is none {
-    relatives.leave(left)
-  } else if right is :register(origin)
-      and origin != left
-      and not @facts(left).is_scaled_entry(image, operand) {
-    relatives.follow(left, origin)
+  origin = if right is :register(register) and not @facts(left).is_scaled_entry(image, operand) {
+    register
+  } else {
+    left
   }
 
   links = @links_after(image, operator, left, right)
-  @set(left, stored(value))
-  @relatives = relatives
-  @links.all.append(links)
+  @set(left, stored(value), origin)
+  @links.all.extend(links)
+  prove every numbers: Numbers, entries: Numbers {
+    if (old self).fits(image, numbers, entries) {
+      @fits(
+        image,
+        computed(numbers, operator, left, right),
+        replaced(entries, left, entries[origin]),
+      )
+    }
+  } by {
+    spec number = result_of(operator, numbers[left], number_of(right, numbers))
+    spec theirs = entries[if right is :register(register) { register } else { left }]
+    prove operand.allows(image, number_of(right, numbers), theirs)
+    prove @facts(left).allows(image, number, entries[origin])
+    prove every link in links { link.holds(replaced(numbers, left, number)) }
+  }
 }
 
 // How an operator's result follows from the numbers that the other holders have.
@@ -267,8 +382,25 @@ fn Registers.links_after(
   left: Register,
   right: Operand,
 ) -> List<Link> {
+  claim every link in result { link.target == left and link.source != left }
+  claim every numbers: Numbers, entries: Numbers {
+    if @fits(image, numbers, entries) {
+      every link in result {
+        link.scale.applied_to(numbers[link.source])
+          == result_of(operator, numbers[left], number_of(right, numbers))
+      }
+    }
+  }
+
   if @operand(right).content.number(image) is some(number)
       and Scale.of(operator, number) is some(scale) {
+    prove every numbers: Numbers, entries: Numbers {
+      if @fits(image, numbers, entries) {
+        number == number_of(right, numbers)
+          and scale.applied_to(numbers[left]) == result_of(operator, numbers[left], number)
+      }
+    }
+
     links = @links.leading_to(left, left, @copies.of(left), scale)
     if not links.is_empty() { return links }
   }
@@ -281,27 +413,65 @@ fn Registers.links_after(
 }
 
 fn Registers.move(edit self, to: Holder, source: Holder) {
+  claim every image: Image, numbers: Numbers {
+    if (old self).matches(image, numbers) {
+      @matches(image, replaced(numbers, to, numbers[source]))
+    }
+  }
+
   if to == source { return }
-  @set(to, @values[source])
+  @set(to, @values[source], origin: source)
+  prove every image: Image, numbers: Numbers, entries: Numbers {
+    if (old self).fits(image, numbers, entries) {
+      @fits(image, replaced(numbers, to, numbers[source]), replaced(entries, to, entries[source]))
+    }
+  }
+
   @links.share(to, source)
   @copies.follow(to, source)
-  if @facts(to).entry is not none { @relatives.follow(to, source) }
+  prove every image: Image, numbers: Numbers, entries: Numbers {
+    if (old self).fits(image, numbers, entries) {
+      @fits(image, replaced(numbers, to, numbers[source]), replaced(entries, to, entries[source]))
+    }
+  } by {
+    prove @facts(to).allows(image, numbers[source], entries[source])
+  }
 }
 
 // Nothing is known of the flags unless one side is a known number.
 fn Registers.compare(edit self, image: Image, left: Register, right: Operand) {
+  claim every before: State, after: State {
+    if (old self).describes(image, before)
+        and can_step(image, :compare(left, right), before, after) {
+      @describes(image, after)
+    }
+  }
+
   if @operand(right).content.number(image) is some(limit) {
     @move(compared, left)
     @comparison = Comparison { limit, is_limit_first: false }
   } else if right is :register(subject) and @facts(left).content.number(image) is some(limit) {
     @move(compared, subject)
     @comparison = Comparison { limit, is_limit_first: true }
+    prove every numbers: Numbers {
+      if (old self).matches(image, numbers) {
+        numbers[left] == limit and @matches(image, replaced(numbers, compared, numbers[subject]))
+      }
+    }
   } else {
     @forget_comparison()
+    prove every numbers: Numbers {
+      if (old self).matches(image, numbers) { @matches(image, numbers) }
+    }
   }
 }
 
 fn Registers.forget_comparison(edit self) {
+  claim @comparison is none
+  claim every image: Image, numbers: Numbers, entries: Numbers {
+    if (old self).fits(image, numbers, entries) { @fits(image, numbers, entries) }
+  }
+
   @set(compared, none)
   @comparison = none
 }

@@ -82,6 +82,9 @@ pub fn Span.times(self, factor: u32) -> Span {
     if @has(number) { result.has(number *% factor) }
   }
 
+  // A product never has more slots than its index, so it has none between them.
+  claim result.is_unbounded() or result.count() <= @count()
+
   first = @first *% factor
   if @length == 0 { return Span.single(first) }
   if @length.checked_mul(factor) is some(length) and Step.of(@step * factor) is some(step) {

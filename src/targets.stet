@@ -29,7 +29,16 @@ pub type Resolution = resolved(targets: List<u32>, Table?) | unresolved(Unproven
 // What's known about the register of a jump or a call. Each part allows all that it may hold.
 pub data Target { value: Value, entry: Entry? = none }
 
+pub spec fn Target.allows(self, image: Image, number: u32) -> Bool {
+  entry = @entry else return @value.allows(image, number)
+  @value.allows(image, number) and entry.allows(image, number)
+}
+
 pub fn Target.join(self, other: Target) -> Target {
+  claim every image: Image, number: u32 {
+    if @allows(image, number) or other.allows(image, number) { result.allows(image, number) }
+  }
+
   entry = if (@entry, other.entry) is (some(ours), some(theirs)) { ours.join(theirs) } else { none }
   Target { value: @value.join(other.value), entry }
 }
@@ -54,6 +63,20 @@ pub fn Resolver.new(image: Image) -> Resolver {
 // An entry that has been checked against a range may be an index itself, into a table of jumps.
 // That's tried first, and otherwise the jump goes to the entries that pass.
 pub fn Resolver.resolve_target(edit self, image: Image, target: Target) -> Resolution {
+  // No number that the register may hold is missing from the targets.
+  claim if result is :resolved(targets, _) {
+    every number: u32 {
+      if target.allows(image, number) { targets.has(number) }
+    }
+  }
+
+  // The targets are just the numbers that one part allows.
+  claim if result is :resolved(targets, _) {
+    every number: u32 { targets.has(number) == target.value.allows(image, number) }
+      or (target.entry is some(entry)
+        and every number: u32 { targets.has(number) == entry.allows(image, number) })
+  }
+
   entry = target.entry else return @resolve(image, target.value)
   if target.value is :among(span) and not span.is_unbounded() {
     by_range = @resolve(image, target.value)
