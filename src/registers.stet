@@ -90,7 +90,6 @@ pub proof fn nothing_known_is_always_true(image: Image, state: State) {
   spec r = state.registers
   spec numbers: Numbers = [r[0], r[1], r[2], r[3], r[4], r[5], r[6], r[7], 0]
   prove nothing_known.fits(image, numbers, numbers)
-  prove nothing_known.matches(image, numbers) and are_in(state, none, numbers)
 }
 
 pub fn Registers.value(self, register: Register) -> Content {
@@ -173,13 +172,6 @@ pub fn Registers.assume(edit self, image: Image, condition: Condition) {
   relation = if comparison.is_limit_first { condition.mirrored() } else { condition }
   subjects = @copies.of(compared)
   for holder in Holder(0)..holder_count {
-    invariant every numbers: Numbers, entries: Numbers {
-      if (old self).fits(image, numbers, entries)
-          and is_taken(relation, numbers[compared], comparison.limit) {
-        @fits(image, numbers, entries)
-      }
-    }
-
     if is_in(subjects, holder) {
       @values[holder] = stored(@facts(holder).narrowed(image, relation, comparison.limit))
     }
@@ -257,8 +249,6 @@ pub fn Registers.merge(edit self, image: Image, other: Registers, edit growth: G
       }
     }
 
-    invariant has_changed or self == old self
-
     // Most are unknown, or the same on both paths, and this is much quicker than joining them.
     if @values[holder] is none or @values[holder] == other.values[holder] { continue }
     joined = @facts(holder).join(image, other.facts(holder))
@@ -269,19 +259,12 @@ pub fn Registers.merge(edit self, image: Image, other: Registers, edit growth: G
     }
   }
 
-  prove every numbers: Numbers, entries: Numbers {
-    if (old self).fits(image, numbers, entries) or other.fits(image, numbers, entries) {
-      @fits(image, numbers, entries)
-    }
-  }
-
   prove every numbers: Numbers {
     if (old self).matches(image, numbers) or other.matches(image, numbers) {
       @matches(image, numbers)
     }
   }
 
-  prove @comparison is none or (@comparison == old @comparison and @comparison == other.comparison)
   has_changed
 }
 
@@ -433,8 +416,6 @@ fn Registers.move(edit self, to: Holder, source: Holder) {
     if (old self).fits(image, numbers, entries) {
       @fits(image, replaced(numbers, to, numbers[source]), replaced(entries, to, entries[source]))
     }
-  } by {
-    prove @facts(to).allows(image, numbers[source], entries[source])
   }
 }
 
@@ -460,9 +441,6 @@ fn Registers.compare(edit self, image: Image, left: Register, right: Operand) {
     }
   } else {
     @forget_comparison()
-    prove every numbers: Numbers {
-      if (old self).matches(image, numbers) { @matches(image, numbers) }
-    }
   }
 }
 

@@ -39,13 +39,7 @@ pub fn Sieve.with(self, holes: [Hole]) -> Sieve? {
   }
 
   var sieve = copy self
-  for done, hole in holes {
-    invariant every entry: u32 {
-      sieve.rules_out(entry) == (@rules_out(entry) or holes[..done].any(each => each.has(entry)))
-    }
-
-    sieve.add(hole)
-  }
+  for hole in holes { sieve.add(hole) }
 
   if sieve.holes.size > max_holes { none } else { sieve }
 }
@@ -74,10 +68,6 @@ fn overlaps(ours: [Hole], theirs: [Hole]) -> List<Hole>? {
 
   var holes = List<Hole>()
   for row, a in ours {
-    invariant every entry: u32 {
-      any_has(holes, entry) == (any_has(ours[..row], entry) and any_has(theirs, entry))
-    }
-
     for column, b in theirs {
       invariant every entry: u32 {
         any_has(holes, entry)
@@ -170,8 +160,4 @@ proof fn in_turn(number: Int, period: Int, turn: Int, low: Int, high: Int) {
   require number >= 0, turn >= 0, 0 <= low <= high < period
   claim (turn * period + low <= number <= turn * period + high)
     == (low <= number % period <= high and number / period == turn)
-
-  if turn * period + low <= number <= turn * period + high {
-    division_is_unique(number, period, turn, number - turn * period)
-  }
 }

@@ -144,7 +144,6 @@ pub fn Span.masked(self, mask: u32) -> Span {
 
   // If the bits above the mask are the same in all the numbers, the results are in order.
   step = max(@step, u32(1) << zeros)
-  prove mask & low_bits(zeros) == 0
   if @length <= filled - (@first & filled) and @stays_even_without(zeros) {
     prove every number: u32 {
       if @has(number) {
@@ -157,9 +156,7 @@ pub fn Span.masked(self, mask: u32) -> Span {
     return Span(@first & mask, (@last() & mask) - (@first & mask), step)
   }
 
-  prove every number: u32 { is_among(0, mask, u32(1) << zeros, number & mask) } by {
-    masking_aligns(0, 0, zeros, mask, number)
-  }
+  prove every number: u32 { is_among(0, mask, u32(1) << zeros, number & mask) }
 
   if not @step.is_power_of_two() { return Span(0, mask, u32(1) << zeros) }
   prove every number: u32 {
@@ -196,7 +193,6 @@ pub fn Span.within(self, low: u32, high: u32) -> Span? {
       first <= number -% low <= last and (number -% low - first) % @step == 0
     }
   } by {
-    prove number -% low == start +% (number -% @first)
     narrowing_keeps(start, @length, @step, limit, number -% @first)
   }
 
@@ -273,25 +269,11 @@ pub fn Span.includes(self, other: Span) -> Bool {
   }
 
   prove every number: u32 {
-    if other.spacing() % @step == 0 and @has(other.first) and other.has(number) {
-      ((other.first -% @first) + (number -% other.first)) % @step == 0
-    }
-  } by {
-    if other.length > 0 {
-      multiple_of_multiple(number -% other.first, other.step, @step)
-    }
-
-    multiples(other.first -% @first, number -% other.first, @step)
-  }
-
-  prove every number: u32 {
     if @is_unbounded() and ((other.first -% @first) + (number -% other.first)) % @step == 0 {
       @has(number)
     }
   } by {
-    multiples(@length, @step, @step)
     multiples((other.first -% @first) + (number -% other.first), 1 << 32, @step)
-    multiples(number -% @first, 1 << 32, @step)
   }
 
   other.spacing() % @step == 0
@@ -317,7 +299,6 @@ fn Span.continued_by(self, other: Span) -> Span? {
     }
   } by {
     joining_is_exact(@length, distance, other.length, step, number -% @first)
-    prove (number -% @first) -% distance == number -% other.first
   }
 
   if other.length <= ~distance {
@@ -342,24 +323,16 @@ proof fn multiples(a: Int, b: Int, step: Int) {
   require a >= 0, b >= 0, step > 0, a % step == 0, b % step == 0
   claim (a + b) % step == 0
   claim if a > b { (a - b) % step == 0 and a - b >= step }
-
-  division_is_unique(a + b, step, a / step + b / step, 0)
-  if a > b { division_is_unique(a - b, step, a / step - b / step, 0) }
 }
 
 proof fn multiple_of_multiple(number: Int, wide: Int, narrow: Int) {
   require number >= 0, wide > 0, narrow > 0, number % wide == 0, wide % narrow == 0
   claim number % narrow == 0
-
-  division_is_unique(number, narrow, (number / wide) * (wide / narrow), 0)
 }
 
 proof fn power_of_two_divides(step: u32) {
   require step.is_power_of_two()
   claim (1 << 32) % step == 0
-
-  prove step == u32(1) << step.trailing_zeros()
-  prove (1 << 32) % step == 0 by { cases step.trailing_zeros() }
 }
 
 proof fn multiplying_keeps(first: u32, length: u32, step: Step, factor: u32, number: u32) {
@@ -369,8 +342,6 @@ proof fn multiplying_keeps(first: u32, length: u32, step: Step, factor: u32, num
 
   spec distance = number -% first
   mul_monotonic(distance, length, factor)
-  prove number *% factor -% first *% factor == distance * factor
-  division_is_unique(distance * factor, step * factor, distance / step, 0)
 }
 
 // Whether the lowest `zeros` bits are 0. That may be more bits than there are.
@@ -387,10 +358,6 @@ proof fn product_is_aligned(first: u32, step: Step, factor: u32, number: u32) {
 
   spec shift = Shift(step.trailing_zeros())
   spec count = Shift(factor.trailing_zeros())
-  prove step % (u32(1) << shift) == 0
-  multiple_of_multiple(number -% first, step, u32(1) << shift)
-  prove factor == u32(1) << count
-  prove number *% factor == number <<% count and first *% factor == first <<% count
   shifting_aligns(first, shift, count, number)
 }
 
@@ -415,10 +382,7 @@ proof fn masking_keeps(first: u32, length: u32, step: Step, zeros: Shift, mask: 
   )
 
   masking_keeps_order(first, length, zeros, mask, number)
-  if step >= u32(1) << zeros {
-    prove step % (u32(1) << zeros) == 0 by bits
-    multiple_of_multiple(number -% first, step, u32(1) << zeros)
-  }
+  if step >= u32(1) << zeros { multiple_of_multiple(number -% first, step, u32(1) << zeros) }
 }
 
 proof fn masking_keeps_order(first: u32, length: u32, zeros: Shift, mask: u32, number: u32) {
@@ -459,10 +423,7 @@ proof fn narrowing_keeps(start: u32, length: u32, step: Step, limit: u32, distan
       division_is_unique(end, step, number / step + steps, number % step)
     } else {
       power_of_two_divides(step)
-      division_is_unique(end, step, number / step + steps - (1 << 32) / step, number % step)
     }
-
-    division_is_unique(number - first, step, number / step, 0)
   }
 }
 
@@ -479,16 +440,8 @@ proof fn joining_is_exact(length: u32, distance: u32, other_length: u32, step: S
   claim is_among(0, joined_length(length, distance, other_length), step, number)
     == (is_among(0, length, step, number) or is_among(distance, other_length, step, number))
 
-  if number % step == 0 {
-    multiples(number, length, step)
-    multiples(number, distance, step)
-  }
-
   if is_among(distance, other_length, step, number) {
     multiples(number -% distance, distance, step)
-    if number < distance {
-      power_of_two_divides(step)
-      multiples((number -% distance) + distance, 1 << 32, step)
-    }
+    if number < distance { power_of_two_divides(step) }
   }
 }

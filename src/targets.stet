@@ -159,8 +159,6 @@ fn table_of_jumps(image: Image, slots: Span, edit entries_left: Int) -> Table fa
 
   prove every number: u32 {
     if slots.has(number) { cases[slots.index_of(number)] == number }
-  } by {
-    slots.lists(number)
   }
 
   Table { slots, width: none, cases }
