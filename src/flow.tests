@@ -41,6 +41,7 @@ test "code that can't be seen may return" {
   expect reached("a: call 0x9000; b: jmp 0x9000") == "a b"
   expect reached("a: call f; b: ret; f: nop") == "a b f"
   expect reached("a: call f; b: ret; f: .byte 0xa1") == "a b"
+  expect reached("a: call f; b: ret; f: .byte 0x60, 0xff") == "a b"
 }
 
 test "an invalid instruction stops the machine" {

@@ -106,8 +106,7 @@ pub fn Registers.target(self, image: Image, register: Register) -> Target {
     if @describes(image, state) { result.allows(image, state.registers[register]) }
   }
 
-  facts = @facts(register)
-  Target { value: facts.content.as_target(image), entry: facts.entry }
+  Target { value: @value(register).as_target(image), entry: @facts(register).entry }
 }
 
 pub fn Registers.address(self, place: Place) -> Content {
