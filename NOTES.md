@@ -21,17 +21,17 @@ None.
 - A table is as long as its check says. The entry for an index that a `jeq` takes out of the middle is still followed, and so is code beyond a branch that can never be taken, with its tables.
 - A jump whose own cases get back to it without its check is unresolved, and its cases are left out. Other jumps are judged without those cases. Of jumps that undo each other's checks, some are left unresolved so that the rest hold.
 - Only a resolved jump's table, and a load whose address never varies, count as reading data. A load with a varying address makes no data and no conflict, even if it may touch code.
-- A checked index may be multiplied by any positive constant. Only the entries are data, and not the rest of each record. Slots may not overlap.
-- A signed upper check is enough for the result of `ldb`, `ldh` or `shr` by 1 to 31, and gives the same table as an unsigned one. An index that may be negative, such as a byte less 97, needs a lower check too.
+- A checked index may be multiplied by any positive constant. Only the entries are data, and not the rest of each record. Slots may not overlap. A product that goes more than once around 2³² is no bound.
+- A signed upper check is enough for the result of `ldb`, `ldh` or `shr` by 1 to 31, and gives the same table as an unsigned one. An index that may be negative, such as a byte less 97, needs a lower check too. Another path may bring a constant or a range that isn't negative, but two different constants that meet are unknown.
 - Copying an index, scaling it by `shl` or `mul` with a constant, and adding a constant give the same table after the check's branch, between its `cmp` and its branch, or on a copy before the `cmp`. A check of any other number bounds nothing, as when the checked register has changed since the copy.
 - A table has all the entries that its comparison allows, even if the index is a known constant, so long as they lie in the image. If the limit is a constant too, the left operand is taken to be the index. An edge that the index can't take adds no entries to those of one that it can. For any other use, a constant is still known after it's compared.
 - The width of a load and a right shift aren't bounds by themselves, and nor is a test for equality. A mask is one only if its bits are adjacent. A left shift and then a right shift count as a mask.
 - At most 32 × 2²⁰ table entries are read for each megabyte of the image, or part of one. A jump whose table has more than an eighth of those that are left is unresolved, as `too_costly`.
 - The analysis starts again whenever it has followed a jump that turns out to be unproven. After 8 such attempts it stops asking which jump was at fault, and after 12 it leaves every indirect jump and call unresolved, as `too_costly` unless it was already ruled out. That limit is one for the whole image.
-- Once 96 × 2²⁰ instructions and edges have been walked for each megabyte, any place where what's known of the registers changes forgets it all. Jumps that this leaves unbounded are `too_costly`.
-- An entry that comparisons with constants rule out on every path is data but not a target. Its case is `null` in JSON. That holds for at least one range, signed or unsigned, together with two single numbers. A jump that passes over all of its entries is unresolved.
-- An entry that's checked and then indexes a second table gives that table.
-- Ranges that meet with a gap between them are no bound, unless another path fills the gap or the index is checked again. Several gaps count as one, from the first to the last.
+- Once 96 × 2²⁰ instructions and edges have been walked for each megabyte, any place where what's known of the registers changes forgets it all. An edge counts for more if it carries many scaled copies or checked entries, and past the limit such an edge forgets it all too. Jumps that this leaves unbounded are `too_costly`.
+- An entry that comparisons with constants rule out on every path is data but not a target. Its case is `null` in JSON. That holds for at least one range, signed or unsigned, together with two single numbers, up to the limit in README.md. A comparison of a copy counts, even one that has been shifted or added to. A jump that passes over all of its entries is unresolved.
+- An entry that's checked and then indexes a second table gives that table. If its range is a table of jumps, that comes before its own table.
+- Ranges that meet with a gap between them are no bound, unless another path fills the gap or the index is checked again. Several gaps count as one, from the first to the last. Two lone numbers, of which checks have left at least one, are a table of two slots.
 - A range that has been widened eight times at one place in the code becomes unknown there.
 - A function may return if it can reach a `ret`, an unresolved jump, an address outside the image, or an instruction that the image's end cuts short, whatever its first bytes are. An invalid instruction stops the machine, as `halt` does, and its bytes aren't code.
 - A call to an address outside the image is assumed to return.

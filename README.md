@@ -43,11 +43,19 @@ An address is decimal, or hex after `0x`. The exit code is 0 for any report, eve
 - A **dead end** is an edge that leaves the image, or leads to bytes that aren't an instruction.
 - An edge is `next`, `jump`, `case` (of an indirect jump), `call`, or `resume` (after a call). A call has no `resume` if its callee never returns.
 - A function is an `entry`, is `called`, or is `shared`: code that several functions jump into.
-- An indirect jump or call is resolved if, on every path to it, its register has one constant, an entry of a table whose index is bounded, or the address of a slot in such a table of `jmp`s. The bound may be signed or unsigned comparisons, or a mask, any distance back. Entries may be 1, 2 or 4 bytes, and may be shifted left and added to a base. The slots have to be a power of two apart.
-- Any other is **unresolved**, with a reason, and has no targets. That includes an index that's kept in memory or across a call after its check, one that's copied and scaled before its check, one that comes out of another table with no check of its own, and an entry that's itself checked against a range. A jump whose own cases get back to it without its check is unresolved too, though the report leaves those cases out. If you know the targets, pass them with `--entry`.
+- An indirect jump or call is resolved if, on every path to it, its register has one constant, an entry of a table whose index is bounded, or the address of a slot in such a table of `jmp`s. Entries may be 1, 2 or 4 bytes, and may be shifted left and added to a base.
+  - The bound may be signed or unsigned comparisons, or a mask, any distance back. A signed upper check is enough for the result of `ldb`, `ldh` or `shr`.
+  - The slots may be any distance apart, if they don't overlap. The index may be copied, scaled and added to after its check, between the `cmp` and the branch, or on a copy before the `cmp`.
+  - An entry that comparisons with constants rule out on every path is **passed over**: it's data, but not a target.
+- Any other is **unresolved**, with a reason, and has no targets. If you know them, pass them with `--entry`. That includes:
+  - An index that's kept in memory or across a call after its check, or that comes out of another table with no check of its own.
+  - A copy of an index whose own register was changed before the check, even by adding a constant.
+  - A jump whose own cases get back to it without its check, though the report leaves those cases out.
+  - A jump that passes over all of its entries.
+  - An entry for which more than 8 separate stretches of numbers are ruled out. A range and two single numbers make at most 4. Those from before and after a shift count separately. If two paths compare a 4-byte entry on different sides of a shift, even one range on each may be too many.
 
 ## Speed
-A megabyte of firmware takes about 0.3 seconds and 40 MB, and 15 megabytes about 3 seconds. A million unresolved calls take about 2 seconds. Each jump's table is read and listed separately, so jumps that share a table multiply: 3,000 jumps through 3,000 entries make nine million edges, and take about 2 seconds and 370 MB.
+A megabyte of firmware takes about 0.3 seconds and 40 MB, and 15 megabytes about 4 seconds. A million unresolved calls take about 2 seconds. Each jump's table is read and listed separately, so jumps that share a table multiply: 3,000 jumps through 3,000 entries make nine million edges, and take about 2 seconds and 370 MB.
 
 There are limits on the table entries that are read, the steps that are walked, and the times that the analysis starts again. [NOTES.md](NOTES.md) has the numbers. Past a limit, jumps are left unresolved as "too much work". The costliest image found so far is 430 KB, with 32 million edges in one function. It takes about 11 seconds and 1.4 GB, or 3.3 GB as JSON.
 
@@ -58,9 +66,10 @@ These hold for every input. Only the decoder's also rules out a crash.
 - **The decoder** can't be crashed by any bytes, and each instruction that it returns lies wholly in the image. That it's the right instruction is only tested.
 - **The map** covers each byte exactly once. A byte is code if an instruction that was found has it, or else data if a read that was found has it, or else unknown. Finding the instructions and the reads is only tested.
 - **The conflicts** name every two of those instructions that overlap, and each one that those reads touch, and nothing else. That none is missed assumes one instruction to an address, which is only tested.
-- **What's known of the registers** and the flags stays true across any instruction, along either edge of a branch, and where two paths meet. A merge never changes it without saying so. The machine here is `can_step` and `is_taken` in src/machine.stet, which restate MACHINE.md. Knowing nothing would be true too. A known number stays known across a check that it passes, but otherwise, that enough is known is only tested, and so is carrying it along every edge of the graph.
-- **A resolved jump's targets** are just the numbers that its register may hold by what's known there, with none missing and none added. For a constant index, that's all that its check allows. That what's known allows no spare target is only tested, and so is which jumps get resolved.
-- **Ranges.** Narrowing one by a comparison never drops a number that passes. Nor does adding a constant, shifting or masking drop a result, or merging two. That they're tight is only tested, and so is that a gap between two is noticed.
+- **What's known of the registers** and the flags stays true across any instruction, along either edge of a branch, and where two paths meet. That includes which numbers can't be negative, which were scaled from which, and which entries are ruled out, also where a product or a sum wraps. A merge never changes it without saying so. The machine here is `can_step` and `is_taken` in src/machine.stet, which restate MACHINE.md. Knowing nothing would be true too. A known number stays known across a check that it passes, but otherwise, that enough is known is only tested, and so is carrying it along every edge of the graph.
+- **A resolved jump's targets** have every number that its register may hold by what's known there. They're just the numbers of its range, or else just those of its table's entries that aren't known to be ruled out. For a constant index, that's all that its check allows. That what's known allows no spare target is only tested, and so is which jumps get resolved.
+- **What's ruled out** for an entry by one comparison is just the entries that fail it. Adding that to what earlier ones ruled out is exact, and so is keeping what two paths have in common, unless either gives up. That each comparison is applied to every copy of the entry, and that a jump is unresolved once they give up, is only tested.
+- **Ranges.** Narrowing one by a comparison never drops a number that passes. Nor does adding a constant, multiplying, shifting or masking drop a result, or merging two. A product has no more numbers than its index, or else is no bound. Otherwise, that they're tight is only tested, and so is that a gap between two is noticed.
 
 ### Only tested
 On random, tangled programs, with any base, several entry points and every kind of instruction:
@@ -70,14 +79,19 @@ On random, tangled programs, with any base, several entry points and every kind 
 - The code that's found, and which functions return, agree with a slow, plain version that's given the same jump targets.
 
 On random programs of five switches that jump past each other's checks, against a plain version that works out its own targets:
-- A resolved jump has just the targets that its checks allow, and a jump that's checked on every path is resolved, unless its own cases could undo that. These checks are all unsigned upper bounds. That other kinds are resolved is tested on handwritten cases.
+- A resolved jump has just the targets that its checks allow, and a jump that's checked on every path is resolved, unless its own cases could undo that. These checks are all unsigned upper bounds. That other kinds are resolved is tested on drawn and handwritten cases.
 - The data is just the bytes that are loaded when the program is run with every input that matters.
 
 On drawn comparisons that are put in a program's way:
 - Comparing a known target, address or limit changes neither the targets nor the amount of data.
 - Up to four further comparisons add no case to a switch, and one that always goes the same way changes nothing.
 - A jump goes to each entry but the one that it tests for.
+- With up to four comparisons of an entry or its copies, on one path or two, a jump goes to just the entries that get to it on the emulator.
+
+On drawn tables, with slots up to 40 bytes apart:
+- The jump has just the slots that its check allows, and only their entries are data, wherever the scaling is put among the steps of the check.
+- A signed upper check of a byte, a half or a shifted number gives the same table as an unsigned one.
 
 Also:
 - The encoding agrees with a separate assembler, and the reports with examples.
-- The rest of the analysis doesn't crash or hang, on random bytes and on 14 shapes of megabyte image. Some of those have tables that are read and then refused, or reach a limit on work.
+- The rest of the analysis doesn't crash or hang, on random bytes and on 17 shapes of megabyte image. Some of those have tables that are read and then refused, or reach a limit on work.
