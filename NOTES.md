@@ -6,12 +6,13 @@ None.
 ## Rules that must always hold
 1. Every byte of the image is exactly one of code, data and unknown.
 2. Nothing that the machine can run is missing from the graph, unless it lies beyond a jump or call that is marked unresolved.
-3. A jump has targets only if they're proven on every path to it. Otherwise it's marked unresolved, and nothing is called code because of it.
-4. A function that can return is never said not to, and the bytes after a call that never returns are code only if something else reaches them.
-5. Wherever two instructions overlap, or an instruction is also read as data, the conflict is reported.
-6. No image crashes or hangs the command, and a megabyte takes seconds at most, unless its graph has tens of millions of edges.
+3. A jump is resolved only if its targets are proven on every path to it, including those that hints give, however wrong they are. Otherwise it's marked unresolved, and nothing but its given targets is called code because of it.
+4. A function that can return is never said not to, however wrong or incomplete the hints are, and the bytes after a call that never returns are code only if something else reaches them.
+5. Wherever two instructions overlap, or an instruction is also read or hinted as data, the conflict is reported.
+6. No image crashes or hangs the command, and a megabyte takes seconds at most, also with 100,000 hints that overlap, unless its graph has tens of millions of edges.
 7. A resolved jump lists every address that it can go to, also where a product or a sum wraps at 2³².
-8. No slot beyond a check's bound, no byte between entries and no entry that's passed over makes anything code.
+8. No slot beyond a check's bound, no byte between entries and no entry that's passed over makes anything code, unless a hint gives it to an unresolved jump.
+9. Reordering accepted hints changes only the list of unused ones.
 
 ## Other rules
 - The machine is the one in MACHINE.md, with a read-only image and a return stack that programs can't touch.
@@ -20,7 +21,7 @@ None.
 - If any entry that a bound allows, and that isn't passed over, doesn't lead to an instruction in the image, the jump is unresolved. So is one through a table with entries for another chip's code, or with null entries that the code doesn't test for, unless address 0 has an instruction.
 - A table is as long as its check says. The entry for an index that a `jeq` takes out of the middle is still followed, and so is code beyond a branch that can never be taken, with its tables.
 - A jump whose own cases get back to it without its check is unresolved, and its cases are left out. Other jumps are judged without those cases. Of jumps that undo each other's checks, some are left unresolved so that the rest hold.
-- Only a resolved jump's table, and a load whose address never varies, count as reading data. A load with a varying address makes no data and no conflict, even if it may touch code.
+- Only a resolved jump's table, and a load whose address never varies, count as reading data. An instruction that's both read and hinted as data has a conflict for each. A load with a varying address makes no data and no conflict, even if it may touch code.
 - A checked index may be multiplied by any positive constant. Only the entries are data, and not the rest of each record. Slots may not overlap. A product that goes more than once around 2³² is no bound.
 - A signed upper check is enough for the result of `ldb`, `ldh` or `shr` by 1 to 31, and gives the same table as an unsigned one. An index that may be negative, such as a byte less 97, needs a lower check too. Another path may bring a constant or a range that isn't negative, but two different constants that meet are unknown.
 - Copying an index, scaling it by `shl` or `mul` with a constant, and adding a constant give the same table after the check's branch, between its `cmp` and its branch, or on a copy before the `cmp`. A check of any other number bounds nothing, as when the checked register has changed since the copy.
@@ -39,3 +40,7 @@ None.
 - A call ends its block.
 - An entry point outside the image is refused, as is an empty image, or one that would run past address 0xffffffff. An entry point that isn't an instruction is a dead end.
 - The order of the entry points makes no difference.
+- An `entry` hint replaces the default entry point, as `--entry` does.
+- The limit on hinted table entries counts every `table` line in full, even one that's repeated or unused.
+- A 0 in a `targets` line is a target, though a 0 in a table isn't. A site's count of given targets leaves out repeats, and includes dead ends.
+- A file of hints may begin with a byte-order mark, and its comments may be in any encoding. Its words and names are case-sensitive.
