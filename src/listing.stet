@@ -1,7 +1,19 @@
-// Writes instructions in the notation of MACHINE.md.
+// Reads and writes addresses, and writes instructions in the notation of MACHINE.md.
 import ./machine { Operand, Operation, Place }
 
 pub fn address_text(address: u32) -> Text { "0x{address.hex(8)}" }
+
+// An address is decimal, or hex after `0x`.
+pub fn parse_address(text: Str) -> u32? {
+  lower = text.lower_ascii()
+  number = if lower.strip_prefix("0x") is some(hex) {
+    hex.parse_digits(16)
+  } else {
+    lower.parse_digits(10)
+  }
+
+  u32.of(try number)
+}
 
 pub fn operation_text(operation: Operation) -> Text {
   match operation {

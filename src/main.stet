@@ -5,9 +5,10 @@ import system
 import ./analysis { Analysis, analyze }
 import ./dot_report
 import ./functions { Function }
+import ./hints { BadHint, HintReader, Hints }
 import ./image { Image, address_count }
 import ./json_report
-import ./listing { address_text }
+import ./listing { address_text, parse_address }
 import ./text_report
 
 // Recovers functions, basic blocks and jump tables from a firmware image for the Wren machine.
@@ -15,6 +16,7 @@ data Options {
   image: cli.File,
   base: Address = Address { value: 0 },  // where the image's first byte is loaded
   entries: List<Address>,                // where code is known to start; the base by default
+  hints: cli.File?,                      // what you know about the image, one hint on each line
   format: Format = :text,                // how to print the result
   function: Address?,                    // print only the function that starts here
 }
@@ -25,6 +27,7 @@ Options is cli.Cli {
   image as "IMAGE",
   base as "-b --base ADDRESS",
   entries as "-e --entry ADDRESS",
+  hints as "--hints FILE",
   format as "-f --format",
   function as "--function ADDRESS"
 }
@@ -38,16 +41,7 @@ Address is Shown {
 Address is FromText {
   misfit = "must be an address from 0 to 0xffffffff"
 
-  fn read(text: Str) -> Address? {
-    lower = text.lower_ascii()
-    number = if lower.strip_prefix("0x") is some(hex) {
-      hex.parse_digits(16)
-    } else {
-      lower.parse_digits(10)
-    }
-
-    Address { value: try u32.of(try number) }
-  }
+  fn read(text: Str) -> Address? { Address { value: try parse_address(text) } }
 }
 
 // Each case holds the message for the user.
@@ -60,18 +54,32 @@ fn load_image(options: Options) -> Image {
     fail Failure.bad_input("at {options.base}, the image would run past the last address")
   }
 
+  if bytes.is_empty() { fail Failure.bad_input("the image is empty") }
   Image.at(base, bytes) else panic("no more was read than fits")
 }
 
-fn entry_points(options: Options, image: Image) -> List<u32> {
-  if image.bytes.is_empty() { fail Failure.bad_input("the image is empty") }
-  if options.entries.is_empty() { return [image.base] }
+fn load_hints(options: Options, image: Image) -> Hints? {
+  file = try options.hints
+  var reader = HintReader.new(image)
+  io.reader(file.path()).each_line(line => reader.add_line(line)) catch e {
+    fail Failure.bad_input(match e {
+      BadHint(bad) => "line {bad.line} of the hints: {bad.problem}"
+      io.Error(reason) => "{reason}"
+    })
+  }
+
+  reader.finish()
+}
+
+fn entry_points(options: Options, image: Image, hints: Hints?) -> List<u32> {
   if options.entries.first_where(entry => not image.has(entry.value)) is some(entry) {
     last = address_text(image.base + u32(image.bytes.size - 1))
     fail Failure.bad_input("the entry point {entry} is outside the image, {options.base}-{last}")
   }
 
-  options.entries.map(entry => entry.value)
+  var entries = options.entries.map(entry => entry.value)
+  if hints is some(known) { entries.extend(known.entries) }
+  if entries.is_empty() { [image.base] } else { entries }
 }
 
 fn function_at(analysis: Analysis, start: Address) -> read Function {
@@ -99,7 +107,8 @@ fn write_function(analysis: Analysis, function: Function, format: Format) {
 
 fn run(options: Options) {
   image = load_image(options)
-  analysis = analyze(image, entry_points(options, image))
+  hints = load_hints(options, image)
+  analysis = analyze(image, entry_points(options, image, hints))
   {
     match options.function {
       some(start) => write_function(analysis, function_at(analysis, start), options.format)

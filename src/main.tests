@@ -171,3 +171,30 @@ test "an entry that's passed over is data, and is listed with no target" with sc
     expect run_command("image --base 0x1000 --format json").stdout.contains(`"cases":[null,4111]`)
   })
 }
+
+test "an entry hint is the same as --entry" with scenarios {
+  with_image("halt; ret; ret; .byte 0", () => {
+    write_file("hints", "entry 3\r\nentry 0x1")
+    expect run_command("image --hints hints") == run_command("image -e 1 -e 3")
+    expect run_command("image --hints hints -e 2 -e 3") == run_command("image -e 1 -e 2 -e 3")
+  })
+}
+
+test "a byte-order mark, and a comment in any encoding, change nothing" with scenarios {
+  with_image(sample, () => {
+    write_file("hints", concat(["\u{feff}# caf", [0xe9], "\n"]))
+    expect run_command("image --hints hints") == run_command("image")
+  })
+}
+
+test "hints that are unreadable or wrong are refused, with no report" with scenarios {
+  with_image("nop; ret", () => {
+    expect run_command("image --hints missing") == refusal(`"missing": no such file or folder`)
+    write_file("hints", "entry 1\r\n\r\nentry 2\r\nexit 0\r\n")
+    expect run_command("image --hints hints")
+      == refusal("line 3 of the hints: the entry point 0x00000002 is outside the image")
+    write_file("hints", concat(["\n", [0xff]]))
+    expect run_command("image --hints hints")
+      == refusal("line 2 of the hints: \"\u{fffd}\" isn't a kind of hint")
+  })
+}

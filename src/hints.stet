@@ -1,0 +1,49 @@
+// What the user knows about an image, read from a file that has one hint on each line.
+import ./image { Image }
+import ./listing { address_text, parse_address }
+
+pub type Hints { pub readonly entries: List<u32> = [] }
+
+pub data BadHint { line: Int, problem: Text }
+
+// Takes the lines of a file in order, and fails at the first that's wrong.
+pub type HintReader { image: read Image, line: Int = 0, hints: Hints = Hints {} }
+
+pub fn HintReader.new(image: Image) -> HintReader { HintReader { image } }
+
+const blanks = ascii_set(" \t")
+
+// The line comes without its ending.
+pub fn HintReader.add_line(edit self, line: [u8]) fails BadHint {
+  @line += 1
+  text = line.cut('#').0.utf8_lossy()
+  words = text.split_in(blanks).filter(word => not word.is_empty())
+  kind = words.first() else return
+  operands = words[1..]
+  match kind {
+    "entry" => @add_entry(operands)
+    else => fail @refusal("\"{kind}\" isn't a kind of hint")
+  }
+}
+
+pub fn HintReader.finish(take self) -> Hints { take @hints }
+
+fn HintReader.add_entry(edit self, operands: [Str]) {
+  [address] = operands else fail @refusal("expected entry ADDRESS")
+  @hints.entries.push(@address_in_image(address, "the entry point"))
+}
+
+fn HintReader.number(self, word: Str) -> u32 {
+  parse_address(word) else fail @refusal("\"{word}\" isn't a number from 0 to 0xffffffff")
+}
+
+fn HintReader.address_in_image(self, word: Str, role: Str) -> u32 {
+  address = @number(word)
+  if not @image.has(address) {
+    fail @refusal("{role} {address_text(address)} is outside the image")
+  }
+
+  address
+}
+
+fn HintReader.refusal(self, problem: Str) -> BadHint { BadHint { line: @line, problem } }

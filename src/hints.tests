@@ -1,0 +1,29 @@
+import ./hint_text { hints_for }
+
+// Has the words 0x30, 0, 0x10 and 0x30, from 0x100 to 0x10f.
+const sample = Image { base: 0x100, bytes: [48, 0, 0, 0, 0, 0, 0, 0, 16, 0, 0, 0, 48, 0, 0, 0] }
+
+fn problem_in(text: Str, image: Image = sample) -> Text {
+  _ = hints_for(image, text) catch bad { return "{bad.line}: {bad.problem}" }
+  "none"
+}
+
+test "spaces and tabs separate words, and comments and blank lines are skipped" {
+  text = "# entry 0x101\n\n \t\n\tentry \t0X10F#why\nentry 256  # entry 0"
+  expect hints_for(sample, text).entries == [0x10f, 0x100]
+}
+
+test "the first wrong line is named, counting comments and blank lines" {
+  expect problem_in("# a\n\nEntry 0x100\nentry") == `3: "Entry" isn't a kind of hint`
+  expect problem_in("entry\u{c}0x100").starts_with("1: ")
+}
+
+test "an entry point is one number, in the image" {
+  expect problem_in("entry") == "1: expected entry ADDRESS"
+  expect problem_in("entry 256 257") == "1: expected entry ADDRESS"
+  expect problem_in("entry 0xff") == "1: the entry point 0x000000ff is outside the image"
+  expect problem_in("entry 0x110") == "1: the entry point 0x00000110 is outside the image"
+  for word in ["0x100000100", "+256", "-1", "0x", "25_6", "main"] {
+    expect problem_in("entry {word}") == "1: \"{word}\" isn't a number from 0 to 0xffffffff"
+  }
+}
