@@ -3,6 +3,7 @@ import ./blocks { Block, Blocks }
 import ./byte_map { ByteMap }
 import ./explore { Explored, explore }
 import ./functions { Function }
+import ./hints { Hints, no_hints }
 import ./image { Image }
 import ./machine { Undecodable, decode }
 import ./targets { Resolution, Unproven }
@@ -12,6 +13,7 @@ pub data DeadEnd { source: u32?, target: u32, why: Undecodable }
 
 pub data Analysis {
   image: read Image,
+  hints: Hints,
   blocks: Blocks,
   functions: List<Function>,
   resolutions: Map<u32, Resolution>,  // One for each indirect jump or call, in order of address.
@@ -19,7 +21,8 @@ pub data Analysis {
   dead_ends: List<DeadEnd>,
 }
 
-pub fn analyze(image: Image, given_entries: [u32]) -> Analysis {
+// `given_entries` has all the entry points, including those of the hints.
+pub fn analyze(image: Image, given_entries: [u32], take hints: Hints = no_hints) -> Analysis {
   from image
 
   // Sorting makes the result the same for any order of the entry points.
@@ -35,6 +38,7 @@ pub fn analyze(image: Image, given_entries: [u32]) -> Analysis {
     map: ByteMap.of(image, blocks.instructions, reads),
     dead_ends: dead_ends(image, blocks, entries),
     blocks,
+    hints,
   }
 }
 

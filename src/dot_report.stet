@@ -14,7 +14,7 @@ pub fn write<E>(analysis: Analysis, add: fn([u8]) fails E) {
 pub fn write_function<E>(analysis: Analysis, function: Function, add: fn([u8]) fails E) {
   add("""
     digraph "{address_text(function.start)}" \{
-      label="{heading(function)}"; labelloc=t
+      label="{heading(analysis, function)}"; labelloc=t
       node [fontname=monospace]
 
     """)

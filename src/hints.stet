@@ -2,16 +2,24 @@
 import ./image { Image }
 import ./listing { address_text, parse_address }
 
-pub type Hints { pub readonly entries: List<u32> = [] }
+pub type Hints { pub readonly entries: List<u32> = [], pub readonly names: Map<u32, Text> = Map() }
+
+pub const no_hints = Hints {}
 
 pub data BadHint { line: Int, problem: Text }
 
 // Takes the lines of a file in order, and fails at the first that's wrong.
-pub type HintReader { image: read Image, line: Int = 0, hints: Hints = Hints {} }
+pub type HintReader {
+  image: read Image,
+  line: Int = 0,
+  hints: Hints = Hints {},
+  named: Map<Text, u32> = Map(),
+}
 
 pub fn HintReader.new(image: Image) -> HintReader { HintReader { image } }
 
 const blanks = ascii_set(" \t")
+const name_letters = ascii_set_where(c => c is 'a'..='z' | 'A'..='Z' | '0'..='9' | '_')
 
 // The line comes without its ending.
 pub fn HintReader.add_line(edit self, line: [u8]) fails BadHint {
@@ -22,6 +30,7 @@ pub fn HintReader.add_line(edit self, line: [u8]) fails BadHint {
   operands = words[1..]
   match kind {
     "entry" => @add_entry(operands)
+    "name" => @add_name(operands)
     else => fail @refusal("\"{kind}\" isn't a kind of hint")
   }
 }
@@ -31,6 +40,25 @@ pub fn HintReader.finish(take self) -> Hints { take @hints }
 fn HintReader.add_entry(edit self, operands: [Str]) {
   [address] = operands else fail @refusal("expected entry ADDRESS")
   @hints.entries.push(@address_in_image(address, "the entry point"))
+}
+
+fn HintReader.add_name(edit self, operands: [Str]) {
+  [number, name] = operands else fail @refusal("expected name ADDRESS NAME")
+  address = @number(number)
+  if name[0].is_digit() or not name.bytes.all(byte => name_letters.has(byte)) {
+    fail @refusal("a name has only ASCII letters, digits and _, and doesn't start with a digit")
+  }
+
+  if @hints.names.get(address) is some(other) and other != name {
+    fail @refusal("{address_text(address)} is already named {other}")
+  }
+
+  if @named.get(name) is some(other) and other != address {
+    fail @refusal("{name} already names {address_text(other)}")
+  }
+
+  @hints.names[address] = name
+  @named[name] = address
 }
 
 fn HintReader.number(self, word: Str) -> u32 {

@@ -27,3 +27,18 @@ test "an entry point is one number, in the image" {
     expect problem_in("entry {word}") == "1: \"{word}\" isn't a number from 0 to 0xffffffff"
   }
 }
+
+test "a name is ASCII letters, digits and underscores, for any address" {
+  expect hints_for(sample, "name 0xffffffff _aZ09").names
+    == Map.of_pairs([(u32(0xffff_ffff), "_aZ09")])
+  expect problem_in("name 0 {each("9a", "a-b", "a.b", "é", `a"`)}")
+    .starts_with("1: a name has only")
+  expect problem_in(each("name 0", "name 0 a b")) == "1: expected name ADDRESS NAME"
+  expect problem_in("name a 0").starts_with(`1: "a" isn't a number`)
+}
+
+test "an address has one name, and a name one address" {
+  expect problem_in("name 16 a\nname 0x10 a\nname 17 A") == "none"
+  expect problem_in("name 16 a\nname 0x10 b") == "2: 0x00000010 is already named a"
+  expect problem_in("name 16 a\nname 17 a") == "2: a already names 0x00000010"
+}

@@ -12,7 +12,14 @@ data RegionJson is Json { start: Int, size: Int, class: Text }
 // `other` is the instruction that starts inside this one, or that reads it.
 data ConflictJson is Json { kind: Text, instruction: u32, other: u32 }
 data DeadEndJson is Json { source: u32?, target: u32, reason: Text }
-data FunctionJson is Json { start: u32, origin: Text, may_return: Bool, blocks: List<BlockJson> }
+
+data FunctionJson is Json {
+  start: u32,
+  origin: Text,
+  may_return: Bool,
+  blocks: List<BlockJson>,
+  name: Text?,
+}
 
 data BlockJson {
   start: u32,
@@ -23,7 +30,7 @@ data BlockJson {
 }
 
 data InstructionJson { address: u32, size: Int, text: Text }
-data EdgeJson { kind: Text, target: u32 }
+data EdgeJson { kind: Text, target: u32, name: Text? }
 
 // A table of jumps has no `entry_size`. A case is null if the code passes over its entry.
 data TableJson { start: u32, stride: Int, entry_size: Int?, cases: List<u32?> }
@@ -80,6 +87,7 @@ fn function_json(analysis: Analysis, function: Function) -> FunctionJson {
     origin: function.origin.name,
     may_return: function.may_return,
     blocks: function.blocks.map(index => block_json(analysis, analysis.blocks.all[index])),
+    name: analysis.hints.names.get(function.start),
   }
 }
 
@@ -92,8 +100,11 @@ fn block_json(analysis: Analysis, block: Block) -> BlockJson {
       size: each.size,
       text: operation_text(each.operation),
     }),
-    edges: analysis.blocks.edges_of(block)
-      .map(edge => EdgeJson { kind: edge.kind.name, target: edge.target }),
+    edges: analysis.blocks.edges_of(block).map(edge => EdgeJson {
+      kind: edge.kind.name,
+      target: edge.target,
+      name: analysis.hints.names.get(edge.target),
+    }),
     table: if resolution is some(:resolved(_, some(table))) { table_json(table) } else { none },
     unresolved: if resolution is some(:unresolved(why)) { why.name } else { none },
   }

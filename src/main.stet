@@ -5,7 +5,7 @@ import system
 import ./analysis { Analysis, analyze }
 import ./dot_report
 import ./functions { Function }
-import ./hints { BadHint, HintReader, Hints }
+import ./hints { BadHint, HintReader, Hints, no_hints }
 import ./image { Image, address_count }
 import ./json_report
 import ./listing { address_text, parse_address }
@@ -58,8 +58,8 @@ fn load_image(options: Options) -> Image {
   Image.at(base, bytes) else panic("no more was read than fits")
 }
 
-fn load_hints(options: Options, image: Image) -> Hints? {
-  file = try options.hints
+fn load_hints(options: Options, image: Image) -> Hints {
+  file = options.hints else return no_hints
   var reader = HintReader.new(image)
   io.reader(file.path()).each_line(line => reader.add_line(line)) catch e {
     fail Failure.bad_input(match e {
@@ -71,14 +71,13 @@ fn load_hints(options: Options, image: Image) -> Hints? {
   reader.finish()
 }
 
-fn entry_points(options: Options, image: Image, hints: Hints?) -> List<u32> {
+fn entry_points(options: Options, image: Image, hints: Hints) -> List<u32> {
   if options.entries.first_where(entry => not image.has(entry.value)) is some(entry) {
     last = address_text(image.base + u32(image.bytes.size - 1))
     fail Failure.bad_input("the entry point {entry} is outside the image, {options.base}-{last}")
   }
 
-  var entries = options.entries.map(entry => entry.value)
-  if hints is some(known) { entries.extend(known.entries) }
+  entries = options.entries.map(entry => entry.value) + hints.entries
   if entries.is_empty() { [image.base] } else { entries }
 }
 
@@ -108,7 +107,7 @@ fn write_function(analysis: Analysis, function: Function, format: Format) {
 fn run(options: Options) {
   image = load_image(options)
   hints = load_hints(options, image)
-  analysis = analyze(image, entry_points(options, image, hints))
+  analysis = analyze(image, entry_points(options, image, hints), hints)
   {
     match options.function {
       some(start) => write_function(analysis, function_at(analysis, start), options.format)

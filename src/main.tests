@@ -198,3 +198,20 @@ test "hints that are unreadable or wrong are refused, with no report" with scena
       == refusal("line 2 of the hints: \"\u{fffd}\" isn't a kind of hint")
   })
 }
+
+test "a name is in headings and edges only, and makes nothing code" with scenarios {
+  with_image(sample, () => {
+    write_file("hints", "name 6 stop\nname 9 junk\nname 4 greeting")
+    expect run_command("image --hints hints").stdout
+      == run_command("image").stdout
+        .replace("function 0x00000006", "function 0x00000006 stop")
+        .replace("-> call 0x00000006", "-> call 0x00000006 stop")
+        .replace("-> next 0x00000009", "-> next 0x00000009 junk")
+    expect run_command("image --hints hints -f dot").stdout
+      == run_command("image -f dot").stdout
+        .replace("function 0x00000006", "function 0x00000006 stop")
+    expect run_command("image --hints hints -f json --function 6").stdout
+      .trim()
+      .ends_with(`"edges":[{"kind":"next","target":9,"name":"junk"}]}],"name":"stop"}`)
+  })
+}

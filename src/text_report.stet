@@ -35,13 +35,18 @@ pub fn write<E>(analysis: Analysis, add: fn([u8]) fails E) {
 }
 
 pub fn write_function<E>(analysis: Analysis, function: Function, add: fn([u8]) fails E) {
-  add("{heading(function)}\n")
+  add("{heading(analysis, function)}\n")
   for index in function.blocks { add(block_text(analysis, analysis.blocks.all[index])) }
 }
 
-pub fn heading(function: Function) -> Text {
+pub fn heading(analysis: Analysis, function: Function) -> Text {
   ending = if function.may_return { "may return" } else { "never returns" }
-  "function {address_text(function.start)} ({function.origin.name}, {ending})"
+  "function {named_address(analysis, function.start)} ({function.origin.name}, {ending})"
+}
+
+fn named_address(analysis: Analysis, address: u32) -> Text {
+  name = analysis.hints.names.get(address) else return address_text(address)
+  "{address_text(address)} {name}"
 }
 
 fn summary(analysis: Analysis) -> Text {
@@ -81,7 +86,7 @@ fn block_text(analysis: Analysis, block: Block) -> Text {
   if analysis.resolution_of(block) is some(resolution) { add_resolution(edit text, resolution) }
 
   for edge in analysis.blocks.edges_of(block) {
-    text.add("    -> {edge.kind.name} {address_text(edge.target)}\n")
+    text.add("    -> {edge.kind.name} {named_address(analysis, edge.target)}\n")
   }
 
   text
