@@ -35,7 +35,7 @@ pub fn analyze(image: Image, given_entries: [u32], take hints: Hints = no_hints)
     image,
     functions: functions.find(flow, blocks, entries),
     resolutions: Map.of(flow.resolutions.keys().sorted(), site => (site, flow.resolutions[site])),
-    map: ByteMap.of(image, blocks.instructions, reads),
+    map: ByteMap.of(image, blocks.instructions, reads, hints.data),
     dead_ends: dead_ends(image, blocks, entries),
     blocks,
     hints,

@@ -10,19 +10,28 @@ pub data Region { start: Size, end: Size, class: Class }
 // Bytes of the image that the instruction at `reader` loads.
 pub data DataRead { address: u32, width: Width, reader: u32 }
 
+// Bytes of the image that a hint says are data.
+pub data Stretch { address: u32, size: u32 }
+
 pub type Conflict =
   | overlap(outer: u32, inner: u32)  // The instruction at `inner` starts inside the one at `outer`.
   | code_as_data(instruction: u32, reader: u32)  // The one at `reader` loads some of its bytes.
+  | hinted_data(instruction: u32)
 
 pub data ByteMap { regions: List<Region>, conflicts: List<Conflict> }
 
-// All the instructions and reads have to lie in the image. A byte that's both run and loaded is
-// code.
-pub fn ByteMap.of(image: Image, instructions: [Instruction], reads: [DataRead]) -> ByteMap {
+// All the instructions, reads and hinted stretches have to lie in the image. A byte that's run is
+// code, even if it's also loaded or hinted.
+pub fn ByteMap.of(
+  image: Image,
+  instructions: [Instruction],
+  reads: [DataRead],
+  hinted: [Stretch] = [],
+) -> ByteMap {
   claim tiles(result.regions, image.bytes.size)
   claim every region in result.regions {
     every offset in region.start..region.end {
-      region.class == class_of(image.base + offset, instructions, reads)
+      region.class == class_of(image.base + offset, instructions, reads, hinted)
     }
   }
 
@@ -47,12 +56,19 @@ pub fn ByteMap.of(image: Image, instructions: [Instruction], reads: [DataRead]) 
     }
   }
 
-  claim every conflict in result.conflicts { is_real(conflict, instructions, reads) }
+  claim every instruction in instructions {
+    if has_hinted_byte(instruction, hinted) {
+      result.conflicts.has(:hinted_data(instruction.address))
+    }
+  }
 
-  var classes = List.filled(image.bytes.size, Class.unknown)
+  claim every conflict in result.conflicts { is_real(conflict, instructions, reads, hinted) }
+
+  var classes = hinted_classes(image, hinted)
+  hinted_code = code_hinted_as_data(image.base, instructions, classes)
   for done, read in reads {
     invariant every offset, class in classes {
-      class == class_of(image.base + offset, [], reads[..done])
+      class == class_of(image.base + offset, [], reads[..done], hinted)
     }
 
     start = Int(read.address) - image.base
@@ -63,7 +79,7 @@ pub fn ByteMap.of(image: Image, instructions: [Instruction], reads: [DataRead]) 
   var sizes = List.filled(image.bytes.size, u8(0))
   for done, instruction in instructions {
     invariant every offset, class in classes {
-      class == class_of(image.base + offset, instructions[..done], reads)
+      class == class_of(image.base + offset, instructions[..done], reads, hinted)
     }
 
     invariant every offset, size in sizes {
@@ -81,7 +97,8 @@ pub fn ByteMap.of(image: Image, instructions: [Instruction], reads: [DataRead]) 
     sizes[start] = instruction.size
   }
 
-  conflicts = overlaps(image.base, sizes) + code_read_as_data(image.base, sizes, reads)
+  conflicts =
+    overlaps(image.base, sizes) + code_read_as_data(image.base, sizes, reads) + hinted_code
   ByteMap { regions: regions_of(classes), conflicts }
 }
 
@@ -89,8 +106,14 @@ pub fn ByteMap.size_of(self, class: Class) -> Int {
   @regions.sum(region => if region.class == class { region.end - region.start } else { 0 })
 }
 
-spec fn class_of(address: Int, instructions: [Instruction], reads: [DataRead]) -> Class {
+spec fn class_of(
+  address: Int,
+  instructions: [Instruction],
+  reads: [DataRead],
+  hinted: [Stretch],
+) -> Class {
   if any instruction in instructions { runs(instruction, address) } { return :code }
+  if is_hinted(address, hinted) { return :data }
   if any read in reads { loads(read, address) } { :data } else { :unknown }
 }
 
@@ -100,6 +123,16 @@ spec fn runs(instruction: Instruction, address: Int) -> Bool {
 
 spec fn loads(read: DataRead, address: Int) -> Bool {
   read.address <= address < read.address + read.width.size
+}
+
+spec fn is_hinted(address: Int, hinted: [Stretch]) -> Bool {
+  any stretch in hinted { stretch.address <= address < stretch.address + stretch.size }
+}
+
+spec fn has_hinted_byte(instruction: Instruction, hinted: [Stretch]) -> Bool {
+  any address in instruction.address..instruction.address + instruction.size {
+    is_hinted(address, hinted)
+  }
 }
 
 spec fn has_one_size_per_address(instructions: [Instruction]) -> Bool {
@@ -123,7 +156,12 @@ spec fn reports_read(conflicts: [Conflict], address: Int) -> Bool {
   }
 }
 
-spec fn is_real(conflict: Conflict, instructions: [Instruction], reads: [DataRead]) -> Bool {
+spec fn is_real(
+  conflict: Conflict,
+  instructions: [Instruction],
+  reads: [DataRead],
+  hinted: [Stretch],
+) -> Bool {
   match conflict {
     :overlap(first, second) => any outer in instructions {
       any inner in instructions {
@@ -137,6 +175,9 @@ spec fn is_real(conflict: Conflict, instructions: [Instruction], reads: [DataRea
           and touches(read, address, instruction.size)
       }
     }
+    :hinted_data(address) => any instruction in instructions {
+      instruction.address == address and has_hinted_byte(instruction, hinted)
+    }
   }
 }
 
@@ -147,6 +188,39 @@ spec fn tiles(regions: [Region], size: Int) -> Bool {
     and regions[regions.size - 1].end == size
     and every region in regions { region.start < region.end }
     and every index in 1..regions.size { regions[index].start == regions[index - 1].end }
+}
+
+// The class of each byte by the hints alone. Filling each stretch would take quadratic time, since
+// they may all overlap.
+fn hinted_classes(image: Image, hinted: [Stretch]) -> List<Class> {
+  var classes = List.filled(image.bytes.size, Class.unknown)
+  if hinted.is_empty() { return classes }
+
+  // The size of the longest stretch that starts at each offset.
+  var longest = List.filled(image.bytes.size, u32(0))
+  for stretch in hinted {
+    start = Int(stretch.address) - image.base
+    longest[start] = max(longest[start], stretch.size)
+  }
+
+  var end = 0
+  for offset, size in longest {
+    end = max(end, offset + size)
+    if offset < end { classes[offset] = :data }
+  }
+
+  classes
+}
+
+// Has one conflict for each instruction that has a byte of data, in order of address.
+fn code_hinted_as_data(base: u32, instructions: [Instruction], classes: [Class]) -> List<Conflict> {
+  var addresses = List<u32>()
+  for instruction in instructions {
+    start = Int(instruction.address) - base
+    if classes[start..start + instruction.size].has(:data) { addresses.push(instruction.address) }
+  }
+
+  addresses.sorted().map(address => Conflict.hinted_data(address))
 }
 
 fn regions_of(classes: [Class]) -> List<Region> {

@@ -19,6 +19,19 @@ test "code wins over data, and each disagreement is reported" {
   }
 }
 
+test "each hinted instruction has one conflict for it, after the others and by address" {
+  instructions = [instruction(100, 6), instruction(106, 1), instruction(102, 1)]
+  reads = [DataRead { address: 106, width: :byte, reader: 100 }]
+  hinted = [Stretch { address: 105, size: 4 }, Stretch { address: 101, size: 2 }]
+  expect ByteMap.of(blank, instructions, reads, hinted).conflicts == [
+    :overlap(100, 102),
+    :code_as_data(106, 100),
+    :hinted_data(100),
+    :hinted_data(102),
+    :hinted_data(106),
+  ]
+}
+
 test "an empty image has no regions" {
   expect ByteMap.of(Image { base: 0, bytes: [] }, [], []).regions.is_empty()
 }
@@ -31,22 +44,33 @@ fn covers(start: u32, size: Int, address: Int) -> Bool { start <= address < star
 test "the map agrees with asking about each byte" (
   code: List<(Start, InstructionSize)>,
   loads: List<(Start, Width)>,
+  ends: List<(Start, Start)>,
 ) {
   sizes = Map.of_pairs(code)
   instructions = sizes.map((address, size) => instruction(address, size))
   reads = loads.map(((address, width)) => DataRead { address, width, reader: 7 })
-  map = ByteMap.of(blank, instructions, reads)
+  hinted = ends.map(((a, b)) => Stretch { address: min(a, b), size: max(a, b) - min(a, b) + 1 })
+  map = ByteMap.of(blank, instructions, reads, hinted)
 
   var conflicts = List<Conflict>()
   for offset in 0..24 {
     runs = instructions.filter(each => covers(each.address, each.size, 100 + offset))
     is_read = reads.any(read => covers(read.address, read.width.size, 100 + offset))
-    expected: Class = if runs.size > 0 { :code } else if is_read { :data } else { :unknown }
+    is_hinted_byte = hinted.any(stretch => covers(stretch.address, stretch.size, 100 + offset))
+    expected: Class = if runs.size > 0 {
+      :code
+    } else if is_read or is_hinted_byte {
+      :data
+    } else {
+      :unknown
+    }
+
     holders = map.regions.filter(region => region.start <= offset < region.end)
     expect holders.map(region => region.class) == [expected]
 
     for one in runs {
       if is_read { conflicts.push_unique(:code_as_data(one.address, 7)) }
+      if is_hinted_byte { conflicts.push_unique(:hinted_data(one.address)) }
       for other in runs {
         if one.address < other.address {
           conflicts.push_unique(:overlap(one.address, other.address))

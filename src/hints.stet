@@ -1,8 +1,13 @@
 // What the user knows about an image, read from a file that has one hint on each line.
+import ./byte_map { Stretch }
 import ./image { Image }
 import ./listing { address_text, parse_address }
 
-pub type Hints { pub readonly entries: List<u32> = [], pub readonly names: Map<u32, Text> = Map() }
+pub type Hints {
+  pub readonly entries: List<u32> = [],
+  pub readonly names: Map<u32, Text> = Map(),
+  pub readonly data: List<Stretch> = [],
+}
 
 pub const no_hints = Hints {}
 
@@ -31,6 +36,7 @@ pub fn HintReader.add_line(edit self, line: [u8]) fails BadHint {
   match kind {
     "entry" => @add_entry(operands)
     "name" => @add_name(operands)
+    "data" => @add_data(operands)
     else => fail @refusal("\"{kind}\" isn't a kind of hint")
   }
 }
@@ -59,6 +65,17 @@ fn HintReader.add_name(edit self, operands: [Str]) {
 
   @hints.names[address] = name
   @named[name] = address
+}
+
+fn HintReader.add_data(edit self, operands: [Str]) {
+  [start, size] = operands else fail @refusal("expected data START SIZE")
+  stretch = Stretch { address: @number(start), size: @number(size) }
+  if stretch.size == 0 { fail @refusal("SIZE can't be 0") }
+  if not @image.has_all(stretch.address, stretch.size) {
+    fail @refusal("the data isn't all in the image")
+  }
+
+  @hints.data.push(stretch)
 }
 
 fn HintReader.number(self, word: Str) -> u32 {

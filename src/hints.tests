@@ -42,3 +42,17 @@ test "an address has one name, and a name one address" {
   expect problem_in("name 16 a\nname 0x10 b") == "2: 0x00000010 is already named a"
   expect problem_in("name 16 a\nname 17 a") == "2: a already names 0x00000010"
 }
+
+test "data has at least one byte, and all of them in the image" {
+  expect problem_in("data 0x100 0x10\ndata 0x10f 1") == "none"
+  expect problem_in("data 0x100 0") == "1: SIZE can't be 0"
+  expect problem_in(each("data 0x100", "data 0x100 1 1")) == "1: expected data START SIZE"
+  expect problem_in("data {each("0xff 2", "0x100 17", "0x110 1", "0x102 0xffffffff")}")
+    == "1: the data isn't all in the image"
+}
+
+test "data may end at the last address, but not wrap" {
+  top = Image { ..sample, base: 0xffff_fff0 }
+  expect problem_in("data 0xffffffff 1", top) == "none"
+  expect problem_in("data 0xffffffff 2", top) == "1: the data isn't all in the image"
+}

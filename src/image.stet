@@ -28,6 +28,11 @@ pub fn Image.offset_of(self, address: u32) -> Size? {
 
 pub fn Image.has(self, address: u32) -> Bool { @offset_of(address) is not none }
 
+// Whether the `size` bytes from an address on are in the image, without wrapping.
+pub fn Image.has_all(self, address: u32, size: Int) -> Bool {
+  @offset_of(address) is some(offset) and size <= @bytes.size - offset
+}
+
 // The limits on work are for each megabyte, or part of one.
 pub fn Image.megabytes(self) -> Size { max(@bytes.size.ceil_div(1 << 20), 1) }
 

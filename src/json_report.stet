@@ -9,8 +9,8 @@ import ./targets { Table }
 
 data RegionJson is Json { start: Int, size: Int, class: Text }
 
-// `other` is the instruction that starts inside this one, or that reads it.
-data ConflictJson is Json { kind: Text, instruction: u32, other: u32 }
+// `other` is the instruction that starts inside this one, or that reads it. Hinted data has none.
+data ConflictJson is Json { kind: Text, instruction: u32, other: u32? }
 data DeadEndJson is Json { source: u32?, target: u32, reason: Text }
 
 data FunctionJson is Json {
@@ -74,6 +74,7 @@ fn conflict_json(conflict: Conflict) -> ConflictJson {
   match conflict {
     :overlap(instruction, other) => ConflictJson { kind: "overlap", instruction, other }
     :code_as_data(instruction, other) => ConflictJson { kind: "code_as_data", instruction, other }
+    :hinted_data(instruction) => ConflictJson { kind: "hinted_data", instruction, other: none }
   }
 }
 

@@ -69,6 +69,7 @@ fn conflict_text(conflict: Conflict) -> Text {
       "{address_text(inner)} starts inside the instruction at {address_text(outer)}"
     :code_as_data(instruction, reader) =>
       "{address_text(instruction)} is code, and {address_text(reader)} reads it as data"
+    :hinted_data(instruction) => "{address_text(instruction)} is code, and a hint says it's data"
   }
 }
 
