@@ -29,7 +29,7 @@ pub fn analyze(image: Image, given_entries: [u32], take hints: Hints = no_hints)
   var entries = given_entries.sorted()
   entries.dedup()
 
-  Explored { flow, reads } = explore(image, entries)
+  Explored { flow, reads } = explore(image, entries, hints)
   blocks = Blocks.of(flow)
   Analysis {
     image,

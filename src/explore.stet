@@ -8,8 +8,12 @@
 // An undone jump isn't ruled out at once, since the code that undid it may have been found through
 // another jump that's undone too. It becomes a suspect. The next attempt follows the suspects last,
 // and one at a time, which shows the ones that undo themselves.
+//
+// A jump's given targets are followed as soon as it's unresolved, even by being undone. So one
+// attempt finds a whole chain of jumps whose given targets each undo the next.
 import ./byte_map { DataRead }
 import ./flow { Flow }
+import ./hints { Hints, no_hints }
 import ./image { Image }
 import ./targets { Resolution, Resolver, Target, Unproven }
 import ./tracker { Site, Tracker, steps_allowed }
@@ -46,12 +50,12 @@ type Attempt {
 
 data Undone { site: u32, why: Unproven }
 
-pub fn explore(image: Image, entries: [u32]) -> Explored {
-  from image
+pub fn explore(image: Image, entries: [u32], hints: Hints = no_hints) -> Explored {
+  from image, hints
 
   var history = History { resolver: Resolver.new(image) }, steps_left = steps_allowed(image)
   loop {
-    flow = Flow.new(image, entries)
+    flow = Flow.new(image, entries, hints)
     var attempt = Attempt { tracker: Tracker.new(flow, steps_left), flow }
     if attempt.run(edit history) {
       reads = table_reads(attempt.flow) + attempt.tracker.fixed_reads(attempt.flow)
@@ -125,10 +129,8 @@ fn Attempt.update(edit self, site: Site, edit history: History) -> Unproven? {
   }
 
   reason = if resolution is :unresolved(why) { some(why) } else { none }
-  if reason is none {
-    @resolved_from[address] = target
-    @tracker.revisit(address)
-  }
+  if reason is none { @resolved_from[address] = target }
+  if reason is none or not @flow.hints.targets_for(address).is_empty() { @tracker.revisit(address) }
 
   @flow.set_resolution(site.instruction, resolution)
   reason

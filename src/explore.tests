@@ -1,10 +1,12 @@
 import codec
 import ./assembler { assemble }
+import ./hint_text { labeled_hints }
 
 // Lists what became of each indirect jump or call, and then the labels that are code.
-fn explored(source: Str) -> Text {
+fn explored(source: Str, given: Str = "") -> Text {
   program = assemble(source)
-  flow = explore(program.image, [program.image.base]).flow
+  hints = labeled_hints(program, given)
+  flow = explore(program.image, [program.image.base], hints).flow
   sites = flow.resolutions.keys().sorted().map(site => match flow.resolutions[site] {
     :resolved(addresses, _) => "[{addresses.map(target => program.name(target)).join(" ")}]"
     :unresolved(why) => "{why.name}"
@@ -328,4 +330,46 @@ test "a range with a gap is no bound for a copy either, until it's checked again
   rest = "{dispatch}, a, a; a: ret; b: ret; c: ret; out: ret"
   expect explored("{gap} cmp r2, 0; jlt out; {rest}") == "unbounded: go out"
   expect explored("{gap} cmp r2, 4; ja out; {rest}") == "[a b c]: go a b c out"
+}
+
+test "a site may return even if none of its given targets does" {
+  expect explored("call f; after: ret; f: jmp r0; a: halt", "targets f a") == "unbounded: after f a"
+  expect explored("go: call r0; after: ret; a: halt", "targets go a") == "unbounded: go after a"
+}
+
+test "the registers and the flags carry along a given case, but not a given call" {
+  rest = "next: ja c; {dispatch}; a: ret; b: ret; c: ret"
+  expect explored("cmp r0, 1; go: jmp r7; {rest}", "targets go next")
+    == "unbounded [a b]: go next a b c"
+  expect explored("cmp r0, 1; go: call r7; {rest}", "targets go next")
+    == "unbounded unbounded: go next c"
+}
+
+test "a path to a site that's found late carries along its given cases too" {
+  source = "and r0, 1; go: jmp r7; next: {dispatch}; b: ret; c: ret; a: pop r0"
+  expect explored("{source}; cmp r0, 2; jbe go; ret", "targets go next")
+    == "unbounded [b c a]: go next b c a"
+  expect explored("{source}; jmp go", "targets go next") == "unbounded unbounded: go next"
+}
+
+test "a jump that its own cases undo follows its given targets" {
+  source = "and r0, 4; go: ldw r1, [r0+table]; site: jmp r1; table: .word a, b"
+  expect explored("{source}; a: pop r0; jmp go; b: ret", "targets site a") == "unbounded: go site a"
+}
+
+test "a resolved jump ignores given targets that would undo it" {
+  source = "and r0, 4; go: ldw r1, [r0+table]; site: jmp r1; table: .word a, a"
+  expect explored("{source}; a: ret; b: pop r0; jmp go", "targets site b") == "[a]: go site a"
+}
+
+test "a long chain of given targets that each undo the next jump leaves other jumps resolved" {
+  step = each(1, 49)
+  var source = "jeq head0; mov r2, out; jmp r2\n", given = "targets head50 site0"
+  for n in 0..50 {
+    source.add("head{n}: jeq head{n + 1}; mov r1, out; site{n}: jmp r1\n")
+    given.add("; targets site{n} site{(n + step) % 50}")
+  }
+
+  expect explored("{source} head50: jmp r7; out: ret", given)
+    .starts_with("[out]{" unbounded".repeat(51)}:")
 }

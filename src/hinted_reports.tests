@@ -57,3 +57,156 @@ test "data, entry points and a name" with scenarios {
     """
   expect run_with_hints(image, hints) == CommandResult { stdout: expected }
 }
+
+test "several hints for one jump add up" with scenarios {
+  image = "76180000002019300137c2a00230020203"
+  hints = """
+    # The state machine\r
+    name 4096 main\r
+    \r
+    targets 0x1006 0x100d 0x1007  # two states\r
+    \ttargets\t0x1006\t0x1007\r
+    name 0x1007 idle\r
+    name 0x1007 idle\r
+    name 0x1010 spare
+    """
+  expected = """
+    bytes      17 (16 code, 0 data, 1 unknown)
+    functions  1 (0 never returning)
+    blocks     4
+    indirect   1 (1 unresolved)
+    conflicts  0
+    dead ends  0
+
+    unresolved
+      0x00001006: its target is read from outside the image (2 targets given)
+
+    map
+      0x00001000-0x0000100f  code     16
+      0x00001010-0x00001010  unknown  1
+
+    function 0x00001000 main (entry, may return)
+      block 0x00001000
+        0x00001000  761800000020  ldw r1, [0x20000000]
+        0x00001006  19            jmp r1
+        unresolved: its target is read from outside the image (2 targets given)
+        -> case 0x00001007 idle
+        -> case 0x0000100d
+      block 0x00001007
+        0x00001007  3001          out r0, 1
+        0x00001009  37c2          out r7, 194
+        0x0000100b  a002          jmp 0x0000100f
+        -> jump 0x0000100f
+      block 0x0000100d
+        0x0000100d  3002          out r0, 2
+        -> next 0x0000100f
+      block 0x0000100f
+        0x0000100f  02            halt
+
+    """
+  expect run_with_hints(image, hints) == CommandResult { stdout: expected }
+}
+
+test "a given case may prove a table beyond it, or be a dead end" with scenarios {
+  image = "280053000176180000002019560002761016100000191e1000001f1000000302"
+  hints = """
+    targets 0x100b 0x90000 0x100c
+    name 0x90000 boot_rom
+
+    """
+  expected = """
+    bytes      32 (24 code, 8 data, 0 unknown)
+    functions  1 (0 never returning)
+    blocks     4
+    indirect   2 (1 unresolved)
+    conflicts  0
+    dead ends  1
+
+    unresolved
+      0x0000100b: its target is read from outside the image (2 targets given)
+
+    dead ends
+      0x0000100b leads to 0x00090000, which is outside the image
+
+    map
+      0x00001000-0x00001015  code     22
+      0x00001016-0x0000101d  data     8
+      0x0000101e-0x0000101f  code     2
+
+    function 0x00001000 (entry, may return)
+      block 0x00001000
+        0x00001000  2800          in r0, 0
+        0x00001002  530001        and r0, 1
+        0x00001005  761800000020  ldw r1, [0x20000000]
+        0x0000100b  19            jmp r1
+        unresolved: its target is read from outside the image (2 targets given)
+        -> case 0x0000100c
+        -> case 0x00090000 boot_rom
+      block 0x0000100c
+        0x0000100c  560002        shl r0, 2
+        0x0000100f  761016100000  ldw r1, [r0+0x1016]
+        0x00001015  19            jmp r1
+        table: 2 entries of 4 bytes
+          0x00001016  0x0000101e
+          0x0000101a  0x0000101f
+        -> case 0x0000101e
+        -> case 0x0000101f
+      block 0x0000101e
+        0x0000101e  03            ret
+      block 0x0000101f
+        0x0000101f  02            halt
+
+    """
+  expect run_with_hints(image, hints) == CommandResult { stdout: expected }
+}
+
+test "a given case may undo another jump's check" with scenarios {
+  image = "280059000137c2850a56000276101c1000001928017618000000201924100000251000000302"
+  hints = """
+    targets 0x1012 0x1025
+    targets 0x101b 0x1009
+
+    """
+  expected = """
+    bytes      38 (29 code, 0 data, 9 unknown)
+    functions  1 (0 never returning)
+    blocks     4
+    indirect   2 (2 unresolved)
+    conflicts  0
+    dead ends  0
+
+    unresolved
+      0x00001012: its target isn't bounded in the same way on every path (1 target given)
+      0x0000101b: its target is read from outside the image (1 target given)
+
+    map
+      0x00001000-0x0000101b  code     28
+      0x0000101c-0x00001024  unknown  9
+      0x00001025-0x00001025  code     1
+
+    function 0x00001000 (entry, may return)
+      block 0x00001000
+        0x00001000  2800          in r0, 0
+        0x00001002  590001        cmp r0, 1
+        0x00001005  37c2          out r7, 194
+        0x00001007  850a          ja 0x00001013
+        -> jump 0x00001013
+        -> next 0x00001009
+      block 0x00001009
+        0x00001009  560002        shl r0, 2
+        0x0000100c  76101c100000  ldw r1, [r0+0x101c]
+        0x00001012  19            jmp r1
+        unresolved: its target isn't bounded in the same way on every path (1 target given)
+        -> case 0x00001025
+      block 0x00001013
+        0x00001013  2801          in r0, 1
+        0x00001015  761800000020  ldw r1, [0x20000000]
+        0x0000101b  19            jmp r1
+        unresolved: its target is read from outside the image (1 target given)
+        -> case 0x00001009
+      block 0x00001025
+        0x00001025  02            halt
+
+    """
+  expect run_with_hints(image, hints) == CommandResult { stdout: expected }
+}

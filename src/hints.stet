@@ -7,9 +7,15 @@ pub type Hints {
   pub readonly entries: List<u32> = [],
   pub readonly names: Map<u32, Text> = Map(),
   pub readonly data: List<Stretch> = [],
+  targets: Map<u32, List<u32>> = Map(),  // By the address of the jump or call.
 }
 
 pub const no_hints = Hints {}
+
+// They're sorted, and have no repeats.
+pub fn Hints.targets_for(self, site: u32) -> [u32] {
+  if @targets.get(site) is some(given) { given } else { [] }
+}
 
 pub data BadHint { line: Int, problem: Text }
 
@@ -37,11 +43,19 @@ pub fn HintReader.add_line(edit self, line: [u8]) fails BadHint {
     "entry" => @add_entry(operands)
     "name" => @add_name(operands)
     "data" => @add_data(operands)
+    "targets" => @add_targets(operands)
     else => fail @refusal("\"{kind}\" isn't a kind of hint")
   }
 }
 
-pub fn HintReader.finish(take self) -> Hints { take @hints }
+pub fn HintReader.finish(take self) -> Hints {
+  for _, edit given in @hints.targets {
+    given.sort()
+    given.dedup()
+  }
+
+  take @hints
+}
 
 fn HintReader.add_entry(edit self, operands: [Str]) {
   [address] = operands else fail @refusal("expected entry ADDRESS")
@@ -76,6 +90,16 @@ fn HintReader.add_data(edit self, operands: [Str]) {
   }
 
   @hints.data.push(stretch)
+}
+
+fn HintReader.add_targets(edit self, operands: [Str]) {
+  if operands.size < 2 { fail @refusal("expected targets SITE ADDRESS...") }
+  site = @address_in_image(operands[0], "the site")
+  @give(site, operands[1..].map(word => @number(word)))
+}
+
+fn HintReader.give(edit self, site: u32, targets: [u32]) {
+  @hints.targets.get_or_insert(site, []).extend(targets)
 }
 
 fn HintReader.number(self, word: Str) -> u32 {

@@ -56,3 +56,11 @@ test "data may end at the last address, but not wrap" {
   expect problem_in("data 0xffffffff 1", top) == "none"
   expect problem_in("data 0xffffffff 2", top) == "1: the data isn't all in the image"
 }
+
+test "a site is in the image, and its targets may be anywhere" {
+  hints = hints_for(sample, "targets 0x100 0xffffffff 7 7\ntargets 0x10f 1\ntargets 256 0 7")
+  expect hints.targets_for(0x100) == [0, 7, 0xffff_ffff] and hints.targets_for(0x101).is_empty()
+  expect problem_in(each("targets", "targets 0x100")) == "1: expected targets SITE ADDRESS..."
+  expect problem_in("targets 0x110 0x100") == "1: the site 0x00000110 is outside the image"
+  expect problem_in("targets 0x100 1 two").starts_with(`1: "two" isn't a number`)
+}

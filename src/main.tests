@@ -215,3 +215,13 @@ test "a name is in headings and edges only, and makes nothing code" with scenari
       .ends_with(`"edges":[{"kind":"next","target":9,"name":"junk"}]}],"name":"stop"}`)
   })
 }
+
+test "given targets are counted plainly, and drawn as edges" with scenarios {
+  with_image("jmp r0; ret", () => {
+    write_file("hints", "targets 0 {List.filled_by(1000, n => "{n}").join(" ")}")
+    expect run_command("image --hints hints").stdout.count("path (1000 targets given)\n") == 2
+    graph = run_command("image --hints hints --format dot").stdout
+    expect graph.contains(`"0x00000000" -> "0x00000001" [color=blue]`)
+    expect graph.contains(`(unresolved)\l", color=red]`)
+  })
+}

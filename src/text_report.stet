@@ -6,14 +6,16 @@ import ./byte_map { Class, Conflict }
 import ./functions { Function }
 import ./listing { address_text, operation_text }
 import ./machine { Instruction, max_instruction_size }
-import ./targets { Resolution, Table }
+import ./targets { Table, Unproven }
 
 pub fn write<E>(analysis: Analysis, add: fn([u8]) fails E) {
   add(summary(analysis))
 
   unresolved = analysis.unresolved()
   if not unresolved.is_empty() { add("\nunresolved\n") }
-  for (site, why) in unresolved { add("  {address_text(site)}: {why.message}\n") }
+  for (site, why) in unresolved {
+    add("  {address_text(site)}: {reason_text(analysis, site, why)}\n")
+  }
 
   if not analysis.map.conflicts.is_empty() { add("\nconflicts\n") }
   for conflict in analysis.map.conflicts { add("  {conflict_text(conflict)}\n") }
@@ -63,6 +65,14 @@ fn summary(analysis: Analysis) -> Text {
     """
 }
 
+fn reason_text(analysis: Analysis, site: u32, why: Unproven) -> Text {
+  match analysis.hints.targets_for(site).size {
+    0 => why.message
+    1 => "{why.message} (1 target given)"
+    count => "{why.message} ({count} targets given)"
+  }
+}
+
 fn conflict_text(conflict: Conflict) -> Text {
   match conflict {
     :overlap(outer, inner) =>
@@ -84,7 +94,7 @@ fn block_text(analysis: Analysis, block: Block) -> Text {
     add_instruction(edit text, analysis, instruction)
   }
 
-  if analysis.resolution_of(block) is some(resolution) { add_resolution(edit text, resolution) }
+  add_resolution(edit text, analysis, block)
 
   for edge in analysis.blocks.edges_of(block) {
     text.add("    -> {edge.kind.name} {named_address(analysis, edge.target)}\n")
@@ -93,9 +103,11 @@ fn block_text(analysis: Analysis, block: Block) -> Text {
   text
 }
 
-fn add_resolution(edit text: Text, resolution: Resolution) {
+fn add_resolution(edit text: Text, analysis: Analysis, block: Block) {
+  resolution = analysis.resolution_of(block) else return
+  site = analysis.blocks.last_of(block).address
   match resolution {
-    :unresolved(why) => text.add("    unresolved: {why.message}\n")
+    :unresolved(why) => text.add("    unresolved: {reason_text(analysis, site, why)}\n")
     :resolved(_, none) => {}
     :resolved(_, some(table)) => {
       text.add("    table: {slots_text(table)}\n")
