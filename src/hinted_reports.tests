@@ -210,3 +210,65 @@ test "a given case may undo another jump's check" with scenarios {
     """
   expect run_with_hints(image, hints) == CommandResult { stdout: expected }
 }
+
+test "a table of records gives a call its targets" with scenarios {
+  image = "2800580008761015100000210302300102610000000e1000006200000000000000630000000d100000"
+  hints = """
+    table 0x100b 0x1015 3 8
+    name 0x100d stop
+
+    """
+  expected = """
+    bytes      41 (17 code, 12 data, 12 unknown)
+    functions  3 (2 never returning)
+    blocks     4
+    indirect   1 (1 unresolved)
+    conflicts  0
+    dead ends  0
+
+    unresolved
+      0x0000100b: its target isn't bounded in the same way on every path (2 targets given)
+
+    map
+      0x00001000-0x00001010  code     17
+      0x00001011-0x00001014  unknown  4
+      0x00001015-0x00001018  data     4
+      0x00001019-0x0000101c  unknown  4
+      0x0000101d-0x00001020  data     4
+      0x00001021-0x00001024  unknown  4
+      0x00001025-0x00001028  data     4
+
+    function 0x00001000 (entry, may return)
+      block 0x00001000
+        0x00001000  2800          in r0, 0
+        0x00001002  580008        mul r0, 8
+        0x00001005  761015100000  ldw r1, [r0+0x1015]
+        0x0000100b  21            call r1
+        unresolved: its target isn't bounded in the same way on every path (2 targets given)
+        -> call 0x0000100d stop
+        -> call 0x0000100e
+        -> resume 0x0000100c
+      block 0x0000100c
+        0x0000100c  03            ret
+
+    function 0x0000100d stop (called, never returns)
+      block 0x0000100d
+        0x0000100d  02            halt
+
+    function 0x0000100e (called, never returns)
+      block 0x0000100e
+        0x0000100e  3001          out r0, 1
+        0x00001010  02            halt
+
+    """
+  expect run_with_hints(image, hints) == CommandResult { stdout: expected }
+}
+
+test "a table that runs past the image is refused, before a later mistake" with scenarios {
+  image = "2800580008761015100000210302300102610000000e1000006200000000000000630000000d100000"
+  hints = "name 0x1000 main\n# One record too many\ntable 0x100b 0x1015 4 8\nname 0x1000 start\n"
+  expect run_with_hints(image, hints) == CommandResult {
+    exit_code: 2,
+    stderr: "flowmap: line 3 of the hints: the table's entries aren't all in the image\n",
+  }
+}

@@ -3,6 +3,9 @@ import ./byte_map { Stretch }
 import ./image { Image }
 import ./listing { address_text, parse_address }
 
+const entry_size: u32 = 4
+const max_table_entries = 4_000_000  // This is for all the lines together.
+
 pub type Hints {
   pub readonly entries: List<u32> = [],
   pub readonly names: Map<u32, Text> = Map(),
@@ -25,6 +28,7 @@ pub type HintReader {
   line: Int = 0,
   hints: Hints = Hints {},
   named: Map<Text, u32> = Map(),
+  table_entries: Int = 0,
 }
 
 pub fn HintReader.new(image: Image) -> HintReader { HintReader { image } }
@@ -44,6 +48,7 @@ pub fn HintReader.add_line(edit self, line: [u8]) fails BadHint {
     "name" => @add_name(operands)
     "data" => @add_data(operands)
     "targets" => @add_targets(operands)
+    "table" => @add_table(operands)
     else => fail @refusal("\"{kind}\" isn't a kind of hint")
   }
 }
@@ -96,6 +101,36 @@ fn HintReader.add_targets(edit self, operands: [Str]) {
   if operands.size < 2 { fail @refusal("expected targets SITE ADDRESS...") }
   site = @address_in_image(operands[0], "the site")
   @give(site, operands[1..].map(word => @number(word)))
+}
+
+fn HintReader.add_table(edit self, operands: [Str]) {
+  if operands.size is not 3..=4 { fail @refusal("expected table SITE START COUNT [STRIDE]") }
+  site = @address_in_image(operands[0], "the site")
+  start = @number(operands[1])
+  count = Int(@number(operands[2]))
+  stride = if operands.get(3) is some(word) { @number(word) } else { entry_size }
+  if count == 0 { fail @refusal("COUNT can't be 0") }
+  if stride < entry_size { fail @refusal("STRIDE can't be under {entry_size}") }
+
+  // This comes first, since it keeps the product below from overflowing.
+  @table_entries += count
+  if @table_entries > max_table_entries {
+    fail @refusal("the tables have more than {max_table_entries.with_commas()} entries in all")
+  }
+
+  if not @image.has_all(start, (count - 1) * stride + entry_size) {
+    fail @refusal("the table's entries aren't all in the image")
+  }
+
+  var targets = List<u32>()
+  for index in 0..count {
+    address = u32(start + index * stride)
+    @hints.data.push(Stretch { address, size: entry_size })
+    target = @image.load(address, :word) else panic("the entries are in the image")
+    if target != 0 { targets.push(target) }
+  }
+
+  @give(site, targets)
 }
 
 fn HintReader.give(edit self, site: u32, targets: [u32]) {

@@ -64,3 +64,49 @@ test "a site is in the image, and its targets may be anywhere" {
   expect problem_in("targets 0x110 0x100") == "1: the site 0x00000110 is outside the image"
   expect problem_in("targets 0x100 1 two").starts_with(`1: "two" isn't a number`)
 }
+
+test "a table means data for each entry, and targets for those that aren't 0" {
+  expect hints_for(sample, "table 0x101 0x100 4").targets_for(0x101) == [0x10, 0x30]
+  expect hints_for(sample, "table 0x101 0x104 1").targets_for(0x101).is_empty()
+  hints = hints_for(sample, "table 0x101 0x104 2 7\ntargets 0x101 9")
+  expect hints.targets_for(0x101) == [9, 0x3000]
+  expect hints.data == hints_for(sample, "data 0x104 4\ndata 0x10b 4").data
+}
+
+test "a table has entries that don't overlap, and only they have to be in the image" {
+  expect problem_in("table 256 0x104 2 8\ntable 256 0x10c 1 0xffffffff") == "none"
+  expect problem_in("table 256 256 0") == "1: COUNT can't be 0"
+  expect problem_in("table 256 256 1 3") == "1: STRIDE can't be under 4"
+  expect problem_in("table 255 256 1") == "1: the site 0x000000ff is outside the image"
+  for rest in ["", "1 4 4"] {
+    expect problem_in("table 256 256 {rest}") == "1: expected table SITE START COUNT [STRIDE]"
+  }
+
+  for rest in ["0xff 1", "0x10d 1", "0x100 5", "0x104 2 0xfffffffc", "0x100 3 0x80000000"] {
+    expect problem_in("table 256 {rest}") == "1: the table's entries aren't all in the image"
+  }
+}
+
+test "the tables may have 4,000,000 entries in all, counting repeats" {
+  zeros = Image { base: 0, bytes: List.filled(40_000, u8(0)) }
+  too_many = "the tables have more than 4,000,000 entries in all"
+  expect problem_in("table 0 0 10000\n".repeat(400) + "table 0 0 1", zeros) == "401: {too_many}"
+  expect problem_in("table 256 256 0xffffffff 0xffffffff") == "1: {too_many}"
+}
+
+test "whatever a line's numbers are, it's refused or its data is in the image" {
+  image = Image { ..sample, base: each(0, 0xffff_fff0) }
+  numbers = [
+    "0", "1", "4", "12", "13", "16", "0x80000000", "0xfffffff0", "0xfffffffc", "0xffffffff",
+  ]
+  for operands in numbers.flat_map(a => numbers.map(b => "{a} {b}")) {
+    var lines = numbers.map(stride => "table {image.base} {operands} {stride}")
+    lines.push("data {operands}")
+    for line in lines {
+      hints = hints_for(image, line) catch _ { continue }
+      expect hints.data.all(
+        each => image.base <= each.address and Int(each.address) + each.size <= Int(image.base) + 16
+      )
+    }
+  }
+}
