@@ -11,6 +11,11 @@ import ./targets { Resolution, Unproven }
 // Control goes to `target`, where there's nothing to follow. `source` is none for an entry point.
 pub data DeadEnd { source: u32?, target: u32, why: Undecodable }
 
+// A line of the hints whose site isn't an unresolved jump or call.
+pub data UnusedHint { line: Int, site: u32, why: Unused }
+
+pub type Unused = resolved | not_found
+
 pub data Analysis {
   image: read Image,
   hints: Hints,
@@ -54,6 +59,19 @@ pub fn Analysis.resolution_of(self, block: Block) -> read Resolution? {
 pub fn Analysis.unresolved(self) -> List<(u32, Unproven)> {
   @resolutions.filter_map((site, resolution) => {
     if resolution is :unresolved(why) { (site, why) } else { none }
+  })
+}
+
+// Returns them in the order of their lines.
+pub fn Analysis.unused_hints(self) -> List<UnusedHint> {
+  @hints.site_lines.filter_map(hint => {
+    why: Unused = match @resolutions.get(hint.site) {
+      some(:unresolved(_)) => return none
+      some(:resolved(_, _)) => :resolved
+      none => :not_found
+    }
+
+    UnusedHint { line: hint.line, site: hint.site, why }
   })
 }
 

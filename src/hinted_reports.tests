@@ -272,3 +272,85 @@ test "a table that runs past the image is refused, before a later mistake" with 
     stderr: "flowmap: line 3 of the hints: the table's entries aren't all in the image\n",
   }
 }
+
+test "hints for sites that are resolved or not found are listed, and their entries are data"
+    with scenarios {
+  image = "280053000156000276100f100000191b1000001c1000001d10000003031a"
+  hints = """
+    # None of these is followed
+    targets 0x101d 0x101b
+    table 0x100e 0x100f 3
+
+    targets 0x1000 0x101d
+
+    """
+  expected = """
+    bytes      30 (17 code, 12 data, 1 unknown)
+    functions  1 (0 never returning)
+    blocks     3
+    indirect   1 (0 unresolved)
+    conflicts  0
+    dead ends  0
+
+    unused hints
+      line 2: no indirect jump or call was found at 0x0000101d
+      line 3: 0x0000100e is resolved without it
+      line 5: no indirect jump or call was found at 0x00001000
+
+    map
+      0x00001000-0x0000100e  code     15
+      0x0000100f-0x0000101a  data     12
+      0x0000101b-0x0000101c  code     2
+      0x0000101d-0x0000101d  unknown  1
+
+    function 0x00001000 (entry, may return)
+      block 0x00001000
+        0x00001000  2800          in r0, 0
+        0x00001002  530001        and r0, 1
+        0x00001005  560002        shl r0, 2
+        0x00001008  76100f100000  ldw r1, [r0+0x100f]
+        0x0000100e  19            jmp r1
+        table: 2 entries of 4 bytes
+          0x0000100f  0x0000101b
+          0x00001013  0x0000101c
+        -> case 0x0000101b
+        -> case 0x0000101c
+      block 0x0000101b
+        0x0000101b  03            ret
+      block 0x0000101c
+        0x0000101c  03            ret
+
+    """
+  expect run_with_hints(image, hints) == CommandResult { stdout: expected }
+}
+
+test "JSON has the names, the conflicts and the unused hints" with scenarios {
+  image = "7618000000202102530001560002761015100000191d1000001d1000000341"
+  hints = """
+    targets 0x1006 0x1008
+    name 0x1008 callback
+    data 0x101d 2
+    targets 0x1014 0x1007
+    targets 0x1007 0x1008
+
+    """
+  expected = """
+    \{"base":4096,"size":31,
+    "map":[
+    \{"start":4096,"size":21,"class":"code"},
+    \{"start":4117,"size":8,"class":"data"},
+    \{"start":4125,"size":1,"class":"code"},
+    \{"start":4126,"size":1,"class":"data"}],
+    "conflicts":[
+    \{"kind":"hinted_data","instruction":4125}],
+    "dead_ends":[],
+    "unused_hints":[
+    \{"line":4,"site":4116,"reason":"resolved"},
+    \{"line":5,"site":4103,"reason":"not_found"}],
+    "functions":[
+    \{"start":4096,"origin":"entry","may_return":false,"blocks":[\{"start":4096,"instructions":[\{"address":4096,"size":6,"text":"ldw r1, [0x20000000]"},\{"address":4102,"size":1,"text":"call r1"}],"edges":[\{"kind":"call","target":4104,"name":"callback"},\{"kind":"resume","target":4103}],"unresolved":"outside_image"},\{"start":4103,"instructions":[\{"address":4103,"size":1,"text":"halt"}],"edges":[]}]},
+    \{"start":4104,"origin":"called","may_return":true,"blocks":[\{"start":4104,"instructions":[\{"address":4104,"size":3,"text":"and r0, 1"},\{"address":4107,"size":3,"text":"shl r0, 2"},\{"address":4110,"size":6,"text":"ldw r1, [r0+0x1015]"},\{"address":4116,"size":1,"text":"jmp r1"}],"edges":[\{"kind":"case","target":4125}],"table":\{"start":4117,"stride":4,"entry_size":4,"cases":[4125,4125]}},\{"start":4125,"instructions":[\{"address":4125,"size":1,"text":"ret"}],"edges":[]}],"name":"callback"}]}
+
+    """
+  expect run_with_hints(image, hints, "--format json") == CommandResult { stdout: expected }
+}

@@ -6,14 +6,19 @@ import ./listing { address_text, parse_address }
 const entry_size: u32 = 4
 const max_table_entries = 4_000_000  // This is for all the lines together.
 
+// A `targets` or `table` line.
+pub data SiteLine { line: Int, site: u32 }
+
 pub type Hints {
+  pub readonly is_from_file: Bool,
   pub readonly entries: List<u32> = [],
   pub readonly names: Map<u32, Text> = Map(),
   pub readonly data: List<Stretch> = [],
+  pub readonly site_lines: List<SiteLine> = [],
   targets: Map<u32, List<u32>> = Map(),  // By the address of the jump or call.
 }
 
-pub const no_hints = Hints {}
+pub const no_hints = Hints { is_from_file: false }
 
 // They're sorted, and have no repeats.
 pub fn Hints.targets_for(self, site: u32) -> [u32] {
@@ -26,7 +31,7 @@ pub data BadHint { line: Int, problem: Text }
 pub type HintReader {
   image: read Image,
   line: Int = 0,
-  hints: Hints = Hints {},
+  hints: Hints = Hints { is_from_file: true },
   named: Map<Text, u32> = Map(),
   table_entries: Int = 0,
 }
@@ -134,6 +139,7 @@ fn HintReader.add_table(edit self, operands: [Str]) {
 }
 
 fn HintReader.give(edit self, site: u32, targets: [u32]) {
+  @hints.site_lines.push(SiteLine { line: @line, site })
   @hints.targets.get_or_insert(site, []).extend(targets)
 }
 

@@ -12,6 +12,7 @@ data RegionJson is Json { start: Int, size: Int, class: Text }
 // `other` is the instruction that starts inside this one, or that reads it. Hinted data has none.
 data ConflictJson is Json { kind: Text, instruction: u32, other: u32? }
 data DeadEndJson is Json { source: u32?, target: u32, reason: Text }
+data UnusedHintJson is Json { line: Int, site: u32, reason: Text }
 
 data FunctionJson is Json {
   start: u32,
@@ -46,6 +47,12 @@ pub fn write<E>(analysis: Analysis, add: fn([u8]) fails E) {
 
   write_list("conflicts", analysis.map.conflicts, add, each => json.encode(conflict_json(each)))
   write_list("dead_ends", analysis.dead_ends, add, each => json.encode(dead_end_json(each)))
+  if analysis.hints.is_from_file {
+    write_list("unused_hints", analysis.unused_hints(), add, each => {
+      json.encode(UnusedHintJson { line: each.line, site: each.site, reason: each.why.name })
+    })
+  }
+
   write_list(
     "functions",
     analysis.functions,

@@ -225,3 +225,30 @@ test "given targets are counted plainly, and drawn as edges" with scenarios {
     expect graph.contains(`(unresolved)\l", color=red]`)
   })
 }
+
+test "JSON lists the unused hints whenever there's a file of hints" with scenarios {
+  with_image(sample, () => {
+    write_file("empty", "")
+    plain = run_command("image --format json").stdout
+    expect not plain.contains("unused_hints")
+    expect run_command("image --format json --hints empty").stdout
+      == plain.replace(`"functions":`, "\"unused_hints\":[],\n\"functions\":")
+  })
+}
+
+test "a table of zeros gives no targets, and is only unused if its site is" with scenarios {
+  with_image("call r0; .word 0", () => {
+    write_file("hints", "table 0 1 1\ntable 1 1 1\ntable 1 1 1")
+    report = run_command("image --hints hints").stdout
+    expect report.contains("4 data") and not report.contains("given")
+    expect report.contains("""
+      which is not an instruction
+
+      unused hints
+        line 2: no indirect jump or call was found at 0x00000001
+        line 3: no indirect jump or call was found at 0x00000001
+
+      map
+      """)
+  })
+}

@@ -1,6 +1,6 @@
 // Writes an analysis for a person to read: a summary, the problems, the map and the functions.
 import codec
-import ./analysis { Analysis, DeadEnd }
+import ./analysis { Analysis, DeadEnd, UnusedHint }
 import ./blocks { Block }
 import ./byte_map { Class, Conflict }
 import ./functions { Function }
@@ -22,6 +22,10 @@ pub fn write<E>(analysis: Analysis, add: fn([u8]) fails E) {
 
   if not analysis.dead_ends.is_empty() { add("\ndead ends\n") }
   for dead_end in analysis.dead_ends { add("  {dead_end_text(dead_end)}\n") }
+
+  unused = analysis.unused_hints()
+  if not unused.is_empty() { add("\nunused hints\n") }
+  for hint in unused { add("  line {hint.line}: {unused_text(hint)}\n") }
 
   add("\nmap\n")
   for region in analysis.map.regions {
@@ -86,6 +90,13 @@ fn conflict_text(conflict: Conflict) -> Text {
 fn dead_end_text(dead_end: DeadEnd) -> Text {
   source = dead_end.source.map(address => address_text(address)) else "an entry point"
   "{source} leads to {address_text(dead_end.target)}, which {dead_end.why.message}"
+}
+
+fn unused_text(hint: UnusedHint) -> Text {
+  match hint.why {
+    :resolved => "{address_text(hint.site)} is resolved without it"
+    :not_found => "no indirect jump or call was found at {address_text(hint.site)}"
+  }
 }
 
 fn block_text(analysis: Analysis, block: Block) -> Text {
