@@ -1,12 +1,16 @@
 // Checks the whole analysis of random programs: against running them, that it misses nothing, and
 // against a plain version, that it invents nothing.
+import random
 import ./assembler { assemble }
 import ./blocks { Edge }
 import ./byte_map { Class, Conflict, DataRead }
 import ./emulator { Load, Machine }
 import ./flow { EdgeKind }
+import ./hint_text { hints_for }
 import ./machine { Instruction }
+import ./random_hints { DrawnHints, random_hints }
 import ./random_program { Sample, random_sample }
+import ./text_report
 
 // Whether the graph lets control go from one instruction to the other.
 fn Analysis.has_step(self, source: u32, target: u32, kinds: [EdgeKind]) -> Bool {
@@ -22,13 +26,20 @@ fn Analysis.function_at(self, start: u32) -> read Function {
   @functions.first_where(function => function.start == start) else panic("no function at {start}")
 }
 
-// Runs until the machine stops, or jumps to somewhere that the analysis says it can't see.
+// Runs until the machine stops, or jumps to somewhere that the analysis says it can't see. From a
+// site that has given targets, it mostly goes on as if one of them were right.
 fn expect_run_in_graph(analysis: Analysis, entry: u32, edit machine: Machine) {
   var address = entry, calls = List<(Instruction, u32)>()
   for _ in 0..100 {
     instruction = decode(analysis.image, address) catch _ { return }
-    is_unresolved = analysis.resolutions.get(address) is some(:unresolved(_))
+    var is_unresolved = analysis.resolutions.get(address) is some(:unresolved(_))
+    given = analysis.hints.targets_for(address)
     address = machine.run(analysis.image, instruction)
+    if is_unresolved and not given.is_empty() and machine.rng.chance(0.9) {
+      address = given[machine.rng.below(given.size)]
+      is_unresolved = false
+    }
+
     expect_entry_was_loaded(analysis, instruction, address, machine)
     match instruction.operation {
       :halt => return
@@ -87,6 +98,17 @@ fn expect_runs_in_graph(analysis: Analysis, entries: [u32]) -> List<Load> {
 test "every step that the machine takes is in the graph" (seed: Int) {
   Sample { image, entries } = random_sample(seed)
   _ = expect_runs_in_graph(analyze(image, entries), entries)
+}
+
+fn analyze_with(sample: Sample, lines: [Text]) -> Analysis {
+  from sample
+
+  analyze(sample.image, sample.entries, hints_for(sample.image, lines.join("\n")))
+}
+
+test "every step is in the graph along given edges too, however wrong they are" (seed: Int) {
+  sample = random_sample(seed)
+  _ = expect_runs_in_graph(analyze_with(sample, random_hints(seed, sample).lines), sample.entries)
 }
 
 fn Analysis.class_at(self, address: u32) -> Class {
@@ -152,19 +174,19 @@ test "code that's read through a checked pointer is a conflict" {
 }
 
 // The plain version: rules that are applied to everything, over and over, until nothing changes. It
-// takes the targets of indirect jumps from the analysis.
+// takes the targets of resolved jumps from the analysis.
 data Model { reached: Set<u32>, returning: Set<u32> = Set(), called: Set<u32> = Set() }
 
-fn model_of(analysis: Analysis, entries: [u32]) -> Model {
+fn model_of(analysis: Analysis, entries: [u32], hints: DrawnHints) -> Model {
   var model = Model { reached: Set.of(entries) }
   loop {
     before = copy model
-    for address in before.reached { model.apply_rules(analysis, address) }
+    for address in before.reached { model.apply_rules(analysis, hints, address) }
     if model == before { return model }
   }
 }
 
-fn Model.apply_rules(edit self, analysis: Analysis, address: u32) {
+fn Model.apply_rules(edit self, analysis: Analysis, hints: DrawnHints, address: u32) {
   instruction = decode(analysis.image, address) catch why {
     if why is not :invalid { @returning.add(address) }
     return
@@ -172,7 +194,12 @@ fn Model.apply_rules(edit self, analysis: Analysis, address: u32) {
 
   resolution = analysis.resolutions.get(address)
   is_unresolved = resolution is some(:unresolved(_))
-  indirect: List<u32> = if resolution is some(:resolved(all, _)) { all } else { [] }
+  indirect: List<u32> = if resolution is some(:resolved(all, _)) {
+    all
+  } else {
+    hints.given_to(address)
+  }
+
   callees: List<u32> = match instruction.operation {
     :call(target) => [target]
     :indirect_call(_) => indirect
@@ -196,10 +223,8 @@ fn Model.apply_rules(edit self, analysis: Analysis, address: u32) {
   if leaves or successors.any(next => @returning.has(next)) { @returning.add(address) }
 }
 
-test "the code, the functions and which of them return agree with the plain version" (seed: Int) {
-  Sample { image, entries } = random_sample(seed)
-  analysis = analyze(image, entries)
-  model = model_of(analysis, entries)
+fn expect_same_as_model(analysis: Analysis, entries: [u32], hints: DrawnHints) {
+  model = model_of(analysis, entries, hints)
 
   dead_ends = Set.of(analysis.dead_ends.map(dead_end => dead_end.target))
   code = analysis.blocks.instructions.map(instruction => instruction.address)
@@ -218,6 +243,69 @@ test "the code, the functions and which of them return agree with the plain vers
 
   expect model.called.difference(dead_ends)
     .all(callee => analysis.function_at(callee).start == callee)
+}
+
+test "the code, the functions and which of them return agree with the plain version" (seed: Int) {
+  Sample { image, entries } = random_sample(seed)
+  expect_same_as_model(analyze(image, entries), entries, DrawnHints {})
+}
+
+test "they agree with hints too, and an unresolved site has just its given edges" (seed: Int) {
+  sample = random_sample(seed)
+  hints = random_hints(seed, sample)
+  analysis = analyze_with(sample, hints.lines)
+  expect_same_as_model(analysis, sample.entries, hints)
+  for block in analysis.blocks.all {
+    if analysis.resolution_of(block) is not some(:unresolved(_)) { continue }
+    edges = analysis.blocks.edges_of(block).filter(edge => edge.kind is not :resume)
+    given = hints.given_to(analysis.blocks.last_of(block).address)
+    expect edges.map(edge => edge.target) == Set.of(given).keys().sorted()
+  }
+}
+
+test "a hinted byte is data, or else its instructions have conflicts" (seed: Int) {
+  sample = random_sample(seed)
+  hints = random_hints(seed, sample)
+  analysis = analyze_with(sample, hints.lines)
+  expect hints.data.all(address => analysis.class_at(address) is not :unknown)
+  touching =
+    analysis.blocks.instructions.filter(each => each.bytes().any(byte => hints.data.has(byte)))
+  expect analysis.map.conflicts.filter(conflict => conflict is :hinted_data(_))
+    == touching.map(each => each.address).sorted().map(address => Conflict.hinted_data(address))
+}
+
+// Returns the lines of the report, but for those that list unused hints.
+fn Analysis.other_lines(self) -> List<Text> {
+  var report = List<u8>()
+  text_report.write(self, piece => report.extend(piece))
+  report.split('\n').filter(line => not line.starts_with("  line ")).map(line => line.utf8_lossy())
+}
+
+test "reordering the hints changes only the list of unused ones" (seed: Int) {
+  sample = random_sample(seed)
+  var lines = random_hints(seed, sample).lines, rng = random.new(seed)
+  before = analyze_with(sample, lines)
+  rng.shuffle(edit lines)
+  after = analyze_with(sample, lines)
+  expect before.other_lines() == after.other_lines()
+  expect before.unused_hints().map(hint => hint.site).sorted()
+    == after.unused_hints().map(hint => hint.site).sorted()
+}
+
+test "the random hints lead to new tables, and undo others" {
+  var gained = 0, undone = 0
+  for seed in 0..200 {
+    sample = random_sample(seed)
+    plain = analyze(sample.image, sample.entries)
+    hinted = analyze_with(sample, random_hints(seed, sample).lines)
+    for site, resolution in hinted.resolutions {
+      before = plain.resolutions.get(site)
+      if before is none and resolution is :resolved(_, some(_)) { gained += 1 }
+      if before is some(:resolved(_, _)) and resolution is :unresolved(_) { undone += 1 }
+    }
+  }
+
+  expect gained > 10 and undone > 3
 }
 
 test "each block is in one function, which is only entered at its start" (seed: Int) {

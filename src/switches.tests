@@ -4,6 +4,7 @@ import random
 import ./analysis { Analysis, analyze }
 import ./assembler { Program, assemble }
 import ./emulator { Machine }
+import ./hint_text { labeled_hints }
 import ./machine { decode }
 
 const switch_count = 5
@@ -19,7 +20,8 @@ type Ending =
   | fresh_index(switch: Int, limit: Int)  // Reads another index, and checks it against `limit`.
   | same_index(switch: Int)
 
-data Switch { limit: Int, default: Ending, cases: List<Ending> }
+// `given` is how the code ends that a hint gives to the switch's jump.
+data Switch { limit: Int, default: Ending, cases: List<Ending>, given: Ending? = none }
 data Plan { switches: List<Switch>, entries: List<Int> }
 
 fn random_plan(seed: Int) -> Plan {
@@ -32,6 +34,15 @@ fn random_plan(seed: Int) -> Plan {
   })
 
   Plan { switches, entries: List.filled_by(1 + rng.below(3), _ => rng.below(switch_count)) }
+}
+
+fn hinted_plan(seed: Int) -> Plan {
+  var plan = random_plan(seed), rng = random.new(~seed)
+  for edit switch in plan.switches {
+    if rng.chance(0.7) { switch.given = random_ending(edit rng, 0.7) }
+  }
+
+  plan
 }
 
 fn random_ending(edit rng: random.Rng, tangle: F64) -> Ending {
@@ -61,6 +72,8 @@ fn Plan.program(self) -> Program {
       source.add("case{s}_{c}: mov r2, note{s}_{c}; ldh r2, [r2+1]; {ending_text(ending)}\n")
       source.add("note{s}_{c}: .word 0\n")
     }
+
+    if switch.given is some(ending) { source.add("given{s}: {ending_text(ending)}\n") }
   }
 
   assemble(source)
@@ -79,11 +92,14 @@ fn ending_text(ending: Ending) -> Text {
 fn Plan.analyze(self, program: Program) -> Analysis {
   from program
 
-  analyze(program.image, @entries.map(s => program.at("start{s}")))
+  hinted = all_switches.filter(s => @switches[s].given is not none)
+  hints = labeled_hints(program, hinted.map(s => "targets jump{s} given{s}").join(";"))
+  analyze(program.image, @entries.map(s => program.at("start{s}")), hints)
 }
 
 // The plain version. Returns the largest index that gets to each reached jump, if control begins
-// at `starts` and only the tables of `followed` lead anywhere.
+// at `starts` and only the tables of `followed` lead anywhere. The other jumps lead to what's
+// given.
 fn Plan.limits(self, starts: [Ending], followed: [Int]) -> Map<Int, Int> {
   var limits = Map<Int, Int>(), taken = Set.of(starts.map(ending => (ending, no_limit)))
   loop {
@@ -100,6 +116,8 @@ fn Plan.limits(self, starts: [Ending], followed: [Int]) -> Map<Int, Int> {
       if ending is :start(_) { taken.add((@switches[s].default, no_limit)) }
       if followed.has(s) {
         taken.extend(@switches[s].cases.first_items(limit + 1).map(case => (case, limit)))
+      } else if @switches[s].given is some(given) {
+        taken.add((given, limit))
       }
     }
 
@@ -117,14 +135,21 @@ fn Plan.limits_in(self, program: Program, analysis: Analysis) -> Map<Int, Int> {
   @limits(@entries.map(s => Ending.start(s)), resolved_switches(program, analysis))
 }
 
-// Whether a switch's cases could get back to its jump with too large an index, through any tables.
+// Whether a switch's cases could get back to its jump with too large an index, through any tables
+// and given targets.
 fn Plan.may_undo_itself(self, s: Int) -> Bool {
+  var unhinted = copy self
+  unhinted.switches[s].given = none
   anywhere = @switches[s].cases.filter(ending => ending != :same_index(s))
-  (@limits(anywhere, all_switches.filter(other => other != s)).get(s) else 0) >= case_count
+  for choice in 0..1 << switch_count {
+    followed = all_switches.filter(other => other != s and (choice >> other) & 1 == 1)
+    if (unhinted.limits(anywhere, followed).get(s) else 0) >= case_count { return true }
+  }
+
+  false
 }
 
-test "a resolved jump has just the targets that its checks allow" (seed: Int) {
-  plan = random_plan(seed)
+fn expect_exact_targets(plan: Plan) {
   program = plan.program()
   analysis = plan.analyze(program)
   limits = plan.limits_in(program, analysis)
@@ -136,16 +161,25 @@ test "a resolved jump has just the targets that its checks allow" (seed: Int) {
   }
 }
 
-test "a jump that's checked on every path is resolved, unless it may undo its own check" (
-  seed: Int,
-) {
-  plan = random_plan(seed)
+test "a resolved jump has just the targets that its checks allow" (seed: Int) {
+  expect_exact_targets(random_plan(seed))
+  expect_exact_targets(hinted_plan(seed))
+}
+
+fn expect_checked_jumps_resolved(plan: Plan) {
   program = plan.program()
   analysis = plan.analyze(program)
   resolved = resolved_switches(program, analysis)
   for s, limit in plan.limits_in(program, analysis) {
     expect resolved.has(s) or limit >= case_count or plan.may_undo_itself(s)
   }
+}
+
+test "a jump that's checked on every path is resolved, unless it may undo its own check" (
+  seed: Int,
+) {
+  expect_checked_jumps_resolved(random_plan(seed))
+  expect_checked_jumps_resolved(hinted_plan(seed))
 }
 
 // Runs a program with every input that its checks can tell apart, as far as the unresolved jumps.
