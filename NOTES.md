@@ -1,7 +1,7 @@
 # Notes
 
 ## Open questions about the spec
-None.
+- What should a hint do that takes away its own site's reason to be unresolved? Say that jump B is unresolved only because a case of jump A skips its check, and B's given target skips A's. For now, A counts as undone by its own cases, and B is judged without them. So A is unresolved, and B's hint is listed as "resolved without it", though removing it would swap the two back. The other choice is to leave both unresolved.
 
 ## Rules that must always hold
 1. Every byte of the image is exactly one of code, data and unknown.
@@ -40,6 +40,7 @@ None.
 - A call ends its block.
 - An entry point outside the image is refused, as is an empty image, or one that would run past address 0xffffffff. An entry point that isn't an instruction is a dead end.
 - The order of the entry points makes no difference.
+- Given edges count toward the limits on steps and attempts. If a failed attempt followed the given targets of a site that ends up resolved, the analysis is run once more without them, on the steps and entries that are left. The first result stands if that leaves such a site unresolved, or reaches a limit.
 - An `entry` hint replaces the default entry point, as `--entry` does.
 - The limit on hinted table entries counts every `table` line in full, even one that's repeated or unused.
 - A 0 in a `targets` line is a target, though a 0 in a table isn't. A site's count of given targets leaves out repeats, and includes dead ends.

@@ -33,10 +33,13 @@ pub data Explored { flow: Flow, reads: List<DataRead> }
 // What the attempts have learned, by the addresses of the jumps and calls.
 type History {
   resolver: Resolver,
+  steps_left: Int,
   failed_attempts: Int = 0,
   ruled_out: Map<u32, Unproven> = Map(),
   suspects: Map<u32, Int> = Map(),  // The one with the lowest rank gets the first turn.
   lowest_rank: Int = 0,
+  hinted_sites: Set<u32> = Set(),   // Some attempt has followed their given targets.
+  ignored_sites: Set<u32> = Set(),  // Their given targets are left out.
 }
 
 type Attempt {
@@ -51,27 +54,58 @@ type Attempt {
 data Undone { site: u32, why: Unproven }
 
 pub fn explore(image: Image, entries: [u32], hints: Hints = no_hints) -> Explored {
-  from image, hints
+  from image
 
-  var history = History { resolver: Resolver.new(image) }, steps_left = steps_allowed(image)
+  var history = History { resolver: Resolver.new(image), steps_left: steps_allowed(image) }
+  first = attempt_until_sound(image, entries, hints, edit history)
+
+  // A jump that ends up resolved may have had its given targets followed in a failed attempt, and
+  // another may have been blamed for where they led. So this tries once more without those hints.
+  ignored = history.hinted_sites.keys()
+    .filter(site => first.flow.resolutions.get(site) is some(:resolved(_, _)))
+  if ignored.is_empty() { return first }
+
+  var fresh = History {
+    resolver: take history.resolver,
+    steps_left: history.steps_left,
+    ignored_sites: Set.of(ignored),
+  }
+
+  second = attempt_until_sound(image, entries, hints, edit fresh)
+  is_worse = fresh.steps_left < 0 or second.flow.resolutions.any((site, resolution) => {
+    resolution is :unresolved(why) and (why is :too_costly or fresh.ignored_sites.has(site))
+  })
+
+  if is_worse { first } else { second }
+}
+
+fn attempt_until_sound(
+  image: Image,
+  entries: [u32],
+  hints: Hints,
+  edit history: History,
+) -> Explored {
+  from image
+
   loop {
-    flow = Flow.new(image, entries, hints)
-    var attempt = Attempt { tracker: Tracker.new(flow, steps_left), flow }
-    if attempt.run(edit history) {
+    flow = Flow.new(image, entries)
+    var attempt = Attempt { tracker: Tracker.new(flow, history.steps_left), flow }
+    is_sound = attempt.run(hints, edit history)
+    history.steps_left = attempt.tracker.steps_left
+    if is_sound {
       reads = table_reads(attempt.flow) + attempt.tracker.fixed_reads(attempt.flow)
       return Explored { flow: take attempt.flow, reads }
     }
 
     history.failed_attempts += 1
-    steps_left = attempt.tracker.steps_left
   }
 }
 
 // Returns false if any jump was undone.
-fn Attempt.run(edit self, edit history: History) -> Bool {
+fn Attempt.run(edit self, hints: Hints, edit history: History) -> Bool {
   var is_sound = true, turn: u32? = none
   loop {
-    undone = @follow(edit history)
+    undone = @follow(hints, edit history)
     if not undone.is_empty() {
       is_sound = false
       history.blame(turn, undone)
@@ -85,7 +119,7 @@ fn Attempt.run(edit self, edit history: History) -> Bool {
 }
 
 // Follows everything but the suspects that are waiting for their turns.
-fn Attempt.follow(edit self, edit history: History) -> List<Undone> {
+fn Attempt.follow(edit self, hints: Hints, edit history: History) -> List<Undone> {
   var undone = List<Undone>()
   loop {
     @flow.settle()
@@ -97,7 +131,7 @@ fn Attempt.follow(edit self, edit history: History) -> List<Undone> {
       address = site.instruction.address
       if history.suspects.get(address) is some(rank) and not @released.has(address) {
         if @held.add(address) { @turns.push((rank, address), (a, b) => a < b) }
-      } else if @update(site, edit history) is some(why) {
+      } else if @update(site, hints, edit history) is some(why) {
         if @resolved_from.has(address) { undone.push(Undone { site: address, why }) }
         if history.failed_attempts >= patient_attempts { history.ruled_out[address] = why }
       }
@@ -106,7 +140,7 @@ fn Attempt.follow(edit self, edit history: History) -> List<Undone> {
 }
 
 // Resolves a site that's new or has changed. Returns the reason if it has just become unresolved.
-fn Attempt.update(edit self, site: Site, edit history: History) -> Unproven? {
+fn Attempt.update(edit self, site: Site, hints: Hints, edit history: History) -> Unproven? {
   address = site.instruction.address
 
   // An attempt can't take back an edge, so a jump never loses a target without being undone.
@@ -130,9 +164,16 @@ fn Attempt.update(edit self, site: Site, edit history: History) -> Unproven? {
 
   reason = if resolution is :unresolved(why) { some(why) } else { none }
   if reason is none { @resolved_from[address] = target }
-  if reason is none or not @flow.hints.targets_for(address).is_empty() { @tracker.revisit(address) }
+  given: [u32] = if reason is none or history.ignored_sites.has(address) {
+    []
+  } else {
+    hints.targets_for(address)
+  }
 
-  @flow.set_resolution(site.instruction, resolution)
+  if not given.is_empty() { history.hinted_sites.add(address) }
+  if reason is none or not given.is_empty() { @tracker.revisit(address) }
+
+  @flow.set_resolution(site.instruction, resolution, given)
   reason
 }
 

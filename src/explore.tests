@@ -373,3 +373,23 @@ test "a long chain of given targets that each undo the next jump leaves other ju
   expect explored("{source} head50: jmp r7; out: ret", given)
     .starts_with("[out]{" unbounded".repeat(51)}:")
 }
+
+test "a jump isn't blamed for the given targets of one that ends up resolved" {
+  // `a` undoes itself and `b`. Only the hint for `b` would take the case of `c` back to its jump.
+  source = """
+    mov r2, c0; jeq b; jeq c
+    mov r0, a0; a_go: jmp r0; a0: pop r0; pop r1; jeq a_go; jmp b_go
+    b: mov r1, out; b_go: jmp r1
+    c: jmp r2; c0: pop r2; jmp b
+    out: ret
+    """
+  expect explored(source) == "unbounded [out] [c0]: a_go b b_go c c0 out"
+  expect explored(source, "targets b_go c") == explored(source)
+}
+
+test "a jump's cases may get back to it through the given targets of one that they undo" {
+  source =
+    "jeq b; mov r0, a0; a_go: jmp r0; a0: pop r0; jmp b_go; b: mov r1, out; b_go: jmp r1; out: ret"
+  expect explored(source) == "[a0] unbounded: a_go a0 b b_go"
+  expect explored(source, "targets b_go a_go") == "unbounded [out]: a_go b b_go out"
+}

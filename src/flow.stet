@@ -3,7 +3,6 @@
 // Each answer needs the other, since the bytes after a call are reached only if the callee can
 // return. So both start empty and only ever grow, and each edge is handled once for each of them.
 // That's also why functions that only call each other are found never to return.
-import ./hints { Hints, no_hints }
 import ./image { Image }
 import ./machine { Instruction, decode, transfers_control }
 import ./targets { Resolution }
@@ -36,7 +35,7 @@ const no_waiter: u32 = 0
 pub type Flow {
   pub readonly image: read Image,
   pub readonly resolutions: Map<u32, Resolution> = Map(),  // By the address of the jump or call.
-  pub readonly hints: read Hints,
+  given: Map<u32, List<u32>> = Map(),                      // The targets of unresolved ones.
   marks: List<u8>,
   first_waiter: List<u32>,
   waiters: List<Waiter> = [Waiter { offset: 0, is_call: false, next: no_waiter }],
@@ -45,11 +44,10 @@ pub type Flow {
   fresh_starts: List<u32> = [],
 }
 
-pub fn Flow.new(image: Image, entries: [u32], hints: Hints = no_hints) -> Flow {
+pub fn Flow.new(image: Image, entries: [u32]) -> Flow {
   size = image.bytes.size
   var flow = Flow {
     image,
-    hints,
     marks: List.filled(size, u8(0)),
     first_waiter: List.filled(size, no_waiter),
   }
@@ -72,13 +70,21 @@ pub fn Flow.settle(edit self) {
   }
 }
 
-// Gives an indirect jump or call its targets. An unresolved one leads to any that the hints give,
+// Gives an indirect jump or call its targets. An unresolved one leads to any that are `given`,
 // and since those may be incomplete, also to code that can't be seen. Nothing that was reached
 // through an earlier resolution is taken back.
-pub fn Flow.set_resolution(edit self, site: Instruction, take resolution: Resolution) {
+pub fn Flow.set_resolution(
+  edit self,
+  site: Instruction,
+  take resolution: Resolution,
+  given: [u32] = [],
+) {
+  require given.is_empty() or resolution is :unresolved(_)
+
   offset = site.address - @image.base
   is_call = site.operation is :indirect_call(_)
-  for target in followed_targets(site, resolution, @hints) {
+  addresses: [u32] = if resolution is :resolved(proven, _) { proven } else { given }
+  for target in addresses {
     if is_call { @add_call(offset, target) } else { @add_jump(offset, target) }
   }
 
@@ -86,6 +92,7 @@ pub fn Flow.set_resolution(edit self, site: Instruction, take resolution: Resolu
     if is_call { @resume_after(offset) } else { @set_returning(offset) }
   }
 
+  if not given.is_empty() { @given[site.address] = given }
   @resolutions[site.address] = resolution
 }
 
@@ -133,15 +140,8 @@ pub fn Flow.each_edge(self, instruction: Instruction, visit: fn(EdgeKind, u32)) 
 }
 
 fn Flow.targets_of(self, site: Instruction) -> [u32] {
-  resolution = @resolutions.get(site.address) else return []
-  followed_targets(site, resolution, @hints)
-}
-
-fn followed_targets(site: Instruction, resolution: Resolution, hints: Hints) -> [u32] {
-  match resolution {
-    :resolved(proven, _) => proven
-    :unresolved(_) => hints.targets_for(site.address)
-  }
+  if @resolutions.get(site.address) is some(:resolved(addresses, _)) { return addresses }
+  if @given.get(site.address) is some(addresses) { addresses } else { [] }
 }
 
 fn Flow.visit(edit self, offset: u32) {
