@@ -415,20 +415,21 @@ def check(shape, is_at_limit=False):
     assert run(shape.__name__, "dot").count(b"digraph ") == expected["functions"]
 
 
-check(firmware)
-check(checked_tables)
-check(one_long_block)
-check(deep_calls)
-check(chain_of_tables)
-check(shared_tail)
-check(interpreter)
-check(unresolved_calls)
-check(refused_table)
-check(refused_tables)
-check(dominoes)
-check(wrongly_blamed)
-check(repeated_case, is_at_limit=True)
-check(undone_table, is_at_limit=True)
-check(slow_widening, is_at_limit=True)
-check(many_links, is_at_limit=True)
-check(many_holes, is_at_limit=True)
+if __name__ == "__main__":
+    check(firmware)
+    check(checked_tables)
+    check(one_long_block)
+    check(deep_calls)
+    check(chain_of_tables)
+    check(shared_tail)
+    check(interpreter)
+    check(unresolved_calls)
+    check(refused_table)
+    check(refused_tables)
+    check(dominoes)
+    check(wrongly_blamed)
+    check(repeated_case, is_at_limit=True)
+    check(undone_table, is_at_limit=True)
+    check(slow_widening, is_at_limit=True)
+    check(many_links, is_at_limit=True)
+    check(many_holes, is_at_limit=True)
