@@ -193,18 +193,38 @@ spec fn tiles(regions: [Region], size: Int) -> Bool {
 // The class of each byte by the hints alone. Filling each stretch would take quadratic time, since
 // they may all overlap.
 fn hinted_classes(image: Image, hinted: [Stretch]) -> List<Class> {
+  claim result.size == image.bytes.size
+  claim every offset, class in result {
+    class == if is_hinted(image.base + offset, hinted) { :data } else { :unknown }
+  }
+
   var classes = List.filled(image.bytes.size, Class.unknown)
   if hinted.is_empty() { return classes }
 
   // The size of the longest stretch that starts at each offset.
   var longest = List.filled(image.bytes.size, u32(0))
-  for stretch in hinted {
+  for done, stretch in hinted {
+    invariant every offset, size in longest {
+      size == 0 or any each in hinted { each.address == image.base + offset and each.size == size }
+    }
+
+    invariant every each in hinted[..done] {
+      0 <= each.address - image.base < longest.size
+        and longest[each.address - image.base] >= each.size
+    }
+
     start = Int(stretch.address) - image.base
     longest[start] = max(longest[start], stretch.size)
   }
 
   var end = 0
   for offset, size in longest {
+    invariant every start in 0..offset { start + longest[start] <= end }
+    invariant end == 0 or any start in 0..offset { start + longest[start] == end }
+    invariant every at, class in classes {
+      class == if at < offset and is_hinted(image.base + at, hinted) { :data } else { :unknown }
+    }
+
     end = max(end, offset + size)
     if offset < end { classes[offset] = :data }
   }
@@ -214,13 +234,35 @@ fn hinted_classes(image: Image, hinted: [Stretch]) -> List<Class> {
 
 // Has one conflict for each instruction that has a byte of data, in order of address.
 fn code_hinted_as_data(base: u32, instructions: [Instruction], classes: [Class]) -> List<Conflict> {
+  claim every instruction in instructions {
+    if has_data(base, classes, instruction) { result.has(:hinted_data(instruction.address)) }
+  }
+
+  claim every conflict in result {
+    any instruction in instructions {
+      conflict == :hinted_data(instruction.address) and has_data(base, classes, instruction)
+    }
+  }
+
   var addresses = List<u32>()
-  for instruction in instructions {
+  for done, instruction in instructions {
+    invariant every each in instructions[..done] {
+      if has_data(base, classes, each) { addresses.has(each.address) }
+    }
+
+    invariant every address in addresses {
+      any each in instructions { each.address == address and has_data(base, classes, each) }
+    }
+
     start = Int(instruction.address) - base
     if classes[start..start + instruction.size].has(:data) { addresses.push(instruction.address) }
   }
 
   addresses.sorted().map(address => Conflict.hinted_data(address))
+}
+
+spec fn has_data(base: u32, classes: [Class], instruction: Instruction) -> Bool {
+  any offset, class in classes { class is :data and runs(instruction, base + offset) }
 }
 
 fn regions_of(classes: [Class]) -> List<Region> {
