@@ -29,17 +29,43 @@ The report begins like this, and goes on to list each function's blocks, instruc
 |-|-|
 | `-b`, `--base ADDRESS` | Where the image's first byte is loaded. The default is 0 |
 | `-e`, `--entry ADDRESS` | An entry point, which may be repeated. With none, the base is used |
+| `--hints FILE` | What you know about the image. See [Hints](#hints) |
 | `-f`, `--format FORMAT` | `text`, `json` (src/json_report.stet has the schema), or `dot` for a Graphviz graph of each function |
 | `--function ADDRESS` | Print only the function that starts there |
 
     tmp/main examples/thermostat.bin -b 0x1000 -e 0x104d -e 0x1058 --format json
     tmp/main examples/thermostat.bin -b 0x1000 --function 0x1000 --format dot
 
-An address is decimal, or hex after `0x`. The exit code is 0 for any report, even one with conflicts, 2 for a bad option or image, and 3 if output was lost. If the reader of a pipe goes away, as with `| head`, it's 141.
+An address is decimal, or hex after `0x`. The exit code is 0 for any report, even one with conflicts, 2 for a bad option, image or file of hints, and 3 if output was lost. If the reader of a pipe goes away, as with `| head`, it's 141.
+
+## Hints
+A file of hints has one on each line. Spaces or tabs separate words, `#` starts a comment, and numbers are written as addresses are.
+
+    name 0x1000 main
+    targets 0x103d 0x104d 0x1058  # the handlers that the pointer in RAM may hold
+
+| Hint | Meaning |
+|-|-|
+| `entry ADDRESS` | The same as `--entry` |
+| `name ADDRESS NAME` | Names any address in function headings and edges, and makes nothing code. NAME has ASCII letters, digits and underscores, and doesn't start with a digit |
+| `data START SIZE` | Those bytes are data. An instruction that touches them is still code, and a conflict |
+| `targets SITE ADDRESS...` | Gives targets to the indirect jump or call at SITE. Several hints for one site add up |
+| `table SITE START COUNT [STRIDE]` | COUNT four-byte entries, STRIDE apart (4 by default). Each is `data`, and those that aren't 0 are `targets` |
+
+- An unresolved site's **given targets** are followed as `case` or `call` edges. What's known of the registers carries along a case, so it may prove a table beyond it, or undo another jump's check.
+- The list may be incomplete, so the site is still unresolved, and assumed able to return. Its reason ends with a count, such as `(2 targets given)`.
+- A resolved site ignores its given targets. A `targets` or `table` line whose site is resolved, or isn't an indirect jump or call that was found, is listed under **unused hints**. Its entries are still data. [NOTES.md](NOTES.md) has a corner where such a line still matters, among jumps that undo each other's checks.
+
+The file is refused, with the number of its first wrong line, for:
+- an unknown word, too few or too many words, or a bad number or name
+- a SIZE or COUNT of 0, or a STRIDE under 4
+- an entry point, a SITE, or a byte of data or of a table's entry outside the image
+- a second name for an address, or a second address for a name
+- more than 4,000,000 table entries in all.
 
 ## Reading the report
-- **Code** is what the graph reaches. **Data** is the entries of jump tables, and what a load reads from an address that never varies. The rest is **unknown**.
-- A **conflict** is two instructions that overlap, or an instruction that's also read as data. Both readings are followed, and the bytes count as code. Just one reader is named, and for a table that's its jump.
+- **Code** is what the graph reaches. **Data** is the entries of jump tables, what a load reads from an address that never varies, and what a hint says is data. The rest is **unknown**.
+- A **conflict** is two instructions that overlap, or an instruction that's also read or hinted as data. Both readings are followed, and the bytes count as code. Just one reader is named, and for a table that's its jump.
 - A **dead end** is an edge that leaves the image, or leads to bytes that aren't an instruction.
 - An edge is `next`, `jump`, `case` (of an indirect jump), `call`, or `resume` (after a call). A call has no `resume` if its callee never returns.
 - A function is an `entry`, is `called`, or is `shared`: code that several functions jump into.
@@ -47,7 +73,7 @@ An address is decimal, or hex after `0x`. The exit code is 0 for any report, eve
   - The bound may be signed or unsigned comparisons, or a mask, any distance back. A signed upper check is enough for the result of `ldb`, `ldh` or `shr`.
   - The slots may be any distance apart, if they don't overlap. The index may be copied, scaled and added to after its check, between the `cmp` and the branch, or on a copy before the `cmp`.
   - An entry that comparisons with constants rule out on every path is **passed over**: it's data, but not a target.
-- Any other is **unresolved**, with a reason, and has no targets. If you know them, pass them with `--entry`. That includes:
+- Any other is **unresolved**, with a reason, and has no targets but those that hints give. That includes:
   - An index that's kept in memory or across a call after its check, or that comes out of another table with no check of its own.
   - A copy of an index whose own register was changed before the check, even by adding a constant.
   - A jump whose own cases get back to it without its check, though the report leaves those cases out.
@@ -57,6 +83,8 @@ An address is decimal, or hex after `0x`. The exit code is 0 for any report, eve
 ## Speed
 A megabyte of firmware takes about 0.3 seconds and 40 MB, and 15 megabytes about 4 seconds. A million unresolved calls take about 2 seconds. Each jump's table is read and listed separately, so jumps that share a table multiply: 3,000 jumps through 3,000 entries make nine million edges, and take about 2 seconds and 370 MB.
 
+A megabyte of firmware with 100,000 overlapping hints takes about 0.4 seconds. Four million given edges take about 1 second, or 3 if they keep undoing other jumps.
+
 There are limits on the table entries that are read, the steps that are walked, and the times that the analysis starts again. [NOTES.md](NOTES.md) has the numbers. Past a limit, jumps are left unresolved as "too much work". The costliest image found so far is 430 KB, with 32 million edges in one function. It takes about 11 seconds and 1.4 GB, or 3.3 GB as JSON.
 
 ## How sure it is
@@ -64,8 +92,8 @@ There are limits on the table entries that are read, the steps that are walked, 
 These hold for every input. Only the decoder's also rules out a crash.
 
 - **The decoder** can't be crashed by any bytes, and each instruction that it returns lies wholly in the image. That it's the right instruction is only tested.
-- **The map** covers each byte exactly once. A byte is code if an instruction that was found has it, or else data if a read that was found has it, or else unknown. Finding the instructions and the reads is only tested.
-- **The conflicts** name every two of those instructions that overlap, and each one that those reads touch, and nothing else. That none is missed assumes one instruction to an address, which is only tested.
+- **The map** covers each byte exactly once. A byte is code if an instruction that was found has it, or else data if a read that was found or a hint has it, or else unknown. Finding the instructions and the reads is only tested, and so is reading the hints.
+- **The conflicts** name every two of those instructions that overlap, and each one that those reads or hinted data touch, and nothing else. That none is missed assumes one instruction to an address, which is only tested, as are their order and that none is repeated.
 - **What's known of the registers** and the flags stays true across any instruction, along either edge of a branch, and where two paths meet. That includes which numbers can't be negative, which were scaled from which, and which entries are ruled out, also where a product or a sum wraps. A merge never changes it without saying so. The machine here is `can_step` and `is_taken` in src/machine.stet, which restate MACHINE.md. Knowing nothing would be true too. A known number stays known across a check that it passes, but otherwise, that enough is known is only tested, and so is carrying it along every edge of the graph.
 - **A resolved jump's targets** have every number that its register may hold by what's known there. They're just the numbers of its range, or else just those of its table's entries that aren't known to be ruled out. For a constant index, that's all that its check allows. That what's known allows no spare target is only tested, and so is which jumps get resolved.
 - **What's ruled out** for an entry by one comparison is just the entries that fail it. Adding that to what earlier ones ruled out is exact, and so is keeping what two paths have in common, unless either gives up. That each comparison is applied to every copy of the entry, and that a jump is unresolved once they give up, is only tested.
@@ -77,9 +105,11 @@ On random, tangled programs, with any base, several entry points and every kind 
 - A load that's said to have a fixed address loads just those bytes in each run.
 - When tracking the registers has finished, walking any edge again would allow no more numbers.
 - The code that's found, and which functions return, agree with a slow, plain version that's given the same jump targets.
+- The first and the last of those hold with random, mostly wrong hints too, where the emulator also takes the given edges. Reordering the hints changes only the list of unused ones.
 
 On random programs of five switches that jump past each other's checks, against a plain version that works out its own targets:
 - A resolved jump has just the targets that its checks allow, and a jump that's checked on every path is resolved, unless its own cases could undo that. These checks are all unsigned upper bounds. That other kinds are resolved is tested on drawn and handwritten cases.
+- The same holds with given targets that jump past the checks.
 - The data is just the bytes that are loaded when the program is run with every input that matters.
 
 On drawn comparisons that are put in a program's way:
@@ -94,4 +124,4 @@ On drawn tables, with slots up to 40 bytes apart:
 
 Also:
 - The encoding agrees with a separate assembler, and the reports with examples.
-- The rest of the analysis doesn't crash or hang, on random bytes and on 17 shapes of megabyte image. Some of those have tables that are read and then refused, or reach a limit on work.
+- The rest of the analysis doesn't crash or hang, on random bytes and on 17 shapes of megabyte image. Some of those have tables that are read and then refused, or reach a limit on work. Five more shapes have 100,000 hints, 4,000,000 hinted entries, or both.
