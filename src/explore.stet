@@ -46,7 +46,7 @@ type Attempt {
   flow: Flow,
   tracker: Tracker,
   resolved_from: Map<u32, Target> = Map(),
-  held: Set<u32> = Set(),            // The suspects that have been reached.
+  held: Map<u32, Int> = Map(),       // The suspects that have been reached, numbered in that order.
   turns: Heap<(Int, u32)> = Heap(),  // The rank and address of each that's yet to be followed.
   released: Set<u32> = Set(),
 }
@@ -103,18 +103,27 @@ fn attempt_until_sound(
 
 // Returns false if any jump was undone.
 fn Attempt.run(edit self, hints: Hints, edit history: History) -> Bool {
-  var is_sound = true, turn: u32? = none
+  var is_sound = true, turn: u32? = none, held_before_turn = 0
+  var undone = @follow(hints, edit history)
   loop {
-    undone = @follow(hints, edit history)
     if not undone.is_empty() {
       is_sound = false
       history.blame(turn, undone)
     }
 
     (_, suspect) = @turns.pop((a, b) => a < b) else return is_sound
-    turn = suspect
+    held_before = @held.size
     @released.add(suspect)
     @tracker.revisit(suspect)
+    undone = @follow(hints, edit history)
+
+    // Ruling out a suspect wouldn't stop its given targets. So they belong to the turn that led to
+    // it, as those of any other unresolved jump do.
+    is_given_only = history.hinted_sites.has(suspect) and not @resolved_from.has(suspect)
+    if turn is none or not is_given_only or @held[suspect] < held_before_turn {
+      turn = suspect
+      held_before_turn = held_before
+    }
   }
 }
 
@@ -130,7 +139,9 @@ fn Attempt.follow(edit self, hints: Hints, edit history: History) -> List<Undone
     for site in sites {
       address = site.instruction.address
       if history.suspects.get(address) is some(rank) and not @released.has(address) {
-        if @held.add(address) { @turns.push((rank, address), (a, b) => a < b) }
+        if @held.has(address) { continue }
+        @held[address] = @held.size
+        @turns.push((rank, address), (a, b) => a < b)
       } else if @update(site, hints, edit history) is some(why) {
         if @resolved_from.has(address) { undone.push(Undone { site: address, why }) }
         if history.failed_attempts >= patient_attempts { history.ruled_out[address] = why }

@@ -182,6 +182,10 @@ test "a jump that's checked on every path is resolved, unless it may undo its ow
   expect_checked_jumps_resolved(hinted_plan(seed))
 }
 
+test "a jump is blamed for the given targets of a suspect that only it leads to" {
+  expect_checked_jumps_resolved(hinted_plan(each(714, 970, 1857, 6421)))
+}
+
 // Runs a program with every input that its checks can tell apart, as far as the unresolved jumps.
 // Returns the addresses of the bytes that each instruction loads.
 fn Plan.run_all(self, program: Program, unresolved: [Int]) -> Map<u32, Set<u32>> {
