@@ -109,7 +109,7 @@ On random, tangled programs, with any base, several entry points and every kind 
 
 On random programs of five switches that jump past each other's checks, against a plain version that works out its own targets:
 - A resolved jump has just the targets that its checks allow, and a jump that's checked on every path is resolved, unless its own cases could undo that. These checks are all unsigned upper bounds. That other kinds are resolved is tested on drawn and handwritten cases.
-- The same holds with given targets that jump past the checks.
+- The same holds with given targets that jump past the checks. With or without them, the limit of 8 attempts leaves a checked jump unresolved in under one program in 10,000.
 - The data is just the bytes that are loaded when the program is run with every input that matters.
 
 On drawn comparisons that are put in a program's way:

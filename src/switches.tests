@@ -100,7 +100,12 @@ fn Plan.analyze(self, program: Program) -> Analysis {
 // The plain version. Returns the largest index that gets to each reached jump, if control begins
 // at `starts` and only the tables of `followed` lead anywhere. The other jumps lead to what's
 // given.
-fn Plan.limits(self, starts: [Ending], followed: [Int]) -> Map<Int, Int> {
+fn Plan.limits(
+  self,
+  starts: [Ending],
+  followed: [Int],
+  takes_all_given: Bool = false,
+) -> Map<Int, Int> {
   var limits = Map<Int, Int>(), taken = Set.of(starts.map(ending => (ending, no_limit)))
   loop {
     before = copy taken
@@ -116,7 +121,9 @@ fn Plan.limits(self, starts: [Ending], followed: [Int]) -> Map<Int, Int> {
       if ending is :start(_) { taken.add((@switches[s].default, no_limit)) }
       if followed.has(s) {
         taken.extend(@switches[s].cases.first_items(limit + 1).map(case => (case, limit)))
-      } else if @switches[s].given is some(given) {
+      }
+
+      if @switches[s].given is some(given) and (takes_all_given or not followed.has(s)) {
         taken.add((given, limit))
       }
     }
@@ -141,12 +148,8 @@ fn Plan.may_undo_itself(self, s: Int) -> Bool {
   var unhinted = copy self
   unhinted.switches[s].given = none
   anywhere = @switches[s].cases.filter(ending => ending != :same_index(s))
-  for choice in 0..1 << switch_count {
-    followed = all_switches.filter(other => other != s and (choice >> other) & 1 == 1)
-    if (unhinted.limits(anywhere, followed).get(s) else 0) >= case_count { return true }
-  }
-
-  false
+  others = all_switches.filter(other => other != s)
+  (unhinted.limits(anywhere, others, takes_all_given: true).get(s) else 0) >= case_count
 }
 
 fn expect_exact_targets(plan: Plan) {
@@ -184,6 +187,10 @@ test "a jump that's checked on every path is resolved, unless it may undo its ow
 
 test "a jump is blamed for the given targets of a suspect that only it leads to" {
   expect_checked_jumps_resolved(hinted_plan(each(714, 970, 1857, 6421)))
+}
+
+test "a jump may undo itself through another's cases, and then that one's given targets" {
+  expect_checked_jumps_resolved(hinted_plan(each(39_871, 51_708, 55_075, 104_649)))
 }
 
 // Runs a program with every input that its checks can tell apart, as far as the unresolved jumps.
