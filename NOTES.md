@@ -1,18 +1,20 @@
 # Notes
 
 ## Open questions about the spec
-- What should a hint do that takes away its own site's reason to be unresolved? Say that jump B is unresolved only because a case of jump A skips its check, and B's given target skips A's. For now, A counts as undone by its own cases, and B is judged without them. So A is unresolved, and B's hint is listed as "resolved without it", though removing it would swap the two back. The other choice is to leave both unresolved.
+- Should `noreturn` win over a `ret` that its routine gets to through proven code alone? The ticket makes no exception, but rules 2 and 4 outrank it: the code after the call would be missing, though the image shows a way to it. For now such a line is set aside, so the routine reads `may return` and its calls resume. The line isn't listed as unused, since a call leads there.
+- Should the assumption pass up to a function whose only way out is after a call to a `noreturn` routine? By rule 4 it can't be said never to return. For now it reads `may return` and its calls resume, as for one that jumps to the routine, until it has a line of its own.
 
 ## Rules that must always hold
 1. Every byte of the image is exactly one of code, data and unknown.
-2. Nothing that the machine can run is missing from the graph, unless it lies beyond a jump or call that is marked unresolved.
+2. Nothing that the machine can run is missing from the graph, unless it lies beyond a jump or call that is marked unresolved, or code outside the image comes back where a `noreturn` line says that it doesn't.
 3. A jump is resolved only if its targets are proven on every path to it, including those that hints give, however wrong they are. Otherwise it's marked unresolved, and nothing but its given targets is called code because of it.
-4. A function that can return is never said not to, however wrong or incomplete the hints are, and the bytes after a call that never returns are code only if something else reaches them.
+4. A function that can return is never said not to, however wrong or incomplete the hints are, and the bytes after a call with no `resume` are code only if something else reaches them.
 5. Wherever two instructions overlap, or an instruction is also read or hinted as data, the conflict is reported.
 6. No image crashes or hangs the command, and a megabyte takes seconds at most, also with 100,000 hints that overlap, unless its graph has tens of millions of edges.
 7. A resolved jump lists every address that it can go to, also where a product or a sum wraps at 2³².
 8. No slot beyond a check's bound, no byte between entries and no entry that's passed over makes anything code, unless a hint gives it to an unresolved jump.
 9. Reordering accepted hints changes only the list of unused ones.
+10. Without a `noreturn` line, nothing is assumed not to return, and no report shows a trace of that hint.
 
 ## Other rules
 - The machine is the one in MACHINE.md, with a read-only image and a return stack that programs can't touch.
@@ -35,12 +37,17 @@
 - Ranges that meet with a gap between them are no bound, unless another path fills the gap or the index is checked again. Several gaps count as one, from the first to the last. Two lone numbers, of which checks have left at least one, are a table of two slots.
 - A range that has been widened eight times at one place in the code becomes unknown there.
 - A function may return if it can reach a `ret`, an unresolved jump, an address outside the image, or an instruction that the image's end cuts short, whatever its first bytes are. An invalid instruction stops the machine, as `halt` does, and its bytes aren't code.
-- A call to an address outside the image is assumed to return.
+- A call to an address outside the image is assumed to return, unless a `noreturn` line names it.
 - A load from a fixed address across an end of the image makes data of the bytes that are inside.
 - A call ends its block.
 - An entry point outside the image is refused, as is an empty image, or one that would run past address 0xffffffff. An entry point that isn't an instruction is a dead end.
 - The order of the entry points makes no difference.
 - Given edges count toward the limits on steps and attempts. If a failed attempt followed the given targets of a site that ends up resolved, the analysis is run once more without them, on the steps and entries that are left. The first result stands if that leaves such a site unresolved, or reaches a limit.
+- Say that jump B is unresolved only because a case of jump A skips its check, and B's given target skips A's. Then A counts as undone by its own cases, and B is judged without them. So A is unresolved, and B's hint is listed as "resolved without it", though removing it would swap the two back.
+- A `noreturn` line is set aside only for a path to a `ret` that stays in the image and passes no unresolved jump or call, in the routine or in what it calls. A `ret` beyond a given target doesn't count.
+- A `resume` that a `noreturn` line takes away isn't a path in the graph, so it undoes no jump's check.
+- A call that loses its `resume` to a `noreturn` line still counts as a way for its function to return, unless the code after it is found never to return without those lines. A `shared` function that may return without them still may.
+- With `noreturn` lines, the image is first analyzed without them. Each analysis has its own limits on work.
 - An `entry` hint replaces the default entry point, as `--entry` does.
 - The limit on hinted table entries counts every `table` line in full, even one that's repeated or unused.
 - A 0 in a `targets` line is a target, though a 0 in a table isn't. A site's count of given targets leaves out repeats, and includes dead ends.
