@@ -3,7 +3,7 @@ import ./blocks { Block, Blocks }
 import ./byte_map { ByteMap }
 import ./explore { Explored, explore }
 import ./functions { Function }
-import ./hints { Hints, no_hints }
+import ./hints { Hints, SiteLine, no_hints }
 import ./image { Image }
 import ./machine { Undecodable, decode }
 import ./targets { Resolution, Unproven }
@@ -11,10 +11,10 @@ import ./targets { Resolution, Unproven }
 // Control goes to `target`, where there's nothing to follow. `source` is none for an entry point.
 pub data DeadEnd { source: u32?, target: u32, why: Undecodable }
 
-// A line of the hints whose site isn't an unresolved jump or call.
+// A line of the hints whose site isn't an unresolved jump or call, or whose routine isn't called.
 pub data UnusedHint { line: Int, site: u32, why: Unused }
 
-pub type Unused = resolved | not_found
+pub type Unused = resolved | not_found | not_called
 
 pub data Analysis {
   image: read Image,
@@ -22,6 +22,7 @@ pub data Analysis {
   blocks: Blocks,
   functions: List<Function>,
   resolutions: Map<u32, Resolution>,  // One for each indirect jump or call, in order of address.
+  hinted_callees: Set<u32>,           // The `noreturn` routines that a `call` edge leads to.
   map: ByteMap,
   dead_ends: List<DeadEnd>,
 }
@@ -40,6 +41,7 @@ pub fn analyze(image: Image, given_entries: [u32], take hints: Hints = no_hints)
     image,
     functions: functions.find(flow, blocks, entries),
     resolutions: Map.of(flow.resolutions.keys().sorted(), site => (site, flow.resolutions[site])),
+    hinted_callees: flow.hinted_callees,
     map: ByteMap.of(image, blocks.instructions, reads, hints.data),
     dead_ends: dead_ends(image, blocks, entries),
     blocks,
@@ -65,14 +67,20 @@ pub fn Analysis.unresolved(self) -> List<(u32, Unproven)> {
 // Returns them in the order of their lines.
 pub fn Analysis.unused_hints(self) -> List<UnusedHint> {
   @hints.site_lines.filter_map(hint => {
-    why: Unused = match @resolutions.get(hint.site) {
-      some(:unresolved(_)) => return none
-      some(:resolved(_, _)) => :resolved
-      none => :not_found
-    }
-
-    UnusedHint { line: hint.line, site: hint.site, why }
+    UnusedHint { line: hint.line, site: hint.site, why: try @why_unused(hint) }
   })
+}
+
+fn Analysis.why_unused(self, hint: SiteLine) -> Unused? {
+  if hint.is_noreturn {
+    return if @hinted_callees.has(hint.site) { none } else { :not_called }
+  }
+
+  match @resolutions.get(hint.site) {
+    some(:unresolved(_)) => none
+    some(:resolved(_, _)) => :resolved
+    none => :not_found
+  }
 }
 
 fn dead_ends(image: Image, blocks: Blocks, entries: [u32]) -> List<DeadEnd> {

@@ -12,7 +12,7 @@
 // A jump's given targets are followed as soon as it's unresolved, even by being undone. So one
 // attempt finds a whole chain of jumps whose given targets each undo the next.
 import ./byte_map { DataRead }
-import ./flow { Flow }
+import ./flow { Assumptions, Flow }
 import ./hints { Hints, no_hints }
 import ./image { Image }
 import ./targets { Resolution, Resolver, Target, Unproven }
@@ -88,7 +88,7 @@ fn attempt_until_sound(
   from image
 
   loop {
-    flow = Flow.new(image, entries)
+    flow = Flow.new(image, entries, Assumptions { noreturn: hints.noreturn })
     var attempt = Attempt { tracker: Tracker.new(flow, history.steps_left), flow }
     is_sound = attempt.run(hints, edit history)
     history.steps_left = attempt.tracker.steps_left

@@ -393,3 +393,23 @@ test "a jump's cases may get back to it through the given targets of one that th
   expect explored(source) == "[a0] unbounded: a_go a0 b b_go"
   expect explored(source, "targets b_go a_go") == "unbounded [out]: a_go b b_go out"
 }
+
+test "the bytes after a call to a `noreturn` routine are code only if something else reaches them" {
+  expect explored("call f; after: ret; f: jmp r0", "noreturn f") == "unbounded: f"
+  expect explored("call f; after: ret; f: .byte 0xa1", "noreturn f") == ": "
+  expect explored("jeq after; call 9; after: ret", "noreturn 9") == ": after"
+}
+
+test "a function that calls or jumps to a `noreturn` routine may still return" {
+  source = "call f; after: call 9; junk: ret; f: {each("call", "jmp")} 9; ret"
+  expect explored(source, "noreturn 9") == ": after f"
+  expect explored(source, "noreturn 9; noreturn f") == ": f"
+}
+
+test "a call that doesn't resume undoes no check" {
+  source = "cmp r0, 1; jbe go; call 9; go: {dispatch}; a: ret; b: ret; c: ret"
+  expect explored(source) == "unbounded: go" and explored(source, "noreturn 9") == "[a b]: go a b"
+
+  in_case = "and r0, 1; go: {dispatch}; a: call 9; jmp go; b: ret; c: ret"
+  expect explored(in_case) == "unbounded: go" and explored(in_case, "noreturn 9") == "[a b]: go a b"
+}

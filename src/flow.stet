@@ -31,11 +31,16 @@ type Waiter { offset: u32, is_call: Bool, next: u32 }
 // Index 0 of `Flow.waiters` is a placeholder, so that it can end a list.
 const no_waiter: u32 = 0
 
+// The routines that hints say don't come back.
+pub data Assumptions { noreturn: Set<u32> = Set() }
+
 // The lists that are as long as the image are indexed by offset.
 pub type Flow {
   pub readonly image: read Image,
   pub readonly resolutions: Map<u32, Resolution> = Map(),  // By the address of the jump or call.
-  given: Map<u32, List<u32>> = Map(),                      // The targets of unresolved ones.
+  given: Map<u32, List<u32>> = Map(),  // The targets of unresolved ones.
+  pub readonly hinted_callees: Set<u32> = Set(),  // The `noreturn` routines that are called.
+  assumptions: Assumptions,
   marks: List<u8>,
   first_waiter: List<u32>,
   waiters: List<Waiter> = [Waiter { offset: 0, is_call: false, next: no_waiter }],
@@ -44,10 +49,15 @@ pub type Flow {
   fresh_starts: List<u32> = [],
 }
 
-pub fn Flow.new(image: Image, entries: [u32]) -> Flow {
+pub fn Flow.new(
+  image: Image,
+  entries: [u32],
+  take assumptions: Assumptions = Assumptions {},
+) -> Flow {
   size = image.bytes.size
   var flow = Flow {
     image,
+    assumptions,
     marks: List.filled(size, u8(0)),
     first_waiter: List.filled(size, no_waiter),
   }
@@ -178,9 +188,10 @@ fn Flow.add_step(edit self, from: u32, target: u32) {
 }
 
 fn Flow.add_call(edit self, from: u32, callee: u32) {
-  to = @image.offset_of(callee) else return @resume_after(from)
+  if @assumptions.noreturn.has(callee) { @hinted_callees.add(callee) }
+  to = @image.offset_of(callee) else return @come_back(from, callee)
   @start_function(callee)
-  if @has(to, :may_return) { @resume_after(from) } else { @wait_for(to, from, is_call: true) }
+  if @has(to, :may_return) { @come_back(from, callee) } else { @wait_for(to, from, is_call: true) }
 }
 
 fn Flow.start_function(edit self, address: u32) {
@@ -190,6 +201,12 @@ fn Flow.start_function(edit self, address: u32) {
   @reach(offset)
   @mark(offset, :starts_block)
   @mark(offset, :starts_function)
+}
+
+// Handles a callee that may return. A hint may be wrong, so it takes away the call's `resume`, but
+// is no reason to say that the caller never returns.
+fn Flow.come_back(edit self, call: u32, callee: u32) {
+  if @assumptions.noreturn.has(callee) { @set_returning(call) } else { @resume_after(call) }
 }
 
 fn Flow.resume_after(edit self, call: u32) {
@@ -225,7 +242,12 @@ fn Flow.wake_waiters(edit self, offset: u32) {
   var index = @first_waiter[offset]
   while index != no_waiter {
     waiter = @waiters[index]
-    if waiter.is_call { @resume_after(waiter.offset) } else { @set_returning(waiter.offset) }
+    if waiter.is_call {
+      @come_back(waiter.offset, @image.base + offset)
+    } else {
+      @set_returning(waiter.offset)
+    }
+
     index = waiter.next
   }
 }

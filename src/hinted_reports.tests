@@ -354,3 +354,163 @@ test "JSON has the names, the conflicts and the unused hints" with scenarios {
     """
   expect run_with_hints(image, hints, "--format json") == CommandResult { stdout: expected }
 }
+
+test "a call to a `noreturn` routine keeps its edge and its dead end, but doesn't resume"
+    with scenarios {
+  image = "280059000037c2800837c2a2634261640003"
+  hints = """
+    name 0x1070 rom_reset
+    noreturn 0x1070
+
+    """
+  expected = """
+    bytes      18 (14 code, 0 data, 4 unknown)
+    functions  1 (0 never returning)
+    blocks     3
+    indirect   0 (0 unresolved)
+    conflicts  0
+    dead ends  1
+
+    dead ends
+      0x0000100b leads to 0x00001070, which is outside the image
+
+    map
+      0x00001000-0x0000100c  code     13
+      0x0000100d-0x00001010  unknown  4
+      0x00001011-0x00001011  code     1
+
+    function 0x00001000 (entry, may return)
+      block 0x00001000
+        0x00001000  2800          in r0, 0
+        0x00001002  590000        cmp r0, 0
+        0x00001005  37c2          out r7, 194
+        0x00001007  8008          jeq 0x00001011
+        -> jump 0x00001011
+        -> next 0x00001009
+      block 0x00001009
+        0x00001009  37c2          out r7, 194
+        0x0000100b  a263          call 0x00001070
+        -> call 0x00001070 rom_reset
+      block 0x00001011
+        0x00001011  03            ret
+
+    """
+  expect run_with_hints(image, hints) == CommandResult { stdout: expected }
+}
+
+test "a `noreturn` line is unused just if no call leads to its routine" with scenarios {
+  image = "280059000037c2800437c2a26359010037c2800537c2a20201030202"
+  hints = """
+    noreturn 0x101b
+    targets 0x101b 0x101a
+    noreturn 4208
+    noreturn 0x101a
+    noreturn 0
+
+    """
+  expected = """
+    bytes      28 (26 code, 0 data, 2 unknown)
+    functions  2 (1 never returning)
+    blocks     6
+    indirect   0 (0 unresolved)
+    conflicts  0
+    dead ends  1
+
+    dead ends
+      0x0000100b leads to 0x00001070, which is outside the image
+
+    unused hints
+      line 1: no call leads to 0x0000101b
+      line 2: no indirect jump or call was found at 0x0000101b
+      line 5: no call leads to 0x00000000
+
+    map
+      0x00001000-0x00001017  code     24
+      0x00001018-0x00001018  unknown  1
+      0x00001019-0x0000101a  code     2
+      0x0000101b-0x0000101b  unknown  1
+
+    function 0x00001000 (entry, may return)
+      block 0x00001000
+        0x00001000  2800          in r0, 0
+        0x00001002  590000        cmp r0, 0
+        0x00001005  37c2          out r7, 194
+        0x00001007  8004          jeq 0x0000100d
+        -> jump 0x0000100d
+        -> next 0x00001009
+      block 0x00001009
+        0x00001009  37c2          out r7, 194
+        0x0000100b  a263          call 0x00001070
+        -> call 0x00001070
+      block 0x0000100d
+        0x0000100d  590100        cmp r1, 0
+        0x00001010  37c2          out r7, 194
+        0x00001012  8005          jeq 0x00001019
+        -> jump 0x00001019
+        -> next 0x00001014
+      block 0x00001014
+        0x00001014  37c2          out r7, 194
+        0x00001016  a202          call 0x0000101a
+        -> call 0x0000101a
+      block 0x00001019
+        0x00001019  03            ret
+
+    function 0x0000101a (called, never returns)
+      block 0x0000101a
+        0x0000101a  02            halt
+
+    """
+  expect run_with_hints(image, hints) == CommandResult { stdout: expected }
+}
+
+test "an unresolved call resumes, whatever its given targets are" with scenarios {
+  image = "7618000000202103"
+  hints = """
+    targets 0x1006 0x8000
+    noreturn 0x8000
+
+    """
+  expected = """
+    bytes      8 (8 code, 0 data, 0 unknown)
+    functions  1 (0 never returning)
+    blocks     2
+    indirect   1 (1 unresolved)
+    conflicts  0
+    dead ends  1
+
+    unresolved
+      0x00001006: its target is read from outside the image (1 target given)
+
+    dead ends
+      0x00001006 leads to 0x00008000, which is outside the image
+
+    map
+      0x00001000-0x00001007  code     8
+
+    function 0x00001000 (entry, may return)
+      block 0x00001000
+        0x00001000  761800000020  ldw r1, [0x20000000]
+        0x00001006  21            call r1
+        unresolved: its target is read from outside the image (1 target given)
+        -> call 0x00008000
+        -> resume 0x00001007
+      block 0x00001007
+        0x00001007  03            ret
+
+    """
+  expect run_with_hints(image, hints) == CommandResult { stdout: expected }
+}
+
+test "a `noreturn` line with two addresses is refused" with scenarios {
+  image = "280059000037c2800837c2a2634261640003"
+  hints = """
+    noreturn 0x1070
+
+    noreturn 0x1070 0x1074
+
+    """
+  expect run_with_hints(image, hints) == CommandResult {
+    exit_code: 2,
+    stderr: "flowmap: line 3 of the hints: expected noreturn ADDRESS\n",
+  }
+}

@@ -6,14 +6,15 @@ import ./listing { address_text, parse_address }
 const entry_size: u32 = 4
 const max_table_entries = 4_000_000  // This is for all the lines together.
 
-// A `targets` or `table` line.
-pub data SiteLine { line: Int, site: u32 }
+// A line that may turn out to be unused. The site of a `noreturn` line is its routine.
+pub data SiteLine { line: Int, site: u32, is_noreturn: Bool = false }
 
 pub type Hints {
   pub readonly is_from_file: Bool,
   pub readonly entries: List<u32> = [],
   pub readonly names: Map<u32, Text> = Map(),
   pub readonly data: List<Stretch> = [],
+  pub readonly noreturn: Set<u32> = Set(),
   pub readonly site_lines: List<SiteLine> = [],
   targets: Map<u32, List<u32>> = Map(),  // By the address of the jump or call.
 }
@@ -54,6 +55,7 @@ pub fn HintReader.add_line(edit self, line: [u8]) fails BadHint {
     "data" => @add_data(operands)
     "targets" => @add_targets(operands)
     "table" => @add_table(operands)
+    "noreturn" => @add_noreturn(operands)
     else => fail @refusal("\"{kind}\" isn't a kind of hint")
   }
 }
@@ -136,6 +138,13 @@ fn HintReader.add_table(edit self, operands: [Str]) {
   }
 
   @give(site, targets)
+}
+
+fn HintReader.add_noreturn(edit self, operands: [Str]) {
+  [address] = operands else fail @refusal("expected noreturn ADDRESS")
+  routine = @number(address)
+  @hints.noreturn.add(routine)
+  @hints.site_lines.push(SiteLine { line: @line, site: routine, is_noreturn: true })
 }
 
 fn HintReader.give(edit self, site: u32, targets: [u32]) {

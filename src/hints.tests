@@ -110,3 +110,11 @@ test "whatever a line's numbers are, it's refused or its data is in the image" {
     }
   }
 }
+
+test "a `noreturn` routine is one number, which may be anywhere and may be repeated" {
+  hints = hints_for(sample, "noreturn 0xffffffff\nnoreturn 256\nnoreturn 0x100")
+  expect hints.noreturn.keys() == [0xffff_ffff, 0x100] and hints.entries.is_empty()
+  expect problem_in(each("noreturn", "noreturn 1 2")) == "1: expected noreturn ADDRESS"
+  word = each("main", "-1", "0x100000000")
+  expect problem_in("noreturn {word}") == "1: \"{word}\" isn't a number from 0 to 0xffffffff"
+}
