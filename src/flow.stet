@@ -126,6 +126,11 @@ pub fn Flow.starts_function(self, address: u32) -> Bool { @is_marked(address, :s
 // Whether control that's at this address may get back to its caller.
 pub fn Flow.may_return(self, address: u32) -> Bool { @is_marked(address, :may_return) }
 
+// Whether it's only a hint that keeps the calls to this address from resuming.
+pub fn Flow.is_assumed_not_to_return(self, address: u32) -> Bool {
+  @hinted_callees.has(address) and @may_return(address)
+}
+
 // The address has to be one for which `is_instruction` holds.
 pub fn Flow.instruction_at(self, address: u32) -> Instruction {
   decode(@image, address) catch _ { panic("this address was decoded before") }

@@ -15,6 +15,7 @@ pub data Function {
   start: u32,
   origin: Origin,
   may_return: Bool,
+  is_assumed_not_to_return: Bool,
   blocks: List<u32>,  // Positions in `Blocks.all`: the first block, and then the rest by address.
 }
 
@@ -34,7 +35,13 @@ pub fn find(flow: Flow, blocks: Blocks, entries: [u32]) -> List<Function> {
       :shared
     }
 
-    Function { start, origin, may_return: flow.may_return(start), blocks: subtree(tree, first) }
+    Function {
+      start,
+      origin,
+      may_return: flow.may_return(start),
+      is_assumed_not_to_return: flow.is_assumed_not_to_return(start),
+      blocks: subtree(tree, first),
+    }
   })
 }
 

@@ -514,3 +514,209 @@ test "a `noreturn` line with two addresses is refused" with scenarios {
     stderr: "flowmap: line 3 of the hints: expected noreturn ADDRESS\n",
   }
 }
+
+test "a main loop is assumed not to return, and isn't counted as never returning" with scenarios {
+  image = "280059000037c2800737c2a2044261000376180000002019300202"
+  hints = """
+    noreturn 0x1011  # the main loop
+    name 0x1011 main
+    targets 0x1017 0x1011 0x1018
+    data 0x100d 3
+    noreturn 0x1011
+
+    """
+  expected = """
+    bytes      27 (24 code, 3 data, 0 unknown)
+    functions  2 (0 never returning)
+    blocks     5
+    indirect   1 (1 unresolved)
+    conflicts  0
+    dead ends  0
+
+    unresolved
+      0x00001017: its target is read from outside the image (2 targets given)
+
+    map
+      0x00001000-0x0000100c  code     13
+      0x0000100d-0x0000100f  data     3
+      0x00001010-0x0000101a  code     11
+
+    function 0x00001000 (entry, may return)
+      block 0x00001000
+        0x00001000  2800          in r0, 0
+        0x00001002  590000        cmp r0, 0
+        0x00001005  37c2          out r7, 194
+        0x00001007  8007          jeq 0x00001010
+        -> jump 0x00001010
+        -> next 0x00001009
+      block 0x00001009
+        0x00001009  37c2          out r7, 194
+        0x0000100b  a204          call 0x00001011
+        -> call 0x00001011 main
+      block 0x00001010
+        0x00001010  03            ret
+
+    function 0x00001011 main (called, assumed not to return)
+      block 0x00001011
+        0x00001011  761800000020  ldw r1, [0x20000000]
+        0x00001017  19            jmp r1
+        unresolved: its target is read from outside the image (2 targets given)
+        -> case 0x00001011 main
+        -> case 0x00001018
+      block 0x00001018
+        0x00001018  3002          out r0, 2
+        0x0000101a  02            halt
+
+    """
+  expect run_with_hints(image, hints) == CommandResult { stdout: expected }
+}
+
+test "JSON has what's assumed not to return, and the routines that aren't called" with scenarios {
+  image = "280059000037c2800737c2a2044261000376180000002019300202"
+  hints = """
+    noreturn 0x1011
+    name 0x1011 main
+    noreturn 0xffff0000
+
+    """
+  expected = """
+    \{"base":4096,"size":27,
+    "map":[
+    \{"start":4096,"size":13,"class":"code"},
+    \{"start":4109,"size":3,"class":"unknown"},
+    \{"start":4112,"size":8,"class":"code"},
+    \{"start":4120,"size":3,"class":"unknown"}],
+    "conflicts":[],
+    "dead_ends":[],
+    "unused_hints":[
+    \{"line":3,"site":4294901760,"reason":"not_called"}],
+    "functions":[
+    \{"start":4096,"origin":"entry","may_return":true,"blocks":[\{"start":4096,"instructions":[\{"address":4096,"size":2,"text":"in r0, 0"},\{"address":4098,"size":3,"text":"cmp r0, 0"},\{"address":4101,"size":2,"text":"out r7, 194"},\{"address":4103,"size":2,"text":"jeq 0x00001010"}],"edges":[\{"kind":"jump","target":4112},\{"kind":"next","target":4105}]},\{"start":4105,"instructions":[\{"address":4105,"size":2,"text":"out r7, 194"},\{"address":4107,"size":2,"text":"call 0x00001011"}],"edges":[\{"kind":"call","target":4113,"name":"main"}]},\{"start":4112,"instructions":[\{"address":4112,"size":1,"text":"ret"}],"edges":[]}]},
+    \{"start":4113,"origin":"called","may_return":true,"assumed_not_to_return":true,"blocks":[\{"start":4113,"instructions":[\{"address":4113,"size":6,"text":"ldw r1, [0x20000000]"},\{"address":4119,"size":1,"text":"jmp r1"}],"edges":[],"unresolved":"outside_image"}],"name":"main"}]}
+
+    """
+  expect run_with_hints(image, hints, "--format json") == CommandResult { stdout: expected }
+}
+
+test "a resolved call resumes if one of its targets has no `noreturn` line" with scenarios {
+  image = "280059000137c2850c56000276101e1000002130020337c2a05637c2a056161000001a100000"
+  hints = """
+    noreturn 0x1016
+
+    """
+  expected = """
+    bytes      38 (30 code, 8 data, 0 unknown)
+    functions  3 (0 never returning)
+    blocks     6
+    indirect   1 (0 unresolved)
+    conflicts  0
+    dead ends  2
+
+    dead ends
+      0x00001018 leads to 0x00001070, which is outside the image
+      0x0000101c leads to 0x00001074, which is outside the image
+
+    map
+      0x00001000-0x0000101d  code     30
+      0x0000101e-0x00001025  data     8
+
+    function 0x00001000 (entry, may return)
+      block 0x00001000
+        0x00001000  2800          in r0, 0
+        0x00001002  590001        cmp r0, 1
+        0x00001005  37c2          out r7, 194
+        0x00001007  850c          ja 0x00001015
+        -> jump 0x00001015
+        -> next 0x00001009
+      block 0x00001009
+        0x00001009  560002        shl r0, 2
+        0x0000100c  76101e100000  ldw r1, [r0+0x101e]
+        0x00001012  21            call r1
+        table: 2 entries of 4 bytes
+          0x0000101e  0x00001016
+          0x00001022  0x0000101a
+        -> call 0x00001016
+        -> call 0x0000101a
+        -> resume 0x00001013
+      block 0x00001013
+        0x00001013  3002          out r0, 2
+        -> next 0x00001015
+      block 0x00001015
+        0x00001015  03            ret
+
+    function 0x00001016 (called, assumed not to return)
+      block 0x00001016
+        0x00001016  37c2          out r7, 194
+        0x00001018  a056          jmp 0x00001070
+        -> jump 0x00001070
+
+    function 0x0000101a (called, may return)
+      block 0x0000101a
+        0x0000101a  37c2          out r7, 194
+        0x0000101c  a056          jmp 0x00001074
+        -> jump 0x00001074
+
+    """
+  expect run_with_hints(image, hints) == CommandResult { stdout: expected }
+}
+
+test "a resolved call doesn't resume if all of its targets have one" with scenarios {
+  image = "280059000137c2850c56000276101e1000002130020337c2a05637c2a056161000001a100000"
+  hints = """
+    noreturn 0x101a
+    noreturn 0x1016
+
+    """
+  expected = """
+    bytes      38 (28 code, 8 data, 2 unknown)
+    functions  3 (0 never returning)
+    blocks     5
+    indirect   1 (0 unresolved)
+    conflicts  0
+    dead ends  2
+
+    dead ends
+      0x00001018 leads to 0x00001070, which is outside the image
+      0x0000101c leads to 0x00001074, which is outside the image
+
+    map
+      0x00001000-0x00001012  code     19
+      0x00001013-0x00001014  unknown  2
+      0x00001015-0x0000101d  code     9
+      0x0000101e-0x00001025  data     8
+
+    function 0x00001000 (entry, may return)
+      block 0x00001000
+        0x00001000  2800          in r0, 0
+        0x00001002  590001        cmp r0, 1
+        0x00001005  37c2          out r7, 194
+        0x00001007  850c          ja 0x00001015
+        -> jump 0x00001015
+        -> next 0x00001009
+      block 0x00001009
+        0x00001009  560002        shl r0, 2
+        0x0000100c  76101e100000  ldw r1, [r0+0x101e]
+        0x00001012  21            call r1
+        table: 2 entries of 4 bytes
+          0x0000101e  0x00001016
+          0x00001022  0x0000101a
+        -> call 0x00001016
+        -> call 0x0000101a
+      block 0x00001015
+        0x00001015  03            ret
+
+    function 0x00001016 (called, assumed not to return)
+      block 0x00001016
+        0x00001016  37c2          out r7, 194
+        0x00001018  a056          jmp 0x00001070
+        -> jump 0x00001070
+
+    function 0x0000101a (called, assumed not to return)
+      block 0x0000101a
+        0x0000101a  37c2          out r7, 194
+        0x0000101c  a056          jmp 0x00001074
+        -> jump 0x00001074
+
+    """
+  expect run_with_hints(image, hints) == CommandResult { stdout: expected }
+}

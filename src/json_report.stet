@@ -18,6 +18,7 @@ data FunctionJson is Json {
   start: u32,
   origin: Text,
   may_return: Bool,
+  assumed_not_to_return: Bool?,  // This is true, or left out.
   blocks: List<BlockJson>,
   name: Text?,
 }
@@ -94,6 +95,7 @@ fn function_json(analysis: Analysis, function: Function) -> FunctionJson {
     start: function.start,
     origin: function.origin.name,
     may_return: function.may_return,
+    assumed_not_to_return: if function.is_assumed_not_to_return { true } else { none },
     blocks: function.blocks.map(index => block_json(analysis, analysis.blocks.all[index])),
     name: analysis.hints.names.get(function.start),
   }

@@ -252,3 +252,17 @@ test "a table of zeros gives no targets, and is only unused if its site is" with
       """)
   })
 }
+
+test "an entry point is only assumed not to return if it's called, even by a given edge"
+    with scenarios {
+  with_image("call r0; jmp r0", () => {
+    write_file("hints", "noreturn 0\ntargets 1 0\nnoreturn 0")
+    report = run_command("image --hints hints").stdout
+    expect report.contains("(entry, may return)") and report.count("no call leads to") == 2
+
+    write_file("hints", "noreturn 0\ntargets 0 0")
+    expect not run_command("image --hints hints").stdout.contains("unused")
+    expect run_command("image --hints hints --format dot").stdout
+      .contains(`label="function 0x00000000 (entry, assumed not to return)"`)
+  })
+}

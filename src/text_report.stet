@@ -46,7 +46,14 @@ pub fn write_function<E>(analysis: Analysis, function: Function, add: fn([u8]) f
 }
 
 pub fn heading(analysis: Analysis, function: Function) -> Text {
-  ending = if function.may_return { "may return" } else { "never returns" }
+  ending = if function.is_assumed_not_to_return {
+    "assumed not to return"
+  } else if function.may_return {
+    "may return"
+  } else {
+    "never returns"
+  }
+
   "function {named_address(analysis, function.start)} ({function.origin.name}, {ending})"
 }
 
