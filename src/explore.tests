@@ -413,3 +413,24 @@ test "a call that doesn't resume undoes no check" {
   in_case = "and r0, 1; go: {dispatch}; a: call 9; jmp go; b: ret; c: ret"
   expect explored(in_case) == "unbounded: go" and explored(in_case, "noreturn 9") == "[a b]: go a b"
 }
+
+test "a `noreturn` line is set aside if proven code alone gets its routine to a ret" {
+  routine = each(
+    "ret",
+    "jeq 9; jmp a",
+    "call a; ret",
+    "mov r1, a; call r1; ret",
+    "jeq a; call f; jmp r0",
+    "and r0, 1; {dispatch}",
+  )
+  source = "call f; after: ret; f: {routine}; a: ret; b: halt; c: halt"
+  expect explored(source).contains("after")
+  expect explored(source, "noreturn f; noreturn a") == explored(source)
+}
+
+test "it holds if each ret is beyond code that can't be seen" {
+  routine = each("call 9; ret", "call r0; ret", "jmp r0", "call g; ret", "call a; jmp 9")
+  source = "call f; after: ret; f: {routine}; a: ret; g: jmp r0"
+  expect explored(source, "targets f a").contains("after")
+  expect not explored(source, "targets f a; noreturn f").contains("after")
+}

@@ -3,6 +3,9 @@
 // Each answer needs the other, since the bytes after a call are reached only if the callee can
 // return. So both start empty and only ever grow, and each edge is handled once for each of them.
 // That's also why functions that only call each other are found never to return.
+//
+// A `noreturn` hint only overrules what's assumed of code that can't be seen. So with such hints a
+// third answer grows in the same way: what gets to a `ret` by proven edges inside the image.
 import ./image { Image }
 import ./machine { Instruction, decode, transfers_control }
 import ./targets { Resolution }
@@ -15,18 +18,20 @@ pub type EdgeKind =
   | resume  // to the instruction after a call, once the callee has returned
 
 // What's known about the address of one byte. Each is a bit of `Flow.marks`.
-table Mark        | bit: u8 {
-  reached         | 1
-  decoded         | 2
-  starts_block    | 4
-  starts_function | 8
-  may_return      | 16
-  resumes         | 32
+table Mark           | bit: u8 {
+  reached            | 1
+  decoded            | 2
+  starts_block       | 4
+  starts_function    | 8
+  may_return         | 16
+  resumes            | 32
+  reaches_ret        | 64
+  callee_reaches_ret | 128
 }
 
-// An instruction that has something to do once the address that it leads to may return. The waiters
-// for one address form a linked list.
-type Waiter { offset: u32, is_call: Bool, next: u32 }
+// An instruction that has something to do once the address that it leads to may return, and again
+// once that reaches a `ret`. The waiters for one address form a linked list.
+type Waiter { offset: u32, is_call: Bool, is_proven: Bool, next: u32 = no_waiter }
 
 // Index 0 of `Flow.waiters` is a placeholder, so that it can end a list.
 const no_waiter: u32 = 0
@@ -43,7 +48,7 @@ pub type Flow {
   assumptions: Assumptions,
   marks: List<u8>,
   first_waiter: List<u32>,
-  waiters: List<Waiter> = [Waiter { offset: 0, is_call: false, next: no_waiter }],
+  waiters: List<Waiter> = [Waiter { offset: 0, is_call: false, is_proven: false }],
   undecoded: List<u32> = [],
   newly_returning: List<u32> = [],
   fresh_starts: List<u32> = [],
@@ -94,11 +99,16 @@ pub fn Flow.set_resolution(
   offset = site.address - @image.base
   is_call = site.operation is :indirect_call(_)
   addresses: [u32] = if resolution is :resolved(proven, _) { proven } else { given }
+  is_proven = resolution is :resolved(_, _)
   for target in addresses {
-    if is_call { @add_call(offset, target) } else { @add_jump(offset, target) }
+    if is_call {
+      @add_call(offset, target, is_proven)
+    } else {
+      @add_jump(offset, target, is_proven)
+    }
   }
 
-  if resolution is :unresolved(_) {
+  if not is_proven {
     if is_call { @resume_after(offset) } else { @set_returning(offset) }
   }
 
@@ -128,7 +138,7 @@ pub fn Flow.may_return(self, address: u32) -> Bool { @is_marked(address, :may_re
 
 // Whether it's only a hint that keeps the calls to this address from resuming.
 pub fn Flow.is_assumed_not_to_return(self, address: u32) -> Bool {
-  @hinted_callees.has(address) and @may_return(address)
+  @hinted_callees.has(address) and @may_return(address) and not @is_marked(address, :reaches_ret)
 }
 
 // The address has to be one for which `is_instruction` holds.
@@ -169,7 +179,7 @@ fn Flow.visit(edit self, offset: u32) {
   @mark(offset, :decoded)
   match instruction.operation {
     :halt | :indirect_jump(_) | :indirect_call(_) => {}
-    :ret => @set_returning(offset)
+    :ret => @set_returning(offset, @strongest_mark())
     :jump(target) => @add_jump(offset, target)
     :call(target) => @add_call(offset, target)
     :branch(_, target) => {
@@ -180,23 +190,23 @@ fn Flow.visit(edit self, offset: u32) {
   }
 }
 
-fn Flow.add_jump(edit self, from: u32, target: u32) {
-  @add_step(from, target)
+fn Flow.add_jump(edit self, from: u32, target: u32, is_proven: Bool = true) {
+  @add_step(from, target, is_proven)
   if @image.offset_of(target) is some(to) { @mark(to, :starts_block) }
 }
 
 // Code outside the image is unknown, so here and in `add_call` it's assumed to be able to return.
-fn Flow.add_step(edit self, from: u32, target: u32) {
+fn Flow.add_step(edit self, from: u32, target: u32, is_proven: Bool = true) {
   to = @image.offset_of(target) else return @set_returning(from)
   @reach(to)
-  if @has(to, :may_return) { @set_returning(from) } else { @wait_for(to, from, is_call: false) }
+  @wait_for(to, Waiter { offset: from, is_call: false, is_proven })
 }
 
-fn Flow.add_call(edit self, from: u32, callee: u32) {
+fn Flow.add_call(edit self, from: u32, callee: u32, is_proven: Bool = true) {
   if @assumptions.noreturn.has(callee) { @hinted_callees.add(callee) }
   to = @image.offset_of(callee) else return @come_back(from, callee)
   @start_function(callee)
-  if @has(to, :may_return) { @come_back(from, callee) } else { @wait_for(to, from, is_call: true) }
+  @wait_for(to, Waiter { offset: from, is_call: true, is_proven })
 }
 
 fn Flow.start_function(edit self, address: u32) {
@@ -219,7 +229,15 @@ fn Flow.resume_after(edit self, call: u32) {
   @mark(call, :resumes)
   next = @instruction_at(@image.base + call).next()
   @fresh_starts.push(next)
-  @add_jump(call, next)
+  @add_jump(call, next, is_proven: false)
+}
+
+// A call whose callee reaches a `ret` goes on as a plain instruction does, whatever the hints say.
+fn Flow.step_over(edit self, call: u32) {
+  if @has(call, :callee_reaches_ret) { return }
+  @mark(call, :callee_reaches_ret)
+  @resume_after(call)
+  @add_step(call, @instruction_at(@image.base + call).next())
 }
 
 fn Flow.reach(edit self, offset: Size) {
@@ -232,14 +250,22 @@ fn Flow.reach(edit self, offset: Size) {
   }
 }
 
-fn Flow.set_returning(edit self, offset: u32) {
-  if @has(offset, :may_return) { return }
+// Only a `noreturn` hint needs to know more than that an address may return.
+fn Flow.strongest_mark(self) -> Mark {
+  if @assumptions.noreturn.is_empty() { :may_return } else { :reaches_ret }
+}
+
+fn Flow.set_returning(edit self, offset: u32, mark: Mark = :may_return) {
+  if @has(offset, mark) { return }
+  @mark(offset, mark)
   @mark(offset, :may_return)
   @newly_returning.push(offset)
 }
 
-fn Flow.wait_for(edit self, awaited: Size, offset: u32, is_call: Bool) {
-  @waiters.push(Waiter { offset, is_call, next: @first_waiter[awaited] })
+fn Flow.wait_for(edit self, awaited: Size, waiter: Waiter) {
+  if @has(awaited, :may_return) { @wake(waiter, awaited) }
+  if @has(awaited, @strongest_mark()) { return }
+  @waiters.push(Waiter { ..waiter, next: @first_waiter[awaited] })
   @first_waiter[awaited] = u32(@waiters.size - 1)
 }
 
@@ -247,13 +273,19 @@ fn Flow.wake_waiters(edit self, offset: u32) {
   var index = @first_waiter[offset]
   while index != no_waiter {
     waiter = @waiters[index]
-    if waiter.is_call {
-      @come_back(waiter.offset, @image.base + offset)
-    } else {
-      @set_returning(waiter.offset)
-    }
-
+    @wake(waiter, offset)
     index = waiter.next
+  }
+}
+
+fn Flow.wake(edit self, waiter: Waiter, awaited: Size) {
+  reaches_ret = waiter.is_proven and @has(awaited, :reaches_ret)
+  if not waiter.is_call {
+    @set_returning(waiter.offset, if reaches_ret { :reaches_ret } else { :may_return })
+  } else if reaches_ret {
+    @step_over(waiter.offset)
+  } else {
+    @come_back(waiter.offset, @image.base + u32(awaited))
   }
 }
 

@@ -266,3 +266,11 @@ test "an entry point is only assumed not to return if it's called, even by a giv
       .contains(`label="function 0x00000000 (entry, assumed not to return)"`)
   })
 }
+
+test "a routine that halts, or that plainly returns, is reported as if it had no `noreturn` line"
+    with scenarios {
+  with_image("call.s f; ret; f: {each("halt", ".byte 0xff", "ret")}", () => {
+    write_file("hints", "noreturn 3")
+    expect run_command("image --hints hints") == run_command("image")
+  })
+}
