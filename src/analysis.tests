@@ -6,7 +6,7 @@ import ./blocks { Edge }
 import ./byte_map { Class, Conflict, DataRead }
 import ./emulator { Load, Machine }
 import ./flow { EdgeKind }
-import ./hint_text { hints_for }
+import ./hint_text { hints_for, labeled_hints }
 import ./machine { Instruction }
 import ./random_hints { DrawnHints, random_hints }
 import ./random_program { Sample, random_sample }
@@ -359,4 +359,27 @@ test "any bytes, at any base, are covered exactly once" (
   }
 
   expect covered == bytes.size
+}
+
+// Lists the labels of the functions that are said never to return.
+fn never_returning(source: Str, hints: Str) -> Text {
+  program = assemble(source)
+  analysis = analyze(program.image, [program.image.base], labeled_hints(program, hints))
+  analysis.functions
+    .filter(each => not each.may_return)
+    .map(each => program.name(each.start))
+    .join(" ")
+}
+
+test "the caller of a `noreturn` routine never returns just if it doesn't without the hint" {
+  hints = each("", "noreturn main", "noreturn main; noreturn f")
+  expect never_returning("top: call f; ret; f: call main; ret; main: jmp r0", hints) == ""
+  ending = each("halt", ".byte 0", "mov r1, stop; jmp r1; stop: halt")
+  expect never_returning("top: call f; ret; f: call main; {ending}; main: jmp r0", hints) == "top f"
+}
+
+test "shared code may return if a wrong `noreturn` hint would hide the way that it does" {
+  checks = "f: cmp r0, 1; jbe go; halt; g: cmp r0, 1; jbe go; call 9"
+  switch = "go: shl r0, 2; ldw r1, [r0+table]; jmp r1; table: .word a, a; a: halt"
+  expect never_returning("call g; jeq 9; call f; {checks}; {switch}", "noreturn 9") == "f"
 }

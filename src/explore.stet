@@ -12,7 +12,7 @@
 // A jump's given targets are followed as soon as it's unresolved, even by being undone. So one
 // attempt finds a whole chain of jumps whose given targets each undo the next.
 import ./byte_map { DataRead }
-import ./flow { Assumptions, Flow }
+import ./flow { Assumptions, Flow, no_assumptions }
 import ./hints { Hints, no_hints }
 import ./image { Image }
 import ./targets { Resolution, Resolver, Target, Unproven }
@@ -56,8 +56,26 @@ data Undone { site: u32, why: Unproven }
 pub fn explore(image: Image, entries: [u32], hints: Hints = no_hints) -> Explored {
   from image
 
+  if hints.noreturn.is_empty() {
+    return explore_assuming(image, entries, hints, no_assumptions)
+  }
+
+  // Whether a caller never returns depends on the very code that the `noreturn` hints leave out.
+  assumptions =
+    Assumptions.new(hints.noreturn, explore_assuming(image, entries, hints, no_assumptions).flow)
+  explore_assuming(image, entries, hints, assumptions)
+}
+
+fn explore_assuming(
+  image: Image,
+  entries: [u32],
+  hints: Hints,
+  assumptions: Assumptions,
+) -> Explored {
+  from image
+
   var history = History { resolver: Resolver.new(image), steps_left: steps_allowed(image) }
-  first = attempt_until_sound(image, entries, hints, edit history)
+  first = attempt_until_sound(image, entries, hints, assumptions, edit history)
 
   // A jump that ends up resolved may have had its given targets followed in a failed attempt, and
   // another may have been blamed for where they led. So this tries once more without those hints.
@@ -71,7 +89,7 @@ pub fn explore(image: Image, entries: [u32], hints: Hints = no_hints) -> Explore
     ignored_sites: Set.of(ignored),
   }
 
-  second = attempt_until_sound(image, entries, hints, edit fresh)
+  second = attempt_until_sound(image, entries, hints, assumptions, edit fresh)
   is_worse = fresh.steps_left < 0 or second.flow.resolutions.any((site, resolution) => {
     resolution is :unresolved(why) and (why is :too_costly or fresh.ignored_sites.has(site))
   })
@@ -83,12 +101,13 @@ fn attempt_until_sound(
   image: Image,
   entries: [u32],
   hints: Hints,
+  assumptions: Assumptions,
   edit history: History,
 ) -> Explored {
   from image
 
   loop {
-    flow = Flow.new(image, entries, Assumptions { noreturn: hints.noreturn })
+    flow = Flow.new(image, entries, assumptions)
     var attempt = Attempt { tracker: Tracker.new(flow, history.steps_left), flow }
     is_sound = attempt.run(hints, edit history)
     history.steps_left = attempt.tracker.steps_left

@@ -36,8 +36,19 @@ type Waiter { offset: u32, is_call: Bool, is_proven: Bool, next: u32 = no_waiter
 // Index 0 of `Flow.waiters` is a placeholder, so that it can end a list.
 const no_waiter: u32 = 0
 
-// The routines that hints say don't come back.
-pub data Assumptions { noreturn: Set<u32> = Set() }
+// The routines that hints say don't come back, and the marks that were found without those hints.
+pub type Assumptions { noreturn: Set<u32> = Set(), unassumed_marks: List<u8> = [] }
+
+pub const no_assumptions = Assumptions {}
+
+pub fn Assumptions.new(take noreturn: Set<u32>, unassumed: Flow) -> Assumptions {
+  Assumptions { noreturn, unassumed_marks: unassumed.marks }
+}
+
+// Whether an offset had a mark without the hints. With no hints, there's nothing to compare with.
+fn Assumptions.had(self, offset: Size, mark: Mark) -> Bool {
+  not @noreturn.is_empty() and @unassumed_marks[offset] & mark.bit != 0
+}
 
 // The lists that are as long as the image are indexed by offset.
 pub type Flow {
@@ -57,7 +68,7 @@ pub type Flow {
 pub fn Flow.new(
   image: Image,
   entries: [u32],
-  take assumptions: Assumptions = Assumptions {},
+  take assumptions: Assumptions = no_assumptions,
 ) -> Flow {
   size = image.bytes.size
   var flow = Flow {
@@ -135,6 +146,11 @@ pub fn Flow.starts_function(self, address: u32) -> Bool { @is_marked(address, :s
 
 // Whether control that's at this address may get back to its caller.
 pub fn Flow.may_return(self, address: u32) -> Bool { @is_marked(address, :may_return) }
+
+// Whether there are `noreturn` hints, and control at this address may return without them.
+pub fn Flow.may_return_unassumed(self, address: u32) -> Bool {
+  @assumptions.had(address - @image.base, :may_return)
+}
 
 // Whether it's only a hint that keeps the calls to this address from resuming.
 pub fn Flow.is_assumed_not_to_return(self, address: u32) -> Bool {
@@ -221,7 +237,11 @@ fn Flow.start_function(edit self, address: u32) {
 // Handles a callee that may return. A hint may be wrong, so it takes away the call's `resume`, but
 // is no reason to say that the caller never returns.
 fn Flow.come_back(edit self, call: u32, callee: u32) {
-  if @assumptions.noreturn.has(callee) { @set_returning(call) } else { @resume_after(call) }
+  if not @assumptions.noreturn.has(callee) { return @resume_after(call) }
+
+  // Nothing is known of the registers after a call, so this holds however the call was reached.
+  stops_anyway = @assumptions.had(call, :resumes) and not @assumptions.had(call, :may_return)
+  if not stops_anyway { @set_returning(call) }
 }
 
 fn Flow.resume_after(edit self, call: u32) {
