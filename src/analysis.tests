@@ -8,7 +8,7 @@ import ./emulator { Load, Machine }
 import ./flow { EdgeKind }
 import ./hint_text { hints_for, labeled_hints }
 import ./machine { Instruction }
-import ./random_hints { DrawnHints, random_hints }
+import ./random_hints { DrawnHints, random_hints, random_hints_with_noreturn }
 import ./random_program { Sample, random_sample }
 import ./text_report
 
@@ -175,10 +175,24 @@ test "code that's read through a checked pointer is a conflict" {
 
 // The plain version: rules that are applied to everything, over and over, until nothing changes. It
 // takes the targets of resolved jumps from the analysis.
-data Model { reached: Set<u32>, returning: Set<u32> = Set(), called: Set<u32> = Set() }
+data Model {
+  reached: Set<u32>,
+  returning: Set<u32> = Set(),
+  called: Set<u32> = Set(),
+  plainly_returning: Set<u32> = Set(),  // These need no code that can't be seen to do so.
+  stopping_calls: Set<u32> = Set(),     // With no `noreturn` lines, these resume but never return.
+  resuming: Set<u32> = Set(),
+}
 
 fn model_of(analysis: Analysis, entries: [u32], hints: DrawnHints) -> Model {
   var model = Model { reached: Set.of(entries) }
+  if not hints.noreturn.is_empty() {
+    lines = hints.lines.filter(line => not line.starts_with("noreturn"))
+    unassumed = analyze(analysis.image, entries, hints_for(analysis.image, lines.join("\n")))
+    plain = model_of(unassumed, entries, DrawnHints { ..hints, noreturn: Set() })
+    model.stopping_calls = plain.resuming.difference(plain.returning)
+  }
+
   loop {
     before = copy model
     for address in before.reached { model.apply_rules(analysis, hints, address) }
@@ -206,7 +220,8 @@ fn Model.apply_rules(edit self, analysis: Analysis, hints: DrawnHints, address: 
     else => []
   }
 
-  resumes = is_unresolved or callees.any(callee => @returning.has(callee))
+  resumes = is_unresolved
+    or callees.any(callee => @returning.has(callee) and not @is_assumed(hints, callee))
   successors: List<u32> = match instruction.operation {
     :halt | :ret => []
     :jump(target) => [target]
@@ -221,6 +236,24 @@ fn Model.apply_rules(edit self, analysis: Analysis, hints: DrawnHints, address: 
   leaves =
     instruction.operation is :ret or (instruction.operation is :indirect_jump(_) and is_unresolved)
   if leaves or successors.any(next => @returning.has(next)) { @returning.add(address) }
+
+  if resumes { @resuming.add(address) }
+  if not resumes
+      and callees.any(callee => @is_assumed(hints, callee))
+      and not @stopping_calls.has(address) {
+    @returning.add(address)
+  }
+
+  is_plain = not is_unresolved
+    and (callees.is_empty() or callees.any(callee => @plainly_returning.has(callee)))
+  if instruction.operation is :ret
+      or (is_plain and successors.any(next => @plainly_returning.has(next))) {
+    @plainly_returning.add(address)
+  }
+}
+
+fn Model.is_assumed(self, hints: DrawnHints, routine: u32) -> Bool {
+  hints.noreturn.has(routine) and @returning.has(routine) and not @plainly_returning.has(routine)
 }
 
 fn expect_same_as_model(analysis: Analysis, entries: [u32], hints: DrawnHints) {
@@ -237,6 +270,8 @@ fn expect_same_as_model(analysis: Analysis, entries: [u32], hints: DrawnHints) {
 
   for function in analysis.functions {
     expect function.may_return == model.returning.has(function.start)
+    expect function.is_assumed_not_to_return
+      == (model.called.has(function.start) and model.is_assumed(hints, function.start))
     expect (function.origin is :shared)
       != (model.called.has(function.start) or entries.has(function.start))
   }
@@ -283,7 +318,12 @@ fn Analysis.other_lines(self) -> List<Text> {
 
 test "reordering the hints changes only the list of unused ones" (seed: Int) {
   sample = random_sample(seed)
-  var lines = random_hints(seed, sample).lines, rng = random.new(seed)
+  expect_same_in_any_order(seed, sample, random_hints(seed, sample).lines)
+  expect_same_in_any_order(seed, sample, random_hints_with_noreturn(seed, sample).lines)
+}
+
+fn expect_same_in_any_order(seed: Int, sample: Sample, take lines: List<Text>) {
+  var rng = random.new(seed)
   before = analyze_with(sample, lines)
   rng.shuffle(edit lines)
   after = analyze_with(sample, lines)
@@ -382,4 +422,65 @@ test "shared code may return if a wrong `noreturn` hint would hide the way that 
   checks = "f: cmp r0, 1; jbe go; halt; g: cmp r0, 1; jbe go; call 9"
   switch = "go: shl r0, 2; ldw r1, [r0+table]; jmp r1; table: .word a, a; a: halt"
   expect never_returning("call g; jeq 9; call f; {checks}; {switch}", "noreturn 9") == "f"
+}
+
+test "what's assumed not to return agrees with the plain version" (seed: Int) {
+  sample = random_sample(seed)
+  hints = random_hints_with_noreturn(seed, sample)
+  expect_same_as_model(analyze_with(sample, hints.lines), sample.entries, hints)
+}
+
+// Runs on wherever the hints are wrong. Code outside the image returns at once.
+fn expect_no_harm_in_run(analysis: Analysis, entry: u32, edit machine: Machine) {
+  var address = entry, calls = List<(u32, u32)>(), has_left_proven_code = false
+  for _ in 0..100 {
+    if analysis.image.has(address) {
+      instruction = decode(analysis.image, address) catch _ { return }
+      expect has_left_proven_code or analysis.blocks.instructions.has(instruction)
+      if analysis.resolutions.get(address) is some(:unresolved(_)) { has_left_proven_code = true }
+      address = machine.run(analysis.image, instruction)
+      if instruction.operation is :halt { return }
+      if instruction.operation is :call(_) | :indirect_call(_) {
+        calls.push((address, instruction.next()))
+      }
+
+      if instruction.operation is not :ret { continue }
+    } else {
+      has_left_proven_code = true
+      machine.scramble()
+    }
+
+    callee = calls.last().map(call => call.0) else entry
+    expect analysis.functions.all(function => function.start != callee or function.may_return)
+    address = (calls.pop() else return).1
+  }
+}
+
+test "no `noreturn` line hides what proven code runs, or makes a function that returns never return" (
+  seed: Int,
+) {
+  sample = random_sample(seed)
+  analysis = analyze_with(sample, random_hints_with_noreturn(seed, sample).lines)
+  for function in analysis.functions {
+    if function.origin is :shared { continue }
+    for run in 0..10 {
+      var machine = Machine.new(run)
+      expect_no_harm_in_run(analysis, function.start, edit machine)
+    }
+  }
+}
+
+test "the random `noreturn` lines are taken, set aside and unused" {
+  var assumed = 0, set_aside = 0, unused = 0
+  for seed in 0..100 {
+    sample = random_sample(seed)
+    analysis = analyze_with(sample, random_hints_with_noreturn(seed, sample).lines)
+    hinted =
+      analysis.functions.filter(each => each.may_return and analysis.hinted_callees.has(each.start))
+    assumed += hinted.count(each => each.is_assumed_not_to_return)
+    set_aside += hinted.count(each => not each.is_assumed_not_to_return)
+    unused += analysis.unused_hints().count(hint => hint.why is :not_called)
+  }
+
+  expect assumed > 20 and set_aside > 20 and unused > 20
 }

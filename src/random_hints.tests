@@ -1,5 +1,7 @@
 // Makes hints for the random programs. They're all accepted, and most are wrong.
 import random
+import ./analysis { analyze }
+import ./hint_text { hints_for }
 import ./machine { decode }
 import ./random_program { Sample }
 
@@ -8,6 +10,7 @@ pub data DrawnHints {
   lines: List<Text> = [],
   edges: List<(u32, u32)> = [],  // Each is a site and one of its given targets.
   data: Set<u32> = Set(),
+  noreturn: Set<u32> = Set(),
 }
 
 pub fn DrawnHints.given_to(self, site: u32) -> List<u32> {
@@ -48,6 +51,26 @@ pub fn random_hints(seed: Int, sample: Sample) -> DrawnHints {
         }
       }
     }
+  }
+
+  hints
+}
+
+// Also has `noreturn` lines for most of what's called, and for what any bytes would call.
+pub fn random_hints_with_noreturn(seed: Int, sample: Sample) -> DrawnHints {
+  image = sample.image
+  var rng = random.new(~seed), hints = random_hints(seed, sample)
+  analysis = analyze(image, sample.entries, hints_for(image, hints.lines.join("\n")))
+  var routines = analysis.functions.map(function => function.start)
+  for offset in 0..image.bytes.size {
+    instruction = decode(image, image.base + u32(offset)) catch _ { continue }
+    if instruction.operation is :call(callee) { routines.push(callee) }
+  }
+
+  for routine in routines {
+    if rng.chance(0.4) { continue }
+    hints.lines.push("noreturn {routine}")
+    hints.noreturn.add(routine)
   }
 
   hints
