@@ -48,6 +48,7 @@
 - A `resume` that a `noreturn` line takes away isn't a path in the graph, so it undoes no jump's check.
 - A call that loses its `resume` to a `noreturn` line still counts as a way for its function to return, unless the code after it is found never to return without those lines. A `shared` function that may return without them still may.
 - With `noreturn` lines, the image is first analyzed without them. Each analysis has its own limits on work.
+- If only a failed attempt called a `noreturn` routine, the analysis is run once more without the unused `noreturn` lines. The first result stands if that would call one of their routines, which can happen among jumps that undo each other's checks. Such a line is listed as unused, though removing it would swap the jumps.
 - An `entry` hint replaces the default entry point, as `--entry` does.
 - The limit on hinted table entries counts every `table` line in full, even one that's repeated or unused.
 - A 0 in a `targets` line is a target, though a 0 in a table isn't. A site's count of given targets leaves out repeats, and includes dead ends.

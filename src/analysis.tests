@@ -484,3 +484,21 @@ test "the random `noreturn` lines are taken, set aside and unused" {
 
   expect assumed > 20 and set_aside > 20 and unused > 20
 }
+
+test "the `noreturn` lines that no call leads to are listed, and change nothing else" (seed: Int) {
+  sample = random_sample(seed)
+  hints = random_hints_with_noreturn(seed, sample)
+  analysis = analyze_with(sample, hints.lines)
+  uncalled = hints.noreturn.keys().filter(target => {
+    not analysis.blocks.all.any(block => analysis.blocks.edges_of(block)
+      .has(Edge { kind: :call, target }))
+  })
+
+  listed = analysis.unused_hints().filter(hint => hint.why is :not_called).map(hint => hint.site)
+  expect Set.of(listed) == Set.of(uncalled)
+
+  unused_lines = uncalled.map(routine => "noreturn {routine}")
+  without = analyze_with(sample, hints.lines.filter(line => not unused_lines.has(line)))
+  expect analysis.blocks == without.blocks and analysis.functions == without.functions
+  expect analysis.resolutions == without.resolutions and analysis.map == without.map
+}

@@ -38,8 +38,9 @@ type History {
   ruled_out: Map<u32, Unproven> = Map(),
   suspects: Map<u32, Int> = Map(),  // The one with the lowest rank gets the first turn.
   lowest_rank: Int = 0,
-  hinted_sites: Set<u32> = Set(),   // Some attempt has followed their given targets.
-  ignored_sites: Set<u32> = Set(),  // Their given targets are left out.
+  hinted_sites: Set<u32> = Set(),    // Some attempt has followed their given targets.
+  ignored_sites: Set<u32> = Set(),   // Their given targets are left out.
+  hinted_callees: Set<u32> = Set(),  // The `noreturn` routines that some attempt has called.
 }
 
 type Attempt {
@@ -57,21 +58,29 @@ pub fn explore(image: Image, entries: [u32], hints: Hints = no_hints) -> Explore
   from image
 
   if hints.noreturn.is_empty() {
-    return explore_assuming(image, entries, hints, no_assumptions)
+    return explore_assuming(image, entries, hints, no_assumptions).0
   }
 
   // Whether a caller never returns depends on the very code that the `noreturn` hints leave out.
-  assumptions =
-    Assumptions.new(hints.noreturn, explore_assuming(image, entries, hints, no_assumptions).flow)
-  explore_assuming(image, entries, hints, assumptions)
+  var assumptions =
+    Assumptions.new(hints.noreturn, explore_assuming(image, entries, hints, no_assumptions).0.flow)
+  (first, ever_called) = explore_assuming(image, entries, hints, assumptions)
+  if first.flow.hinted_callees.has_all(ever_called) { return first }
+
+  // A routine that only a failed attempt called may have changed which jump was blamed. So this
+  // tries once more without the unused hints, which is only right if they're still unused then.
+  assumptions.ignored = hints.noreturn.difference(first.flow.hinted_callees)
+  (second, _) = explore_assuming(image, entries, hints, assumptions)
+  if second.flow.hinted_callees.has_any(assumptions.ignored) { first } else { second }
 }
 
+// Also returns the `noreturn` routines that any attempt has called.
 fn explore_assuming(
   image: Image,
   entries: [u32],
   hints: Hints,
   assumptions: Assumptions,
-) -> Explored {
+) -> (Explored, Set<u32>) {
   from image
 
   var history = History { resolver: Resolver.new(image), steps_left: steps_allowed(image) }
@@ -81,12 +90,13 @@ fn explore_assuming(
   // another may have been blamed for where they led. So this tries once more without those hints.
   ignored = history.hinted_sites.keys()
     .filter(site => first.flow.resolutions.get(site) is some(:resolved(_, _)))
-  if ignored.is_empty() { return first }
+  if ignored.is_empty() { return (first, history.hinted_callees) }
 
   var fresh = History {
     resolver: take history.resolver,
     steps_left: history.steps_left,
     ignored_sites: Set.of(ignored),
+    hinted_callees: take history.hinted_callees,
   }
 
   second = attempt_until_sound(image, entries, hints, assumptions, edit fresh)
@@ -94,7 +104,7 @@ fn explore_assuming(
     resolution is :unresolved(why) and (why is :too_costly or fresh.ignored_sites.has(site))
   })
 
-  if is_worse { first } else { second }
+  (if is_worse { first } else { second }, fresh.hinted_callees)
 }
 
 fn attempt_until_sound(
@@ -111,6 +121,7 @@ fn attempt_until_sound(
     var attempt = Attempt { tracker: Tracker.new(flow, history.steps_left), flow }
     is_sound = attempt.run(hints, edit history)
     history.steps_left = attempt.tracker.steps_left
+    history.hinted_callees.add_all(attempt.flow.hinted_callees)
     if is_sound {
       reads = table_reads(attempt.flow) + attempt.tracker.fixed_reads(attempt.flow)
       return Explored { flow: take attempt.flow, reads }

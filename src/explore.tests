@@ -434,3 +434,16 @@ test "it holds if each ret is beyond code that can't be seen" {
   expect explored(source, "targets f a").contains("after")
   expect not explored(source, "targets f a; noreturn f").contains("after")
 }
+
+test "a `noreturn` line changes nothing if its call is taken back with a jump's cases" {
+  source =
+    switch("a", "out", "jmp b") + switch("b", "out", "jeq a_go; call 9; jmp b_go") + "out: ret"
+  expect explored(source).starts_with("[a0 a1] unbounded:")
+  expect explored(source, "noreturn 9") == explored(source)
+}
+
+test "it isn't dropped if that would bring its call back, with a resume" {
+  source = switch("a", "b", "call 9; jmp b_go") + switch("b", "out", "jmp a_go") + "out: ret"
+  expect explored(source).starts_with("[a0 a1] unbounded:")
+  expect explored(source, "noreturn 9").starts_with("unbounded [b0 b1]:")
+}

@@ -37,7 +37,11 @@ type Waiter { offset: u32, is_call: Bool, is_proven: Bool, next: u32 = no_waiter
 const no_waiter: u32 = 0
 
 // The routines that hints say don't come back, and the marks that were found without those hints.
-pub type Assumptions { noreturn: Set<u32> = Set(), unassumed_marks: List<u8> = [] }
+pub type Assumptions {
+  noreturn: Set<u32> = Set(),
+  pub ignored: Set<u32> = Set(),  // Calls to these are noted, but resume as if they had no hint.
+  unassumed_marks: List<u8> = [],
+}
 
 pub const no_assumptions = Assumptions {}
 
@@ -62,6 +66,7 @@ pub type Flow {
   waiters: List<Waiter> = [Waiter { offset: 0, is_call: false, is_proven: false }],
   undecoded: List<u32> = [],
   newly_returning: List<u32> = [],
+  newly_reaching_ret: List<u32> = [],  // These were already known to be able to return.
   fresh_starts: List<u32> = [],
 }
 
@@ -89,6 +94,9 @@ pub fn Flow.settle(edit self) {
     if @undecoded.pop() is some(offset) {
       @visit(offset)
     } else if @newly_returning.pop() is some(offset) {
+      @wake_waiters(offset)
+    } else if @newly_reaching_ret.pop() is some(offset) {
+      // These go last, so that an unused hint can't change the order in which code is found.
       @wake_waiters(offset)
     } else {
       break
@@ -237,7 +245,9 @@ fn Flow.start_function(edit self, address: u32) {
 // Handles a callee that may return. A hint may be wrong, so it takes away the call's `resume`, but
 // is no reason to say that the caller never returns.
 fn Flow.come_back(edit self, call: u32, callee: u32) {
-  if not @assumptions.noreturn.has(callee) { return @resume_after(call) }
+  if not @assumptions.noreturn.has(callee) or @assumptions.ignored.has(callee) {
+    return @resume_after(call)
+  }
 
   // Nothing is known of the registers after a call, so this holds however the call was reached.
   stops_anyway = @assumptions.had(call, :resumes) and not @assumptions.had(call, :may_return)
@@ -277,9 +287,14 @@ fn Flow.strongest_mark(self) -> Mark {
 
 fn Flow.set_returning(edit self, offset: u32, mark: Mark = :may_return) {
   if @has(offset, mark) { return }
+  if @has(offset, :may_return) {
+    @newly_reaching_ret.push(offset)
+  } else {
+    @newly_returning.push(offset)
+  }
+
   @mark(offset, mark)
   @mark(offset, :may_return)
-  @newly_returning.push(offset)
 }
 
 fn Flow.wait_for(edit self, awaited: Size, waiter: Waiter) {
