@@ -10,7 +10,7 @@ import sys
 import time
 
 sys.dont_write_bytecode = True
-from large import CALL_R1, JEQ, JMP_R1, NOP, RET, SECONDS_ALLOWED, SIZE, Image, firmware
+from large import CALL, CALL_R1, JEQ, JMP_R1, NOP, RET, SECONDS_ALLOWED, SIZE, Image, firmware
 
 HINTS = 100_000
 ENTRIES = 4_000_000
@@ -79,6 +79,33 @@ def dead_ends(image):
     return hints, [f"dead ends  {ENTRIES}\n"]
 
 
+def noreturn_chain(image):
+    """Each routine calls the next, and then has a byte that's only code without the hints."""
+    for n in range(HINTS):
+        image.label(n)
+        image.emit(NOP * 4)
+        image.transfer(CALL, n + 1)
+        image.emit(RET)
+    image.label(HINTS)
+    image.emit(JMP_R1)
+    hints = [f"noreturn {image.labels[n + 1]}" for n in range(HINTS)]
+    return hints, [f"0 data, {HINTS} unknown", f"functions  {HINTS + 1} (0 never returning)"]
+
+
+def wrong_noreturn_chain(image):
+    """Each routine's hint is set aside by a jump that's only found once the next one's has been."""
+    for n in range(HINTS):
+        image.label(n)
+        image.transfer(CALL, n + 1)
+        image.emit(b"\x60\x01")  # mov r1, end
+        image.address(HINTS)
+        image.emit(JMP_R1)
+    image.label(HINTS)
+    image.emit(RET)
+    hints = [f"noreturn {image.labels[n + 1]}" for n in range(HINTS)]
+    return hints, ["0 data, 0 unknown", f"indirect   {HINTS} (0 unresolved)"]
+
+
 def check(shape, formats=("text", "json", "dot")):
     image = Image()
     hints, expected = shape(image)
@@ -99,5 +126,7 @@ def check(shape, formats=("text", "json", "dot")):
 check(overlapping_hints)
 check(chain_of_sites)
 check(one_site)
+check(noreturn_chain)
+check(wrong_noreturn_chain, ["text"])
 check(undoing_chain, ["text"])
 check(dead_ends, ["text"])
