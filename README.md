@@ -51,10 +51,18 @@ A file of hints has one on each line. Spaces or tabs separate words, `#` starts 
 | `data START SIZE` | Those bytes are data. An instruction that touches them is still code, and a conflict |
 | `targets SITE ADDRESS...` | Gives targets to the indirect jump or call at SITE. Several hints for one site add up |
 | `table SITE START COUNT [STRIDE]` | COUNT four-byte entries, STRIDE apart (4 by default). Each is `data`, and those that aren't 0 are `targets` |
+| `noreturn ADDRESS` | Assumes that the routine there, inside or outside the image, doesn't return. It isn't an entry point |
 
 - An unresolved site's **given targets** are followed as `case` or `call` edges. What's known of the registers carries along a case, so it may prove a table beyond it, or undo another jump's check.
 - The list may be incomplete, so the site is still unresolved, and assumed able to return. Its reason ends with a count, such as `(2 targets given)`.
 - A resolved site ignores its given targets. A `targets` or `table` line whose site is resolved, or isn't an indirect jump or call that was found, is listed under **unused hints**. Its entries are still data. [NOTES.md](NOTES.md) has a corner where such a line still matters, among jumps that undo each other's checks.
+
+Code that can't be seen is assumed to return, unless a `noreturn` line says otherwise:
+- A call to that routine has no `resume`. A resolved indirect call resumes if a direct call to any of its targets would, and an unresolved one always does. Jumps to the routine aren't affected.
+- Its heading says **assumed not to return**, and it isn't counted as never returning. In JSON, `"assumed_not_to_return":true` follows its `"may_return":true`.
+- The hint may be wrong, so a function that calls or jumps to the routine still `may return` if it would have. Give it a line of its own.
+- The line has no effect on a routine that's found never to return anyway, or on one that gets to a `ret` without leaving the image or passing an unresolved jump or call. That one still reads `may return`, and its calls resume.
+- If no `call` edge leads to ADDRESS, the line is listed under unused hints. NOTES.md has a corner for these too.
 
 The file is refused, with the number of its first wrong line, for:
 - an unknown word, too few or too many words, or a bad number or name
@@ -67,7 +75,7 @@ The file is refused, with the number of its first wrong line, for:
 - **Code** is what the graph reaches. **Data** is the entries of jump tables, what a load reads from an address that never varies, and what a hint says is data. The rest is **unknown**.
 - A **conflict** is two instructions that overlap, or an instruction that's also read or hinted as data. Both readings are followed, and the bytes count as code. Just one reader is named, and for a table that's its jump.
 - A **dead end** is an edge that leaves the image, or leads to bytes that aren't an instruction.
-- An edge is `next`, `jump`, `case` (of an indirect jump), `call`, or `resume` (after a call). A call has no `resume` if its callee never returns.
+- An edge is `next`, `jump`, `case` (of an indirect jump), `call`, or `resume` (after a call). A call has no `resume` if its callee never returns, or is assumed not to.
 - A function is an `entry`, is `called`, or is `shared`: code that several functions jump into.
 - An indirect jump or call is resolved if, on every path to it, its register has one constant, an entry of a table whose index is bounded, or the address of a slot in such a table of `jmp`s. Entries may be 1, 2 or 4 bytes, and may be shifted left and added to a base.
   - The bound may be signed or unsigned comparisons, or a mask, any distance back. A signed upper check is enough for the result of `ldb`, `ldh` or `shr`.
@@ -84,6 +92,8 @@ The file is refused, with the number of its first wrong line, for:
 A megabyte of firmware takes about 0.3 seconds and 40 MB, and 15 megabytes about 4 seconds. A million unresolved calls take about 2 seconds. Each jump's table is read and listed separately, so jumps that share a table multiply: 3,000 jumps through 3,000 entries make nine million edges, and take about 2 seconds and 370 MB.
 
 A megabyte of firmware with 100,000 overlapping hints takes about 0.4 seconds. Four million given edges take about 1 second, or 3 if they keep undoing other jumps.
+
+With any `noreturn` line the image is analyzed twice, or now and then three times. That takes half as long again on firmware, and two or three times as long on an image that reaches a limit. 100,000 such lines take under a second.
 
 There are limits on the table entries that are read, the steps that are walked, and the times that the analysis starts again. [NOTES.md](NOTES.md) has the numbers. Past a limit, jumps are left unresolved as "too much work". The costliest image found so far is 430 KB, with 32 million edges in one function. It takes about 11 seconds and 1.4 GB, or 3.3 GB as JSON.
 
@@ -106,6 +116,7 @@ On random, tangled programs, with any base, several entry points and every kind 
 - When tracking the registers has finished, walking any edge again would allow no more numbers.
 - The code that's found, and which functions return, agree with a slow, plain version that's given the same jump targets.
 - The first and the last of those hold with random, mostly wrong hints too, where the emulator also takes the given edges. Reordering the hints changes only the list of unused ones.
+- With random `noreturn` lines as well, the plain version still agrees, also on what's assumed not to return. No function that the emulator returns from is said never to return, and all that it runs is in the graph until it leaves the image or passes an unresolved jump or call. The unused lines change nothing.
 
 On random programs of five switches that jump past each other's checks, against a plain version that works out its own targets:
 - A resolved jump has just the targets that its checks allow, and a jump that's checked on every path is resolved, unless its own cases could undo that. These checks are all unsigned upper bounds. That other kinds are resolved is tested on drawn and handwritten cases.
@@ -124,4 +135,4 @@ On drawn tables, with slots up to 40 bytes apart:
 
 Also:
 - The encoding agrees with a separate assembler, and the reports with examples.
-- The rest of the analysis doesn't crash or hang, on random bytes and on 17 shapes of megabyte image. Some of those have tables that are read and then refused, or reach a limit on work. Five more shapes have 100,000 hints, 4,000,000 hinted entries, or both.
+- The rest of the analysis doesn't crash or hang, on random bytes and on 17 shapes of megabyte image. Some of those have tables that are read and then refused, or reach a limit on work. Seven more shapes have 100,000 hints, 4,000,000 hinted entries, or both.
