@@ -99,15 +99,17 @@ There are limits on the table entries that are read, the steps that are walked, 
 
 ## How sure it is
 ### Proved
-These hold for every input. Only the decoder's also rules out a crash.
+These steps of the analysis are proved for every input. Putting them together is only tested. That includes reading the hints, finding the instructions and the loads, carrying what's known along the graph's edges, choosing which jumps to resolve, finding which functions never return, and printing the report.
 
-- **The decoder** can't be crashed by any bytes, and each instruction that it returns lies wholly in the image. That it's the right instruction is only tested.
-- **The map** covers each byte exactly once. A byte is code if an instruction that was found has it, or else data if a read that was found or a hint has it, or else unknown. Finding the instructions and the reads is only tested, and so is reading the hints.
-- **The conflicts** name every two of those instructions that overlap, and each one that those reads or hinted data touch, and nothing else. That none is missed assumes one instruction to an address, which is only tested, as are their order and that none is repeated.
-- **What's known of the registers** and the flags stays true across any instruction, along either edge of a branch, and where two paths meet. That includes which numbers can't be negative, which were scaled from which, and which entries are ruled out, also where a product or a sum wraps. A merge never changes it without saying so. The machine here is `can_step` and `is_taken` in src/machine.stet, which restate MACHINE.md. Knowing nothing would be true too. A known number stays known across a check that it passes, but otherwise, that enough is known is only tested, and so is carrying it along every edge of the graph.
-- **A resolved jump's targets** have every number that its register may hold by what's known there. They're just the numbers of its range, or else just those of its table's entries that aren't known to be ruled out. For a constant index, that's all that its check allows. That what's known allows no spare target is only tested, and so is which jumps get resolved.
-- **What's ruled out** for an entry by one comparison is just the entries that fail it. Adding that to what earlier ones ruled out is exact, and so is keeping what two paths have in common, unless either gives up. That each comparison is applied to every copy of the entry, and that a jump is unresolved once they give up, is only tested.
-- **Ranges.** Narrowing one by a comparison never drops a number that passes. Nor does adding a constant, multiplying, shifting or masking drop a result, or merging two. A product has no more numbers than its index, or else is no bound. Otherwise, that they're tight is only tested, and so is that a gap between two is noticed.
+- **The decoder** can't be crashed by any bytes, and each instruction that it returns lies wholly in the image. That it's the right instruction is only tested, and so is that the other steps don't crash.
+- **The map** covers each byte exactly once. A byte is code if it's in an instruction that was found. Otherwise it's data if it was found to be read or a hint says so, and unknown if not.
+- **The conflicts** name every two of those instructions that overlap, and each one that's read or hinted as data, and nothing else. The proof assumes one instruction to an address. That's only tested, as are the conflicts' order and that none is repeated.
+- **What's known of the registers** and the flags stays true across an instruction, along either edge of a branch, and where two paths meet, even if a sum or a product wraps. Forgetting it all after a call is only tested. The proof uses the machine in src/machine.stet, which restates MACHINE.md.
+- **A resolved jump's targets** include every address that its register may hold, going by what's known there. They're exactly the range that was worked out for it, or exactly the entries of its table that weren't ruled out.
+- **A comparison of a table's entry** rules out exactly the entries that fail it. Combining several comparisons, or two paths, is exact too, or else gives up. That each comparison reaches the jump and every copy of the entry, and that giving up leaves the jump unresolved, is only tested.
+- **An index's range** never loses a possible number to a comparison, a sum, a product, a shift, a mask or a meeting of paths. Multiplying it by a constant adds no slots, or else leaves no bound.
+
+The proofs rule out a range that's too narrow, but not one that's too wide. So it's only tested that a checked jump gets resolved, and that its table has just the slots that its check allows. [REVIEWS.md](REVIEWS.md) has cases where each of those fails.
 
 ### Only tested
 On random, tangled programs, with any base, several entry points and every kind of instruction:
