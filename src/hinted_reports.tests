@@ -720,3 +720,103 @@ test "a resolved call doesn't resume if all of its targets have one" with scenar
     """
   expect run_with_hints(image, hints) == CommandResult { stdout: expected }
 }
+
+test "a `noreturn` line resolves no jump" with scenarios {
+  image = "280059000137c2840437c2a2635600027610191000001902021710000018100000"
+  expected = """
+    bytes      33 (23 code, 0 data, 10 unknown)
+    functions  1 (0 never returning)
+    blocks     3
+    indirect   1 (1 unresolved)
+    conflicts  0
+    dead ends  1
+
+    unresolved
+      0x00001016: its target isn't bounded in the same way on every path
+
+    dead ends
+      0x0000100b leads to 0x00001070, which is outside the image
+
+    map
+      0x00001000-0x00001016  code     23
+      0x00001017-0x00001020  unknown  10
+
+    function 0x00001000 (entry, may return)
+      block 0x00001000
+        0x00001000  2800          in r0, 0
+        0x00001002  590001        cmp r0, 1
+        0x00001005  37c2          out r7, 194
+        0x00001007  8404          jbe 0x0000100d
+        -> jump 0x0000100d
+        -> next 0x00001009
+      block 0x00001009
+        0x00001009  37c2          out r7, 194
+        0x0000100b  a263          call 0x00001070
+        -> call 0x00001070
+      block 0x0000100d
+        0x0000100d  560002        shl r0, 2
+        0x00001010  761019100000  ldw r1, [r0+0x1019]
+        0x00001016  19            jmp r1
+        unresolved: its target isn't bounded in the same way on every path
+
+    """
+  expect run_with_hints(image, "noreturn 0x1070\n") == CommandResult { stdout: expected }
+}
+
+test "a `noreturn` line shortens no table" with scenarios {
+  image = "280059000137c2840737c2a26353000356000276101e10000019020202021a1000001b1000001c10"
+    + "00001d100000"
+  expected = """
+    bytes      46 (27 code, 16 data, 3 unknown)
+    functions  1 (1 never returning)
+    blocks     7
+    indirect   1 (0 unresolved)
+    conflicts  0
+    dead ends  1
+
+    dead ends
+      0x0000100b leads to 0x00001070, which is outside the image
+
+    map
+      0x00001000-0x0000100c  code     13
+      0x0000100d-0x0000100f  unknown  3
+      0x00001010-0x0000101d  code     14
+      0x0000101e-0x0000102d  data     16
+
+    function 0x00001000 (entry, never returns)
+      block 0x00001000
+        0x00001000  2800          in r0, 0
+        0x00001002  590001        cmp r0, 1
+        0x00001005  37c2          out r7, 194
+        0x00001007  8407          jbe 0x00001010
+        -> jump 0x00001010
+        -> next 0x00001009
+      block 0x00001009
+        0x00001009  37c2          out r7, 194
+        0x0000100b  a263          call 0x00001070
+        -> call 0x00001070
+      block 0x00001010
+        0x00001010  560002        shl r0, 2
+        0x00001013  76101e100000  ldw r1, [r0+0x101e]
+        0x00001019  19            jmp r1
+        table: 4 entries of 4 bytes
+          0x0000101e  0x0000101a
+          0x00001022  0x0000101b
+          0x00001026  0x0000101c
+          0x0000102a  0x0000101d
+        -> case 0x0000101a
+        -> case 0x0000101b
+        -> case 0x0000101c
+        -> case 0x0000101d
+      block 0x0000101a
+        0x0000101a  02            halt
+      block 0x0000101b
+        0x0000101b  02            halt
+      block 0x0000101c
+        0x0000101c  02            halt
+      block 0x0000101d
+        0x0000101d  02            halt
+
+    """
+  expect run_with_hints(image, "noreturn 0x1070\n") == CommandResult { stdout: expected }
+}
