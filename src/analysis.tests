@@ -430,6 +430,26 @@ test "what's assumed not to return agrees with the plain version" (seed: Int) {
   expect_same_as_model(analyze_with(sample, hints.lines), sample.entries, hints)
 }
 
+// What's found through the registers: where each indirect jump or call goes, and what's read.
+fn expect_judged_alike(sample: Sample, lines: [Text]) {
+  entries = Set.of(sample.entries).keys().sorted()
+  others = lines.filter(line => not line.starts_with("noreturn"))
+  plain = explore(sample.image, entries, hints_for(sample.image, others.join("\n")))
+  hinted = explore(sample.image, entries, hints_for(sample.image, lines.join("\n")))
+  for site, resolution in hinted.flow.resolutions {
+    expect plain.flow.resolutions.get(site) == resolution
+  }
+
+  expect hinted.reads == plain.reads.filter(read => hinted.flow.is_instruction(read.reader))
+}
+
+test "what's still reached is judged just as it is without the `noreturn` lines" (seed: Int) {
+  sample = random_sample(seed)
+  lines = random_hints_with_noreturn(seed, sample).lines
+  expect_judged_alike(sample, lines)
+  expect_judged_alike(sample, lines.filter(line => line.starts_with("noreturn")))
+}
+
 // Runs on wherever the hints are wrong. Code outside the image returns at once.
 fn expect_no_harm_in_run(analysis: Analysis, entry: u32, edit machine: Machine) {
   var address = entry, calls = List<(u32, u32)>(), has_left_proven_code = false
