@@ -14,7 +14,8 @@
 7. A resolved jump lists every address that it can go to, also where a product or a sum wraps at 2³².
 8. No slot beyond a check's bound, no byte between entries and no entry that's passed over makes anything code, unless a hint gives it to an unresolved jump.
 9. Reordering accepted hints changes only the list of unused ones.
-10. Without a `noreturn` line, nothing is assumed not to return, and no report shows a trace of that hint.
+10. Every indirect jump, indirect call and load that's still reached has the table, targets, reason and data that it has without the `noreturn` lines.
+11. Without a `noreturn` line, nothing is assumed not to return, and no report shows a trace of that hint.
 
 ## Other rules
 - The machine is the one in MACHINE.md, with a read-only image and a return stack that programs can't touch.
@@ -45,10 +46,7 @@
 - Given edges count toward the limits on steps and attempts. If a failed attempt followed the given targets of a site that ends up resolved, the analysis is run once more without them, on the steps and entries that are left. The first result stands if that leaves such a site unresolved, or reaches a limit.
 - Say that jump B is unresolved only because a case of jump A skips its check, and B's given target skips A's. Then A counts as undone by its own cases, and B is judged without them. So A is unresolved, and B's hint is listed as "resolved without it", though removing it would swap the two back.
 - A `noreturn` line is set aside only for a path to a `ret` that stays in the image and passes no unresolved jump or call, in the routine or in what it calls. A `ret` beyond a given target doesn't count.
-- A `resume` that a `noreturn` line takes away isn't a path in the graph, so it undoes no jump's check.
-- A call that loses its `resume` to a `noreturn` line still counts as a way for its function to return, unless the code after it is found never to return without those lines. A `shared` function that may return without them still may.
-- With `noreturn` lines, the image is first analyzed without them. Each analysis has its own limits on work.
-- If only a failed attempt called a `noreturn` routine, the analysis is run once more without the unused `noreturn` lines. The first result stands if that would call one of their routines, which can happen among jumps that undo each other's checks. Such a line is listed as unused, though removing it would swap the jumps.
+- A call that loses its `resume` to a `noreturn` line still counts as a way for its function to return, unless the code after it is found never to return without those lines.
 - An `entry` hint replaces the default entry point, as `--entry` does.
 - The limit on hinted table entries counts every `table` line in full, even one that's repeated or unused.
 - A 0 in a `targets` line is a target, though a 0 in a table isn't. A site's count of given targets leaves out repeats, and includes dead ends.

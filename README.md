@@ -59,10 +59,11 @@ A file of hints has one on each line. Spaces or tabs separate words, `#` starts 
 
 Code that can't be seen is assumed to return, unless a `noreturn` line says otherwise:
 - A call to that routine has no `resume`. A resolved indirect call resumes if a direct call to any of its targets would, and an unresolved one always does. Jumps to the routine aren't affected.
+- The line proves nothing. Every indirect jump, indirect call and load that's still reached is judged just as it is without it.
 - Its heading says **assumed not to return**, and it isn't counted as never returning. In JSON, `"assumed_not_to_return":true` follows its `"may_return":true`.
 - The hint may be wrong, so a function that calls or jumps to the routine still `may return` if it would have. Give it a line of its own.
 - The line has no effect on a routine that's found never to return anyway, or on one that gets to a `ret` without leaving the image or passing an unresolved jump or call. That one still reads `may return`, and its calls resume.
-- If no `call` edge leads to ADDRESS, the line is listed under unused hints. NOTES.md has a corner for these too.
+- If no `call` edge leads to ADDRESS, the line is listed under unused hints.
 
 The file is refused, with the number of its first wrong line, for:
 - an unknown word, too few or too many words, or a bad number or name
@@ -93,7 +94,7 @@ A megabyte of firmware takes about 0.3 seconds and 40 MB, and 15 megabytes about
 
 A megabyte of firmware with 100,000 overlapping hints takes about 0.4 seconds. Four million given edges take about 1 second, or 3 if they keep undoing other jumps.
 
-With any `noreturn` line the image is analyzed twice, or now and then three times. That takes half as long again on firmware, and two or three times as long on an image that reaches a limit. 100,000 such lines take under a second.
+With any `noreturn` line the edges are followed a second time, which adds little. 100,000 such lines take under a second.
 
 There are limits on the table entries that are read, the steps that are walked, and the times that the analysis starts again. [NOTES.md](NOTES.md) has the numbers. Past a limit, jumps are left unresolved as "too much work". The costliest image found so far is 430 KB, with 32 million edges in one function. It takes about 11 seconds and 1.4 GB, or 3.3 GB as JSON.
 
@@ -118,7 +119,7 @@ On random, tangled programs, with any base, several entry points and every kind 
 - When tracking the registers has finished, walking any edge again would allow no more numbers.
 - The code that's found, and which functions return, agree with a slow, plain version that's given the same jump targets.
 - The first and the last of those hold with random, mostly wrong hints too, where the emulator also takes the given edges. Reordering the hints changes only the list of unused ones.
-- With random `noreturn` lines as well, the plain version still agrees, also on what's assumed not to return. No function that the emulator returns from is said never to return, and all that it runs is in the graph until it leaves the image or passes an unresolved jump or call. The unused lines change nothing.
+- With random `noreturn` lines as well, the plain version still agrees, also on what's assumed not to return. No function that the emulator returns from is said never to return, and all that it runs is in the graph until it leaves the image or passes an unresolved jump or call. What's still reached has the same targets and reads the same data as without them. The unused lines change nothing.
 
 On random programs of five switches that jump past each other's checks, against a plain version that works out its own targets:
 - A resolved jump has just the targets that its checks allow, and a jump that's checked on every path is resolved, unless its own cases could undo that. These checks are all unsigned upper bounds. That other kinds are resolved is tested on drawn and handwritten cases.

@@ -421,7 +421,7 @@ test "the caller of a `noreturn` routine never returns just if it doesn't withou
 test "shared code may return if a wrong `noreturn` hint would hide the way that it does" {
   checks = "f: cmp r0, 1; jbe go; halt; g: cmp r0, 1; jbe go; call 9"
   switch = "go: shl r0, 2; ldw r1, [r0+table]; jmp r1; table: .word a, a; a: halt"
-  expect never_returning("call g; jeq 9; call f; {checks}; {switch}", "noreturn 9") == "f"
+  expect never_returning("call g; jeq 9; call f; {checks}; {switch}", each("", "noreturn 9")) == ""
 }
 
 test "what's assumed not to return agrees with the plain version" (seed: Int) {

@@ -12,7 +12,7 @@
 // A jump's given targets are followed as soon as it's unresolved, even by being undone. So one
 // attempt finds a whole chain of jumps whose given targets each undo the next.
 import ./byte_map { DataRead }
-import ./flow { Assumptions, Flow, no_assumptions }
+import ./flow { Flow }
 import ./hints { Hints, no_hints }
 import ./image { Image }
 import ./targets { Resolution, Resolver, Target, Unproven }
@@ -38,9 +38,8 @@ type History {
   ruled_out: Map<u32, Unproven> = Map(),
   suspects: Map<u32, Int> = Map(),  // The one with the lowest rank gets the first turn.
   lowest_rank: Int = 0,
-  hinted_sites: Set<u32> = Set(),    // Some attempt has followed their given targets.
-  ignored_sites: Set<u32> = Set(),   // Their given targets are left out.
-  hinted_callees: Set<u32> = Set(),  // The `noreturn` routines that some attempt has called.
+  hinted_sites: Set<u32> = Set(),   // Some attempt has followed their given targets.
+  ignored_sites: Set<u32> = Set(),  // Their given targets are left out.
 }
 
 type Attempt {
@@ -57,71 +56,55 @@ data Undone { site: u32, why: Unproven }
 pub fn explore(image: Image, entries: [u32], hints: Hints = no_hints) -> Explored {
   from image
 
-  if hints.noreturn.is_empty() {
-    return explore_assuming(image, entries, hints, no_assumptions).0
-  }
+  found = explore_unassumed(image, entries, hints)
+  if hints.noreturn.is_empty() { return found }
 
-  // Whether a caller never returns depends on the very code that the `noreturn` hints leave out.
-  var assumptions =
-    Assumptions.new(hints.noreturn, explore_assuming(image, entries, hints, no_assumptions).0.flow)
-  (first, ever_called) = explore_assuming(image, entries, hints, assumptions)
-  if first.flow.hinted_callees.has_all(ever_called) { return first }
-
-  // A routine that only a failed attempt called may have changed which jump was blamed. So this
-  // tries once more without the unused hints, which is only right if they're still unused then.
-  assumptions.ignored = hints.noreturn.difference(first.flow.hinted_callees)
-  (second, _) = explore_assuming(image, entries, hints, assumptions)
-  if second.flow.hinted_callees.has_any(assumptions.ignored) { first } else { second }
+  // A `noreturn` hint may be wrong, so it only leaves code out, and has no say in what's proven.
+  Explored { flow: whole, reads } = take found
+  flow = whole.assuming(entries, hints.noreturn)
+  Explored { reads: reads.filter(read => flow.is_instruction(read.reader)), flow }
 }
 
-// Also returns the `noreturn` routines that any attempt has called.
-fn explore_assuming(
-  image: Image,
-  entries: [u32],
-  hints: Hints,
-  assumptions: Assumptions,
-) -> (Explored, Set<u32>) {
+// Pays no heed to the `noreturn` hints.
+fn explore_unassumed(image: Image, entries: [u32], hints: Hints) -> Explored {
   from image
 
   var history = History { resolver: Resolver.new(image), steps_left: steps_allowed(image) }
-  first = attempt_until_sound(image, entries, hints, assumptions, edit history)
+  first = attempt_until_sound(image, entries, hints, edit history)
 
   // A jump that ends up resolved may have had its given targets followed in a failed attempt, and
   // another may have been blamed for where they led. So this tries once more without those hints.
   ignored = history.hinted_sites.keys()
     .filter(site => first.flow.resolutions.get(site) is some(:resolved(_, _)))
-  if ignored.is_empty() { return (first, history.hinted_callees) }
+  if ignored.is_empty() { return first }
 
   var fresh = History {
     resolver: take history.resolver,
     steps_left: history.steps_left,
     ignored_sites: Set.of(ignored),
-    hinted_callees: take history.hinted_callees,
   }
 
-  second = attempt_until_sound(image, entries, hints, assumptions, edit fresh)
+  second = attempt_until_sound(image, entries, hints, edit fresh)
   is_worse = fresh.steps_left < 0 or second.flow.resolutions.any((site, resolution) => {
     resolution is :unresolved(why) and (why is :too_costly or fresh.ignored_sites.has(site))
   })
 
-  (if is_worse { first } else { second }, fresh.hinted_callees)
+  if is_worse { first } else { second }
 }
 
 fn attempt_until_sound(
   image: Image,
   entries: [u32],
   hints: Hints,
-  assumptions: Assumptions,
   edit history: History,
 ) -> Explored {
   from image
 
   loop {
-    flow = Flow.new(image, entries, assumptions)
+    flow = Flow.new(image, entries)
     var attempt = Attempt { tracker: Tracker.new(flow, history.steps_left), flow }
     is_sound = attempt.run(hints, edit history)
     history.steps_left = attempt.tracker.steps_left
-    history.hinted_callees.add_all(attempt.flow.hinted_callees)
     if is_sound {
       reads = table_reads(attempt.flow) + attempt.tracker.fixed_reads(attempt.flow)
       return Explored { flow: take attempt.flow, reads }

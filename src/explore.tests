@@ -406,12 +406,12 @@ test "a function that calls or jumps to a `noreturn` routine may still return" {
   expect explored(source, "noreturn 9; noreturn f") == ": f"
 }
 
-test "a call that doesn't resume undoes no check" {
+test "a call that doesn't resume still undoes a check" {
   source = "cmp r0, 1; jbe go; call 9; go: {dispatch}; a: ret; b: ret; c: ret"
-  expect explored(source) == "unbounded: go" and explored(source, "noreturn 9") == "[a b]: go a b"
+  expect explored(source, each("", "noreturn 9")) == "unbounded: go"
 
   in_case = "and r0, 1; go: {dispatch}; a: call 9; jmp go; b: ret; c: ret"
-  expect explored(in_case) == "unbounded: go" and explored(in_case, "noreturn 9") == "[a b]: go a b"
+  expect explored(in_case, each("", "noreturn 9")) == "unbounded: go"
 }
 
 test "a `noreturn` line is set aside if proven code alone gets its routine to a ret" {
@@ -442,8 +442,7 @@ test "a `noreturn` line changes nothing if its call is taken back with a jump's 
   expect explored(source, "noreturn 9") == explored(source)
 }
 
-test "it isn't dropped if that would bring its call back, with a resume" {
+test "it doesn't change which of two jumps that undo each other is resolved" {
   source = switch("a", "b", "call 9; jmp b_go") + switch("b", "out", "jmp a_go") + "out: ret"
-  expect explored(source).starts_with("[a0 a1] unbounded:")
-  expect explored(source, "noreturn 9").starts_with("unbounded [b0 b1]:")
+  expect explored(source, each("", "noreturn 9")).starts_with("[a0 a1] unbounded:")
 }

@@ -36,55 +36,47 @@ type Waiter { offset: u32, is_call: Bool, is_proven: Bool, next: u32 = no_waiter
 // Index 0 of `Flow.waiters` is a placeholder, so that it can end a list.
 const no_waiter: u32 = 0
 
-// The routines that hints say don't come back, and the marks that were found without those hints.
-pub type Assumptions {
-  noreturn: Set<u32> = Set(),
-  pub ignored: Set<u32> = Set(),  // Calls to these are noted, but resume as if they had no hint.
-  unassumed_marks: List<u8> = [],
-}
-
-pub const no_assumptions = Assumptions {}
-
-pub fn Assumptions.new(take noreturn: Set<u32>, unassumed: Flow) -> Assumptions {
-  Assumptions { noreturn, unassumed_marks: unassumed.marks }
-}
-
-// Whether an offset had a mark without the hints. With no hints, there's nothing to compare with.
-fn Assumptions.had(self, offset: Size, mark: Mark) -> Bool {
-  not @noreturn.is_empty() and @unassumed_marks[offset] & mark.bit != 0
-}
-
 // The lists that are as long as the image are indexed by offset.
 pub type Flow {
   pub readonly image: read Image,
   pub readonly resolutions: Map<u32, Resolution> = Map(),  // By the address of the jump or call.
   given: Map<u32, List<u32>> = Map(),  // The targets of unresolved ones.
   pub readonly hinted_callees: Set<u32> = Set(),  // The `noreturn` routines that are called.
-  assumptions: Assumptions,
+  noreturn: Set<u32> = Set(),
+  unassumed_marks: List<u8> = [],  // The marks that were found without the `noreturn` hints.
   marks: List<u8>,
   first_waiter: List<u32>,
   waiters: List<Waiter> = [Waiter { offset: 0, is_call: false, is_proven: false }],
   undecoded: List<u32> = [],
   newly_returning: List<u32> = [],
-  newly_reaching_ret: List<u32> = [],  // These were already known to be able to return.
   fresh_starts: List<u32> = [],
+  fresh_sites: List<u32> = [],  // With `noreturn` hints, the indirect ones that have no resolution.
 }
 
-pub fn Flow.new(
-  image: Image,
-  entries: [u32],
-  take assumptions: Assumptions = no_assumptions,
-) -> Flow {
+pub fn Flow.new(image: Image, entries: [u32]) -> Flow {
   size = image.bytes.size
   var flow = Flow {
     image,
-    assumptions,
     marks: List.filled(size, u8(0)),
     first_waiter: List.filled(size, no_waiter),
   }
 
   for entry in entries { flow.start_function(entry) }
   flow
+}
+
+// What's left of a finished Flow if calls to some routines don't resume. Each indirect jump or call
+// that's still reached keeps its targets.
+pub fn Flow.assuming(take self, entries: [u32], take noreturn: Set<u32>) -> Flow {
+  var flow = Flow.new(@image, entries)
+  flow.noreturn = noreturn
+  flow.unassumed_marks = take @marks
+  loop {
+    flow.settle()
+    site = flow.instruction_at(flow.fresh_sites.pop() else return flow)
+    resolution = @resolutions.swap_remove(site.address) else panic("it was reached before")
+    flow.set_resolution(site, resolution, @given.swap_remove(site.address) else [])
+  }
 }
 
 // Follows edges until there's nothing more to learn. An indirect jump or call leads nowhere until
@@ -94,9 +86,6 @@ pub fn Flow.settle(edit self) {
     if @undecoded.pop() is some(offset) {
       @visit(offset)
     } else if @newly_returning.pop() is some(offset) {
-      @wake_waiters(offset)
-    } else if @newly_reaching_ret.pop() is some(offset) {
-      // These go last, so that an unused hint can't change the order in which code is found.
       @wake_waiters(offset)
     } else {
       break
@@ -155,11 +144,6 @@ pub fn Flow.starts_function(self, address: u32) -> Bool { @is_marked(address, :s
 // Whether control that's at this address may get back to its caller.
 pub fn Flow.may_return(self, address: u32) -> Bool { @is_marked(address, :may_return) }
 
-// Whether there are `noreturn` hints, and control at this address may return without them.
-pub fn Flow.may_return_unassumed(self, address: u32) -> Bool {
-  @assumptions.had(address - @image.base, :may_return)
-}
-
 // Whether it's only a hint that keeps the calls to this address from resuming.
 pub fn Flow.is_assumed_not_to_return(self, address: u32) -> Bool {
   @hinted_callees.has(address) and @may_return(address) and not @is_marked(address, :reaches_ret)
@@ -202,7 +186,10 @@ fn Flow.visit(edit self, offset: u32) {
 
   @mark(offset, :decoded)
   match instruction.operation {
-    :halt | :indirect_jump(_) | :indirect_call(_) => {}
+    :halt => {}
+    :indirect_jump(_) | :indirect_call(_) => if not @noreturn.is_empty() {
+      @fresh_sites.push(instruction.address)
+    }
     :ret => @set_returning(offset, @strongest_mark())
     :jump(target) => @add_jump(offset, target)
     :call(target) => @add_call(offset, target)
@@ -227,7 +214,7 @@ fn Flow.add_step(edit self, from: u32, target: u32, is_proven: Bool = true) {
 }
 
 fn Flow.add_call(edit self, from: u32, callee: u32, is_proven: Bool = true) {
-  if @assumptions.noreturn.has(callee) { @hinted_callees.add(callee) }
+  if @noreturn.has(callee) { @hinted_callees.add(callee) }
   to = @image.offset_of(callee) else return @come_back(from, callee)
   @start_function(callee)
   @wait_for(to, Waiter { offset: from, is_call: true, is_proven })
@@ -245,13 +232,8 @@ fn Flow.start_function(edit self, address: u32) {
 // Handles a callee that may return. A hint may be wrong, so it takes away the call's `resume`, but
 // is no reason to say that the caller never returns.
 fn Flow.come_back(edit self, call: u32, callee: u32) {
-  if not @assumptions.noreturn.has(callee) or @assumptions.ignored.has(callee) {
-    return @resume_after(call)
-  }
-
-  // Nothing is known of the registers after a call, so this holds however the call was reached.
-  stops_anyway = @assumptions.had(call, :resumes) and not @assumptions.had(call, :may_return)
-  if not stops_anyway { @set_returning(call) }
+  if not @noreturn.has(callee) { return @resume_after(call) }
+  if @unassumed_marks[call] & Mark.may_return.bit != 0 { @set_returning(call) }
 }
 
 fn Flow.resume_after(edit self, call: u32) {
@@ -282,17 +264,12 @@ fn Flow.reach(edit self, offset: Size) {
 
 // Only a `noreturn` hint needs to know more than that an address may return.
 fn Flow.strongest_mark(self) -> Mark {
-  if @assumptions.noreturn.is_empty() { :may_return } else { :reaches_ret }
+  if @noreturn.is_empty() { :may_return } else { :reaches_ret }
 }
 
 fn Flow.set_returning(edit self, offset: u32, mark: Mark = :may_return) {
   if @has(offset, mark) { return }
-  if @has(offset, :may_return) {
-    @newly_reaching_ret.push(offset)
-  } else {
-    @newly_returning.push(offset)
-  }
-
+  @newly_returning.push(offset)
   @mark(offset, mark)
   @mark(offset, :may_return)
 }

@@ -35,12 +35,10 @@ pub fn find(flow: Flow, blocks: Blocks, entries: [u32]) -> List<Function> {
       :shared
     }
 
-    // A wrong `noreturn` hint may hide a way into shared code that skips a jump's check.
-    may_return = flow.may_return(start) or (origin is :shared and flow.may_return_unassumed(start))
     Function {
       start,
       origin,
-      may_return,
+      may_return: flow.may_return(start),
       is_assumed_not_to_return: flow.is_assumed_not_to_return(start),
       blocks: subtree(tree, first),
     }
