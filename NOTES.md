@@ -1,8 +1,7 @@
 # Notes
 
 ## Open questions about the spec
-- Should `noreturn` win over a `ret` that its routine gets to through proven code alone? The ticket makes no exception, but rules 2 and 4 outrank it: the code after the call would be missing, though the image shows a way to it. For now such a line is set aside, so the routine reads `may return` and its calls resume. The line isn't listed as unused, since a call leads there.
-- Should the assumption pass up to a function whose only way out is after a call to a `noreturn` routine? By rule 4 it can't be said never to return. For now it reads `may return` and its calls resume, as for one that jumps to the routine, until it has a line of its own.
+None.
 
 ## Rules that must always hold
 1. Every byte of the image is exactly one of code, data and unknown.
@@ -46,7 +45,7 @@
 - Given edges count toward the limits on steps and attempts. If a failed attempt followed the given targets of a site that ends up resolved, the analysis is run once more without them, on the steps and entries that are left. The first result stands if that leaves such a site unresolved, or reaches a limit.
 - Say that jump B is unresolved only because a case of jump A skips its check, and B's given target skips A's. Then A counts as undone by its own cases, and B is judged without them. So A is unresolved, and B's hint is listed as "resolved without it", though removing it would swap the two back.
 - A `noreturn` line is set aside only for a path to a `ret` that stays in the image and passes no unresolved jump or call, in the routine or in what it calls. A `ret` beyond a given target doesn't count.
-- A call that loses its `resume` to a `noreturn` line still counts as a way for its function to return, unless the code after it is found never to return without those lines.
+- The assumption doesn't pass up to callers. A call that loses its `resume` to a `noreturn` line still counts as a way for its function to return, unless the code after it is found never to return without those lines.
 - An `entry` hint replaces the default entry point, as `--entry` does.
 - The limit on hinted table entries counts every `table` line in full, even one that's repeated or unused.
 - A 0 in a `targets` line is a target, though a 0 in a table isn't. A site's count of given targets leaves out repeats, and includes dead ends.

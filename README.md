@@ -63,7 +63,7 @@ Code that can't be seen is assumed to return, unless a `noreturn` line says othe
 - Its heading says **assumed not to return**, and it isn't counted as never returning. In JSON, `"assumed_not_to_return":true` follows its `"may_return":true`.
 - The hint may be wrong, so a function that calls or jumps to the routine still `may return` if it would have. Give it a line of its own.
 - The line has no effect on a routine that's found never to return anyway, or on one that gets to a `ret` without leaving the image or passing an unresolved jump or call. That one still reads `may return`, and its calls resume.
-- If no `call` edge leads to ADDRESS, the line is listed under unused hints.
+- The line is listed under unused hints if no `call` edge leads to ADDRESS, or else if its routine gets to a `ret` in that way. In JSON those reasons are `not_called` and `returns`.
 
 The file is refused, with the number of its first wrong line, for:
 - an unknown word, too few or too many words, or a bad number or name
@@ -119,7 +119,7 @@ On random, tangled programs, with any base, several entry points and every kind 
 - When tracking the registers has finished, walking any edge again would allow no more numbers.
 - The code that's found, and which functions return, agree with a slow, plain version that's given the same jump targets.
 - The first and the last of those hold with random, mostly wrong hints too, where the emulator also takes the given edges. Reordering the hints changes only the list of unused ones.
-- With random `noreturn` lines as well, the plain version still agrees, also on what's assumed not to return. No function that the emulator returns from is said never to return, and all that it runs is in the graph until it leaves the image or passes an unresolved jump or call. What's still reached has the same targets and reads the same data as without them. The unused lines change nothing.
+- With random `noreturn` lines as well, the plain version still agrees, also on what's assumed not to return and which lines are set aside. No function that the emulator returns from is said never to return, and all that it runs is in the graph until it leaves the image or passes an unresolved jump or call. What's still reached has the same targets and reads the same data as without them. The unused lines change nothing.
 
 On random programs of five switches that jump past each other's checks, against a plain version that works out its own targets:
 - A resolved jump has just the targets that its checks allow, and a jump that's checked on every path is resolved, unless its own cases could undo that. These checks are all unsigned upper bounds. That other kinds are resolved is tested on drawn and handwritten cases.

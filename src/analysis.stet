@@ -11,10 +11,11 @@ import ./targets { Resolution, Unproven }
 // Control goes to `target`, where there's nothing to follow. `source` is none for an entry point.
 pub data DeadEnd { source: u32?, target: u32, why: Undecodable }
 
-// A line of the hints whose site isn't an unresolved jump or call, or whose routine isn't called.
+// A line of the hints whose site isn't an unresolved jump or call, or whose routine isn't called or
+// gets to a `ret`.
 pub data UnusedHint { line: Int, site: u32, why: Unused }
 
-pub type Unused = resolved | not_found | not_called
+pub type Unused = resolved | not_found | not_called | returns
 
 pub data Analysis {
   image: read Image,
@@ -23,6 +24,7 @@ pub data Analysis {
   functions: List<Function>,
   resolutions: Map<u32, Resolution>,  // One for each indirect jump or call, in order of address.
   hinted_callees: Set<u32>,           // The `noreturn` routines that a `call` edge leads to.
+  set_aside: Set<u32>,                // Those of them that get to a `ret`.
   map: ByteMap,
   dead_ends: List<DeadEnd>,
 }
@@ -42,6 +44,7 @@ pub fn analyze(image: Image, given_entries: [u32], take hints: Hints = no_hints)
     functions: functions.find(flow, blocks, entries),
     resolutions: Map.of(flow.resolutions.keys().sorted(), site => (site, flow.resolutions[site])),
     hinted_callees: flow.hinted_callees,
+    set_aside: flow.hinted_callees.filter(callee => flow.reaches_ret(callee)),
     map: ByteMap.of(image, blocks.instructions, reads, hints.data),
     dead_ends: dead_ends(image, blocks, entries),
     blocks,
@@ -73,6 +76,7 @@ pub fn Analysis.unused_hints(self) -> List<UnusedHint> {
 
 fn Analysis.why_unused(self, hint: SiteLine) -> Unused? {
   if hint.is_noreturn {
+    if @set_aside.has(hint.site) { return :returns }
     return if @hinted_callees.has(hint.site) { none } else { :not_called }
   }
 

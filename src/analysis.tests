@@ -276,6 +276,10 @@ fn expect_same_as_model(analysis: Analysis, entries: [u32], hints: DrawnHints) {
       != (model.called.has(function.start) or entries.has(function.start))
   }
 
+  set_aside = analysis.unused_hints().filter(hint => hint.why is :returns).map(hint => hint.site)
+  expect Set.of(set_aside)
+    == hints.noreturn.intersection(model.called).intersection(model.plainly_returning)
+
   expect model.called.difference(dead_ends)
     .all(callee => analysis.function_at(callee).start == callee)
 }

@@ -144,9 +144,12 @@ pub fn Flow.starts_function(self, address: u32) -> Bool { @is_marked(address, :s
 // Whether control that's at this address may get back to its caller.
 pub fn Flow.may_return(self, address: u32) -> Bool { @is_marked(address, :may_return) }
 
+// Whether there are `noreturn` hints, and proven edges inside the image lead from here to a `ret`.
+pub fn Flow.reaches_ret(self, address: u32) -> Bool { @is_marked(address, :reaches_ret) }
+
 // Whether it's only a hint that keeps the calls to this address from resuming.
 pub fn Flow.is_assumed_not_to_return(self, address: u32) -> Bool {
-  @hinted_callees.has(address) and @may_return(address) and not @is_marked(address, :reaches_ret)
+  @hinted_callees.has(address) and @may_return(address) and not @reaches_ret(address)
 }
 
 // The address has to be one for which `is_instruction` holds.

@@ -820,3 +820,41 @@ test "a `noreturn` line shortens no table" with scenarios {
     """
   expect run_with_hints(image, "noreturn 0x1070\n") == CommandResult { stdout: expected }
 }
+
+test "a `noreturn` line whose routine gets to a ret is listed, in line order" with scenarios {
+  image = "37c2a2010230000303"
+  expected = """
+    bytes      9 (8 code, 0 data, 1 unknown)
+    functions  2 (1 never returning)
+    blocks     3
+    indirect   0 (0 unresolved)
+    conflicts  0
+    dead ends  0
+
+    unused hints
+      line 1: no call leads to 0x00001008
+      line 2: 0x00001005 gets to a ret
+      line 3: no indirect jump or call was found at 0x00001008
+
+    map
+      0x00001000-0x00001007  code     8
+      0x00001008-0x00001008  unknown  1
+
+    function 0x00001000 (entry, never returns)
+      block 0x00001000
+        0x00001000  37c2          out r7, 194
+        0x00001002  a201          call 0x00001005
+        -> call 0x00001005
+        -> resume 0x00001004
+      block 0x00001004
+        0x00001004  02            halt
+
+    function 0x00001005 (called, may return)
+      block 0x00001005
+        0x00001005  3000          out r0, 0
+        0x00001007  03            ret
+
+    """
+  expect run_with_hints(image, "noreturn 0x1008\nnoreturn 0x1005\ntargets 0x1008 0x1005\n")
+    == CommandResult { stdout: expected }
+}

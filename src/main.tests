@@ -267,10 +267,21 @@ test "an entry point is only assumed not to return if it's called, even by a giv
   })
 }
 
-test "a routine that halts, or that plainly returns, is reported as if it had no `noreturn` line"
-    with scenarios {
-  with_image("call.s f; ret; f: {each("halt", ".byte 0xff", "ret")}", () => {
+test "a routine that halts is reported as if it had no `noreturn` line" with scenarios {
+  with_image("call.s f; ret; f: {each("halt", ".byte 0xff")}", () => {
     write_file("hints", "noreturn 3")
     expect run_command("image --hints hints") == run_command("image")
+  })
+}
+
+test "a routine that gets to a ret is too, but each of its lines is listed" with scenarios {
+  with_image("call.s f; ret; f: ret", () => {
+    write_file("hints", "noreturn 3\nnoreturn 3")
+    listed = "unused hints\n  line 1: 0x00000003 gets to a ret\n  line 2: 0x00000003 gets to a ret"
+    plain = run_command("image").stdout
+    expect run_command("image --hints hints")
+      == CommandResult { stdout: plain.replace("\nmap\n", "\n{listed}\n\nmap\n") }
+    expect run_command("image --hints hints --format json").stdout
+      .contains(`{"line":2,"site":3,"reason":"returns"}`)
   })
 }

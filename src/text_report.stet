@@ -104,6 +104,7 @@ fn unused_text(hint: UnusedHint) -> Text {
     :resolved => "{address_text(hint.site)} is resolved without it"
     :not_found => "no indirect jump or call was found at {address_text(hint.site)}"
     :not_called => "no call leads to {address_text(hint.site)}"
+    :returns => "{address_text(hint.site)} gets to a ret"
   }
 }
 
