@@ -407,3 +407,62 @@ test "an entry that's checked against a range" {
 
     """
 }
+
+test "a pointer that steps through a table of words" {
+  image = "60042c1000007214000c2114510404010101010101010101010101010169043410000037c282dfa0"
+    + "000203032a1000002b100000"
+  expect report_of(image) == """
+    bytes      52 (42 code, 0 data, 10 unknown)
+    functions  1 (1 never returning)
+    blocks     5
+    indirect   1 (1 unresolved)
+    conflicts  0
+    dead ends  0
+
+    unresolved
+      0x0000100a: the entries of its table aren't proven to lie apart
+
+    map
+      0x00001000-0x00001029  code     42
+      0x0000102a-0x00001033  unknown  10
+
+    function 0x00001000 (entry, never returns)
+      block 0x00001000
+        0x00001000  60042c100000  mov r4, 0x102c
+        -> next 0x00001006
+      block 0x00001006
+        0x00001006  721400        ldw r1, [r4]
+        0x00001009  0c            push r4
+        0x0000100a  21            call r1
+        unresolved: the entries of its table aren't proven to lie apart
+        -> resume 0x0000100b
+      block 0x0000100b
+        0x0000100b  14            pop r4
+        0x0000100c  510404        add r4, 4
+        0x0000100f  01            nop
+        0x00001010  01            nop
+        0x00001011  01            nop
+        0x00001012  01            nop
+        0x00001013  01            nop
+        0x00001014  01            nop
+        0x00001015  01            nop
+        0x00001016  01            nop
+        0x00001017  01            nop
+        0x00001018  01            nop
+        0x00001019  01            nop
+        0x0000101a  01            nop
+        0x0000101b  01            nop
+        0x0000101c  01            nop
+        0x0000101d  690434100000  cmp r4, 0x1034
+        0x00001023  37c2          out r7, 194
+        0x00001025  82df          jb 0x00001006
+        -> jump 0x00001006
+        -> next 0x00001027
+      block 0x00001027
+        0x00001027  a000          jmp 0x00001029
+        -> jump 0x00001029
+      block 0x00001029
+        0x00001029  02            halt
+
+    """
+}
