@@ -9,7 +9,7 @@ import ./value { Value }
 pub table Unproven | message: Str {
   unbounded        | "its target isn't bounded in the same way on every path"
   outside_image    | "its target is read from outside the image"
-  entries_overlap  | "the entries of its table would overlap"
+  entries_overlap  | "the entries of its table aren't proven to lie apart"
   bad_entry        | "an entry of its table doesn't lead to an instruction"
   not_jumps        | "its target is computed, and isn't in a table of jumps"
   too_costly       | "proving its targets would take too much work"
