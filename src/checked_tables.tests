@@ -466,3 +466,48 @@ test "a pointer that steps through a table of words" {
 
     """
 }
+
+test "a known pointer that is checked against a range" {
+  image = "60022710000069022710000037c2821469022910000037c2830a701200610125100000190202030001"
+  expect report_of(image) == """
+    bytes      41 (38 code, 1 data, 2 unknown)
+    functions  1 (1 never returning)
+    blocks     5
+    indirect   1 (0 unresolved)
+    conflicts  0
+    dead ends  0
+
+    map
+      0x00001000-0x00001025  code     38
+      0x00001026-0x00001026  unknown  1
+      0x00001027-0x00001027  data     1
+      0x00001028-0x00001028  unknown  1
+
+    function 0x00001000 (entry, never returns)
+      block 0x00001000
+        0x00001000  600227100000  mov r2, 0x1027
+        0x00001006  690227100000  cmp r2, 0x1027
+        0x0000100c  37c2          out r7, 194
+        0x0000100e  8214          jb 0x00001024
+        -> jump 0x00001024
+        -> next 0x00001010
+      block 0x00001010
+        0x00001010  690229100000  cmp r2, 0x1029
+        0x00001016  37c2          out r7, 194
+        0x00001018  830a          jae 0x00001024
+        -> jump 0x00001024
+        -> next 0x0000101a
+      block 0x0000101a
+        0x0000101a  701200        ldb r1, [r2]
+        0x0000101d  610125100000  add r1, 0x1025
+        0x00001023  19            jmp r1
+        table: 1 entry of 1 byte
+          0x00001027  0x00001025
+        -> case 0x00001025
+      block 0x00001024
+        0x00001024  02            halt
+      block 0x00001025
+        0x00001025  02            halt
+
+    """
+}
