@@ -80,6 +80,43 @@ test "comparing a known number makes no difference to what's found through it" (
   }
 }
 
+// The pointer is to the second of some entries, and any of the others would lead somewhere else.
+test "a known number that's loaded through as it was compared is a pointer" (
+  drawn: Detours,
+  width: Width,
+  is_bounded_closely: Bool,
+) {
+  load = "ld{width.suffix} r1, [r7]"
+  uses = [
+    "{load}; add r1, a; jmp r1",
+    "mov r2, r7; {load.replace("r7", "r2")}; add r1, a; jmp r1",
+    "{load}; cmp r0, r1; ja out; shl r0, 2; ldw r1, [r0+table]; jmp r1",
+  ]
+
+  // Some have been moved or aligned since an earlier check, as a parser's pointer is.
+  starts = [
+    "mov r7, middle",
+    "ldw r7, [pointer]",
+    "mov r7, middle-1; cmp r7, end; jae out; add r7, 1",
+    "mov r7, middle; cmp r7, end; jae out; and r7, -2",
+  ]
+
+  lower = if is_bounded_closely { "cmp r7, start; jb out" } else { "" }
+  rest = "start: .{width.name} 1, 1; middle: .{width.name} 2, 3, 4; end: ; pointer: .word middle"
+  for base in [u32(0), 0x1000] {
+    for use in uses {
+      for start in starts {
+        // The entries come first, so that they're aligned and stay in one place.
+        before = "jmp go; .byte 0, 0, 0; {rest}; go: {start}"
+        direct = program_with("{before}; mov r7, middle", [], use, base)
+        detours = drawn.filter(detour => not detour.leaves(direct.at("middle")))
+        checked = program_with("{before}; {lower}; cmp r7, end; jae out", detours, use, base)
+        expect not found_in(direct).targets.is_empty() and found_in(checked) == found_in(direct)
+      }
+    }
+  }
+}
+
 type LastIndex = u32 where it <= 5
 
 fn switch_with(last: LastIndex, detours: [Detour]) -> Program {

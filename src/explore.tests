@@ -446,3 +446,14 @@ test "it doesn't change which of two jumps that undo each other is resolved" {
   source = switch("a", "b", "call 9; jmp b_go") + switch("b", "out", "jmp a_go") + "out: ret"
   expect explored(source, each("", "noreturn 9")).starts_with("[a0 a1] unbounded:")
 }
+
+test "a known number is an index once it has been scaled or added to" {
+  rest = "add r1, a; jmp r1; table: .byte 0, 1, 1; a: ret; b: ret; out: ret"
+  lookup = each(
+    "cmp r0, 1; ja out; ldb r1, [r0+table]",
+    "cmp r0, 1; ja out; add r0, table; ldb r1, [r0]",
+    "mov r2, table; add r2, r0; cmp r0, 1; ja out; ldb r1, [r2]",
+    "cmp r0, 1; ja out; shl r0, 1; add r0, table; cmp r0, a; jae out; ldb r1, [r0]",
+  )
+  expect explored("mov r0, 0; {lookup}; {rest}") == "[a b]: a b out"
+}
