@@ -27,7 +27,7 @@ None.
 - A checked index may be multiplied by any positive constant. Only the entries are data, and not the rest of each record. Slots may not overlap. A product that goes more than once around 2³² is no bound.
 - A signed upper check is enough for the result of `ldb`, `ldh` or `shr` by 1 to 31, and gives the same table as an unsigned one. An index that may be negative, such as a byte less 97, needs a lower check too. Another path may bring a constant or a range that isn't negative, but two different constants that meet are unknown.
 - Copying an index, scaling it by `shl` or `mul` with a constant, and adding a constant give the same table after the check's branch, between its `cmp` and its branch, or on a copy before the `cmp`. A check of any other number bounds nothing, as when the checked register has changed since the copy.
-- A table has all the entries that its comparison allows, even if the index is a known constant, so long as they lie in the image. If the limit is a constant too, the left operand is taken to be the index. An edge that the index can't take adds no entries to those of one that it can. For any other use, a constant is still known after it's compared.
+- A table has all the entries that its comparison allows, even if the index is a known constant, so long as they lie in the image. README.md says when such a constant is a pointer instead, and it's one where paths meet if it is on either. If the limit is a constant too, the left operand is taken to be the index. An edge that the index can't take adds no entries to those of one that it can. For any other use, a constant is still known after it's compared.
 - The width of a load and a right shift aren't bounds by themselves, and nor is a test for equality. A mask is one only if its bits are adjacent. A left shift and then a right shift count as a mask.
 - At most 32 × 2²⁰ table entries are read for each megabyte of the image, or part of one. A jump whose table has more than an eighth of those that are left is unresolved, as `too_costly`.
 - The analysis starts again whenever it has followed a jump that turns out to be unproven. After 8 such attempts it stops asking which jump was at fault, and after 12 it leaves every indirect jump and call unresolved, as `too_costly` unless it was already ruled out. That limit is one for the whole image.

@@ -81,6 +81,7 @@ The file is refused, with the number of its first wrong line, for:
 - An indirect jump or call is resolved if, on every path to it, its register has one constant, an entry of a table whose index is bounded, or the address of a slot in such a table of `jmp`s. Entries may be 1, 2 or 4 bytes, and may be shifted left and added to a base.
   - The bound may be signed or unsigned comparisons, or a mask, any distance back. A signed upper check is enough for the result of `ldb`, `ldh` or `shr`.
   - The slots may be any distance apart, if they don't overlap. The index may be copied, scaled and added to after its check, between the `cmp` and the branch, or on a copy before the `cmp`.
+  - A known number that's loaded through just as it was last compared is a **pointer**, and only its own entry is read. It counts as an **index** instead, whose table has all that its checks allow, if it has been scaled since any check, or added to since the last. That includes a load's displacement, as in `[r2+1]`. It's still a pointer if those slots would overlap or leave the image.
   - An entry that comparisons with constants rule out on every path is **passed over**: it's data, but not a target.
 - Any other is **unresolved**, with a reason, and has no targets but those that hints give. That includes:
   - An index that's kept in memory or across a call after its check, or that comes out of another table with no check of its own.
@@ -127,7 +128,7 @@ On random programs of five switches that jump past each other's checks, against 
 - The data is just the bytes that are loaded when the program is run with every input that matters.
 
 On drawn comparisons that are put in a program's way:
-- Comparing a known target, address or limit changes neither the targets nor the amount of data.
+- Comparing a known target, pointer or limit changes neither the targets nor the amount of data.
 - Up to four further comparisons add no case to a switch, and one that always goes the same way changes nothing.
 - A jump goes to each entry but the one that it tests for.
 - With up to four comparisons of an entry or its copies, on one path or two, a jump goes to just the entries that get to it on the emulator.

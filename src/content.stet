@@ -11,10 +11,34 @@ import ./value { Value, compute, constant, unknown }
 
 const short_jump_size = 2
 
+// What has been done to a checked number. Only an index is scaled, but a pointer may be moved on,
+// and so that only counts until it's compared again.
+pub type Since = unchanged | added | scaled
+
+fn Since.most(self, other: Since) -> Since {
+  if Int(self) < Int(other) { other } else { self }
+}
+
+fn Since.least(self, other: Since) -> Since {
+  if Int(self) < Int(other) { self } else { other }
+}
+
+fn Since.compared(self) -> Since {
+  if self is :added { :unchanged } else { self }
+}
+
+fn Since.of(operator: Operator) -> Since {
+  match operator {
+    :add | :subtract => :added
+    :shift_left | :shift_right | :multiply => :scaled
+    :move | :bit_and | :bit_or | :bit_xor => :unchanged
+  }
+}
+
 pub type Content =
   | plain(Value)
   // There's no number on an edge that nothing in the register could take.
-  | checked(number: u32?, passed: Span)
+  | checked(number: u32?, passed: Span, Since)
   // This is no bound for a table, since the entries in its gap may be anything.
   | patchy(Patchy)
 
@@ -22,7 +46,7 @@ pub type Content =
 pub spec fn Content.allows(self, image: Image, number: u32) -> Bool {
   match self {
     :plain(value) => value.allows(image, number)
-    :checked(only, passed) => only == number and passed.has(number)
+    :checked(only, passed, _) => only == number and passed.has(number)
     :patchy(patchy) => patchy.hull.has(number)
   }
 }
@@ -39,7 +63,7 @@ pub fn Content.number(self, image: Image) -> u32? {
 
   match self {
     :plain(value) => value.number(image)
-    :checked(number, _) => number
+    :checked(number, _, _) => number
     :patchy(_) => none
   }
 }
@@ -52,13 +76,15 @@ pub fn Content.span(self, image: Image) -> Span {
   if self is :patchy(patchy) { patchy.hull } else { @narrowest().span(image) }
 }
 
-// A known number stands for all that its checks let through, if those could be a table's slots.
+// A known number stands for all that its checks let through, if those could be a table's slots. But
+// one that's just as it was compared is a pointer.
 pub fn Content.as_address(self, image: Image, slot_size: Int) -> Value {
   claim every number: u32 {
     if @allows(image, number) { result.allows(image, number) }
   }
 
-  :checked(_, passed) = self else return @narrowest()
+  :checked(only, passed, since) = self else return @narrowest()
+  if only is not none and since is :unchanged { return @narrowest() }
   is_table = passed.step >= slot_size and image.has(passed.first) and image.has(passed.last())
   if is_table { :among(passed) } else { @narrowest() }
 }
@@ -70,7 +96,7 @@ pub fn Content.as_target(self, image: Image) -> Value {
   }
 
   // This is a null pointer, say, on the edge where it has just been found not to be null.
-  if self is :checked(none, passed) and passed.count() == 1 { return unknown }
+  if self is :checked(none, passed, _) and passed.count() == 1 { return unknown }
   @as_address(image, short_jump_size)
 }
 
@@ -83,7 +109,9 @@ pub fn Content.plus(self, addend: u32) -> Content {
 
   match self {
     :plain(value) => :plain(value.plus(addend))
-    :checked(only, passed) => :checked(only.map(number => number +% addend), passed.plus(addend))
+    :checked(_, _, _) if addend == 0 => self
+    :checked(only, passed, since) =>
+      :checked(only.map(number => number +% addend), passed.plus(addend), since.most(:added))
     :patchy(_) => :plain(unknown)
   }
 }
@@ -107,7 +135,7 @@ pub fn Content.computed(self, image: Image, operator: Operator, right: Content) 
   }
 
   if operator is :move { return right }
-  is_index_second = self is :plain(_) and @number(image) is not none and right is :checked(_, _)
+  is_index_second = self is :plain(_) and @number(image) is not none and right is :checked(_, _, _)
   if is_index_second and operator is :add | :multiply {
     right.computed_in_order(image, operator, self)
   } else {
@@ -126,11 +154,12 @@ fn Content.computed_in_order(self, image: Image, operator: Operator, right: Cont
   }
 
   exact = compute(image, operator, @narrowest(), right.narrowest())
-  :checked(only, passed) = self else return :plain(exact)
+  :checked(only, passed, since) = self else return :plain(exact)
   wide = compute(image, operator, :among(passed), right.narrowest()).span(image)
-  if only is none { return :checked(none, wide) }
+  if only is none { return impossible(wide) }
   if wide == anything and @is_half_checked() { return :plain(exact) }
-  :checked(exact.number(image) else return :plain(exact), wide)
+  number = exact.number(image) else return :plain(exact)
+  :checked(number, wide, if wide == passed { since } else { since.most(Since.of(operator)) })
 }
 
 // What's known on an edge that's only taken if the register has this relation to the limit.
@@ -146,19 +175,28 @@ pub fn Content.narrowed(self, image: Image, relation: Condition, limit: u32) -> 
   }
 
   // A test for equality is no bound.
-  if relation is :equal { return self }
-  if relation is :not_equal { return @without(image, limit) }
-  (low, high) = admitted(relation, limit) else return self
+  if relation is :equal { return @compared() }
+  if relation is :not_equal { return @compared().without(image, limit) }
+  (low, high) = admitted(relation, limit) else return @compared()
   whole = Span.between(low, high)
   match self {
-    :checked(number, passed) => checked(number, passed.within(low, high) else whole)
+    :checked(number, passed, since) =>
+      checked(number, passed.within(low, high) else whole, since.compared())
     // A check that lets through too much for any table mustn't make a bound of the hull.
     :patchy(_) if whole.count() > image.bytes.size => :plain(:among(whole))
-    :patchy(patchy) => remainder(patchy.hull.within(low, high) else return :checked(none, whole))
+    :patchy(patchy) => remainder(patchy.hull.within(low, high) else return impossible(whole))
     :plain(value) => {
-      if value.number(image) is some(number) { return checked(number, whole) }
-      remainder(value.span(image).within(low, high) else return :checked(none, whole))
+      if value.number(image) is some(number) { return checked(number, whole, :unchanged) }
+      remainder(value.span(image).within(low, high) else return impossible(whole))
     }
+  }
+}
+
+fn Content.compared(self) -> Content {
+  if self is :checked(only, passed, since) {
+    :checked(only, passed, since.compared())
+  } else {
+    self
   }
 }
 
@@ -172,20 +210,21 @@ pub fn Content.also(self, image: Image, other: Content) -> Content {
   if bounds.is_unbounded() or other.is_constant() { return self }
   if self is :patchy(_) and bounds.count() > image.bytes.size { return self }
   if @number(image) is not none and self is :plain(_) {
-    return checked(if other.is_impossible() { none } else { @number(image) }, bounds)
+    return checked(if other.is_impossible() { none } else { @number(image) }, bounds, other.since())
   }
 
-  own = if self is :checked(_, passed) { passed } else { @span(image) }
-  both = own.overlap(bounds) else return :checked(none, bounds)
-  if other.is_impossible() { return :checked(none, both) }
-  if self is :checked(number, _) { checked(number, both) } else { remainder(both) }
+  own = if self is :checked(_, passed, _) { passed } else { @span(image) }
+  both = own.overlap(bounds) else return impossible(bounds)
+  if other.is_impossible() { return impossible(both) }
+  :checked(number, _, ours) = self else return remainder(both)
+  checked(number, both, ours.most(other.since().compared()))
 }
 
 fn Content.without(self, image: Image, avoided: u32) -> Content {
   match self {
-    :checked(number, passed) =>
-      checked(if number == avoided { none } else { number }, passed.without(avoided))
-    :plain(value) if value.number(image) == avoided => :checked(none, Span.single(avoided))
+    :checked(number, passed, since) =>
+      checked(if number == avoided { none } else { number }, passed.without(avoided), since)
+    :plain(value) if value.number(image) == avoided => impossible(Span.single(avoided))
     :plain(:among(span)) if span.number() is none => remainder(span.without(avoided))
     :plain(_) | :patchy(_) => self
   }
@@ -203,10 +242,13 @@ pub fn Content.join(self, image: Image, other: Content) -> Content {
 
   if @yields_to(image, other) { return other }
   if other.yields_to(image, self) { return self }
-  if self is :checked(_, _) or other is :checked(_, _) {
+  if self is :checked(_, _, _) or other is :checked(_, _, _) {
     only = @number(image)
     if @is_impossible() or (only is not none and only == other.number(image)) {
-      return :checked(only, @widest().span(image).union(other.widest().span(image)) else anything)
+      passed = @widest().span(image).union(other.widest().span(image)) else anything
+
+      // It's a pointer if it is on either path.
+      return :checked(only, passed, @since().least(other.since()))
     }
   }
 
@@ -220,17 +262,22 @@ pub fn Content.join(self, image: Image, other: Content) -> Content {
   if range == unknown { ours.joined_across_gap(theirs) else :plain(unknown) } else { :plain(range) }
 }
 
+// Only a checked number can be taken for a pointer.
+fn Content.since(self) -> Since {
+  if self is :checked(_, _, since) { since } else { :scaled }
+}
+
 // A known number that's checked at only one end adds nothing to a range that has it. Otherwise a
 // state machine that starts from a constant would lose the bound that a signed check gives a byte.
 fn Content.yields_to(self, image: Image, other: Content) -> Bool {
-  :checked(some(number), _) = self else return false
+  :checked(some(number), _, _) = self else return false
   if not @is_half_checked() or other.is_half_checked() or other.is_constant() { return false }
   other.as_patchy() is some(range) and range.hull.has(number) and other.span(image).has(number)
 }
 
 // Whether this is a known number whose checks leave out some numbers, but far too few for a table.
 fn Content.is_half_checked(self) -> Bool {
-  self is :checked(some(_), passed) and passed.length >= 1 << 30 and passed != anything
+  self is :checked(some(_), passed, _) and passed.length >= 1 << 30 and passed != anything
 }
 
 // Forgets where a known number was loaded from.
@@ -257,24 +304,34 @@ fn Content.joined_across_gap(self, other: Content) -> Content? {
 
 fn Content.is_constant(self) -> Bool { self is :plain(:among(span)) and span.number() is not none }
 
-pub fn Content.is_impossible(self) -> Bool { self is :checked(none, _) }
+pub fn Content.is_impossible(self) -> Bool { self is :checked(none, _, _) }
 
 fn Content.as_patchy(self) -> Patchy? {
   match self {
-    :plain(:among(hull)) | :checked(_, hull) => Patchy { hull }
+    :plain(:among(hull)) | :checked(_, hull, _) => Patchy { hull }
     :patchy(patchy) => patchy
     :plain(:loaded(_)) => none
   }
 }
 
-fn checked(only: u32?, passed: Span) -> Content {
-  :checked(if only is some(number) and passed.has(number) { only } else { none }, passed)
+fn checked(only: u32?, passed: Span, since: Since) -> Content {
+  if only is some(number) and passed.has(number) {
+    :checked(only, passed, since)
+  } else {
+    impossible(passed)
+  }
 }
+
+fn impossible(passed: Span) -> Content { :checked(none, passed, :unchanged) }
 
 // What checks have left of a range. If that's one number, a looser check mustn't widen it again, as
 // it would a constant.
 fn remainder(passed: Span) -> Content {
-  if passed.number() is some(number) { :checked(number, passed) } else { :plain(:among(passed)) }
+  if passed.number() is some(number) {
+    :checked(number, passed, :scaled)
+  } else {
+    :plain(:among(passed))
+  }
 }
 
 fn Content.narrowest(self) -> Value {
@@ -284,7 +341,7 @@ fn Content.narrowest(self) -> Value {
     }
   }
 
-  if self is :checked(some(number), _) { constant(number) } else { @widest() }
+  if self is :checked(some(number), _, _) { constant(number) } else { @widest() }
 }
 
 fn Content.widest(self) -> Value {
@@ -296,7 +353,7 @@ fn Content.widest(self) -> Value {
 
   match self {
     :plain(value) => value
-    :checked(_, passed) => :among(passed)
+    :checked(_, passed, _) => :among(passed)
     :patchy(_) => unknown
   }
 }

@@ -107,7 +107,7 @@ test "a known number that's loaded through as it was compared is a pointer" (
     for use in uses {
       for start in starts {
         // The entries come first, so that they're aligned and stay in one place.
-        before = "jmp go; .byte 0, 0, 0; {rest}; go: {start}"
+        before = "jmp go; .byte 0, 0; {rest}; go: {start}"
         direct = program_with("{before}; mov r7, middle", [], use, base)
         detours = drawn.filter(detour => not detour.leaves(direct.at("middle")))
         checked = program_with("{before}; {lower}; cmp r7, end; jae out", detours, use, base)
