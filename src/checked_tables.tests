@@ -511,3 +511,48 @@ test "a known pointer that is checked against a range" {
 
     """
 }
+
+test "a byte that is multiplied by three and then checked" {
+  image = "70060058000359000337c2850d74102210000061011b1000001902020248656c6c6f00020201"
+  expect report_of(image) == """
+    bytes      38 (29 code, 2 data, 7 unknown)
+    functions  1 (1 never returning)
+    blocks     5
+    indirect   1 (0 unresolved)
+    conflicts  0
+    dead ends  0
+
+    map
+      0x00001000-0x0000101c  code     29
+      0x0000101d-0x00001021  unknown  5
+      0x00001022-0x00001022  data     1
+      0x00001023-0x00001024  unknown  2
+      0x00001025-0x00001025  data     1
+
+    function 0x00001000 (entry, never returns)
+      block 0x00001000
+        0x00001000  700600        ldb r0, [r6]
+        0x00001003  580003        mul r0, 3
+        0x00001006  590003        cmp r0, 3
+        0x00001009  37c2          out r7, 194
+        0x0000100b  850d          ja 0x0000101a
+        -> jump 0x0000101a
+        -> next 0x0000100d
+      block 0x0000100d
+        0x0000100d  741022100000  ldb r1, [r0+0x1022]
+        0x00001013  61011b100000  add r1, 0x101b
+        0x00001019  19            jmp r1
+        table: 2 entries of 1 byte
+          0x00001022  0x0000101b
+          0x00001025  0x0000101c
+        -> case 0x0000101b
+        -> case 0x0000101c
+      block 0x0000101a
+        0x0000101a  02            halt
+      block 0x0000101b
+        0x0000101b  02            halt
+      block 0x0000101c
+        0x0000101c  02            halt
+
+    """
+}
