@@ -95,6 +95,15 @@ test "a scaled index keeps its slots through further comparisons" (layout: Layou
   }
 }
 
+test "a byte or a half may be multiplied before its check" (layout: Layout) {
+  check = "cmp r2, {layout.last * layout.stride}; ja out"
+  for start in ["ldb r2, [r6]", "ldh r2, [0x9000]"] {
+    for scaling in layout.scalings() {
+      expect layout.found_by("{start}; {scaling}; {check}; add r2, table") == layout.expected()
+    }
+  }
+}
+
 test "a product that may wrap is no bound" {
   layout = Layout { last: 2, stride: 12, has_jumps: false, base: :low }
   source = each(
