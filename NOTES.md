@@ -25,6 +25,8 @@ None.
 - A jump whose own cases get back to it without its check is unresolved, and its cases are left out. Other jumps are judged without those cases. Of jumps that undo each other's checks, some are left unresolved so that the rest hold.
 - Only a resolved jump's table, and a load whose address never varies, count as reading data. An instruction that's both read and hinted as data has a conflict for each. A load with a varying address makes no data and no conflict, even if it may touch code.
 - A checked index may be multiplied by any positive constant. Only the entries are data, and not the rest of each record. Slots may not overlap. A product that goes more than once around 2³² is no bound.
+- A byte or a half that's multiplied and then checked has a slot for each multiple that the check allows, even one that its width rules out. That also holds once it's been shifted right or added to, but not after `or` or `xor`. It holds where such products meet, unless one may be negative and has multiples that the other lacks.
+- A known number that's multiplied and then checked has slots only at the multiples too. If two registers with constants are multiplied, the index is one that's 0, or else the left one, unless only the right one has been loaded or compared.
 - A signed upper check is enough for the result of `ldb`, `ldh` or `shr` by 1 to 31, and gives the same table as an unsigned one. An index that may be negative, such as a byte less 97, needs a lower check too. Another path may bring a constant or a range that isn't negative, but two different constants that meet are unknown.
 - Copying an index, scaling it by `shl` or `mul` with a constant, and adding a constant give the same table after the check's branch, between its `cmp` and its branch, or on a copy before the `cmp`. A check of any other number bounds nothing, as when the checked register has changed since the copy.
 - A table has all the entries that its comparison allows, even if the index is a known constant, so long as they lie in the image. README.md says when such a constant is a pointer instead, and it's one where paths meet if it is on either. If the limit is a constant too, the left operand is taken to be the index. An edge that the index can't take adds no entries to those of one that it can. For any other use, a constant is still known after it's compared.

@@ -81,6 +81,7 @@ The file is refused, with the number of its first wrong line, for:
 - An indirect jump or call is resolved if, on every path to it, its register has one constant, an entry of a table whose index is bounded, or the address of a slot in such a table of `jmp`s. Entries may be 1, 2 or 4 bytes, and may be shifted left and added to a base.
   - The bound may be signed or unsigned comparisons, or a mask, any distance back. A signed upper check is enough for the result of `ldb`, `ldh` or `shr`.
   - The slots may be any distance apart, if they don't overlap. The index may be copied, scaled and added to after its check, between the `cmp` and the branch, or on a copy before the `cmp`.
+  - A byte or a half may also be multiplied first, and the product checked. Only the multiples are then slots. A product that may wrap has a slot for each number that passes, unless its factor is a power of two.
   - A known number that's loaded through just as it was last compared is a **pointer**, and only its own entry is read. It counts as an **index** instead, whose table has all that its checks allow, if it has been scaled since any check, or added to since the last. That includes a load's displacement, as in `[r2+1]`. It's still a pointer if those slots would overlap or leave the image.
   - An entry that comparisons with constants rule out on every path is **passed over**: it's data, but not a target.
 - Any other is **unresolved**, with a reason, and has no targets but those that hints give. That includes:
@@ -136,6 +137,7 @@ On drawn comparisons that are put in a program's way:
 On drawn tables, with slots up to 40 bytes apart:
 - The jump has just the slots that its check allows, and only their entries are data, wherever the scaling is put among the steps of the check.
 - A signed upper check of a byte, a half or a shifted number gives the same table as an unsigned one.
+- Where a byte or a half is multiplied and then checked, just the multiples are slots.
 
 Also:
 - The encoding agrees with a separate assembler, and the reports with examples.

@@ -9,7 +9,7 @@ import ./patchy { Patchy }
 import ./span { Span, anything }
 import ./value { Value, compute, constant, unknown }
 
-const short_jump_size = 2
+pub const short_jump_size = 2
 
 // What has been done to a checked number. Only an index is scaled, but a pointer may be moved on,
 // and so that only counts until it's compared again.
@@ -74,6 +74,27 @@ pub fn Content.span(self, image: Image) -> Span {
   }
 
   if self is :patchy(patchy) { patchy.hull } else { @narrowest().span(image) }
+}
+
+// The range that checks or a mask have left, if there is one.
+pub fn Content.bounds(self) -> Span? {
+  claim if result is some(bounds) {
+    every image: Image, number: u32 {
+      if @allows(image, number) { bounds.has(number) }
+    }
+  }
+
+  :among(span) = @widest() else return none
+  if span.is_unbounded() or @is_constant() { none } else { span }
+}
+
+// Puts other bounds in the place of those that it has.
+pub fn Content.with_bounds(self, bounds: Span) -> Content {
+  claim every image: Image, number: u32 {
+    if @allows(image, number) and bounds.has(number) { result.allows(image, number) }
+  }
+
+  if self is :checked(only, _, since) { checked(only, bounds, since) } else { remainder(bounds) }
 }
 
 // A known number stands for all that its checks let through, if those could be a table's slots. But
@@ -206,8 +227,7 @@ pub fn Content.also(self, image: Image, other: Content) -> Content {
     if @allows(image, number) and other.allows(image, number) { result.allows(image, number) }
   }
 
-  :among(bounds) = other.widest() else return self
-  if bounds.is_unbounded() or other.is_constant() { return self }
+  bounds = other.bounds() else return self
   if self is :patchy(_) and bounds.count() > image.bytes.size { return self }
   if @number(image) is not none and self is :plain(_) {
     return checked(if other.is_impossible() { none } else { @number(image) }, bounds, other.since())

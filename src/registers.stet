@@ -4,7 +4,7 @@ import ./facts { Facts, no_facts }
 import ./holder {
   Groups, Holder, Numbers, compared, holder_count, is_in, only, replaced, ungrouped,
 }
-import ./image { Image }
+import ./image { Image, Width }
 import ./links { Link, Links, Scale }
 import ./machine {
   Condition, is_taken, Operand, Operation, Operator, Place, Register, register_count,
@@ -106,16 +106,16 @@ pub fn Registers.target(self, image: Image, register: Register) -> Target {
     if @describes(image, state) { result.allows(image, state.registers[register]) }
   }
 
-  Target { value: @value(register).as_target(image), entry: @facts(register).entry }
+  Target { value: @facts(register).as_target(image), entry: @facts(register).entry }
 }
 
-pub fn Registers.address(self, place: Place) -> Content {
+pub fn Registers.address(self, place: Place, width: Width) -> Content {
   claim every image: Image, state: State {
     if @describes(image, state) { result.allows(image, state.address(place)) }
   }
 
   base = place.base else return :plain(constant(place.displacement))
-  @facts(base).content.plus(place.displacement)
+  @facts(base).as_slot(width.size).plus(place.displacement)
 }
 
 // Whether another path to the same point could add to what's known.
@@ -148,7 +148,7 @@ pub fn Registers.apply(edit self, image: Image, operation: Operation) {
   match operation {
     :pop(register) | :input(register, _) => @overwrite(register, no_facts)
     :load(width, register, place) =>
-      @overwrite(register, Facts.loaded(image, @address(place), width))
+      @overwrite(register, Facts.loaded(image, @address(place, width), width))
     :compute(:move, to, :register(source)) => @move(to, source)
     :compute(:add, left, :register(right)) if left == right =>
       @compute(image, :shift_left, left, :number(1))

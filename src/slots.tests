@@ -62,8 +62,9 @@ test "only the multiples are slots, where a byte or a half is multiplied and the
   check = "cmp r0, {limit}; {if is_signed { "jgt" } else { "ja" }} out"
   for start in narrow {
     for product in products(factor) {
-      // Two different constants that meet are unknown.
-      if start.ends_with("[one]") and product.contains("jeq") { continue }
+      // Two different constants that meet are unknown, and a constant takes just one way of a
+      // branch.
+      if start.ends_with("[one]") and product.contains("on:") { continue }
       expect slots_after("{start}; {product}; {check}") == multiples(factor, limit)
     }
   }

@@ -61,6 +61,9 @@ pub proof fn Span.lists(self, number: u32) {
 // Whether the span goes all the way around, so that it only says how its numbers are aligned.
 pub fn Span.is_unbounded(self) -> Bool { @length +% @step == 0 }
 
+// Whether there are numbers between those of the span.
+pub fn Span.is_spaced(self) -> Bool { @spacing() > 1 }
+
 pub fn Span.has(self, number: u32) -> Bool { is_among(@first, @length, @step, number) }
 
 fn is_among(first: u32, length: u32, step: Step, number: u32) -> Bool {
@@ -198,6 +201,26 @@ pub fn Span.within(self, low: u32, high: u32) -> Span? {
 
   if first > last { return none }
   if last - first >= @length { self } else { Span(low +% first, last - first, @step) }
+}
+
+// Like `within`, but carries on in step as far as both ends of the range.
+pub fn Span.spread_over(self, low: u32, high: u32) -> Span? {
+  claim every number: u32 {
+    if @has(number) and number -% low <= high -% low { result is some(all) and all.has(number) }
+  }
+
+  inside = try @within(low, high)
+  (start, limit) = (inside.first -% low, high -% low)
+  if start > limit or inside.length > limit - start { return Span.between(low, high) }
+  prove every number: u32 {
+    if inside.has(number) {
+      is_among(low +% start % @step, limit - start % @step, @step, number)
+    }
+  } by {
+    spreading_keeps(start, number -% inside.first, @step)
+  }
+
+  Span(low +% start % @step, limit - start % @step, @step)
 }
 
 // Has each number that both spans do. Returns none if there aren't any.
@@ -425,6 +448,13 @@ proof fn narrowing_keeps(start: u32, length: u32, step: Step, limit: u32, distan
       power_of_two_divides(step)
     }
   }
+}
+
+proof fn spreading_keeps(start: Int, distance: Int, step: Int) {
+  require start >= 0, distance >= 0, step > 0, distance % step == 0
+  claim (start - start % step + distance) % step == 0
+
+  multiples(start - start % step, distance, step)
 }
 
 spec fn joined_length(length: u32, distance: u32, other_length: u32) -> u32 {

@@ -96,6 +96,23 @@ test "narrowing keeps just the numbers in the range" (small: Stepped, low: Near,
   expect (narrowed.map(span => span.numbers()) else []) == kept
 }
 
+test "spreading has each number of the range that's in step" (
+  small: Stepped,
+  low: Near,
+  high: Near,
+) {
+  span = small.span()
+  if low > high or span.count() == 1 { return }
+  in_step = List
+    .filled_by(high - low + 1, index => low + index)
+    .filter(n => (n - small.first) % span.step == 0)
+    .map(n => u32.wrap(n))
+  match span.spread_over(u32.wrap(low), u32.wrap(high)) {
+    some(spread) => expect spread.numbers() == in_step
+    none => expect not in_step.any(n => span.has(n))
+  }
+}
+
 test "no operation loses a number" (
   first: u32,
   length: u32,

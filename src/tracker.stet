@@ -91,7 +91,7 @@ pub fn Tracker.fixed_reads(self, flow: Flow) -> List<DataRead> {
     var registers = copy anchor.registers
     _ = step_through_run(flow, anchor.address, edit registers, (instruction, before) => {
       if instruction.operation is :load(width, _, place)
-          and before.address(place).number(flow.image) is some(address) {
+          and before.address(place, width).number(flow.image) is some(address) {
         add_read(edit reads, flow.image, DataRead { address, width, reader: instruction.address })
       }
     })
