@@ -556,3 +556,116 @@ test "a byte that is multiplied by three and then checked" {
 
     """
 }
+
+test "numbers that are ruled out before the bounds check, at both ends" {
+  image = "280059000037c2801859000337c2801137c2850d5200015600027610281000001902020234100000"
+    + "22100000231000003410000048656c6c6f"
+  expect report_of(image) == """
+    bytes      57 (36 code, 8 data, 13 unknown)
+    functions  1 (1 never returning)
+    blocks     7
+    indirect   1 (0 unresolved)
+    conflicts  0
+    dead ends  0
+
+    map
+      0x00001000-0x00001023  code     36
+      0x00001024-0x00001027  unknown  4
+      0x00001028-0x0000102f  data     8
+      0x00001030-0x00001038  unknown  9
+
+    function 0x00001000 (entry, never returns)
+      block 0x00001000
+        0x00001000  2800          in r0, 0
+        0x00001002  590000        cmp r0, 0
+        0x00001005  37c2          out r7, 194
+        0x00001007  8018          jeq 0x00001021
+        -> jump 0x00001021
+        -> next 0x00001009
+      block 0x00001009
+        0x00001009  590003        cmp r0, 3
+        0x0000100c  37c2          out r7, 194
+        0x0000100e  8011          jeq 0x00001021
+        -> jump 0x00001021
+        -> next 0x00001010
+      block 0x00001010
+        0x00001010  37c2          out r7, 194
+        0x00001012  850d          ja 0x00001021
+        -> jump 0x00001021
+        -> next 0x00001014
+      block 0x00001014
+        0x00001014  520001        sub r0, 1
+        0x00001017  560002        shl r0, 2
+        0x0000101a  761028100000  ldw r1, [r0+0x1028]
+        0x00001020  19            jmp r1
+        table: 2 entries of 4 bytes
+          0x00001028  0x00001022
+          0x0000102c  0x00001023
+        -> case 0x00001022
+        -> case 0x00001023
+      block 0x00001021
+        0x00001021  02            halt
+      block 0x00001022
+        0x00001022  02            halt
+      block 0x00001023
+        0x00001023  02            halt
+
+    """
+}
+
+test "an unsigned lower check among signed ones" {
+  image = "280059000137c2821b59000237c2891459000037c2860d52000156000276102b1000001902020233"
+    + "100000251000002610000048656c6c6f"
+  expect report_of(image) == """
+    bytes      56 (39 code, 8 data, 9 unknown)
+    functions  1 (1 never returning)
+    blocks     7
+    indirect   1 (0 unresolved)
+    conflicts  0
+    dead ends  0
+
+    map
+      0x00001000-0x00001026  code     39
+      0x00001027-0x0000102a  unknown  4
+      0x0000102b-0x00001032  data     8
+      0x00001033-0x00001037  unknown  5
+
+    function 0x00001000 (entry, never returns)
+      block 0x00001000
+        0x00001000  2800          in r0, 0
+        0x00001002  590001        cmp r0, 1
+        0x00001005  37c2          out r7, 194
+        0x00001007  821b          jb 0x00001024
+        -> jump 0x00001024
+        -> next 0x00001009
+      block 0x00001009
+        0x00001009  590002        cmp r0, 2
+        0x0000100c  37c2          out r7, 194
+        0x0000100e  8914          jgt 0x00001024
+        -> jump 0x00001024
+        -> next 0x00001010
+      block 0x00001010
+        0x00001010  590000        cmp r0, 0
+        0x00001013  37c2          out r7, 194
+        0x00001015  860d          jlt 0x00001024
+        -> jump 0x00001024
+        -> next 0x00001017
+      block 0x00001017
+        0x00001017  520001        sub r0, 1
+        0x0000101a  560002        shl r0, 2
+        0x0000101d  76102b100000  ldw r1, [r0+0x102b]
+        0x00001023  19            jmp r1
+        table: 2 entries of 4 bytes
+          0x0000102b  0x00001025
+          0x0000102f  0x00001026
+        -> case 0x00001025
+        -> case 0x00001026
+      block 0x00001024
+        0x00001024  02            halt
+      block 0x00001025
+        0x00001025  02            halt
+      block 0x00001026
+        0x00001026  02            halt
+
+    """
+}
