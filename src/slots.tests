@@ -1,8 +1,11 @@
 // Draws the checks and the arithmetic before a jump, and works out which slots its table should
 // have. The entries are bytes and all lead to an instruction, so nothing else would stop a spare
 // one.
+import random
 import ./analysis { analyze }
 import ./assembler { assemble }
+import ./emulator { Machine }
+import ./machine { Condition }
 
 // The slots of the jump after `source`, which leaves an offset into the table in r0. Returns none
 // if it's unresolved. The jump's case goes on to `back`.
@@ -96,4 +99,131 @@ test "a word that's shifted keeps its spacing wherever it's from, but other prod
   start = each("in r0, 0", "ldw r0, [r6]", "ldw r0, [0x9000]", "and r2, 4; ldw r0, [r2+table]")
   expect slots_after("{start}; shl r0, 2; cmp r0, 4; ja out") == [0, 4]
   expect slots_after("{start}; mul r0, 3; cmp r0, 3; ja out") == [0, 1, 2, 3]
+}
+
+// A comparison of the index, whose branch leaves.
+data Check { condition: Condition, limit: Int, is_limit_first: Bool }
+
+// Most limits are close together, so that the checks often rule out each other's ends.
+fn random_check(edit rng: random.Rng) -> Check {
+  Check {
+    condition: if rng.chance(0.3) { :equal } else { Condition.all[rng.below(Condition.all.size)] },
+    limit: rng.between(-2, 4) + if rng.chance(0.1) { 1 << 31 } else { 0 },
+    is_limit_first: rng.chance(0.2),
+  }
+}
+
+// A test that lets only an equal number through is no bound.
+fn Check.rules_out(self, index: Int) -> Bool {
+  var machine = Machine.new(0)
+  (number, limit) = (u32.wrap(index), u32.wrap(@limit))
+  machine.compared = if @is_limit_first { (limit, number) } else { (number, limit) }
+  @condition is not :not_equal and machine.holds(@condition)
+}
+
+fn Check.text(self, register: Str, limit: Int) -> Text {
+  operands = if @is_limit_first { "r5, {register}" } else { "{register}, r5" }
+  "mov r5, {limit}; cmp {operands}; {@condition.mnemonic} out; "
+}
+
+// Each stands for all the numbers up to the next, as far as the checks can tell.
+const near = List.filled_by(9, n => n - 3)
+const far = near.map(n => n + (1 << 31))
+
+// Up to six checks that let some numbers through, but only near zero, and the table that they
+// allow.
+fn random_checks(edit rng: random.Rng) -> (List<Check>, List<Int>) {
+  loop {
+    checks = List.filled_by(rng.between(2, 6), _ => random_check(edit rng))
+    passing = (near + far).filter(index => not checks.any(check => check.rules_out(index)))
+    if passing.is_empty() or not passing.all(index => -2 <= index <= 4) { continue }
+    return (checks, near.filter(index => passing[0] <= index <= passing[passing.size - 1]))
+  }
+}
+
+fn text_of(checks: [Check]) -> Text { checks.map(check => check.text("r0", check.limit)).join("") }
+
+test "a table runs from the first index that passes to the last, in any order of the checks" (
+  seed: Int,
+) {
+  var rng = random.new(seed)
+  (drawn, expected) = random_checks(edit rng)
+  var checks = drawn
+  for start in ["in r0, 0", "ldw r0, [0x9000]", "and r2, 4; ldw r0, [r2+table]"] {
+    rng.shuffle(edit checks)
+    expect slots_after("{start}; {text_of(checks)}") == expected
+  }
+
+  // The same goes for a known index, and for a state machine that starts from it.
+  known = "mov r0, {expected[each(0, expected.size - 1)]}; top: {text_of(checks)}"
+  expect slots_after(known) == expected
+  expect slots_after(known, back: "in r0, 0; jmp top") == expected
+}
+
+test "that holds wherever the index is copied, added to or scaled among its checks" (
+  seed: Int,
+  factor: Factor,
+) {
+  var rng = random.new(seed)
+  (checks, expected) = random_checks(edit rng)
+  at = rng.between(0, checks.size)
+  (before, after) = (text_of(checks[..at]), text_of(checks[at..]))
+  for route in [
+    "mov r2, r0; mul r2, {factor}",
+    "mov r3, r0; add r3, 1; mov r2, r3; mul r2, {factor}; sub r2, {factor}",
+  ] {
+    expect slots_after("in r0, 0; {before}{route}; {after}mov r0, r2")
+      == expected.map(index => index * factor)
+  }
+
+  // A single number is ruled out just as well before a sum, or on a copy that has been added to.
+  (single, others) = (
+    checks.filter(check => check.condition is :equal),
+    checks.filter(check => check.condition is not :equal),
+  )
+  on_sum = single.map(check => check.text("r2", check.limit + 9)).join("")
+  expect slots_after("in r2, 0; {on_sum}sub r2, 9; mov r0, r2; {text_of(others)}") == expected
+  expect slots_after(
+    "in r0, 0; mov r2, r0; add r2, 9; {on_sum}{text_of(others)}sub r2, 9; mov r0, r2"
+  ) == expected
+}
+
+test "a byte's checks count together, before and after it's multiplied" (
+  seed: Int,
+  factor: Factor,
+) {
+  var rng = random.new(seed)
+  (checks, _) = random_checks(edit rng)
+  at = rng.between(0, checks.size)
+  if checks.any(check => check.limit > 4) { return }
+  scaled = checks[at..].map(check => check.text("r0", check.limit * factor)).join("")
+  passing = near.filter(index => index >= 0 and not checks.any(check => check.rules_out(index)))
+  if passing.is_empty() { return }
+  for between in ["mul r0, {factor}", "and r0, 0xff; mul r0, {factor}"] {
+    slots = try slots_after("ldb r0, [r6]; {text_of(checks[..at])}{between}; {scaled}")
+    expect passing.all(index => slots.has(index * factor))
+
+    // A byte isn't negative, but its table may still be as long as its checks say.
+    for end in [slots[0], slots[slots.size - 1]] {
+      expect end % factor == 0 and (end < 0 or passing.has(end / factor))
+    }
+  }
+}
+
+test "a number is ruled out where paths meet just if it is on each" {
+  rest = "on: cmp r0, 2; ja out"
+  expect slots_after("jeq b; cmp r0, 2; jne on; ret; b: cmp r0, 2; jeq out; {rest}") == [0, 1]
+  expect slots_after("cmp r0, 2; jne on; {each("mov r0, 0", "and r0, 1")}; {rest}") == [0, 1]
+  expect slots_after("jeq on; cmp r0, 2; jeq out; {rest}") == [0, 1, 2]
+  expect slots_after("{each("in r0, 0", "mov r0, 1")}; cmp r0, 2; jeq on; nop; {rest}") == [0, 1, 2]
+}
+
+test "an index that's taken out of the middle is followed, even if the paths part there" {
+  expect slots_after("cmp r0, 4; ja out; cmp r0, 2; jeq out; jb on; nop; on: nop")
+    == [0, 1, 2, 3, 4]
+}
+
+test "a state machine may start from the state that its check rules out" {
+  source = "mov r0, 2; top: cmp r0, 2; jeq out; ja out"
+  expect slots_after(source, back: "in r0, 0; jmp top") == [0, 1]
 }
