@@ -11,7 +11,7 @@ None.
 5. Wherever two instructions overlap, or an instruction is also read or hinted as data, the conflict is reported.
 6. No image crashes or hangs the command, and a megabyte takes seconds at most, also with 100,000 hints that overlap, unless its graph has tens of millions of edges.
 7. A resolved jump lists every address that it can go to, also where a product or a sum wraps at 2³².
-8. No slot beyond a check's bound, no byte between entries and no entry that's passed over makes anything code, unless a hint gives it to an unresolved jump.
+8. No slot beyond a table's checks, no byte between entries and no entry that's passed over makes anything code, unless a hint gives it to an unresolved jump.
 9. Reordering accepted hints changes only the list of unused ones.
 10. Every indirect jump, indirect call and load that's still reached has the table, targets, reason and data that it has without the `noreturn` lines.
 11. Without a `noreturn` line, nothing is assumed not to return, and no report shows a trace of that hint.
@@ -37,7 +37,7 @@ None.
 - An entry that comparisons with constants rule out on every path is data but not a target. Its case is `null` in JSON. That holds for at least one range, signed or unsigned, together with two single numbers, up to the limit in README.md. A comparison of a copy counts, even one that has been shifted or added to. A jump that passes over all of its entries is unresolved.
 - An entry that's checked and then indexes a second table gives that table. If its range is a table of jumps, that comes before its own table.
 - Ranges that meet with a gap between them are no bound, unless another path fills the gap or the index is checked again. Several gaps count as one, from the first to the last. Two lone numbers, of which checks have left at least one, are a table of two slots.
-- A range that has been widened eight times at one place in the code becomes unknown there.
+- A range that has been widened eight times at one place in the code becomes unknown there. A number that's ruled out inside a range stays so where paths meet if none of them can bring it, until that set has shrunk eight times at one place.
 - A function may return if it can reach a `ret`, an unresolved jump, an address outside the image, or an instruction that the image's end cuts short, whatever its first bytes are. An invalid instruction stops the machine, as `halt` does, and its bytes aren't code.
 - A call to an address outside the image is assumed to return, unless a `noreturn` line names it.
 - A load from a fixed address across an end of the image makes data of the bytes that are inside.

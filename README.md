@@ -80,6 +80,7 @@ The file is refused, with the number of its first wrong line, for:
 - A function is an `entry`, is `called`, or is `shared`: code that several functions jump into.
 - An indirect jump or call is resolved if, on every path to it, its register has one constant, an entry of a table whose index is bounded, or the address of a slot in such a table of `jmp`s. Entries may be 1, 2 or 4 bytes, and may be shifted left and added to a base.
   - The bound may be signed or unsigned comparisons, or a mask, any distance back. A signed upper check is enough for the result of `ldb`, `ldh` or `shr`.
+  - A table runs from the first number that its checks let through to the last, whatever their order, and whether they're signed, unsigned or rule out one number. An index that's taken out of the middle is still followed, and a test that lets only an equal number through is no bound. Checks count together while the index is only copied, added to, or multiplied without wrapping. Across any other step, only the range that they've left so far counts.
   - The slots may be any distance apart, if they don't overlap. The index may be copied, scaled and added to after its check, between the `cmp` and the branch, or on a copy before the `cmp`.
   - A byte or a half may also be multiplied first, and the product checked. Only the multiples are then slots. A product that may wrap has a slot for each number that passes, unless its factor is a power of two.
   - A known number that's loaded through just as it was last compared is a **pointer**, and only its own entry is read. It counts as an **index** instead, whose table has all that its checks allow, if it has been scaled since any check, or added to since the last. That includes a load's displacement, as in `[r2+1]`. It's still a pointer if those slots would overlap or leave the image.
@@ -89,6 +90,7 @@ The file is refused, with the number of its first wrong line, for:
   - A copy of an index whose own register was changed before the check, even by adding a constant.
   - A jump whose own cases get back to it without its check, though the report leaves those cases out.
   - A jump that passes over all of its entries.
+  - Some tables whose index has more than 12 comparisons on one path. Only 16 separate stretches of ruled-out numbers are remembered, and past that the closest are lumped together. A table that would end inside such a lump is unresolved.
   - An entry for which more than 8 separate stretches of numbers are ruled out. A range and two single numbers make at most 4. Those from before and after a shift count separately. If two paths compare a 4-byte entry on different sides of a shift, even one range on each may be too many.
 
 ## Speed
@@ -137,6 +139,7 @@ On drawn comparisons that are put in a program's way:
 On drawn tables, with slots up to 40 bytes apart:
 - The jump has just the slots that its check allows, and only their entries are data, wherever the scaling is put among the steps of the check.
 - A signed upper check of a byte, a half or a shifted number gives the same table as an unsigned one.
+- With up to six comparisons of the index in any order, the table runs from the first number that passes to the last.
 - Where a byte or a half is multiplied and then checked, just the multiples are slots.
 
 Also:

@@ -88,6 +88,15 @@ pub fn Content.bounds(self) -> Span? {
   if span.is_unbounded() or @is_constant() { none } else { span }
 }
 
+// All that checks have let through, even if the number is known or there's a gap.
+pub fn Content.passed(self) -> Span {
+  claim every image: Image, number: u32 {
+    if @allows(image, number) { result.has(number) }
+  }
+
+  if self is :patchy(patchy) { patchy.hull } else { @bounds() else anything }
+}
+
 // Puts other bounds in the place of those that it has.
 pub fn Content.with_bounds(self, bounds: Span) -> Content {
   claim every image: Image, number: u32 {
@@ -116,7 +125,7 @@ pub fn Content.as_target(self, image: Image) -> Value {
     if @allows(image, number) { result.allows(image, number) }
   }
 
-  // This is a null pointer, say, on the edge where it has just been found not to be null.
+  // This is a known number on an edge that only some other number could take.
   if self is :checked(none, passed, _) and passed.count() == 1 { return unknown }
   @as_address(image, short_jump_size)
 }
@@ -227,9 +236,13 @@ pub fn Content.also(self, image: Image, other: Content) -> Content {
     if @allows(image, number) and other.allows(image, number) { result.allows(image, number) }
   }
 
-  bounds = other.bounds() else return self
+  is_unchecked_number = @number(image) is not none and self is :plain(_)
+  bounds = other.bounds() else {
+    return if is_unchecked_number and other.is_impossible() { impossible(anything) } else { self }
+  }
+
   if self is :patchy(_) and bounds.count() > image.bytes.size { return self }
-  if @number(image) is not none and self is :plain(_) {
+  if is_unchecked_number {
     return checked(if other.is_impossible() { none } else { @number(image) }, bounds, other.since())
   }
 
@@ -244,7 +257,7 @@ fn Content.without(self, image: Image, avoided: u32) -> Content {
   match self {
     :checked(number, passed, since) =>
       checked(if number == avoided { none } else { number }, passed.without(avoided), since)
-    :plain(value) if value.number(image) == avoided => impossible(Span.single(avoided))
+    :plain(value) if value.number(image) == avoided => impossible(anything)
     :plain(:among(span)) if span.number() is none => remainder(span.without(avoided))
     :plain(_) | :patchy(_) => self
   }

@@ -1,6 +1,6 @@
 // The numbers that comparisons have ruled out inside a register's range. A range can't leave those
 // out, but a later check may put one at its end, where it mustn't be a table's slot.
-import ./span { Span }
+import ./span { Span, anything }
 
 // If it isn't certain, only some of its numbers are ruled out, and there's no telling which.
 data Stretch { low: u32, high: u32, is_certain: Bool = true } where low <= high
@@ -76,7 +76,7 @@ pub fn Exclusions.within(self, span: Span) -> Exclusions {
     if result.rules_out(number) { @rules_out(number) }
   }
 
-  if @is_empty() or span.is_unbounded() { return self }
+  if @is_empty() or span == anything { return self }
   var range = List<Stretch>()
   add_range(edit range, span.first, span.last())
   @common(Exclusions.of(range))

@@ -1,5 +1,3 @@
-import ./span { anything }
-
 // Numbers close to zero, on either side of it, so that they often meet and wrap.
 type Near = Int where -30 <= it <= 30
 type Few = List<Near> where it.size <= 8

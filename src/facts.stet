@@ -1,9 +1,10 @@
 // All that's known about the number in one register.
 import ./content { Content, short_jump_size }
 import ./entry { Entry }
+import ./exclusions { Exclusions, is_room_for, nothing_excluded }
 import ./image { Image, Width }
 import ./links { Scale }
-import ./machine { Condition, Operator, can_load, is_taken, result_of }
+import ./machine { Condition, Operator, admitted, can_load, is_taken, result_of }
 import ./span { Shift, Span, anything }
 import ./value { Value, compute, constant, unknown }
 
@@ -14,6 +15,9 @@ pub data Facts {
   // show that the number isn't negative, or that its product doesn't wrap and so has only
   // multiples.
   extent: Span = anything,
+  // What comparisons have ruled out that `content` still has. It's only cut from the ends of the
+  // range where that's used, so that paths which have parted at such a number still meet.
+  excluded: Exclusions = nothing_excluded,
   // The table that it's from. This outlasts a range check, after which `content` has just the
   // range.
   entry: Entry? = none,
@@ -32,7 +36,7 @@ pub spec fn Facts.allows(self, image: Image, number: u32, loaded: u32) -> Bool {
 }
 
 spec fn Facts.may_be(self, image: Image, number: u32) -> Bool {
-  @content.allows(image, number) and @extent.has(number)
+  @content.allows(image, number) and @extent.has(number) and not @excluded.rules_out(number)
 }
 
 spec fn fits(known: Entry?, image: Image, number: u32, loaded: u32) -> Bool {
@@ -50,10 +54,40 @@ pub fn Facts.as_slot(self, slot_size: Int) -> Content {
 
   // The multiples only take slots away. They don't make a table of a known number that has none.
   if @content is :checked(some(_), passed, _) and passed.step < slot_size { return @content }
+  @slots()
+}
+
+// The content, with only the multiples in its range, and then trimmed.
+fn Facts.slots(self) -> Content {
+  claim every image: Image, number: u32 {
+    if @may_be(image, number) { result.allows(image, number) }
+  }
+
   bounds = @content.bounds() else return @content
-  if not @extent.is_spaced() or @extent.step <= bounds.step { return @content }
+  if not @extent.is_spaced() or @extent.step <= bounds.step { return @trimmed() }
   multiples = @extent.spread_over(bounds.first, bounds.last()) else return :plain(unknown)
-  @content.with_bounds(bounds.overlap(multiples) else anything)
+  @trimmed_to(bounds.overlap(multiples) else return :plain(unknown))
+}
+
+// The content, with no number at either end that has been ruled out.
+fn Facts.trimmed(self) -> Content {
+  claim every image: Image, number: u32 {
+    if @may_be(image, number) { result.allows(image, number) }
+  }
+
+  if @excluded.is_empty() { return @content }
+  @trimmed_to(@content.bounds() else return @content)
+}
+
+fn Facts.trimmed_to(self, slots: Span) -> Content {
+  claim every image: Image, number: u32 {
+    if @may_be(image, number) and slots.has(number) { result.allows(image, number) }
+  }
+
+  if @excluded.trim(slots) is some(rest) { return @content.with_bounds(rest) }
+
+  // There's no table, but a number is still known unless it's the one that was ruled out.
+  if slots.count() == 1 { :plain(unknown) } else { @content.with_bounds(anything) }
 }
 
 // Where a jump or a call through the register may go, leaving aside its entry.
@@ -63,7 +97,7 @@ pub fn Facts.as_target(self, image: Image) -> Value {
   }
 
   // As in `computed`, a shifted entry mustn't look like an index into a table of jumps.
-  (if @entry is none { @as_slot(short_jump_size) } else { @content }).as_target(image)
+  (if @entry is none { @as_slot(short_jump_size) } else { @trimmed() }).as_target(image)
 }
 
 pub fn Facts.loaded(image: Image, address: Content, width: Width) -> Facts {
@@ -105,16 +139,24 @@ pub fn Facts.computed(self, image: Image, operator: Operator, right: Facts) -> F
     none
   }
 
-  // A range check of a shifted entry mustn't make it look like an index into a table of jumps.
-  content = @content.computed(image, operator, right.content)
-  is_only_aligned = entry is not none and content.span(image).is_unbounded()
-  extent = if @is_index_second(image, operator, right) {
-    right.extent_after(image, operator, @content)
-  } else {
-    @extent_after(image, operator, right.content)
+  // Only a range that's scaled or moved takes along what's ruled out. Any other is trimmed first.
+  var content = @content.computed(image, operator, right.content)
+  if operator is :bit_and | :shift_right or content.bounds() is none {
+    if not @excluded.is_empty() or not right.excluded.is_empty() {
+      content = @slots().computed(image, operator, right.slots())
+    }
   }
 
-  Facts { content: if is_only_aligned { :plain(unknown) } else { content }, extent, entry }
+  // A range check of a shifted entry mustn't make it look like an index into a table of jumps.
+  if entry is not none and content.span(image).is_unbounded() { content = :plain(unknown) }
+
+  (extent, excluded) = if @is_index_second(image, operator, right) {
+    (right.extent_after(image, operator, @content), right.excluded_after(image, operator, @content))
+  } else {
+    (@extent_after(image, operator, right.content), @excluded_after(image, operator, right.content))
+  }
+
+  Facts { content, extent, excluded: excluded.within(content.passed()), entry }
 }
 
 // Whether this, the left operand, is the constant that the right one is multiplied or moved by. Of
@@ -151,7 +193,12 @@ fn Facts.extent_after(self, image: Image, operator: Operator, right: Content) ->
   }
 
   if is_scaling and Scale.of(operator, number) is some(scale) {
-    if @room(image, scale.factor) is some(room) { return room.times(scale.factor) }
+    // A known number has a product's spacing too, so that a state machine's first state gets the
+    // same slots as those that are found through it.
+    if @content.is_impossible() or @content.number(image) is not none {
+      room = @room(image, scale.factor)
+      return (@extent.within(room.first, room.last()) else room).times(scale.factor)
+    }
 
     // What's loaded has no range of its own, to say how it's aligned.
     is_loaded = @entry is not none or @content is :plain(:loaded(_))
@@ -169,6 +216,9 @@ fn Facts.checked_extent(self, image: Image) -> Span {
   }
 
   if @extent == anything { return anything }
+
+  // A constant that has been multiplied mustn't pass for a number that a load has made positive.
+  if @extent.is_spaced() and @content.number(image) is not none { return @extent }
   checked = @content.span(image)
   part = @extent.within(checked.first, checked.last()) else return @extent
   only = part.number() else return part
@@ -176,19 +226,55 @@ fn Facts.checked_extent(self, image: Image) -> Span {
   if rest.count() > 1 { rest } else { @extent }
 }
 
-// The part of the extent around a known number that can be multiplied without wrapping. A state
-// machine's first state then has the same slots as those that are found through it.
-fn Facts.room(self, image: Image, factor: u32) -> Span? {
-  claim if result is some(room) {
-    every number: u32 {
-      if @may_be(image, number) { room.has(number) }
+// As wide a range around the number as can be multiplied without wrapping, if it's sure to lie in
+// one. Otherwise this is just the extent.
+fn Facts.room(self, image: Image, factor: u32) -> Span {
+  claim every number: u32 {
+    if @may_be(image, number) { result.has(number) }
+  }
+
+  middle = if @content.is_impossible() { 0 } else { @content.number(image) else @extent.first }
+  reach = non_negative.last() / max(factor, 1)
+  around = Span.between(middle -% reach, middle +% reach)
+  if @content.is_impossible() or @lies_in(image, around) { around } else { @extent }
+}
+
+fn Facts.excluded_after(self, image: Image, operator: Operator, right: Content) -> Exclusions {
+  claim every a: u32, b: u32 {
+    if @may_be(image, a) and right.allows(image, b) {
+      not result.rules_out(result_of(operator, a, b))
     }
   }
 
-  if factor == 0 { return none }
-  middle = if @content.is_impossible() { 0 } else { try @content.number(image) }
-  reach = non_negative.last() / factor
-  @extent.within(middle -% reach, middle +% reach)
+  if @excluded.is_empty() and @content.bounds() is none { return nothing_excluded }
+  number = right.number(image) else return nothing_excluded
+  if Scale.of(operator, number) is some(scale) { return @excluded_when_scaled(image, scale) }
+
+  // A mask may change nothing, as when a byte is cut to eight bits.
+  if operator is not :bit_and or not @lies_in(image, Span.between(0, number)) {
+    return nothing_excluded
+  }
+
+  if number & (number +% 1) != 0 { return nothing_excluded }
+  prove every a in u32(0)..=number { a & number == a } by bits
+  @excluded.with_all_but(@content.passed())
+}
+
+// If a product may wrap, a number that passes may have the same one as a number that doesn't.
+fn Facts.excluded_when_scaled(self, image: Image, scale: Scale) -> Exclusions {
+  claim every number: u32 {
+    if @may_be(image, number) { not result.rules_out(scale.applied_to(number)) }
+  }
+
+  passed = @content.passed()
+  if @excluded.is_empty() and (passed == anything or is_room_for(passed, scale.factor)) {
+    return nothing_excluded
+  }
+
+  if scale.factor == 1 { return @excluded.plus(scale.addend) }
+  rooms = [passed, @room(image, scale.factor), @trimmed().passed()]
+  room = rooms.first_where(each => is_room_for(each, scale.factor)) else return nothing_excluded
+  @excluded.with_all_but(passed).times(room, scale.factor).plus(scale.addend)
 }
 
 // What's known on an edge that's only taken if the register has this relation to the limit.
@@ -200,7 +286,54 @@ pub fn Facts.narrowed(self, image: Image, relation: Condition, limit: u32) -> Fa
     }
   }
 
-  Facts { ..self, content: @content.narrowed(image, @plainest(relation, limit), limit) }
+  plainest = @plainest(relation, limit)
+  content = @content.narrowed(image, plainest, limit)
+
+  // A test for equality is no bound.
+  (low, high) = admitted(plainest, limit) else return Facts { ..self, content }
+  @cut_to(content, if relation is :equal { anything } else { Span.between(low, high) })
+}
+
+// Adds the bounds of another number, from which this one was made by scaling.
+pub fn Facts.made_from(self, image: Image, source: Facts, scale: Scale) -> Facts {
+  claim every number: u32, loaded: u32, original: u32, theirs: u32 {
+    if @allows(image, number, loaded)
+        and source.allows(image, original, theirs)
+        and number == scale.applied_to(original) {
+      result.allows(image, number, loaded)
+    }
+  }
+
+  var scaled = source.content.scaled(image, scale)
+  if scaled.bounds() is none and not source.excluded.is_empty() {
+    scaled = source.trimmed().scaled(image, scale)
+  }
+
+  excluded = @excluded.union(source.excluded_when_scaled(image, scale))
+  Facts { ..self, excluded }.cut_to(@content.also(image, scaled), scaled.passed())
+}
+
+// Takes the content that's left by a check of a range. Where the range cuts the old one in two,
+// that content also has the numbers between the parts, so they're ruled out here.
+fn Facts.cut_to(self, content: Content, range: Span) -> Facts {
+  claim every image: Image, number: u32, loaded: u32 {
+    if @allows(image, number, loaded) and content.allows(image, number) and range.has(number) {
+      result.allows(image, number, loaded)
+    }
+  }
+
+  passed = content.passed()
+  var excluded = copy @excluded
+  if not range.includes(passed) { excluded = excluded.with_all_but(range) }
+
+  // On an edge that no number can take, the table is as long as the latest checks say.
+  if @content.bounds() is some(before)
+      and not before.includes(passed)
+      and before.overlap(passed) is not none {
+    excluded = excluded.with_all_but(before)
+  }
+
+  Facts { ..self, content, excluded: excluded.within(passed) }
 }
 
 // A signed upper check of a number that can't be negative is as good as an unsigned one.
@@ -233,7 +366,8 @@ pub fn Facts.join(self, image: Image, other: Facts) -> Facts {
 
   content = @content.join(image, other.content)
   entry = @entry_with(other)
-  if @extent == anything and other.extent == anything { return Facts { content, entry } }
+  excluded = @excluded_with(image, other).within(content.passed())
+  if @extent == anything and other.extent == anything { return Facts { content, excluded, entry } }
 
   // Both sides of a signed check make this range again, but nothing has checked its lower end.
   is_unchecked =
@@ -241,13 +375,46 @@ pub fn Facts.join(self, image: Image, other: Facts) -> Facts {
   Facts {
     content: if is_unchecked { :plain(unknown) } else { content },
     extent: @extent_with(image, other),
+    excluded,
     entry,
   }
+}
+
+pub fn Facts.differs_only_in_excluded(self, other: Facts) -> Bool {
+  @content == other.content and @extent == other.extent and @entry == other.entry
 }
 
 fn Facts.entry_with(self, other: Facts) -> Entry? {
   if @entry == other.entry { return @entry }
   (try @entry).join(try other.entry)
+}
+
+fn Facts.excluded_with(self, image: Image, other: Facts) -> Exclusions {
+  claim every number: u32 {
+    if @may_be(image, number) or other.may_be(image, number) { not result.rules_out(number) }
+  }
+
+  if @excluded == other.excluded { return @excluded }
+  @excluded_beside(image, other).union(other.excluded_beside(image, self))
+}
+
+// What this path has ruled out that the other can't bring either.
+fn Facts.excluded_beside(self, image: Image, other: Facts) -> Exclusions {
+  claim every number: u32 {
+    if @may_be(image, number) or other.may_be(image, number) { not result.rules_out(number) }
+  }
+
+  if @excluded.is_empty() { return nothing_excluded }
+
+  // Known numbers may have parted at a comparison, and then it's their checks that count.
+  goes_by_checks = match (@content, other.content) {
+    (:plain(_), :plain(_)) => @content.number(image) is not none
+    (_, :checked(some(number), _, _)) => @content.number(image) == number
+    else => false
+  }
+
+  theirs = if goes_by_checks { other.content.passed() } else { other.content.span(image) }
+  @excluded.common(other.excluded.with_all_but(theirs))
 }
 
 // Extents that differ are widened at once, so that a loop that counts isn't walked for each turn.

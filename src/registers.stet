@@ -1,5 +1,6 @@
 // What's known about all the registers and the flags at one point in the code.
 import ./content { Content }
+import ./exclusions { nothing_excluded }
 import ./facts { Facts, no_facts }
 import ./holder {
   Groups, Holder, Numbers, compared, holder_count, is_in, only, replaced, ungrouped,
@@ -30,8 +31,12 @@ Registers is Equal
 
 pub const nothing_known = Registers {}
 
-// How many times each register's value has been widened at one point in the code.
-pub data Growth { counts: [u8; holder_count] = [0; holder_count] }
+// How many times each register's value has been widened at one point in the code, and how many
+// times it has only lost some of what was ruled out.
+pub data Growth {
+  counts: [u8; holder_count] = [0; holder_count],
+  lapses: [u8; holder_count] = [0; holder_count],
+}
 
 // A loop that counts would widen its counter once for each turn, so after this many it's unknown.
 const max_growth = 8
@@ -123,12 +128,14 @@ pub fn Registers.is_provisional(self) -> Bool {
   @values[..register_count].any(value => value is some(facts) and facts.content.is_provisional())
 }
 
-// How many links, entries and holes there are, beyond those of an ordinary switch. Each makes an
-// edge take about one step longer to walk.
+// How many links, entries, holes and exclusions there are, beyond those of an ordinary switch. Each
+// makes an edge take about one step longer to walk.
 pub fn Registers.burden(self) -> Size {
   var count = Int(@links.all.size)
   for value in @values {
-    if value is some(facts) and facts.entry is some(entry) { count += 1 + entry.sieve.size() }
+    facts = value else continue
+    count += facts.excluded.size()
+    if facts.entry is some(entry) { count += 1 + entry.sieve.size() }
   }
 
   max(count - ordinary_burden, 0)
@@ -185,9 +192,8 @@ pub fn Registers.assume(edit self, image: Image, condition: Condition) {
     }
 
     if link.source != compared { continue }
-    scaled = @facts(compared).content.scaled(image, link.scale)
-    facts = @facts(link.target)
-    @values[link.target] = stored(Facts { ..facts, content: facts.content.also(image, scaled) })
+    @values[link.target] =
+      stored(@facts(link.target).made_from(image, @facts(compared), link.scale))
   }
 
   @sift(relation, comparison.limit)
@@ -251,11 +257,20 @@ pub fn Registers.merge(edit self, image: Image, other: Registers, edit growth: G
     // Most are unknown, or the same on both paths, and this is much quicker than joining them.
     if @values[holder] is none or @values[holder] == other.values[holder] { continue }
     joined = @facts(holder).join(image, other.facts(holder))
-    if joined != @facts(holder) {
-      has_changed = true
+    if joined == @facts(holder) { continue }
+    if not joined.differs_only_in_excluded(@facts(holder)) {
       @values[holder] = if growth.counts[holder] < max_growth { stored(joined) } else { none }
       growth.counts[holder] += 1
+    } else if growth.lapses[holder] < max_growth {
+      @values[holder] = stored(joined)
+      growth.lapses[holder] += 1
+    } else if not @facts(holder).excluded.is_empty() {
+      @values[holder] = stored(Facts { ..joined, excluded: nothing_excluded })
+    } else {
+      continue
     }
+
+    has_changed = true
   }
 
   prove every numbers: Numbers {

@@ -4,6 +4,7 @@ import ./emulator { Machine }
 import ./entry { Entry }
 import ./machine { decode }
 import ./random_program { Writer }
+import ./span { Span }
 
 const no_image = Image { base: 0, bytes: [] }
 
@@ -78,6 +79,17 @@ test "a value that keeps growing becomes unknown" {
   expect registers == nothing_known
 }
 
+test "a range is kept however often what's ruled out inside it shrinks" {
+  tests = List.filled_by(max_growth + 4, n => "cmp r0, {2 * n + 1}; jeq 0")
+  var registers = after("and r0, 63; {tests.join("; ")}; cmp r1, r2"), growth = Growth {}
+  for count in reverse 1..tests.size {
+    other = after("and r0, 63; {tests[..count].join("; ")}; cmp r1, r2")
+    expect registers.merge(no_image, other, edit growth) == (tests.size - count <= max_growth + 1)
+  }
+
+  expect registers == after("and r0, 63")
+}
+
 fn Entry.may_be(self, image: Image, number: u32) -> Bool {
   addresses = @lookup.addresses
   addresses.count() > 100
@@ -92,6 +104,7 @@ fn Registers.allows(self, image: Image, machine: Machine) -> Bool {
     number = machine.registers[register]
     facts = @facts(u8(register))
     if not facts.extent.has(number) { return false }
+    if facts.excluded.trim(Span.single(number)) is none { return false }
     if facts.entry is some(entry) and not entry.may_be(image, number) { return false }
     match facts.content {
       :checked(only, passed, _) => only == number and passed.has(number)

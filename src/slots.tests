@@ -154,7 +154,14 @@ test "a table runs from the first index that passes to the last, in any order of
     expect slots_after("{start}; {text_of(checks)}") == expected
   }
 
-  // The same goes for a known index, and for a state machine that starts from it.
+  // The same goes for a known index, and for a state machine that starts from it. Of two constants
+  // that are compared, the left one is taken to be the index.
+  for edit check in checks {
+    if check.is_limit_first {
+      check = Check { ..check, condition: check.condition.mirrored(), is_limit_first: false }
+    }
+  }
+
   known = "mov r0, {expected[each(0, expected.size - 1)]}; top: {text_of(checks)}"
   expect slots_after(known) == expected
   expect slots_after(known, back: "in r0, 0; jmp top") == expected
@@ -199,7 +206,11 @@ test "a byte's checks count together, before and after it's multiplied" (
   scaled = checks[at..].map(check => check.text("r0", check.limit * factor)).join("")
   passing = near.filter(index => index >= 0 and not checks.any(check => check.rules_out(index)))
   if passing.is_empty() { return }
-  for between in ["mul r0, {factor}", "and r0, 0xff; mul r0, {factor}"] {
+  for between in [
+    "mul r0, {factor}",
+    "and r0, 0xff; mul r0, {factor}",
+    "sub r0, 1; mul r0, {factor}; add r0, {factor}",
+  ] {
     slots = try slots_after("ldb r0, [r6]; {text_of(checks[..at])}{between}; {scaled}")
     expect passing.all(index => slots.has(index * factor))
 
@@ -208,6 +219,17 @@ test "a byte's checks count together, before and after it's multiplied" (
       expect end % factor == 0 and (end < 0 or passing.has(end / factor))
     }
   }
+}
+
+test "a range is trimmed before a step that can't take along what's ruled out" {
+  expect slots_after("cmp r0, 4; jeq out; ja out; shr r0, 1") == [0, 1]
+  expect slots_after("cmp r0, 2; jeq out; ja out; and r0, 3") == [0, 1]
+  expect slots_after("ldb r0, [r6]; shl r0, 1; cmp r0, 0; jeq out; cmp r0, 4; ja out; shr r0, 1")
+    == [1, 2]
+}
+
+test "a signed upper check is no bound for a constant that has been multiplied" {
+  expect slots_after("mov r0, 1; shl r0, 2; add r0, 1; cmp r0, 20; jgt out") == [5]
 }
 
 test "a number is ruled out where paths meet just if it is on each" {
@@ -226,4 +248,29 @@ test "an index that's taken out of the middle is followed, even if the paths par
 test "a state machine may start from the state that its check rules out" {
   source = "mov r0, 2; top: cmp r0, 2; jeq out; ja out"
   expect slots_after(source, back: "in r0, 0; jmp top") == [0, 1]
+}
+
+fn ruling_out(numbers: [Int]) -> Text {
+  numbers.map(number => "cmp r0, {number}; jeq out; ").join("")
+}
+
+test "however many numbers are ruled out, a table has no slot for one at its end" (
+  seed: Int,
+  last: Limit,
+) {
+  var rng = random.new(seed)
+  numbers = List.filled_by(rng.below(60), _ => rng.below(130))
+  passing = List.filled_by(last + 1, index => Int(index)).filter(index => not numbers.has(index))
+  slots = slots_after("{ruling_out(numbers)}cmp r0, {last}; ja out") else {
+    expect numbers.size > 12 or passing.is_empty()
+    return
+  }
+
+  expect (slots.first(), slots.last()) == (passing.first(), passing.last())
+}
+
+test "many tests for numbers beyond a table, or in its middle, leave it resolved" {
+  others = List.filled_by(40, n => 2 * n + 11)
+  expect slots_after("{ruling_out([2] + others)}cmp r0, 2; ja out") == [0, 1]
+  expect slots_after("{ruling_out(others)}cmp r0, 100; ja out")?.size == 101
 }
