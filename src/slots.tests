@@ -228,6 +228,15 @@ test "a range is trimmed before a step that can't take along what's ruled out" {
     == [1, 2]
 }
 
+test "a looser check doesn't widen a range that has shrunk to one number" {
+  expect slots_after("cmp r0, 1; ja out; {each("shr r0, 1", "and r0, 2")}; cmp r0, 3; ja out")
+    == [0]
+}
+
+test "a known number is a pointer if its check allows slots outside the image" {
+  expect slots_after("mov r0, 1; cmp r0, 1; jb out") == [1]
+}
+
 test "a signed upper check is no bound for a constant that has been multiplied" {
   expect slots_after("mov r0, 1; shl r0, 2; add r0, 1; cmp r0, 20; jgt out") == [5]
 }
