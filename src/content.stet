@@ -115,7 +115,7 @@ pub fn Content.as_address(self, image: Image, slot_size: Int) -> Value {
 
   :checked(only, passed, since) = self else return @narrowest()
   if only is not none and since is :unchanged { return @narrowest() }
-  is_table = passed.step >= slot_size and image.has(passed.first) and image.has(passed.last())
+  is_table = passed.step >= slot_size and image.has_all(passed.first, Int(passed.length) + 1)
   if is_table { :among(passed) } else { @narrowest() }
 }
 
@@ -184,6 +184,10 @@ fn Content.computed_in_order(self, image: Image, operator: Operator, right: Cont
   }
 
   exact = compute(image, operator, @narrowest(), right.narrowest())
+  if self is :plain(_) and @bounds() is not none and exact is :among(span) {
+    return remainder(span)
+  }
+
   :checked(only, passed, since) = self else return :plain(exact)
   wide = compute(image, operator, :among(passed), right.narrowest()).span(image)
   if only is none { return impossible(wide) }
