@@ -1,7 +1,7 @@
 # Notes
 
 ## Open questions about the spec
-None.
+- Should a jump have a table if its checks contradict each other, as `cmp r0,5; jb no; cmp r0,1; ja no` do? No number passes, so by rule 8 it shouldn't. For now it keeps the table of the latest check, as other code beyond a branch that's never taken does, since a path that's found later may get to that check. A known pointer that fails its check is treated in the same way.
 
 ## Rules that must always hold
 1. Every byte of the image is exactly one of code, data and unknown.
@@ -21,7 +21,7 @@ None.
 - Code that two functions jump into is a function of its own, marked `shared`, so that no block is listed twice.
 - Everything is proved over the paths in the graph. An unresolved jump or call is only assumed to be able to return.
 - If any entry that a bound allows, and that isn't passed over, doesn't lead to an instruction in the image, the jump is unresolved. So is one through a table with entries for another chip's code, or with null entries that the code doesn't test for, unless address 0 has an instruction.
-- A table is as long as its check says. The entry for an index that a `jeq` takes out of the middle is still followed, and so is code beyond a branch that can never be taken, with its tables.
+- A table is as long as its check says. The entry for an index that a `jeq` takes out of the middle is still followed, and so is code beyond a branch that can never be taken, with its tables. If an index's checks leave no number at all, its table is as long as the latest of them say, less any numbers at its ends that were ruled out one at a time. If that leaves no slot, the jump is unresolved.
 - A jump whose own cases get back to it without its check is unresolved, and its cases are left out. Other jumps are judged without those cases. Of jumps that undo each other's checks, some are left unresolved so that the rest hold.
 - Only a resolved jump's table, and a load whose address never varies, count as reading data. An instruction that's both read and hinted as data has a conflict for each. A load with a varying address makes no data and no conflict, even if it may touch code.
 - A checked index may be multiplied by any positive constant. Only the entries are data, and not the rest of each record. Slots may not overlap. A product that goes more than once around 2³² is no bound.

@@ -9,8 +9,6 @@ import ./patchy { Patchy }
 import ./span { Span, anything }
 import ./value { Value, compute, constant, unknown }
 
-pub const short_jump_size = 2
-
 // What has been done to a checked number. Only an index is scaled, but a pointer may be moved on,
 // and so that only counts until it's compared again.
 pub type Since = unchanged | added | scaled
@@ -117,17 +115,6 @@ pub fn Content.as_address(self, image: Image, slot_size: Int) -> Value {
   if only is not none and since is :unchanged { return @narrowest() }
   is_table = passed.step >= slot_size and image.has_all(passed.first, Int(passed.length) + 1)
   if is_table { :among(passed) } else { @narrowest() }
-}
-
-// Where a jump or a call through the register may go.
-pub fn Content.as_target(self, image: Image) -> Value {
-  claim every number: u32 {
-    if @allows(image, number) { result.allows(image, number) }
-  }
-
-  // This is a known number on an edge that only some other number could take.
-  if self is :checked(none, passed, _) and passed.count() == 1 { return unknown }
-  @as_address(image, short_jump_size)
 }
 
 pub fn Content.plus(self, addend: u32) -> Content {
@@ -359,7 +346,8 @@ fn checked(only: u32?, passed: Span, since: Since) -> Content {
   }
 }
 
-fn impossible(passed: Span) -> Content { :checked(none, passed, :unchanged) }
+// An edge that nothing in the register could take.
+pub fn impossible(passed: Span) -> Content { :checked(none, passed, :unchanged) }
 
 // What checks have left of a range. If that's one number, a looser check mustn't widen it again, as
 // it would a constant.

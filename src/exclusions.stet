@@ -2,8 +2,12 @@
 // out, but a later check may put one at its end, where it mustn't be a table's slot.
 import ./span { Span, anything }
 
-// If it isn't certain, only some of its numbers are ruled out, and there's no telling which.
-data Stretch { low: u32, high: u32, is_certain: Bool = true } where low <= high
+data Stretch {
+  low: u32,
+  high: u32,
+  is_certain: Bool = true,      // If not, there's no telling which of its numbers are ruled out.
+  is_from_range: Bool = false,  // If not, they were ruled out one at a time.
+} where low <= high
 
 Stretch is Ordered
 
@@ -30,6 +34,17 @@ pub fn Exclusions.size(self) -> Size { @stretches.size }
 
 pub fn Exclusions.is_empty(self) -> Bool { @stretches.is_empty() }
 
+// Whether one stretch rules out the whole of a span.
+pub fn Exclusions.cover(self, span: Span) -> Bool {
+  claim every number: u32 {
+    if result and span.has(number) { @rules_out(number) }
+  }
+
+  @stretches.any(
+    each => each.is_certain and each.has(span.first) and span.length <= each.high - span.first
+  )
+}
+
 // Also rules out all that's beyond the ends of a span.
 pub fn Exclusions.with_all_but(self, span: Span) -> Exclusions {
   claim every number: u32 {
@@ -38,8 +53,13 @@ pub fn Exclusions.with_all_but(self, span: Span) -> Exclusions {
 
   if span.length == u32.max_value() { return self }
   var stretches = copy @stretches
-  add_range(edit stretches, span.last() +% 1, span.first -% 1)
+  (first, last) = (span.last() +% 1, span.first -% 1)
+  add_range(edit stretches, first, last, is_from_range: first != last)
   Exclusions.of(stretches)
+}
+
+pub fn Exclusions.without_ranges(self) -> Exclusions {
+  Exclusions { stretches: @stretches.filter(each => not each.is_from_range) }
 }
 
 pub fn Exclusions.union(self, other: Exclusions) -> Exclusions {
@@ -63,7 +83,7 @@ pub fn Exclusions.common(self, other: Exclusions) -> Exclusions {
 
     (low, high) = (max(ours.low, theirs.low), min(ours.high, theirs.high))
     is_certain = ours.is_certain and theirs.is_certain
-    if low <= high { stretches.push(Stretch { low, high, is_certain }) }
+    if low <= high { stretches.push(Stretch { ..ours, low, high, is_certain }) }
     if ours.high < theirs.high { at += 1 } else { other_at += 1 }
   }
 
@@ -94,7 +114,13 @@ pub fn Exclusions.plus(self, addend: u32) -> Exclusions {
       if any_rules_out(moved, number +% addend) { @rules_out(number) }
     }
 
-    add_range(edit moved, each.low +% addend, each.high +% addend, each.is_certain)
+    add_range(
+      edit moved,
+      each.low +% addend,
+      each.high +% addend,
+      each.is_certain,
+      each.is_from_range,
+    )
   }
 
   Exclusions.of(moved)
@@ -164,17 +190,28 @@ pub fn Exclusions.trim(self, span: Span) -> Span? {
 }
 
 // Adds the numbers from `first` up to `last`, which may wrap.
-fn add_range(edit stretches: List<Stretch>, first: u32, last: u32, is_certain: Bool = true) {
+fn add_range(
+  edit stretches: List<Stretch>,
+  first: u32,
+  last: u32,
+  is_certain: Bool = true,
+  is_from_range: Bool = false,
+) {
   claim every number: u32 {
     any_rules_out(stretches, number)
       == (any_rules_out(old stretches, number) or (is_certain and number -% first <= last -% first))
   }
 
   if first > last {
-    stretches.push(Stretch { low: first, high: u32.max_value(), is_certain })
+    stretches.push(Stretch { low: first, high: u32.max_value(), is_certain, is_from_range })
   }
 
-  stretches.push(Stretch { low: if first > last { 0 } else { first }, high: last, is_certain })
+  stretches.push(Stretch {
+    low: if first > last { 0 } else { first },
+    high: last,
+    is_certain,
+    is_from_range,
+  })
 }
 
 fn Exclusions.of(take stretches: List<Stretch>) -> Exclusions {
@@ -191,10 +228,12 @@ fn Exclusions.of(take stretches: List<Stretch>) -> Exclusions {
 
     if merged.last() is some(last) and Int(each.low) - last.high <= 1 {
       is_certain = last.is_certain and each.is_certain
+      is_from_range = last.is_from_range or each.is_from_range
       merged[merged.size - 1] = Stretch {
         low: last.low,
         high: max(last.high, each.high),
         is_certain,
+        is_from_range,
       }
     } else {
       merged.push(each)

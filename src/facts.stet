@@ -1,5 +1,5 @@
 // All that's known about the number in one register.
-import ./content { Content, short_jump_size }
+import ./content { Content, impossible }
 import ./entry { Entry }
 import ./exclusions { Exclusions, is_room_for, nothing_excluded }
 import ./image { Image, Width }
@@ -24,6 +24,8 @@ pub data Facts {
 }
 
 pub const no_facts = Facts {}
+
+const short_jump_size = 2
 
 const non_negative = Span.between(0, u32.max_value() >> 1)
 
@@ -65,8 +67,10 @@ fn Facts.slots(self) -> Content {
 
   bounds = @content.bounds() else return @content
   if not @extent.is_spaced() or @extent.step <= bounds.step { return @trimmed() }
-  multiples = @extent.spread_over(bounds.first, bounds.last()) else return :plain(unknown)
-  @trimmed_to(bounds.overlap(multiples) else return :plain(unknown))
+
+  // If there are none, no number gets here, and the table is as long as its check says.
+  multiples = @extent.spread_over(bounds.first, bounds.last()) else return @trimmed()
+  @trimmed_to(bounds.overlap(multiples) else bounds)
 }
 
 // The content, with no number at either end that has been ruled out.
@@ -96,8 +100,12 @@ pub fn Facts.as_target(self, image: Image) -> Value {
     if @may_be(image, number) { result.allows(image, number) }
   }
 
+  // This is a known number on an edge that only some other number could take.
+  if @content is :checked(none, passed, _) and passed.count() == 1 { return unknown }
+
   // As in `computed`, a shifted entry mustn't look like an index into a table of jumps.
-  (if @entry is none { @as_slot(short_jump_size) } else { @trimmed() }).as_target(image)
+  slots = if @entry is none { @as_slot(short_jump_size) } else { @trimmed() }
+  slots.as_address(image, short_jump_size)
 }
 
 pub fn Facts.loaded(image: Image, address: Content, width: Width) -> Facts {
@@ -325,12 +333,20 @@ fn Facts.cut_to(self, content: Content, range: Span) -> Facts {
   passed = content.passed()
   var excluded = copy @excluded
   if not range.includes(passed) { excluded = excluded.with_all_but(range) }
-
-  // On an edge that no number can take, the table is as long as the latest checks say.
   if @content.bounds() is some(before)
       and not before.includes(passed)
       and before.overlap(passed) is not none {
     excluded = excluded.with_all_but(before)
+  }
+
+  // On an edge that no number can take, the table is as long as the latest range says, since a path
+  // that's found later may get past that check.
+  if excluded.cover(passed) {
+    return Facts {
+      ..self,
+      content: impossible(passed),
+      excluded: excluded.within(passed).without_ranges(),
+    }
   }
 
   Facts { ..self, content, excluded: excluded.within(passed) }

@@ -254,6 +254,16 @@ test "an index that's taken out of the middle is followed, even if the paths par
     == [0, 1, 2, 3, 4]
 }
 
+test "a jump whose checks leave no number still has a table, which a later path may need" {
+  contradiction = each("cmp r0, 5; jbe out", "cmp r0, 5; jbe out; cmp r0, 255; jge out")
+  source = "{contradiction}; top: cmp r0, 2; ja out"
+  expect slots_after(source, back: each("ret", "in r0, 0; jmp top")) == [0, 1, 2]
+}
+
+test "but it has none if each slot is ruled out by a test of its own" {
+  expect slots_after(each("cmp r0, 0; jeq out; ja out", "cmp r0, 0; ja out; jeq out")) is none
+}
+
 test "a state machine may start from the state that its check rules out" {
   source = "mov r0, 2; top: cmp r0, 2; jeq out; ja out"
   expect slots_after(source, back: "in r0, 0; jmp top") == [0, 1]
