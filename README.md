@@ -144,4 +144,4 @@ On drawn tables, with slots up to 40 bytes apart:
 
 Also:
 - The encoding agrees with a separate assembler, and the reports with examples.
-- The rest of the analysis doesn't crash or hang, on random bytes and on 17 shapes of megabyte image. Some of those have tables that are read and then refused, or reach a limit on work. Seven more shapes have 100,000 hints, 4,000,000 hinted entries, or both.
+- The rest of the analysis doesn't crash or hang, on random bytes and on 18 shapes of megabyte image. Some of those have tables that are read and then refused, or reach a limit on work. Seven more shapes have 100,000 hints, 4,000,000 hinted entries, or both.

@@ -379,6 +379,25 @@ def many_holes(image):
     return costly_branches(image, start, ruled_out=0)
 
 
+def many_exclusions(image):
+    """Every register has the same index, for which one long chain rules out scattered numbers."""
+    for register in range(1, 8):
+        image.emit(bytes([0x40, 16 * register]))  # mov r, r0
+    for number in [2] + [1000 + 7 * n for n in range(SIZE // 11 - 10)]:
+        image.emit(b"\x69\x00" + struct.pack("<I", number))  # cmp r0, number
+        image.transfer(JEQ, "end")
+    image.emit(b"\x59\x00\x02")  # cmp r0, 2
+    image.transfer(JA, "end")
+    image.jump_through("table")
+    image.table("table", ["end", "end"])
+    image.address("spare", b"u")
+    image.label("spare")
+    image.emit(RET, b"u")
+    image.label("end")
+    image.emit(RET)
+    return {"functions": 1, "never": 0, "unresolved": 0}
+
+
 def run(name, output_format, seconds=SECONDS_ALLOWED):
     start = time.monotonic()
     command = [os.environ["PROGRAM"], "image", "--format", output_format]
@@ -428,6 +447,7 @@ if __name__ == "__main__":
     check(refused_tables)
     check(dominoes)
     check(wrongly_blamed)
+    check(many_exclusions)
     check(repeated_case, is_at_limit=True)
     check(undone_table, is_at_limit=True)
     check(slow_widening, is_at_limit=True)
