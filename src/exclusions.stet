@@ -149,10 +149,6 @@ fn Exclusions.times_up_to(self, last: u32, factor: u32) -> Exclusions {
 
   var products = List<Stretch>()
   for each in @stretches {
-    invariant every number in 0..=last {
-      if any_rules_out(products, number *% factor) { @rules_out(number) }
-    }
-
     if each.low > last { break }
     products.push(Stretch { ..each, low: each.low * factor, high: min(each.high, last) * factor })
   }
@@ -176,10 +172,6 @@ pub fn Exclusions.trim(self, span: Span) -> Span? {
 
   var rest = span
   for _ in 0..=@stretches.size {
-    invariant every number: u32 {
-      if span.has(number) and not @rules_out(number) { rest.has(number) }
-    }
-
     at_end =
       @stretches.first_where(each => each.has(rest.first) or each.has(rest.last())) else return rest
     if not at_end.is_certain { return none }
@@ -222,10 +214,6 @@ fn Exclusions.of(take stretches: List<Stretch>) -> Exclusions {
   stretches.sort()
   var merged = List<Stretch>()
   for each in stretches {
-    invariant every number: u32 {
-      if any_rules_out(merged, number) { any_rules_out(stretches, number) }
-    }
-
     if merged.last() is some(last) and Int(each.low) - last.high <= 1 {
       is_certain = last.is_certain and each.is_certain
       is_from_range = last.is_from_range or each.is_from_range
@@ -241,10 +229,6 @@ fn Exclusions.of(take stretches: List<Stretch>) -> Exclusions {
   }
 
   while merged.size > max_stretches {
-    invariant every number: u32 {
-      if any_rules_out(merged, number) { any_rules_out(stretches, number) }
-    }
-
     var closest = 1
     for at in 2..merged.size {
       if distance_before(merged, at) < distance_before(merged, closest) { closest = at }

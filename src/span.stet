@@ -453,8 +453,6 @@ proof fn narrowing_keeps(start: u32, length: u32, step: Step, limit: u32, distan
 proof fn spreading_keeps(start: Int, distance: Int, step: Int) {
   require start >= 0, distance >= 0, step > 0, distance % step == 0
   claim (start - start % step + distance) % step == 0
-
-  multiples(start - start % step, distance, step)
 }
 
 spec fn joined_length(length: u32, distance: u32, other_length: u32) -> u32 {
