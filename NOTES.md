@@ -2,6 +2,7 @@
 
 ## Open questions about the spec
 - Should a jump have a table if its checks contradict each other, as `cmp r0,5; jb no; cmp r0,1; ja no` do? No number passes, so by rule 8 it shouldn't. For now it keeps the table of the latest check, as other code beyond a branch that's never taken does, since a path that's found later may get to that check. A known pointer that fails its check is treated in the same way.
+- Does "however wrong my hints are" reach beyond the graph's paths? A wrong `targets` line can undo jump A, whose cases are then left out. If one of those cases was what skipped jump B's check, B is then resolved, though it isn't without the line. For now that stands, as it does beyond any unresolved jump, and the report does show A as unresolved.
 
 ## Rules that must always hold
 1. Every byte of the image is exactly one of code, data and unknown.

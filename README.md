@@ -94,7 +94,7 @@ The file is refused, with the number of its first wrong line, for:
   - An entry for which more than 8 separate stretches of numbers are ruled out. A range and two single numbers make at most 4. Those from before and after a shift count separately. If two paths compare a 4-byte entry on different sides of a shift, even one range on each may be too many.
 
 ## Speed
-A megabyte of firmware takes about 0.3 seconds and 40 MB, and 15 megabytes about 4 seconds. A million unresolved calls take about 2 seconds. Each jump's table is read and listed separately, so jumps that share a table multiply: 3,000 jumps through 3,000 entries make nine million edges, and take about 2 seconds and 370 MB.
+A megabyte of firmware takes about 0.3 seconds and 45 MB, and 15 megabytes about 4 seconds. A million unresolved calls take about 2 seconds. Each jump's table is read and listed separately, so jumps that share a table multiply: 3,000 jumps through 3,000 entries make nine million edges, and take about 2 seconds and 370 MB.
 
 A megabyte of firmware with 100,000 overlapping hints takes about 0.4 seconds. Four million given edges take about 1 second, or 3 if they keep undoing other jumps.
 
@@ -112,9 +112,10 @@ These steps of the analysis are proved for every input. Putting them together is
 - **What's known of the registers** and the flags stays true across an instruction, along either edge of a branch, and where two paths meet, even if a sum or a product wraps. Forgetting it all after a call is only tested. The proof uses the machine in src/machine.stet, which restates MACHINE.md.
 - **A resolved jump's targets** include every address that its register may hold, going by what's known there. They're exactly the range that was worked out for it, or exactly the entries of its table that weren't ruled out.
 - **A comparison of a table's entry** rules out exactly the entries that fail it. Combining several comparisons, or two paths, is exact too, or else gives up. That each comparison reaches the jump and every copy of the entry, and that giving up leaves the jump unresolved, is only tested.
-- **An index's range** never loses a possible number to a comparison, a sum, a product, a shift, a mask or a meeting of paths. Multiplying it by a constant adds no slots, or else leaves no bound.
+- **An index's range** never loses a possible number to a comparison, a sum, a product, a shift, a mask or a meeting of paths. Multiplying it by a constant adds no slots, or else leaves no bound. Nor is one lost when it's thinned to the multiples, or trimmed.
+- **A trimmed range** has no number at either end that's remembered as ruled out. That each comparison is remembered, and that each table's range is trimmed, is only tested.
 
-The proofs rule out a range that's too narrow, but not one that's too wide. So it's only tested that a checked jump gets resolved, and that its table has just the slots that its check allows. [REVIEWS.md](REVIEWS.md) has cases where each of those fails.
+Otherwise the proofs rule out a range that's too narrow, but not one that's too wide. So it's only tested that a checked jump gets resolved, and that its table has just the slots that its check allows. [REVIEWS.md](REVIEWS.md) has cases where each of those fails.
 
 ### Only tested
 On random, tangled programs, with any base, several entry points and every kind of instruction:

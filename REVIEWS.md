@@ -1,4 +1,5 @@
 # Reviews
+Of the bugs below, 1 and 4 of the first review and 1 to 3 of the second have been fixed. The other four are still open, and each leaves a checked jump unresolved. The first review's questions 1 to 3 are settled.
 
 ## 2027-01-06, of b0fc99c
 Each image is given in hex. Write it to a file, and run `tmp/main FILE --base 0x1000`. In the listings, `dispatch` is short for `shl r0,2; ldw r1,[r0+T]; jmp r1`.
