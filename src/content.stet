@@ -35,8 +35,11 @@ fn Since.of(operator: Operator) -> Since {
 
 pub type Content =
   | plain(Value)
-  // There's no number on an edge that nothing in the register could take.
-  | checked(number: u32?, passed: Span, Since)
+  // A known number, which is among those that its checks have let through.
+  | checked(number: u32, passed: Span, Since)
+  // Nothing in the register could take this edge. The code beyond it is still followed, and has the
+  // table that its checks allow.
+  | impossible(passed: Span)
   // This is no bound for a table, since the entries in its gap may be anything.
   | patchy(Patchy)
 
@@ -45,6 +48,7 @@ pub spec fn Content.allows(self, image: Image, number: u32) -> Bool {
   match self {
     :plain(value) => value.allows(image, number)
     :checked(only, passed, _) => only == number and passed.has(number)
+    :impossible(_) => false
     :patchy(patchy) => patchy.hull.has(number)
   }
 }
@@ -62,7 +66,7 @@ pub fn Content.number(self, image: Image) -> u32? {
   match self {
     :plain(value) => value.number(image)
     :checked(number, _, _) => number
-    :patchy(_) => none
+    :impossible(_) | :patchy(_) => none
   }
 }
 
@@ -101,7 +105,11 @@ pub fn Content.with_bounds(self, bounds: Span) -> Content {
     if @allows(image, number) and bounds.has(number) { result.allows(image, number) }
   }
 
-  if self is :checked(only, _, since) { checked(only, bounds, since) } else { remainder(bounds) }
+  match self {
+    :checked(number, _, since) => checked(number, bounds, since)
+    :impossible(_) => :impossible(bounds)
+    :plain(_) | :patchy(_) => remainder(bounds)
+  }
 }
 
 // A known number stands for all that its checks let through, if those could be a table's slots. But
@@ -111,8 +119,11 @@ pub fn Content.as_address(self, image: Image, slot_size: Int) -> Value {
     if @allows(image, number) { result.allows(image, number) }
   }
 
-  :checked(only, passed, since) = self else return @narrowest()
-  if only is not none and since is :unchanged { return @narrowest() }
+  passed = match self {
+    :plain(_) | :patchy(_) | :checked(_, _, :unchanged) => return @narrowest()
+    :checked(_, span, _) | :impossible(span) => span
+  }
+
   is_table = passed.step >= slot_size and image.has_all(passed.first, Int(passed.length) + 1)
   if is_table { :among(passed) } else { @narrowest() }
 }
@@ -126,9 +137,10 @@ pub fn Content.plus(self, addend: u32) -> Content {
 
   match self {
     :plain(value) => :plain(value.plus(addend))
-    :checked(_, _, _) if addend == 0 => self
-    :checked(only, passed, since) =>
-      :checked(only.map(number => number +% addend), passed.plus(addend), since.most(:added))
+    :checked(_, _, _) | :impossible(_) if addend == 0 => self
+    :checked(number, passed, since) =>
+      :checked(number +% addend, passed.plus(addend), since.most(:added))
+    :impossible(passed) => :impossible(passed.plus(addend))
     :patchy(_) => :plain(unknown)
   }
 }
@@ -152,7 +164,8 @@ pub fn Content.computed(self, image: Image, operator: Operator, right: Content) 
   }
 
   if operator is :move { return right }
-  is_index_second = self is :plain(_) and @number(image) is not none and right is :checked(_, _, _)
+  is_index_second =
+    self is :plain(_) and @number(image) is not none and right is :checked(_, _, _) | :impossible(_)
   if is_index_second and operator is :add | :multiply {
     right.computed_in_order(image, operator, self)
   } else {
@@ -175,9 +188,9 @@ fn Content.computed_in_order(self, image: Image, operator: Operator, right: Cont
     return remainder(span)
   }
 
-  :checked(only, passed, since) = self else return :plain(exact)
+  if self is :impossible(_) { return :impossible(exact.span(image)) }
+  :checked(_, passed, since) = self else return :plain(exact)
   wide = compute(image, operator, :among(passed), right.narrowest()).span(image)
-  if only is none { return impossible(wide) }
   if wide == anything and @is_half_checked() { return :plain(exact) }
   number = exact.number(image) else return :plain(exact)
   :checked(number, wide, if wide == passed { since } else { since.most(Since.of(operator)) })
@@ -203,19 +216,20 @@ pub fn Content.narrowed(self, image: Image, relation: Condition, limit: u32) -> 
   match self {
     :checked(number, passed, since) =>
       checked(number, passed.within(low, high) else whole, since.compared())
+    :impossible(passed) => :impossible(passed.within(low, high) else whole)
     // A check that lets through too much for any table mustn't make a bound of the hull.
     :patchy(_) if whole.count() > image.bytes.size => :plain(:among(whole))
-    :patchy(patchy) => remainder(patchy.hull.within(low, high) else return impossible(whole))
+    :patchy(patchy) => remainder(patchy.hull.within(low, high) else return :impossible(whole))
     :plain(value) => {
       if value.number(image) is some(number) { return checked(number, whole, :unchanged) }
-      remainder(value.span(image).within(low, high) else return impossible(whole))
+      remainder(value.span(image).within(low, high) else return :impossible(whole))
     }
   }
 }
 
 fn Content.compared(self) -> Content {
-  if self is :checked(only, passed, since) {
-    :checked(only, passed, since.compared())
+  if self is :checked(number, passed, since) {
+    :checked(number, passed, since.compared())
   } else {
     self
   }
@@ -227,28 +241,26 @@ pub fn Content.also(self, image: Image, other: Content) -> Content {
     if @allows(image, number) and other.allows(image, number) { result.allows(image, number) }
   }
 
-  is_unchecked_number = @number(image) is not none and self is :plain(_)
-  bounds = other.bounds() else {
-    return if is_unchecked_number and other.is_impossible() { impossible(anything) } else { self }
+  if self is :plain(value) and value.number(image) is some(number) {
+    if other.is_impossible() { return :impossible(other.bounds() else anything) }
+    return checked(number, other.bounds() else return self, other.since())
   }
 
+  bounds = other.bounds() else return self
   if self is :patchy(_) and bounds.count() > image.bytes.size { return self }
-  if is_unchecked_number {
-    return checked(if other.is_impossible() { none } else { @number(image) }, bounds, other.since())
-  }
-
   own = if self is :checked(_, passed, _) { passed } else { @span(image) }
-  both = own.overlap(bounds) else return impossible(bounds)
-  if other.is_impossible() { return impossible(both) }
+  both = own.overlap(bounds) else return :impossible(bounds)
+  if @is_impossible() or other.is_impossible() { return :impossible(both) }
   :checked(number, _, ours) = self else return remainder(both)
   checked(number, both, ours.most(other.since().compared()))
 }
 
 fn Content.without(self, image: Image, avoided: u32) -> Content {
   match self {
-    :checked(number, passed, since) =>
-      checked(if number == avoided { none } else { number }, passed.without(avoided), since)
-    :plain(value) if value.number(image) == avoided => impossible(anything)
+    :checked(number, passed, since) if number != avoided =>
+      checked(number, passed.without(avoided), since)
+    :checked(_, passed, _) | :impossible(passed) => :impossible(passed.without(avoided))
+    :plain(value) if value.number(image) == avoided => :impossible(anything)
     :plain(:among(span)) if span.number() is none => remainder(span.without(avoided))
     :plain(_) | :patchy(_) => self
   }
@@ -260,19 +272,20 @@ pub fn Content.join(self, image: Image, other: Content) -> Content {
     if @allows(image, number) or other.allows(image, number) { result.allows(image, number) }
   }
 
-  if @is_impossible() != other.is_impossible() {
-    return if @is_impossible() { other } else { self }
+  if (self, other) is (:impossible(a), :impossible(b)) {
+    return :impossible(a.union(b) else anything)
   }
 
+  if @is_impossible() { return other }
+  if other.is_impossible() { return self }
   if @yields_to(image, other) { return other }
   if other.yields_to(image, self) { return self }
   if self is :checked(_, _, _) or other is :checked(_, _, _) {
-    only = @number(image)
-    if @is_impossible() or (only is not none and only == other.number(image)) {
+    if @number(image) is some(number) and other.number(image) == number {
       passed = @widest().span(image).union(other.widest().span(image)) else anything
 
       // It's a pointer if it is on either path.
-      return :checked(only, passed, @since().least(other.since()))
+      return :checked(number, passed, @since().least(other.since()))
     }
   }
 
@@ -294,14 +307,14 @@ fn Content.since(self) -> Since {
 // A known number that's checked at only one end adds nothing to a range that has it. Otherwise a
 // state machine that starts from a constant would lose the bound that a signed check gives a byte.
 fn Content.yields_to(self, image: Image, other: Content) -> Bool {
-  :checked(some(number), _, _) = self else return false
+  :checked(number, _, _) = self else return false
   if not @is_half_checked() or other.is_half_checked() or other.is_constant() { return false }
   other.as_patchy() is some(range) and range.hull.has(number) and other.span(image).has(number)
 }
 
 // Whether this is a known number whose checks leave out some numbers, but far too few for a table.
 fn Content.is_half_checked(self) -> Bool {
-  self is :checked(some(_), passed, _) and passed.length >= 1 << 30 and passed != anything
+  self is :checked(_, passed, _) and passed.length >= 1 << 30 and passed != anything
 }
 
 // Forgets where a known number was loaded from.
@@ -328,26 +341,20 @@ fn Content.joined_across_gap(self, other: Content) -> Content? {
 
 fn Content.is_constant(self) -> Bool { self is :plain(:among(span)) and span.number() is not none }
 
-pub fn Content.is_impossible(self) -> Bool { self is :checked(none, _, _) }
+pub fn Content.is_impossible(self) -> Bool { self is :impossible(_) }
 
 fn Content.as_patchy(self) -> Patchy? {
   match self {
-    :plain(:among(hull)) | :checked(_, hull, _) => Patchy { hull }
+    :plain(:among(hull)) | :checked(_, hull, _) | :impossible(hull) => Patchy { hull }
     :patchy(patchy) => patchy
     :plain(:loaded(_)) => none
   }
 }
 
-fn checked(only: u32?, passed: Span, since: Since) -> Content {
-  if only is some(number) and passed.has(number) {
-    :checked(only, passed, since)
-  } else {
-    impossible(passed)
-  }
+// A known number after a check that it may have failed.
+fn checked(number: u32, passed: Span, since: Since) -> Content {
+  if passed.has(number) { :checked(number, passed, since) } else { :impossible(passed) }
 }
-
-// An edge that nothing in the register could take.
-pub fn impossible(passed: Span) -> Content { :checked(none, passed, :unchanged) }
 
 // What checks have left of a range. If that's one number, a looser check mustn't widen it again, as
 // it would a constant.
@@ -366,7 +373,7 @@ fn Content.narrowest(self) -> Value {
     }
   }
 
-  if self is :checked(some(number), _, _) { constant(number) } else { @widest() }
+  if self is :checked(number, _, _) { constant(number) } else { @widest() }
 }
 
 fn Content.widest(self) -> Value {
@@ -378,7 +385,7 @@ fn Content.widest(self) -> Value {
 
   match self {
     :plain(value) => value
-    :checked(_, passed, _) => :among(passed)
+    :checked(_, passed, _) | :impossible(passed) => :among(passed)
     :patchy(_) => unknown
   }
 }

@@ -1,5 +1,5 @@
 // All that's known about the number in one register.
-import ./content { Content, impossible }
+import ./content { Content }
 import ./entry { Entry }
 import ./exclusions { Exclusions, is_room_for, nothing_excluded }
 import ./image { Image, Width }
@@ -55,7 +55,7 @@ pub fn Facts.as_slot(self, slot_size: Int) -> Content {
   }
 
   // The multiples only take slots away. They don't make a table of a known number that has none.
-  if @content is :checked(some(_), passed, _) and passed.step < slot_size { return @content }
+  if @content is :checked(_, passed, _) and passed.step < slot_size { return @content }
   @slots()
 }
 
@@ -101,7 +101,7 @@ pub fn Facts.as_target(self, image: Image) -> Value {
   }
 
   // This is a known number on an edge that only some other number could take.
-  if @content is :checked(none, passed, _) and passed.count() == 1 { return unknown }
+  if @content is :impossible(passed) and passed.count() == 1 { return unknown }
 
   // As in `computed`, a shifted entry mustn't look like an index into a table of jumps.
   slots = if @entry is none { @as_slot(short_jump_size) } else { @trimmed() }
@@ -344,7 +344,7 @@ fn Facts.cut_to(self, content: Content, range: Span) -> Facts {
   if excluded.cover(passed) {
     return Facts {
       ..self,
-      content: impossible(passed),
+      content: :impossible(passed),
       excluded: excluded.within(passed).without_ranges(),
     }
   }
@@ -425,7 +425,7 @@ fn Facts.excluded_beside(self, image: Image, other: Facts) -> Exclusions {
   // Known numbers may have parted at a comparison, and then it's their checks that count.
   goes_by_checks = match (@content, other.content) {
     (:plain(_), :plain(_)) => @content.number(image) is not none
-    (_, :checked(some(number), _, _)) => @content.number(image) == number
+    (_, :checked(number, _, _)) => @content.number(image) == number
     else => false
   }
 

@@ -28,7 +28,7 @@ fn after(source: Str) -> Registers {
 // Returns the first and the last number that r0's checks let through.
 fn bounds_of_r0(source: Str) -> (u32, u32)? {
   span = match after(source).value(0) {
-    :plain(:among(passed)) | :checked(_, passed, _) => passed
+    :plain(:among(passed)) | :checked(_, passed, _) | :impossible(passed) => passed
     :plain(:loaded(_)) | :patchy(_) => return none
   }
 
@@ -108,6 +108,7 @@ fn Registers.allows(self, image: Image, machine: Machine) -> Bool {
     if facts.entry is some(entry) and not entry.may_be(image, number) { return false }
     match facts.content {
       :checked(only, passed, _) => only == number and passed.has(number)
+      :impossible(_) => false
       :patchy(patchy) => patchy.hull.has(number)
       :plain(:among(span)) => span.has(number)
       :plain(:loaded(lookup)) => Entry { lookup }.may_be(image, number)
