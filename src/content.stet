@@ -9,38 +9,41 @@ import ./patchy { Patchy }
 import ./span { Span, anything }
 import ./value { Value, compute, constant, unknown }
 
-// What has been done to a checked number. Only an index is scaled, but a pointer may be moved on,
-// and so that only counts until it's compared again.
-pub type Since = unchanged | added | scaled
+// What a known number that has been checked is taken for, when it's used as an address.
+pub type Role =
+  | pointer  // It stands for itself alone.
+  | moved    // It stands for all that its checks let through, but only until it's compared again.
+  | index    // It stands for all that its checks let through.
 
-fn Since.most(self, other: Since) -> Since {
+fn Role.nearer_index(self, other: Role) -> Role {
   if Int(self) < Int(other) { other } else { self }
 }
 
-fn Since.least(self, other: Since) -> Since {
+fn Role.nearer_pointer(self, other: Role) -> Role {
   if Int(self) < Int(other) { self } else { other }
 }
 
-fn Since.compared(self) -> Since {
-  if self is :added { :unchanged } else { self }
+fn Role.compared(self) -> Role {
+  if self is :moved { :pointer } else { self }
 }
 
-fn Since.of(operator: Operator) -> Since {
+// Only an index is scaled, but a pointer may be added to as well.
+fn Role.after(self, operator: Operator) -> Role {
   match operator {
-    :add | :subtract => :added
-    :shift_left | :shift_right | :multiply => :scaled
-    :move | :bit_and | :bit_or | :bit_xor => :unchanged
+    :add | :subtract => if self is :pointer { :moved } else { self }
+    :shift_left | :shift_right | :multiply => :index
+    :move | :bit_and | :bit_or | :bit_xor => self
   }
 }
 
 pub type Content =
   | plain(Value)
   // A known number, which is among those that its checks have let through.
-  | checked(number: u32, passed: Span, Since)
+  | checked(number: u32, passed: Span, Role)
   // Nothing in the register could take this edge. The code beyond it is still followed, and has the
   // table that its checks allow.
   | impossible(passed: Span)
-  // This is no bound for a table, since the entries in its gap may be anything.
+  // This is no bound for a table, role the entries in its gap may be anything.
   | patchy(Patchy)
 
 // Whether a register that this describes may hold the number.
@@ -106,7 +109,7 @@ pub fn Content.with_bounds(self, bounds: Span) -> Content {
   }
 
   match self {
-    :checked(number, _, since) => checked(number, bounds, since)
+    :checked(number, _, role) => checked(number, bounds, role)
     :impossible(_) => :impossible(bounds)
     :plain(_) | :patchy(_) => remainder(bounds)
   }
@@ -120,7 +123,7 @@ pub fn Content.as_address(self, image: Image, slot_size: Int) -> Value {
   }
 
   passed = match self {
-    :plain(_) | :patchy(_) | :checked(_, _, :unchanged) => return @narrowest()
+    :plain(_) | :patchy(_) | :checked(_, _, :pointer) => return @narrowest()
     :checked(_, span, _) | :impossible(span) => span
   }
 
@@ -138,8 +141,8 @@ pub fn Content.plus(self, addend: u32) -> Content {
   match self {
     :plain(value) => :plain(value.plus(addend))
     :checked(_, _, _) | :impossible(_) if addend == 0 => self
-    :checked(number, passed, since) =>
-      :checked(number +% addend, passed.plus(addend), since.most(:added))
+    :checked(number, passed, role) =>
+      :checked(number +% addend, passed.plus(addend), role.after(:add))
     :impossible(passed) => :impossible(passed.plus(addend))
     :patchy(_) => :plain(unknown)
   }
@@ -189,11 +192,11 @@ fn Content.computed_in_order(self, image: Image, operator: Operator, right: Cont
   }
 
   if self is :impossible(_) { return :impossible(exact.span(image)) }
-  :checked(_, passed, since) = self else return :plain(exact)
+  :checked(_, passed, role) = self else return :plain(exact)
   wide = compute(image, operator, :among(passed), right.narrowest()).span(image)
   if wide == anything and @is_half_checked() { return :plain(exact) }
   number = exact.number(image) else return :plain(exact)
-  :checked(number, wide, if wide == passed { since } else { since.most(Since.of(operator)) })
+  :checked(number, wide, if wide == passed { role } else { role.after(operator) })
 }
 
 // What's known on an edge that's only taken if the register has this relation to the limit.
@@ -214,22 +217,22 @@ pub fn Content.narrowed(self, image: Image, relation: Condition, limit: u32) -> 
   (low, high) = admitted(relation, limit) else return @compared()
   whole = Span.between(low, high)
   match self {
-    :checked(number, passed, since) =>
-      checked(number, passed.within(low, high) else whole, since.compared())
+    :checked(number, passed, role) =>
+      checked(number, passed.within(low, high) else whole, role.compared())
     :impossible(passed) => :impossible(passed.within(low, high) else whole)
     // A check that lets through too much for any table mustn't make a bound of the hull.
     :patchy(_) if whole.count() > image.bytes.size => :plain(:among(whole))
     :patchy(patchy) => remainder(patchy.hull.within(low, high) else return :impossible(whole))
     :plain(value) => {
-      if value.number(image) is some(number) { return checked(number, whole, :unchanged) }
+      if value.number(image) is some(number) { return checked(number, whole, :pointer) }
       remainder(value.span(image).within(low, high) else return :impossible(whole))
     }
   }
 }
 
 fn Content.compared(self) -> Content {
-  if self is :checked(number, passed, since) {
-    :checked(number, passed, since.compared())
+  if self is :checked(number, passed, role) {
+    :checked(number, passed, role.compared())
   } else {
     self
   }
@@ -243,7 +246,7 @@ pub fn Content.also(self, image: Image, other: Content) -> Content {
 
   if self is :plain(value) and value.number(image) is some(number) {
     if other.is_impossible() { return :impossible(other.bounds() else anything) }
-    return checked(number, other.bounds() else return self, other.since())
+    return checked(number, other.bounds() else return self, other.role())
   }
 
   bounds = other.bounds() else return self
@@ -252,13 +255,13 @@ pub fn Content.also(self, image: Image, other: Content) -> Content {
   both = own.overlap(bounds) else return :impossible(bounds)
   if @is_impossible() or other.is_impossible() { return :impossible(both) }
   :checked(number, _, ours) = self else return remainder(both)
-  checked(number, both, ours.most(other.since().compared()))
+  checked(number, both, ours.nearer_index(other.role().compared()))
 }
 
 fn Content.without(self, image: Image, avoided: u32) -> Content {
   match self {
-    :checked(number, passed, since) if number != avoided =>
-      checked(number, passed.without(avoided), since)
+    :checked(number, passed, role) if number != avoided =>
+      checked(number, passed.without(avoided), role)
     :checked(_, passed, _) | :impossible(passed) => :impossible(passed.without(avoided))
     :plain(value) if value.number(image) == avoided => :impossible(anything)
     :plain(:among(span)) if span.number() is none => remainder(span.without(avoided))
@@ -285,7 +288,7 @@ pub fn Content.join(self, image: Image, other: Content) -> Content {
       passed = @widest().span(image).union(other.widest().span(image)) else anything
 
       // It's a pointer if it is on either path.
-      return :checked(number, passed, @since().least(other.since()))
+      return :checked(number, passed, @role().nearer_pointer(other.role()))
     }
   }
 
@@ -299,9 +302,9 @@ pub fn Content.join(self, image: Image, other: Content) -> Content {
   if range == unknown { ours.joined_across_gap(theirs) else :plain(unknown) } else { :plain(range) }
 }
 
-// Only a checked number can be taken for a pointer.
-fn Content.since(self) -> Since {
-  if self is :checked(_, _, since) { since } else { :scaled }
+// Only the comparison of a known number makes a pointer.
+fn Content.role(self) -> Role {
+  if self is :checked(_, _, role) { role } else { :index }
 }
 
 // A known number that's checked at only one end adds nothing to a range that has it. Otherwise a
@@ -352,15 +355,15 @@ fn Content.as_patchy(self) -> Patchy? {
 }
 
 // A known number after a check that it may have failed.
-fn checked(number: u32, passed: Span, since: Since) -> Content {
-  if passed.has(number) { :checked(number, passed, since) } else { :impossible(passed) }
+fn checked(number: u32, passed: Span, role: Role) -> Content {
+  if passed.has(number) { :checked(number, passed, role) } else { :impossible(passed) }
 }
 
-// What checks have left of a range. If that's one number, a looser check mustn't widen it again, as
-// it would a constant.
+// What checks have left of a range. If that's one number, it's still an index, and a looser check
+// mustn't widen it again, as it would a constant.
 fn remainder(passed: Span) -> Content {
   if passed.number() is some(number) {
-    :checked(number, passed, :scaled)
+    :checked(number, passed, :index)
   } else {
     :plain(:among(passed))
   }

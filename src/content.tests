@@ -53,5 +53,5 @@ test "a span that only says how its numbers are aligned keeps what it has, and i
 
   hull = Span.between(0, 0x8000_0007)
   wide = Content.patchy(Patchy { hull, gap_after: 0x8000_0005, gap_before: 0x8000_0007 })
-  expect wide.join(image, :checked(0x8000_0000, anything.shifted_left(31), :scaled)) == wide
+  expect wide.join(image, :checked(0x8000_0000, anything.shifted_left(31), :index)) == wide
 }
