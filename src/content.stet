@@ -1,7 +1,10 @@
-// What's known about one register, together with what comparisons have let through.
+// Keeps what a register may hold apart from what its checks have let through. This is the middle of
+// the three layers that facts.stet describes.
 //
-// Those differ for a known number. It's the check that says how long a table is, even if the index
-// is a constant. But a pointer or a limit is the same number after it has been compared.
+// The two differ for a known number. It's the check that says how long a table is, even if the
+// index is a constant. But a pointer or a limit is the same number after it has been compared. So
+// after `mov r0, 2; cmp r0, 5; ja out`, `possible_numbers` is just 2, while `let_through` is 0
+// to 5.
 import ./image { Image }
 import ./links { Scale }
 import ./machine { Condition, Operator, admitted, is_taken, result_of }
@@ -73,33 +76,63 @@ pub fn Content.number(self, image: Image) -> u32? {
   }
 }
 
-pub fn Content.span(self, image: Image) -> Span {
+// What the register may hold. Use this to reason about the number itself, such as whether it's
+// negative.
+pub fn Content.possible_numbers(self, image: Image) -> Span {
   claim every number: u32 {
     if @allows(image, number) { result.has(number) }
   }
 
-  if self is :patchy(patchy) { patchy.hull } else { @narrowest().span(image) }
+  if self is :patchy(patchy) { patchy.hull } else { @as_value().span(image) }
 }
 
-// The range that checks or a mask have left, if there is one.
-pub fn Content.bounds(self) -> Span? {
+// The same as `possible_numbers`, but a table's entry stays a lookup.
+fn Content.as_value(self) -> Value {
+  claim every image: Image {
+    every number: u32 {
+      if @allows(image, number) { result.allows(image, number) }
+    }
+  }
+
+  if self is :checked(number, _, _) { constant(number) } else { @value_let_through() }
+}
+
+// The range that checks or a mask have left, if a table may be that long. Use this to make slots.
+// It's none for a constant that hasn't been checked, and for a range with a gap.
+pub fn Content.table_bounds(self) -> Span? {
   claim if result is some(bounds) {
     every image: Image, number: u32 {
       if @allows(image, number) { bounds.has(number) }
     }
   }
 
-  :among(span) = @widest() else return none
+  :among(span) = @value_let_through() else return none
   if span.is_unbounded() or @is_constant() { none } else { span }
 }
 
-// All that checks have let through, even if the number is known or there's a gap.
-pub fn Content.passed(self) -> Span {
+// A range that has all that checks have let through, even if there's a gap. It's `anything` if
+// there have been none. Use this to see what a check has added, or which exclusions still matter.
+pub fn Content.let_through(self) -> Span {
   claim every image: Image, number: u32 {
     if @allows(image, number) { result.has(number) }
   }
 
-  if self is :patchy(patchy) { patchy.hull } else { @bounds() else anything }
+  if self is :patchy(patchy) { patchy.hull } else { @table_bounds() else anything }
+}
+
+// The same as `as_value`, but a checked number gives way to all that its checks let through.
+fn Content.value_let_through(self) -> Value {
+  claim every image: Image {
+    every number: u32 {
+      if @allows(image, number) { result.allows(image, number) }
+    }
+  }
+
+  match self {
+    :plain(value) => value
+    :checked(_, passed, _) | :impossible(passed) => :among(passed)
+    :patchy(_) => unknown
+  }
 }
 
 // Puts other bounds in the place of those that it has.
@@ -123,12 +156,12 @@ pub fn Content.as_address(self, image: Image, slot_size: Int) -> Value {
   }
 
   passed = match self {
-    :plain(_) | :patchy(_) | :checked(_, _, :pointer) => return @narrowest()
+    :plain(_) | :patchy(_) | :checked(_, _, :pointer) => return @as_value()
     :checked(_, span, _) | :impossible(span) => span
   }
 
   is_table = passed.step >= slot_size and image.has_all(passed.first, Int(passed.length) + 1)
-  if is_table { :among(passed) } else { @narrowest() }
+  if is_table { :among(passed) } else { @as_value() }
 }
 
 pub fn Content.plus(self, addend: u32) -> Content {
@@ -186,14 +219,14 @@ fn Content.computed_in_order(self, image: Image, operator: Operator, right: Cont
     }
   }
 
-  exact = compute(image, operator, @narrowest(), right.narrowest())
-  if self is :plain(_) and @bounds() is not none and exact is :among(span) {
+  exact = compute(image, operator, @as_value(), right.as_value())
+  if self is :plain(_) and @table_bounds() is not none and exact is :among(span) {
     return remainder(span)
   }
 
   if self is :impossible(_) { return :impossible(exact.span(image)) }
   :checked(_, passed, role) = self else return :plain(exact)
-  wide = compute(image, operator, :among(passed), right.narrowest()).span(image)
+  wide = compute(image, operator, :among(passed), right.as_value()).span(image)
   if wide == anything and @is_half_checked() { return :plain(exact) }
   number = exact.number(image) else return :plain(exact)
   :checked(number, wide, if wide == passed { role } else { role.after(operator) })
@@ -245,13 +278,13 @@ pub fn Content.also(self, image: Image, other: Content) -> Content {
   }
 
   if self is :plain(value) and value.number(image) is some(number) {
-    if other.is_impossible() { return :impossible(other.bounds() else anything) }
-    return checked(number, other.bounds() else return self, other.role())
+    if other.is_impossible() { return :impossible(other.table_bounds() else anything) }
+    return checked(number, other.table_bounds() else return self, other.role())
   }
 
-  bounds = other.bounds() else return self
+  bounds = other.table_bounds() else return self
   if self is :patchy(_) and bounds.count() > image.bytes.size { return self }
-  own = if self is :checked(_, passed, _) { passed } else { @span(image) }
+  own = if self is :checked(_, passed, _) { passed } else { @possible_numbers(image) }
   both = own.overlap(bounds) else return :impossible(bounds)
   if @is_impossible() or other.is_impossible() { return :impossible(both) }
   :checked(number, _, ours) = self else return remainder(both)
@@ -285,7 +318,8 @@ pub fn Content.join(self, image: Image, other: Content) -> Content {
   if other.yields_to(image, self) { return self }
   if self is :checked(_, _, _) or other is :checked(_, _, _) {
     if @number(image) is some(number) and other.number(image) == number {
-      passed = @widest().span(image).union(other.widest().span(image)) else anything
+      passed =
+        @value_let_through().span(image).union(other.value_let_through().span(image)) else anything
 
       // It's a pointer if it is on either path.
       return :checked(number, passed, @role().nearer_pointer(other.role()))
@@ -298,7 +332,7 @@ pub fn Content.join(self, image: Image, other: Content) -> Content {
   }
 
   (ours, theirs) = (@as_literal(image), other.as_literal(image))
-  range = ours.widest().join(theirs.widest())
+  range = ours.value_let_through().join(theirs.value_let_through())
   if range == unknown { ours.joined_across_gap(theirs) else :plain(unknown) } else { :plain(range) }
 }
 
@@ -312,7 +346,9 @@ fn Content.role(self) -> Role {
 fn Content.yields_to(self, image: Image, other: Content) -> Bool {
   :checked(number, _, _) = self else return false
   if not @is_half_checked() or other.is_half_checked() or other.is_constant() { return false }
-  other.as_patchy() is some(range) and range.hull.has(number) and other.span(image).has(number)
+  other.as_patchy() is some(range)
+    and range.hull.has(number)
+    and other.possible_numbers(image).has(number)
 }
 
 // Whether this is a known number whose checks leave out some numbers, but far too few for a table.
@@ -366,29 +402,5 @@ fn remainder(passed: Span) -> Content {
     :checked(number, passed, :index)
   } else {
     :plain(:among(passed))
-  }
-}
-
-fn Content.narrowest(self) -> Value {
-  claim every image: Image {
-    every number: u32 {
-      if @allows(image, number) { result.allows(image, number) }
-    }
-  }
-
-  if self is :checked(number, _, _) { constant(number) } else { @widest() }
-}
-
-fn Content.widest(self) -> Value {
-  claim every image: Image {
-    every number: u32 {
-      if @allows(image, number) { result.allows(image, number) }
-    }
-  }
-
-  match self {
-    :plain(value) => value
-    :checked(_, passed, _) | :impossible(passed) => :among(passed)
-    :patchy(_) => unknown
   }
 }

@@ -1,4 +1,16 @@
-// All that's known about the number in one register.
+// All that's known about the number in one register. It's the top of three layers:
+// - A `Value` is a set of numbers, and does the arithmetic.
+// - A `Content` adds what checks have let through, which says how long a table is.
+// - `Facts` adds what's no bound by itself, but may sharpen one: the extent, the exclusions and the
+//   entry. `Registers` has one for each register, and knows how they're related.
+//
+// Three types record numbers that are missing, since a mistake costs something different in each:
+// - A `Patchy` is a gap between ranges that have met. It may be too wide, since all that it does is
+//   to keep the range from being a bound until another path fills it.
+// - `Exclusions` are numbers that comparisons have ruled out inside a range, which is still a
+//   bound. They only trim a table's ends, so they may lose track of those in the middle.
+// - A `Sieve` rules out a table's entries, as they were loaded, and not the register's numbers.
+//   Each one that it lost would become a target, so it's exact, or else the entry is given up.
 import ./content { Content }
 import ./entry { Entry }
 import ./exclusions { Exclusions, is_room_for, nothing_excluded }
@@ -65,7 +77,7 @@ fn Facts.slots(self) -> Content {
     if @may_be(image, number) { result.allows(image, number) }
   }
 
-  bounds = @content.bounds() else return @content
+  bounds = @content.table_bounds() else return @content
   if not @extent.is_spaced() or @extent.step <= bounds.step { return @trimmed() }
 
   // If there are none, no number gets here, and the table is as long as its check says.
@@ -80,7 +92,7 @@ fn Facts.trimmed(self) -> Content {
   }
 
   if @excluded.is_empty() { return @content }
-  @trimmed_to(@content.bounds() else return @content)
+  @trimmed_to(@content.table_bounds() else return @content)
 }
 
 fn Facts.trimmed_to(self, slots: Span) -> Content {
@@ -149,14 +161,16 @@ pub fn Facts.computed(self, image: Image, operator: Operator, right: Facts) -> F
 
   // Only a range that's scaled or moved takes along what's ruled out. Any other is trimmed first.
   var content = @content.computed(image, operator, right.content)
-  if operator is :bit_and | :shift_right or content.bounds() is none {
+  if operator is :bit_and | :shift_right or content.table_bounds() is none {
     if not @excluded.is_empty() or not right.excluded.is_empty() {
       content = @slots().computed(image, operator, right.slots())
     }
   }
 
   // A range check of a shifted entry mustn't make it look like an index into a table of jumps.
-  if entry is not none and content.span(image).is_unbounded() { content = :plain(unknown) }
+  if entry is not none and content.possible_numbers(image).is_unbounded() {
+    content = :plain(unknown)
+  }
 
   (extent, excluded) = if @is_index_second(image, operator, right) {
     (right.extent_after(image, operator, @content), right.excluded_after(image, operator, @content))
@@ -164,7 +178,7 @@ pub fn Facts.computed(self, image: Image, operator: Operator, right: Facts) -> F
     (@extent_after(image, operator, right.content), @excluded_after(image, operator, right.content))
   }
 
-  Facts { content, extent, excluded: excluded.within(content.passed()), entry }
+  Facts { content, extent, excluded: excluded.within(content.let_through()), entry }
 }
 
 // Whether this, the left operand, is the constant that the right one is multiplied or moved by. Of
@@ -227,7 +241,7 @@ fn Facts.checked_extent(self, image: Image) -> Span {
 
   // A constant that has been multiplied mustn't pass for a number that a load has made positive.
   if @extent.is_spaced() and @content.number(image) is not none { return @extent }
-  checked = @content.span(image)
+  checked = @content.possible_numbers(image)
   part = @extent.within(checked.first, checked.last()) else return @extent
   only = part.number() else return part
   rest = @extent.within(only, @extent.last()) else return @extent
@@ -254,7 +268,7 @@ fn Facts.excluded_after(self, image: Image, operator: Operator, right: Content) 
     }
   }
 
-  if @excluded.is_empty() and @content.bounds() is none { return nothing_excluded }
+  if @excluded.is_empty() and @content.table_bounds() is none { return nothing_excluded }
   number = right.number(image) else return nothing_excluded
   if Scale.of(operator, number) is some(scale) { return @excluded_when_scaled(image, scale) }
 
@@ -265,7 +279,7 @@ fn Facts.excluded_after(self, image: Image, operator: Operator, right: Content) 
 
   if number & (number +% 1) != 0 { return nothing_excluded }
   prove every a in u32(0)..=number { a & number == a } by bits
-  @excluded.with_all_but(@content.passed())
+  @excluded.with_all_but(@content.let_through())
 }
 
 // If a product may wrap, a number that passes may have the same one as a number that doesn't.
@@ -274,13 +288,13 @@ fn Facts.excluded_when_scaled(self, image: Image, scale: Scale) -> Exclusions {
     if @may_be(image, number) { not result.rules_out(scale.applied_to(number)) }
   }
 
-  passed = @content.passed()
+  passed = @content.let_through()
   if @excluded.is_empty() and (passed == anything or is_room_for(passed, scale.factor)) {
     return nothing_excluded
   }
 
   if scale.factor == 1 { return @excluded.plus(scale.addend) }
-  rooms = [passed, @room(image, scale.factor), @trimmed().passed()]
+  rooms = [passed, @room(image, scale.factor), @trimmed().let_through()]
   room = rooms.first_where(each => is_room_for(each, scale.factor)) else return nothing_excluded
   @excluded.with_all_but(passed).times(room, scale.factor).plus(scale.addend)
 }
@@ -313,12 +327,12 @@ pub fn Facts.made_from(self, image: Image, source: Facts, scale: Scale) -> Facts
   }
 
   var scaled = source.content.scaled(image, scale)
-  if scaled.bounds() is none and not source.excluded.is_empty() {
+  if scaled.table_bounds() is none and not source.excluded.is_empty() {
     scaled = source.trimmed().scaled(image, scale)
   }
 
   excluded = @excluded.union(source.excluded_when_scaled(image, scale))
-  Facts { ..self, excluded }.cut_to(@content.also(image, scaled), scaled.passed())
+  Facts { ..self, excluded }.cut_to(@content.also(image, scaled), scaled.let_through())
 }
 
 // Takes the content that's left by a check of a range. Where the range cuts the old one in two,
@@ -330,10 +344,10 @@ fn Facts.cut_to(self, content: Content, range: Span) -> Facts {
     }
   }
 
-  passed = content.passed()
+  passed = content.let_through()
   var excluded = copy @excluded
   if not range.includes(passed) { excluded = excluded.with_all_but(range) }
-  if @content.bounds() is some(before)
+  if @content.table_bounds() is some(before)
       and not before.includes(passed)
       and before.overlap(passed) is not none {
     excluded = excluded.with_all_but(before)
@@ -382,7 +396,7 @@ pub fn Facts.join(self, image: Image, other: Facts) -> Facts {
 
   content = @content.join(image, other.content)
   entry = @entry_with(other)
-  excluded = @excluded_with(image, other).within(content.passed())
+  excluded = @excluded_with(image, other).within(content.let_through())
   if @extent == anything and other.extent == anything { return Facts { content, excluded, entry } }
 
   // Both sides of a signed check make this range again, but nothing has checked its lower end.
@@ -429,7 +443,12 @@ fn Facts.excluded_beside(self, image: Image, other: Facts) -> Exclusions {
     else => false
   }
 
-  theirs = if goes_by_checks { other.content.passed() } else { other.content.span(image) }
+  theirs = if goes_by_checks {
+    other.content.let_through()
+  } else {
+    other.content.possible_numbers(image)
+  }
+
   @excluded.common(other.excluded.with_all_but(theirs))
 }
 
@@ -443,8 +462,8 @@ fn Facts.extent_with(self, image: Image, other: Facts) -> Span {
   both = match (is_non_negative(@extent), is_non_negative(other.extent)) {
     (true, true) if other.extent.includes(@extent) => other.extent
     (true, true) => widened(@extent, other.extent)
-    (true, false) => widened(@extent, other.content.span(image))
-    (false, true) => widened(other.extent, @content.span(image))
+    (true, false) => widened(@extent, other.content.possible_numbers(image))
+    (false, true) => widened(other.extent, @content.possible_numbers(image))
     (false, false) => anything
   }
 
@@ -461,7 +480,7 @@ fn Facts.extent_with(self, image: Image, other: Facts) -> Span {
 }
 
 fn Facts.lies_in(self, image: Image, span: Span) -> Bool {
-  span.includes(@extent) or span.includes(@content.span(image))
+  span.includes(@extent) or span.includes(@content.possible_numbers(image))
 }
 
 fn widened(extent: Span, other: Span) -> Span {

@@ -26,7 +26,8 @@ test "joining a path again can only narrow a gap" (seed: Int) {
   for path in paths[1..] { all = all.join(rom, path) }
   for path in paths {
     again = all.join(rom, path)
-    is_same_hull = all.content is :patchy(_) and again.content.span(rom) == all.content.span(rom)
+    is_same_hull = all.content is :patchy(_)
+      and again.content.possible_numbers(rom) == all.content.possible_numbers(rom)
     expect again == all or (is_same_hull and again == Facts { ..all, content: again.content })
   }
 }

@@ -1,4 +1,5 @@
-// What's known about the number in one register.
+// Arithmetic on a set of numbers that's either a range or the entries of a table. It knows nothing
+// of comparisons, and is the lowest of the three layers that facts.stet describes.
 import ./image { Image, Width }
 import ./machine { Operator, can_load, result_of }
 import ./span { Shift, Span, anything }
