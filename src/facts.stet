@@ -11,6 +11,8 @@
 //   bound. They only trim a table's ends, so they may lose track of those in the middle.
 // - A `Sieve` rules out a table's entries, as they were loaded, and not the register's numbers.
 //   Each one that it lost would become a target, so it's exact, or else the entry is given up.
+part facts_extent, facts_excluded
+
 import ./content { Content }
 import ./entry { Entry }
 import ./exclusions { Exclusions, is_room_for, nothing_excluded }
@@ -38,11 +40,6 @@ pub data Facts {
 pub const no_facts = Facts {}
 
 const short_jump_size = 2
-
-const non_negative = Span.between(0, u32.max_value() >> 1)
-
-// Extents that meet are first widened to end here, which leaves room to multiply them.
-const modest_size: u32 = 1 << 20
 
 // Whether a register that this describes may hold the number, when it was made from `loaded`.
 pub spec fn Facts.allows(self, image: Image, number: u32, loaded: u32) -> Bool {
@@ -83,27 +80,6 @@ fn Facts.slots(self) -> Content {
   // If there are none, no number gets here, and the table is as long as its check says.
   multiples = @extent.spread_over(bounds.first, bounds.last()) else return @trimmed()
   @trimmed_to(bounds.overlap(multiples) else bounds)
-}
-
-// The content, with no number at either end that has been ruled out.
-fn Facts.trimmed(self) -> Content {
-  claim every image: Image, number: u32 {
-    if @may_be(image, number) { result.allows(image, number) }
-  }
-
-  if @excluded.is_empty() { return @content }
-  @trimmed_to(@content.table_bounds() else return @content)
-}
-
-fn Facts.trimmed_to(self, slots: Span) -> Content {
-  claim every image: Image, number: u32 {
-    if @may_be(image, number) and slots.has(number) { result.allows(image, number) }
-  }
-
-  if @excluded.trim(slots) is some(rest) { return @content.with_bounds(rest) }
-
-  // There's no table, but a number is still known unless it's the one that was ruled out.
-  if slots.count() == 1 { :plain(unknown) } else { @content.with_bounds(anything) }
 }
 
 // Where a jump or a call through the register may go, leaving aside its entry.
@@ -200,105 +176,6 @@ fn Facts.entry_after(self, image: Image, operator: Operator, right: Facts) -> En
   (try @entry).scaled(image, try Scale.of(operator, try right.content.number(image)))
 }
 
-fn Facts.extent_after(self, image: Image, operator: Operator, right: Content) -> Span {
-  claim every a: u32, b: u32 {
-    if @may_be(image, a) and right.allows(image, b) { result.has(result_of(operator, a, b)) }
-  }
-
-  is_scaling = operator is :shift_left | :shift_right | :multiply
-  if @extent == anything and not is_scaling { return anything }
-  number = right.number(image) else return anything
-  count: Shift = u8(number & 31)
-  if operator is :shift_right and count > 0 {
-    shifted = @checked_extent(image).shifted_right(count)
-    return if shifted == anything { Span.between(0, u32.max_value() >> count) } else { shifted }
-  }
-
-  if is_scaling and Scale.of(operator, number) is some(scale) {
-    // A known number has a product's spacing too, so that a state machine's first state gets the
-    // same slots as those that are found through it.
-    if @content.is_impossible() or @content.number(image) is not none {
-      room = @room(image, scale.factor)
-      return (@extent.within(room.first, room.last()) else room).times(scale.factor)
-    }
-
-    // What's loaded has no range of its own, to say how it's aligned.
-    is_loaded = @entry is not none or @content is :plain(:loaded(_))
-    if @extent == anything and is_loaded { return anything.times(scale.factor) }
-  }
-
-  if @extent == anything { return anything }
-  compute(image, operator, :among(@checked_extent(image)), constant(number)).span(image)
-}
-
-// The part of the extent that checks have left. It isn't cut to one number, which has no spacing.
-fn Facts.checked_extent(self, image: Image) -> Span {
-  claim every number: u32 {
-    if @may_be(image, number) { result.has(number) }
-  }
-
-  if @extent == anything { return anything }
-
-  // A constant that has been multiplied mustn't pass for a number that a load has made positive.
-  if @extent.is_spaced() and @content.number(image) is not none { return @extent }
-  checked = @content.possible_numbers(image)
-  part = @extent.within(checked.first, checked.last()) else return @extent
-  only = part.number() else return part
-  rest = @extent.within(only, @extent.last()) else return @extent
-  if rest.count() > 1 { rest } else { @extent }
-}
-
-// As wide a range around the number as can be multiplied without wrapping, if it's sure to lie in
-// one. Otherwise this is just the extent.
-fn Facts.room(self, image: Image, factor: u32) -> Span {
-  claim every number: u32 {
-    if @may_be(image, number) { result.has(number) }
-  }
-
-  middle = if @content.is_impossible() { 0 } else { @content.number(image) else @extent.first }
-  reach = non_negative.last() / max(factor, 1)
-  around = Span.between(middle -% reach, middle +% reach)
-  if @content.is_impossible() or @lies_in(image, around) { around } else { @extent }
-}
-
-fn Facts.excluded_after(self, image: Image, operator: Operator, right: Content) -> Exclusions {
-  claim every a: u32, b: u32 {
-    if @may_be(image, a) and right.allows(image, b) {
-      not result.rules_out(result_of(operator, a, b))
-    }
-  }
-
-  if @excluded.is_empty() and @content.table_bounds() is none { return nothing_excluded }
-  number = right.number(image) else return nothing_excluded
-  if Scale.of(operator, number) is some(scale) { return @excluded_when_scaled(image, scale) }
-
-  // A mask may change nothing, as when a byte is cut to eight bits.
-  if operator is not :bit_and or not @lies_in(image, Span.between(0, number)) {
-    return nothing_excluded
-  }
-
-  if number & (number +% 1) != 0 { return nothing_excluded }
-  prove every a in u32(0)..=number { a & number == a } by bits
-  @excluded.with_all_but(@content.let_through())
-}
-
-// If a product may wrap, a number that passes may have the same one as a number that doesn't.
-fn Facts.excluded_when_scaled(self, image: Image, scale: Scale) -> Exclusions {
-  claim every number: u32 {
-    if @may_be(image, number) { not result.rules_out(scale.applied_to(number)) }
-  }
-
-  passed = @content.let_through()
-  if @excluded.is_empty() and (passed == anything or is_room_for(passed, scale.factor)) {
-    return nothing_excluded
-  }
-
-  if scale.factor == 1 { return @excluded.plus(scale.addend) }
-  rooms = [passed, @room(image, scale.factor), @trimmed().let_through()]
-  room = rooms.first_where(each => is_room_for(each, scale.factor)) else return nothing_excluded
-  @excluded.with_all_but(passed).times(room, scale.factor).plus(scale.addend)
-}
-
 // What's known on an edge that's only taken if the register has this relation to the limit.
 pub fn Facts.narrowed(self, image: Image, relation: Condition, limit: u32) -> Facts {
   // No number that passes the check is ruled out.
@@ -335,53 +212,6 @@ pub fn Facts.made_from(self, image: Image, source: Facts, scale: Scale) -> Facts
   Facts { ..self, excluded }.cut_to(@content.also(image, scaled), scaled.let_through())
 }
 
-// Takes the content that's left by a check of a range. Where the range cuts the old one in two,
-// that content also has the numbers between the parts, so they're ruled out here.
-fn Facts.cut_to(self, content: Content, range: Span) -> Facts {
-  claim every image: Image, number: u32, loaded: u32 {
-    if @allows(image, number, loaded) and content.allows(image, number) and range.has(number) {
-      result.allows(image, number, loaded)
-    }
-  }
-
-  passed = content.let_through()
-  var excluded = copy @excluded
-  if not range.includes(passed) { excluded = excluded.with_all_but(range) }
-  if @content.table_bounds() is some(before)
-      and not before.includes(passed)
-      and before.overlap(passed) is not none {
-    excluded = excluded.with_all_but(before)
-  }
-
-  // On an edge that no number can take, the table is as long as the latest range says, since a path
-  // that's found later may get past that check.
-  if excluded.cover(passed) {
-    return Facts {
-      ..self,
-      content: :impossible(passed),
-      excluded: excluded.within(passed).without_ranges(),
-    }
-  }
-
-  Facts { ..self, content, excluded: excluded.within(passed) }
-}
-
-// A signed upper check of a number that can't be negative is as good as an unsigned one.
-fn Facts.plainest(self, relation: Condition, limit: u32) -> Condition {
-  claim every number: u32 {
-    if @extent.has(number) {
-      is_taken(result, number, limit) == is_taken(relation, number, limit)
-    }
-  }
-
-  if not is_non_negative(@extent) or not non_negative.has(limit) { return relation }
-  match relation {
-    :less if limit > 0 => :below
-    :less_or_equal => :below_or_equal
-    else => relation
-  }
-}
-
 // What's known where two paths meet.
 pub fn Facts.join(self, image: Image, other: Facts) -> Facts {
   claim every number: u32, loaded: u32 {
@@ -410,89 +240,7 @@ pub fn Facts.join(self, image: Image, other: Facts) -> Facts {
   }
 }
 
-pub fn Facts.differs_only_in_excluded(self, other: Facts) -> Bool {
-  @content == other.content and @extent == other.extent and @entry == other.entry
-}
-
 fn Facts.entry_with(self, other: Facts) -> Entry? {
   if @entry == other.entry { return @entry }
   (try @entry).join(try other.entry)
 }
-
-fn Facts.excluded_with(self, image: Image, other: Facts) -> Exclusions {
-  claim every number: u32 {
-    if @may_be(image, number) or other.may_be(image, number) { not result.rules_out(number) }
-  }
-
-  if @excluded == other.excluded { return @excluded }
-  @excluded_beside(image, other).union(other.excluded_beside(image, self))
-}
-
-// What this path has ruled out that the other can't bring either.
-fn Facts.excluded_beside(self, image: Image, other: Facts) -> Exclusions {
-  claim every number: u32 {
-    if @may_be(image, number) or other.may_be(image, number) { not result.rules_out(number) }
-  }
-
-  if @excluded.is_empty() { return nothing_excluded }
-
-  // Known numbers may have parted at a comparison, and then it's their checks that count.
-  goes_by_checks = match (@content, other.content) {
-    (:plain(_), :plain(_)) => @content.number(image) is not none
-    (_, :checked(number, _, _)) => @content.number(image) == number
-    else => false
-  }
-
-  theirs = if goes_by_checks {
-    other.content.let_through()
-  } else {
-    other.content.possible_numbers(image)
-  }
-
-  @excluded.common(other.excluded.with_all_but(theirs))
-}
-
-// Extents that differ are widened at once, so that a loop that counts isn't walked for each turn.
-fn Facts.extent_with(self, image: Image, other: Facts) -> Span {
-  claim every number: u32 {
-    if @may_be(image, number) or other.may_be(image, number) { result.has(number) }
-  }
-
-  if @extent == other.extent { return @extent }
-  both = match (is_non_negative(@extent), is_non_negative(other.extent)) {
-    (true, true) if other.extent.includes(@extent) => other.extent
-    (true, true) => widened(@extent, other.extent)
-    (true, false) => widened(@extent, other.content.possible_numbers(image))
-    (false, true) => widened(other.extent, @content.possible_numbers(image))
-    (false, false) => anything
-  }
-
-  if both != anything { return both }
-
-  // A product that may be negative still has only its multiples.
-  if @extent.is_spaced() and other.lies_in(image, @extent) { return @extent }
-  is_wider = other.extent.includes(@extent) or @content.number(image) is not none
-  if other.extent.is_spaced() and is_wider and @lies_in(image, other.extent) {
-    other.extent
-  } else {
-    anything
-  }
-}
-
-fn Facts.lies_in(self, image: Image, span: Span) -> Bool {
-  span.includes(@extent) or span.includes(@content.possible_numbers(image))
-}
-
-fn widened(extent: Span, other: Span) -> Span {
-  claim every number: u32 {
-    if extent.has(number) or other.has(number) { result.has(number) }
-  }
-
-  if extent.includes(other) { return extent }
-  both = extent.hull(other) else return anything
-  if not is_non_negative(both) { return anything }
-  last = if Span.between(0, modest_size).includes(both) { modest_size } else { non_negative.last() }
-  both.spread_over(0, last) else anything
-}
-
-fn is_non_negative(span: Span) -> Bool { non_negative.includes(span) }
