@@ -148,6 +148,15 @@ pub fn Content.with_bounds(self, bounds: Span) -> Content {
   }
 }
 
+// Forgets a range that only says how its numbers are aligned.
+pub fn Content.without_alignment(self, image: Image) -> Content {
+  claim every number: u32 {
+    if @allows(image, number) { result.allows(image, number) }
+  }
+
+  if @possible_numbers(image).is_unbounded() { :plain(unknown) } else { self }
+}
+
 // A known number stands for all that its checks let through, if those could be a table's slots. But
 // one that's just as it was compared is a pointer.
 pub fn Content.as_address(self, image: Image, slot_size: Int) -> Value {
@@ -200,13 +209,21 @@ pub fn Content.computed(self, image: Image, operator: Operator, right: Content) 
   }
 
   if operator is :move { return right }
-  is_index_second =
-    self is :plain(_) and @number(image) is not none and right is :checked(_, _, _) | :impossible(_)
-  if is_index_second and operator is :add | :multiply {
+  if @takes_checks_from(image, operator, right) {
     right.computed_in_order(image, operator, self)
   } else {
     @computed_in_order(image, operator, right)
   }
+}
+
+// Whether this, the left operand, is an unchecked constant, and the right one has checks to pass
+// on. That doesn't depend on which is the index by `Facts.is_index_second`. A 0 is the index there,
+// but it has no checks to say how long a table is.
+fn Content.takes_checks_from(self, image: Image, operator: Operator, right: Content) -> Bool {
+  operator is :add | :multiply
+    and right is :checked(_, _, _) | :impossible(_)
+    and self is :plain(_)
+    and @number(image) is not none
 }
 
 // Only the left operand's checks carry over to the result.

@@ -127,27 +127,11 @@ pub fn Facts.computed(self, image: Image, operator: Operator, right: Facts) -> F
     }
   }
 
-  entry = if @is_scaled_entry(image, right) {
-    @entry_after(image, operator, right)
-  } else if operator is :add | :multiply {
-    right.entry_after(image, operator, self)
-  } else {
-    none
-  }
-
-  // Only a range that's scaled or moved takes along what's ruled out. Any other is trimmed first.
-  var content = @content.computed(image, operator, right.content)
-  if operator is :bit_and | :shift_right or content.table_bounds() is none {
-    if not @excluded.is_empty() or not right.excluded.is_empty() {
-      content = @slots().computed(image, operator, right.slots())
-    }
-  }
+  entry = @entry_after(image, operator, right)
+  computed = @content_after(image, operator, right)
 
   // A range check of a shifted entry mustn't make it look like an index into a table of jumps.
-  if entry is not none and content.possible_numbers(image).is_unbounded() {
-    content = :plain(unknown)
-  }
-
+  content = if entry is none { computed } else { computed.without_alignment(image) }
   (extent, excluded) = if @is_index_second(image, operator, right) {
     (right.extent_after(image, operator, @content), right.excluded_after(image, operator, @content))
   } else {
@@ -157,9 +141,26 @@ pub fn Facts.computed(self, image: Image, operator: Operator, right: Facts) -> F
   Facts { content, extent, excluded: excluded.within(content.let_through()), entry }
 }
 
-// Whether this, the left operand, is the constant that the right one is multiplied or moved by. Of
-// two constants, the index is one that's 0, or else the left one, unless more is known of the
-// right.
+// Only a range that's scaled or moved takes along what's ruled out. Any other is trimmed first.
+fn Facts.content_after(self, image: Image, operator: Operator, right: Facts) -> Content {
+  claim every a: u32, b: u32 {
+    if @may_be(image, a) and right.may_be(image, b) {
+      result.allows(image, result_of(operator, a, b))
+    }
+  }
+
+  untrimmed = @content.computed(image, operator, right.content)
+  if @excluded.is_empty() and right.excluded.is_empty() { return untrimmed }
+  if operator is not :bit_and | :shift_right and untrimmed.table_bounds() is not none {
+    return untrimmed
+  }
+
+  @slots().computed(image, operator, right.slots())
+}
+
+// Whether this, the left operand, is the constant that the right one is multiplied or moved by. The
+// result has the extent and the exclusions of the index. Of two constants, that's one that's 0, or
+// else the left one, unless more is known of the right.
 fn Facts.is_index_second(self, image: Image, operator: Operator, right: Facts) -> Bool {
   if operator is not :add | :multiply { return false }
   ours = @content.number(image) else return false
@@ -173,6 +174,11 @@ pub fn Facts.is_scaled_entry(self, image: Image, right: Facts) -> Bool {
 }
 
 fn Facts.entry_after(self, image: Image, operator: Operator, right: Facts) -> Entry? {
+  if @is_scaled_entry(image, right) { return @entry_scaled_by(image, operator, right) }
+  if operator is :add | :multiply { right.entry_scaled_by(image, operator, self) } else { none }
+}
+
+fn Facts.entry_scaled_by(self, image: Image, operator: Operator, right: Facts) -> Entry? {
   (try @entry).scaled(image, try Scale.of(operator, try right.content.number(image)))
 }
 

@@ -237,6 +237,13 @@ test "a known number is a pointer if its check allows slots outside the image" {
   expect slots_after("mov r0, 1; cmp r0, 1; jb out") == [1]
 }
 
+test "a constant on the left takes the checks of a known index that's added to it, even a 0" {
+  for first in [0, 1] {
+    expect slots_after("mov r2, 1; cmp r2, 2; ja out; mov r0, {first}; add r0, r2")
+      == [first, first + 1, first + 2]
+  }
+}
+
 test "a signed upper check is no bound for a constant that has been multiplied" {
   expect slots_after("mov r0, 1; shl r0, 2; add r0, 1; cmp r0, 20; jgt out") == [5]
 }
