@@ -57,29 +57,24 @@ spec fn fits(known: Entry?, image: Image, number: u32, loaded: u32) -> Bool {
 
 pub fn Facts.literal(number: u32) -> Facts { Facts { content: :plain(constant(number)) } }
 
-// What's known of it as the address of a slot that has this size.
-pub fn Facts.as_slot(self, slot_size: Int) -> Content {
+// The content to load or jump through, if each slot has this size.
+pub fn Facts.slot_address(self, slot_size: Int) -> Content {
   claim every image: Image, number: u32 {
     if @may_be(image, number) { result.allows(image, number) }
   }
 
   // The multiples only take slots away. They don't make a table of a known number that has none.
   if @content is :checked(_, passed, _) and passed.step < slot_size { return @content }
-  @slots()
+  @thinned_and_trimmed()
 }
 
-// The content, with only the multiples in its range, and then trimmed.
-fn Facts.slots(self) -> Content {
+// The content, with only the extent's multiples in its range, and then trimmed.
+fn Facts.thinned_and_trimmed(self) -> Content {
   claim every image: Image, number: u32 {
     if @may_be(image, number) { result.allows(image, number) }
   }
 
-  bounds = @content.table_bounds() else return @content
-  if not @extent.is_spaced() or @extent.step <= bounds.step { return @trimmed() }
-
-  // If there are none, no number gets here, and the table is as long as its check says.
-  multiples = @extent.spread_over(bounds.first, bounds.last()) else return @trimmed()
-  @trimmed_to(bounds.overlap(multiples) else bounds)
+  @with_trimmed_bounds(@thinned_bounds() else return @trimmed())
 }
 
 // Where a jump or a call through the register may go, leaving aside its entry.
@@ -92,7 +87,7 @@ pub fn Facts.as_target(self, image: Image) -> Value {
   if @content is :impossible(passed) and passed.count() == 1 { return unknown }
 
   // As in `computed`, a shifted entry mustn't look like an index into a table of jumps.
-  slots = if @entry is none { @as_slot(short_jump_size) } else { @trimmed() }
+  slots = if @entry is none { @slot_address(short_jump_size) } else { @trimmed() }
   slots.as_address(image, short_jump_size)
 }
 
@@ -155,7 +150,7 @@ fn Facts.content_after(self, image: Image, operator: Operator, right: Facts) -> 
     return untrimmed
   }
 
-  @slots().computed(image, operator, right.slots())
+  @thinned_and_trimmed().computed(image, operator, right.thinned_and_trimmed())
 }
 
 // Whether this, the left operand, is the constant that the right one is multiplied or moved by. The

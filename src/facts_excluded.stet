@@ -114,16 +114,17 @@ fn Facts.trimmed(self) -> Content {
   }
 
   if @excluded.is_empty() { return @content }
-  @trimmed_to(@content.table_bounds() else return @content)
+  @with_trimmed_bounds(@content.table_bounds() else return @content)
 }
 
-fn Facts.trimmed_to(self, slots: Span) -> Content {
+// Puts these bounds in the content, less any numbers at their ends that have been ruled out.
+fn Facts.with_trimmed_bounds(self, bounds: Span) -> Content {
   claim every image: Image, number: u32 {
-    if @may_be(image, number) and slots.has(number) { result.allows(image, number) }
+    if @may_be(image, number) and bounds.has(number) { result.allows(image, number) }
   }
 
-  if @excluded.trim(slots) is some(rest) { return @content.with_bounds(rest) }
+  if @excluded.trim(bounds) is some(rest) { return @content.with_bounds(rest) }
 
   // There's no table, but a number is still known unless it's the one that was ruled out.
-  if slots.count() == 1 { :plain(unknown) } else { @content.with_bounds(anything) }
+  if bounds.count() == 1 { :plain(unknown) } else { @content.with_bounds(anything) }
 }

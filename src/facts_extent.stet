@@ -67,6 +67,23 @@ fn Facts.room(self, image: Image, factor: u32) -> Span {
   if @content.is_impossible() or @lies_in(image, around) { around } else { @extent }
 }
 
+// The table's bounds, with only the extent's multiples. Returns none if there's nothing to thin
+// out.
+fn Facts.thinned_bounds(self) -> Span? {
+  claim if result is some(thinned) {
+    every image: Image, number: u32 {
+      if @may_be(image, number) { thinned.has(number) }
+    }
+  }
+
+  bounds = try @content.table_bounds()
+  if not @extent.is_spaced() or @extent.step <= bounds.step { return none }
+
+  // If there are none, no number gets here, and the table is as long as its check says.
+  multiples = try @extent.spread_over(bounds.first, bounds.last())
+  bounds.overlap(multiples) else bounds
+}
+
 // A signed upper check of a number that can't be negative is as good as an unsigned one.
 fn Facts.plainest(self, relation: Condition, limit: u32) -> Condition {
   claim every number: u32 {

@@ -120,7 +120,7 @@ pub fn Registers.address(self, place: Place, width: Width) -> Content {
   }
 
   base = place.base else return :plain(constant(place.displacement))
-  @facts(base).as_slot(width.size).plus(place.displacement)
+  @facts(base).slot_address(width.size).plus(place.displacement)
 }
 
 // Whether another path to the same point could add to what's known.
