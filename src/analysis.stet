@@ -3,7 +3,7 @@ import ./blocks { Block, Blocks }
 import ./byte_map { ByteMap }
 import ./explore { Explored, explore }
 import ./functions { Function }
-import ./hints { Hints, SiteLine, no_hints }
+import ./hints { Hints, no_hints }
 import ./image { Image }
 import ./machine { Undecodable, decode }
 import ./targets { Resolution, Unproven }
@@ -13,7 +13,7 @@ pub data DeadEnd { source: u32?, target: u32, why: Undecodable }
 
 // A line of the hints whose site isn't an unresolved jump or call, or whose routine isn't called or
 // gets to a `ret`.
-pub data UnusedHint { line: Int, site: u32, why: Unused }
+pub data UnusedHint { line: Int, address: u32, why: Unused }
 
 pub type Unused = resolved | not_found | not_called | returns
 
@@ -69,18 +69,23 @@ pub fn Analysis.unresolved(self) -> List<(u32, Unproven)> {
 
 // Returns them in the order of their lines.
 pub fn Analysis.unused_hints(self) -> List<UnusedHint> {
-  @hints.site_lines.filter_map(hint => {
-    UnusedHint { line: hint.line, site: hint.site, why: try @why_unused(hint) }
+  @hints.subject_lines.filter_map(hint => {
+    (address, why) = match hint.subject {
+      :site(site) => (site, try @why_site_is_unused(site))
+      :routine(routine) => (routine, try @why_routine_is_unused(routine))
+    }
+
+    UnusedHint { line: hint.line, address, why }
   })
 }
 
-fn Analysis.why_unused(self, hint: SiteLine) -> Unused? {
-  if hint.is_noreturn {
-    if @set_aside.has(hint.site) { return :returns }
-    return if @hinted_callees.has(hint.site) { none } else { :not_called }
-  }
+fn Analysis.why_routine_is_unused(self, routine: u32) -> Unused? {
+  if @set_aside.has(routine) { return :returns }
+  if @hinted_callees.has(routine) { none } else { :not_called }
+}
 
-  match @resolutions.get(hint.site) {
+fn Analysis.why_site_is_unused(self, site: u32) -> Unused? {
+  match @resolutions.get(site) {
     some(:unresolved(_)) => none
     some(:resolved(_, _)) => :resolved
     none => :not_found

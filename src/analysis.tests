@@ -276,7 +276,7 @@ fn expect_same_as_model(analysis: Analysis, entries: [u32], hints: DrawnHints) {
       != (model.called.has(function.start) or entries.has(function.start))
   }
 
-  set_aside = analysis.unused_hints().filter(hint => hint.why is :returns).map(hint => hint.site)
+  set_aside = analysis.unused_hints().filter(hint => hint.why is :returns).map(hint => hint.address)
   expect Set.of(set_aside)
     == hints.noreturn.intersection(model.called).intersection(model.plainly_returning)
 
@@ -332,8 +332,8 @@ fn expect_same_in_any_order(seed: Int, sample: Sample, take lines: List<Text>) {
   rng.shuffle(edit lines)
   after = analyze_with(sample, lines)
   expect before.other_lines() == after.other_lines()
-  expect before.unused_hints().map(hint => hint.site).sorted()
-    == after.unused_hints().map(hint => hint.site).sorted()
+  expect before.unused_hints().map(hint => hint.address).sorted()
+    == after.unused_hints().map(hint => hint.address).sorted()
 }
 
 test "the random hints lead to new tables, and undo others" {
@@ -518,7 +518,7 @@ test "the `noreturn` lines that no call leads to are listed, and change nothing 
       .has(Edge { kind: :call, target }))
   })
 
-  listed = analysis.unused_hints().filter(hint => hint.why is :not_called).map(hint => hint.site)
+  listed = analysis.unused_hints().filter(hint => hint.why is :not_called).map(hint => hint.address)
   expect Set.of(listed) == Set.of(uncalled)
 
   unused_lines = uncalled.map(routine => "noreturn {routine}")

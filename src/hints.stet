@@ -6,8 +6,12 @@ import ./listing { address_text, parse_address }
 const entry_size: u32 = 4
 const max_table_entries = 4_000_000  // This is for all the lines together.
 
-// A line that may turn out to be unused. The site of a `noreturn` line is its routine.
-pub data SiteLine { line: Int, site: u32, is_noreturn: Bool = false }
+// A line that's unused unless the analysis finds its subject.
+pub data SubjectLine { line: Int, subject: Subject }
+
+pub type Subject =
+  | site(u32)     // The indirect jump or call of a `targets` or `table` line.
+  | routine(u32)  // The routine of a `noreturn` line.
 
 pub type Hints {
   pub readonly is_from_file: Bool,
@@ -15,7 +19,7 @@ pub type Hints {
   pub readonly names: Map<u32, Text> = Map(),
   pub readonly data: List<Stretch> = [],
   pub readonly noreturn: Set<u32> = Set(),
-  pub readonly site_lines: List<SiteLine> = [],
+  pub readonly subject_lines: List<SubjectLine> = [],
   targets: Map<u32, List<u32>> = Map(),  // By the address of the jump or call.
 }
 
@@ -144,11 +148,11 @@ fn HintReader.add_noreturn(edit self, operands: [Str]) {
   [address] = operands else fail @refusal("expected noreturn ADDRESS")
   routine = @number(address)
   @hints.noreturn.add(routine)
-  @hints.site_lines.push(SiteLine { line: @line, site: routine, is_noreturn: true })
+  @hints.subject_lines.push(SubjectLine { line: @line, subject: :routine(routine) })
 }
 
 fn HintReader.give(edit self, site: u32, targets: [u32]) {
-  @hints.site_lines.push(SiteLine { line: @line, site })
+  @hints.subject_lines.push(SubjectLine { line: @line, subject: :site(site) })
   @hints.targets.get_or_insert(site, []).extend(targets)
 }
 

@@ -50,7 +50,7 @@ pub fn write<E>(analysis: Analysis, add: fn([u8]) fails E) {
   write_list("dead_ends", analysis.dead_ends, add, each => json.encode(dead_end_json(each)))
   if analysis.hints.is_from_file {
     write_list("unused_hints", analysis.unused_hints(), add, each => {
-      json.encode(UnusedHintJson { line: each.line, site: each.site, reason: each.why.name })
+      json.encode(UnusedHintJson { line: each.line, site: each.address, reason: each.why.name })
     })
   }
 

@@ -101,10 +101,10 @@ fn dead_end_text(dead_end: DeadEnd) -> Text {
 
 fn unused_text(hint: UnusedHint) -> Text {
   match hint.why {
-    :resolved => "{address_text(hint.site)} is resolved without it"
-    :not_found => "no indirect jump or call was found at {address_text(hint.site)}"
-    :not_called => "no call leads to {address_text(hint.site)}"
-    :returns => "{address_text(hint.site)} gets to a ret"
+    :resolved => "{address_text(hint.address)} is resolved without it"
+    :not_found => "no indirect jump or call was found at {address_text(hint.address)}"
+    :not_called => "no call leads to {address_text(hint.address)}"
+    :returns => "{address_text(hint.address)} gets to a ret"
   }
 }
 
