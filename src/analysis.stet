@@ -6,6 +6,7 @@ import ./functions { Function }
 import ./hints { Hints, no_hints }
 import ./image { Image }
 import ./machine { Undecodable, decode }
+import ./noreturn { Verdict }
 import ./targets { Resolution, Unproven }
 
 // Control goes to `target`, where there's nothing to follow. `source` is none for an entry point.
@@ -23,8 +24,7 @@ pub data Analysis {
   blocks: Blocks,
   functions: List<Function>,
   resolutions: Map<u32, Resolution>,  // One for each indirect jump or call, in order of address.
-  hinted_callees: Set<u32>,           // The `noreturn` routines that a `call` edge leads to.
-  set_aside: Set<u32>,                // Those of them that get to a `ret`.
+  verdicts: Map<u32, Verdict>,        // One for each `noreturn` routine that a call leads to.
   map: ByteMap,
   dead_ends: List<DeadEnd>,
 }
@@ -37,14 +37,15 @@ pub fn analyze(image: Image, given_entries: [u32], take hints: Hints = no_hints)
   var entries = given_entries.sorted()
   entries.dedup()
 
-  Explored { flow, reads } = explore(image, entries, hints)
+  var found = explore(image, entries, hints)
+  verdicts = noreturn.apply(edit found, entries, hints.noreturn)
+  Explored { flow, reads } = take found
   blocks = Blocks.of(flow)
   Analysis {
     image,
-    functions: functions.find(flow, blocks, entries),
+    functions: functions.find(flow, blocks, entries, verdicts),
     resolutions: Map.of(flow.resolutions.keys().sorted(), site => (site, flow.resolutions[site])),
-    hinted_callees: flow.hinted_callees,
-    set_aside: flow.hinted_callees.filter(callee => flow.reaches_ret(callee)),
+    verdicts,
     map: ByteMap.of(image, blocks.instructions, reads, hints.data),
     dead_ends: dead_ends(image, blocks, entries),
     blocks,
@@ -80,8 +81,11 @@ pub fn Analysis.unused_hints(self) -> List<UnusedHint> {
 }
 
 fn Analysis.why_routine_is_unused(self, routine: u32) -> Unused? {
-  if @set_aside.has(routine) { return :returns }
-  if @hinted_callees.has(routine) { none } else { :not_called }
+  match @verdicts.get(routine) {
+    some(:accepted) => none
+    some(:set_aside) => :returns
+    none => :not_called
+  }
 }
 
 fn Analysis.why_site_is_unused(self, site: u32) -> Unused? {

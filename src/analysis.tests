@@ -8,6 +8,7 @@ import ./emulator { Load, Machine }
 import ./flow { EdgeKind }
 import ./hint_text { hints_for, labeled_hints }
 import ./machine { Instruction }
+import ./noreturn
 import ./random_hints { DrawnHints, random_hints, random_hints_with_noreturn }
 import ./random_program { Sample, random_sample }
 import ./text_report
@@ -439,7 +440,9 @@ fn expect_judged_alike(sample: Sample, lines: [Text]) {
   entries = Set.of(sample.entries).keys().sorted()
   others = lines.filter(line => not line.starts_with("noreturn"))
   plain = explore(sample.image, entries, hints_for(sample.image, others.join("\n")))
-  hinted = explore(sample.image, entries, hints_for(sample.image, lines.join("\n")))
+  hints = hints_for(sample.image, lines.join("\n"))
+  var hinted = explore(sample.image, entries, hints)
+  _ = noreturn.apply(edit hinted, entries, hints.noreturn)
   for site, resolution in hinted.flow.resolutions {
     expect plain.flow.resolutions.get(site) == resolution
   }
@@ -500,7 +503,7 @@ test "the random `noreturn` lines are taken, set aside and unused" {
     sample = random_sample(seed)
     analysis = analyze_with(sample, random_hints_with_noreturn(seed, sample).lines)
     hinted =
-      analysis.functions.filter(each => each.may_return and analysis.hinted_callees.has(each.start))
+      analysis.functions.filter(each => each.may_return and analysis.verdicts.has(each.start))
     assumed += hinted.count(each => each.is_assumed_not_to_return)
     set_aside += hinted.count(each => not each.is_assumed_not_to_return)
     unused += analysis.unused_hints().count(hint => hint.why is :not_called)

@@ -53,20 +53,8 @@ type Attempt {
 
 data Undone { site: u32, why: Unproven }
 
+// Of the hints, this only uses the given targets.
 pub fn explore(image: Image, entries: [u32], hints: Hints = no_hints) -> Explored {
-  from image
-
-  found = explore_unassumed(image, entries, hints)
-  if hints.noreturn.is_empty() { return found }
-
-  // A `noreturn` hint may be wrong, so it only leaves code out, and has no say in what's proven.
-  Explored { flow: whole, reads } = take found
-  flow = whole.assuming(entries, hints.noreturn)
-  Explored { reads: reads.filter(read => flow.is_instruction(read.reader)), flow }
-}
-
-// Pays no heed to the `noreturn` hints.
-fn explore_unassumed(image: Image, entries: [u32], hints: Hints) -> Explored {
   from image
 
   var history = History { resolver: Resolver.new(image), steps_left: steps_allowed(image) }
@@ -77,6 +65,19 @@ fn explore_unassumed(image: Image, entries: [u32], hints: Hints) -> Explored {
   ignored = history.hinted_sites.keys()
     .filter(site => first.flow.resolutions.get(site) is some(:resolved(_, _)))
   if ignored.is_empty() { return first }
+  retry_without(image, entries, hints, ignored, history) else first
+}
+
+// Starts afresh on the work that's left, without the given targets of some sites. Returns none if
+// that leaves one of them unresolved, or reaches a limit.
+fn retry_without(
+  image: Image,
+  entries: [u32],
+  hints: Hints,
+  ignored: [u32],
+  take history: History,
+) -> Explored? {
+  from image
 
   var fresh = History {
     resolver: take history.resolver,
@@ -89,7 +90,7 @@ fn explore_unassumed(image: Image, entries: [u32], hints: Hints) -> Explored {
     resolution is :unresolved(why) and (why is :too_costly or fresh.ignored_sites.has(site))
   })
 
-  if is_worse { first } else { second }
+  if is_worse { none } else { second }
 }
 
 fn attempt_until_sound(

@@ -1,12 +1,15 @@
 import codec
 import ./assembler { assemble }
 import ./hint_text { labeled_hints }
+import ./noreturn
 
 // Lists what became of each indirect jump or call, and then the labels that are code.
 fn explored(source: Str, given: Str = "") -> Text {
   program = assemble(source)
   hints = labeled_hints(program, given)
-  flow = explore(program.image, [program.image.base], hints).flow
+  var found = explore(program.image, [program.image.base], hints)
+  _ = noreturn.apply(edit found, [program.image.base], hints.noreturn)
+  flow = found.flow
   sites = flow.resolutions.keys().sorted().map(site => match flow.resolutions[site] {
     :resolved(addresses, _) => "[{addresses.map(target => program.name(target)).join(" ")}]"
     :unresolved(why) => "{why.name}"

@@ -7,6 +7,7 @@
 import graph { Graph }
 import ./blocks { Blocks }
 import ./flow { Flow }
+import ./noreturn { Verdict }
 
 // How a function was found. The first that applies is used.
 pub type Origin = entry | called | shared
@@ -20,7 +21,12 @@ pub data Function {
 }
 
 // Returns the functions in order of address.
-pub fn find(flow: Flow, blocks: Blocks, entries: [u32]) -> List<Function> {
+pub fn find(
+  flow: Flow,
+  blocks: Blocks,
+  entries: [u32],
+  verdicts: Map<u32, Verdict>,
+) -> List<Function> {
   // With one root above all the known starts, each subtree of its dominator tree is a function.
   root = blocks.all.size
   tree = graph_without_calls(flow, blocks).dominators(root).tree
@@ -39,7 +45,7 @@ pub fn find(flow: Flow, blocks: Blocks, entries: [u32]) -> List<Function> {
       start,
       origin,
       may_return: flow.may_return(start),
-      is_assumed_not_to_return: flow.is_assumed_not_to_return(start),
+      is_assumed_not_to_return: flow.may_return(start) and verdicts.get(start) == :accepted,
       blocks: subtree(tree, first),
     }
   })

@@ -7,7 +7,7 @@ fn functions_in(source: Str) -> Text {
   var flow = Flow.new(program.image, entries)
   flow.settle()
   blocks = Blocks.of(flow)
-  find(flow, blocks, entries)
+  find(flow, blocks, entries, Map())
     .map(function => {
       labels = function.blocks.map(index => program.name(blocks.all[index].start))
       "{function.origin.name} {labels.join(" ")}"
