@@ -9,12 +9,7 @@ pub data Edge { kind: EdgeKind, target: u32 }
 // A run of positions in one of the lists that all the blocks share.
 data Positions { from: u32, to: u32 }
 
-pub type Block {
-  pub readonly start: u32,
-  pub readonly end: Int,
-  instructions: Positions,
-  edges: Positions,
-}
+pub type Block { pub readonly start: u32, instructions: Positions, edges: Positions }
 
 const no_block = u32.max_value()
 
@@ -75,7 +70,6 @@ fn Blocks.add(edit self, flow: Flow, start: u32) {
   flow.each_edge(last, (kind, target) => @edges.push(Edge { kind, target }))
   @all.push(Block {
     start,
-    end: Int(last.address) + last.size,
     instructions: Positions { from: first_instruction, to: u32(@instructions.size) },
     edges: Positions { from: first_edge, to: u32(@edges.size) },
   })

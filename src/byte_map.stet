@@ -11,7 +11,7 @@ pub data Region { start: Size, end: Size, class: Class }
 pub data DataRead { address: u32, width: Width, reader: u32 }
 
 // Bytes of the image that a hint says are data.
-pub data Stretch { address: u32, size: u32 }
+pub data HintedBytes { address: u32, size: u32 }
 
 pub type Conflict =
   | overlap(outer: u32, inner: u32)  // The instruction at `inner` starts inside the one at `outer`.
@@ -20,13 +20,13 @@ pub type Conflict =
 
 pub data ByteMap { regions: List<Region>, conflicts: List<Conflict> }
 
-// All the instructions, reads and hinted stretches have to lie in the image. A byte that's run is
+// All the instructions, reads and hinted bytes have to lie in the image. A byte that's run is
 // code, even if it's also loaded or hinted.
 pub fn ByteMap.of(
   image: Image,
   instructions: [Instruction],
   reads: [DataRead],
-  hinted: [Stretch] = [],
+  hinted: [HintedBytes] = [],
 ) -> ByteMap {
   claim tiles(result.regions, image.bytes.size)
   claim every region in result.regions {
@@ -110,7 +110,7 @@ spec fn class_of(
   address: Int,
   instructions: [Instruction],
   reads: [DataRead],
-  hinted: [Stretch],
+  hinted: [HintedBytes],
 ) -> Class {
   if any instruction in instructions { runs(instruction, address) } { return :code }
   if is_hinted(address, hinted) { return :data }
@@ -125,11 +125,11 @@ spec fn loads(read: DataRead, address: Int) -> Bool {
   read.address <= address < read.address + read.width.size
 }
 
-spec fn is_hinted(address: Int, hinted: [Stretch]) -> Bool {
-  any stretch in hinted { stretch.address <= address < stretch.address + stretch.size }
+spec fn is_hinted(address: Int, hinted: [HintedBytes]) -> Bool {
+  any range in hinted { range.address <= address < range.address + range.size }
 }
 
-spec fn has_hinted_byte(instruction: Instruction, hinted: [Stretch]) -> Bool {
+spec fn has_hinted_byte(instruction: Instruction, hinted: [HintedBytes]) -> Bool {
   any address in instruction.address..instruction.address + instruction.size {
     is_hinted(address, hinted)
   }
@@ -160,7 +160,7 @@ spec fn is_real(
   conflict: Conflict,
   instructions: [Instruction],
   reads: [DataRead],
-  hinted: [Stretch],
+  hinted: [HintedBytes],
 ) -> Bool {
   match conflict {
     :overlap(first, second) => any outer in instructions {
@@ -190,9 +190,9 @@ spec fn tiles(regions: [Region], size: Int) -> Bool {
     and every index in 1..regions.size { regions[index].start == regions[index - 1].end }
 }
 
-// The class of each byte by the hints alone. Filling each stretch would take quadratic time, since
+// The class of each byte by the hints alone. Filling each range would take quadratic time, since
 // they may all overlap.
-fn hinted_classes(image: Image, hinted: [Stretch]) -> List<Class> {
+fn hinted_classes(image: Image, hinted: [HintedBytes]) -> List<Class> {
   claim result.size == image.bytes.size
   claim every offset, class in result {
     class == if is_hinted(image.base + offset, hinted) { :data } else { :unknown }
@@ -201,9 +201,9 @@ fn hinted_classes(image: Image, hinted: [Stretch]) -> List<Class> {
   var classes = List.filled(image.bytes.size, Class.unknown)
   if hinted.is_empty() { return classes }
 
-  // The size of the longest stretch that starts at each offset.
+  // The size of the longest range that starts at each offset.
   var longest = List.filled(image.bytes.size, u32(0))
-  for done, stretch in hinted {
+  for done, range in hinted {
     invariant every offset, size in longest {
       size == 0 or any each in hinted { each.address == image.base + offset and each.size == size }
     }
@@ -213,8 +213,8 @@ fn hinted_classes(image: Image, hinted: [Stretch]) -> List<Class> {
         and longest[each.address - image.base] >= each.size
     }
 
-    start = Int(stretch.address) - image.base
-    longest[start] = max(longest[start], stretch.size)
+    start = Int(range.address) - image.base
+    longest[start] = max(longest[start], range.size)
   }
 
   var end = 0

@@ -22,7 +22,7 @@ test "code wins over data, and each disagreement is reported" {
 test "each hinted instruction has one conflict for it, after the others and by address" {
   instructions = [instruction(100, 6), instruction(106, 1), instruction(102, 1)]
   reads = [DataRead { address: 106, width: :byte, reader: 100 }]
-  hinted = [Stretch { address: 105, size: 4 }, Stretch { address: 101, size: 2 }]
+  hinted = [HintedBytes { address: 105, size: 4 }, HintedBytes { address: 101, size: 2 }]
   expect ByteMap.of(blank, instructions, reads, hinted).conflicts == [
     :overlap(100, 102),
     :code_as_data(106, 100),
@@ -49,14 +49,14 @@ test "the map agrees with asking about each byte" (
   sizes = Map.of_pairs(code)
   instructions = sizes.map((address, size) => instruction(address, size))
   reads = loads.map(((address, width)) => DataRead { address, width, reader: 7 })
-  hinted = ends.map(((a, b)) => Stretch { address: min(a, b), size: max(a, b) - min(a, b) + 1 })
+  hinted = ends.map(((a, b)) => HintedBytes { address: min(a, b), size: max(a, b) - min(a, b) + 1 })
   map = ByteMap.of(blank, instructions, reads, hinted)
 
   var conflicts = List<Conflict>()
   for offset in 0..24 {
     runs = instructions.filter(each => covers(each.address, each.size, 100 + offset))
     is_read = reads.any(read => covers(read.address, read.width.size, 100 + offset))
-    is_hinted_byte = hinted.any(stretch => covers(stretch.address, stretch.size, 100 + offset))
+    is_hinted_byte = hinted.any(range => covers(range.address, range.size, 100 + offset))
     expected: Class = if runs.size > 0 {
       :code
     } else if is_read or is_hinted_byte {

@@ -1,5 +1,5 @@
 // What the user knows about an image, read from a file that has one hint on each line.
-import ./byte_map { Stretch }
+import ./byte_map { HintedBytes }
 import ./image { Image }
 import ./listing { address_text, parse_address }
 
@@ -17,7 +17,7 @@ pub type Hints {
   pub readonly is_from_file: Bool,
   pub readonly entries: List<u32> = [],
   pub readonly names: Map<u32, Text> = Map(),
-  pub readonly data: List<Stretch> = [],
+  pub readonly data: List<HintedBytes> = [],
   pub readonly noreturn: Set<u32> = Set(),
   pub readonly subject_lines: List<SubjectLine> = [],
   targets: Map<u32, List<u32>> = Map(),  // By the address of the jump or call.
@@ -99,13 +99,13 @@ fn HintReader.add_name(edit self, operands: [Str]) {
 
 fn HintReader.add_data(edit self, operands: [Str]) {
   [start, size] = operands else fail @refusal("expected data START SIZE")
-  stretch = Stretch { address: @number(start), size: @number(size) }
-  if stretch.size == 0 { fail @refusal("SIZE can't be 0") }
-  if not @image.has_all(stretch.address, stretch.size) {
+  hinted = HintedBytes { address: @number(start), size: @number(size) }
+  if hinted.size == 0 { fail @refusal("SIZE can't be 0") }
+  if not @image.has_all(hinted.address, hinted.size) {
     fail @refusal("the data isn't all in the image")
   }
 
-  @hints.data.push(stretch)
+  @hints.data.push(hinted)
 }
 
 fn HintReader.add_targets(edit self, operands: [Str]) {
@@ -136,7 +136,7 @@ fn HintReader.add_table(edit self, operands: [Str]) {
   var targets = List<u32>()
   for index in 0..count {
     address = u32(start + index * stride)
-    @hints.data.push(Stretch { address, size: entry_size })
+    @hints.data.push(HintedBytes { address, size: entry_size })
     target = @image.load(address, :word) else panic("the entries are in the image")
     if target != 0 { targets.push(target) }
   }

@@ -97,12 +97,10 @@ pub proof fn nothing_known_is_always_true(image: Image, state: State) {
   prove nothing_known.fits(image, numbers, numbers)
 }
 
-pub fn Registers.value(self, register: Register) -> Content {
-  claim every image: Image, state: State {
-    if @describes(image, state) { result.allows(image, state.registers[register]) }
+claim every registers: Registers, image: Image, state: State, register: Register {
+  if registers.describes(image, state) {
+    registers.facts(register).content.allows(image, state.registers[register])
   }
-
-  @facts(register).content
 }
 
 // Where a jump or a call through the register may go.
@@ -282,7 +280,7 @@ pub fn Registers.merge(edit self, image: Image, other: Registers, edit growth: G
   has_changed
 }
 
-fn Registers.facts(self, holder: Holder) -> read Facts {
+pub fn Registers.facts(self, holder: Holder) -> read Facts {
   if @values[holder] is some(facts) { facts.value } else { no_facts }
 }
 

@@ -27,7 +27,7 @@ fn after(source: Str) -> Registers {
 
 // Returns the first and the last number that r0's checks let through.
 fn bounds_of_r0(source: Str) -> (u32, u32)? {
-  span = match after(source).value(0) {
+  span = match after(source).facts(0).content {
     :plain(:among(passed)) | :checked(_, passed, _) | :impossible(passed) => passed
     :plain(:loaded(_)) | :patchy(_) => return none
   }

@@ -82,7 +82,7 @@ fn Tracker.allows(self, image: Image, address: u32, registers: Registers) -> Boo
 }
 
 fn contents(registers: Registers) -> List<Content> {
-  List.filled_by(register_count, register => registers.value(u8(register)))
+  List.filled_by(register_count, register => registers.facts(u8(register)).content)
 }
 
 fn without_gap(content: Content) -> Content {
