@@ -34,7 +34,7 @@ pub const nothing_known = Registers {}
 // How many times each register's value has been widened at one point in the code, and how many
 // times it has only lost some of what was ruled out.
 pub data Growth {
-  counts: [u8; holder_count] = [0; holder_count],
+  widenings: [u8; holder_count] = [0; holder_count],
   lapses: [u8; holder_count] = [0; holder_count],
 }
 
@@ -256,18 +256,9 @@ pub fn Registers.merge(edit self, image: Image, other: Registers, edit growth: G
     if @values[holder] is none or @values[holder] == other.values[holder] { continue }
     joined = @facts(holder).join(image, other.facts(holder))
     if joined == @facts(holder) { continue }
-    if not joined.differs_only_in_excluded(@facts(holder)) {
-      @values[holder] = if growth.counts[holder] < max_growth { stored(joined) } else { none }
-      growth.counts[holder] += 1
-    } else if growth.lapses[holder] < max_growth {
-      @values[holder] = stored(joined)
-      growth.lapses[holder] += 1
-    } else if not @facts(holder).excluded.is_empty() {
-      @values[holder] = stored(Facts { ..joined, excluded: nothing_excluded })
-    } else {
-      continue
-    }
-
+    kept = growth.limited(holder, @facts(holder), joined)
+    if kept == @facts(holder) { continue }
+    @values[holder] = stored(kept)
     has_changed = true
   }
 
@@ -278,6 +269,28 @@ pub fn Registers.merge(edit self, image: Image, other: Registers, edit growth: G
   }
 
   has_changed
+}
+
+// Counts a change to a holder where paths meet, and returns what it keeps of the joined facts. Each
+// kind of change is only allowed so often, so that the tracker comes to an end.
+fn Growth.limited(edit self, holder: Holder, before: Facts, take joined: Facts) -> Facts {
+  claim every image: Image, number: u32, loaded: u32 {
+    if (old joined).allows(image, number, loaded) { result.allows(image, number, loaded) }
+  }
+
+  if not joined.differs_only_in_excluded(before) {
+    @widenings[holder] += 1
+    return if @widenings[holder] <= max_growth { joined } else { no_facts }
+  }
+
+  if @lapses[holder] < max_growth {
+    @lapses[holder] += 1
+    return joined
+  }
+
+  // The range is still a bound, so only the exclusions are given up. If a later path offers new
+  // ones, they're dropped too, and then nothing has changed.
+  Facts { ..joined, excluded: nothing_excluded }
 }
 
 pub fn Registers.facts(self, holder: Holder) -> read Facts {
