@@ -6,73 +6,15 @@ quadratic time, or run out of stack or memory. The first argument, if any, is an
 megabytes.
 """
 import json
-import os
 import random
 import struct
-import subprocess
 import sys
-import time
 
-MEGABYTES = int(sys.argv[1]) if len(sys.argv) > 1 else 1
-SIZE = MEGABYTES << 20
-SECONDS_ALLOWED = 20 * MEGABYTES  # Quadratic work would take far longer, even on a fast machine.
+sys.dont_write_bytecode = True
+from harness import CALL, CALL_R1, HALT, IN_R0, JA, JBE, JEQ, JGT, JMP, JMP_R1, NOP, RET
+from harness import SECONDS_ALLOWED, SIZE, Image, run
+
 ENTRIES_ALLOWED = 32 * SIZE  # NOTES.md gives this limit on reading tables.
-
-NOP, HALT, RET, JMP_R1, CALL_R1 = b"\x01", b"\x02", b"\x03", b"\x19", b"\x21"
-IN_R0 = b"\x28\x00"
-JEQ, JBE, JA, JGT, JMP, CALL = 0x90, 0x94, 0x95, 0x99, 0xA1, 0xA3
-
-
-class Image:
-    """Builds an image at address 0, and remembers what each byte really is."""
-
-    def __init__(self):
-        self.bytes, self.classes, self.labels, self.fixups = bytearray(), bytearray(), {}, []
-
-    def emit(self, encoding, byte_class=b"c"):
-        self.bytes += encoding
-        self.classes += byte_class * len(encoding)
-
-    def label(self, name):
-        self.labels[name] = len(self.bytes)
-
-    def address(self, name, byte_class=b"c", is_relative=False):
-        self.fixups.append((len(self.bytes), name, is_relative))
-        self.emit(bytes(4), byte_class)
-
-    def transfer(self, opcode, name):
-        self.emit(bytes([opcode]))
-        self.address(name, is_relative=True)
-
-    def check(self, count, default):
-        # in r0, 0; cmp r0, count - 1; ja default
-        self.emit(IN_R0 + b"\x69\x00" + struct.pack("<I", count - 1))
-        self.transfer(JA, default)
-
-    def dispatch(self, table, count, default):
-        self.check(count, default)
-        self.jump_through(table)
-
-    def jump_through(self, table):
-        # shl r0, 2; ldw r1, [r0+table]; jmp r1
-        self.emit(b"\x56\x00\x02\x76\x10")
-        self.address(table)
-        self.emit(JMP_R1)
-
-    def table(self, name, cases, byte_class=b"d"):
-        self.label(name)
-        for case in cases:
-            self.address(case, byte_class)
-
-    def forget(self, start):
-        """Notes that nothing reaches the bytes from start on."""
-        self.classes[start:] = b"u" * (len(self.classes) - start)
-
-    def finish(self):
-        for at, name, is_relative in self.fixups:
-            origin = at + 4 if is_relative else 0
-            struct.pack_into("<i", self.bytes, at, self.labels[name] - origin)
-        return self.bytes
 
 
 def firmware(image):
@@ -398,24 +340,15 @@ def many_exclusions(image):
     return {"functions": 1, "never": 0, "unresolved": 0}
 
 
-def run(name, output_format, seconds=SECONDS_ALLOWED):
-    start = time.monotonic()
-    command = [os.environ["PROGRAM"], "image", "--format", output_format]
-    result = subprocess.run(command, stdout=subprocess.PIPE, check=True, timeout=seconds)
-    print(f"{name}, {output_format}: {time.monotonic() - start:.2f} s")
-    return result.stdout
-
-
 def check(shape, is_at_limit=False):
     """A shape that's at a limit takes seconds by design, so it gets longer, and just one run."""
     image = Image()
     expected = shape(image)
-    with open("image", "wb") as file:
-        file.write(image.finish())
+    name, encoded = shape.__name__, image.finish()
 
     # The functions are only counted, since parsing them takes Python far longer than the analysis.
     seconds = SECONDS_ALLOWED * (3 if is_at_limit else 1)
-    head, functions = run(shape.__name__, "json", seconds).split(b',\n"functions":')
+    head, functions = run(name, encoded, "json", seconds).split(b',\n"functions":')
     report = json.loads(head + b"}")
     classes = "".join(region["class"][0] * region["size"] for region in report["map"])
     assert classes == image.classes.decode(), "the map is wrong"
@@ -430,8 +363,8 @@ def check(shape, is_at_limit=False):
     assert found == expected, f"expected {expected}, but found {found}"
     if is_at_limit:
         return
-    assert run(shape.__name__, "text").count(b"\nfunction ") == expected["functions"]
-    assert run(shape.__name__, "dot").count(b"digraph ") == expected["functions"]
+    assert run(name, encoded, "text", seconds).count(b"\nfunction ") == expected["functions"]
+    assert run(name, encoded, "dot", seconds).count(b"digraph ") == expected["functions"]
 
 
 if __name__ == "__main__":

@@ -3,14 +3,12 @@
 
 Each shape builds an image, and returns its hints and some lines that its summary must have.
 """
-import os
 import struct
-import subprocess
 import sys
-import time
 
 sys.dont_write_bytecode = True
-from large import CALL, CALL_R1, JEQ, JMP_R1, NOP, RET, SECONDS_ALLOWED, SIZE, Image, firmware
+from harness import CALL, CALL_R1, JEQ, JMP_R1, NOP, RET, SECONDS_ALLOWED, Image, run
+from large import firmware
 
 HINTS = 100_000
 ENTRIES = 4_000_000
@@ -109,15 +107,9 @@ def wrong_noreturn_chain(image):
 def check(shape, formats=("text", "json", "dot")):
     image = Image()
     hints, expected = shape(image)
-    with open("image", "wb") as file:
-        file.write(image.finish())
-    with open("hints", "w") as file:
-        file.write("\n".join(hints))
+    encoded = image.finish()
     for output_format in formats:
-        start = time.monotonic()
-        command = [os.environ["PROGRAM"], "image", "--hints", "hints", "--format", output_format]
-        report = subprocess.check_output(command, timeout=2 * SECONDS_ALLOWED)
-        print(f"{shape.__name__}, {output_format}: {time.monotonic() - start:.2f} s")
+        report = run(shape.__name__, encoded, output_format, 2 * SECONDS_ALLOWED, hints)
         if output_format == "text":
             head = report[:1000].decode()
             assert all(part in head for part in expected), f"expected {expected} in:\n{head}"
