@@ -2,14 +2,7 @@
 import json
 import server/scenarios { CommandResult, run_command, start_command, write_file }
 import ./assembler { assemble }
-
-// Runs a test's commands beside a file named "image", which is assembled for the base 0x1000.
-fn with_image(source: Str, scene: fn()) {
-  scenarios.run(main, autostart: false, () => {
-    write_file("image", assemble(source).image.bytes)
-    scene()
-  })
-}
+import ./command { with_image }
 
 fn refusal(message: Str) -> CommandResult {
   CommandResult { exit_code: 2, stderr: "flowmap: {message}\n" }
