@@ -183,3 +183,57 @@ test "an unsigned lower check counts among signed ones" with scenarios {
     """
   expect run_on(source) == CommandResult { stdout: expected }
 }
+
+test "checks that contradict each other keep the latest check's table" with scenarios {
+  source = """
+    in r0, 0; cmp r0, 5; out r7, 194; jb.s done
+    cmp r0, 1; out r7, 194; ja.s done
+    shl r0, 2; ldw r1, [r0+table]; jmp r1
+    done: halt; a: halt; b: halt
+    table: .word a, b
+    """
+  expected = """
+    bytes      37 (29 code, 8 data, 0 unknown)
+    functions  1 (1 never returning)
+    blocks     6
+    indirect   1 (0 unresolved)
+    conflicts  0
+    dead ends  0
+
+    map
+      0x00001000-0x0000101c  code     29
+      0x0000101d-0x00001024  data     8
+
+    function 0x00001000 (entry, never returns)
+      block 0x00001000
+        0x00001000  2800          in r0, 0
+        0x00001002  590005        cmp r0, 5
+        0x00001005  37c2          out r7, 194
+        0x00001007  8211          jb 0x0000101a
+        -> jump 0x0000101a
+        -> next 0x00001009
+      block 0x00001009
+        0x00001009  590001        cmp r0, 1
+        0x0000100c  37c2          out r7, 194
+        0x0000100e  850a          ja 0x0000101a
+        -> jump 0x0000101a
+        -> next 0x00001010
+      block 0x00001010
+        0x00001010  560002        shl r0, 2
+        0x00001013  76101d100000  ldw r1, [r0+0x101d]
+        0x00001019  19            jmp r1
+        table: 2 entries of 4 bytes
+          0x0000101d  0x0000101b
+          0x00001021  0x0000101c
+        -> case 0x0000101b
+        -> case 0x0000101c
+      block 0x0000101a
+        0x0000101a  02            halt
+      block 0x0000101b
+        0x0000101b  02            halt
+      block 0x0000101c
+        0x0000101c  02            halt
+
+    """
+  expect run_on(source) == CommandResult { stdout: expected }
+}

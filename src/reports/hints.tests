@@ -377,3 +377,74 @@ test "JSON has the names, the conflicts and the unused hints" with scenarios {
     """
   expect run_on(source, hints, "--format json") == CommandResult { stdout: expected }
 }
+
+test "a given case that undoes one jump may leave another resolved" with scenarios {
+  source = """
+    in r0, 0; cmp r0, 1; out r7, 194; ja.s second
+    first_go: shl r0, 2; ldw r1, [r0+first_table]; jmp r1
+    a: in r0, 0; out r7, 194; jmp.s second_go
+    second: in r0, 0; cmp r0, 1; out r7, 194; ja.s other
+    second_go: shl r0, 2; ldw r1, [r0+second_table]; jmp r1
+    b: halt
+    other: ldw r1, [0x20000000]; jmp r1
+    first_table: .word a, a
+    second_table: .word b, b
+    """
+  expected = """
+    bytes      68 (46 code, 8 data, 14 unknown)
+    functions  1 (0 never returning)
+    blocks     6
+    indirect   3 (2 unresolved)
+    conflicts  0
+    dead ends  0
+
+    unresolved
+      0x00001012: its target isn't bounded in the same way on every path
+      0x00001033: its target is read from outside the image (1 target given)
+
+    map
+      0x00001000-0x00001012  code     19
+      0x00001013-0x00001018  unknown  6
+      0x00001019-0x00001033  code     27
+      0x00001034-0x0000103b  unknown  8
+      0x0000103c-0x00001043  data     8
+
+    function 0x00001000 (entry, may return)
+      block 0x00001000
+        0x00001000  2800          in r0, 0
+        0x00001002  590001        cmp r0, 1
+        0x00001005  37c2          out r7, 194
+        0x00001007  8510          ja 0x00001019
+        -> jump 0x00001019
+        -> next 0x00001009
+      block 0x00001009
+        0x00001009  560002        shl r0, 2
+        0x0000100c  761034100000  ldw r1, [r0+0x1034]
+        0x00001012  19            jmp r1
+        unresolved: its target isn't bounded in the same way on every path
+      block 0x00001019
+        0x00001019  2800          in r0, 0
+        0x0000101b  590001        cmp r0, 1
+        0x0000101e  37c2          out r7, 194
+        0x00001020  850b          ja 0x0000102d
+        -> jump 0x0000102d
+        -> next 0x00001022
+      block 0x00001022
+        0x00001022  560002        shl r0, 2
+        0x00001025  76103c100000  ldw r1, [r0+0x103c]
+        0x0000102b  19            jmp r1
+        table: 2 entries of 4 bytes
+          0x0000103c  0x0000102c
+          0x00001040  0x0000102c
+        -> case 0x0000102c
+      block 0x0000102c
+        0x0000102c  02            halt
+      block 0x0000102d
+        0x0000102d  761800000020  ldw r1, [0x20000000]
+        0x00001033  19            jmp r1
+        unresolved: its target is read from outside the image (1 target given)
+        -> case 0x00001009
+
+    """
+  expect run_on(source, "targets 0x1033 0x1009\n") == CommandResult { stdout: expected }
+}
