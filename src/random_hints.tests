@@ -1,6 +1,6 @@
 // Makes hints for the random programs. They're all accepted, and most are wrong.
 import random
-import ./analysis { analyze }
+import ./analysis { Analysis, analyze }
 import ./hint_text { hints_for }
 import ./machine { decode }
 import ./random_program { Sample }
@@ -60,7 +60,7 @@ pub fn random_hints(seed: Int, sample: Sample) -> DrawnHints {
 pub fn random_hints_with_noreturn(seed: Int, sample: Sample) -> DrawnHints {
   image = sample.image
   var rng = random.new(~seed), hints = random_hints(seed, sample)
-  analysis = analyze(image, sample.entries, hints_for(image, hints.lines.join("\n")))
+  analysis = analyze_with(sample, hints.lines)
   var routines = analysis.functions.map(function => function.start)
   for offset in 0..image.bytes.size {
     instruction = decode(image, image.base + u32(offset)) catch _ { continue }
@@ -74,4 +74,10 @@ pub fn random_hints_with_noreturn(seed: Int, sample: Sample) -> DrawnHints {
   }
 
   hints
+}
+
+pub fn analyze_with(sample: Sample, lines: [Text]) -> Analysis {
+  from sample
+
+  analyze(sample.image, sample.entries, hints_for(sample.image, lines.join("\n")))
 }
