@@ -1,26 +1,6 @@
 import codec
 import ./assembler { assemble }
-import ./hint_text { labeled_hints }
-import ./noreturn
-
-// Lists what became of each indirect jump or call, and then the labels that are code.
-fn explored(source: Str, given: Str = "") -> Text {
-  program = assemble(source)
-  hints = labeled_hints(program, given)
-  var found = explore(program.image, [program.image.base], hints)
-  _ = noreturn.apply(edit found, [program.image.base], hints.noreturn)
-  flow = found.flow
-  sites = flow.resolutions.keys().sorted().map(site => match flow.resolutions[site] {
-    :resolved(addresses, _) => "[{addresses.map(target => program.name(target)).join(" ")}]"
-    :unresolved(why) => "{why.name}"
-  })
-
-  code = program.labels.keys().filter(label => flow.is_instruction(program.at(label)))
-  "{sites.join(" ")}: {code.join(" ")}"
-}
-
-// Jumps by r0, through a table that has one more entry than the tests' checks allow.
-const dispatch = "shl r0, 2; ldw r1, [r0+table]; jmp r1; table: .word a, b, c"
+import ./exploring { dispatch, explored, switch }
 
 test "a table is as long as its check says" {
   expect explored("cmp r0, 1; ja out; {dispatch}; a: ret; b: ret; c: ret; out: ret")
@@ -99,17 +79,6 @@ test "a case that lands in the middle of a block is merged with what ran into it
     """)
   reads = explore(program.image, [program.image.base]).reads
   expect reads.map(read => read.address) == [program.at("table"), program.at("table") + 4]
-}
-
-// A switch whose first case runs `ending`. Jumping to `{name}_go` skips its check.
-fn switch(name: Str, default: Str, ending: Str) -> Text {
-  """
-    {name}: in r0, 0; cmp r0, 1; ja {default}
-    {name}_go: shl r0, 2; ldw r1, [r0+{name}_table]; jmp r1
-    {name}_table: .word {name}0, {name}1
-    {name}0: in r0, 0; {ending}; {name}1: ret
-
-    """
 }
 
 // Lists the switches whose jumps are resolved. Control begins at the label `a`.
@@ -395,59 +364,6 @@ test "a jump's cases may get back to it through the given targets of one that th
     "jeq b; mov r0, a0; a_go: jmp r0; a0: pop r0; jmp b_go; b: mov r1, out; b_go: jmp r1; out: ret"
   expect explored(source) == "[a0] unbounded: a_go a0 b b_go"
   expect explored(source, "targets b_go a_go") == "unbounded [out]: a_go b b_go out"
-}
-
-test "the bytes after a call to a `noreturn` routine are code only if something else reaches them" {
-  expect explored("call f; after: ret; f: jmp r0", "noreturn f") == "unbounded: f"
-  expect explored("call f; after: ret; f: .byte 0xa1", "noreturn f") == ": "
-  expect explored("jeq after; call 9; after: ret", "noreturn 9") == ": after"
-}
-
-test "a function that calls or jumps to a `noreturn` routine may still return" {
-  source = "call f; after: call 9; junk: ret; f: {each("call", "jmp")} 9; ret"
-  expect explored(source, "noreturn 9") == ": after f"
-  expect explored(source, "noreturn 9; noreturn f") == ": f"
-}
-
-test "a call that doesn't resume still undoes a check" {
-  source = "cmp r0, 1; jbe go; call 9; go: {dispatch}; a: ret; b: ret; c: ret"
-  expect explored(source, each("", "noreturn 9")) == "unbounded: go"
-
-  in_case = "and r0, 1; go: {dispatch}; a: call 9; jmp go; b: ret; c: ret"
-  expect explored(in_case, each("", "noreturn 9")) == "unbounded: go"
-}
-
-test "a `noreturn` line is set aside if proven code alone gets its routine to a ret" {
-  routine = each(
-    "ret",
-    "jeq 9; jmp a",
-    "call a; ret",
-    "mov r1, a; call r1; ret",
-    "jeq a; call f; jmp r0",
-    "and r0, 1; {dispatch}",
-  )
-  source = "call f; after: ret; f: {routine}; a: ret; b: halt; c: halt"
-  expect explored(source).contains("after")
-  expect explored(source, "noreturn f; noreturn a") == explored(source)
-}
-
-test "it holds if each ret is beyond code that can't be seen" {
-  routine = each("call 9; ret", "call r0; ret", "jmp r0", "call g; ret", "call a; jmp 9")
-  source = "call f; after: ret; f: {routine}; a: ret; g: jmp r0"
-  expect explored(source, "targets f a").contains("after")
-  expect not explored(source, "targets f a; noreturn f").contains("after")
-}
-
-test "a `noreturn` line changes nothing if its call is taken back with a jump's cases" {
-  source =
-    switch("a", "out", "jmp b") + switch("b", "out", "jeq a_go; call 9; jmp b_go") + "out: ret"
-  expect explored(source).starts_with("[a0 a1] unbounded:")
-  expect explored(source, "noreturn 9") == explored(source)
-}
-
-test "it doesn't change which of two jumps that undo each other is resolved" {
-  source = switch("a", "b", "call 9; jmp b_go") + switch("b", "out", "jmp a_go") + "out: ret"
-  expect explored(source, each("", "noreturn 9")).starts_with("[a0 a1] unbounded:")
 }
 
 test "a known number is an index once it has been scaled or added to" {
