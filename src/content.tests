@@ -34,7 +34,7 @@ fn random_content(image: Image, edit rng: random.Rng) -> Content {
 }
 
 // The tracker doesn't walk an edge again just because the place that it leads to has changed.
-test "joining a path again can only narrow a gap" (seed: Int) {
+test "joining a path's content again can only narrow a gap" (seed: Int) {
   image = Image { base: 0, bytes: [0, 1, 2, 4, 4, 7] }
   var rng = random.new(seed)
   paths = List.filled_by(2 + rng.below(3), _ => random_content(image, edit rng))

@@ -30,7 +30,11 @@ test "trimming cuts just what's ruled out at the ends" (numbers: Few, a: Near, b
   expect excluding(numbers).ends(first, last) == plain_ends(numbers, first, last)
 }
 
-test "each operation is exact, and gives a set just one form" (ours: Few, theirs: Few, by: Near) {
+test "each operation on exclusions is exact, and gives a set just one form" (
+  ours: Few,
+  theirs: Few,
+  by: Near,
+) {
   expect excluding(ours).union(excluding(theirs)) == excluding(theirs + ours)
   expect excluding(ours).common(excluding(theirs)) == excluding(ours.filter(n => theirs.has(n)))
   expect excluding(ours).plus(u32.wrap(by)) == excluding(ours.map(n => n + by))
@@ -44,7 +48,11 @@ test "a product is ruled out just if its number is" (numbers: Few, factor: Facto
     == numbers.has(near)
 }
 
-test "past the limit, an end is right or else isn't given" (numbers: List<Near>, a: Near, b: Near) {
+test "past the limit on stretches, a trimmed end is right or else isn't given" (
+  numbers: List<Near>,
+  a: Near,
+  b: Near,
+) {
   many = List.filled_by(max_stretches, index => 100 + 10 * index) + numbers
   (first, last) = (min(a, b), max(a, b))
   expect excluding(many).size() <= max_stretches
@@ -55,6 +63,6 @@ test "past the limit, an end is right or else isn't given" (numbers: List<Near>,
   expect excluding(many).ends(-99, 999) == (-99, 999)
 }
 
-test "nothing is left if everything is ruled out" {
+test "trimming leaves nothing if everything is ruled out" {
   expect nothing_excluded.with_all_but(range(0, 1)).with_all_but(range(5, 6)).ends(0, 9) is none
 }

@@ -39,7 +39,7 @@ test "a state machine may start without its check" {
     == "[a b]: go a b"
 }
 
-test "a table of offsets, whose address was loaded before a loop" {
+test "a table of offsets is resolved if its address was loaded before a loop" {
   expect explored("""
     ldw r7, [pointer]
     top: in r0, 0; sub r0, 65; cmp r0, 2; jae top
@@ -50,11 +50,11 @@ test "a table of offsets, whose address was loaded before a loop" {
     == "[a b]: top a b"
 }
 
-test "a table of jumps" {
+test "a masked index into a table of jumps is resolved" {
   expect explored("and r0, 2; add r0, a; jmp r0; a: jmp.s c; b: jmp.s c; c: ret") == "[a b]: a b c"
 }
 
-test "a table that's only reached through another" {
+test "a table that's only reached through another is resolved" {
   second = "and r2, 4; ldw r2, [r2+more]; jmp r2; more: .word d, e; d: ret; e: ret"
   expect explored("and r0, 1; {dispatch}; c: ret; a: ret; b: {second}") == "[a b] [d e]: a b d e"
 }
@@ -297,7 +297,7 @@ test "a number that's loaded from the image is still known where paths meet" {
   expect explored("mov r0, a; jeq go; ldw r0, [pool+4]; go: jmp r0; {cases}") == "[a]: go a"
 }
 
-test "a range with a gap is no bound for a copy either, until it's checked again" {
+test "a copy of a range with a gap is no bound, until it's checked again" {
   gap = "cmp r2, 4; ja out; mov r0, r2; add r0, 0; cmp r2, 2; jb go; ja go; ret; go:"
   rest = "{dispatch}, a, a; a: ret; b: ret; c: ret; out: ret"
   expect explored("{gap} cmp r2, 0; jlt out; {rest}") == "unbounded: go out"

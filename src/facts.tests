@@ -19,7 +19,7 @@ fn random_facts(edit rng: random.Rng) -> Facts {
 }
 
 // The tracker doesn't walk an edge again just because the place that it leads to has changed.
-test "joining a path again can only narrow a gap" (seed: Int) {
+test "joining a path's facts again can only narrow a gap" (seed: Int) {
   var rng = random.new(seed)
   paths = List.filled_by(2 + rng.below(3), _ => random_facts(edit rng))
   var all = copy paths[0]

@@ -267,7 +267,8 @@ test "a routine that halts is reported as if it had no `noreturn` line" with sce
   })
 }
 
-test "a routine that gets to a ret is too, but each of its lines is listed" with scenarios {
+test "the `noreturn` lines of a routine that gets to a ret are listed, and change nothing else"
+    with scenarios {
   with_image("call.s f; ret; f: ret", () => {
     write_file("hints", "noreturn 3\nnoreturn 3")
     listed = "unused hints\n  line 1: 0x00000003 gets to a ret\n  line 2: 0x00000003 gets to a ret"

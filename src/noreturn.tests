@@ -41,7 +41,7 @@ test "a `noreturn` line is set aside if proven code alone gets its routine to a 
   expect explored(source, "noreturn f; noreturn a") == explored(source)
 }
 
-test "it holds if each ret is beyond code that can't be seen" {
+test "a `noreturn` line holds if each ret is beyond code that can't be seen" {
   routine = each("call 9; ret", "call r0; ret", "jmp r0", "call g; ret", "call a; jmp 9")
   source = "call f; after: ret; f: {routine}; a: ret; g: jmp r0"
   expect explored(source, "targets f a").contains("after")
@@ -55,7 +55,7 @@ test "a `noreturn` line changes nothing if its call is taken back with a jump's 
   expect explored(source, "noreturn 9") == explored(source)
 }
 
-test "it doesn't change which of two jumps that undo each other is resolved" {
+test "a `noreturn` line doesn't change which of two jumps that undo each other is resolved" {
   source = switch("a", "b", "call 9; jmp b_go") + switch("b", "out", "jmp a_go") + "out: ret"
   expect explored(source, each("", "noreturn 9")).starts_with("[a0 a1] unbounded:")
 }

@@ -121,7 +121,9 @@ test "the code, the functions and which of them return agree with the plain vers
   expect_same_as_model(analyze(image, entries), entries, DrawnHints {})
 }
 
-test "they agree with hints too, and an unresolved site has just its given edges" (seed: Int) {
+test "with hints, the plain version agrees, and an unresolved site has just its given edges" (
+  seed: Int,
+) {
   sample = random_sample(seed)
   hints = random_hints(seed, sample)
   analysis = analyze_with(sample, hints.lines)

@@ -73,7 +73,7 @@ test "only the multiples are slots, where a byte or a half is multiplied and the
   }
 }
 
-test "the multiples move with what's added to them" (factor: Factor, limit: Limit, added: Limit) {
+test "a product's slots move with what's added to it" (factor: Factor, limit: Limit, added: Limit) {
   start = "ldb r0, [r6]; mul r0, {factor}"
   expected = multiples(factor, limit).map(slot => slot + added)
   expect slots_after("{start}; cmp r0, {limit}; ja out; add r0, {added}") == expected
@@ -167,7 +167,7 @@ test "a table runs from the first index that passes to the last, in any order of
   expect slots_after(known, back: "in r0, 0; jmp top") == expected
 }
 
-test "that holds wherever the index is copied, added to or scaled among its checks" (
+test "a table keeps its ends wherever the index is copied, added to or scaled among its checks" (
   seed: Int,
   factor: Factor,
 ) {
@@ -267,7 +267,7 @@ test "a jump whose checks leave no number still has a table, which a later path 
   expect slots_after(source, back: each("ret", "in r0, 0; jmp top")) == [0, 1, 2]
 }
 
-test "but it has none if each slot is ruled out by a test of its own" {
+test "a jump has no table if each slot is ruled out by a test of its own" {
   expect slots_after(each("cmp r0, 0; jeq out; ja out", "cmp r0, 0; ja out; jeq out")) is none
 }
 

@@ -34,7 +34,7 @@ test "a computed target is followed into a table of jumps" {
   expect resolve(jumps, :among(slots(2, 1))) is :resolved([0x1000, 0x1002], some(_))
 }
 
-test "anything else is unresolved, and says why" {
+test "a target that's neither a constant nor in a sound table is unresolved, with a reason" {
   expect resolve(pointers, unknown) == :unresolved(:unbounded)
   expect resolve(pointers, words(slots(4, 2))) == :unresolved(:bad_entry)
   expect resolve(pointers, words(slots(6, 2))) == :unresolved(:outside_image)

@@ -40,13 +40,13 @@ test "a value lasts through loops and long blocks that leave it alone" {
   expect target_in("and r7, 1; top: add r7, 1; jne top; jmp r7") == unknown
 }
 
-test "once its steps are used up, a place that changes forgets everything" {
+test "once the tracker's steps are used up, a place that changes forgets everything" {
   source = "mov r7, 9; and r0, 1; top: add r0, 1; jne top; jmp r7"
   expect target_in(source) == constant(9) and target_in(source, steps: 10) == unknown
   expect target_in("cmp r0, 3; ja out; jmp r0; out: ret", steps: 0) == up_to(3)
 }
 
-test "once its steps are used up, a run that has many links forgets everything" {
+test "once the tracker's steps are used up, a run that has many links forgets everything" {
   scaled = "mov r1, r0; shl r1, 1; mov r2, r1; shl r2, 1; mov r3, r2; shl r3, 1"
   source = "{scaled}; cmp r0, 3; ja out; jmp r0; out: ret"
   expect target_in(source) == up_to(3) and target_in(source, steps: 0) == unknown
@@ -146,12 +146,12 @@ fn expect_settled(seed: Int) {
   }
 }
 
-test "once it has settled, walking any edge again would allow no more" (seed: Int) {
+test "once the tracker has settled, walking any edge again would allow no more" (seed: Int) {
   expect_settled(seed)
 }
 
-test "it settles where a range falls between two gaps" { expect_settled(-345_400) }
+test "the tracker settles where a range falls between two gaps" { expect_settled(-345_400) }
 
-test "it settles where a loaded number meets a range" { expect_settled(926_882_798_727) }
+test "the tracker settles where a loaded number meets a range" { expect_settled(926_882_798_727) }
 
-test "it settles where a number that's only aligned meets a range" { expect_settled(969) }
+test "the tracker settles where a number that's only aligned meets a range" { expect_settled(969) }
