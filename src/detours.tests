@@ -1,8 +1,8 @@
 // The proofs allow the analysis to forget what it knows. These tests put further comparisons in a
 // program's way, and check that they neither lose anything nor add anything.
-import ./analysis { analyze }
 import ./assembler { Program, assemble }
 import ./emulator { Machine, landmarks }
+import ./found { found_in }
 import ./image { Width }
 import ./machine { Condition }
 
@@ -47,19 +47,6 @@ fn program_with(before: Str, detours: [Detour], after: Str, base: u32) -> Progra
   assemble(source, base)
 }
 
-// The targets of a program's resolved jumps, and how many of its bytes are data.
-data Found { targets: List<u32>, data_size: Int }
-
-fn found_in(program: Program) -> Found {
-  analysis = analyze(program.image, [program.at("main")])
-  var targets = List<u32>()
-  for _, resolution in analysis.resolutions {
-    if resolution is :resolved(addresses, _) { targets.extend(addresses) }
-  }
-
-  Found { targets, data_size: analysis.map.size_of(:data) }
-}
-
 test "comparing a known number makes no difference to what's found through it" (drawn: Detours) {
   uses = [
     ("a", "jmp r7"),
@@ -73,7 +60,7 @@ test "comparing a known number makes no difference to what's found through it" (
         direct = program_with(before, [], use, base)
         number = try direct.image.load(direct.at("pool") + u32(4 * index), :word)
         detours = drawn.filter(detour => not detour.leaves(number))
-        expect not found_in(direct).targets.is_empty()
+        expect found_in(direct).targets is not none
         expect found_in(program_with(before, detours, use, base)) == found_in(direct)
       }
     }
@@ -111,7 +98,7 @@ test "a known number that's loaded through as it was compared is a pointer" (
         direct = program_with("{before}; mov r7, middle", [], use, base)
         detours = drawn.filter(detour => not detour.leaves(direct.at("middle")))
         checked = program_with("{before}; {lower}; cmp r7, end; jae out", detours, use, base)
-        expect not found_in(direct).targets.is_empty() and found_in(checked) == found_in(direct)
+        expect found_in(direct).targets is not none and found_in(checked) == found_in(direct)
       }
     }
   }
@@ -128,8 +115,8 @@ fn indexes_to(last: LastIndex) -> List<u32> { List.filled_by(last + 1, index => 
 test "further comparisons add no case to a switch" (last: LastIndex, detours: Detours) {
   // If no index gets to the jump, its table is as long as the last checks say.
   if indexes_to(last).all(index => detours.any(detour => detour.leaves(index))) { return }
-  cases = found_in(switch_with(last, [])).targets
-  expect found_in(switch_with(last, detours)).targets.all(target => cases.has(target))
+  cases = found_in(switch_with(last, [])).targets else panic("the switch is checked")
+  expect (found_in(switch_with(last, detours)).targets else []).all(target => cases.has(target))
 }
 
 test "a branch that goes the same way for every index makes no difference" (
@@ -142,7 +129,7 @@ test "a branch that goes the same way for every index makes no difference" (
   })
 
   direct = found_in(switch_with(last, []))
-  expect direct.targets.size == last + 1 and found_in(switch_with(last, detours)) == direct
+  expect direct.targets?.size == last + 1 and found_in(switch_with(last, detours)) == direct
 }
 
 type Case = u8 where it < 4
@@ -169,7 +156,8 @@ test "a jump goes to each entry but the one that it tests for" (
 
       program = program_with(source, [], "jmp r1; {entries}", 0)
       targets = possible.filter(case => case != avoided).map(case => program.at("a") + 2 * case)
-      expect Set.of(found_in(program).targets) == Set.of(targets)
+      expect Set.of(found_in(program).targets else [])
+        == Set.of(targets.map(target => program.name(target)))
     }
   }
 }

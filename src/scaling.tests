@@ -2,9 +2,8 @@
 // and the rest of each record is filled with the address of an instruction, so that a spare case
 // would be followed.
 import random
-import ./analysis { analyze }
 import ./assembler { assemble }
-import ./byte_map { Class }
+import ./found { Found, found_in }
 
 type LastIndex = Int where 1 <= it <= 4
 type Stride = Int where 1 <= it <= 40
@@ -22,12 +21,12 @@ fn Layout.slot_size(self) -> Int {
   if @has_jumps { 5 } else { 4 }
 }
 
-// The labels that the jump goes to, or none if it's unresolved, and how many bytes are data.
-data Found { targets: List<Text>?, data_size: Int }
-
 // `source` leaves the address of a slot in r2, or goes to `out`.
 fn Layout.found_by(self, source: Str) -> Found {
-  var text = "{source}; {if @has_jumps { "jmp r2" } else { "ldw r1, [r2]; jmp r1" }}; table:\n"
+  jump = if @has_jumps { "jmp r2" } else { "ldw r1, [r2]; jmp r1" }
+
+  // An address is named by its first label.
+  var text = "main: {source}; {jump}; slot0: ; table:\n"
   for index in 0..=@last + 1 {
     text.add(if @has_jumps { "slot{index}: jmp out" } else { ".word case{index}" })
     rest = max(@stride - @slot_size(), 0)
@@ -35,15 +34,7 @@ fn Layout.found_by(self, source: Str) -> Found {
   }
 
   for index in 0..=@last + 1 { text.add("case{index}: ret\n") }
-  program = assemble(text + "out: ret", @base.address)
-
-  analysis = analyze(program.image, [program.image.base])
-  [resolution] = analysis.resolutions.values() else panic("expected one indirect jump")
-  :resolved(targets, _) = resolution else return Found { targets: none, data_size: 0 }
-  Found {
-    targets: targets.map(target => program.name(target).replace("table", "slot0")),
-    data_size: analysis.map.size_of(Class.data),
-  }
+  found_in(assemble(text + "out: ret", @base.address))
 }
 
 // Every slot that the check allows, unless they overlap.
