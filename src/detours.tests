@@ -1,7 +1,8 @@
 // The proofs allow the analysis to forget what it knows. These tests put further comparisons in a
 // program's way, and check that they neither lose anything nor add anything.
 import ./assembler { Program, assemble }
-import ./emulator { Machine, landmarks }
+import ./comparison { Comparison }
+import ./emulator { landmarks }
 import ./found { found_in }
 import ./image { Width }
 import ./machine { Condition }
@@ -11,18 +12,17 @@ type Near = Int where -3 <= it <= 8
 // Where a branch goes: out for good, past the next instruction, or there by way of the image's end.
 type Way = out | past | aside
 
-// A comparison of r7, and a branch.
+// A comparison of r7 with a number near a landmark, and where its branch goes.
 data Detour { condition: Condition, landmark: u8, near: Near, is_limit_first: Bool, way: Way }
 
 type Detours = List<Detour> where it.size <= 4
 
-fn Detour.limit(self) -> u32 { (landmarks.get(@landmark % 16) else 0) +% u32.wrap(@near) }
-
-fn Detour.is_taken(self, number: u32) -> Bool {
-  var machine = Machine.new(0)
-  machine.compared = if @is_limit_first { (@limit(), number) } else { (number, @limit()) }
-  machine.holds(@condition)
+fn Detour.comparison(self) -> Comparison {
+  limit = (landmarks.get(@landmark % 16) else 0) +% u32.wrap(@near)
+  Comparison { condition: @condition, limit, is_limit_first: @is_limit_first }
 }
+
+fn Detour.is_taken(self, number: u32) -> Bool { @comparison().is_taken(number) }
 
 fn Detour.leaves(self, number: u32) -> Bool { @way is :out and @is_taken(number) }
 
@@ -36,10 +36,8 @@ fn program_with(before: Str, detours: [Detour], after: Str, base: u32) -> Progra
 
     """
   for n, detour in detours {
-    operands = if detour.is_limit_first { "r6, r7" } else { "r7, r6" }
     target = if detour.way is :out { "out" } else { "{detour.way.name}{n}" }
-    source.add("mov r6, {detour.limit()}; cmp {operands}\n")
-    source.add("{detour.condition.mnemonic} {target}; nop; past{n}:\n")
+    source.add("{detour.comparison().text("r7", target)}nop; past{n}:\n")
   }
 
   source.add(after)

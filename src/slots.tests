@@ -4,7 +4,7 @@
 import random
 import ./analysis { analyze }
 import ./assembler { assemble }
-import ./emulator { Machine }
+import ./comparison { Comparison }
 import ./machine { Condition }
 
 // The slots of the jump after `source`, which leaves an offset into the table in r0. Returns none
@@ -101,29 +101,19 @@ test "a word that's shifted keeps its spacing wherever it's from, but other prod
   expect slots_after("{start}; mul r0, 3; cmp r0, 3; ja out") == [0, 1, 2, 3]
 }
 
-// A comparison of the index, whose branch leaves.
-data Check { condition: Condition, limit: Int, is_limit_first: Bool }
-
 // Most limits are close together, so that the checks often rule out each other's ends.
-fn random_check(edit rng: random.Rng) -> Check {
-  Check {
+fn random_check(edit rng: random.Rng) -> Comparison {
+  Comparison {
     condition: if rng.chance(0.3) { :equal } else { Condition.all[rng.below(Condition.all.size)] },
     limit: rng.between(-2, 4) + if rng.chance(0.1) { 1 << 31 } else { 0 },
     is_limit_first: rng.chance(0.2),
   }
 }
 
-// A test that lets only an equal number through is no bound.
-fn Check.rules_out(self, index: Int) -> Bool {
-  var machine = Machine.new(0)
-  (number, limit) = (u32.wrap(index), u32.wrap(@limit))
-  machine.compared = if @is_limit_first { (limit, number) } else { (number, limit) }
-  @condition is not :not_equal and machine.holds(@condition)
-}
-
-fn Check.text(self, register: Str, limit: Int) -> Text {
-  operands = if @is_limit_first { "r5, {register}" } else { "{register}, r5" }
-  "mov r5, {limit}; cmp {operands}; {@condition.mnemonic} out; "
+// Whether an index gets past the checks, whose branches all leave. A test that lets only an equal
+// number through is no bound.
+fn passes(index: Int, checks: [Comparison]) -> Bool {
+  not checks.any(check => check.condition is not :not_equal and check.is_taken(u32.wrap(index)))
 }
 
 // Each stands for all the numbers up to the next, as far as the checks can tell.
@@ -132,16 +122,18 @@ const far = near.map(n => n + (1 << 31))
 
 // Up to six checks that let some numbers through, but only near zero, and the table that they
 // allow.
-fn random_checks(edit rng: random.Rng) -> (List<Check>, List<Int>) {
+fn random_checks(edit rng: random.Rng) -> (List<Comparison>, List<Int>) {
   loop {
     checks = List.filled_by(rng.between(2, 6), _ => random_check(edit rng))
-    passing = (near + far).filter(index => not checks.any(check => check.rules_out(index)))
+    passing = (near + far).filter(index => passes(index, checks))
     if passing.is_empty() or not passing.all(index => -2 <= index <= 4) { continue }
     return (checks, near.filter(index => passing[0] <= index <= passing[passing.size - 1]))
   }
 }
 
-fn text_of(checks: [Check]) -> Text { checks.map(check => check.text("r0", check.limit)).join("") }
+fn text_of(checks: [Comparison], register: Str = "r0") -> Text {
+  checks.map(check => check.text(register, "out")).join("")
+}
 
 test "a table runs from the first index that passes to the last, in any order of the checks" (
   seed: Int,
@@ -158,7 +150,7 @@ test "a table runs from the first index that passes to the last, in any order of
   // that are compared, the left one is taken to be the index.
   for edit check in checks {
     if check.is_limit_first {
-      check = Check { ..check, condition: check.condition.mirrored(), is_limit_first: false }
+      check = Comparison { ..check, condition: check.condition.mirrored(), is_limit_first: false }
     }
   }
 
@@ -188,7 +180,7 @@ test "a table keeps its ends wherever the index is copied, added to or scaled am
     checks.filter(check => check.condition is :equal),
     checks.filter(check => check.condition is not :equal),
   )
-  on_sum = single.map(check => check.text("r2", check.limit + 9)).join("")
+  on_sum = text_of(single.map(check => Comparison { ..check, limit: check.limit + 9 }), "r2")
   expect slots_after("in r2, 0; {on_sum}sub r2, 9; mov r0, r2; {text_of(others)}") == expected
   expect slots_after(
     "in r0, 0; mov r2, r0; add r2, 9; {on_sum}{text_of(others)}sub r2, 9; mov r0, r2"
@@ -203,8 +195,8 @@ test "a byte's checks count together, before and after it's multiplied" (
   (checks, _) = random_checks(edit rng)
   at = rng.between(0, checks.size)
   if checks.any(check => check.limit > 4) { return }
-  scaled = checks[at..].map(check => check.text("r0", check.limit * factor)).join("")
-  passing = near.filter(index => index >= 0 and not checks.any(check => check.rules_out(index)))
+  scaled = text_of(checks[at..].map(check => Comparison { ..check, limit: check.limit * factor }))
+  passing = near.filter(index => index >= 0 and passes(index, checks))
   if passing.is_empty() { return }
   for between in [
     "mul r0, {factor}",
