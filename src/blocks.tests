@@ -1,11 +1,10 @@
 import ./assembler { assemble }
+import ./settled_flow { settled_flow }
 
 // Lists each block as its label, its number of instructions and its edges.
 fn blocks_in(source: Str) -> Text {
   program = assemble(source)
-  var flow = Flow.new(program.image, [program.image.base])
-  flow.settle()
-  blocks = Blocks.of(flow)
+  blocks = Blocks.of(settled_flow(program))
   blocks.all
     .map(block => {
       edges = blocks.edges_of(block).map(edge => " {edge.kind.name} {program.name(edge.target)}")

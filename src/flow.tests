@@ -1,10 +1,10 @@
 import ./assembler { assemble }
+import ./settled_flow { settled_flow }
 
 // Lists the labels that are reached from the first byte. Those that can't return end with "!".
 fn reached(source: Str) -> Text {
   program = assemble(source)
-  var flow = Flow.new(program.image, [program.image.base])
-  flow.settle()
+  flow = settled_flow(program)
   program.labels
     .filter_map((label, address) => {
       if not flow.is_instruction(address) { return none }

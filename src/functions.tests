@@ -1,13 +1,13 @@
 import ./assembler { assemble }
+import ./settled_flow { settled_flow }
 
 // Lists each function as its origin and the labels of its blocks.
 fn functions_in(source: Str) -> Text {
   program = assemble(source)
-  entries = [program.at("main")]
-  var flow = Flow.new(program.image, entries)
-  flow.settle()
+  entry = program.at("main")
+  flow = settled_flow(program, entry)
   blocks = Blocks.of(flow)
-  find(flow, blocks, entries, Map())
+  find(flow, blocks, [entry], Map())
     .map(function => {
       labels = function.blocks.map(index => program.name(blocks.all[index].start))
       "{function.origin.name} {labels.join(" ")}"
