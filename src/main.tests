@@ -2,7 +2,7 @@
 import json
 import server/scenarios { CommandResult, run_command, start_command, write_file }
 import ./assembler { assemble }
-import ./command { with_image }
+import ./command { run_on, with_image }
 
 fn refusal(message: Str) -> CommandResult {
   CommandResult { exit_code: 2, stderr: "flowmap: {message}\n" }
@@ -90,12 +90,23 @@ test "a reader that goes away ends the tool with 141" with scenarios {
 const thermostat_source: Str = embed "../examples/thermostat.s"
 const thermostat_image: [u8] = embed "../examples/thermostat.bin"
 const thermostat_report: Str = embed "../examples/thermostat.txt"
+const thermostat_hints: Str = embed "../examples/thermostat.hints"
 
 test "the example's image and report match its source" with scenarios {
   expect assemble(thermostat_source).image.bytes == thermostat_image
   with_image(thermostat_source, () => {
     expect run_command("image --base 0x1000") == CommandResult { stdout: thermostat_report }
   })
+}
+
+test "the example's hints give its unresolved call the edges that README.md shows" with scenarios {
+  expect run_on(thermostat_source, thermostat_hints).stdout.contains("""
+    call r1
+        unresolved: its target is read from outside the image (2 targets given)
+        -> call 0x0000104d self_test
+        -> call 0x00001058 panic
+        -> resume 0x0000103e
+    """)
 }
 
 test "a table of jumps is code, and is listed with its jump" with scenarios {
